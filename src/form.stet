@@ -1,0 +1,35 @@
+// The dialogs that the analyst types into, and how their fields are read.
+import ./course { Course }
+import ./refusal { refusal }
+
+pub type Purpose = insert_courses(Size) | change_course(Size)
+
+pub data Field { label: Text, example: Text, value: Text = "" }
+pub data Form { purpose: Purpose, title: Text, fields: List<Field>, hint: Text, error: Text = "" }
+
+const courses_hint = "Put a semicolon between courses, or paste them one to a line."
+
+pub fn insert_courses(position: Size) -> Form {
+  Form {
+    purpose: :insert_courses(position),
+    title: "Add course {position + 1}",
+    fields: [Field { label: "Course", example: "N 45 30 15 E 250.00" }],
+    hint: courses_hint,
+  }
+}
+
+pub fn change_course(position: Size, current: Course) -> Form {
+  Form {
+    purpose: :change_course(position),
+    title: "Change course {position + 1}",
+    fields: [Field { label: "Course", example: "N 45 30 15 E 250.00", value: "{current}" }],
+    hint: courses_hint,
+  }
+}
+
+pub fn Field.courses(self) -> List<Course> {
+  course.read_courses(@value) catch bad {
+    place = if bad.number > 1 { "{@label}, entry {bad.number}" } else { @label }
+    fail refusal("{place}: {bad.mistake.message}")
+  }
+}

@@ -1,0 +1,49 @@
+// A Session runs the view with no terminal.
+
+const up = "\x1b[A"
+const escape = "\x1b"
+const clear_field = "\x15"
+
+type Desk { state: App = App {}, session: ui.Session }
+
+// Starts the program on an 80 by 24 screen, and types these keys.
+fn desk_after(keys: Str) -> Desk {
+  var desk = Desk { session: ui.Session.new((80, 24)) }
+  _ = desk.press(keys)
+  desk
+}
+
+// Types the keys, and returns the text on the screen.
+fn Desk.press(edit self, keys: Str) -> Text {
+  @session.send_keys(keys)
+  frame = @session.render((edit provider) => with ui.View = edit provider { show(edit @state) })
+  frame.text()
+}
+
+fn Desk.distances(self) -> List<Text> { @state.plan.courses.map(course => "{course.distance}") }
+
+test "a course that's typed is listed" {
+  var desk = desk_after("")
+  expect desk.press("").contains("Press a to enter")
+  screen = desk.press("an45 30e 1250.5\r")
+  expect screen.contains(`N 45°30'00" E`) and screen.contains("1,250.50")
+}
+
+test "courses are added after the selected one, inserted before it, changed and removed" {
+  var desk = desk_after("aN 1; N 2\r{up}aN 3\riN 4\r")
+  expect desk.distances() == ["1.00", "4.00", "3.00", "2.00"]
+  _ = desk.press("e{clear_field}N 5\r{up}x")
+  expect desk.distances() == ["5.00", "3.00", "2.00"]
+  _ = desk.press("xxxxe")
+  expect desk.distances().is_empty() and desk.state.form is none
+}
+
+test "a pasted description has a course on each line" {
+  expect desk_after("a\x1b[200~N 45\rE 100\r\x1b[201~\r").distances() == ["45.00", "100.00"]
+}
+
+test "a mistake adds nothing, and stays in the form until it's mended or canceled" {
+  var desk = desk_after("")
+  expect desk.press("aN 10; N 95 E 10\r").contains("Course, entry 2: An angle is")
+  expect not desk.press(escape).contains("An angle is") and desk.distances().is_empty()
+}
