@@ -1,8 +1,28 @@
 // The state of the interface, and what the analyst can do to it. There are no ports here.
 import ./form { Form }
 import ./plan { Plan }
+import ./plat { Plat }
 
-pub data App { plan: Plan = Plan {}, selected_course: Size = 0, form: Form? = none }
+// The state is copied at each key, so its large parts are shared.
+pub data App {
+  plan: Frozen<Plan>,
+  // Always that of `plan`.
+  plat: Frozen<Plat>,
+  selected_course: Size = 0,
+  form: Form? = none,
+}
+
+pub fn App.new(take start: Plan) -> App {
+  App { plat: Frozen.of(Plat.new(start)), plan: Frozen.of(start) }
+}
+
+// Every change to the plan goes through here. If `change` fails, the plan stays as it was.
+fn App.revise<E>(edit self, change: fn(edit Plan) fails E) {
+  var revised = copy @plan.value
+  change(edit revised)
+  @plat = Frozen.of(Plat.new(revised))
+  @plan = Frozen.of(revised)
+}
 
 // Opens the form for courses that go after the selected one.
 pub fn App.add_courses(edit self) {
@@ -18,9 +38,12 @@ pub fn App.change_course(edit self) {
 }
 
 pub fn App.remove_course(edit self) {
-  if @selected_course >= @plan.courses.size { return }
-  @plan.replace_courses(@selected_course, @selected_course + 1, [])
+  position = @selected_course
+  if position >= @plan.courses.size { return }
+  @revise(draft => draft.replace_courses(position, position + 1, []))
 }
+
+pub fn App.ask_tolerance(edit self) { @form = form.tolerance(@plan.tolerance) }
 
 // Carries out the open form. If that's refused, the form stays open and says why.
 pub fn App.submit(edit self) {
@@ -37,11 +60,12 @@ fn App.carry_out(edit self, filled: Form) {
   match filled.purpose {
     :insert_courses(position) => {
       added = filled.fields[0].courses()
-      @plan.replace_courses(position, position, added)
+      @revise(draft => draft.replace_courses(position, position, added))
       @selected_course = position + added.size - 1
     }
     :change_course(position) => {
-      @plan.replace_courses(position, position + 1, filled.fields[0].courses())
+      @revise(draft => draft.replace_courses(position, position + 1, filled.fields[0].courses()))
     }
+    :tolerance => @revise(draft => draft.tolerance = filled.fields[0].count())
   }
 }

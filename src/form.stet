@@ -1,8 +1,9 @@
 // The dialogs that the analyst types into, and how their fields are read.
 import ./course { Course }
+import ./outline { Tolerance }
 import ./refusal { refusal }
 
-pub type Purpose = insert_courses(Size) | change_course(Size)
+pub type Purpose = insert_courses(Size) | change_course(Size) | tolerance
 
 pub data Field { label: Text, example: Text, value: Text = "" }
 pub data Form { purpose: Purpose, title: Text, fields: List<Field>, hint: Text, error: Text = "" }
@@ -25,6 +26,26 @@ pub fn change_course(position: Size, current: Course) -> Form {
     fields: [Field { label: "Course", example: "N 45 30 15 E 250.00", value: "{current}" }],
     hint: courses_hint,
   }
+}
+
+pub fn tolerance(current: Tolerance) -> Form {
+  Form {
+    purpose: :tolerance,
+    title: "Closure tolerance",
+    fields: [Field { label: "One part in", example: "10,000", value: current.with_commas() }],
+    hint: "The gap may be this share of the perimeter. A larger number is stricter.",
+  }
+}
+
+// A whole number that's at least 1.
+pub fn Field.count(self) -> Tolerance {
+  if course.plain_number(@value.trim()) is some(digits)
+      and digits.to_int() is some(number)
+      and number >= 1 {
+    return number
+  }
+
+  fail refusal("{@label}: Write a whole number, 1 or more.")
 }
 
 pub fn Field.courses(self) -> List<Course> {

@@ -7,6 +7,7 @@ import screen_io { ScreenIo }
 import terminal
 import extra/term_ui as ui
 import ./app { App }
+import ./plan { Plan }
 import ./view
 
 // Draws a parcel from its survey description, and divides it into lots.
@@ -30,7 +31,7 @@ fn run_on_screen(edit app: App) -> ui.Ending {
 
 fn main() -> u8 {
   _ = cli.read<Options>("parcels") catch e { return cli.report(e) }
-  var app = App {}
+  var app = App.new(Plan {})
   ending = run_on_screen(edit app) catch e {
     return io.report(1, "parcels: can't use the terminal: {e}")
   }

@@ -5,6 +5,7 @@ import ./app { App }
 import ./form { Field }
 
 const muted = Style { dim: true }
+const good = Style { color: :green }
 const bad = Style { color: :red, bold: true }
 
 const course_columns = [
@@ -24,10 +25,27 @@ pub fn show(edit state: App) {
 
 fn parcel_page(edit state: App) {
   ui.panel("Courses", height: :fill, () => course_table(edit state))
+  ui.panel("Closure", () => closure_summary(state))
   if ui.is_pressed(:char('a'), help: "add") { state.add_courses() }
   if ui.is_pressed(:char('i'), help: "insert") { state.insert_courses() }
   if ui.is_pressed(:char('e'), help: "edit") { state.change_course() }
   if ui.is_pressed(:char('x'), help: "remove") { state.remove_course() }
+  if ui.is_pressed(:char('t'), help: "tolerance") { state.ask_tolerance() }
+}
+
+fn closure_summary(state: App) {
+  ui.label("Tolerance: 1 in {state.plan.tolerance.with_commas()}")
+  match state.plat.value {
+    :flawed(flaw) => {
+      ui.text("The outline {flaw}.", style: if flaw is :too_few_courses { muted } else { bad })
+      if flaw is :open(_) { ui.text("Nothing has been corrected.") }
+    }
+    :closed(parcel) => {
+      ui.text("The outline {parcel.closure}.", style: good)
+      if parcel.closure.gap > 0 { ui.text("The compass rule has closed the gap.") }
+      ui.label("Area: {parcel.area().to_fixed(0).with_commas()} sq ft")
+    }
+  }
 }
 
 fn course_table(edit state: App) {

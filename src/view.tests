@@ -1,10 +1,11 @@
 // A Session runs the view with no terminal.
+import ./plan { Plan }
 
 const up = "\x1b[A"
 const escape = "\x1b"
 const clear_field = "\x15"
 
-type Desk { state: App = App {}, session: ui.Session }
+type Desk { state: App = App.new(Plan {}), session: ui.Session }
 
 // Starts the program on an 80 by 24 screen, and types these keys.
 fn desk_after(keys: Str) -> Desk {
@@ -46,4 +47,24 @@ test "a mistake adds nothing, and stays in the form until it's mended or cancele
   var desk = desk_after("")
   expect desk.press("aN 10; N 95 E 10\r").contains("Course, entry 2: An angle is")
   expect not desk.press(escape).contains("An angle is") and desk.distances().is_empty()
+}
+
+test "an outline that doesn't close has no area until she mends it or loosens the tolerance" {
+  var desk = desk_after("aN 300; E 400; S 300; W 399\r")
+  open = desk.press("")
+  expect open.contains("1 in 1,399") and open.contains("Nothing has been corrected")
+  expect not open.contains("sq ft")
+
+  adjusted = desk.press("t{clear_field}1,000\r")
+  expect adjusted.contains("compass rule") and adjusted.contains("sq ft")
+  expect desk.distances() == ["300.00", "400.00", "300.00", "399.00"]
+
+  exact = desk.press("e{clear_field}W 400\r")
+  expect exact.contains("closes exactly") and exact.contains("120,000 sq ft")
+  expect not exact.contains("compass rule")
+}
+
+test "a tolerance is a whole number from 1" {
+  var desk = desk_after("t{clear_field}{each("0", "-5", "1.5", "")}\r")
+  expect desk.press("").contains("Write a whole number") and desk.state.plan.tolerance == 10_000
 }

@@ -1,0 +1,98 @@
+// Points, segments and polygons on the plane. Lengths are in feet, x runs east and y runs north. A
+// ring is a polygon's corners in order, without the first one repeated.
+import vectors { Vec2, vec2 }
+
+pub type Point = Vec2<F64>
+
+pub const origin: Point = Vec2 { x: 0, y: 0 }
+
+// Things that are closer than this touch. It's far above the floats' error, and far below the
+// hundredth of a foot that surveys are written to.
+pub const slack = 0.000_001
+
+// The unit vector for an angle that's measured clockwise from north.
+pub fn heading(radians: F64) -> Point { vec2(radians.sin(), radians.cos()) }
+
+pub fn azimuth(direction: Point) -> F64 { direction.x.atan2(direction.y) }
+
+pub data Segment { start: Point, end: Point }
+
+pub fn Segment.span(self) -> Point { @end - @start }
+
+pub fn Segment.length(self) -> F64 { @span().length() }
+
+pub fn Segment.at(self, fraction: F64) -> Point { @start + @span().scale(fraction) }
+
+// How far along the segment the place nearest to `point` is, from 0 to 1.
+pub fn Segment.nearest_fraction(self, point: Point) -> F64 {
+  if @start == @end { return 0 }
+  ((point - @start).dot(@span()) / @span().length_squared()).clamp(0, 1)
+}
+
+pub fn Segment.is_touching(self, point: Point) -> Bool {
+  (point - @at(@nearest_fraction(point))).length() <= slack
+}
+
+fn Segment.is_far_from(self, other: Segment) -> Bool {
+  min(@start.x, @end.x) > max(other.start.x, other.end.x) + slack
+    or min(other.start.x, other.end.x) > max(@start.x, @end.x) + slack
+    or min(@start.y, @end.y) > max(other.start.y, other.end.y) + slack
+    or min(other.start.y, other.end.y) > max(@start.y, @end.y) + slack
+}
+
+// How far `point` is to the left of the segment's line, times the segment's length.
+fn Segment.side_of(self, point: Point) -> F64 { @span().cross(point - @start) }
+
+fn Segment.separates(self, other: Segment) -> Bool {
+  (first, second) = (@side_of(other.start), @side_of(other.end))
+  margin = slack * @length()
+  min(first, second) < -margin and max(first, second) > margin
+}
+
+// The fractions along this segment at which `other` crosses or touches it. Where the two run
+// together, those are the ends of the stretch that they share.
+pub fn Segment.meetings(self, other: Segment) -> List<F64> {
+  var fractions = List<F64>()
+  if @is_far_from(other) { return fractions }
+  if @separates(other) and other.separates(self) {
+    (before, after) = (other.side_of(@start), other.side_of(@end))
+    fractions.push(before / (before - after))
+  }
+
+  for point in [@start, @end, other.start, other.end] {
+    if @is_touching(point) and other.is_touching(point) { fractions.push(@nearest_fraction(point)) }
+  }
+
+  fractions
+}
+
+// The side of a ring that starts at this corner.
+pub fn side(ring: [Point], index: Size) -> Segment {
+  Segment { start: ring[index], end: ring[if index + 1 == ring.size { 0 } else { index + 1 }] }
+}
+
+pub fn sides(ring: [Point]) -> List<Segment> {
+  List.filled_by(ring.size, index => side(ring, index))
+}
+
+// The area inside a ring, which is negative if the ring runs clockwise.
+pub fn signed_area(ring: [Point]) -> F64 {
+  var doubled = 0.0
+  for index in 2..ring.size {
+    doubled += (ring[index - 1] - ring[0]).cross(ring[index] - ring[0])
+  }
+
+  doubled / 2
+}
+
+// Finds two sides of a ring that meet although they aren't neighbors.
+pub fn self_crossing(ring: [Point]) -> (Size, Size)? {
+  segments = sides(ring)
+  for first in 0..segments.size {
+    for second in first + 2..segments.size - (if first == 0 { 1 } else { 0 }) {
+      if not segments[first].meetings(segments[second]).is_empty() { return (first, second) }
+    }
+  }
+
+  none
+}

@@ -1,0 +1,118 @@
+// Follows a description's courses, and measures how nearly they close. Only a description that
+// closes within tolerance becomes an Outline, and only an Outline is measured or divided.
+import ./course { Bearing, Course, Feet, max_feet }
+import ./geometry { Point, azimuth, heading, origin }
+
+// The gap may be one part in this many of the perimeter.
+pub type Tolerance = Int where it >= 1
+
+pub type FineFeet = Decimal(6)
+
+pub data Closure { gap: FineFeet, perimeter: Feet, bearing_home: Bearing }
+
+// The perimeter is this many times the gap. It's none if there's no gap.
+pub fn Closure.precision(self) -> Int? {
+  if @gap <= 0 { none } else { @perimeter.units * 10_000 / @gap.units }
+}
+
+pub spec fn Closure.closes(self, tolerance: Int) -> Bool {
+  @gap.units * tolerance <= @perimeter.units * 10_000
+}
+
+pub fn Closure.is_within(self, tolerance: Tolerance) -> Bool {
+  claim result == @closes(tolerance)
+
+  i128(@gap.units) * tolerance <= i128(@perimeter.units) * 10_000
+}
+
+// Completes a sentence such as "The outline …".
+pub Closure is Shown {
+  fn text(self) -> Text {
+    precision = @precision() else return "closes exactly"
+    gap = if @gap < 0.001 { "under 0.001" } else { F64(@gap).to_fixed(3).with_commas() }
+    "misses by {gap} ft, or 1 in {precision.with_commas()}"
+  }
+}
+
+pub fn step(course: Course) -> Point {
+  heading(course.bearing.radians()).scale(F64(course.distance))
+}
+
+// The places that the courses lead to, as they're written, beginning with `start`.
+pub fn follow(start: Point, courses: [Course]) -> List<Point> {
+  claim result.size == courses.size + 1
+
+  var places: List<Point> = [start], here = start
+  for course in courses {
+    here += step(course)
+    places.push(here)
+  }
+
+  places
+}
+
+pub fn measure_closure(courses: [Course]) -> Closure {
+  end = follow(origin, courses)[courses.size]
+  Closure {
+    gap: FineFeet.from_float(end.length(), :half_up) else panic("the gap is too long to hold"),
+    perimeter: courses.sum(course => Feet(course.distance)),
+    bearing_home: Bearing.nearest(azimuth(origin - end)),
+  }
+}
+
+pub type Flaw = too_few_courses | too_large | open(Closure) | crosses(Size, Size) | no_area
+
+pub Flaw is Shown {
+  fn text(self) -> Text {
+    match self {
+      :too_few_courses => "needs at least three courses"
+      :too_large => "goes more than {max_feet.with_commas()} ft from its first corner"
+      :open(closure) => {
+        gap = F64(closure.gap).to_fixed(2)
+        "doesn't close: it {closure}. The gap runs {closure.bearing_home} {gap}"
+      }
+      :crosses(first, second) => "runs into itself at courses {first + 1} and {second + 1}"
+      :no_area => "encloses less than a square foot"
+    }
+  }
+}
+
+pub type Outline {
+  // Course n starts at corner n.
+  pub readonly corners: List<Point>,
+  // Of the courses as they were written.
+  pub readonly closure: Closure,
+  pub readonly tolerance: Tolerance,
+}
+  claim @closure.closes(@tolerance)
+
+pub fn Outline.new(start: Point, courses: [Course], tolerance: Tolerance) -> Outline fails Flaw {
+  claim if succeeds {
+    result.closure == measure_closure(courses) and result.tolerance == tolerance
+  }
+
+  if courses.size < 3 { fail Flaw.too_few_courses }
+  places = follow(start, courses)
+  if places.any(place => (place - start).length() > F64(max_feet)) { fail Flaw.too_large }
+  closure = measure_closure(courses)
+  if not closure.is_within(tolerance) { fail Flaw.open(closure) }
+
+  corners = by_compass_rule(places, courses, closure.perimeter)
+  if geometry.self_crossing(corners) is some((first, second)) { fail Flaw.crosses(first, second) }
+  if geometry.signed_area(corners).abs() < 1 { fail Flaw.no_area }
+  Outline { corners, closure, tolerance }
+}
+
+pub fn Outline.area(self) -> F64 { geometry.signed_area(@corners).abs() }
+
+// Shares the gap among the courses, in proportion to their lengths.
+fn by_compass_rule(places: [Point], courses: [Course], perimeter: Feet) -> List<Point> {
+  gap = places[courses.size] - places[0]
+  var corners = List<Point>(), traveled: Feet = 0
+  for index, course in courses {
+    corners.push(places[index] - gap.scale(F64(traveled) / F64(perimeter)))
+    traveled += course.distance
+  }
+
+  corners
+}
