@@ -23,6 +23,11 @@ pub fn Segment.length(self) -> F64 { @span().length() }
 
 pub fn Segment.at(self, fraction: F64) -> Point { @start + @span().scale(fraction) }
 
+// The unit vector that points to the segment's left. It's zero if the segment has no length.
+pub fn Segment.left(self) -> Point {
+  if @start == @end { origin } else { vec2(-@span().y, @span().x).scale(1 / @length()) }
+}
+
 // How far along the segment the place nearest to `point` is, from 0 to 1.
 pub fn Segment.nearest_fraction(self, point: Point) -> F64 {
   if @start == @end { return 0 }
@@ -73,6 +78,17 @@ pub fn side(ring: [Point], index: Size) -> Segment {
 
 pub fn sides(ring: [Point]) -> List<Segment> {
   List.filled_by(ring.size, index => side(ring, index))
+}
+
+// The southwest and northeast corners of the box around some points.
+pub fn bounds(points: [Point]) -> (Point, Point) {
+  var low = points[0], high = points[0]
+  for point in points {
+    low = vec2(min(low.x, point.x), min(low.y, point.y))
+    high = vec2(max(high.x, point.x), max(high.y, point.y))
+  }
+
+  (low, high)
 }
 
 // The area inside a ring, which is negative if the ring runs clockwise.

@@ -3,7 +3,9 @@ import extra/term_ui as ui
 import extra/tui { Style }
 import ./app { App }
 import ./form { Field }
+import ./map
 
+const sidebar_width = 40
 const muted = Style { dim: true }
 const good = Style { color: :green }
 const bad = Style { color: :red, bold: true }
@@ -24,8 +26,14 @@ pub fn show(edit state: App) {
 }
 
 fn parcel_page(edit state: App) {
-  ui.panel("Courses", height: :fill, () => course_table(edit state))
-  ui.panel("Closure", () => closure_summary(state))
+  ui.row(height: :fill, () => {
+    ui.canvas((edit frame) => map.draw(edit frame, state))
+    ui.column(width: :fixed(sidebar_width), () => {
+      ui.panel("Courses", height: :fill, () => course_table(edit state))
+      ui.panel("Closure", () => closure_summary(state))
+    })
+  })
+
   if ui.is_pressed(:char('a'), help: "add") { state.add_courses() }
   if ui.is_pressed(:char('i'), help: "insert") { state.insert_courses() }
   if ui.is_pressed(:char('e'), help: "edit") { state.change_course() }

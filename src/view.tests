@@ -68,3 +68,18 @@ test "a tolerance is a whole number from 1" {
   var desk = desk_after("t{clear_field}{each("0", "-5", "1.5", "")}\r")
   expect desk.press("").contains("Write a whole number") and desk.state.plan.tolerance == 10_000
 }
+
+test "the map draws the courses to scale, and marks a gap" {
+  var desk = desk_after("aN 300; E 600; S 300; W 400\r")
+  expect desk.press("").contains("gap ") and desk.press("").contains("┤ 159 ft")
+
+  rows = desk.press("e{clear_field}W 600\r").lines().map(line => Text(line.first_chars(40)))
+  expect not rows.any(row => row.contains("gap"))
+  expect rows.count(row => row.chars.any(char => char is '\u{2801}'..='\u{28ff}')) == 9
+}
+
+test "any size of screen can be drawn" (columns: u8, rows: u8) {
+  var desk = desk_after("aN 300; E 600; S 300; W 600\r")
+  desk.session.resize((columns, rows))
+  _ = desk.press("")
+}

@@ -1,0 +1,58 @@
+// The map of the parcel, with north at the top.
+import extra/tui { Color, Frame, Style }
+import ./app { App }
+import ./geometry { Point, Segment, origin }
+import ./outline
+import ./sketch { Sketch }
+
+const boundary: Color = :numbered(252)
+const selection: Color = :numbered(220)
+const trouble: Color = :numbered(203)
+const faint = Style { color: :numbered(245) }
+
+pub fn draw(edit frame: Frame, state: App) {
+  places = match state.plat.value {
+    :flawed(_) => outline.follow(origin, state.plan.courses)
+    :closed(parcel) => parcel.corners + [origin]
+  }
+
+  var sheet = Sketch.new(frame.columns, frame.rows, places)
+  draw_courses(edit sheet, places, state.selected_course)
+  if state.plat.value is :flawed(:open(_)) { draw_gap(edit sheet, places) }
+  number_corners(edit sheet, places[..state.plan.courses.size])
+  sheet.paint(edit frame)
+  if places.size > 1 {
+    frame.put(0, frame.rows - 1, scale_note(sheet), Style { ..faint, background: sketch.paper })
+  }
+}
+
+fn draw_courses(edit sheet: Sketch, places: [Point], selected: Size) {
+  courses = geometry.sides(places)
+  for course in courses[..courses.size - 1] { sheet.line(course, boundary) }
+  if selected + 1 < courses.size { sheet.line(courses[selected], selection) }
+}
+
+// The gap may be too small to see, so it's labeled too.
+fn draw_gap(edit sheet: Sketch, places: [Point]) {
+  gap = Segment { start: places[places.size - 1], end: places[0] }
+  sheet.line(gap, trouble, is_dashed: true)
+  sheet.label(gap.at(0.5) + gap.left().scale(sheet.feet(5)), "gap", Style {
+    color: trouble,
+    bold: true,
+  })
+}
+
+// Each number goes just outside its corner.
+fn number_corners(edit sheet: Sketch, corners: [Point]) {
+  turn = if geometry.signed_area(corners) > 0 { -1.0 } else { 1.0 }
+  for index, corner in corners {
+    before = geometry.side(corners, (index + corners.size - 1) % corners.size)
+    outward = (before.left() + geometry.side(corners, index).left()).scale(turn)
+    sheet.label(corner + outward.scale(sheet.feet(3.5)), "{index + 1}", faint)
+  }
+}
+
+fn scale_note(sheet: Sketch) -> Text {
+  feet = sheet.feet(18)
+  "↑N ├────────┤ {feet.to_fixed(if feet < 10 { 1 } else { 0 }).with_commas()} ft"
+}
