@@ -101,6 +101,23 @@ pub fn signed_area(ring: [Point]) -> F64 {
   doubled / 2
 }
 
+// Where the east-west line at `y` crosses a ring, from west to east. The line is inside the ring
+// between the first and the second, between the third and the fourth, and so on.
+pub fn crossings_at(ring: [Point], y: F64) -> List<F64> {
+  var found = List<F64>()
+  for index in 0..ring.size {
+    Segment { start, end } = side(ring, index)
+    if (start.y <= y) == (end.y <= y) { continue }
+    found.push(start.x + (end.x - start.x) * ((y - start.y) / (end.y - start.y)))
+  }
+
+  found.sorted_by(x => x)
+}
+
+pub fn contains(ring: [Point], point: Point) -> Bool {
+  crossings_at(ring, point.y).count(x => x < point.x) % 2 == 1
+}
+
 // Finds two sides of a ring that meet although they aren't neighbors.
 pub fn self_crossing(ring: [Point]) -> (Size, Size)? {
   segments = sides(ring)

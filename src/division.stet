@@ -1,0 +1,124 @@
+// Divides a parcel into lots. The lines are drawn in order, and each one cuts a single lot in two,
+// from one of its sides to another. So a lot is always one piece, and the lots cover the parcel.
+import ./course { Bearing }
+import ./geometry { Point, Segment, azimuth, heading, slack }
+import ./outline { Outline }
+
+// What a lot's side is a part of, by its position among the parcel's courses or the lines.
+pub type Source = course(Size) | line(Size)
+
+// A side keeps its source's bearing, so that neighbors describe a shared line in the same way.
+pub data Side { bearing: Bearing, source: Source }
+
+// Side n starts at corner n, and they run the same way around as the parcel's.
+pub data Lot { corners: List<Point>, sides: List<Side> }
+
+pub fn Lot.area(self) -> F64 { geometry.signed_area(@corners).abs() }
+
+pub fn Lot.is_beside(self, line: Size) -> Bool { @sides.any(side => side.source == :line(line)) }
+
+// A dividing line runs both ways from `through` until it meets the sides of the lot that's there.
+pub data Line { through: Point, radians: F64 }
+
+// A line as it fell. `line.through` is the middle of `chord`, and `lot` is the lot that it divided.
+pub data Cut { line: Line, chord: Segment, lot: Size }
+
+// This line doesn't cross a lot.
+pub data Misfit { line: Size }
+
+pub type Division { parcel: Lot, pub readonly lots: List<Lot>, pub readonly cuts: List<Cut> = [] }
+
+pub fn Division.new(parcel: Outline, lines: [Line]) -> Division fails Misfit {
+  sides = List.filled_by(parcel.corners.size, index => Side {
+    bearing: Bearing.nearest(azimuth(geometry.side(parcel.corners, index).span())),
+    source: :course(index),
+  })
+
+  from_lines(Lot { corners: parcel.corners, sides }, lines)
+}
+
+fn from_lines(parcel: Lot, lines: [Line]) -> Division {
+  var division = Division { parcel, lots: [parcel] }
+  for index, line in lines {
+    lot = division.lots.find_where(each => geometry.contains(each.corners, line.through))
+    division.cut(lot else fail Misfit { line: index }, line)
+  }
+
+  division
+}
+
+pub fn Division.lines(self) -> List<Line> { @cuts.map(cut => cut.line) }
+
+// Adds a line. The land on its left keeps the lot's position, and the rest becomes the last lot.
+pub fn Division.cut(edit self, lot: Size, line: Line) fails Misfit {
+  claim if fails { identical(self, old self) }
+
+  misfit = Misfit { line: @cuts.size }
+  whole = @lots[lot]
+  (start, end) = chord_ends(whole.corners, line) else fail misfit
+  forward = Side { bearing: Bearing.nearest(line.radians), source: :line(@cuts.size) }
+  first = piece(whole, start, end, Side { ..forward, bearing: forward.bearing.reversed() })
+  second = piece(whole, end, start, forward)
+
+  turn = geometry.signed_area(whole.corners).sign()
+  if [first, second].any(part => geometry.signed_area(part.corners) * turn < 1) { fail misfit }
+  (left, right) = if turn < 0 { (first, second) } else { (second, first) }
+  @lots[lot] = left
+  @lots.push(right)
+
+  chord = Segment { start: start.point, end: end.point }
+  middle = line.through + heading(line.radians).scale((start.along + end.along) / 2)
+  @cuts.push(Cut { line: Line { ..line, through: middle }, chord, lot })
+}
+
+// A place where a line meets a ring. It's on the side with this position, `along` feet from the
+// line's `through`.
+data Meeting { point: Point, side: Size, is_corner: Bool, along: F64 }
+
+fn meetings(ring: [Point], line: Line) -> List<Meeting> {
+  direction = heading(line.radians)
+  offsets = ring.map(corner => direction.cross(corner - line.through))
+  var found = List<Meeting>()
+  for side in 0..ring.size {
+    (here, next) = (offsets[side], offsets[(side + 1) % ring.size])
+    is_corner = here.abs() <= slack
+    if not is_corner and (next.abs() <= slack or (here < 0) == (next < 0)) { continue }
+    point = if is_corner { ring[side] } else { geometry.side(ring, side).at(here / (here - next)) }
+    found.push(Meeting { point, side, is_corner, along: direction.dot(point - line.through) })
+  }
+
+  found.sorted_by(meeting => meeting.along)
+}
+
+// A line may pass through a ring several times. This finds the stretch nearest to its `through`.
+fn chord_ends(ring: [Point], line: Line) -> (Meeting, Meeting)? {
+  found = meetings(ring, line)
+  var stretches = List<(Meeting, Meeting)>()
+  for index in 1..found.size { stretches.push((found[index - 1], found[index])) }
+  stretches.sort_by(((start, end)) => max(start.along, -end.along))
+  (start, end) = try stretches.first_where(((from, to)) => is_across(ring, from, to))
+  (start, end)
+}
+
+// Whether the stretch between two meetings is inside the ring, and not outside it or along a side.
+fn is_across(ring: [Point], start: Meeting, end: Meeting) -> Bool {
+  apart = (start.side - end.side).abs()
+  is_side = start.is_corner and end.is_corner and (apart == 1 or apart == ring.size - 1)
+  not is_side and geometry.contains(ring, Segment { start: start.point, end: end.point }.at(0.5))
+}
+
+// The part of a lot that's found by following its sides from `start` to `end`, and then `closing`.
+fn piece(whole: Lot, start: Meeting, end: Meeting, closing: Side) -> Lot {
+  count = whole.corners.size
+  var part = Lot { corners: [start.point], sides: [whole.sides[start.side]] }
+  passed = (end.side - start.side + count) % count - (if end.is_corner { 1 } else { 0 })
+  for step in 1..=passed {
+    index = (start.side + step) % count
+    part.corners.push(whole.corners[index])
+    part.sides.push(whole.sides[index])
+  }
+
+  part.corners.push(end.point)
+  part.sides.push(closing)
+  part
+}

@@ -1,0 +1,51 @@
+import ./samples { divided, horseshoe, line_at, rectangle }
+
+fn areas(division: Division) -> List<Text> { division.lots.map(lot => lot.area().to_fixed(2)) }
+
+test "the land on a line's left keeps its lot, whichever way the parcel is described" {
+  parcel = each(rectangle, "E 400; N 300; W 400; S 300")
+  expect areas(divided(parcel, [line_at(100, 20, 0)])) == ["30000.00", "90000.00"]
+  expect areas(divided(parcel, [line_at(100, 20, 180)])) == ["90000.00", "30000.00"]
+}
+
+test "a later line stops at an earlier one" {
+  division = divided(rectangle, [line_at(100, 20, 0), line_at(200, 200, 90)])
+  expect areas(division) == ["30000.00", "30000.00", "60000.00"]
+  expect division.cuts[1].chord.length().is_near(300, slack)
+  expect division.lots.map(lot => lot.is_beside(1)) == [false, true, true]
+}
+
+test "a line from corner to corner makes two triangles" {
+  division = divided("N 300; E 300; S 300; W 300", [line_at(150, 150, 45)])
+  expect division.lots.map(lot => lot.corners.size) == [3, 3]
+}
+
+test "a line cuts off only the arm that it's in" {
+  expect areas(divided(horseshoe, [line_at(50, 200, 90)])) == ["10000.00", "60000.00"]
+  expect areas(divided(horseshoe, [line_at(250, 250, 90)])) == ["5000.00", "65000.00"]
+}
+
+test "a line that's level with a side stops at its corner" {
+  division = divided(horseshoe, [line_at(50, 100, 90)])
+  expect areas(division) == ["20000.00", "50000.00"] and division.lots[0].corners.size == 4
+}
+
+test "a line has to cross a lot, and leave a square foot on each side" {
+  stray = each(line_at(500, 20, 0), line_at(0, 20, 0), line_at(100, 20, 0), line_at(0.5, 0.5, 135))
+  expect divided(rectangle, [line_at(100, 20, 0), stray]) fails Misfit { line: 1 }
+}
+
+test "every place in the parcel is in just one lot" (lines: List<samples.RoughLine>) {
+  division = samples.roughly_divided(horseshoe, lines)
+  expect division.lots.size == division.cuts.size + 1
+  expect division.lots.sum(lot => lot.area()).is_near(70_000, 0.001)
+  expect division.lots.all(lot => geometry.self_crossing(lot.corners) is none)
+  for column in -1..16 {
+    for row in -1..16 {
+      (x, y) = (F64(column) * 20 + 3.14159, F64(row) * 20 + 7.71828)
+      is_inside = 0 < x < 300 and 0 < y < 300 and not (100 < x < 200 and y > 100)
+      owners = division.lots.count(lot => geometry.contains(lot.corners, Point { x, y }))
+      expect owners == if is_inside { 1 } else { 0 }
+    }
+  }
+}
