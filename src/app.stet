@@ -1,15 +1,27 @@
 // The state of the interface, and what the analyst can do to it. There are no ports here.
+part lot_actions
+
+import ./division { Division, letter }
 import ./form { Form }
+import ./geometry
 import ./plan { Plan }
 import ./plat { Plat }
+import ./refusal { Refusal, refusal }
+
+pub type Page = parcel | lots
 
 // The state is copied at each key, so its large parts are shared.
 pub data App {
   plan: Frozen<Plan>,
   // Always that of `plan`.
   plat: Frozen<Plat>,
+  page: Page = :parcel,
   selected_course: Size = 0,
+  selected_lot: Size = 0,
+  selected_line: Size = 0,
   form: Form? = none,
+  // Why the last key did nothing.
+  warning: Text = "",
 }
 
 pub fn App.new(take start: Plan) -> App {
@@ -22,6 +34,12 @@ fn App.revise<E>(edit self, change: fn(edit Plan) fails E) {
   change(edit revised)
   @plat = Frozen.of(Plat.new(revised))
   @plan = Frozen.of(revised)
+  @select_line(@selected_line)
+}
+
+// Runs an action, and shows the reason if it's refused.
+pub fn App.attempt(edit self, action: fn(edit App) fails Refusal) {
+  action(edit self) catch refused { @warning = refused.message }
 }
 
 // Opens the form for courses that go after the selected one.

@@ -1,5 +1,6 @@
 // Divides a parcel into lots. The lines are drawn in order, and each one cuts a single lot in two,
 // from one of its sides to another. So a lot is always one piece, and the lots cover the parcel.
+import math { pi }
 import ./course { Bearing }
 import ./geometry { Point, Segment, azimuth, heading, slack }
 import ./outline { Outline }
@@ -19,6 +20,18 @@ pub fn Lot.is_beside(self, line: Size) -> Bool { @sides.any(side => side.source 
 
 // A dividing line runs both ways from `through` until it meets the sides of the lot that's there.
 pub data Line { through: Point, radians: F64 }
+
+// The line that's square to the middle of a segment. Its left is its west or north side.
+pub fn square_to(base: Segment) -> Line {
+  radians = (azimuth(base.left()) + pi / 4).floor_mod(pi) - pi / 4
+  Line { through: base.at(0.5), radians }
+}
+
+// Lines are called A to Z, then AA, AB and so on.
+pub fn letter(line: Size) -> Text {
+  last = "{Char(u8(line % 26) + 'A')}"
+  if line < 26 { last } else { letter(line / 26 - 1) + last }
+}
 
 // A line as it fell. `line.through` is the middle of `chord`, and `lot` is the lot that it divided.
 pub data Cut { line: Line, chord: Segment, lot: Size }
@@ -48,6 +61,20 @@ fn from_lines(parcel: Lot, lines: [Line]) -> Division {
 }
 
 pub fn Division.lines(self) -> List<Line> { @cuts.map(cut => cut.line) }
+
+// A later line that ends on this one, and so would change if this one were removed.
+pub fn Division.dependent_on(self, line: Size) -> Size? {
+  var others = @lines()
+  _ = others.remove(line)
+  rest = from_lines(@parcel, others) catch misfit { return misfit.line + 1 }
+  for later in line + 1..@cuts.size {
+    if not rest.cuts[later - 1].chord.length().is_near(@cuts[later].chord.length(), slack * 10) {
+      return later
+    }
+  }
+
+  none
+}
 
 // Adds a line. The land on its left keeps the lot's position, and the rest becomes the last lot.
 pub fn Division.cut(edit self, lot: Size, line: Line) fails Misfit {

@@ -49,3 +49,10 @@ test "every place in the parcel is in just one lot" (lines: List<samples.RoughLi
     }
   }
 }
+
+test "a line depends on the one that it ends on, and no other" {
+  division = divided(rectangle, [line_at(100, 20, 0), line_at(300, 20, 0), line_at(350, 200, 90)])
+  expect [0, 1, 2].map(line => division.dependent_on(line))[..] == [none, 2, none]
+}
+
+expect [0, 25, 26, 701, 702].map(line => letter(line)).join(" ") == "A Z AA ZZ AAA"

@@ -118,6 +118,21 @@ pub fn contains(ring: [Point], point: Point) -> Bool {
   crossings_at(ring, point.y).count(x => x < point.x) % 2 == 1
 }
 
+// A point that's well inside a ring, whatever its shape: the middle of a wide run across it.
+pub fn inner_point(ring: [Point]) -> Point {
+  (low, high) = bounds(ring)
+  var best = ring[0], best_score = 0.0
+  for eighth in 1..8 {
+    y = low.y + (high.y - low.y) * F64(eighth) / 8
+    for run in crossings_at(ring, y).chunks(2) {
+      score = (run[1] - run[0]) * F64(eighth * (8 - eighth))
+      if score > best_score { (best, best_score) = (vec2((run[0] + run[1]) / 2, y), score) }
+    }
+  }
+
+  best
+}
+
 // Finds two sides of a ring that meet although they aren't neighbors.
 pub fn self_crossing(ring: [Point]) -> (Size, Size)? {
   segments = sides(ring)

@@ -1,8 +1,10 @@
 // The map of the parcel, with north at the top.
 import extra/tui { Color, Frame, Style }
 import ./app { App }
+import ./division { letter }
 import ./geometry { Point, Segment, origin }
 import ./outline
+import ./plat { Layout }
 import ./sketch { Sketch }
 
 const boundary: Color = :numbered(252)
@@ -10,26 +12,53 @@ const selection: Color = :numbered(220)
 const trouble: Color = :numbered(203)
 const faint = Style { color: :numbered(245) }
 
+const lot_color: Color = :numbered(235)
+const selected_lot_color: Color = :numbered(238)
+const divider: Color = :numbered(117)
+
 pub fn draw(edit frame: Frame, state: App) {
-  places = match state.plat.value {
-    :flawed(_) => outline.follow(origin, state.plan.courses)
-    :closed(parcel) => parcel.corners + [origin]
+  places = if state.plat.parcel() is some(parcel) {
+    parcel.corners + [origin]
+  } else {
+    outline.follow(origin, state.plan.courses)
   }
 
   var sheet = Sketch.new(frame.columns, frame.rows, places)
-  draw_courses(edit sheet, places, state.selected_course)
+  draw_courses(edit sheet, places, if state.page is :parcel { state.selected_course } else { none })
   if state.plat.value is :flawed(:open(_)) { draw_gap(edit sheet, places) }
-  number_corners(edit sheet, places[..state.plan.courses.size])
+  if state.page is :lots and state.plat.value is :laid_out(layout) {
+    draw_lots(edit sheet, layout, state.selected_lot)
+    draw_lines(edit sheet, layout, state.selected_line)
+  } else {
+    number_corners(edit sheet, places[..state.plan.courses.size])
+  }
+
   sheet.paint(edit frame)
   if places.size > 1 {
     frame.put(0, frame.rows - 1, scale_note(sheet), Style { ..faint, background: sketch.paper })
   }
 }
 
-fn draw_courses(edit sheet: Sketch, places: [Point], selected: Size) {
+fn draw_courses(edit sheet: Sketch, places: [Point], selected: Size?) {
   courses = geometry.sides(places)
   for course in courses[..courses.size - 1] { sheet.line(course, boundary) }
-  if selected + 1 < courses.size { sheet.line(courses[selected], selection) }
+  if selected is some(index) and index + 1 < courses.size { sheet.line(courses[index], selection) }
+}
+
+fn draw_lots(edit sheet: Sketch, layout: Layout, selected: Size) {
+  for index, lot in layout.division.lots {
+    sheet.fill(lot.corners, if index == selected { selected_lot_color } else { lot_color })
+    style = Style { color: boundary, bold: true, reverse: index == selected }
+    sheet.label(geometry.inner_point(lot.corners), "{index + 1}", style)
+  }
+}
+
+fn draw_lines(edit sheet: Sketch, layout: Layout, selected: Size) {
+  for index, cut in layout.division.cuts {
+    color = if index == selected { selection } else { divider }
+    sheet.line(cut.chord, color)
+    sheet.label(cut.chord.at(0.75), letter(index), Style { color, bold: index == selected })
+  }
 }
 
 // The gap may be too small to see, so it's labeled too.

@@ -49,8 +49,9 @@ fn Sketch.place(self, point: Point) -> Point {
   vec2(F64(@columns) + offset.x, F64(@rows * 2) - offset.y)
 }
 
-// Rounds down. Anything that's off the sketch becomes -1 or `limit`.
-fn whole(position: F64, limit: Size) -> Int { position.floor().to_int_clamped(-1, limit) }
+// Rounds down, with a nudge so that a line on the border between two dots doesn't waver. Anything
+// that's off the sketch becomes -1 or `limit`.
+fn whole(position: F64, limit: Size) -> Int { (position + 0.001).floor().to_int_clamped(-1, limit) }
 
 pub fn Sketch.line(edit self, segment: Segment, color: Color, is_dashed: Bool = false) {
   dots = Segment { start: @place(segment.start), end: @place(segment.end) }
@@ -70,6 +71,25 @@ pub fn Sketch.line(edit self, segment: Segment, color: Color, is_dashed: Bool = 
     cell.dots |= dot_bits[y % 4][x % 2]
     cell.color = color
   }
+}
+
+// Colors the cells whose middles are inside a ring.
+pub fn Sketch.fill(edit self, ring: [Point], background: Color) {
+  for index in @cells_inside(ring) { @cells[index].background = background }
+}
+
+fn Sketch.cells_inside(self, ring: [Point]) -> List<Size> {
+  dots = ring.map(corner => @place(corner))
+  var inside = List<Size>()
+  for row in 0..@rows {
+    for run in geometry.crossings_at(dots, F64(row * 4 + 2)).chunks(2) {
+      for column in whole((run[0] + 1) / 2, @columns)..whole((run[1] + 1) / 2, @columns) {
+        if column >= 0 { inside.push(row * @columns + column) }
+      }
+    }
+  }
+
+  inside
 }
 
 // Centers a label on a point. It's left out if it would run into an earlier one.

@@ -1,78 +1,78 @@
 // What the screen shows, and what each key does.
+part lots_page, parcel_page
+
 import extra/term_ui as ui
-import extra/tui { Style }
-import ./app { App }
+import extra/tui { Run, Style }
+import ./app { App, Page }
+import ./course { Bearing }
+import ./division { Cut, letter }
 import ./form { Field }
 import ./map
+import ./plat { Layout }
+import ./schedule
 
-const sidebar_width = 40
+const sidebar_width = 42
 const muted = Style { dim: true }
 const good = Style { color: :green }
 const bad = Style { color: :red, bold: true }
 
-const course_columns = [
-  ui.TableColumn { title: "No.", width: :fixed(4), align: :right },
-  ui.TableColumn { title: "Bearing", width: :fixed(14) },
-  ui.TableColumn { title: "Feet", width: :fixed(12), align: :right },
-]
-
-// This runs again after every key or timer, so change the state only inside a handler, such as
-// `if ui.is_pressed(…)`.
-pub fn show(edit state: App) {
-  parcel_page(edit state)
-  if ui.is_pressed(:char('q'), help: "quit") { ui.quit() }
-  ui.key_help()
-  form_dialog(edit state)
+table page_title(page: Page) -> Str {
+  :parcel => "Parcel"
+  :lots   => "Lots"
 }
 
-fn parcel_page(edit state: App) {
+// Each entry is a key, a space and what it does.
+table page_keys(page: Page) -> Str {
+  :parcel => "a add, i insert, e edit, x remove, t tolerance"
+  :lots   => "n new line, Tab next lot, l next line, x remove"
+}
+
+// This runs again after every key, so change the state only inside a handler, such as
+// `if ui.is_pressed(…)`.
+pub fn show(edit state: App) {
+  ui.intercept_keys(_ => {
+    state.warning.clear()
+    false
+  })
+
+  page_tabs(edit state)
   ui.row(height: :fill, () => {
     ui.canvas((edit frame) => map.draw(edit frame, state))
-    ui.column(width: :fixed(sidebar_width), () => {
-      ui.panel("Courses", height: :fill, () => course_table(edit state))
-      ui.panel("Closure", () => closure_summary(state))
+    ui.column(width: :fixed(sidebar_width), () => match state.page {
+      :parcel => parcel_page(edit state)
+      :lots => lots_page(edit state)
     })
   })
 
-  if ui.is_pressed(:char('a'), help: "add") { state.add_courses() }
-  if ui.is_pressed(:char('i'), help: "insert") { state.insert_courses() }
-  if ui.is_pressed(:char('e'), help: "edit") { state.change_course() }
-  if ui.is_pressed(:char('x'), help: "remove") { state.remove_course() }
-  if ui.is_pressed(:char('t'), help: "tolerance") { state.ask_tolerance() }
+  if not state.warning.is_empty() { ui.text(state.warning, style: bad) }
+  key_help("{page_keys(state.page)}, q quit")
+  if ui.is_pressed(:char('q')) { ui.quit() }
+  form_dialog(edit state)
 }
 
-fn closure_summary(state: App) {
-  ui.label("Tolerance: 1 in {state.plan.tolerance.with_commas()}")
-  match state.plat.value {
-    :flawed(flaw) => {
-      ui.text("The outline {flaw}.", style: if flaw is :too_few_courses { muted } else { bad })
-      if flaw is :open(_) { ui.text("Nothing has been corrected.") }
-    }
-    :closed(parcel) => {
-      ui.text("The outline {parcel.closure}.", style: good)
-      if parcel.closure.gap > 0 { ui.text("The compass rule has closed the gap.") }
-      ui.label("Area: {parcel.area().to_fixed(0).with_commas()} sq ft")
-    }
+fn page_tabs(edit state: App) {
+  var runs = List<Run>()
+  for index, page in Page.all {
+    if ui.is_pressed(:char(Char(u8(index) + '1'))) { state.page = page }
+    runs.push(Run {
+      text: " {index + 1} {page_title(page)} ",
+      style: Style { reverse: page == state.page },
+    })
   }
+
+  ui.styled_text(runs, wraps: false)
 }
 
-fn course_table(edit state: App) {
-  courses = state.plan.courses
-  if courses.is_empty() {
-    return ui.text("Press a to enter the survey's first course.")
+// No-break spaces keep each entry on one row.
+fn key_help(entries: Str) {
+  var runs = List<Run>()
+  for entry in entries.split_text(", ") {
+    (key, some(action)) = entry.cut(' ') else panic("a key's help has no action")
+    runs.push(Run { text: key, style: Style { bold: true } })
+    runs.push(Run { text: " {action}".replace(" ", "\u{a0}") + "  ", style: muted })
   }
 
-  state.selected_course = ui.table_list(
-    "courses",
-    course_columns,
-    courses.size,
-    state.selected_course,
-    (row, column) => match column {
-      0 => ui.label("{row + 1}", align: :right)
-      1 => ui.label("{courses[row].bearing}")
-      else => ui.label(courses[row].distance.text().with_commas(), align: :right)
-    },
-  )
+  ui.styled_text(runs)
 }
 
 // Enter moves on to the next field, and submits the form from the last.

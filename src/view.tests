@@ -4,6 +4,8 @@ import ./plan { Plan }
 const up = "\x1b[A"
 const escape = "\x1b"
 const clear_field = "\x15"
+const enter_rectangle = "aN 300; E 400; S 300; W 400\r"
+const lots = "2"
 
 type Desk { state: App = App.new(Plan {}), session: ui.Session }
 
@@ -20,6 +22,8 @@ fn Desk.press(edit self, keys: Str) -> Text {
   frame = @session.render((edit provider) => with ui.View = edit provider { show(edit @state) })
   frame.text()
 }
+
+fn Desk.areas(self) -> List<Int> { @state.plat.layout().schedule.rows.map(row => Int(row.area)) }
 
 fn Desk.distances(self) -> List<Text> { @state.plan.courses.map(course => "{course.distance}") }
 
@@ -71,9 +75,9 @@ test "a tolerance is a whole number from 1" {
 
 test "the map draws the courses to scale, and marks a gap" {
   var desk = desk_after("aN 300; E 600; S 300; W 400\r")
-  expect desk.press("").contains("gap ") and desk.press("").contains("┤ 159 ft")
+  expect desk.press("").contains("gap ") and desk.press("").contains("┤ 169 ft")
 
-  rows = desk.press("e{clear_field}W 600\r").lines().map(line => Text(line.first_chars(40)))
+  rows = desk.press("e{clear_field}W 600\r").lines().map(line => Text(line.first_chars(38)))
   expect not rows.any(row => row.contains("gap"))
   expect rows.count(row => row.chars.any(char => char is '\u{2801}'..='\u{28ff}')) == 9
 }
@@ -82,4 +86,30 @@ test "any size of screen can be drawn" (columns: u8, rows: u8) {
   var desk = desk_after("aN 300; E 600; S 300; W 600\r")
   desk.session.resize((columns, rows))
   _ = desk.press("")
+}
+
+test "n divides the selected lot, and Tab and l choose a lot and a line that are side by side" {
+  var desk = desk_after("{enter_rectangle}{lots}n\tn")
+  expect desk.areas() == [60_000, 30_000, 30_000] and desk.press("").contains("Line B")
+  expect desk.press("\t\t").contains("Line A") and desk.state.selected_lot == 0
+  expect desk.press("l").contains("Line B") and desk.state.selected_lot == 1
+}
+
+test "a line can't be removed while another ends on it" {
+  var desk = desk_after("{enter_rectangle}{lots}nnl")
+  expect desk.press("x").contains("Line B ends on line A")
+  expect not desk.press("l").contains("Line B ends on line A")
+  expect desk.press("xxx").contains("no dividing line yet") and desk.areas() == [120_000]
+}
+
+test "an outline that doesn't close can't be divided" {
+  var desk = desk_after("aN 300; E 400; S 300; W 399\r{lots}n")
+  expect desk.press("").contains("No lots") and desk.state.plan.lines.is_empty()
+}
+
+test "a line that a changed parcel leaves outside is named, and can be removed" {
+  var desk = desk_after("{enter_rectangle}{lots}n1xxxxaN 300; W 400; S 300; E 400\r{lots}")
+  expect desk.press("").contains("Line A no longer crosses a lot")
+  _ = desk.press("x")
+  expect desk.areas() == [120_000]
 }
