@@ -1,9 +1,11 @@
 // The state of the interface, and what the analyst can do to it. There are no ports here.
 part lot_actions
 
-import ./division { Division, letter }
+import ./course { Bearing }
+import ./division { Division, Misfit, letter }
 import ./form { Form }
-import ./geometry
+import ./geometry { Point }
+import ./motion { Motion }
 import ./plan { Plan }
 import ./plat { Plat }
 import ./refusal { Refusal, refusal }
@@ -19,6 +21,8 @@ pub data App {
   selected_course: Size = 0,
   selected_lot: Size = 0,
   selected_line: Size = 0,
+  motion: Motion = :slide,
+  step: Step = :coarse,
   form: Form? = none,
   // Why the last key did nothing.
   warning: Text = "",
@@ -84,6 +88,7 @@ fn App.carry_out(edit self, filled: Form) {
     :change_course(position) => {
       @revise(draft => draft.replace_courses(position, position + 1, filled.fields[0].courses()))
     }
+    :bearing => @turn_line(filled.fields[0].bearing())
     :tolerance => @revise(draft => draft.tolerance = filled.fields[0].count())
   }
 }

@@ -36,6 +36,8 @@ pub fn letter(line: Size) -> Text {
 // A line as it fell. `line.through` is the middle of `chord`, and `lot` is the lot that it divided.
 pub data Cut { line: Line, chord: Segment, lot: Size }
 
+pub fn Cut.left(self) -> Point { heading(@line.radians - pi / 2) }
+
 // This line doesn't cross a lot.
 pub data Misfit { line: Size }
 
@@ -61,6 +63,16 @@ fn from_lines(parcel: Lot, lines: [Line]) -> Division {
 }
 
 pub fn Division.lines(self) -> List<Line> { @cuts.map(cut => cut.line) }
+
+// The same division with one line changed. Each line still divides the lot that it did.
+pub fn Division.with_line(self, changed: Size, line: Line) -> Division fails Misfit {
+  var redrawn = Division { parcel: @parcel, lots: [@parcel] }
+  for index, cut in @cuts {
+    redrawn.cut(cut.lot, if index == changed { line } else { cut.line })
+  }
+
+  redrawn
+}
 
 // A later line that ends on this one, and so would change if this one were removed.
 pub fn Division.dependent_on(self, line: Size) -> Size? {

@@ -1,9 +1,9 @@
 // The dialogs that the analyst types into, and how their fields are read.
-import ./course { Course }
+import ./course { Bearing, Course }
 import ./outline { Tolerance }
 import ./refusal { refusal }
 
-pub type Purpose = insert_courses(Size) | change_course(Size) | tolerance
+pub type Purpose = insert_courses(Size) | change_course(Size) | tolerance | bearing
 
 pub data Field { label: Text, example: Text, value: Text = "" }
 pub data Form { purpose: Purpose, title: Text, fields: List<Field>, hint: Text, error: Text = "" }
@@ -35,6 +35,19 @@ pub fn tolerance(current: Tolerance) -> Form {
     fields: [Field { label: "One part in", example: "10,000", value: current.with_commas() }],
     hint: "The gap may be this share of the perimeter. A larger number is stricter.",
   }
+}
+
+pub fn bearing(line_name: Str) -> Form {
+  Form {
+    purpose: :bearing,
+    title: "Turn line {line_name}",
+    fields: [Field { label: "Bearing", example: "N 45 30 15 E" }],
+    hint: "The line turns about its pivot, or about its middle if it's set to slide.",
+  }
+}
+
+pub fn Field.bearing(self) -> Bearing {
+  course.read_bearing(@value) catch mistake { fail refusal("{@label}: {mistake.message}") }
 }
 
 // A whole number that's at least 1.

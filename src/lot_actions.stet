@@ -1,6 +1,16 @@
 // What the analyst can do on the Lots page.
 part of app
 
+// How far an arrow key moves a line, in feet or in seconds of arc. `corner` has no fixed size.
+pub table Step | feet: F64 | seconds: F64 | slide_title: Str     | pivot_title: Str {
+  finest       | 0.01      | 1            | "0.01 ft"            | "1\""
+  fine         | 0.1       | 15           | "0.1 ft"             | "15\""
+  medium       | 1         | 600          | "1 ft"               | "10'"
+  coarse       | 10        | 3600         | "10 ft"              | "1°"
+  coarsest     | 100       | 36_000       | "100 ft"             | "10°"
+  corner       | 0         | 0            | "to the next corner" | "to the next corner"
+}
+
 // Selects a lot, and a line beside it.
 pub fn App.select_lot(edit self, lot: Size) {
   :laid_out(layout) = @plat.value else return
@@ -47,6 +57,54 @@ pub fn App.remove_line(edit self) {
   }
 
   @revise(draft => _ = draft.lines.remove(line))
+}
+
+pub fn App.change_step(edit self, change: Int) {
+  @step = Step.all.get(Int(@step) + change) else @step
+}
+
+pub fn App.next_motion(edit self) { @motion = Motion.all[(Int(@motion) + 1) % Motion.all.size] }
+
+// Moves the selected line by a step, to whichever of its sides `direction` points to.
+pub fn App.nudge_line(edit self, direction: Point) {
+  divided = @divided()
+  line = @selected_line
+  leftward = divided.cuts[line].left().dot(direction)
+  if leftward.abs() < 0.01 {
+    fail refusal("Line {letter(line)} runs that way. Use the other two arrows.")
+  }
+
+  moved = if @step is :corner {
+    corners = divided.lots.flat_map(lot => lot.corners)
+    @motion.move_to_corner(divided, line, leftward > 0, corners)
+      else fail refusal("Line {letter(line)} can't reach another corner that way.")
+  } else {
+    amount = if @motion is :slide { @step.feet } else { (@step.seconds / 3600).to_radians() }
+    @motion.move(divided, line, amount.copysign(leftward)) catch misfit {
+      fail blocked(line, misfit)
+    }
+  }
+
+  @revise(draft => draft.lines = moved.lines())
+}
+
+pub fn App.ask_bearing(edit self) {
+  _ = @divided()
+  @form = form.bearing(letter(@selected_line))
+}
+
+fn App.turn_line(edit self, bearing: Bearing) {
+  divided = @divided()
+  moved = @motion.turn_to(divided, @selected_line, bearing) catch misfit {
+    fail blocked(@selected_line, misfit)
+  }
+
+  @revise(draft => draft.lines = moved.lines())
+}
+
+fn blocked(line: Size, misfit: Misfit) -> Refusal {
+  if misfit.line == line { return refusal("Line {letter(line)} would leave its lot.") }
+  refusal("Line {letter(misfit.line)} is in the way.")
 }
 
 // The division, for an action that needs a selected line.

@@ -27,6 +27,11 @@ pub fn draw(edit frame: Frame, state: App) {
   draw_courses(edit sheet, places, if state.page is :parcel { state.selected_course } else { none })
   if state.plat.value is :flawed(:open(_)) { draw_gap(edit sheet, places) }
   if state.page is :lots and state.plat.value is :laid_out(layout) {
+    if layout.division.cuts.get(state.selected_line) is some(cut)
+        and state.motion.pivot(cut) is some(pivot) {
+      sheet.label(pivot, "◆", Style { color: selection })
+    }
+
     draw_lots(edit sheet, layout, state.selected_lot)
     draw_lines(edit sheet, layout, state.selected_line)
   } else {

@@ -1,6 +1,7 @@
 // What the screen shows, and what each key does.
 part lots_page, parcel_page
 
+import vectors { vec2 }
 import extra/term_ui as ui
 import extra/tui { Run, Style }
 import ./app { App, Page }
@@ -24,7 +25,7 @@ table page_title(page: Page) -> Str {
 // Each entry is a key, a space and what it does.
 table page_keys(page: Page) -> Str {
   :parcel => "a add, i insert, e edit, x remove, t tolerance"
-  :lots   => "n new line, Tab next lot, l next line, x remove"
+  :lots   => "n new line, ←↑↓→ move, p slide or pivot, +/- step, b bearing, Tab next lot, l next line, x remove"
 }
 
 // This runs again after every key, so change the state only inside a handler, such as

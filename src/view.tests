@@ -2,6 +2,8 @@
 import ./plan { Plan }
 
 const up = "\x1b[A"
+const left = "\x1b[D"
+const right = "\x1b[C"
 const escape = "\x1b"
 const clear_field = "\x15"
 const enter_rectangle = "aN 300; E 400; S 300; W 400\r"
@@ -112,4 +114,21 @@ test "a line that a changed parcel leaves outside is named, and can be removed" 
   expect desk.press("").contains("Line A no longer crosses a lot")
   _ = desk.press("x")
   expect desk.areas() == [120_000]
+}
+
+test "the arrows slide the line across the map, by the step that's chosen" {
+  var desk = desk_after("{enter_rectangle}{lots}n{right}")
+  expect desk.areas() == [63_000, 57_000]
+  expect desk.press("----{left}").contains("slide it 0.01 ft") and desk.areas() == [62_997, 57_003]
+  expect desk.press(up).contains("Use the other two arrows")
+  expect desk.press("++++{right}{right}").contains("Line A would leave its lot")
+  expect desk.areas() == [92_997, 27_003]
+}
+
+test "p makes the arrows pivot the line, and b turns it to a bearing" {
+  var desk = desk_after("{enter_rectangle}{lots}np")
+  expect desk.press(right).contains(`N 01°00'00" E`) and desk.areas() == [60_785, 59_215]
+  expect desk.press("bN 45 W\r").contains(`N 45°00'00" W`) and desk.areas() == [20_000, 100_000]
+  _ = desk.press("++{right}")
+  expect desk.areas() == [30_000, 90_000]
 }

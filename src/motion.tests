@@ -1,0 +1,60 @@
+import ./samples { RoughLine, divided, horseshoe, line_at, rectangle, roughly_divided }
+
+fn areas(result: Division) -> List<Text> { result.lots.map(lot => lot.area().to_fixed(0)) }
+
+fn halves() -> Division { divided(rectangle, [line_at(200, 150, 0)]) }
+
+test "a line that ends on a sliding line follows it, even past its own middle" {
+  start = divided(rectangle, [line_at(100, 150, 0), line_at(250, 200, 90)])
+  expect areas(Motion.slide.move(start, 0, -250)) == ["105000", "5000", "10000"]
+}
+
+test "a line can't slide out of its lot, or past another line" {
+  start = divided(rectangle, [line_at(100, 150, 0), line_at(200, 150, 0)])
+  expect Motion.slide.move(start, 0, 100) fails Misfit { line: 0 }
+  expect Motion.slide.move(start, 0, -150) fails Misfit { line: 1 }
+  expect Motion.slide.move(start, 1, 150) fails Misfit { line: 1 }
+}
+
+test "a pivot keeps one end where it is, and swings the other to the left" {
+  motion = each(Motion.pivot_on_start, Motion.pivot_on_end)
+  moved = motion.move(halves(), 0, pi / 4)
+  expect areas(moved) == ["20000", "100000"]
+  expect motion.move(halves(), 0, 1.6) fails Misfit { line: 0 }
+}
+
+test "a line can be moved from one corner to the next" {
+  start = divided(horseshoe, [line_at(50, 50, 0)])
+  first =
+    Motion.slide.move_to_corner(start, 0, false, start.lots[1].corners) else panic("no corner")
+  expect areas(first) == ["30000", "40000"]
+  expect Motion.slide.move_to_corner(halves(), 0, true, halves().lots[0].corners) is none
+
+  swung = Motion.pivot_on_end.move_to_corner(halves(), 0, true, halves().lots[0].corners)
+    else panic("no corner")
+  expect areas(swung) == ["30000", "90000"] and swung.lots[0].corners.size == 3
+}
+
+test "a line turns to a bearing, whichever way along it that's given" {
+  bearing = course.read_bearing(each("N 45 E", "S 45 W"))
+  expect areas(Motion.slide.turn_to(halves(), 0, bearing)) == ["60000", "60000"]
+  expect areas(Motion.pivot_on_start.turn_to(halves(), 0, bearing)) == ["100000", "20000"]
+
+  steep = Motion.pivot_on_start.move(halves(), 0, 1.2)
+  expect areas(Motion.pivot_on_start.turn_to(steep, 0, bearing)) == ["100000", "20000"]
+}
+
+// Only the lines are kept in the plan, so they have to give the same lots again.
+test "the lines after any move give the same lots" (
+  lines: List<RoughLine>,
+  motion: Motion,
+  line: u8,
+  amount: i8,
+) {
+  start = roughly_divided(horseshoe, lines)
+  if start.cuts.is_empty() { return }
+  distance = if motion is :slide { F64(amount) * 2.5 } else { F64(amount).to_radians() }
+  moved = motion.move(start, line % start.cuts.size, distance) catch _ { return }
+  again = divided(horseshoe, moved.lines())
+  for index, lot in moved.lots { expect lot.area().is_near(again.lots[index].area(), 0.001) }
+}
