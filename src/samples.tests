@@ -36,3 +36,28 @@ pub fn roughly_divided(text: Str, lines: [RoughLine]) -> Division {
 
   result
 }
+
+pub fn ring(corners: [(Int, Int)]) -> List<Point> {
+  corners.map(((x, y)) => Point { x: F64(x), y: F64(y) })
+}
+
+// Turns some points clockwise about the origin.
+pub fn turned(points: [Point], degrees: Int) -> List<Point> {
+  (sin, cos) = (F64(degrees).to_radians().sin(), F64(degrees).to_radians().cos())
+  points.map(point => Point { x: point.x * cos + point.y * sin, y: point.y * cos - point.x * sin })
+}
+
+type BlockStart = Int where -2 <= it <= 9
+type BlockSize = Int where 1 <= it <= 8
+
+// A rectangle of whole squares.
+pub data Block { west: BlockStart, south: BlockStart, width: BlockSize, height: BlockSize }
+
+pub fn Block.has(self, x: Int, y: Int) -> Bool {
+  @west <= x < @west + @width and @south <= y < @south + @height
+}
+
+pub fn Block.corners(self) -> List<Point> {
+  (east, north) = (@west + @width, @south + @height)
+  ring([(@west, @south), (@west, north), (east, north), (east, @south)])
+}
