@@ -1,16 +1,17 @@
 // The state of the interface, and what the analyst can do to it. There are no ports here.
-part lot_actions
+part feature_actions, lot_actions
 
 import ./course { Bearing }
 import ./division { Division, Misfit, letter }
-import ./form { Form }
+import ./feature { Feature }
+import ./form { FeatureKind, Form }
 import ./geometry { Point }
 import ./motion { Motion }
 import ./plan { Plan }
 import ./plat { Plat }
 import ./refusal { Refusal, refusal }
 
-pub type Page = parcel | lots
+pub type Page = parcel | features | lots
 
 // The state is copied at each key, so its large parts are shared.
 pub data App {
@@ -19,6 +20,7 @@ pub data App {
   plat: Frozen<Plat>,
   page: Page = :parcel,
   selected_course: Size = 0,
+  selected_feature: Size = 0,
   selected_lot: Size = 0,
   selected_line: Size = 0,
   motion: Motion = :slide,
@@ -89,6 +91,7 @@ fn App.carry_out(edit self, filled: Form) {
       @revise(draft => draft.replace_courses(position, position + 1, filled.fields[0].courses()))
     }
     :bearing => @turn_line(filled.fields[0].bearing())
+    :feature(kind, position) => @put_feature(position, filled.feature(kind))
     :tolerance => @revise(draft => draft.tolerance = filled.fields[0].count())
   }
 }

@@ -1,9 +1,17 @@
 // The dialogs that the analyst types into, and how their fields are read.
+part feature_form
+
 import ./course { Bearing, Course }
+import ./feature { Feature, Traverse }
 import ./outline { Tolerance }
 import ./refusal { refusal }
 
-pub type Purpose = insert_courses(Size) | change_course(Size) | tolerance | bearing
+pub type Purpose =
+  | insert_courses(Size)
+  | change_course(Size)
+  | tolerance
+  | bearing
+  | feature(FeatureKind, Size)
 
 pub data Field { label: Text, example: Text, value: Text = "" }
 pub data Form { purpose: Purpose, title: Text, fields: List<Field>, hint: Text, error: Text = "" }

@@ -4,6 +4,7 @@ part of view
 const lot_columns = [
   ui.TableColumn { title: "Lot", width: :fixed(3), align: :right },
   ui.TableColumn { title: "Sq ft", align: :right },
+  ui.TableColumn { title: "Usable", align: :right },
 ]
 
 fn lots_page(edit state: App) {
@@ -47,7 +48,7 @@ fn handle_lot_key(edit state: App, event: tui.Event, lot_count: Size) -> Bool {
 fn lot_table(edit state: App, layout: Layout) {
   rows = layout.schedule.rows
   selected = ui.table_list("lots", lot_columns, rows.size, state.selected_lot, (row, column) => {
-    ui.label(if column == 0 { "{row + 1}" } else { rows[row].area.with_commas() }, align: :right)
+    ui.label([row + 1, rows[row].area, rows[row].usable][column].with_commas(), align: :right)
   })
 
   if selected != state.selected_lot { state.select_lot(selected) }

@@ -14,16 +14,16 @@ const faint = Style { color: :numbered(245) }
 
 const lot_color: Color = :numbered(235)
 const selected_lot_color: Color = :numbered(238)
+const water: Color = :numbered(37)
 const divider: Color = :numbered(117)
 
 pub fn draw(edit frame: Frame, state: App) {
-  places = if state.plat.parcel() is some(parcel) {
-    parcel.corners + [origin]
-  } else {
+  places = (state.plat.parcel().corners + [origin]) catch _ {
     outline.follow(origin, state.plan.courses)
   }
 
   var sheet = Sketch.new(frame.columns, frame.rows, places)
+  draw_features(edit sheet, state)
   draw_courses(edit sheet, places, if state.page is :parcel { state.selected_course } else { none })
   if state.plat.value is :flawed(:open(_)) { draw_gap(edit sheet, places) }
   if state.page is :lots and state.plat.value is :laid_out(layout) {
@@ -48,6 +48,24 @@ fn draw_courses(edit sheet: Sketch, places: [Point], selected: Size?) {
   courses = geometry.sides(places)
   for course in courses[..courses.size - 1] { sheet.line(course, boundary) }
   if selected is some(index) and index + 1 < courses.size { sheet.line(courses[index], selection) }
+}
+
+// Each is placed by itself, so that one with a mistake doesn't hide the others.
+fn draw_features(edit sheet: Sketch, state: App) {
+  parcel = state.plat.parcel() catch _ { return }
+  for index, entered in state.plan.features {
+    placed = entered.place(parcel) catch _ { continue }
+    color = if state.page is :features and index == state.selected_feature {
+      selection
+    } else {
+      water
+    }
+
+    if placed.ground is some(ground) {
+      sheet.hatch(ground, '~', water)
+      for side in geometry.sides(ground) { sheet.line(side, color) }
+    }
+  }
 }
 
 fn draw_lots(edit sheet: Sketch, layout: Layout, selected: Size) {

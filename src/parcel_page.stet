@@ -13,7 +13,7 @@ fn parcel_page(edit state: App) {
   if ui.is_pressed(:char('a')) { state.add_courses() }
   if ui.is_pressed(:char('i')) { state.insert_courses() }
   if ui.is_pressed(:char('e')) { state.change_course() }
-  if ui.is_pressed(:char('x')) { state.remove_course() }
+  if ui.is_pressed(:char('x')) { state.attempt(app => app.remove_course()) }
   if ui.is_pressed(:char('t')) { state.ask_tolerance() }
 }
 
@@ -24,10 +24,14 @@ fn closure_summary(state: App) {
     if flaw is :open(_) { ui.text("Nothing has been corrected.") }
   }
 
-  parcel = state.plat.parcel() else return
-  ui.text("The outline {parcel.closure}.", style: good)
-  if parcel.closure.gap > 0 { ui.text("The compass rule has closed the gap.") }
+  parcel = state.plat.parcel() catch _ { return }
+  closure_note(parcel.closure)
   ui.label("Area: {schedule.parent_area(parcel).with_commas()} sq ft")
+}
+
+fn closure_note(closure: Closure) {
+  ui.text("The outline {closure}.", style: good)
+  if closure.gap > 0 { ui.text("The compass rule has closed the gap.") }
 }
 
 fn course_table(edit state: App) {

@@ -1,13 +1,21 @@
 // All that the analyst has entered. Everything else is worked out from this.
 import ./course { Course }
 import ./division { Line }
+import ./feature { Feature }
 import ./outline { Tolerance }
 
-pub data Plan { courses: List<Course> = [], tolerance: Tolerance = 10_000, lines: List<Line> = [] }
+pub data Plan {
+  courses: List<Course> = [],
+  tolerance: Tolerance = 10_000,
+  features: List<Feature> = [],
+  lines: List<Line> = [],
+}
 
-// Puts `added` in place of the courses from `start` up to `end`.
+// Puts `added` in place of the courses from `start` up to `end`. Roads and wetlands stay tied
+// to the courses that they were, whatever those are numbered now.
 pub fn Plan.replace_courses(edit self, start: Size, end: Size, added: [Course]) {
   require start <= end <= @courses.size
 
+  for edit each in @features { each.renumber(start, end, added.size) }
   @courses = (copy @courses[..start]) + added + @courses[end..]
 }

@@ -14,7 +14,7 @@ const dot_bits: [[u32; 2]; 4] = [[0x01, 0x08], [0x02, 0x10], [0x04, 0x20], [0x40
 // The room that's left around the drawing for labels, in dots.
 const margin = 12.0
 
-data Cell { dots: u32 = 0, color: Color = ink, background: Color = paper }
+data Cell { dots: u32 = 0, pattern: Char = ' ', color: Color = ink, background: Color = paper }
 data Label { column: Int, row: Int, text: Text, style: Style }
 
 pub type Sketch {
@@ -78,6 +78,14 @@ pub fn Sketch.fill(edit self, ring: [Point], background: Color) {
   for index in @cells_inside(ring) { @cells[index].background = background }
 }
 
+// Puts a pattern in the cells inside a ring. Lines are drawn over it.
+pub fn Sketch.hatch(edit self, ring: [Point], pattern: Char, color: Color) {
+  for index in @cells_inside(ring) {
+    edit cell = @cells[index]
+    if cell.dots == 0 { (cell.pattern, cell.color) = (pattern, color) }
+  }
+}
+
 fn Sketch.cells_inside(self, ring: [Point]) -> List<Size> {
   dots = ring.map(corner => @place(corner))
   var inside = List<Size>()
@@ -110,7 +118,7 @@ pub fn Sketch.label(edit self, point: Point, text: Str, style: Style) {
 pub fn Sketch.paint(self, edit frame: Frame) {
   for index, cell in @cells {
     braille = Char.of(blank_braille + cell.dots) else panic("all braille patterns are characters")
-    glyph = if cell.dots == 0 { " " } else { "{braille}" }
+    glyph = "{if cell.dots == 0 { cell.pattern } else { braille }}"
     frame.put(index % @columns, index / @columns, glyph, Style {
       color: cell.color,
       background: cell.background,

@@ -1,5 +1,5 @@
 // What the screen shows, and what each key does.
-part lots_page, parcel_page
+part features_page, lots_page, parcel_page
 
 import vectors { vec2 }
 import extra/term_ui as ui
@@ -7,8 +7,11 @@ import extra/tui { Run, Style }
 import ./app { App, Page }
 import ./course { Bearing }
 import ./division { Cut, letter }
+import ./feature { Feature, Shape }
 import ./form { Field }
 import ./map
+import ./outline { Closure }
+import ./overlap
 import ./plat { Layout }
 import ./schedule
 
@@ -18,14 +21,16 @@ const good = Style { color: :green }
 const bad = Style { color: :red, bold: true }
 
 table page_title(page: Page) -> Str {
-  :parcel => "Parcel"
-  :lots   => "Lots"
+  :parcel   => "Parcel"
+  :features => "Roads and wetlands"
+  :lots     => "Lots"
 }
 
 // Each entry is a key, a space and what it does.
 table page_keys(page: Page) -> Str {
-  :parcel => "a add, i insert, e edit, x remove, t tolerance"
-  :lots   => "n new line, ←↑↓→ move, p slide or pivot, +/- step, b bearing, Tab next lot, l next line, x remove"
+  :parcel   => "a add, i insert, e edit, x remove, t tolerance"
+  :features => "w add wetland, e edit, x remove"
+  :lots     => "n new line, ←↑↓→ move, p slide or pivot, +/- step, b bearing, Tab next lot, l next line, x remove"
 }
 
 // This runs again after every key, so change the state only inside a handler, such as
@@ -41,6 +46,7 @@ pub fn show(edit state: App) {
     ui.canvas((edit frame) => map.draw(edit frame, state))
     ui.column(width: :fixed(sidebar_width), () => match state.page {
       :parcel => parcel_page(edit state)
+      :features => features_page(edit state)
       :lots => lots_page(edit state)
     })
   })

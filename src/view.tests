@@ -7,7 +7,9 @@ const right = "\x1b[C"
 const escape = "\x1b"
 const clear_field = "\x15"
 const enter_rectangle = "aN 300; E 400; S 300; W 400\r"
-const lots = "2"
+const features = "2"
+const lots = "3"
+const enter_bog = "wBog\r1\rN 100; E 150\rN 100; E 200; S 100; W 200\r"
 
 type Desk { state: App = App.new(Plan {}), session: ui.Session }
 
@@ -26,6 +28,10 @@ fn Desk.press(edit self, keys: Str) -> Text {
 }
 
 fn Desk.areas(self) -> List<Int> { @state.plat.layout().schedule.rows.map(row => Int(row.area)) }
+
+fn Desk.usable(self) -> List<Int> {
+  @state.plat.layout().schedule.rows.map(row => Int(row.usable))
+}
 
 fn Desk.distances(self) -> List<Text> { @state.plan.courses.map(course => "{course.distance}") }
 
@@ -131,4 +137,33 @@ test "p makes the arrows pivot the line, and b turns it to a bearing" {
   expect desk.press("bN 45 W\r").contains(`N 45°00'00" W`) and desk.areas() == [20_000, 100_000]
   _ = desk.press("++{right}")
   expect desk.areas() == [30_000, 90_000]
+}
+
+test "a wetland is drawn, and isn't usable" {
+  var desk = desk_after("{enter_rectangle}{features}{enter_bog}")
+  expect desk.press("").contains("covers 20,000 sq ft") and desk.press("").contains("~~~")
+  expect desk.press("{lots}n").contains("55,000") and desk.usable() == [55_000, 45_000]
+  _ = desk.press("{features}e\r\r{clear_field}N 100; E 300\r\r")
+  expect desk.usable() == [60_000, 50_000]
+  _ = desk.press("x")
+  expect desk.usable() == [60_000, 60_000]
+}
+
+test "a wetland that doesn't close is refused" {
+  var desk = desk_after("{enter_rectangle}{features}")
+  expect desk.press("wBog\r1\r\rN 100; E 100; S 100; W 99\r").contains("doesn't close")
+  expect desk.state.plan.features.is_empty()
+}
+
+test "a wetland that a stricter tolerance leaves open stops the lots from being reported" {
+  var desk = desk_after("{enter_rectangle}{features}")
+  expect desk.press("wBog\r1\r\rN 100; E 100; S 100; W 99.99\r").contains("compass rule")
+  expect desk.press("1t{clear_field}50000\r{lots}").contains("Bog has to be mended first")
+}
+
+test "a wetland stays tied to its corner when the courses are renumbered" {
+  var desk = desk_after("{enter_rectangle}{features}wBog\r3\r\rS 100; W 100; N 100; E 100\r{lots}n")
+  expect desk.press("1{up}x").contains("Bog is tied to course 3")
+  _ = desk.press("{up}e{clear_field}E 150; E 250\r")
+  expect desk.usable() == [60_000, 50_000]
 }
