@@ -21,6 +21,8 @@ pub fn Segment.span(self) -> Point { @end - @start }
 
 pub fn Segment.length(self) -> F64 { @span().length() }
 
+pub fn Segment.reversed(self) -> Segment { Segment { start: @end, end: @start } }
+
 pub fn Segment.at(self, fraction: F64) -> Point { @start + @span().scale(fraction) }
 
 // The unit vector that points to the segment's left. It's zero if the segment has no length.

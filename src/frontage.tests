@@ -1,0 +1,90 @@
+import ./division { Division }
+import ./road { Stretch }
+import ./samples { Block, divided, line_at, outline_of, rectangle, ring, turned }
+
+fn frontages(parcel: Str, lots: Division, stretch: Stretch) -> List<Feet> {
+  edge = road.along(outline_of(parcel).corners, stretch)
+  lots.lots.map(lot => on_road(lot.corners, [edge], []))
+}
+
+const south_road = Stretch { first: 3, last: 3 }
+
+test "lots share a boundary road, whichever way the parcel is described" {
+  (parcel, course) = each((rectangle, 3), ("E 400; N 300; W 400; S 300", 0))
+  lots = divided(parcel, [line_at(150, 20, 0), line_at(200, 200, 90)])
+  expect frontages(parcel, lots, Stretch { first: course, last: course }) == [150, 0, 250]
+}
+
+test "a lot that meets the road only at the parcel's corner has no frontage" {
+  square = "N 300; E 300; S 300; W 300"
+  expect frontages(square, divided(square, [line_at(150, 150, 45)]), south_road) == [0, 300]
+}
+
+test "a lot that comes to a point on the road has no frontage, however wide or narrow it is" {
+  (first, second) = each((-45.0, 45.0), (-89.9, 89.9), (0.0, 0.01))
+  lines = [first, second].map(
+    degrees => line_at(
+      200 + degrees.to_radians().sin() * 100,
+      degrees.to_radians().cos() * 100,
+      degrees,
+    )
+  )
+  expect frontages(rectangle, divided(rectangle, lines), south_road) == [200, 0, 200]
+}
+
+test "a lot that begins where the road ends has no frontage" {
+  lots = divided(rectangle, [line_at(150, 20, 0)])
+  expect frontages(rectangle, lots, Stretch { ..south_road, from: 100, to: 250 }) == [0, 150]
+  expect frontages(rectangle, lots, Stretch { ..south_road, from: 100, to: 250.01 }) == [0.01, 150]
+}
+
+test "a road can go around a corner, and past the last course" {
+  lots = divided(rectangle, [line_at(150, 20, 0)])
+  expect frontages(rectangle, lots, Stretch { first: 3, last: 0, to: 500 }) == [250, 250]
+}
+
+test "a crossing road gives frontage on one side, and none where it meets another" {
+  parcel = outline_of(rectangle).corners
+  (ground, edges) = road.across(ring([(200, -50), (200, 100), (500, 100)]), 50)
+  expect on_road(parcel, edges, [ground]) == 125 + 225
+  expect on_road(parcel, [road.along(parcel, south_road)], [ground]) == 350
+}
+
+test "a road that can't be laid out is refused" {
+  parcel = outline_of(rectangle).corners
+  stretch = each(
+    Stretch { first: 0, last: 4 },
+    Stretch { ..south_road, to: 400.01 },
+    Stretch { ..south_road, from: 400 },
+  )
+  expect road.along(parcel, stretch) fails _
+  expect road.across(ring([(0, 0), (0, 100), (0, 50)]), 50) fails _
+  expect road.across(ring([(0, 0), (0, 100), (10, 100), (10, 0)]), 50) fails _
+  expect road.across(ring([(0, 0), (0, 200), (100, 200), (100, 100), (-100, 100)]), 20) fails _
+}
+
+// The model counts the lot's squares that share a side with one of the road's.
+test "frontage agrees with a count of squares, however the map is turned" (
+  lot: Block,
+  street: Block,
+  degrees: u16,
+) {
+  var longest = 0
+  for (east, north) in [(1, 0), (-1, 0), (0, 1), (0, -1)] {
+    var squares = 0
+    for x in -2..17 {
+      for y in -2..17 {
+        if lot.has(x, y) and not street.has(x, y) and street.has(x + east, y + north) {
+          squares += 1
+        }
+      }
+    }
+
+    longest = max(longest, squares)
+  }
+
+  middle = F64(street.west) + F64(street.width) / 2
+  centerline = [street.south, street.south + street.height].map(y => Point { x: middle, y: F64(y) })
+  (ground, edges) = road.across(turned(centerline, degrees), F64(street.width))
+  expect on_road(turned(lot.corners(), degrees), edges, [ground]) == Feet(longest)
+}
