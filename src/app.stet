@@ -5,6 +5,7 @@ import ./course { Bearing }
 import ./division { Division, Misfit, letter }
 import ./feature { Feature }
 import ./form { FeatureKind, Form }
+import ./frontage
 import ./geometry { Point }
 import ./motion { Motion }
 import ./plan { Plan }

@@ -1,18 +1,34 @@
 // Roads and wetlands, as the analyst describes them and as they lie on the ground.
-import ./course { Course }
+import ./course { Course, Distance }
 import ./geometry { Point }
 import ./outline { Closure, Outline }
 import ./refusal { Refusal, refusal }
+import ./road { Edge, Stretch }
 
 // Courses that start where `tie` leads to from one of the parcel's corners.
-pub data Traverse { corner: Size, tie: List<Course>, courses: List<Course> }
+pub data Traverse { corner: Size, tie: List<Course>, courses: List<Course> } where courses.size > 0
 
-pub type Shape = wetland(Traverse)
+pub type Shape =
+  | wetland(Traverse)
+  | boundary_road(Stretch)
+  | crossing_road(centerline: Traverse, width: Distance)
 
 pub data Feature { name: Text, shape: Shape }
 
-// `ground` is the land that it takes up, which isn't usable. `closure` is a wetland's.
-pub data Placed { name: Text, ground: List<Point>?, closure: Closure? = none }
+// `ground` is the land that it takes up, which isn't usable. `edges` are a road's, and `closure` is
+// a wetland's.
+pub data Placed {
+  name: Text,
+  ground: List<Point>? = none,
+  edges: List<Edge> = [],
+  closure: Closure? = none,
+}
+
+pub fn Placed.is_road(self) -> Bool { not @edges.is_empty() }
+
+pub fn rights_of_way(features: [Placed]) -> List<List<Point>> {
+  features.filter(each => each.is_road()).filter_map(each => each.ground)
+}
 
 pub fn Feature.place(self, parcel: Outline) -> Placed fails Refusal {
   match @shape {
@@ -23,6 +39,12 @@ pub fn Feature.place(self, parcel: Outline) -> Placed fails Refusal {
       }
 
       Placed { name: @name, ground: wetland.corners, closure: wetland.closure }
+    }
+    :boundary_road(stretch) => Placed { name: @name, edges: [road.along(parcel.corners, stretch)] }
+    :crossing_road(centerline, width) => {
+      path = outline.follow(centerline.start(parcel), centerline.courses)
+      (ground, edges) = road.across(path, F64(width))
+      Placed { name: @name, ground, edges }
     }
   }
 }
@@ -37,7 +59,14 @@ fn Traverse.start(self, parcel: Outline) -> Point {
 pub fn Feature.renumber(edit self, start: Size, end: Size, added: Size) fails Refusal {
   name = copy @name
   match edit @shape {
-    :wetland(boundary) => boundary.corner = renumbered(name, boundary.corner, start, end, added)
+    :wetland(path) | :crossing_road(path, _) =>
+      path.corner = renumbered(name, path.corner, start, end, added)
+    :boundary_road(stretch) => {
+      // If its last course was replaced by several, it runs along all of them.
+      extra = if start <= stretch.last < end { max(added - 1, 0) } else { 0 }
+      stretch.first = renumbered(name, stretch.first, start, end, added)
+      stretch.last = renumbered(name, stretch.last, start, end, added) + extra
+    }
   }
 }
 

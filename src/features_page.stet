@@ -1,9 +1,15 @@
 // The page for roads and wetlands.
 part of view
 
-table shape_title(shape: Shape) -> Str { :wetland(_) => "wetland" }
+table shape_title(shape: Shape) -> Str {
+  :wetland(_)          => "wetland"
+  :boundary_road(_)    => "boundary road"
+  :crossing_road(_, _) => "crossing road"
+}
 
 fn features_page(edit state: App) {
+  if ui.is_pressed(:char('r')) { state.attempt(app => app.add_feature(:boundary_road)) }
+  if ui.is_pressed(:char('c')) { state.attempt(app => app.add_feature(:crossing_road)) }
   if ui.is_pressed(:char('w')) { state.attempt(app => app.add_feature(:wetland)) }
   if ui.is_pressed(:char('e')) { state.change_feature() }
   if ui.is_pressed(:char('x')) { state.remove_feature() }
@@ -27,6 +33,11 @@ fn feature_summary(state: App, selected: Feature) {
   parcel = state.plat.parcel()
   placed = selected.place(parcel)
   if placed.closure is some(closure) { closure_note(closure) }
+  if selected.shape is :boundary_road(_) {
+    length = placed.edges[0].sum(segment => segment.length())
+    ui.text("It runs along {length.to_fixed(2).with_commas()} ft of the boundary.")
+  }
+
   if placed.ground is some(ground) {
     area = overlap.covered_area(parcel.corners, [ground])
     ui.text("It covers {area.to_fixed(0).with_commas()} sq ft of the parcel.")

@@ -1,10 +1,11 @@
 // The dialogs that the analyst types into, and how their fields are read.
 part feature_form
 
-import ./course { Bearing, Course }
+import ./course { Bearing, Course, Distance, Feet }
 import ./feature { Feature, Traverse }
 import ./outline { Tolerance }
 import ./refusal { refusal }
+import ./road { Stretch }
 
 pub type Purpose =
   | insert_courses(Size)
@@ -52,6 +53,18 @@ pub fn bearing(line_name: Str) -> Form {
     fields: [Field { label: "Bearing", example: "N 45 30 15 E" }],
     hint: "The line turns about its pivot, or about its middle if it's set to slide.",
   }
+}
+
+pub fn Field.distance(self) -> Distance {
+  course.read_distance(@value) catch mistake { fail refusal("{@label}: {mistake.message}") }
+}
+
+// A length that may be zero. It's none if the field is blank.
+pub fn Field.feet(self) -> Feet? {
+  if @value.is_blank() { return none }
+  feet =
+    course.read_feet(@value) else fail refusal("{@label}: Write feet, with two decimals at most.")
+  feet
 }
 
 pub fn Field.bearing(self) -> Bearing {

@@ -31,10 +31,14 @@ pub fn App.select_line(edit self, line: Size) {
   @selected_lot = lots.find_where(lot => lot.is_beside(@selected_line)) else 0
 }
 
-// Divides the selected lot, square to the middle of its longest side.
+// Divides the selected lot, square to the middle of its longest stretch of road, or else
+// of its longest side.
 pub fn App.add_line(edit self) {
   layout = @plat.layout()
-  sides = geometry.sides(layout.division.lots[@selected_lot].corners)
+  corners = layout.division.lots[@selected_lot].corners
+  road = layout.features.flat_map(each => each.edges).flat_map(edge => edge)
+  along_roads = frontage.stretches(corners, road, feature.rights_of_way(layout.features))
+  sides = if along_roads.is_empty() { geometry.sides(corners) } else { along_roads }
   base = sides.max_by(side => side.length()) else panic("a lot has sides")
   var divided = copy layout.division
   divided.cut(@selected_lot, division.square_to(base)) catch _ {
@@ -75,7 +79,7 @@ pub fn App.nudge_line(edit self, direction: Point) {
   }
 
   moved = if @step is :corner {
-    corners = divided.lots.flat_map(lot => lot.corners)
+    corners = divided.lots.flat_map(lot => lot.corners) + @road_ends()
     @motion.move_to_corner(divided, line, leftward > 0, corners)
       else fail refusal("Line {letter(line)} can't reach another corner that way.")
   } else {
@@ -86,6 +90,15 @@ pub fn App.nudge_line(edit self, direction: Point) {
   }
 
   @revise(draft => draft.lines = moved.lines())
+}
+
+fn App.road_ends(self) -> List<Point> {
+  var ends = List<Point>()
+  for edge in @plat.layout().features.flat_map(each => each.edges) {
+    ends.extend([edge[0].start, edge[edge.size - 1].end])
+  }
+
+  ends
 }
 
 pub fn App.ask_bearing(edit self) {

@@ -5,6 +5,7 @@ const lot_columns = [
   ui.TableColumn { title: "Lot", width: :fixed(3), align: :right },
   ui.TableColumn { title: "Sq ft", align: :right },
   ui.TableColumn { title: "Usable", align: :right },
+  ui.TableColumn { title: "Frontage", align: :right },
 ]
 
 fn lots_page(edit state: App) {
@@ -48,11 +49,20 @@ fn handle_lot_key(edit state: App, event: tui.Event, lot_count: Size) -> Bool {
 fn lot_table(edit state: App, layout: Layout) {
   rows = layout.schedule.rows
   selected = ui.table_list("lots", lot_columns, rows.size, state.selected_lot, (row, column) => {
-    ui.label([row + 1, rows[row].area, rows[row].usable][column].with_commas(), align: :right)
+    ui.label(cell_text(row, rows[row], column).with_commas(), align: :right)
   })
 
   if selected != state.selected_lot { state.select_lot(selected) }
   ui.label("Together {layout.schedule.parent_area.with_commas()} sq ft, as is the parent")
+}
+
+fn cell_text(lot: Size, row: Row, column: Size) -> Text {
+  match column {
+    0 => "{lot + 1}"
+    1 => "{row.area}"
+    2 => "{row.usable}"
+    else => "{row.frontage()}"
+  }
 }
 
 fn line_summary(state: App, cut: Cut) {

@@ -15,6 +15,7 @@ const faint = Style { color: :numbered(245) }
 const lot_color: Color = :numbered(235)
 const selected_lot_color: Color = :numbered(238)
 const water: Color = :numbered(37)
+const gravel: Color = :numbered(137)
 const divider: Color = :numbered(117)
 
 pub fn draw(edit frame: Frame, state: App) {
@@ -55,16 +56,27 @@ fn draw_features(edit sheet: Sketch, state: App) {
   parcel = state.plat.parcel() catch _ { return }
   for index, entered in state.plan.features {
     placed = entered.place(parcel) catch _ { continue }
+    (pattern, own_color) = if placed.is_road() { ('░', gravel) } else { ('~', water) }
     color = if state.page is :features and index == state.selected_feature {
       selection
     } else {
-      water
+      own_color
     }
 
     if placed.ground is some(ground) {
-      sheet.hatch(ground, '~', water)
+      sheet.hatch(ground, pattern, own_color)
       for side in geometry.sides(ground) { sheet.line(side, color) }
+    } else {
+      for segment in placed.edges[0] { draw_boundary_road(edit sheet, segment, color) }
     }
+  }
+}
+
+// Its width isn't known, so it's a band just outside the parcel.
+fn draw_boundary_road(edit sheet: Sketch, edge: Segment, color: Color) {
+  for dots in [3.0, 3.7, 4.4] {
+    shift = edge.left().scale(-sheet.feet(dots))
+    sheet.line(Segment { start: edge.start + shift, end: edge.end + shift }, color)
   }
 }
 

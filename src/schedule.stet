@@ -1,11 +1,19 @@
 // The schedule of lots: the figures that are reported for each, in whole square feet.
+import ./course { Feet }
 import ./division { Division, Lot }
 import ./feature { Placed }
+import ./frontage
 import ./outline { Outline }
 import ./overlap
 import ./rounding { Parts, apportion, nearest_foot, to_parts }
 
-pub data Row { area: Size, usable: Size }
+pub data Frontage { road: Text, feet: Feet }
+
+// `frontages` has each road that the lot fronts on.
+pub data Row { area: Size, usable: Size, frontages: List<Frontage> }
+
+// The lot's longest frontage on any one road.
+pub fn Row.frontage(self) -> Feet { @frontages.map(each => each.feet).max() else 0 }
 
 pub type Schedule { pub readonly parent_area: Size, pub readonly rows: List<Row> }
   claim @rows.sum(row => row.area) == @parent_area
@@ -20,10 +28,20 @@ pub fn Schedule.new(parcel: Outline, features: [Placed], divided: Division) -> S
     invariant rows.sum(row => row.area) == areas[..index].sum()
 
     usable = usable_feet(areas[index], to_parts(lot.area()), to_parts(unusable_area(lot, features)))
-    rows.push(Row { area: areas[index], usable })
+    rows.push(Row { area: areas[index], usable, frontages: frontages(lot, features) })
   }
 
   Schedule { parent_area: total, rows }
+}
+
+fn frontages(lot: Lot, features: [Placed]) -> List<Frontage> {
+  rights_of_way = feature.rights_of_way(features)
+  features
+    .map(each => Frontage {
+      road: each.name,
+      feet: frontage.on_road(lot.corners, each.edges, rights_of_way),
+    })
+    .filter(each => each.feet > 0)
 }
 
 pub fn unusable_area(lot: Lot, features: [Placed]) -> F64 {

@@ -13,7 +13,7 @@ import ./map
 import ./outline { Closure }
 import ./overlap
 import ./plat { Layout }
-import ./schedule
+import ./schedule { Row }
 
 const sidebar_width = 42
 const muted = Style { dim: true }
@@ -29,7 +29,7 @@ table page_title(page: Page) -> Str {
 // Each entry is a key, a space and what it does.
 table page_keys(page: Page) -> Str {
   :parcel   => "a add, i insert, e edit, x remove, t tolerance"
-  :features => "w add wetland, e edit, x remove"
+  :features => "r boundary road, c crossing road, w wetland, e edit, x remove"
   :lots     => "n new line, ←↑↓→ move, p slide or pivot, +/- step, b bearing, Tab next lot, l next line, x remove"
 }
 

@@ -9,6 +9,7 @@ const clear_field = "\x15"
 const enter_rectangle = "aN 300; E 400; S 300; W 400\r"
 const features = "2"
 const lots = "3"
+const enter_south_road = "rMill Road\r4\r\r\r\r"
 const enter_bog = "wBog\r1\rN 100; E 150\rN 100; E 200; S 100; W 200\r"
 
 type Desk { state: App = App.new(Plan {}), session: ui.Session }
@@ -31,6 +32,10 @@ fn Desk.areas(self) -> List<Int> { @state.plat.layout().schedule.rows.map(row =>
 
 fn Desk.usable(self) -> List<Int> {
   @state.plat.layout().schedule.rows.map(row => Int(row.usable))
+}
+
+fn Desk.frontages(self) -> List<course.Feet> {
+  @state.plat.layout().schedule.rows.map(row => row.frontage())
 }
 
 fn Desk.distances(self) -> List<Text> { @state.plan.courses.map(course => "{course.distance}") }
@@ -166,4 +171,47 @@ test "a wetland stays tied to its corner when the courses are renumbered" {
   expect desk.press("1{up}x").contains("Bog is tied to course 3")
   _ = desk.press("{up}e{clear_field}E 150; E 250\r")
   expect desk.usable() == [60_000, 50_000]
+}
+
+test "a new line is square to the road, and a lot behind it has no frontage" {
+  var desk = desk_after("{enter_rectangle}{features}rElm Street\r1\r\r\r\r{lots}n")
+  expect desk.frontages() == [150, 150] and desk.press("").contains("150.00")
+  _ = desk.press("bN 0 E\r")
+  expect desk.frontages() == [300, 0]
+}
+
+test "a line that's pivoted to the road's corner leaves that lot no frontage" {
+  var desk = desk_after("{enter_rectangle}{features}{enter_south_road}{lots}npp++{left}")
+  expect desk.areas() == [30_000, 90_000] and desk.frontages() == [0, 400]
+}
+
+test "a line can stop where a road ends" {
+  desk = desk_after("{enter_rectangle}{features}rLane\r4\r\r50\r123.45\r{lots}n++{left}")
+  expect desk.frontages() == [0, 73.45] and desk.areas()[1] == 37_035
+}
+
+test "a corner lot counts its longer frontage, and not the two together" {
+  desk = desk_after("{enter_rectangle}{features}{enter_south_road}rElm\r1\r\r\r\r{lots}n")
+  expect desk.frontages() == [300, 200]
+}
+
+test "a crossing road isn't usable, and its wet part is taken out only once" {
+  var desk = desk_after("{enter_rectangle}{features}{enter_bog}cCamp Road\r1\rE 200\rN 300\r50\r")
+  expect desk.press("").contains("covers 15,000 sq ft")
+  expect desk.usable() == [120_000 - 20_000 - 10_000] and desk.frontages() == [300]
+}
+
+test "a road that's opened for editing and submitted is unchanged" {
+  var desk =
+    desk_after("{enter_rectangle}{features}{each("rA\r4\r1\r5\r450\r", "cB\r2\r\rS 45 E 99\r9\r")}")
+  before = copy desk.state.plan.value
+  _ = desk.press("e\r\r\r\r\r")
+  expect before.features.size == 1 and desk.state.plan.value == before and desk.state.form is none
+}
+
+test "a road stays on its course when courses are inserted or split" {
+  var desk =
+    desk_after("{enter_rectangle}{features}{enter_south_road}1e{clear_field}W 100; W 300\r")
+  _ = desk.press("{up}e{clear_field}S 100; S 200\r{lots}")
+  expect desk.frontages() == [400]
 }
