@@ -93,6 +93,7 @@ fn App.carry_out(edit self, filled: Form) {
     }
     :bearing => @turn_line(filled.fields[0].bearing())
     :feature(kind, position) => @put_feature(position, filled.feature(kind))
+    :minimums => @revise(draft => draft.minimums = filled.minimums())
     :tolerance => @revise(draft => draft.tolerance = filled.fields[0].count())
   }
 }

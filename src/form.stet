@@ -1,8 +1,10 @@
 // The dialogs that the analyst types into, and how their fields are read.
 part feature_form
 
+import ./area
 import ./course { Bearing, Course, Distance, Feet }
 import ./feature { Feature, Traverse }
+import ./minimums { Minimums }
 import ./outline { Tolerance }
 import ./refusal { refusal }
 import ./road { Stretch }
@@ -12,6 +14,7 @@ pub type Purpose =
   | change_course(Size)
   | tolerance
   | bearing
+  | minimums
   | feature(FeatureKind, Size)
 
 pub data Field { label: Text, example: Text, value: Text = "" }
@@ -53,6 +56,35 @@ pub fn bearing(line_name: Str) -> Form {
     fields: [Field { label: "Bearing", example: "N 45 30 15 E" }],
     hint: "The line turns about its pivot, or about its middle if it's set to slide.",
   }
+}
+
+pub fn minimums(current: Minimums?) -> Form {
+  (usable, frontage) = if current is some(set) {
+    (set.usable.with_commas(), "{set.frontage}")
+  } else {
+    ("", "")
+  }
+
+  Form {
+    purpose: :minimums,
+    title: "Minimums for a lot",
+    fields: [
+      Field { label: "Usable area", example: "40,000 or 1.5 acres", value: usable },
+      Field { label: "Frontage", example: "feet", value: frontage },
+    ],
+    hint: "Write 0 for one that doesn't apply.",
+  }
+}
+
+pub fn Form.minimums(self) -> Minimums {
+  usable = @fields[0].area()
+  frontage = @fields[1].feet() else fail refusal("Frontage: Write feet, or 0.")
+  Minimums { usable, frontage }
+}
+
+pub fn Field.area(self) -> Size {
+  area.read(@value)
+    else fail refusal("{@label}: Write whole square feet, or acres as in 1.5 acres.")
 }
 
 pub fn Field.distance(self) -> Distance {

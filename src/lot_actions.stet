@@ -101,6 +101,8 @@ fn App.road_ends(self) -> List<Point> {
   ends
 }
 
+pub fn App.ask_minimums(edit self) { @form = form.minimums(@plan.minimums) }
+
 pub fn App.ask_bearing(edit self) {
   _ = @divided()
   @form = form.bearing(letter(@selected_line))

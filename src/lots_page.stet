@@ -6,6 +6,7 @@ const lot_columns = [
   ui.TableColumn { title: "Sq ft", align: :right },
   ui.TableColumn { title: "Usable", align: :right },
   ui.TableColumn { title: "Frontage", align: :right },
+  ui.TableColumn { title: "", width: :fixed(1) },
 ]
 
 fn lots_page(edit state: App) {
@@ -14,6 +15,7 @@ fn lots_page(edit state: App) {
   if ui.is_pressed(:char('x')) { state.attempt(app => app.remove_line()) }
   if ui.is_pressed(:char('l')) { state.select_line(state.selected_line + 1) }
   if ui.is_pressed(:char('b')) { state.attempt(app => app.ask_bearing()) }
+  if ui.is_pressed(:char('m')) { state.ask_minimums() }
   if ui.is_pressed(:char('p')) { state.next_motion() }
   if ui.is_pressed(:char('+')) or ui.is_pressed(:char('=')) { state.change_step(1) }
   if ui.is_pressed(:char('-')) { state.change_step(-1) }
@@ -22,6 +24,11 @@ fn lots_page(edit state: App) {
   }
 
   ui.panel("Lots", height: :fill, () => lot_table(edit state, layout))
+  row = layout.schedule.rows[state.selected_lot]
+  ui.panel(
+    "Lot {state.selected_lot + 1}: {area.in_acres(row.area)}",
+    () => lot_summary(row, state.plan.minimums),
+  )
   if layout.division.cuts.get(state.selected_line) is some(cut) {
     ui.panel("Line {letter(state.selected_line)}", () => line_summary(state, cut))
   }
@@ -47,22 +54,37 @@ fn handle_lot_key(edit state: App, event: tui.Event, lot_count: Size) -> Bool {
 }
 
 fn lot_table(edit state: App, layout: Layout) {
-  rows = layout.schedule.rows
+  (rows, required) = (layout.schedule.rows, state.plan.minimums)
   selected = ui.table_list("lots", lot_columns, rows.size, state.selected_lot, (row, column) => {
-    ui.label(cell_text(row, rows[row], column).with_commas(), align: :right)
+    (text, is_short) = lot_cell(row, rows[row], column, required)
+    ui.label(text, style: if is_short { bad } else { Style {} }, align: :right)
   })
 
   if selected != state.selected_lot { state.select_lot(selected) }
-  ui.label("Together {layout.schedule.parent_area.with_commas()} sq ft, as is the parent")
+  ui.label("Total {layout.schedule.parent_area.with_commas()} sq ft, as the parent")
+  if required is some(least) {
+    ui.label("Needs {least.usable.with_commas()} usable, {least.frontage} frontage", style: muted)
+  }
 }
 
-fn cell_text(lot: Size, row: Row, column: Size) -> Text {
+// A cell's text, and whether it shows something that's short of a minimum.
+fn lot_cell(lot: Size, row: Row, column: Size, required: Minimums?) -> (Text, Bool) {
+  lacks = required.map(least => least.shortfall(row))
   match column {
-    0 => "{lot + 1}"
-    1 => "{row.area}"
-    2 => "{row.usable}"
-    else => "{row.frontage()}"
+    0 => ("{lot + 1}", false)
+    1 => (row.area.with_commas(), false)
+    2 => (row.usable.with_commas(), lacks is some(short) and short.usable > 0)
+    3 => (row.frontage().text().with_commas(), lacks is some(short) and short.frontage > 0)
+    else => {
+      least = required else return ("", false)
+      if least.are_met_by(row) { ("✓", false) } else { ("✗", true) }
+    }
   }
+}
+
+fn lot_summary(row: Row, required: Minimums?) {
+  least = required else return ui.text("Press m to supply the minimums.", style: muted)
+  ui.text("It {least.verdict(row)}.", style: if least.are_met_by(row) { good } else { bad })
 }
 
 fn line_summary(state: App, cut: Cut) {

@@ -3,6 +3,7 @@ import extra/tui { Color, Frame, Style }
 import ./app { App }
 import ./division { letter }
 import ./geometry { Point, Segment, origin }
+import ./minimums { Minimums }
 import ./outline
 import ./plat { Layout }
 import ./sketch { Sketch }
@@ -12,8 +13,6 @@ const selection: Color = :numbered(220)
 const trouble: Color = :numbered(203)
 const faint = Style { color: :numbered(245) }
 
-const lot_color: Color = :numbered(235)
-const selected_lot_color: Color = :numbered(238)
 const water: Color = :numbered(37)
 const gravel: Color = :numbered(137)
 const divider: Color = :numbered(117)
@@ -33,7 +32,7 @@ pub fn draw(edit frame: Frame, state: App) {
       sheet.label(pivot, "◆", Style { color: selection })
     }
 
-    draw_lots(edit sheet, layout, state.selected_lot)
+    draw_lots(edit sheet, layout, state.selected_lot, state.plan.minimums)
     draw_lines(edit sheet, layout, state.selected_line)
   } else {
     number_corners(edit sheet, places[..state.plan.courses.size])
@@ -80,12 +79,26 @@ fn draw_boundary_road(edit sheet: Sketch, edge: Segment, color: Color) {
   }
 }
 
-fn draw_lots(edit sheet: Sketch, layout: Layout, selected: Size) {
+fn draw_lots(edit sheet: Sketch, layout: Layout, selected: Size, required: Minimums?) {
   for index, lot in layout.division.lots {
-    sheet.fill(lot.corners, if index == selected { selected_lot_color } else { lot_color })
+    is_met = required.map(least => least.are_met_by(layout.schedule.rows[index]))
+    sheet.fill(lot.corners, lot_color(is_met, index == selected))
     style = Style { color: boundary, bold: true, reverse: index == selected }
-    sheet.label(geometry.inner_point(lot.corners), "{index + 1}", style)
+    sheet.label(
+      geometry.inner_point(lot.corners),
+      "{index + 1}{if is_met == false { "✗" } else { "" }}",
+      style,
+    )
   }
+}
+
+table lot_color(is_met: Bool?, is_selected: Bool) -> Color {
+  none        | false => :numbered(235)
+  none        | true  => :numbered(238)
+  some(true)  | false => :rgb(18, 48, 26)
+  some(true)  | true  => :rgb(28, 82, 42)
+  some(false) | false => :rgb(62, 22, 22)
+  some(false) | true  => :rgb(104, 32, 32)
 }
 
 fn draw_lines(edit sheet: Sketch, layout: Layout, selected: Size) {

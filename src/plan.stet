@@ -2,6 +2,7 @@
 import ./course { Course }
 import ./division { Line }
 import ./feature { Feature }
+import ./minimums { Minimums }
 import ./outline { Tolerance }
 
 pub data Plan {
@@ -9,6 +10,8 @@ pub data Plan {
   tolerance: Tolerance = 10_000,
   features: List<Feature> = [],
   lines: List<Line> = [],
+  // Until she supplies them, no lot passes or fails.
+  minimums: Minimums? = none,
 }
 
 // Puts `added` in place of the courses from `start` up to `end`. Roads and wetlands stay tied

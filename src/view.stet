@@ -5,17 +5,18 @@ import vectors { vec2 }
 import extra/term_ui as ui
 import extra/tui { Run, Style }
 import ./app { App, Page }
+import ./area
 import ./course { Bearing }
 import ./division { Cut, letter }
 import ./feature { Feature, Shape }
 import ./form { Field }
 import ./map
+import ./minimums { Minimums }
 import ./outline { Closure }
 import ./overlap
 import ./plat { Layout }
 import ./schedule { Row }
 
-const sidebar_width = 42
 const muted = Style { dim: true }
 const good = Style { color: :green }
 const bad = Style { color: :red, bold: true }
@@ -30,7 +31,7 @@ table page_title(page: Page) -> Str {
 table page_keys(page: Page) -> Str {
   :parcel   => "a add, i insert, e edit, x remove, t tolerance"
   :features => "r boundary road, c crossing road, w wetland, e edit, x remove"
-  :lots     => "n new line, ←↑↓→ move, p slide or pivot, +/- step, b bearing, Tab next lot, l next line, x remove"
+  :lots     => "n new line, ←↑↓→ move, p slide or pivot, +/- step, b bearing, m minimums, Tab next lot, l next line, x remove"
 }
 
 // This runs again after every key, so change the state only inside a handler, such as
@@ -44,7 +45,7 @@ pub fn show(edit state: App) {
   page_tabs(edit state)
   ui.row(height: :fill, () => {
     ui.canvas((edit frame) => map.draw(edit frame, state))
-    ui.column(width: :fixed(sidebar_width), () => match state.page {
+    ui.column(width: :fixed(sidebar_width(state)), () => match state.page {
       :parcel => parcel_page(edit state)
       :features => features_page(edit state)
       :lots => lots_page(edit state)
@@ -55,6 +56,12 @@ pub fn show(edit state: App) {
   key_help("{page_keys(state.page)}, q quit")
   if ui.is_pressed(:char('q')) { ui.quit() }
   form_dialog(edit state)
+}
+
+// It's wider for a parcel whose areas have many digits.
+fn sidebar_width(state: App) -> Size {
+  digits = schedule.parent_area(state.plat.parcel()).with_commas().size catch _ { 0 }
+  12 + 3 * max(digits, 10)
 }
 
 fn page_tabs(edit state: App) {

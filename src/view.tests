@@ -215,3 +215,13 @@ test "a road stays on its course when courses are inserted or split" {
   _ = desk.press("{up}e{clear_field}S 100; S 200\r{lots}")
   expect desk.frontages() == [400]
 }
+
+test "each lot is checked against the minimums, once they're supplied" {
+  var desk = desk_after("{enter_rectangle}{features}{enter_south_road}{enter_bog}{lots}n")
+  expect desk.press("").contains("Press m") and not desk.press("").contains("✓")
+
+  wet = desk.press("m48,000\r150\r\t")
+  expect wet.count("✓") == 1 and wet.contains("2✗") and wet.contains("lacks 3,000 sq ft")
+  expect desk.press("{left}{left}{left}").count("✓") == 2
+  expect desk.press("{left}{left}{left}\t").contains("lacks 6,000 sq ft of usable area")
+}
