@@ -11,6 +11,7 @@ import ./motion { Motion }
 import ./plan { Plan }
 import ./plat { Plat }
 import ./refusal { Refusal, refusal }
+import ./target { Target }
 
 pub type Page = parcel | features | lots
 
@@ -94,6 +95,7 @@ fn App.carry_out(edit self, filled: Form) {
     :bearing => @turn_line(filled.fields[0].bearing())
     :feature(kind, position) => @put_feature(position, filled.feature(kind))
     :minimums => @revise(draft => draft.minimums = filled.minimums())
+    :target => @stop_line_at(filled.target(@selected_lot))
     :tolerance => @revise(draft => draft.tolerance = filled.fields[0].count())
   }
 }

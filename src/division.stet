@@ -64,6 +64,12 @@ fn from_lines(parcel: Lot, lines: [Line]) -> Division {
 
 pub fn Division.lines(self) -> List<Line> { @cuts.map(cut => cut.line) }
 
+// Whether a lot that's beside a line is on its left.
+pub fn Division.is_left_of(self, lot: Size, line: Size) -> Bool {
+  forward = Side { bearing: Bearing.nearest(@cuts[line].line.radians), source: :line(line) }
+  @lots[lot].sides.has(forward) == (geometry.signed_area(@parcel.corners) > 0)
+}
+
 // The same division with one line changed. Each line still divides the lot that it did.
 pub fn Division.with_line(self, changed: Size, line: Line) -> Division fails Misfit {
   var redrawn = Division { parcel: @parcel, lots: [@parcel] }

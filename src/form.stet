@@ -8,6 +8,7 @@ import ./minimums { Minimums }
 import ./outline { Tolerance }
 import ./refusal { refusal }
 import ./road { Stretch }
+import ./target { Target }
 
 pub type Purpose =
   | insert_courses(Size)
@@ -15,6 +16,7 @@ pub type Purpose =
   | tolerance
   | bearing
   | minimums
+  | target
   | feature(FeatureKind, Size)
 
 pub data Field { label: Text, example: Text, value: Text = "" }
@@ -80,6 +82,21 @@ pub fn Form.minimums(self) -> Minimums {
   usable = @fields[0].area()
   frontage = @fields[1].feet() else fail refusal("Frontage: Write feet, or 0.")
   Minimums { usable, frontage }
+}
+
+pub fn target(line_name: Str, is_sliding: Bool, lot: Size) -> Form {
+  Form {
+    purpose: :target,
+    title: "{if is_sliding { "Slide" } else { "Pivot" }} line {line_name} until lot {lot + 1} has",
+    fields: [Field { label: "Area", example: "43,560 or 1.5 acres" }],
+    hint: "To count only usable area, add that word, as in 40,000 usable.",
+  }
+}
+
+pub fn Form.target(self, lot: Size) -> Target {
+  typed = @fields[0].value.trim().lower_ascii()
+  amount = Field { ..@fields[0], value: typed.trim_suffix("usable") }
+  Target { lot, area: amount.area(), is_usable: typed.ends_with("usable") }
 }
 
 pub fn Field.area(self) -> Size {

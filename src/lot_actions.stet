@@ -117,6 +117,22 @@ fn App.turn_line(edit self, bearing: Bearing) {
   @revise(draft => draft.lines = moved.lines())
 }
 
+pub fn App.ask_target(edit self) {
+  _ = @divided()
+  @form = form.target(letter(@selected_line), @motion is :slide, @selected_lot)
+}
+
+fn App.stop_line_at(edit self, wanted: Target) {
+  layout = @plat.layout()
+  moved = target.stop_at(layout, @selected_line, @motion, wanted) catch missed {
+    fail refusal(
+      "The line can't stop at that area, and hasn't moved. The nearest found is {missed.nearest.with_commas()} sq ft."
+    )
+  }
+
+  @revise(draft => draft.lines = moved.division.lines())
+}
+
 fn blocked(line: Size, misfit: Misfit) -> Refusal {
   if misfit.line == line { return refusal("Line {letter(line)} would leave its lot.") }
   refusal("Line {letter(misfit.line)} is in the way.")

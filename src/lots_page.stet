@@ -15,6 +15,7 @@ fn lots_page(edit state: App) {
   if ui.is_pressed(:char('x')) { state.attempt(app => app.remove_line()) }
   if ui.is_pressed(:char('l')) { state.select_line(state.selected_line + 1) }
   if ui.is_pressed(:char('b')) { state.attempt(app => app.ask_bearing()) }
+  if ui.is_pressed(:char('t')) { state.attempt(app => app.ask_target()) }
   if ui.is_pressed(:char('m')) { state.ask_minimums() }
   if ui.is_pressed(:char('p')) { state.next_motion() }
   if ui.is_pressed(:char('+')) or ui.is_pressed(:char('=')) { state.change_step(1) }

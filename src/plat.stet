@@ -9,6 +9,11 @@ import ./schedule { Schedule }
 
 pub data Layout { parcel: Outline, features: List<Placed>, division: Division, schedule: Schedule }
 
+// The same land, divided in another way.
+pub fn Layout.redivided(self, divided: Division) -> Layout {
+  Layout { ..self, division: divided, schedule: Schedule.new(@parcel, @features, divided) }
+}
+
 // Something that was entered earlier, and no longer suits the parcel.
 pub type Snag = feature(name: Text, reason: Text) | line(Size)
 

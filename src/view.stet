@@ -31,7 +31,7 @@ table page_title(page: Page) -> Str {
 table page_keys(page: Page) -> Str {
   :parcel   => "a add, i insert, e edit, x remove, t tolerance"
   :features => "r boundary road, c crossing road, w wetland, e edit, x remove"
-  :lots     => "n new line, ←↑↓→ move, p slide or pivot, +/- step, b bearing, m minimums, Tab next lot, l next line, x remove"
+  :lots     => "n new line, ←↑↓→ move, p slide or pivot, +/- step, t target area, b bearing, m minimums, Tab next lot, l next line, x remove"
 }
 
 // This runs again after every key, so change the state only inside a handler, such as

@@ -225,3 +225,11 @@ test "each lot is checked against the minimums, once they're supplied" {
   expect desk.press("{left}{left}{left}").count("✓") == 2
   expect desk.press("{left}{left}{left}\t").contains("lacks 6,000 sq ft of usable area")
 }
+
+test "t stops the line at an area for the selected lot, or leaves it where it was" {
+  var desk = desk_after("{enter_rectangle}{features}{enter_bog}{lots}nt1 acre\r")
+  expect desk.areas() == [43_560, 76_440]
+  _ = desk.press("\tpt40,000 usable\r")
+  expect desk.usable() == [60_000, 40_000]
+  expect desk.press("t3 acres\r").contains("119,999") and desk.usable() == [60_000, 40_000]
+}

@@ -1,0 +1,108 @@
+// Moves a dividing line until a lot beside it has a given area.
+import math { pi }
+import ./division { Division }
+import ./motion { Motion }
+import ./plat { Layout }
+import ./schedule { Schedule }
+import ./geometry
+
+pub data Target { lot: Size, area: Size, is_usable: Bool }
+
+// The line can't reach the target. This is the area nearest to it that the search came across.
+pub data OutOfReach { nearest: Size }
+
+// The line's whole travel is searched in this many strides.
+const strides = 48
+
+// Enough to narrow a stride down to the last digit of a float.
+const halvings = 52
+
+pub spec fn is_met(target: Target, schedule: Schedule) -> Bool {
+  target.lot < schedule.rows.size
+    and target.area
+      == if target.is_usable {
+        schedule.rows[target.lot].usable
+      } else {
+        schedule.rows[target.lot].area
+      }
+}
+
+// The search only proposes a position. It's accepted if the schedule that it gives has the target.
+pub fn stop_at(layout: Layout, line: Size, motion: Motion, target: Target) -> Layout
+    fails OutOfReach {
+  claim if succeeds { is_met(target, result.schedule) }
+
+  var nearest = reported(layout, target)
+  search = Search { layout, line, motion, target }
+  for proposed in search.proposals() {
+    candidate = layout.redivided(proposed)
+    area = reported(candidate, target)
+    if area == target.area { return candidate }
+    if (area - target.area).abs() < (nearest - target.area).abs() { nearest = area }
+  }
+
+  fail OutOfReach { nearest }
+}
+
+fn reported(layout: Layout, target: Target) -> Size {
+  row = layout.schedule.rows[target.lot]
+  if target.is_usable { row.usable } else { row.area }
+}
+
+data Search { layout: read Layout, line: Size, motion: Motion, target: Target }
+
+// Whether the lot has more than the target.
+fn Search.is_over(self, divided: Division) -> Bool {
+  lot = divided.lots[@target.lot]
+  unusable = if @target.is_usable { schedule.unusable_area(lot, @layout.features) } else { 0.0 }
+  lot.area() - unusable > F64(@target.area)
+}
+
+// Positions on each side of every place where the lot's area passes the target or the line has to
+// stop. An area can jump, where the line's end comes to an inward corner, so passing the target
+// isn't always meeting it.
+fn Search.proposals(self) -> List<Division> {
+  start = @layout.division
+  (low, high) = geometry.bounds(@layout.parcel.corners)
+  stride = (if @motion is :slide { (high - low).length() } else { pi }) / strides
+
+  // Moving the line toward the lot shrinks it, so the way that ought to work is tried first.
+  is_leftward = start.is_left_of(@target.lot, @line) == @is_over(start)
+  first = if is_leftward { stride } else { -stride }
+
+  // Where the line is now comes last, since a lot that only rounds to the target may not keep it.
+  @travel(first) + @travel(-first) + [start]
+}
+
+fn Search.travel(self, stride: F64) -> List<Division> {
+  var found = List<Division>(), here = copy @layout.division
+  for _ in 0..=strides {
+    next = @step(here, stride)
+    if next is none or @is_over(next else here) != @is_over(here) {
+      found.append(@narrow(here, stride))
+    }
+
+    here = next else break
+  }
+
+  found
+}
+
+// The line moves from where it last was, so that it keeps to the same part of a winding lot.
+fn Search.step(self, from: Division, amount: F64) -> Division? {
+  moved = @motion.move(from, @line, amount) catch _ { return none }
+  moved
+}
+
+// The last position before something changes within a stride, and the first after it.
+fn Search.narrow(self, from: Division, stride: F64) -> List<Division> {
+  was_over = @is_over(from)
+  var before = copy from, after: Division? = none, amount = stride
+  for _ in 0..halvings {
+    amount /= 2
+    next = @step(before, amount) else continue
+    if @is_over(next) == was_over { before = next } else { after = next }
+  }
+
+  if after is some(past) { [before, past] } else { [before] }
+}

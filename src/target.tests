@@ -1,0 +1,71 @@
+import ./division { Line }
+import ./feature { Feature, Traverse }
+import ./plan { Plan }
+import ./plat { Plat }
+import ./samples { courses, horseshoe, line_at, rectangle }
+
+const lopsided = "N 10 E 400; S 75 30 E 600; S 5 W 250; S 70 W 300; N 70 W 300; N 85 16 23 W 64.96"
+
+const convex = "N 10 E 400; S 75 30 E 600; S 5 W 250; S 70 W 300; N 72 42 05 W 363.07"
+
+fn laid_out(parcel: Str, lines: List<Line>, features: List<Feature> = []) -> Layout {
+  Plat.new(Plan { courses: courses(parcel), lines, features }).layout()
+}
+
+fn total(lot: Size, area: Size) -> Target { Target { lot, area, is_usable: false } }
+
+fn areas(layout: Layout) -> List<Size> { layout.schedule.rows.map(row => row.area) }
+
+test "a line slides to where arithmetic puts it" {
+  moved = stop_at(laid_out(rectangle, [line_at(200, 150, 0)]), 0, :slide, total(0, 43_560))
+  expect areas(moved) == [43_560, 76_440]
+    and moved.division.cuts[0].chord.start.x.is_near(145.2, 0.000_01)
+}
+
+type Share = Int where 2 <= it <= 230_950
+
+test "any area of a convex parcel is reached" (area: Share, motion: Motion, is_second: Bool) {
+  lot = if is_second { 1 } else { 0 }
+  start = laid_out(convex, [line_at(300, 100, 20)])
+  moved = stop_at(start, 0, motion, total(lot, area))
+
+  // Only the lines are kept, so it's what they give that matters.
+  expect areas(laid_out(convex, moved.division.lines()))[lot] == area
+}
+
+test "a lot keeps its target while the rest is divided" (second: u16) {
+  start = laid_out(lopsided, [line_at(200, 100, 10), line_at(400, 100, 33)])
+  first = stop_at(start, 0, :slide, total(0, 43_560))
+  both = stop_at(first, 1, :slide, total(2, second + 2))
+  expect areas(both)[0] == 43_560
+}
+
+test "a usable area is reached across a wetland that has none" {
+  marsh = Traverse {
+    corner: 0,
+    tie: courses("E 100"),
+    courses: courses("N 300; E 200; S 300; W 200"),
+  }
+
+  start =
+    laid_out(rectangle, [line_at(50, 150, 0)], [Feature { name: "Marsh", shape: :wetland(marsh) }])
+  moved = stop_at(start, 0, :slide, Target { lot: 0, area: 45_000, is_usable: true })
+  expect areas(moved)[0] == 105_000
+}
+
+test "a target that's too large is refused, with the most that there is" {
+  start = laid_out(rectangle, [line_at(100, 150, 0), line_at(300, 150, 0)])
+  expect stop_at(start, 0, :slide, total(0, 95_000)) fails OutOfReach { nearest: 89_999 }
+}
+
+test "a target that the area jumps over is refused" {
+  start = laid_out(horseshoe, [line_at(50, 200, 90)])
+  expect stop_at(start, 0, :slide, total(0, 30_000)) fails OutOfReach { nearest: 20_000 }
+  expect areas(stop_at(start, 0, :slide, total(0, 55_000))) == [55_000, 15_000]
+}
+
+// The line comes to lie along the course that it pivots on, and a triangle is left beyond corner 6.
+test "a pivot can't shrink a lot past an inward corner" {
+  start = laid_out(lopsided, [line_at(300, 100, 20)])
+  expect stop_at(start, 0, :pivot_on_start, total(0, 2)) fails OutOfReach { nearest: 562 }
+}
