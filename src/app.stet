@@ -13,7 +13,7 @@ import ./plat { Plat }
 import ./refusal { Refusal, refusal }
 import ./target { Target }
 
-pub type Page = parcel | features | lots
+pub type Page = parcel | features | lots | descriptions
 
 // The state is copied at each key, so its large parts are shared.
 pub data App {

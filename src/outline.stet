@@ -6,6 +6,9 @@ import ./geometry { Point, azimuth, heading, origin }
 // The gap may be one part in this many of the perimeter.
 pub type Tolerance = Int where it >= 1
 
+// How far an outline may go from its first corner. Any line across it then fits in one course.
+const max_reach = max_feet / 2
+
 pub type FineFeet = Decimal(6)
 
 pub data Closure { gap: FineFeet, perimeter: Feet, bearing_home: Bearing }
@@ -66,7 +69,7 @@ pub Flaw is Shown {
   fn text(self) -> Text {
     match self {
       :too_few_courses => "needs at least three courses"
-      :too_large => "goes more than {max_feet.with_commas()} ft from its first corner"
+      :too_large => "goes more than {max_reach.with_commas()} ft from its first corner"
       :open(closure) => {
         gap = F64(closure.gap).to_fixed(2)
         "doesn't close: it {closure}. The gap runs {closure.bearing_home} {gap}"
@@ -93,17 +96,22 @@ pub fn Outline.new(start: Point, courses: [Course], tolerance: Tolerance) -> Out
 
   if courses.size < 3 { fail Flaw.too_few_courses }
   places = follow(start, courses)
-  if places.any(place => (place - start).length() > F64(max_feet)) { fail Flaw.too_large }
+  if is_too_large(places) { fail Flaw.too_large }
   closure = measure_closure(courses)
   if not closure.is_within(tolerance) { fail Flaw.open(closure) }
 
   corners = by_compass_rule(places, courses, closure.perimeter)
+  if is_too_large(corners) { fail Flaw.too_large }
   if geometry.self_crossing(corners) is some((first, second)) { fail Flaw.crosses(first, second) }
   if geometry.signed_area(corners).abs() < 1 { fail Flaw.no_area }
   Outline { corners, closure, tolerance }
 }
 
 pub fn Outline.area(self) -> F64 { geometry.signed_area(@corners).abs() }
+
+fn is_too_large(places: [Point]) -> Bool {
+  places.any(place => (place - places[0]).length() > F64(max_reach) + geometry.slack)
+}
 
 // Shares the gap among the courses, in proportion to their lengths.
 fn by_compass_rule(places: [Point], courses: [Course], perimeter: Feet) -> List<Point> {

@@ -36,7 +36,7 @@ test "an outline has to go once around some land" {
   expect outline_of("N 20; E 10; S 10; W 20; S 10; E 10") fails Flaw.crosses(0, 3)
   expect outline_of("N 20; S 10; E 10; S 10; W 10") fails Flaw.crosses(0, 2)
   expect outline_of("N 10; E 10; N 10; E 10; S 10; W 10; S 10; W 10") fails Flaw.crosses(_, _)
-  expect outline_of("N 1000000; E 1; S 1000000; W 1") fails Flaw.too_large
+  expect outline_of("N 500000; E 2; S 500000; W 2") fails Flaw.too_large
 }
 
 test "any courses give an outline or a flaw" (typed: List<Course>, tolerance: Tolerance) {

@@ -2,9 +2,7 @@ import ./division { Line }
 import ./feature { Feature, Traverse }
 import ./plan { Plan }
 import ./plat { Plat }
-import ./samples { courses, horseshoe, line_at, rectangle }
-
-const lopsided = "N 10 E 400; S 75 30 E 600; S 5 W 250; S 70 W 300; N 70 W 300; N 85 16 23 W 64.96"
+import ./samples { courses, horseshoe, line_at, lopsided, rectangle }
 
 const convex = "N 10 E 400; S 75 30 E 600; S 5 W 250; S 70 W 300; N 72 42 05 W 363.07"
 

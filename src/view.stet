@@ -7,6 +7,7 @@ import extra/tui { Run, Style }
 import ./app { App, Page }
 import ./area
 import ./course { Bearing }
+import ./description
 import ./division { Cut, letter }
 import ./feature { Feature, Shape }
 import ./form { Field }
@@ -22,16 +23,18 @@ const good = Style { color: :green }
 const bad = Style { color: :red, bold: true }
 
 table page_title(page: Page) -> Str {
-  :parcel   => "Parcel"
-  :features => "Roads and wetlands"
-  :lots     => "Lots"
+  :parcel       => "Parcel"
+  :features     => "Roads and wetlands"
+  :lots         => "Lots"
+  :descriptions => "Descriptions"
 }
 
 // Each entry is a key, a space and what it does.
 table page_keys(page: Page) -> Str {
-  :parcel   => "a add, i insert, e edit, x remove, t tolerance"
-  :features => "r boundary road, c crossing road, w wetland, e edit, x remove"
-  :lots     => "n new line, ←↑↓→ move, p slide or pivot, +/- step, t target area, b bearing, m minimums, Tab next lot, l next line, x remove"
+  :parcel       => "a add, i insert, e edit, x remove, t tolerance"
+  :features     => "r boundary road, c crossing road, w wetland, e edit, x remove"
+  :lots         => "n new line, ←↑↓→ move, p slide or pivot, +/- step, t target area, b bearing, m minimums, Tab next lot, l next line, x remove"
+  :descriptions => "↑↓ scroll"
 }
 
 // This runs again after every key, so change the state only inside a handler, such as
@@ -43,19 +46,32 @@ pub fn show(edit state: App) {
   })
 
   page_tabs(edit state)
-  ui.row(height: :fill, () => {
-    ui.canvas((edit frame) => map.draw(edit frame, state))
-    ui.column(width: :fixed(sidebar_width(state)), () => match state.page {
-      :parcel => parcel_page(edit state)
-      :features => features_page(edit state)
-      :lots => lots_page(edit state)
-    })
-  })
+  match state.page {
+    :parcel => beside_map(edit state, (edit same) => parcel_page(edit same))
+    :features => beside_map(edit state, (edit same) => features_page(edit same))
+    :lots => beside_map(edit state, (edit same) => lots_page(edit same))
+    :descriptions => descriptions_page(state)
+  }
 
   if not state.warning.is_empty() { ui.text(state.warning, style: bad) }
   key_help("{page_keys(state.page)}, q quit")
   if ui.is_pressed(:char('q')) { ui.quit() }
   form_dialog(edit state)
+}
+
+fn beside_map(edit state: App, sidebar: fn(edit App)) {
+  ui.row(height: :fill, () => {
+    ui.canvas((edit frame) => map.draw(edit frame, state))
+    ui.column(width: :fixed(sidebar_width(state)), () => sidebar(edit state))
+  })
+}
+
+fn descriptions_page(state: App) {
+  ui.panel("Descriptions", height: :fill, () => {
+    layout = state.plat.layout() catch refused { return ui.text(refused.message, style: bad) }
+    lines = description.lines(state.plan.value, layout)
+    ui.scroll_list("descriptions", lines.size, index => ui.text(lines[index]))
+  })
 }
 
 // It's wider for a parcel whose areas have many digits.

@@ -233,3 +233,11 @@ test "t stops the line at an area for the selected lot, or leaves it where it wa
   expect desk.usable() == [60_000, 40_000]
   expect desk.press("t3 acres\r").contains("119,999") and desk.usable() == [60_000, 40_000]
 }
+
+test "the descriptions can be read to their end, but only for an outline that closes" {
+  var desk = desk_after("{enter_rectangle}{lots}n4")
+  expect desk.press("").contains("LOT 1")
+  expect desk.press("\x1b[F").contains("200.00 feet to the point of beginning")
+  open = desk.press("1e{clear_field}W 399\r4")
+  expect open.contains("doesn't close") and not open.contains("thence")
+}
