@@ -1,5 +1,6 @@
 // The courses of a survey description, such as N 45°30'15" E 250.00, and how they're read and
 // written.
+import json { Json }
 import math { tau }
 
 const right_angle = 90 * 3600
@@ -85,6 +86,16 @@ pub Bearing is Shown {
 pub Course is Shown {
   fn text(self) -> Text { "{@bearing} {@distance}" }
 }
+
+// A saved plan has its bearings as a surveyor would write them.
+pub Bearing is FromText {
+  fn read(text: Str) -> Bearing? {
+    bearing = read_bearing(text) catch _ { return none }
+    bearing
+  }
+}
+
+pub Course is Json
 
 const letters = ascii_set_where(c => c is 'a'..='z')
 const digits = ascii_set_where(c => c is '0'..='9')

@@ -1,6 +1,6 @@
 // Divides a parcel into lots. The lines are drawn in order, and each one cuts a single lot in two,
 // from one of its sides to another. So a lot is always one piece, and the lots cover the parcel.
-import math { pi }
+import math { pi, tau }
 import ./course { Bearing }
 import ./geometry { Point, Segment, azimuth, heading, slack }
 import ./outline { Outline }
@@ -20,6 +20,8 @@ pub fn Lot.is_beside(self, line: Size) -> Bool { @sides.any(side => side.source 
 
 // A dividing line runs both ways from `through` until it meets the sides of the lot that's there.
 pub data Line { through: Point, radians: F64 }
+  where through.x.is_finite() and through.y.is_finite() and radians.is_finite(),
+    "a line's numbers have to be finite"
 
 // The line that's square to the middle of a segment. Its left is its west or north side.
 pub fn square_to(base: Segment) -> Line {
@@ -95,9 +97,10 @@ pub fn Division.dependent_on(self, line: Size) -> Size? {
 }
 
 // Adds a line. The land on its left keeps the lot's position, and the rest becomes the last lot.
-pub fn Division.cut(edit self, lot: Size, line: Line) fails Misfit {
+pub fn Division.cut(edit self, lot: Size, drawn: Line) fails Misfit {
   claim if fails { identical(self, old self) }
 
+  line = Line { ..drawn, radians: drawn.radians.floor_mod(tau) }
   misfit = Misfit { line: @cuts.size }
   whole = @lots[lot]
   (start, end) = chord_ends(whole.corners, line) else fail misfit

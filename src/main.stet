@@ -1,26 +1,47 @@
-// parcels
+// parcels PLAN
 //
-// Draws a parcel from its survey description, and divides it into lots.
+// Draws a parcel from its survey description, and divides it into lots. The work is saved in PLAN
+// as it changes.
 import cli
 import io
+import json
 import screen_io { ScreenIo }
+import system
 import terminal
 import extra/term_ui as ui
 import ./app { App }
-import ./plan { Plan }
+import ./plan_file { PlanFile }
 import ./view
 
-// Draws a parcel from its survey description, and divides it into lots.
-data Options is cli.Cli {}
+// Draws a parcel from its survey description, and divides it into lots. The work is kept in PLAN.
+data Options { plan: cli.File }
+
+Options is cli.Cli { plan as "PLAN" }
 
 // How long the program has to finish after a signal such as SIGTERM.
 const time_to_stop = 5s
 
+// Saving waits this long, so that a key that's held down doesn't wait for the disk at each repeat.
+const save_interval = 250ms
+
+type State { app: App, file: PlanFile }
+
+// It's unsaved after a failure even if the change is undone, since the file may hold either.
+fn State.is_unsaved(self) -> Bool {
+  @app.plan.value != @file.saved.value or @app.save_problem is not none
+}
+
+fn State.save(edit self) {
+  @app.save_problem = none
+  @file.save(@app.plan) catch refused { @app.save_problem = refused.message }
+}
+
 // Takes over the terminal, runs the view until it ends, and then puts the terminal back.
-fn run_on_screen(edit app: App) -> ui.Ending {
+fn run_on_screen(edit state: State) -> ui.Ending {
   (ending, received) = terminal.full_screen(time_to_stop, screen => with ScreenIo = screen.io() {
-    ui.run(edit app, (edit draft, edit provider) => with ui.View = edit provider {
-      view.show(edit draft)
+    ui.run(edit state, (edit draft, edit provider) => with ui.View = edit provider {
+      view.show(edit draft.app)
+      if draft.is_unsaved() and ui.every("save", save_interval) { draft.save() }
     })
   })
 
@@ -29,16 +50,21 @@ fn run_on_screen(edit app: App) -> ui.Ending {
   ending
 }
 
-fn main() -> u8 {
-  _ = cli.read<Options>("parcels") catch e { return cli.report(e) }
-  var app = App.new(Plan {})
-  ending = run_on_screen(edit app) catch e {
-    return io.report(1, "parcels: can't use the terminal: {e}")
-  }
+fn complain(message: Str) -> u8 { io.report(1, "parcels: {system.unquoted_line(message)}") }
 
-  // Save the user's work however it ended, but act on what they chose only after a quit.
-  match ending {
+fn main() -> u8 {
+  options = cli.read<Options>("parcels") catch e { return cli.report(e) }
+  file = PlanFile.open(options.plan.path()) catch refused { return complain(refused.message) }
+  var state = State { app: App.new(file.saved.value), file }
+  exit_code: u8 = match run_on_screen(edit state) {
     :quit => 0
     :interrupted => 130  // as a shell reports Ctrl-C
+  } catch e {
+    complain("can't use the terminal: {e}")
   }
+
+  if state.is_unsaved() { state.save() }
+  problem = state.app.save_problem else return exit_code
+  Console.print(json.encode(state.app.plan.value))
+  complain("can't save the plan, so it's printed above: {problem}")
 }

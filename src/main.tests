@@ -1,37 +1,79 @@
 // These tests run the real main on a fake terminal. Time is simulated, so waiting takes no time.
 import sockets { FakeSignals }
-import system { FakeEnv, FakeLog, FakeStdin, FakeStdout }
+import system { FakeDisk, FakeEnv, FakeLog, FakeStdin, FakeStdout }
 import unix { FakeTerminal }
+import ./plan { Plan }
 
-with Env = FakeEnv.new(),
+with Env = FakeEnv { vars: Map(), arguments: ["farm.json"] },
+  Fs, Disk, FileInfo, FileControl = FakeDisk.new(),
   Log = FakeLog.new(),
   Signals = FakeSignals.new(),
   Stdin = FakeStdin { input: [], stays_open: true },
   Stdout, Console = FakeStdout.new(),
   Terminal = FakeTerminal.new()
 
-test "q quits, and the terminal is put back" {
+const enter_rectangle = "aN 300; E 400; S 300; W 400\r"
+
+fn saved_plan() -> Plan { PlanFile.open("farm.json").saved.value }
+
+test "q saves the plan and puts the terminal back, and the next run carries on" {
   // If the q were lost, the program would rightly keep running.
   run_as_written()
-  Stdin.after(2s, "q")
+  Stdin.after(1s, "{enter_rectangle}3npt43,561\rq")
   expect main() == 0 and Terminal.mode is :normal
-  expect Stdout.out.contains("Courses")
+  expect saved_plan().courses.size == 4
+
+  Stdout.out.clear()
+  Stdin.after(1s, "3")
+  Stdin.after(2s, "q")
+  expect main() == 0 and Stdout.out.contains("43,561") and Stdout.out.contains("76,439")
 }
 
-test "Ctrl-C isn't a success" {
+test "Ctrl-C isn't a success, but the work is saved" {
   run_as_written()
-  Stdin.after(1s, "\x03")
-  expect main() == 130
+  Stdin.after(1s, "{enter_rectangle}\x03")
+  expect main() == 130 and saved_plan().courses.size == 4
 }
 
-test "the terminal is put back after SIGTERM" {
+test "after SIGTERM the terminal is put back and the work is saved" {
   run_as_written()  // If the signal were lost, the program would rightly keep running.
-  Signals.after(1s, :term)
+  Stdin.after(1s, enter_rectangle)
+  Signals.after(1100ms, :term)
   _ = main()
   expect Terminal.mode is :normal and Signals.exit_signal == :term
+  expect saved_plan().courses.size == 4
 }
 
 test "it says so if there's no terminal" {
   Terminal.attached = false
   expect main() == 1 and Log.lines.any(line => line.contains("can't use the terminal"))
+}
+
+test "a file that isn't a plan is left as it is" {
+  contents = each(
+    "notes",
+    `{"name":"some other program's file"}`,
+    `{"tolerance":0}`,
+    `{"lines":[{"through":{"x":1,"y":1},"radians":"NaN"}]}`,
+    `{"courses":[{"bearing":"due north","distance":-5}]}`,
+  )
+  Fs.files["farm.json"] = copy contents.bytes
+  expect main() == 1 and Log.lines.any(line => line.contains("isn't a plan"))
+  expect io.read_text("farm.json") == contents
+}
+
+test "a plan that can't be saved says so on the screen, and is printed at the end" {
+  run_as_written()
+  Fs.free_bytes = 0
+  Stdin.after(1s, enter_rectangle)
+  Stdin.after(2s, "q")
+  expect main() == 1
+  expect Stdout.out.contains("Not saved") and Stdout.out.contains(`"distance":400.00`)
+}
+
+test "any plan that a file can hold reads back, and can be shown" (entered: Plan, page: app.Page) {
+  saved = json.decode<Plan>(json.encode(entered))
+  expect saved == entered
+  var state = App { ..App.new(saved), page }, session = ui.Session.new((80, 24))
+  _ = session.render((edit provider) => with ui.View = edit provider { view.show(edit state) })
 }

@@ -1,4 +1,5 @@
 // All that the analyst has entered. Everything else is worked out from this.
+import json { Json }
 import ./course { Course }
 import ./division { Line }
 import ./feature { Feature }
@@ -13,6 +14,8 @@ pub data Plan {
   // Until she supplies them, no lot passes or fails.
   minimums: Minimums? = none,
 }
+
+pub Plan is Json { is_saved = true }
 
 // Puts `added` in place of the courses from `start` up to `end`. Roads and wetlands stay tied
 // to the courses that they were, whatever those are numbered now.

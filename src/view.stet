@@ -53,6 +53,7 @@ pub fn show(edit state: App) {
     :descriptions => descriptions_page(state)
   }
 
+  if state.save_problem is some(problem) { ui.text("Not saved: {problem}", style: bad) }
   if not state.warning.is_empty() { ui.text(state.warning, style: bad) }
   key_help("{page_keys(state.page)}, q quit")
   if ui.is_pressed(:char('q')) { ui.quit() }
