@@ -30,6 +30,8 @@ pub data App {
   form: Form? = none,
   // Why the last key did nothing.
   warning: Text = "",
+  // What the last key did, if that can't be seen.
+  news: Text = "",
   // Why the plan isn't in its file. This stays until a save works.
   save_problem: Text? = none,
 }

@@ -11,10 +11,14 @@ import terminal
 import extra/term_ui as ui
 import ./app { App }
 import ./plan_file { PlanFile }
+import ./refusal { refusal }
 import ./view
 
 // Draws a parcel from its survey description, and divides it into lots. The work is kept in PLAN.
-data Options { plan: cli.File }
+data Options {
+  plan: cli.File,
+  out: cli.File?,  // write the descriptions here, and not to NAME-descriptions.txt in this folder
+}
 
 Options is cli.Cli { plan as "PLAN" }
 
@@ -36,11 +40,33 @@ fn State.save(edit self) {
   @file.save(@app.plan) catch refused { @app.save_problem = refused.message }
 }
 
+fn descriptions_path(options: Options) -> Path {
+  if options.out is some(file) { return file.path() }
+  plan_path = options.plan.text()
+  name = plan_path.cut_last('/').1 else plan_path
+  "./{name.trim_suffix(".json")}-descriptions.txt"
+}
+
+fn write_descriptions(options: Options, text: Str) -> Text {
+  path = descriptions_path(options)
+  {
+    if io.is_same_file(path, options.plan.path()) {
+      fail refusal("Not written: that's the plan's own file.")
+    }
+
+    io.save(path, text)
+  } catch io.Error(e) {
+    fail refusal("Not written: {e.unquoted()}")
+  }
+
+  "{path.display()}"
+}
+
 // Takes over the terminal, runs the view until it ends, and then puts the terminal back.
-fn run_on_screen(edit state: State) -> ui.Ending {
+fn run_on_screen(edit state: State, options: Options) -> ui.Ending {
   (ending, received) = terminal.full_screen(time_to_stop, screen => with ScreenIo = screen.io() {
     ui.run(edit state, (edit draft, edit provider) => with ui.View = edit provider {
-      view.show(edit draft.app)
+      view.show(edit draft.app, text => write_descriptions(options, text))
       if draft.is_unsaved() and ui.every("save", save_interval) { draft.save() }
     })
   })
@@ -56,7 +82,7 @@ fn main() -> u8 {
   options = cli.read<Options>("parcels") catch e { return cli.report(e) }
   file = PlanFile.open(options.plan.path()) catch refused { return complain(refused.message) }
   var state = State { app: App.new(file.saved.value), file }
-  exit_code: u8 = match run_on_screen(edit state) {
+  exit_code: u8 = match run_on_screen(edit state, options) {
     :quit => 0
     :interrupted => 130  // as a shell reports Ctrl-C
   } catch e {

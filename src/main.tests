@@ -75,5 +75,30 @@ test "any plan that a file can hold reads back, and can be shown" (entered: Plan
   saved = json.decode<Plan>(json.encode(entered))
   expect saved == entered
   var state = App { ..App.new(saved), page }, session = ui.Session.new((80, 24))
-  _ = session.render((edit provider) => with ui.View = edit provider { view.show(edit state) })
+  _ = session.render((edit provider) => with ui.View = edit provider {
+    view.show(edit state, _ => "nowhere")
+  })
+}
+
+test "w writes the descriptions, to a file that's named after the plan" {
+  run_as_written()
+  Stdin.after(1s, "{enter_rectangle}3n4w")
+  Stdin.after(2s, "q")
+  expect main() == 0 and Stdout.out.contains("farm-descriptions.txt")
+  expect io.read_text("farm-descriptions.txt").count("Area: 60,000 square feet") == 2
+}
+
+test "nothing is written for an outline that doesn't close" {
+  run_as_written()
+  Stdin.after(1s, "aN 300; E 400; S 300; W 399\r4wq")
+  expect main() == 0 and not io.exists("farm-descriptions.txt")
+}
+
+test "the descriptions aren't written over the plan" {
+  run_as_written()
+  Env.arguments = ["farm.json", "--out", "./farm.json"]
+  Stdin.after(1s, "{enter_rectangle}4")
+  Stdin.after(2s, "w")
+  Stdin.after(3s, "q")
+  expect main() == 0 and Stdout.out.contains("Not written") and saved_plan().courses.size == 4
 }

@@ -16,6 +16,7 @@ import ./minimums { Minimums }
 import ./outline { Closure }
 import ./overlap
 import ./plat { Layout }
+import ./refusal { Refusal }
 import ./schedule { Row }
 
 const muted = Style { dim: true }
@@ -34,14 +35,15 @@ table page_keys(page: Page) -> Str {
   :parcel       => "a add, i insert, e edit, x remove, t tolerance"
   :features     => "r boundary road, c crossing road, w wetland, e edit, x remove"
   :lots         => "n new line, ←↑↓→ move, p slide or pivot, +/- step, t target area, b bearing, m minimums, Tab next lot, l next line, x remove"
-  :descriptions => "↑↓ scroll"
+  :descriptions => "↑↓ scroll, w write to a file"
 }
 
 // This runs again after every key, so change the state only inside a handler, such as
-// `if ui.is_pressed(…)`.
-pub fn show(edit state: App) {
+// `if ui.is_pressed(…)`. `write` saves the descriptions, and returns the name of their file.
+pub fn show(edit state: App, write: fn(Str) -> Text fails Refusal) {
   ui.intercept_keys(_ => {
     state.warning.clear()
+    state.news.clear()
     false
   })
 
@@ -50,11 +52,12 @@ pub fn show(edit state: App) {
     :parcel => beside_map(edit state, (edit same) => parcel_page(edit same))
     :features => beside_map(edit state, (edit same) => features_page(edit same))
     :lots => beside_map(edit state, (edit same) => lots_page(edit same))
-    :descriptions => descriptions_page(state)
+    :descriptions => descriptions_page(edit state, write)
   }
 
   if state.save_problem is some(problem) { ui.text("Not saved: {problem}", style: bad) }
   if not state.warning.is_empty() { ui.text(state.warning, style: bad) }
+  if not state.news.is_empty() { ui.text(state.news, style: good) }
   key_help("{page_keys(state.page)}, q quit")
   if ui.is_pressed(:char('q')) { ui.quit() }
   form_dialog(edit state)
@@ -67,7 +70,14 @@ fn beside_map(edit state: App, sidebar: fn(edit App)) {
   })
 }
 
-fn descriptions_page(state: App) {
+fn descriptions_page(edit state: App, write: fn(Str) -> Text fails Refusal) {
+  if ui.is_pressed(:char('w')) {
+    state.attempt(app => {
+      text = description.lines(app.plan.value, app.plat.layout()).join("\n") + "\n"
+      app.news = "The descriptions are in {write(text)}."
+    })
+  }
+
   ui.panel("Descriptions", height: :fill, () => {
     layout = state.plat.layout() catch refused { return ui.text(refused.message, style: bad) }
     lines = description.lines(state.plan.value, layout)

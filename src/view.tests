@@ -24,7 +24,10 @@ fn desk_after(keys: Str) -> Desk {
 // Types the keys, and returns the text on the screen.
 fn Desk.press(edit self, keys: Str) -> Text {
   @session.send_keys(keys)
-  frame = @session.render((edit provider) => with ui.View = edit provider { show(edit @state) })
+  frame = @session.render((edit provider) => with ui.View = edit provider {
+    show(edit @state, _ => "nowhere")
+  })
+
   frame.text()
 }
 
