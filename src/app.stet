@@ -20,6 +20,10 @@ pub data App {
   plan: Frozen<Plan>,
   // Always that of `plan`.
   plat: Frozen<Plat>,
+  past: List<Frozen<Plan>> = [],
+  undone: List<Frozen<Plan>> = [],
+  // The line that the last change moved with an arrow key, if it did.
+  nudged_line: Size? = none,
   page: Page = :parcel,
   selected_course: Size = 0,
   selected_feature: Size = 0,
@@ -44,9 +48,31 @@ pub fn App.new(take start: Plan) -> App {
 fn App.revise<E>(edit self, change: fn(edit Plan) fails E) {
   var revised = copy @plan.value
   change(edit revised)
-  @plat = Frozen.of(Plat.new(revised))
-  @plan = Frozen.of(revised)
+  if revised == @plan.value { return }
+  @past.push(@plan)
+  @undone.clear()
+  @adopt(Frozen.of(revised))
+}
+
+fn App.adopt(edit self, take current: Frozen<Plan>) {
+  @plat = Frozen.of(Plat.new(current.value))
+  @plan = current
+  @nudged_line = none
+  @selected_course = min(@selected_course, max(@plan.courses.size - 1, 0))
+  @selected_feature = min(@selected_feature, max(@plan.features.size - 1, 0))
   @select_line(@selected_line)
+}
+
+pub fn App.undo(edit self) {
+  earlier = @past.pop() else fail refusal("There's nothing to undo.")
+  @undone.push(@plan)
+  @adopt(earlier)
+}
+
+pub fn App.redo(edit self) {
+  later = @undone.pop() else fail refusal("There's nothing to redo.")
+  @past.push(@plan)
+  @adopt(later)
 }
 
 // Runs an action, and shows the reason if it's refused.

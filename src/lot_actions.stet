@@ -89,7 +89,11 @@ pub fn App.nudge_line(edit self, direction: Point) {
     }
   }
 
+  // A run of steps with one line is undone all at once.
+  (is_continued, past_size) = (@nudged_line == line, @past.size)
   @revise(draft => draft.lines = moved.lines())
+  if is_continued { @past.truncate(past_size) }
+  @nudged_line = line
 }
 
 fn App.road_ends(self) -> List<Point> {

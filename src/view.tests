@@ -1,7 +1,9 @@
 // A Session runs the view with no terminal.
 import ./plan { Plan }
+import ./samples
 
 const up = "\x1b[A"
+const down = "\x1b[B"
 const left = "\x1b[D"
 const right = "\x1b[C"
 const escape = "\x1b"
@@ -243,4 +245,60 @@ test "the descriptions can be read to their end, but only for an outline that cl
   expect desk.press("\x1b[F").contains("200.00 feet to the point of beginning")
   open = desk.press("1e{clear_field}W 399\r4")
   expect open.contains("doesn't close") and not open.contains("thence")
+}
+
+test "u undoes a change or a run of steps, and U redoes it until there's a new change" {
+  var desk = desk_after("{enter_rectangle}{lots}n{right}{right}xu")
+  expect desk.areas() == [66_000, 54_000]
+  _ = desk.press("u")
+  expect desk.areas() == [60_000, 60_000]
+  _ = desk.press("U{left}u")
+  expect desk.areas() == [66_000, 54_000]
+  expect desk.press("xU").contains("nothing to redo")
+  expect desk.press("uuuuu").contains("nothing to undo") and desk.distances().is_empty()
+}
+
+const wandering_keys: List<Text> = [
+  up,
+  down,
+  left,
+  right,
+  "\t",
+  "n",
+  "n",
+  "l",
+  "p",
+  "+",
+  "-",
+  "x",
+  "u",
+  "U",
+  "i",
+  "e",
+  "1",
+  "2",
+  "3",
+  "3",
+  "4",
+  "t20000\r",
+  "t9000 usable\r",
+  "bN 45 E\r",
+  "m9000\r50\r",
+  "aN 50; E 10; S 50; W 10\r",
+]
+
+test "whatever keys are pressed, the lots add up and undo leads back" (choices: List<u8>) {
+  set_time_limit(120s)
+  var desk = desk_after("a{samples.horseshoe}\r{features}{enter_south_road}{enter_bog}{lots}")
+  for choice in choices.first_items(40) {
+    _ = desk.press(wandering_keys[choice % wandering_keys.size])
+    if desk.state.form is not none { _ = desk.press(escape) }
+    :laid_out(layout) = desk.state.plat.value else continue
+    expect desk.areas().sum() == schedule.parent_area(layout.parcel)
+    expect layout.division.cuts.is_empty()
+      or layout.division.lots[desk.state.selected_lot].is_beside(desk.state.selected_line)
+  }
+
+  _ = desk.press("u".repeat(43))
+  expect desk.state.plan.value == Plan {}
 }
