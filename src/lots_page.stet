@@ -10,7 +10,6 @@ const lot_columns = [
 ]
 
 fn lots_page(edit state: App) {
-  plat = state.plat
   if ui.is_pressed(:char('n')) { state.attempt(app => app.add_line()) }
   if ui.is_pressed(:char('x')) { state.attempt(app => app.remove_line()) }
   if ui.is_pressed(:char('l')) { state.select_line(state.selected_line + 1) }
@@ -20,6 +19,8 @@ fn lots_page(edit state: App) {
   if ui.is_pressed(:char('p')) { state.next_motion() }
   if ui.is_pressed(:char('+')) or ui.is_pressed(:char('=')) { state.change_step(1) }
   if ui.is_pressed(:char('-')) { state.change_step(-1) }
+
+  plat = copy state.plat
   layout = plat.layout() catch refused {
     return ui.panel("No lots", height: :fill, () => ui.text(refused.message, style: bad))
   }
