@@ -5,9 +5,9 @@ import ./feature { Placed }
 import ./frontage
 import ./outline { Outline }
 import ./overlap
-import ./rounding { Parts, apportion, nearest_foot, to_parts }
+import ./rounding { Parts, apportion, is_within_a_foot, nearest_foot, to_parts }
 
-pub data Frontage { road: Text, feet: Feet }
+pub data Frontage { road: Text, feet: Feet } where feet > 0
 
 // `frontages` has each road that the lot fronts on.
 pub data Row { area: Size, usable: Size, frontages: List<Frontage> }
@@ -21,14 +21,39 @@ pub type Schedule { pub readonly parent_area: Size, pub readonly rows: List<Row>
 pub fn parent_area(parcel: Outline) -> Size { nearest_foot(to_parts(parcel.area())) }
 
 pub fn Schedule.new(parcel: Outline, features: [Placed], divided: Division) -> Schedule {
-  total = parent_area(parcel)
-  areas = apportion(total, divided.lots.map(lot => to_parts(lot.area())))
-  var rows = List<Row>()
-  for index, lot in divided.lots {
-    invariant rows.sum(row => row.area) == areas[..index].sum()
+  claim result.parent_area == parent_area(parcel)
+  claim result.rows.size == divided.lots.size
 
-    usable = usable_feet(areas[index], to_parts(lot.area()), to_parts(unusable_area(lot, features)))
-    rows.push(Row { area: areas[index], usable, frontages: frontages(lot, features) })
+  measured = divided.lots.map(lot => Measured {
+    area: to_parts(lot.area()),
+    unusable: to_parts(unusable_area(lot, features)),
+    frontages: frontages(lot, features),
+  })
+
+  from_measurements(parent_area(parcel), measured)
+}
+
+data Measured { area: Parts, unusable: Parts, frontages: List<Frontage> }
+
+spec fn is_faithful(row: Row, lot: Measured) -> Bool {
+  is_within_a_foot(row.area, lot.area)
+    and is_within_a_foot(row.usable, max(lot.area - lot.unusable, 0))
+    and row.usable <= row.area
+    and row.frontages == lot.frontages
+}
+
+fn from_measurements(total: Size, lots: [Measured]) -> Schedule {
+  claim result.parent_area == total and result.rows.size == lots.size
+  claim every index in 0..lots.size { is_faithful(result.rows[index], lots[index]) }
+
+  areas = apportion(total, lots.map(lot => lot.area))
+  var rows = List<Row>()
+  for index, lot in lots {
+    invariant rows.size == index and rows.sum(row => row.area) == areas[..index].sum()
+    invariant every at in 0..index { is_faithful(rows[at], lots[at]) }
+
+    usable = usable_feet(areas[index], lot.area, lot.unusable)
+    rows.push(Row { area: areas[index], usable, frontages: lot.frontages })
   }
 
   Schedule { parent_area: total, rows }
@@ -36,12 +61,13 @@ pub fn Schedule.new(parcel: Outline, features: [Placed], divided: Division) -> S
 
 fn frontages(lot: Lot, features: [Placed]) -> List<Frontage> {
   rights_of_way = feature.rights_of_way(features)
-  features
-    .map(each => Frontage {
-      road: each.name,
-      feet: frontage.on_road(lot.corners, each.edges, rights_of_way),
-    })
-    .filter(each => each.feet > 0)
+  var found = List<Frontage>()
+  for each in features {
+    feet = frontage.on_road(lot.corners, each.edges, rights_of_way)
+    if feet > 0 { found.push(Frontage { road: each.name, feet }) }
+  }
+
+  found
 }
 
 pub fn unusable_area(lot: Lot, features: [Placed]) -> F64 {
@@ -53,8 +79,8 @@ fn usable_feet(area: Size, measured: Parts, unusable: Parts) -> Size {
   claim result <= area
   claim if unusable == 0 { result == area }
   claim if unusable > 0 and unusable >= measured { result == 0 }
-  claim if rounding.is_within_a_foot(area, measured) and unusable <= measured {
-    rounding.is_within_a_foot(result, measured - unusable)
+  claim if is_within_a_foot(area, measured) and unusable <= measured {
+    is_within_a_foot(result, measured - unusable)
   }
 
   if unusable == 0 { return area }
