@@ -67,3 +67,11 @@ test "a pivot can't shrink a lot past an inward corner" {
   start = laid_out(lopsided, [line_at(300, 100, 20)])
   expect stop_at(start, 0, :pivot_on_start, total(0, 2)) fails OutOfReach { nearest: 562 }
 }
+
+test "the largest parcel is still divided to the square foot" {
+  start = laid_out("N 10 E 350000; S 80 E 350000; S 10 W 350000; N 80 W 350000", [
+    line_at(200_000, 100_000, 17),
+  ])
+  moved = stop_at(start, 0, each(Motion.all), total(0, 41_234_567_891))
+  expect areas(moved) == [41_234_567_891, 122_500_000_000 - 41_234_567_891]
+}
