@@ -56,7 +56,11 @@ pub fn show(edit state: App, write: fn(Str) -> Text fails Refusal) {
   }
 
   if state.save_problem is some(problem) { ui.text("Not saved: {problem}", style: bad) }
-  if not state.warning.is_empty() { ui.text(state.warning, style: bad) }
+  if not state.warning.is_empty() {
+    // It may quote a name of any length.
+    ui.column(height: :at_most(2), () => ui.text(state.warning, style: bad))
+  }
+
   if not state.news.is_empty() { ui.text(state.news, style: good) }
   key_help("{page_keys(state.page)}, u undo, U redo, q quit")
   if ui.is_pressed(:char('u')) { state.attempt(app => app.undo()) }

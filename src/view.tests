@@ -302,3 +302,18 @@ test "whatever keys are pressed, the lots add up and undo leads back" (choices: 
   _ = desk.press("u".repeat(43))
   expect desk.state.plan.value == Plan {}
 }
+
+test "any roads, wetlands and lines can be shown on a parcel" (extras: Plan, page: Page) {
+  entered = Plan { ..extras, courses: samples.courses(samples.horseshoe) }
+  var desk = Desk { state: App { ..App.new(entered), page }, session: ui.Session.new((80, 24)) }
+  expect desk.press("n").contains("quit")
+}
+
+test "a warning with a very long name in it leaves room for the page" {
+  var desk =
+    desk_after("{enter_rectangle}{features}r\x1b[200~{"Long ".repeat(500)}\x1b[201~\r4\r\r\r\r")
+  screen = desk.press("1x")
+  expect screen.contains("Long Long")
+    and screen.contains("120,000 sq ft")
+    and screen.contains("quit")
+}
