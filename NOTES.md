@@ -14,3 +14,30 @@
 5. A line that I send to a target area stops at exactly that area, or else stays where it was and tells me why.
 6. A new description, followed on the ground, gives the lot that I saw.
 7. My work isn't lost, and a file that can't be read isn't overwritten.
+
+## Other rules
+**The outline**
+- Bearings are in whole seconds and distances in hundredths of a foot. Decimal degrees are refused, since 45.3015 can also mean 45°30'15".
+- A course is at most 1,000,000 feet, and an outline stays within 500,000 feet of its first corner, so that areas can be measured to the square foot. It can't touch or cross itself.
+- A gap within tolerance is shared among the courses by the compass rule, so a lot's sides may differ a little from the courses as entered. Those are never changed.
+- For a larger gap the program shows the course that would close it, but has no command that does so.
+
+**Roads and wetlands**
+- A wetland's outline has to close within the same tolerance as the parcel's.
+- Roads and wetlands may overlap, and may reach outside the parcel. Land that's under several is taken out once.
+- Each road that's entered is a separate road, even if two have the same name. A lot's stretches along one road are added together.
+- A lot on both sides of a crossing road, or around its end, counts only the longest side. The mouth of a crossing road isn't frontage on the road that it meets. Wet land along a road is still frontage.
+- Roads and wetlands stay tied to their courses when those are renumbered, and such a course can't be removed.
+
+**Lots**
+- A dividing line is straight, and cuts one lot into two of at least a square foot each. Lines that end on it follow it when it moves, and it can't be removed before them.
+- Lots are numbered and lines are lettered in the order that they were made, so removing a line changes the later ones' names.
+- When the courses change, the lines stay where they were, measured from the first corner. If a line, road or wetland no longer fits, no lots are reported until it's mended or removed.
+- Areas are rounded by largest remainder, so a lot of whole square feet keeps its area. Frontage is rounded to the nearest hundredth of a foot. The minimums are compared with those reported figures.
+- Acres that are typed are rounded up to a square foot, and acres that are shown are rounded down.
+- A new description is rounded to seconds and hundredths, so an area that's worked out from it can differ a little from the reported one. Each states its own gap, with a warning if that's outside the tolerance.
+
+**Files**
+- If the plan can't be saved, or another program has changed its file, the screen says so. The plan is then printed at exit, with exit code 1.
+- The descriptions' file is replaced at each `w`, and isn't kept up to date in between.
+- Undo goes back to the start of this run. A run of arrow steps with one line is undone as one change.
