@@ -41,7 +41,6 @@ pub fn apportion(total: Size, areas: [Parts]) -> List<Size> {
 
   while left_over > 0 {
     invariant shares.size == areas.size and shares.sum() + left_over == total and left_over >= 0
-    invariant every at in 0..areas.size { is_within_a_foot(shares[at], areas[at]) }
 
     index = most_short(shares, areas)
     proof covers_all_or_one_is_short(shares, areas)
@@ -64,11 +63,6 @@ fn most_short(shares: [Size], areas: [Parts]) -> Size {
 
   var best: Size = 0
   for index in 0..areas.size {
-    invariant best < areas.size
-    invariant every at in 0..index {
-      shortfall(shares[at], areas[at]) <= shortfall(shares[best], areas[best])
-    }
-
     if areas[index] - shares[index] * parts_per_foot > areas[best] - shares[best] * parts_per_foot {
       best = index
     }

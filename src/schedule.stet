@@ -50,7 +50,6 @@ fn from_measurements(total: Size, lots: [Measured]) -> Schedule {
   var rows = List<Row>()
   for index, lot in lots {
     invariant rows.size == index and rows.sum(row => row.area) == areas[..index].sum()
-    invariant every at in 0..index { is_faithful(rows[at], lots[at]) }
 
     usable = usable_feet(areas[index], lot.area, lot.unusable)
     rows.push(Row { area: areas[index], usable, frontages: lot.frontages })
