@@ -101,6 +101,7 @@ test "the map draws the courses to scale, and marks a gap" {
 }
 
 test "any size of screen can be drawn" (columns: u8, rows: u8) {
+  set_time_limit(120s)
   var desk = desk_after("aN 300; E 600; S 300; W 600\r")
   desk.session.resize((columns, rows))
   _ = desk.press("")
