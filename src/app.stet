@@ -16,29 +16,30 @@ import ./target { Target }
 pub type Page = parcel | features | lots | descriptions
 
 // The state is copied at each key, so its large parts are shared.
-pub data App {
-  plan: Frozen<Plan>,
-  // Always that of `plan`.
-  plat: Frozen<Plat>,
+pub type App {
+  pub readonly plan: Frozen<Plan>,
+  pub readonly plat: Frozen<Plat>,
   past: List<Frozen<Plan>> = [],
   undone: List<Frozen<Plan>> = [],
   // The line that the last change moved with an arrow key, if it did.
   nudged_line: Size? = none,
-  page: Page = :parcel,
-  selected_course: Size = 0,
-  selected_feature: Size = 0,
-  selected_lot: Size = 0,
-  selected_line: Size = 0,
-  motion: Motion = :slide,
-  step: Step = :coarse,
-  form: Form? = none,
+  pub page: Page = :parcel,
+  pub selected_course: Size = 0,
+  pub selected_feature: Size = 0,
+  pub readonly selected_lot: Size = 0,
+  pub readonly selected_line: Size = 0,
+  pub readonly motion: Motion = :slide,
+  pub readonly step: Step = :coarse,
+  pub form: Form? = none,
   // Why the last key did nothing.
-  warning: Text = "",
+  pub warning: Text = "",
   // What the last key did, if that can't be seen.
-  news: Text = "",
+  pub news: Text = "",
   // Why the plan isn't in its file. This stays until a save works.
-  save_problem: Text? = none,
+  pub save_problem: Text? = none,
 }
+  // What's shown is never out of date, so the next run shows the same from the saved plan.
+  claim identical(@plat.value, Plat.new(@plan.value))
 
 pub fn App.new(take start: Plan) -> App {
   App { plat: Frozen.of(Plat.new(start)), plan: Frozen.of(start) }

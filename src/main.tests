@@ -74,7 +74,8 @@ test "a plan that can't be saved says so on the screen, and is printed at the en
 test "any plan that a file can hold reads back, and can be shown" (entered: Plan, page: app.Page) {
   saved = json.decode<Plan>(json.encode(entered))
   expect saved == entered
-  var state = App { ..App.new(saved), page }, session = ui.Session.new((80, 24))
+  var state = App.new(saved), session = ui.Session.new((80, 24))
+  state.page = page
   _ = session.render((edit provider) => with ui.View = edit provider {
     view.show(edit state, _ => "nowhere")
   })

@@ -306,7 +306,8 @@ test "whatever keys are pressed, the lots add up and undo leads back" (choices: 
 
 test "any roads, wetlands and lines can be shown on a parcel" (extras: Plan, page: Page) {
   entered = Plan { ..extras, courses: samples.courses(samples.horseshoe) }
-  var desk = Desk { state: App { ..App.new(entered), page }, session: ui.Session.new((80, 24)) }
+  var desk = Desk { state: App.new(entered), session: ui.Session.new((80, 24)) }
+  desk.state.page = page
   expect desk.press("n").contains("quit")
 }
 
