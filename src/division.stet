@@ -100,10 +100,9 @@ pub fn Division.dependent_on(self, line: Size) -> Size? {
 pub fn Division.cut(edit self, lot: Size, drawn: Line) fails Misfit {
   claim if fails { identical(self, old self) }
 
-  line = Line { ..drawn, radians: drawn.radians.floor_mod(tau) }
   misfit = Misfit { line: @cuts.size }
   whole = @lots[lot]
-  (start, end) = chord_ends(whole.corners, line) else fail misfit
+  (line, start, end) = settle(whole.corners, drawn) else fail misfit
   forward = Side { bearing: Bearing.nearest(line.radians), source: :line(@cuts.size) }
   first = piece(whole, start, end, Side { ..forward, bearing: forward.bearing.reversed() })
   second = piece(whole, end, start, forward)
@@ -113,10 +112,25 @@ pub fn Division.cut(edit self, lot: Size, drawn: Line) fails Misfit {
   (left, right) = if turn < 0 { (first, second) } else { (second, first) }
   @lots[lot] = left
   @lots.push(right)
+  @cuts.push(Cut { line, chord: Segment { start: start.point, end: end.point }, lot })
+}
 
-  chord = Segment { start: start.point, end: end.point }
-  middle = line.through + heading(line.radians).scale((start.along + end.along) / 2)
-  @cuts.push(Cut { line: Line { ..line, through: middle }, chord, lot })
+// Moves a line's `through` to the middle of its chord, and returns it with the chord's ends.
+//
+// The ends are found from the very line that's returned, and settling that again doesn't change it.
+// Where a line only just reaches a corner, the last digit of a float decides which lots it makes.
+fn settle(ring: [Point], drawn: Line) -> (Line, Meeting, Meeting)? {
+  var line = Line { ..drawn, radians: drawn.radians.floor_mod(tau) }
+
+  // The first move may tip the line past a corner, and then it needs a second.
+  for _ in 0..3 {
+    (start, end) = try chord_ends(ring, line)
+    off_center = (start.along + end.along) / 2
+    if off_center.abs() <= slack { return (line, start, end) }
+    line = Line { ..line, through: line.through + heading(line.radians).scale(off_center) }
+  }
+
+  none
 }
 
 // A place where a line meets a ring. It's on the side with this position, `along` feet from the

@@ -55,6 +55,5 @@ test "the lines after any move give the same lots" (
   if start.cuts.is_empty() { return }
   distance = if motion is :slide { F64(amount) * 2.5 } else { F64(amount).to_radians() }
   moved = motion.move(start, line % start.cuts.size, distance) catch _ { return }
-  again = divided(horseshoe, moved.lines())
-  for index, lot in moved.lots { expect lot.area().is_near(again.lots[index].area(), 0.001) }
+  expect divided(horseshoe, moved.lines()) == moved
 }

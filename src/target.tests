@@ -75,3 +75,27 @@ test "the largest parcel is still divided to the square foot" {
   moved = stop_at(start, 0, each(Motion.all), total(0, 41_234_567_891))
   expect areas(moved) == [41_234_567_891, 122_500_000_000 - 41_234_567_891]
 }
+
+// The search ends on the last position before the area jumps to 35,000.
+test "a target at the brink of a jump is still met when the lots are made again from the lines" {
+  moved = stop_at(laid_out(horseshoe, [line_at(60, 200, 45)]), 0, :slide, total(0, 50_000))
+  expect areas(laid_out(horseshoe, moved.division.lines())) == [50_000, 20_000]
+}
+
+// That's at the very end of the line's travel, where one more digit would leave it no lot to cross.
+test "the nearest area that a refusal names can be asked for, and is kept" {
+  parcel = each(rectangle, horseshoe, lopsided)
+  (motion, lot) = (each(Motion.all), each(0, 1))
+  start = laid_out(parcel, [line_at(60, 200, each(0.0, 20.0, 90.0, 110.0))])
+  _ = stop_at(start, 0, motion, total(lot, 0)) catch missed {
+    var moved = stop_at(start, 0, motion, total(lot, missed.nearest))
+    for _ in 0..3 {
+      moved = laid_out(parcel, moved.division.lines())
+      expect areas(moved)[lot] == missed.nearest
+    }
+
+    return
+  }
+
+  panic("a lot was given no area")
+}
