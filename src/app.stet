@@ -39,7 +39,7 @@ pub type App {
   pub save_problem: Text? = none,
 }
   // What's shown is never out of date, so the next run shows the same from the saved plan.
-  claim identical(@plat.value, Plat.new(@plan.value))
+  claim Plat.new(@plan.value) returns _ and identical(@plat.value, Plat.new(@plan.value))
 
 pub fn App.new(take start: Plan) -> App {
   App { plat: Frozen.of(Plat.new(start)), plan: Frozen.of(start) }
@@ -49,9 +49,11 @@ pub fn App.new(take start: Plan) -> App {
 fn App.revise<E>(edit self, change: fn(edit Plan) fails E) {
   var revised = copy @plan.value
   change(edit revised)
-  if revised == @plan.value { return }
-  @past.push(@plan)
-  @undone.clear()
+  if revised != @plan.value {
+    @past.push(@plan)
+    @undone.clear()
+  }
+
   @adopt(Frozen.of(revised))
 }
 
@@ -104,6 +106,14 @@ pub fn App.ask_tolerance(edit self) { @form = form.tolerance(@plan.tolerance) }
 
 // Carries out the open form. If that's refused, the form stays open and says why.
 pub fn App.submit(edit self) {
+  // A form that's refused changes nothing else: not the plan, the lots or what can be undone.
+  claim if @form is not none { identical(self, App { ..old self, form: @form }) }
+
+  // The form for a target closes only if the lot is now shown with the area that she typed.
+  claim if old @form is some(asked) and asked.purpose is :target and @form is none {
+    @shows_target(asked.target(old @selected_lot))
+  }
+
   filled = @form else return
   @carry_out(filled) catch refused {
     @form = Form { ..filled, error: refused.message }

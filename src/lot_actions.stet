@@ -126,15 +126,24 @@ pub fn App.ask_target(edit self) {
   @form = form.target(letter(@selected_line), @motion is :slide, @selected_lot)
 }
 
+spec fn App.shows_target(self, wanted: Target) -> Bool {
+  @plat.value is :laid_out(layout) and target.is_met(wanted, layout.schedule)
+}
+
 fn App.stop_line_at(edit self, wanted: Target) {
+  claim if succeeds { @shows_target(wanted) }
+  claim identical(@plan.value, Plan { ..old @plan.value, lines: @plan.lines })
+  claim if fails { identical(self, old self) }
+
   layout = @plat.layout()
-  moved = target.stop_at(layout, @selected_line, @motion, wanted) catch missed {
+  lines = target.stop_at(layout, @selected_line, @motion, wanted) catch missed {
     fail refusal(
       "The line can't stop at that area, and hasn't moved. The nearest found is {missed.nearest.with_commas()} sq ft."
     )
   }
 
-  @revise(draft => draft.lines = moved.division.lines())
+  @revise(draft => draft.lines = lines)
+  proof plat.redividing_is_replanning(old @plan.value, @plan.value)
 }
 
 fn blocked(line: Size, misfit: Misfit) -> Refusal {

@@ -1,6 +1,6 @@
 // What follows from a plan: the lots on the ground, or the reason that there aren't any yet.
-import ./division { Division, letter }
-import ./feature { Placed }
+import ./division { Division, Line, Misfit, letter }
+import ./feature { Feature, Placed }
 import ./geometry { origin }
 import ./outline { Flaw, Outline }
 import ./plan { Plan }
@@ -9,9 +9,15 @@ import ./schedule { Schedule }
 
 pub data Layout { parcel: Outline, features: List<Placed>, division: Division, schedule: Schedule }
 
+fn Layout.new(take parcel: Outline, take features: List<Placed>, lines: [Line]) -> Layout
+    fails Misfit {
+  divided = Division.new(parcel, lines)
+  Layout { schedule: Schedule.new(parcel, features, divided), parcel, features, division: divided }
+}
+
 // The same land, divided in another way.
-pub fn Layout.redivided(self, divided: Division) -> Layout {
-  Layout { ..self, division: divided, schedule: Schedule.new(@parcel, @features, divided) }
+pub fn Layout.redivided(self, lines: [Line]) -> Layout fails Misfit {
+  Layout.new(@parcel, @features, lines)
 }
 
 // Something that was entered earlier, and no longer suits the parcel.
@@ -24,23 +30,30 @@ pub fn Plat.new(entered: Plan) -> Plat {
     return :flawed(flaw)
   }
 
-  var features = List<Placed>()
-  for each in entered.features {
-    features.push(each.place(parcel) catch refused {
-      return :snagged(parcel, :feature(each.name, refused.message))
-    })
-  }
-
-  divided = Division.new(parcel, entered.lines) catch misfit {
+  features = place_all(entered.features, parcel) catch snag { return :snagged(parcel, snag) }
+  layout = Layout.new(parcel, features, entered.lines) catch misfit {
     return :snagged(parcel, :line(misfit.line))
   }
 
-  :laid_out(Layout {
-    schedule: Schedule.new(parcel, features, divided),
-    parcel,
-    features,
-    division: divided,
-  })
+  :laid_out(layout)
+}
+
+// Trying some lines on a layout shows just what a plan with those lines would.
+pub proof fn redividing_is_replanning(entered: Plan, revised: Plan) {
+  require identical(revised, Plan { ..entered, lines: revised.lines })
+  claim if Plat.new(entered) is :laid_out(layout)
+      and layout.redivided(revised.lines) returns tried {
+    Plat.new(revised) is :laid_out(shown) and identical(shown, tried)
+  }
+}
+
+fn place_all(features: [Feature], parcel: Outline) -> List<Placed> fails Snag {
+  var placed = List<Placed>()
+  for each in features {
+    placed.push(each.place(parcel) catch refused { fail Snag.feature(each.name, refused.message) })
+  }
+
+  placed
 }
 
 // The parcel, or else a refusal that says why there's none.

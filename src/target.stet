@@ -1,6 +1,6 @@
 // Moves a dividing line until a lot beside it has a given area.
 import math { pi }
-import ./division { Division }
+import ./division { Division, Line }
 import ./motion { Motion }
 import ./plat { Layout }
 import ./schedule { Schedule }
@@ -27,17 +27,21 @@ pub spec fn is_met(target: Target, schedule: Schedule) -> Bool {
       }
 }
 
-// The search only proposes a position. It's accepted if the schedule that it gives has the target.
-pub fn stop_at(layout: Layout, line: Size, motion: Motion, target: Target) -> Layout
+// Returns all of the lines, with this one moved. The search only proposes them, and they're
+// accepted if the schedule that's made from them has the target.
+pub fn stop_at(layout: Layout, line: Size, motion: Motion, target: Target) -> List<Line>
     fails OutOfReach {
-  claim if succeeds { is_met(target, result.schedule) }
+  claim if succeeds {
+    layout.redivided(result) returns tried and is_met(target, tried.schedule)
+  }
 
   var nearest = reported(layout, target)
   search = Search { layout, line, motion, target }
   for proposed in search.proposals() {
-    candidate = layout.redivided(proposed)
+    lines = proposed.lines()
+    candidate = layout.redivided(lines) catch _ { continue }
     area = reported(candidate, target)
-    if area == target.area { return candidate }
+    if area == target.area { return lines }
     if (area - target.area).abs() < (nearest - target.area).abs() { nearest = area }
   }
 

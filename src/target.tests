@@ -10,12 +10,16 @@ fn laid_out(parcel: Str, lines: List<Line>, features: List<Feature> = []) -> Lay
   Plat.new(Plan { courses: courses(parcel), lines, features }).layout()
 }
 
+fn stopped(start: Layout, line: Size, motion: Motion, target: Target) -> Layout {
+  start.redivided(stop_at(start, line, motion, target))
+}
+
 fn total(lot: Size, area: Size) -> Target { Target { lot, area, is_usable: false } }
 
 fn areas(layout: Layout) -> List<Size> { layout.schedule.rows.map(row => row.area) }
 
 test "a line slides to where arithmetic puts it" {
-  moved = stop_at(laid_out(rectangle, [line_at(200, 150, 0)]), 0, :slide, total(0, 43_560))
+  moved = stopped(laid_out(rectangle, [line_at(200, 150, 0)]), 0, :slide, total(0, 43_560))
   expect areas(moved) == [43_560, 76_440]
     and moved.division.cuts[0].chord.start.x.is_near(145.2, 0.000_01)
 }
@@ -25,7 +29,7 @@ type Share = Int where 2 <= it <= 230_950
 test "any area of a convex parcel is reached" (area: Share, motion: Motion, is_second: Bool) {
   lot = if is_second { 1 } else { 0 }
   start = laid_out(convex, [line_at(300, 100, 20)])
-  moved = stop_at(start, 0, motion, total(lot, area))
+  moved = stopped(start, 0, motion, total(lot, area))
 
   // Only the lines are kept, so it's what they give that matters.
   expect areas(laid_out(convex, moved.division.lines()))[lot] == area
@@ -33,8 +37,8 @@ test "any area of a convex parcel is reached" (area: Share, motion: Motion, is_s
 
 test "a lot keeps its target while the rest is divided" (second: u16) {
   start = laid_out(lopsided, [line_at(200, 100, 10), line_at(400, 100, 33)])
-  first = stop_at(start, 0, :slide, total(0, 43_560))
-  both = stop_at(first, 1, :slide, total(2, second + 2))
+  first = stopped(start, 0, :slide, total(0, 43_560))
+  both = stopped(first, 1, :slide, total(2, second + 2))
   expect areas(both)[0] == 43_560
 }
 
@@ -47,7 +51,7 @@ test "a usable area is reached across a wetland that has none" {
 
   start =
     laid_out(rectangle, [line_at(50, 150, 0)], [Feature { name: "Marsh", shape: :wetland(marsh) }])
-  moved = stop_at(start, 0, :slide, Target { lot: 0, area: 45_000, is_usable: true })
+  moved = stopped(start, 0, :slide, Target { lot: 0, area: 45_000, is_usable: true })
   expect areas(moved)[0] == 105_000
 }
 
@@ -59,7 +63,7 @@ test "a target that's too large is refused, with the most that there is" {
 test "a target that the area jumps over is refused" {
   start = laid_out(horseshoe, [line_at(50, 200, 90)])
   expect stop_at(start, 0, :slide, total(0, 30_000)) fails OutOfReach { nearest: 20_000 }
-  expect areas(stop_at(start, 0, :slide, total(0, 55_000))) == [55_000, 15_000]
+  expect areas(stopped(start, 0, :slide, total(0, 55_000))) == [55_000, 15_000]
 }
 
 // The line comes to lie along the course that it pivots on, and a triangle is left beyond corner 6.
@@ -72,13 +76,13 @@ test "the largest parcel is still divided to the square foot" {
   start = laid_out("N 10 E 350000; S 80 E 350000; S 10 W 350000; N 80 W 350000", [
     line_at(200_000, 100_000, 17),
   ])
-  moved = stop_at(start, 0, each(Motion.all), total(0, 41_234_567_891))
+  moved = stopped(start, 0, each(Motion.all), total(0, 41_234_567_891))
   expect areas(moved) == [41_234_567_891, 122_500_000_000 - 41_234_567_891]
 }
 
 // The search ends on the last position before the area jumps to 35,000.
 test "a target at the brink of a jump is still met when the lots are made again from the lines" {
-  moved = stop_at(laid_out(horseshoe, [line_at(60, 200, 45)]), 0, :slide, total(0, 50_000))
+  moved = stopped(laid_out(horseshoe, [line_at(60, 200, 45)]), 0, :slide, total(0, 50_000))
   expect areas(laid_out(horseshoe, moved.division.lines())) == [50_000, 20_000]
 }
 
@@ -88,7 +92,7 @@ test "the nearest area that a refusal names can be asked for, and is kept" {
   (motion, lot) = (each(Motion.all), each(0, 1))
   start = laid_out(parcel, [line_at(60, 200, each(0.0, 20.0, 90.0, 110.0))])
   _ = stop_at(start, 0, motion, total(lot, 0)) catch missed {
-    var moved = stop_at(start, 0, motion, total(lot, missed.nearest))
+    var moved = stopped(start, 0, motion, total(lot, missed.nearest))
     for _ in 0..3 {
       moved = laid_out(parcel, moved.division.lines())
       expect areas(moved)[lot] == missed.nearest

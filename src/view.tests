@@ -240,6 +240,27 @@ test "t stops the line at an area for the selected lot, or leaves it where it wa
   expect desk.press("t3 acres\r").contains("119,999") and desk.usable() == [60_000, 40_000]
 }
 
+test "a refused target says why, and leaves the plan and what can be redone" {
+  var desk = desk_after("{enter_rectangle}{lots}n{right}u")
+  before = copy desk.state.plan.value
+  expect desk.press("t120,000\r").contains("can't stop at that area, and hasn't moved")
+  expect desk.state.plan.value == before
+  _ = desk.press(escape)
+  _ = desk.press("U")
+  expect desk.areas() == [63_000, 57_000]
+}
+
+test "a target at the end of the line's travel is shown, and stays as another line is added" {
+  var desk = desk_after("{enter_rectangle}{lots}nbN 20 E\r{each("", "p", "pp")}t1\r")
+  expect desk.state.form is none and desk.press("").contains("119,999")
+  _ = desk.press("\tn")
+  expect desk.areas().size == 3 and desk.areas()[0] == 1
+}
+
+test "a form that changes nothing leaves nothing to undo" {
+  expect desk_after("{enter_rectangle}t\ru").distances().is_empty()
+}
+
 test "the descriptions can be read to their end, but only for an outline that closes" {
   var desk = desk_after("{enter_rectangle}{lots}n4")
   expect desk.press("").contains("LOT 1")
