@@ -30,7 +30,14 @@ pub fn rights_of_way(features: [Placed]) -> List<List<Point>> {
   features.filter(each => each.is_road()).filter_map(each => each.ground)
 }
 
+// Only a wetland has an outline to close.
+pub spec fn Feature.closes(self, tolerance: Int) -> Bool {
+  if @shape is :wetland(boundary) { outline.measure_closure(boundary.courses).closes(tolerance) }
+}
+
 pub fn Feature.place(self, parcel: Outline) -> Placed fails Refusal {
+  claim if succeeds { @closes(parcel.tolerance) }
+
   match @shape {
     :wetland(boundary) => {
       start = boundary.start(parcel)

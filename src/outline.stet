@@ -15,6 +15,13 @@ pub data Closure { gap: FineFeet, perimeter: Feet, bearing_home: Bearing }
 
 // The perimeter is this many times the gap. It's none if there's no gap.
 pub fn Closure.precision(self) -> Int? {
+  // She can tell whether it closes by comparing this figure with her tolerance.
+  claim if result is some(figure) and @perimeter >= 0 {
+    every tolerance: Tolerance { @closes(tolerance) == (figure >= tolerance) }
+  }
+
+  claim (result is none) == (@gap <= 0)
+
   if @gap <= 0 { none } else { @perimeter.units * 10_000 / @gap.units }
 }
 
@@ -92,6 +99,16 @@ pub type Outline {
 pub fn Outline.new(start: Point, courses: [Course], tolerance: Tolerance) -> Outline fails Flaw {
   claim if succeeds {
     result.closure == measure_closure(courses) and result.tolerance == tolerance
+  }
+
+  // It's called open only if its own gap is too large, and that's the gap that she's shown.
+  claim if fails Flaw.open(closure) {
+    closure == measure_closure(courses) and not closure.closes(tolerance)
+  }
+
+  // Unless it has too few courses or goes too far, the gap alone decides.
+  claim if courses.size >= 3 and not is_too_large(follow(start, courses)) {
+    (fails Flaw.open(_)) == not measure_closure(courses).closes(tolerance)
   }
 
   if courses.size < 3 { fail Flaw.too_few_courses }

@@ -26,6 +26,19 @@ pub type Snag = feature(name: Text, reason: Text) | line(Size)
 pub type Plat = flawed(Flaw) | snagged(Outline, Snag) | laid_out(Layout)
 
 pub fn Plat.new(entered: Plan) -> Plat {
+  spec closure = outline.measure_closure(entered.courses)
+  claim match result {
+    :flawed(:open(shown)) => shown == closure and not closure.closes(entered.tolerance)
+    :flawed(_) => true
+    :snagged(parcel, _) => parcel.closure == closure and closure.closes(entered.tolerance)
+    :laid_out(layout) => layout.parcel.closure == closure and closure.closes(entered.tolerance)
+  }
+
+  // There are no lots while any wetland is open.
+  claim if result is :laid_out(_) {
+    every each in entered.features { each.closes(entered.tolerance) }
+  }
+
   parcel = Outline.new(origin, entered.courses, entered.tolerance) catch flaw {
     return :flawed(flaw)
   }
@@ -48,6 +61,10 @@ pub proof fn redividing_is_replanning(entered: Plan, revised: Plan) {
 }
 
 fn place_all(features: [Feature], parcel: Outline) -> List<Placed> fails Snag {
+  claim if succeeds {
+    every each in features { each.closes(parcel.tolerance) }
+  }
+
   var placed = List<Placed>()
   for each in features {
     placed.push(each.place(parcel) catch refused { fail Snag.feature(each.name, refused.message) })
