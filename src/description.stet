@@ -98,6 +98,16 @@ fn rounded(bearing: Bearing, length: F64) -> Course? {
 }
 
 fn figure_lines(row: Row, required: Minimums?) -> List<Text> {
+  // No line says that a lot passes unless it was checked and it does, whatever a road is called.
+  claim every line in result {
+    if line.starts_with("PASSES") { required is some(least) and least.are_met_by(row) }
+  }
+
+  claim if required is some(least) {
+    result.last()
+      == "{if least.are_met_by(row) { "PASSES" } else { "FAILS" }}: It {least.verdict(row)}."
+  }
+
   var text: List<Text> = [
     "Area: {area_text(row.area)}, of which {row.usable.with_commas()} are usable.",
   ]

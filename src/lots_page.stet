@@ -71,6 +71,22 @@ fn lot_table(edit state: App, layout: Layout) {
 
 // A cell's text, and whether it shows something that's short of a minimum.
 fn lot_cell(lot: Size, row: Row, column: Size, required: Minimums?) -> (Text, Bool) {
+  claim if column == 1 { result.0 == row.area.with_commas() }
+  claim if column == 2 {
+    result.0 == row.usable.with_commas()
+      and result.1 == (required is some(least) and row.usable < least.usable)
+  }
+
+  claim if column == 3 {
+    result.0 == row.frontage().text().with_commas()
+      and result.1 == (required is some(least) and row.frontage() < least.frontage)
+  }
+
+  claim if column == 4 {
+    (result.0 == "✓") == (required is some(least) and least.are_met_by(row))
+      and (result.0 == "✗") == (required is some(least) and not least.are_met_by(row))
+  }
+
   lacks = required.map(least => least.shortfall(row))
   match column {
     0 => ("{lot + 1}", false)

@@ -9,6 +9,12 @@ pub data Shortfall { usable: Size, frontage: Feet }
 
 pub fn Minimums.shortfall(self, row: Row) -> Shortfall {
   claim result.usable == max(@usable - row.usable, 0)
+  claim result.frontage.units == max(@frontage.units - row.frontage().units, 0)
+
+  // She's never sent to find more frontage than the lot needs on any one of its roads.
+  claim every each in row.frontages {
+    result.frontage == 0 or each.feet.units + result.frontage.units <= @frontage.units
+  }
 
   frontage = row.frontage()
   Shortfall {
@@ -31,6 +37,18 @@ pub fn Minimums.are_met_by(self, row: Row) -> Bool {
 
 // Completes a sentence such as "Lot 2 …".
 pub fn Minimums.verdict(self, row: Row) -> Text {
+  spec area = (@shortfall(row).usable).with_commas()
+  spec feet = @shortfall(row).frontage.text().with_commas()
+  claim match (row.usable >= @usable, row.frontage() >= @frontage) {
+    (true, true) => result == "meets both minimums"
+    (false, true) => result == "lacks {area} sq ft of usable area"
+    (true, false) => result == "lacks {feet} ft of frontage"
+    (false, false) => result == "lacks {area} sq ft of usable area and {feet} ft of frontage"
+  }
+
+  // The words never disagree with the mark that's beside them.
+  claim result.starts_with(if @are_met_by(row) { "meets" } else { "lacks" })
+
   if @are_met_by(row) { return "meets both minimums" }
   lacks = @shortfall(row)
   var parts = List<Text>()

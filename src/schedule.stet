@@ -13,7 +13,16 @@ pub data Frontage { road: Text, feet: Feet } where feet > 0
 pub data Row { area: Size, usable: Size, frontages: List<Frontage> }
 
 // The lot's longest frontage on any one road.
-pub fn Row.frontage(self) -> Feet { @frontages.map(each => each.feet).max() else 0 }
+pub fn Row.frontage(self) -> Feet {
+  claim every each in @frontages { each.feet <= result }
+  claim if @frontages.is_empty() {
+    result == 0
+  } else {
+    any each in @frontages { each.feet == result }
+  }
+
+  @frontages.map(each => each.feet).max() else 0
+}
 
 pub type Schedule { pub readonly parent_area: Size, pub readonly rows: List<Row> }
   claim @rows.sum(row => row.area) == @parent_area
