@@ -1,36 +1,94 @@
 // Finds where a lot lies along a road.
 import ./course { Feet }
-import ./geometry { Point, Segment, slack }
+import ./geometry { Point, Segment, reaches, slack }
 import ./road { Edge }
+
+// A contact that's shorter than this would be written as 0.00 feet, so it's only a corner.
+const shortest_contact = 0.005
+
+spec fn is_part_of(piece: Segment, segment: Segment) -> Bool {
+  (any from: F64 { 0 <= from <= 1 and identical(piece.start, segment.at(from)) })
+    and (any to: F64 { 0 <= to <= 1 and identical(piece.end, segment.at(to)) })
+}
+
+// A piece of a road's edge whose ends and middle the lot reaches. One corner can't be at both ends,
+// and two separate corners aren't at the middle.
+spec fn is_contact(piece: Segment, lot: [Point], edge: [Segment]) -> Bool {
+  (any segment in edge { is_part_of(piece, segment) })
+    and reaches(lot, piece.start)
+    and reaches(lot, piece.at(0.5))
+    and reaches(lot, piece.end)
+}
+
+pub spec fn touches_more_than_a_corner(lot: [Point], edges: [Edge]) -> Bool {
+  any edge in edges {
+    any piece: Segment { is_contact(piece, lot, edge) and piece.length() >= 0.005 }
+  }
+}
 
 // The parts of a road's edge that have the lot's land beside them. Land that's in one of
 // `rights_of_way` is road and not lot, as at a junction.
 //
-// The edge is cut wherever it meets a boundary, and each piece is tested at its middle. So a corner
-// that touches the road is only ever the end of a piece, and adds no length.
+// The edge is cut wherever it meets a boundary. So a corner that touches the road is only ever the
+// end of a piece, and adds no length.
 pub fn stretches(lot: [Point], edge: Edge, rights_of_way: [List<Point>]) -> List<Segment> {
+  claim every piece in result { is_contact(piece, lot, edge) }
+
   boundaries = geometry.sides(lot) + rights_of_way.flat_map(ground => geometry.sides(ground))
+  (low, high) = geometry.bounds(lot)
   var found = List<Segment>()
   for segment in edge {
-    cuts = (boundaries.flat_map(side => segment.meetings(side)) + [0.0, 1.0]).sorted_by(cut => cut)
-    for index in 1..cuts.size {
-      piece = Segment { start: segment.at(cuts[index - 1]), end: segment.at(cuts[index]) }
-      if piece.length() <= slack { continue }
-      beside = piece.at(0.5) + segment.left().scale(slack * 4)
-      is_road = rights_of_way.any(ground => geometry.contains(ground, beside))
-      if not is_road and geometry.contains(lot, beside) { found.push(piece) }
+    if segment.is_far_from(Segment { start: low, end: high }) { continue }
+    for piece in split(segment, boundaries) {
+      if piece.length() <= slack or not is_beside(lot, piece) { continue }
+      if not rights_of_way.any(ground => is_beside(ground, piece)) { found.push(piece) }
     }
   }
 
   found
 }
 
-// A lot's frontage on one road. A lot that lies on both sides of it counts only its longer side.
-pub fn on_road(lot: [Point], edges: [Edge], rights_of_way: [List<Point>]) -> Feet {
-  var longest = 0.0
-  for edge in edges {
-    longest = max(longest, stretches(lot, edge, rights_of_way).sum(piece => piece.length()))
+fn split(segment: Segment, boundaries: [Segment]) -> List<Segment> {
+  claim every piece in result { is_part_of(piece, segment) }
+
+  meetings = boundaries.flat_map(side => segment.meetings(side)).filter(cut => 0 < cut < 1)
+  cuts = (meetings + [0.0, 1.0]).sorted_by(cut => cut)
+  prove every cut in cuts { 0 <= cut <= 1 }
+  List.filled_by(cuts.size - 1, index => Segment {
+    start: segment.at(cuts[index]),
+    end: segment.at(cuts[index + 1]),
+  })
+}
+
+// Whether the land on a piece's left is in a ring, which mustn't cross the piece.
+//
+// Testing a point just to its left wouldn't do. A side that leaves the road at a slight angle stays
+// nearer than that point for some feet.
+fn is_beside(ring: [Point], piece: Segment) -> Bool {
+  if not (reaches(ring, piece.at(0.5))
+      and reaches(ring, piece.start)
+      and reaches(ring, piece.end)) {
+    return false
   }
 
-  Feet.from_float(longest, :half_up) else panic("a frontage is too long to hold")
+  shared = geometry.sides(ring)
+    .filter(side => side.is_touching(piece.start) and side.is_touching(piece.end))
+  turn = geometry.signed_area(ring)
+  shared.is_empty() or shared.any(side => side.span().dot(piece.span()) * turn > 0)
+}
+
+// A lot's frontage on one road. A lot that lies on both sides of it counts only its longer side.
+pub fn on_road(lot: [Point], edges: [Edge], rights_of_way: [List<Point>]) -> Feet {
+  claim result == 0 or touches_more_than_a_corner(lot, edges)
+
+  var longest: Feet = 0
+  for edge in edges {
+    pieces = stretches(lot, edge, rights_of_way)
+    if not pieces.any(piece => piece.length() >= shortest_contact) { continue }
+    feet = Feet.from_float(pieces.sum(piece => piece.length()), :half_up)
+      else panic("a frontage is too long to hold")
+    longest = max(longest, feet)
+  }
+
+  longest
 }

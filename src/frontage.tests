@@ -32,6 +32,30 @@ test "a lot that comes to a point on the road has no frontage, however wide or n
   expect frontages(rectangle, divided(rectangle, lines), south_road) == [200, 0, 200]
 }
 
+test "a side that leaves the road at a second of arc gives no frontage" {
+  strip = "N 300; E 2000; S 300; W 2000"
+  degrees = 90 - 1.0 / 3600
+  lots = divided(strip, [line_at(1000, 1000 / degrees.to_radians().tan(), degrees)])
+  expect frontages(strip, lots, Stretch { ..south_road, from: 1998.5 }) == [0, 1.5]
+}
+
+test "two corners on a road give no frontage between them" {
+  arch = ring([(100, 0), (200, 200), (300, 0), (200, 100)])
+  expect on_road(arch, [road.along(outline_of(rectangle).corners, south_road)], []) == 0
+}
+
+test "contacts that are each too short to write down don't add up to frontage" {
+  arch = [
+    (100.0, 0.0),
+    (200.0, 200.0),
+    (300.0, 0.0),
+    (299.996, 0.0),
+    (200.0, 100.0),
+    (100.004, 0.0),
+  ].map(((x, y)) => Point { x, y })
+  expect on_road(arch, [road.along(outline_of(rectangle).corners, south_road)], []) == 0
+}
+
 test "a lot that begins where the road ends has no frontage" {
   lots = divided(rectangle, [line_at(150, 20, 0)])
   expect frontages(rectangle, lots, Stretch { ..south_road, from: 100, to: 250 }) == [0, 150]

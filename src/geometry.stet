@@ -37,10 +37,14 @@ pub fn Segment.nearest_fraction(self, point: Point) -> F64 {
 }
 
 pub fn Segment.is_touching(self, point: Point) -> Bool {
+  // Most segments are ruled out by this, which is much quicker.
+  if point.x + slack < @start.x and point.x + slack < @end.x { return false }
+  if point.x - slack > @start.x and point.x - slack > @end.x { return false }
   (point - @at(@nearest_fraction(point))).length() <= slack
 }
 
-fn Segment.is_far_from(self, other: Segment) -> Bool {
+// Whether the boxes around the two are apart.
+pub fn Segment.is_far_from(self, other: Segment) -> Bool {
   min(@start.x, @end.x) > max(other.start.x, other.end.x) + slack
     or min(other.start.x, other.end.x) > max(@start.x, @end.x) + slack
     or min(@start.y, @end.y) > max(other.start.y, other.end.y) + slack
@@ -118,6 +122,15 @@ pub fn crossings_at(ring: [Point], y: F64) -> List<F64> {
 
 pub fn contains(ring: [Point], point: Point) -> Bool {
   crossings_at(ring, point.y).count(x => x < point.x) % 2 == 1
+}
+
+// Whether a point is inside a ring or on one of its sides.
+pub fn reaches(ring: [Point], point: Point) -> Bool {
+  for index in 0..ring.size {
+    if side(ring, index).is_touching(point) { return true }
+  }
+
+  contains(ring, point)
 }
 
 // A point that's well inside a ring, whatever its shape: the middle of a wide run across it.

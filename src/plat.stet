@@ -5,9 +5,20 @@ import ./geometry { origin }
 import ./outline { Flaw, Outline }
 import ./plan { Plan }
 import ./refusal { refusal }
-import ./schedule { Schedule }
+import ./schedule { Schedule, has_no_corner_frontage, parent_area }
 
-pub data Layout { parcel: Outline, features: List<Placed>, division: Division, schedule: Schedule }
+pub type Layout {
+  pub readonly parcel: Outline,
+  pub readonly features: List<Placed>,
+  pub readonly division: Division,
+  pub readonly schedule: Schedule,
+}
+  // The schedule is that of this parcel and these lots.
+  claim @schedule.parent_area == parent_area(@parcel)
+  claim @schedule.rows.size == @division.lots.size
+  claim every index, lot in @division.lots {
+    has_no_corner_frontage(@schedule.rows[index].frontages, lot, @features)
+  }
 
 fn Layout.new(take parcel: Outline, take features: List<Placed>, lines: [Line]) -> Layout
     fails Misfit {

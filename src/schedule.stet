@@ -29,9 +29,21 @@ pub type Schedule { pub readonly parent_area: Size, pub readonly rows: List<Row>
 
 pub fn parent_area(parcel: Outline) -> Size { nearest_foot(to_parts(parcel.area())) }
 
+// Each frontage is on a road of that name, which the lot touches at more than a corner.
+pub spec fn has_no_corner_frontage(listed: [Frontage], lot: Lot, features: [Placed]) -> Bool {
+  every reported in listed {
+    any each in features {
+      each.name == reported.road and frontage.touches_more_than_a_corner(lot.corners, each.edges)
+    }
+  }
+}
+
 pub fn Schedule.new(parcel: Outline, features: [Placed], divided: Division) -> Schedule {
   claim result.parent_area == parent_area(parcel)
   claim result.rows.size == divided.lots.size
+  claim every index, lot in divided.lots {
+    has_no_corner_frontage(result.rows[index].frontages, lot, features)
+  }
 
   measured = divided.lots.map(lot => Measured {
     area: to_parts(lot.area()),
@@ -68,6 +80,8 @@ fn from_measurements(total: Size, lots: [Measured]) -> Schedule {
 }
 
 fn frontages(lot: Lot, features: [Placed]) -> List<Frontage> {
+  claim has_no_corner_frontage(result, lot, features)
+
   rights_of_way = feature.rights_of_way(features)
   var found = List<Frontage>()
   for each in features {
