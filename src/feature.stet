@@ -47,7 +47,7 @@ pub fn Feature.place(self, parcel: Outline) -> Placed fails Refusal {
 
       Placed { name: @name, ground: wetland.corners, closure: wetland.closure }
     }
-    :boundary_road(stretch) => Placed { name: @name, edges: [road.along(parcel.corners, stretch)] }
+    :boundary_road(stretch) => Placed { name: @name, edges: [road.along(parcel, stretch)] }
     :crossing_road(centerline, width) => {
       path = outline.follow(centerline.start(parcel), centerline.courses)
       (ground, edges) = road.across(path, F64(width))

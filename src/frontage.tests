@@ -1,9 +1,9 @@
-import ./division { Division }
+import ./division { Division, Line }
 import ./road { Stretch }
 import ./samples { Block, divided, line_at, outline_of, rectangle, ring, turned }
 
 fn frontages(parcel: Str, lots: Division, stretch: Stretch) -> List<Feet> {
-  edge = road.along(outline_of(parcel).corners, stretch)
+  edge = road.along(outline_of(parcel), stretch)
   lots.lots.map(lot => on_road(lot.corners, [edge], []))
 }
 
@@ -41,7 +41,7 @@ test "a side that leaves the road at a second of arc gives no frontage" {
 
 test "two corners on a road give no frontage between them" {
   arch = ring([(100, 0), (200, 200), (300, 0), (200, 100)])
-  expect on_road(arch, [road.along(outline_of(rectangle).corners, south_road)], []) == 0
+  expect on_road(arch, [road.along(outline_of(rectangle), south_road)], []) == 0
 }
 
 test "contacts that are each too short to write down don't add up to frontage" {
@@ -53,7 +53,7 @@ test "contacts that are each too short to write down don't add up to frontage" {
     (200.0, 100.0),
     (100.004, 0.0),
   ].map(((x, y)) => Point { x, y })
-  expect on_road(arch, [road.along(outline_of(rectangle).corners, south_road)], []) == 0
+  expect on_road(arch, [road.along(outline_of(rectangle), south_road)], []) == 0
 }
 
 test "a lot that begins where the road ends has no frontage" {
@@ -62,20 +62,31 @@ test "a lot that begins where the road ends has no frontage" {
   expect frontages(rectangle, lots, Stretch { ..south_road, from: 100, to: 250.01 }) == [0.01, 150]
 }
 
+// Course 2 is shortened to 399.97 ft, and course 4 is lengthened to 399.93.
+test "a road that's written to end at a corner still does after the compass rule" {
+  adjusted = "N 300; E 400; S 300; W 399.9"
+  far = outline_of(adjusted).corners[2]
+  lots = divided(adjusted, [Line { through: far.scale(0.5), radians: geometry.azimuth(far) }])
+  expect frontages(adjusted, lots, Stretch { first: 1, last: each(1, 2), to: 400 }) == [399.97, 0]
+  expect frontages(adjusted, lots, Stretch { first: 3, last: 0, from: 399.9 }) == [300, 0]
+  expect frontages(adjusted, lots, Stretch { first: 0, last: 2, to: 700 }) == [699.97, 0]
+  expect frontages(adjusted, lots, Stretch { first: 1, last: 1, from: 50, to: 200 }) == [150, 0]
+}
+
 test "a road can go around a corner, and past the last course" {
   lots = divided(rectangle, [line_at(150, 20, 0)])
   expect frontages(rectangle, lots, Stretch { first: 3, last: 0, to: 500 }) == [250, 250]
 }
 
 test "a crossing road gives frontage on one side, and none where it meets another" {
-  parcel = outline_of(rectangle).corners
+  parcel = outline_of(rectangle)
   (ground, edges) = road.across(ring([(200, -50), (200, 100), (500, 100)]), 50)
-  expect on_road(parcel, edges, [ground]) == 125 + 225
-  expect on_road(parcel, [road.along(parcel, south_road)], [ground]) == 350
+  expect on_road(parcel.corners, edges, [ground]) == 125 + 225
+  expect on_road(parcel.corners, [road.along(parcel, south_road)], [ground]) == 350
 }
 
 test "a road that can't be laid out is refused" {
-  parcel = outline_of(rectangle).corners
+  parcel = outline_of(rectangle)
   stretch = each(
     Stretch { first: 0, last: 4 },
     Stretch { ..south_road, to: 400.01 },

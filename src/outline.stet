@@ -90,6 +90,8 @@ pub Flaw is Shown {
 pub type Outline {
   // Course n starts at corner n.
   pub readonly corners: List<Point>,
+  // As they were written, before the compass rule.
+  pub readonly courses: List<Course>,
   // Of the courses as they were written.
   pub readonly closure: Closure,
   pub readonly tolerance: Tolerance,
@@ -121,7 +123,7 @@ pub fn Outline.new(start: Point, courses: [Course], tolerance: Tolerance) -> Out
   if is_too_large(corners) { fail Flaw.too_large }
   if geometry.self_crossing(corners) is some((first, second)) { fail Flaw.crosses(first, second) }
   if geometry.signed_area(corners).abs() < 1 { fail Flaw.no_area }
-  Outline { corners, closure, tolerance }
+  Outline { corners, courses, closure, tolerance }
 }
 
 pub fn Outline.area(self) -> F64 { geometry.signed_area(@corners).abs() }

@@ -1,6 +1,7 @@
 // Lays a road on the ground, either along the parcel's boundary or across the parcel.
-import ./course { Feet }
+import ./course { Course, Feet }
 import ./geometry { Point, Segment, slack }
+import ./outline { Outline }
 import ./refusal { Refusal, refusal }
 
 // One edge of a road. The land that fronts on it is to the left of each segment.
@@ -10,21 +11,25 @@ pub type Edge = List<Segment>
 // measured along the run, and with no `to` the road goes to its end.
 pub data Stretch { first: Size, last: Size, from: Feet = 0, to: Feet? = none } where from >= 0
 
-pub fn along(parcel: [Point], stretch: Stretch) -> Edge fails Refusal {
+pub fn along(parcel: Outline, stretch: Stretch) -> Edge fails Refusal {
+  corners = parcel.corners
   highest = max(stretch.first, stretch.last)
-  if highest >= parcel.size { fail refusal("The parcel has no course {highest + 1}.") }
-  count = (stretch.last - stretch.first + parcel.size) % parcel.size + 1
-  run = List.filled_by(count, step => geometry.side(parcel, (stretch.first + step) % parcel.size))
+  if highest >= corners.size { fail refusal("The parcel has no course {highest + 1}.") }
+  count = (stretch.last - stretch.first + corners.size) % corners.size + 1
+  positions = List.filled_by(count, step => (stretch.first + step) % corners.size)
+  run = positions.map(position => geometry.side(corners, position))
+  written = positions.map(position => parcel.courses[position])
 
   length = run.sum(side => side.length())
-  (from, to) = (F64(stretch.from), if stretch.to is some(feet) { F64(feet) } else { length })
+  from = on_the_ground(stretch.from, written, run)
+  to = if stretch.to is some(feet) { on_the_ground(feet, written, run) } else { length }
   if to > length + 0.005 {
     fail refusal("Those courses are only {length.to_fixed(2)} ft long.")
   }
 
   if from >= min(to, length) - 0.005 { fail refusal("The road has to start before it ends.") }
 
-  is_clockwise = geometry.signed_area(parcel) < 0
+  is_clockwise = geometry.signed_area(corners) < 0
   var edge = Edge(), traveled = 0.0
   for side in run {
     (start, end) = (max(from - traveled, 0), min(to - traveled, side.length()))
@@ -35,6 +40,19 @@ pub fn along(parcel: [Point], stretch: Stretch) -> Edge fails Refusal {
   }
 
   edge
+}
+
+// How far along a run of sides a road starts or ends. A distance that leads to a corner by the
+// written courses means that corner, wherever the compass rule has put it. Otherwise the road could
+// go a little way around the corner, and give frontage to a lot that only touches it there.
+fn on_the_ground(feet: Feet, written: [Course], run: [Segment]) -> F64 {
+  var traveled: Feet = 0
+  for index, each in written {
+    traveled += each.distance
+    if traveled == feet { return run[..index + 1].sum(side => side.length()) }
+  }
+
+  F64(feet)
 }
 
 // The right-of-way around a centerline, with square ends, and its edges: two sides and two ends.
