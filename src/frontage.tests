@@ -1,4 +1,8 @@
+import math { pi, tau }
 import ./division { Division, Line }
+import ./estates { Estate, laid_out, line_between }
+import ./geometry { azimuth, heading }
+import ./plan { Plan }
 import ./road { Stretch }
 import ./samples { Block, divided, line_at, outline_of, rectangle, ring, turned }
 
@@ -66,7 +70,7 @@ test "a lot that begins where the road ends has no frontage" {
 test "a road that's written to end at a corner still does after the compass rule" {
   adjusted = "N 300; E 400; S 300; W 399.9"
   far = outline_of(adjusted).corners[2]
-  lots = divided(adjusted, [Line { through: far.scale(0.5), radians: geometry.azimuth(far) }])
+  lots = divided(adjusted, [Line { through: far.scale(0.5), radians: azimuth(far) }])
   expect frontages(adjusted, lots, Stretch { first: 1, last: each(1, 2), to: 400 }) == [399.97, 0]
   expect frontages(adjusted, lots, Stretch { first: 3, last: 0, from: 399.9 }) == [300, 0]
   expect frontages(adjusted, lots, Stretch { first: 0, last: 2, to: 700 }) == [699.97, 0]
@@ -122,4 +126,67 @@ test "frontage agrees with a count of squares, however the map is turned" (
   centerline = [street.south, street.south + street.height].map(y => Point { x: middle, y: F64(y) })
   (ground, edges) = road.across(turned(centerline, degrees), F64(street.width))
   expect on_road(turned(lot.corners(), degrees), edges, [ground]) == Feet(longest)
+}
+
+type Percent = Int where 1 <= it <= 49
+
+// Two lines from one point, within an angle. Each is this share of the angle in from one of its
+// sides.
+data Wedge { first: Percent, second: Percent }
+
+// Cuts a triangle that comes to a point at `tip`, within the angle that goes clockwise from one
+// azimuth to another, and returns its frontage.
+fn Wedge.frontage(self, entered: Plan, tip: Point, from: F64, to: F64) -> Feet {
+  angle = (to - from).floor_mod(tau)
+  (first, second) = (from + angle * F64(@first) / 100, from + angle * F64(100 - @second) / 100)
+  triangle = [tip, tip + heading(first).scale(30), tip + heading(second).scale(30)]
+  lines =
+    [(0, 1), (0, 2), (1, 2)].map(((start, end)) => line_between(triangle[start], triangle[end]))
+  layout = laid_out(Plan { ..entered, lines })
+  inside = (triangle[0] + triangle[1] + triangle[2]).scale(1.0 / 3)
+  lot = layout.division.lots.find_where(each => geometry.contains(each.corners, inside))
+    else panic("the wedge isn't a lot")
+  layout.schedule.rows[lot].frontage()
+}
+
+fn with_only(road_name: Str, estate: Estate) -> Plan {
+  entered = estate.plan()
+  Plan { ..entered, features: entered.features.filter(each => each.name == road_name) }
+}
+
+test "a lot that comes to a point at a bend or an end of a boundary road has no frontage" (
+  estate: Estate,
+  wedge: Wedge,
+) {
+  entered = with_only("Mill Road", estate)
+  sides = geometry.sides(laid_out(entered).parcel.corners)
+  for index, before in sides {
+    after = sides[(index + 1) % sides.size]
+    (back, onward) = (azimuth(before.reversed().span()), azimuth(after.span()))
+    (from, to) = if estate.is_clockwise { (onward, back) } else { (back, onward) }
+
+    // At an inward corner a line may go on through, so the wedge is kept to half a turn.
+    spare = max((to - from).floor_mod(tau) - pi, 0) / 2
+    expect wedge.frontage(entered, after.start, from + spare, to - spare) == 0
+  }
+}
+
+test "a lot that comes to a point at a crossing road's bend has no frontage, until it goes further" (
+  estate: Estate,
+  wedge: Wedge,
+  is_left: Bool,
+) {
+  entered = with_only("Camp Road", estate)
+  [before, after] = laid_out(entered).features[0].edges[if is_left { 0 } else { 2 }][..]
+    else panic("the road has two legs")
+  from = azimuth(before.reversed().span())
+  angle = (azimuth(after.span()) - from).floor_mod(tau)
+  (middle, half) = (from + angle / 2, min(angle, pi) / 2)
+  expect wedge.frontage(entered, after.start, middle - half, middle + half) == 0
+  expect wedge.frontage(
+    entered,
+    after.start - heading(middle).scale(0.5),
+    middle - half,
+    middle + half,
+  ) > 0
 }
