@@ -27,7 +27,7 @@
 - Roads and wetlands may overlap, and may reach outside the parcel. Land that's under several is taken out once.
 - Each road that's entered is a separate road, even if two have the same name. A lot's stretches along one road are added together.
 - A lot on both sides of a crossing road, or around its end, counts only the longest side. The mouth of a crossing road isn't frontage on the road that it meets. Wet land along a road is still frontage.
-- A lot touches a road where it's within a millionth of a foot of it. A contact of less than 0.005 ft counts as a corner.
+- A lot touches a road where it's within a millionth of a foot of it. A straight contact of less than 0.005 ft counts as a corner.
 - A boundary road's start and end are measured along the adjusted courses. But a distance that leads exactly to a corner by the courses as entered means that corner.
 - Roads and wetlands stay tied to their courses when those are renumbered, and such a course can't be removed.
 

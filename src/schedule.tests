@@ -1,4 +1,6 @@
+import ./estates { Estate, Sighting, laid_out }
 import ./feature { Feature, Traverse }
+import ./model { Figures }
 import ./road { Stretch }
 import ./samples { RoughLine, courses, lopsided, outline_of, roughly_divided }
 
@@ -28,4 +30,50 @@ test "dividing a parcel neither makes nor loses frontage or usable land" (lines:
   // Each lot's figures are rounded, to a square foot and to the nearest hundredth of a foot.
   expect (rows.sum(row => row.usable) - (228_393 - 18_000)).abs() <= rows.size
   expect (rows.sum(row => row.frontage()) - 1064.96).abs().units * 2 <= rows.size + 1
+}
+
+fn Row.feet_on(self, road_name: Str) -> F64 {
+  @frontages.filter(each => each.road == road_name).sum(each => F64(each.feet))
+}
+
+test "every figure in any parcel's schedule agrees with the model" (
+  estate: Estate,
+  sightings: List<Sighting>,
+) {
+  layout = laid_out(estate.plan(sightings))
+  rows = layout.schedule.rows
+  expect F64(rows.sum(row => row.area)).is_near(model.area(layout.parcel.corners), 0.5001)
+  for index, row in rows {
+    model.expect_agreement(estate, layout.division.lots[index], Figures {
+      area: F64(row.area),
+      usable: F64(row.usable),
+      on_mill_road: row.feet_on("Mill Road"),
+      on_camp_road: row.feet_on("Camp Road"),
+    })
+  }
+}
+
+// Otherwise the test above could pass on parcels that had nothing to measure.
+test "a generated parcel is adjusted, and has lots on both roads and on neither" {
+  estate = Estate {
+    corner_count: 7,
+    reaches: [90, 200, 10, 150, 250, 30, 120, 0],
+    inward: course.Bearing { seconds: 123_456 },
+    is_clockwise: false,
+    slip: 7,
+    first_road_course: 5,
+    road_course_count: 2,
+    bend: 40,
+    width: 50,
+    bog_distance: 100,
+  }
+
+  layout = laid_out(estate.plan(List.filled_by(8, index => Sighting {
+    from: u8(index * 7),
+    to: u8(index * 11 + 2),
+  })))
+
+  rows = layout.schedule.rows
+  expect layout.parcel.closure.gap > 0.05 and rows.size > 4
+  for roads in 0..=2 { expect rows.any(row => row.frontages.size == roads) }
 }
