@@ -1,4 +1,6 @@
+import ./estates { Estate, Sighting, laid_out }
 import ./feature { Feature }
+import ./model { Figures }
 import ./plat { Plat }
 import ./road { Stretch }
 import ./samples { RoughLine, courses, line_at, lopsided, rectangle, roughly_divided }
@@ -68,20 +70,122 @@ test "the longest line in the largest parcel can be described" {
     .contains("999,999.98 feet")
 }
 
-// This reads the text as a surveyor would, and stakes out each course from the parent's corner.
+// This reads a lot's text as a surveyor would, and stakes out each course from the parent's corner.
+// The stakes have to be at the lot's corners, in order, and each course has to name what it's
+// along.
+fn expect_to_go_around(part: Str, lot: Lot, layout: Layout) {
+  calls = part.lines().filter(line => line.starts_with("  thence"))
+  ties = if part.contains("Commencing") { 1 } else { 0 }
+  stakes = model.stakes(courses(calls.map(line => line.cut_text(" feet").0).join(";")))[ties..]
+
+  // A side that rounds to no length isn't written.
+  sides = geometry.sides(lot.corners).filter(side => side.length() >= 0.005)
+  expect stakes.size == sides.size + 1
+  expect (stakes[0] - stakes[sides.size]).length() < 0.03
+  rounds = List.filled_by(sides.size, first => (copy sides[first..]) + sides[..first])
+  walked = rounds.min_by(
+    round => List.filled_by(round.size, at => (round[at].start - stakes[at]).length()).sum()
+  ) else panic("a lot has sides")
+  for index, side in walked {
+    expect (side.start - stakes[index]).length() < 0.03
+    expect (side.end - stakes[index + 1]).length() < 0.03
+    named = followed_by(calls[ties + index], layout)
+    expect named.is_touching(side.at(0.5))
+  }
+}
+
+fn followed_by(call: Str, layout: Layout) -> geometry.Segment {
+  if call.cut_text("along dividing line ").1 is some(name) {
+    return layout.division.cuts[name[0] - 'A'].chord
+  }
+
+  number = word_after(call, "along the parent's course ").trim_suffix(";").to_int()
+    else panic("it has no number")
+  geometry.side(layout.parcel.corners, number - 1)
+}
+
+fn word_after(text: Str, label: Str) -> Text {
+  rest = text.cut_text(label).1 else panic("there's no {label}")
+  rest.cut(' ').0.replace(",", "")
+}
+
+fn number_after(text: Str, label: Str) -> F64 {
+  word_after(text, label).to_float() else panic("that isn't a number")
+}
+
+fn written_figures(part: Str) -> Figures {
+  Figures {
+    area: number_after(part, "Area: "),
+    usable: number_after(part, "of which "),
+    on_mill_road: written_frontage(part, "Mill Road"),
+    on_camp_road: written_frontage(part, "Camp Road"),
+  }
+}
+
+fn written_frontage(part: Str, road_name: Str) -> F64 {
+  part.lines()
+    .filter(line => line.ends_with(" feet on {road_name}."))
+    .sum(line => number_after(line, "Frontage: "))
+}
+
+// What a reader would conclude from the figures that are written.
+fn verdict_on(written: Figures, least: Minimums) -> Text {
+  square_feet = F64(least.usable) - written.usable
+  feet = F64(least.frontage) - max(written.on_mill_road, written.on_camp_road)
+  var lacks = List<Text>()
+  if square_feet > 0.5 {
+    lacks.push("{square_feet.to_fixed(0).with_commas()} sq ft of usable area")
+  }
+
+  if feet > 0.005 {
+    lacks.push("{feet.to_fixed(2).with_commas()} ft of frontage")
+  }
+
+  if lacks.is_empty() {
+    "PASSES: It meets both minimums."
+  } else {
+    "FAILS: It lacks {lacks.join(" and ")}."
+  }
+}
+
 test "following a description finds the lot's corners" (rough: List<RoughLine>) {
   divided = roughly_divided(lopsided, rough)
-  text = described(Plan { courses: courses(lopsided), lines: divided.lines() })
-  for index, part in text.split_text("\nLOT ")[1..] {
-    calls = part.lines()
-      .filter(line => line.starts_with("  thence"))
-      .map(line => line.cut_text(" feet").0)
-    stakes = outline.follow(geometry.origin, courses(calls.join(";")))[
-      if part.contains("Commencing") { 1 } else { 0 }..
-    ]
-    corners = divided.lots[index].corners
-    expect stakes.all(stake => corners.any(corner => (corner - stake).length() < 0.03))
-    expect corners.all(corner => stakes.any(stake => (corner - stake).length() < 0.03))
-    expect (stakes[0] - stakes[stakes.size - 1]).length() < 0.03
+  entered = Plan { courses: courses(lopsided), lines: divided.lines() }
+  layout = laid_out(entered)
+  for index, part in described(entered).split_text("\nLOT ")[1..] {
+    expect_to_go_around(part, divided.lots[index], layout)
+  }
+}
+
+type Offset = Int where -1 <= it <= 1
+
+test "all that's written of a lot is true, on any parcel" (
+  estate: Estate,
+  sightings: List<Sighting>,
+  borderline: u8,
+  offsets: (Offset, Offset),
+) {
+  entered = estate.plan(sightings)
+  layout = laid_out(entered)
+
+  // The minimums are at one lot's own figures, or just to either side.
+  row = layout.schedule.rows[borderline % layout.schedule.rows.size]
+  least = Minimums {
+    usable: max(row.usable + offsets.0, 0),
+    frontage: Feet.units(max(row.frontage().units + offsets.1, 0)),
+  }
+
+  text = described(Plan { ..entered, minimums: least })
+  parts = text.split_text("\nLOT ")[1..]
+  expect parts.size == entered.lines.size + 1
+  expect parts.sum(part => written_figures(part).area) == number_after(text, "containing ")
+  for index, part in parts {
+    (lot, written) = (layout.division.lots[index], written_figures(part))
+    expect part.starts_with("{index + 1}\n")
+    expect_to_go_around(part, lot, layout)
+    model.expect_agreement(estate, lot, written)
+    expect -1e-9 < written.area / 43_560 - number_after(part, "square feet (") < 0.001
+    expect part.contains("Frontage: none.") == (written.on_mill_road + written.on_camp_road == 0)
+    expect part.lines().last() == verdict_on(written, least)
   }
 }
