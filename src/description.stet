@@ -9,8 +9,13 @@ import ./plan { Plan }
 import ./plat { Layout }
 import ./schedule { Row }
 
+const adjustment_note = "It was adjusted by the compass rule before the lots were measured."
+
 // The parent's description as it was entered, and then one for each lot.
 pub fn lines(entered: Plan, layout: Layout) -> List<Text> {
+  // A gap is never closed silently.
+  claim if layout.parcel.closure.gap > 0 { result.has(adjustment_note) }
+
   var text = parent_lines(entered, layout)
   for index, lot in layout.division.lots {
     text.append(["", "LOT {index + 1}"])
@@ -47,9 +52,7 @@ fn parent_lines(entered: Plan, layout: Layout) -> List<Text> {
 
 fn closure_lines(subject: Str, closure: Closure) -> List<Text> {
   var text: List<Text> = ["{subject} {closure}."]
-  if closure.gap > 0 {
-    text.push("It was adjusted by the compass rule before the lots were measured.")
-  }
+  if closure.gap > 0 { text.push(adjustment_note) }
 
   text
 }

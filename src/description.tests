@@ -56,6 +56,19 @@ test "an adjustment is stated, and the parent's courses are given as they were e
   expect text.contains("haven't been checked") and not text.contains("PASSES")
 }
 
+test "a wetland's adjustment is stated too" {
+  bog = feature.Traverse { corner: 0, tie: [], courses: courses("N 100; E 100; S 100; W 99.99") }
+  text = described(Plan {
+    courses: courses(rectangle),
+    features: [Feature { name: "Bog", shape: :wetland(bog) }],
+  })
+
+  expect text.contains(
+    "Bog misses by 0.010 ft, or 1 in 39,999.\nIt was adjusted by the compass rule"
+  )
+  expect text.count("adjusted") == 1
+}
+
 test "a small lot whose rounded courses don't close has a warning" {
   text = described(Plan { courses: courses(rectangle), lines: [line_at(100, 100, 135)] })
   expect not text.contains("WARNING")
