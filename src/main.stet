@@ -48,6 +48,8 @@ fn descriptions_path(options: Options) -> Path {
 }
 
 fn write_descriptions(options: Options, text: Str) -> Text {
+  claim before io.save(_, _, _) { io.is_same_file returned false }
+
   path = descriptions_path(options)
   {
     if io.is_same_file(path, options.plan.path()) {

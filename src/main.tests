@@ -1,6 +1,7 @@
 // These tests run the real main on a fake terminal. Time is simulated, so waiting takes no time.
 import sockets { FakeSignals }
 import system { FakeDisk, FakeEnv, FakeLog, FakeStdin, FakeStdout }
+import tasks
 import unix { FakeTerminal }
 import ./plan { Plan }
 
@@ -42,6 +43,18 @@ test "after SIGTERM the terminal is put back and the work is saved" {
   _ = main()
   expect Terminal.mode is :normal and Signals.exit_signal == :term
   expect saved_plan().courses.size == 4
+}
+
+test "the work is saved as she goes, and not just when she quits" {
+  run_as_written()
+  Stdin.after(1s, enter_rectangle)
+  Stdin.after(5s, "q")
+  _ = tasks.map([true, false], 2, is_program => if is_program {
+    expect main() == 0
+  } else {
+    _ = tasks.sleep(2s)
+    expect saved_plan().courses.size == 4
+  })
 }
 
 test "it says so if there's no terminal" {

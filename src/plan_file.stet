@@ -15,6 +15,10 @@ pub type PlanFile {
 
 // A missing file is an empty plan. Any other problem is refused, so that it can't be saved over.
 pub fn PlanFile.open(path: Path) -> PlanFile fails Refusal {
+  claim if succeeds {
+    io.read returned _ or io.read failed io.Error { reason: :missing, .. }
+  }
+
   contents = io.read(path) catch e {
     if e.reason is :missing {
       return PlanFile { path, saved: Frozen.of(Plan {}), own_versions: [] }
@@ -29,6 +33,10 @@ pub fn PlanFile.open(path: Path) -> PlanFile fails Refusal {
 
 // This is refused if something else has changed the file, such as a second copy of this program.
 pub fn PlanFile.save(edit self, current: Frozen<Plan>) fails Refusal {
+  // A plan counts as saved only once it's been written.
+  claim if succeeds { io.update returned _ and identical(@saved, current) }
+  claim if fails { identical(@saved, old @saved) }
+
   contents = (json.pretty(json.encode(current.value)) + "\n").into_bytes()
   version = sha256.sha256(contents)
   @own_versions.push_unique(version)
