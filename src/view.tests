@@ -1,4 +1,5 @@
 // A Session runs the view with no terminal.
+import ./estates { Estate, Sighting }
 import ./plan { Plan }
 import ./samples
 
@@ -230,6 +231,32 @@ test "each lot is checked against the minimums, once they're supplied" {
   expect wet.count("✓") == 1 and wet.contains("2✗") and wet.contains("lacks 3,000 sq ft")
   expect desk.press("{left}{left}{left}").count("✓") == 2
   expect desk.press("{left}{left}{left}\t").contains("lacks 6,000 sq ft of usable area")
+}
+
+test "the Lots page shows each lot's own figures and mark, on any parcel" (
+  estate: Estate,
+  sightings: List<Sighting>,
+  tabs: u8,
+) {
+  set_time_limit(120s)
+  entered = Plan { ..estate.plan(sightings), minimums: Minimums { usable: 20_000, frontage: 150 } }
+  var desk = Desk { state: App.new(entered), session: ui.Session.new((80, 32)) }
+  rows = desk.state.plat.layout().schedule.rows
+  selected = tabs % rows.size
+  screen = desk.press(lots + "\t".repeat(selected)).words().list().join(" ")
+  expect screen.contains("Total {desk.areas().sum().with_commas()} sq ft")
+  for index, row in rows {
+    passes = row.usable >= 20_000 and row.frontages.any(each => each.feet >= 150)
+    figures = [
+      row.area.with_commas(),
+      row.usable.with_commas(),
+      row.frontage().text().with_commas(),
+    ]
+    expect screen.contains(" {index + 1} {figures.join(" ")} {if passes { "✓" } else { "✗" }}")
+    if index == selected {
+      expect screen.contains(if passes { "It meets" } else { "It lacks" })
+    }
+  }
 }
 
 test "t stops the line at an area for the selected lot, or leaves it where it was" {
