@@ -77,6 +77,11 @@ test "a small lot whose rounded courses don't close has a warning" {
     == 1
 }
 
+test "that warning goes by her own tolerance" {
+  loose = Plan { courses: courses(rectangle), tolerance: 1000, lines: [line_at(1, 1, 135)] }
+  expect not described(loose).contains("WARNING")
+}
+
 test "the longest line in the largest parcel can be described" {
   diamond = "E 500000; N 45 W 707106.78; S 45 W 707106.78; E 499999.99; E 0.01"
   expect described(Plan { courses: courses(diamond), lines: [line_at(0, 0.01, 90)] })

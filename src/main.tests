@@ -84,6 +84,16 @@ test "a plan that can't be saved says so on the screen, and is printed at the en
   expect Stdout.out.contains("Not saved") and Stdout.out.contains(`"distance":400.00`)
 }
 
+test "a save that failed is tried again, even if the plan is as it was last saved" {
+  var state = State { app: App.new(Plan {}), file: PlanFile.open("farm.json") }
+  Fs.free_bytes = 0
+  state.save()
+  expect state.is_unsaved()
+  Fs.free_bytes = 1_000_000
+  state.save()
+  expect not state.is_unsaved()
+}
+
 test "any plan that a file can hold reads back, and can be shown" (entered: Plan, page: app.Page) {
   saved = json.decode<Plan>(json.encode(entered))
   expect saved == entered

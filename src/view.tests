@@ -87,6 +87,11 @@ test "an outline that doesn't close has no area until she mends it or loosens th
   expect not exact.contains("compass rule")
 }
 
+test "she's told of an adjustment, even one that's too small to show" {
+  var desk = desk_after("aN 300; E 400; S 53 07 48 W 500\r")
+  expect desk.press("").contains("under 0.001") and desk.press("").contains("compass rule")
+}
+
 test "a tolerance is a whole number from 1" {
   var desk = desk_after("t{clear_field}{each("0", "-5", "1.5", "")}\r")
   expect desk.press("").contains("Write a whole number") and desk.state.plan.tolerance == 10_000
@@ -208,6 +213,11 @@ test "a crossing road isn't usable, and its wet part is taken out only once" {
   expect desk.usable() == [120_000 - 20_000 - 10_000] and desk.frontages() == [300]
 }
 
+test "a road that's tied to a corner follows it when it's adjusted, and gives no frontage there" {
+  desk = desk_after("aN 300; E 400; S 300; W 400.1\r{features}cSpur\r3\r\rN 45 E 100\r50\r")
+  expect desk.state.plan.features.size == 1 and desk.frontages() == [0]
+}
+
 test "a road that's opened for editing and submitted is unchanged" {
   var desk =
     desk_after("{enter_rectangle}{features}{each("rA\r4\r1\r5\r450\r", "cB\r2\r\rS 45 E 99\r9\r")}")
@@ -229,6 +239,7 @@ test "each lot is checked against the minimums, once they're supplied" {
 
   wet = desk.press("m48,000\r150\r\t")
   expect wet.count("✓") == 1 and wet.contains("2✗") and wet.contains("lacks 3,000 sq ft")
+  expect not wet.contains("1✗")
   expect desk.press("{left}{left}{left}").count("✓") == 2
   expect desk.press("{left}{left}{left}\t").contains("lacks 6,000 sq ft of usable area")
 }
