@@ -43,6 +43,8 @@ pub fn apportion(total: Size, areas: [Parts]) -> List<Size> {
     invariant shares.size == areas.size and shares.sum() + left_over == total and left_over >= 0
 
     index = most_short(shares, areas)
+
+    // While a foot is left over, some share is below its area, so it stays within a foot of it.
     proof covers_all_or_one_is_short(shares, areas)
     shares[index] += 1
     left_over -= 1
