@@ -4,6 +4,7 @@
 - **Does frontage on two roads add up?** The spec calls frontage a lot's "length along a road". The program takes that literally, and checks the longest frontage on any one road, so a corner lot can't pass on two short sides. The descriptions list the frontage on each road.
 - **What is the closure tolerance?** The spec gives none. It starts at 1 part in 10,000 of the perimeter, and the analyst can change it.
 - **Who owns a road that crosses the parcel?** Its right-of-way stays in the lots, so that they still add up to the parent, and it isn't usable area.
+- **Should a crossing road be adjusted with the parcel?** It moves with the corner that it's tied to, and keeps its own courses. So where it just meets some other corner on paper, the compass rule can leave it overlapping by a little, and that counts as frontage. Tying it to that corner avoids this.
 - **Are curves needed?** The spec speaks only of bearings and distances, so every course is straight.
 
 ## Rules that must always hold

@@ -18,18 +18,26 @@ In a form, press Enter after each field.
 7. Press `4` to read the descriptions, and `w` to write them to farm-descriptions.txt in the working folder. `--out FILE` names another file.
 
 ## How sure it is
+The measuring is in floating point and is only tested, so each proof starts from what was measured. The proofs don't rule out a panic.
+
 **Proved**
-- The areas in the schedule of lots add up exactly to the parent's, in whole square feet. Each lot's area and usable area are less than a square foot from what was measured, and the usable area is never the larger.
-- An outline is accepted only if its measured gap is within the tolerance, and only an accepted outline can be divided.
-- A lot passes exactly when its reported usable area meets the minimum, and so does its reported frontage on some one road. A minimum of zero is always met.
+- **Areas.** The areas in the schedule of lots add up exactly to the parent's, in whole square feet. Rounding moves a lot's area and its usable area by less than a square foot, and the usable area is never the larger.
+- **Corners.** The schedule gives a lot frontage on a road only if the lot touches the road's edge at two places at least 0.005 ft apart, and halfway between them. So a corner gives none. Where the edge lies, whether a lot touches a given place, and that it gets all the frontage that it should, are only tested.
+- **Closure.** There are lots only if the measured gaps of the parcel and of every wetland are within your tolerance. An outline is called open only if its gap is outside the tolerance. Then it always is, unless it was already refused for too few courses or for its size. The descriptions say so whenever the parcel had a gap to adjust.
+- **Minimums.** A lot passes exactly when its reported usable area meets the minimum, and so does its reported frontage on some one road. A minimum of zero is always met. The verdict names just the minimums that the lot misses, each with the exact shortfall. The table's ✓ or ✗ and the descriptions' PASSES or FAILS agree with it. That each is put beside the right lot is only tested.
+- **The plan and its lots.** The lots that the screen and the descriptions are drawn from are always those of the current plan, after any change, undo or redo.
+- **Refusals.** A refused target, like any refused form, leaves the plan, the lots and the undo history as they were. A target that's accepted changes nothing in the plan but its lines.
+- **Files.** A plan counts as saved only after its write has succeeded. If reading the plan's file fails, it's taken for a new plan only when the file is missing.
 
 **Checked each time the program runs**
 - The lots' measured areas come to within a square foot of the parent's before they're rounded, so rounding can't hide missing land.
-- A position for a target area is accepted only if its schedule shows exactly that area.
+- A position for a target area is accepted only if the lots that are made from its lines have exactly that area. It's proved that the form closes only after that check, and that the plan's lots then have that area too.
+- Saving is refused if another program has changed the plan's file, and the descriptions aren't written over that file.
 
 **Only tested**
-- All of the measuring, which is in floating point: gaps, the compass rule, cutting lots, areas and frontage. That includes the rule that a lot touching a road only at a corner has no frontage. Frontage and wetland overlap are compared with counts of squares on maps turned to any angle.
-- That the search finds a target that can be reached.
-- Reading courses, the screen, undo and saving. The written descriptions are tested by following them back to each lot's corners.
+- Gaps, the compass rule, cutting lots, laying out roads, areas and frontage. Each lot's figures are compared with a separate model, on generated parcels that the compass rule has adjusted, with a boundary road, a bent crossing road and a wetland. Lots that come to a point at a road's bend are tried on those parcels too.
+- That the search finds a target that can be reached, and that a valid form is accepted.
+- The rest of the descriptions. Each is followed around its lot's corners in order, and the area, usable area, frontage and verdict under it are read back and checked.
+- Reading what's typed, drawing the screen (including its notice of an adjustment), undo, and what's saved and when.
 
 NOTES.md has the open questions, and the choices that were made where the spec is silent.
