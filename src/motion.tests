@@ -1,4 +1,6 @@
-import ./samples { RoughLine, divided, horseshoe, line_at, rectangle, roughly_divided }
+import ./samples {
+  RoughLine, divided, horseshoe, line_at, rectangle, roughly_divided, uneven_horseshoe,
+}
 
 fn areas(result: Division) -> List<Text> { result.lots.map(lot => lot.area().to_fixed(0)) }
 
@@ -14,6 +16,16 @@ test "a line can't slide out of its lot, or past another line" {
   expect Motion.slide.move(start, 0, 100) fails Misfit { line: 0 }
   expect Motion.slide.move(start, 0, -150) fails Misfit { line: 1 }
   expect Motion.slide.move(start, 1, 150) fails Misfit { line: 1 }
+}
+
+test "a line doesn't push another across a notch" {
+  start = divided(horseshoe, [line_at(50, 150, 90), line_at(50, 120, 90)])
+  expect Motion.slide.move(start, 0, -40) fails Misfit { line: 1 }
+}
+
+test "a line doesn't slide off the end of one arm and onto another" {
+  start = divided(uneven_horseshoe, [line_at(50, 295, 90)])
+  expect Motion.slide.move(start, 0, 10) fails Misfit { line: 0 }
 }
 
 test "a pivot keeps one end where it is, and swings the other to the left" {

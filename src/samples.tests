@@ -9,6 +9,9 @@ pub const rectangle = "N 300; E 400; S 300; W 400"
 // A 300-foot square, with a notch 100 feet wide and 200 deep in its north side.
 pub const horseshoe = "N 300; E 100; S 200; E 100; N 200; E 100; S 300; W 300"
 
+// Its west arm is 300 feet long, and its east arm 500.
+pub const uneven_horseshoe = "N 300; E 100; S 200; E 100; N 400; E 100; S 500; W 300"
+
 // It misses closing by a few thousandths of a foot, and corner 6 points inward.
 pub const lopsided =
   "N 10 E 400; S 75 30 E 600; S 5 W 250; S 70 W 300; N 70 W 300; N 85 16 23 W 64.96"

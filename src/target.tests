@@ -66,6 +66,12 @@ test "a target that the area jumps over is refused" {
   expect areas(stopped(start, 0, :slide, total(0, 55_000))) == [55_000, 15_000]
 }
 
+test "a target near the end of an arm is met in that arm" {
+  start = laid_out(samples.uneven_horseshoe, [line_at(50, 150, 90)])
+  middle = stopped(start, 0, :slide, total(0, 200)).division.cuts[0].line.through
+  expect middle.x.is_near(50, 0.001) and middle.y.is_near(298, 0.001)
+}
+
 // The line comes to lie along the course that it pivots on, and a triangle is left beyond corner 6.
 test "a pivot can't shrink a lot past an inward corner" {
   start = laid_out(lopsided, [line_at(300, 100, 20)])
