@@ -69,3 +69,33 @@ test "the lines after any move give the same lots" (
   moved = motion.move(start, line % start.cuts.size, distance) catch _ { return }
   expect divided(horseshoe, moved.lines()) == moved
 }
+
+test "a move can be taken back, however the parcel winds" (
+  lines: List<RoughLine>,
+  motion: Motion,
+  amount: i8,
+) {
+  start = roughly_divided(each(uneven_horseshoe, samples.spiral), lines)
+  distance = if motion is :slide { F64(amount) * 2.5 } else { F64(amount).to_radians() }
+  for line, cut in start.cuts {
+    moved = motion.move(start, line, distance) catch _ { continue }
+    for index, lot in moved.with_line(line, cut.line).lots {
+      expect lot.area().is_near(start.lots[index].area(), 0.001)
+    }
+  }
+}
+
+test "a slide gives no land to the lot that the line moves toward" (line: RoughLine, amount: i8) {
+  start = roughly_divided(each(uneven_horseshoe, samples.spiral), [line])
+  if start.cuts.is_empty() { return }
+  moved = Motion.slide.move(start, 0, F64(amount) * 2.5) catch _ { return }
+  ahead = if amount > 0 { 0 } else { 1 }
+  for column in 0..15 {
+    for row in 0..25 {
+      place = Point { x: F64(column) * 20 + 3.14159, y: F64(row) * 20 + 7.71828 }
+      if geometry.contains(moved.lots[ahead].corners, place) {
+        expect geometry.contains(start.lots[ahead].corners, place)
+      }
+    }
+  }
+}

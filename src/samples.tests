@@ -12,6 +12,10 @@ pub const horseshoe = "N 300; E 100; S 200; E 100; N 200; E 100; S 300; W 300"
 // Its west arm is 300 feet long, and its east arm 500.
 pub const uneven_horseshoe = "N 300; E 100; S 200; E 100; N 400; E 100; S 500; W 300"
 
+// A strip 50 feet wide that winds inward, so that a line may pass through it three times.
+pub const spiral =
+  "N 300; E 300; S 300; W 225; N 200; E 50; S 150; E 125; N 200; W 200; S 250; W 50"
+
 // It misses closing by a few thousandths of a foot, and corner 6 points inward.
 pub const lopsided =
   "N 10 E 400; S 75 30 E 600; S 5 W 250; S 70 W 300; N 70 W 300; N 85 16 23 W 64.96"
