@@ -35,10 +35,43 @@ pub fn letter(line: Size) -> Text {
   if line < 26 { last } else { letter(line / 26 - 1) + last }
 }
 
-// A line as it fell. `line.through` is the middle of `chord`, and `lot` is the lot that it divided.
-pub data Cut { line: Line, chord: Segment, lot: Size }
+// A line as it fell. `line.through` is the middle of `chord`. `whole` is the lot that it divided,
+// and `lot` is that lot's position.
+pub data Cut { line: Line, chord: Segment, lot: Size, whole: Lot }
 
 pub fn Cut.left(self) -> Point { heading(@line.radians - pi / 2) }
+
+// Whether two cuts along the same straight line have more than an end in common.
+fn Cut.overlaps(self, other: Cut) -> Bool {
+  direction = heading(@line.radians)
+  direction.dot(@chord.end - other.chord.start) > slack
+    and direction.dot(other.chord.end - @chord.start) > slack
+}
+
+// The line after it has slid to its left. It's none if it would leave its lot on the way.
+pub fn Cut.slid(self, feet: F64) -> Line? {
+  halves = try slide(try cut_in_two(@whole, @line), feet)
+  halves.cuts[0].line
+}
+
+fn cut_in_two(whole: Lot, line: Line) -> Division? {
+  var halves = Division { parcel: whole, lots: [whole] }
+  halves.cut(0, line) catch _ { return none }
+  halves
+}
+
+// A long step may land in another arm of a winding lot. Then the two positions don't face each
+// other across the land between them, and it's taken as two shorter steps.
+fn slide(before: Division, feet: F64) -> Division? {
+  cut = before.cuts[0]
+  through = cut.line.through + cut.left().scale(feet)
+  after = try cut_in_two(cut.whole, Line { ..cut.line, through })
+  (ahead, behind) = if feet > 0 { (0, 1) } else { (1, 0) }
+  are_facing = geometry.reaches(before.lots[ahead].corners, after.cuts[0].chord.at(0.5))
+    and geometry.reaches(after.lots[behind].corners, cut.chord.at(0.5))
+  if are_facing or feet.abs() <= slack { return after }
+  slide(try slide(before, feet / 2), feet / 2)
+}
 
 // This line doesn't cross a lot.
 pub data Misfit { line: Size }
@@ -72,11 +105,13 @@ pub fn Division.is_left_of(self, lot: Size, line: Size) -> Bool {
   @lots[lot].sides.has(forward) == (geometry.signed_area(@parcel.corners) > 0)
 }
 
-// The same division with one line changed. Each line still divides the lot that it did.
+// The same division with one line changed. Each line still divides the lot that it did. The others
+// may grow or shrink, but each keeps some of its length, and so can't jump to another arm.
 pub fn Division.with_line(self, changed: Size, line: Line) -> Division fails Misfit {
   var redrawn = Division { parcel: @parcel, lots: [@parcel] }
   for index, cut in @cuts {
     redrawn.cut(cut.lot, if index == changed { line } else { cut.line })
+    if index != changed and not cut.overlaps(redrawn.cuts[index]) { fail Misfit { line: index } }
   }
 
   redrawn
@@ -110,9 +145,9 @@ pub fn Division.cut(edit self, lot: Size, drawn: Line) fails Misfit {
   turn = geometry.signed_area(whole.corners).sign()
   if [first, second].any(part => geometry.signed_area(part.corners) * turn < 1) { fail misfit }
   (left, right) = if turn < 0 { (first, second) } else { (second, first) }
+  @cuts.push(Cut { line, chord: Segment { start: start.point, end: end.point }, lot, whole })
   @lots[lot] = left
   @lots.push(right)
-  @cuts.push(Cut { line, chord: Segment { start: start.point, end: end.point }, lot })
 }
 
 // Moves a line's `through` to the middle of its chord, and returns it with the chord's ends.

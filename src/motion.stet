@@ -18,9 +18,9 @@ pub fn Motion.pivot(self, cut: Cut) -> Point? {
 // A pivoted line is placed just inside its lot, so that it stays on the same side of its pivot.
 const inset = 0.001
 
-fn Motion.apply(self, cut: Cut, amount: F64) -> Line {
+fn Motion.apply(self, cut: Cut, amount: F64) -> Line? {
   match self {
-    :slide => Line { ..cut.line, through: cut.line.through + cut.left().scale(amount) }
+    :slide => cut.slid(amount)
     :pivot_on_start => {
       radians = cut.line.radians - amount
       Line { through: cut.chord.start + heading(radians).scale(inset), radians }
@@ -35,7 +35,7 @@ fn Motion.apply(self, cut: Cut, amount: F64) -> Line {
 // The division after one of its lines has moved. Lines that end on that one follow it.
 pub fn Motion.move(self, divided: Division, line: Size, amount: F64) -> Division fails Misfit {
   before = divided.cuts[line]
-  moved = divided.with_line(line, @apply(before, amount))
+  moved = divided.with_line(line, @apply(before, amount) else fail Misfit { line })
 
   // A line that swings out of its lot would otherwise come back in on the far side of its pivot.
   if @pivot(before) is some(was)
