@@ -78,6 +78,11 @@ test "a pivot can't shrink a lot past an inward corner" {
   expect stop_at(start, 0, :pivot_on_start, total(0, 2)) fails OutOfReach { nearest: 562 }
 }
 
+test "a pivot on an inward corner can swing more than half a turn" {
+  start = laid_out(horseshoe, [line_at(50, 150, 315)])
+  expect areas(stopped(start, 0, :pivot_on_start, total(0, 25_000))) == [25_000, 45_000]
+}
+
 test "the largest parcel is still divided to the square foot" {
   start = laid_out("N 10 E 350000; S 80 E 350000; S 10 W 350000; N 80 W 350000", [
     line_at(200_000, 100_000, 17),
