@@ -83,6 +83,31 @@ test "a pivot on an inward corner can swing more than half a turn" {
   expect areas(stopped(start, 0, :pivot_on_start, total(0, 25_000))) == [25_000, 45_000]
 }
 
+type Degrees = Int where 0 <= it < 360
+
+test "any area that the arrows can pivot to is reached, from any corner" (
+  corner: u8,
+  first: Degrees,
+  is_leftward: Bool,
+) {
+  set_time_limit(120s)
+  parcel = each(samples.uneven_horseshoe, samples.spiral)
+  corners = samples.outline_of(parcel).corners
+  radians = F64(first).to_radians()
+  line = Line { through: corners[corner % corners.size] + geometry.heading(radians), radians }
+  var swung = samples.divided(parcel, [line]) catch _ { return }
+  start = laid_out(parcel, [line])
+
+  // It swings as far as it can, a degree at a time.
+  step = (if is_leftward { pi } else { -pi }) / 180
+  loop {
+    swung = Motion.pivot_on_start.move(swung, 0, step) catch _ { break }
+  }
+
+  area = areas(start.redivided(swung.lines()))[0]
+  expect areas(stopped(start, 0, :pivot_on_start, total(0, area)))[0] == area
+}
+
 test "the largest parcel is still divided to the square foot" {
   start = laid_out("N 10 E 350000; S 80 E 350000; S 10 W 350000; N 80 W 350000", [
     line_at(200_000, 100_000, 17),
