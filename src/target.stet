@@ -11,7 +11,7 @@ pub data Target { lot: Size, area: Size, is_usable: Bool }
 // The line can't reach the target. This is the area nearest to it that the search came across.
 pub data OutOfReach { nearest: Size }
 
-// The line's whole travel is searched in this many strides.
+// A line crosses the whole parcel, or swings half a turn, in this many strides.
 const strides = 48
 
 // Enough to narrow a stride down to the last digit of a float.
@@ -80,7 +80,9 @@ fn Search.proposals(self) -> List<Division> {
 
 fn Search.travel(self, stride: F64) -> List<Division> {
   var found = List<Division>(), here = copy @layout.division
-  for _ in 0..=strides {
+
+  // On an inward corner, it may swing nearly a whole turn before it has to stop.
+  for _ in 0..=2 * strides {
     next = @step(here, stride)
     if next is none or @is_over(next else here) != @is_over(here) {
       found.append(@narrow(here, stride))
