@@ -35,6 +35,12 @@ test "a pivot keeps one end where it is, and swings the other to the left" {
   expect motion.move(halves(), 0, 1.6) fails Misfit { line: 0 }
 }
 
+test "a pivot doesn't swing over a notch that's narrower than its step" {
+  tip = samples.outline_of(samples.cleft).corners[3]
+  start = divided(samples.cleft, [Line { through: tip + heading(0.1), radians: 0.1 }])
+  expect Motion.pivot_on_start.move(start, 0, 0.2) fails Misfit { line: 0 }
+}
+
 test "a line can be moved from one corner to the next" {
   start = divided(horseshoe, [line_at(50, 50, 0)])
   first =

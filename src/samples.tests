@@ -16,6 +16,9 @@ pub const uneven_horseshoe = "N 300; E 100; S 200; E 100; N 400; E 100; S 500; W
 pub const spiral =
   "N 300; E 300; S 300; W 225; N 200; E 50; S 150; E 125; N 200; W 200; S 250; W 50"
 
+// A 300-foot square, with a notch of two degrees that comes to a point at (150, 150).
+pub const cleft = "N 300; E 150; S 150; N 2 E 150.09; E 144.76; S 300; W 300"
+
 // It misses closing by a few thousandths of a foot, and corner 6 points inward.
 pub const lopsided =
   "N 10 E 400; S 75 30 E 600; S 5 W 250; S 70 W 300; N 70 W 300; N 85 16 23 W 64.96"
