@@ -105,3 +105,17 @@ test "a slide gives no land to the lot that the line moves toward" (line: RoughL
     }
   }
 }
+
+test "a pivot on any corner gives no land to the lot that the line swings toward" (
+  corner: u8,
+  first: Bearing,
+  degrees: i8,
+) {
+  parcel = each(samples.cleft, samples.spiral)
+  corners = samples.outline_of(parcel).corners
+  through = corners[corner % corners.size] + heading(first.radians())
+  start = divided(parcel, [Line { through, radians: first.radians() }]) catch _ { return }
+  moved = Motion.pivot_on_start.move(start, 0, F64(degrees).to_radians()) catch _ { return }
+  ahead = if degrees > 0 { 0 } else { 1 }
+  expect moved.lots[ahead].area() < start.lots[ahead].area() + 0.001
+}
