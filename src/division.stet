@@ -35,9 +35,17 @@ pub fn letter(line: Size) -> Text {
   if line < 26 { last } else { letter(line / 26 - 1) + last }
 }
 
-// A line as it fell. `line.through` is the middle of `chord`. `whole` is the lot that it divided,
-// and `lot` is that lot's position.
-pub data Cut { line: Line, chord: Segment, lot: Size, whole: Lot }
+// A line as it fell. `line.through` is the middle of `chord`.
+pub data Cut {
+  line: Line,
+  chord: Segment,
+  // The lot that it divided: its position, and what it was before.
+  lot: Size,
+  whole: Lot,
+  // The corners of the two parts, before any later line divided those.
+  left_land: List<Point>,
+  right_land: List<Point>,
+}
 
 pub fn Cut.left(self) -> Point { heading(@line.radians - pi / 2) }
 
@@ -48,29 +56,27 @@ fn Cut.overlaps(self, other: Cut) -> Bool {
     and direction.dot(other.chord.end - @chord.start) > slack
 }
 
-// The line after it has slid to its left. It's none if it would leave its lot on the way.
-pub fn Cut.slid(self, feet: F64) -> Line? {
-  halves = try slide(try cut_in_two(@whole, @line), feet)
-  halves.cuts[0].line
+// Whether a line that has moved to its left, or to its right by a negative amount, faces its old
+// position across the land between them. It doesn't if it has jumped over a notch in the lot.
+pub fn Cut.faces(self, before: Cut, amount: F64) -> Bool {
+  (on_left, on_right) = if amount > 0 { (self, before) } else { (before, self) }
+  geometry.reaches(on_right.left_land, on_left.chord.at(0.5))
+    and geometry.reaches(on_left.right_land, on_right.chord.at(0.5))
 }
 
-fn cut_in_two(whole: Lot, line: Line) -> Division? {
-  var halves = Division { parcel: whole, lots: [whole] }
-  halves.cut(0, line) catch _ { return none }
-  halves
-}
+// Slides a line to its left. It's none if the line would leave its lot on the way.
+pub fn Cut.slid(self, feet: F64) -> Cut? {
+  var alone = undivided(@whole)
+  alone.cut(0, Line { ..@line, through: @line.through + @left().scale(feet) }) catch _ {
+    return none
+  }
 
-// A long step may land in another arm of a winding lot. Then the two positions don't face each
-// other across the land between them, and it's taken as two shorter steps.
-fn slide(before: Division, feet: F64) -> Division? {
-  cut = before.cuts[0]
-  through = cut.line.through + cut.left().scale(feet)
-  after = try cut_in_two(cut.whole, Line { ..cut.line, through })
-  (ahead, behind) = if feet > 0 { (0, 1) } else { (1, 0) }
-  are_facing = geometry.reaches(before.lots[ahead].corners, after.cuts[0].chord.at(0.5))
-    and geometry.reaches(after.lots[behind].corners, cut.chord.at(0.5))
-  if are_facing or feet.abs() <= slack { return after }
-  slide(try slide(before, feet / 2), feet / 2)
+  moved = Cut { ..alone.cuts[0], lot: @lot }
+  if moved.faces(self, feet) or feet.abs() <= slack { return moved }
+
+  // It has landed in another arm of a winding lot, which shorter steps won't do.
+  halfway = try @slid(feet / 2)
+  halfway.slid(feet / 2)
 }
 
 // This line doesn't cross a lot.
@@ -87,8 +93,10 @@ pub fn Division.new(parcel: Outline, lines: [Line]) -> Division fails Misfit {
   from_lines(Lot { corners: parcel.corners, sides }, lines)
 }
 
+fn undivided(parcel: Lot) -> Division { Division { parcel, lots: [parcel] } }
+
 fn from_lines(parcel: Lot, lines: [Line]) -> Division {
-  var division = Division { parcel, lots: [parcel] }
+  var division = undivided(parcel)
   for index, line in lines {
     lot = division.lots.find_where(each => geometry.contains(each.corners, line.through))
     division.cut(lot else fail Misfit { line: index }, line)
@@ -108,7 +116,7 @@ pub fn Division.is_left_of(self, lot: Size, line: Size) -> Bool {
 // The same division with one line changed. Each line still divides the lot that it did. The others
 // may grow or shrink, but each keeps some of its length, and so can't jump to another arm.
 pub fn Division.with_line(self, changed: Size, line: Line) -> Division fails Misfit {
-  var redrawn = Division { parcel: @parcel, lots: [@parcel] }
+  var redrawn = undivided(@parcel)
   for index, cut in @cuts {
     redrawn.cut(cut.lot, if index == changed { line } else { cut.line })
     if index != changed and not cut.overlaps(redrawn.cuts[index]) { fail Misfit { line: index } }
@@ -145,7 +153,15 @@ pub fn Division.cut(edit self, lot: Size, drawn: Line) fails Misfit {
   turn = geometry.signed_area(whole.corners).sign()
   if [first, second].any(part => geometry.signed_area(part.corners) * turn < 1) { fail misfit }
   (left, right) = if turn < 0 { (first, second) } else { (second, first) }
-  @cuts.push(Cut { line, chord: Segment { start: start.point, end: end.point }, lot, whole })
+  @cuts.push(Cut {
+    line,
+    chord: Segment { start: start.point, end: end.point },
+    lot,
+    whole,
+    left_land: left.corners,
+    right_land: right.corners,
+  })
+
   @lots[lot] = left
   @lots.push(right)
 }

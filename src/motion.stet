@@ -20,7 +20,7 @@ const inset = 0.001
 
 fn Motion.apply(self, cut: Cut, amount: F64) -> Line? {
   match self {
-    :slide => cut.slid(amount)
+    :slide => cut.slid(amount)?.line
     :pivot_on_start => {
       radians = cut.line.radians - amount
       Line { through: cut.chord.start + heading(radians).scale(inset), radians }
@@ -37,10 +37,11 @@ pub fn Motion.move(self, divided: Division, line: Size, amount: F64) -> Division
   before = divided.cuts[line]
   moved = divided.with_line(line, @apply(before, amount) else fail Misfit { line })
 
-  // A line that swings out of its lot would otherwise come back in on the far side of its pivot.
+  // A line that swings out of its lot would otherwise come back in on the far side of its pivot,
+  // or of a notch.
   if @pivot(before) is some(was)
       and @pivot(moved.cuts[line]) is some(now)
-      and (now - was).length() > inset {
+      and ((now - was).length() > inset or not moved.cuts[line].faces(before, amount)) {
     fail Misfit { line }
   }
 
