@@ -77,6 +77,15 @@ test "a road that's written to end at a corner still does after the compass rule
   expect frontages(adjusted, lots, Stretch { first: 1, last: 1, from: 50, to: 200 }) == [150, 0]
 }
 
+test "a road that's written to stop short of a corner doesn't go around it" {
+  adjusted = "N 300; E 400; S 300; W 399.9"
+  far = outline_of(adjusted).corners[2]
+  lots = divided(adjusted, [Line { through: far.scale(0.5), radians: azimuth(far) }])
+  expect frontages(adjusted, lots, Stretch { first: 3, last: 0, from: 399.91 }) == [300, 0]
+  expect frontages(adjusted, lots, Stretch { first: 1, last: each(2, 1), to: 399.99 })
+    == [399.97, 0]
+}
+
 test "a road can go around a corner, and past the last course" {
   lots = divided(rectangle, [line_at(150, 20, 0)])
   expect frontages(rectangle, lots, Stretch { first: 3, last: 0, to: 500 }) == [250, 250]
