@@ -1,0 +1,30 @@
+import ./estates { Estate, laid_out }
+
+type Hundredths = Int where -9 <= it <= 9
+
+// Its run is three courses, and it starts and ends near the two corners of the middle one.
+fn near_corners(parcel: Outline, first: Size, start: Hundredths, end: Hundredths) -> Stretch {
+  count = parcel.courses.size
+  (before, middle) = (parcel.courses[first % count], parcel.courses[(first + 1) % count])
+  Stretch {
+    first: first % count,
+    last: (first + 2) % count,
+    from: before.distance + Feet.units(start),
+    to: before.distance + middle.distance + Feet.units(end),
+  }
+}
+
+test "a boundary road is on no course that it isn't written to be on" (
+  estate: Estate,
+  first: u8,
+  start: Hundredths,
+  end: Hundredths,
+) {
+  parcel = laid_out(estate.plan()).parcel
+  stretch = near_corners(parcel, first, start, end)
+  for segment in along(parcel, stretch) {
+    middle = segment.at(0.5)
+    expect start < 0 or not geometry.side(parcel.corners, stretch.first).is_touching(middle)
+    expect end > 0 or not geometry.side(parcel.corners, stretch.last).is_touching(middle)
+  }
+}
