@@ -42,14 +42,17 @@ pub fn along(parcel: Outline, stretch: Stretch) -> Edge fails Refusal {
   edge
 }
 
-// How far along a run of sides a road starts or ends. A distance that leads to a corner by the
-// written courses means that corner, wherever the compass rule has put it. Otherwise the road could
-// go a little way around the corner, and give frontage to a lot that only touches it there.
+// How far along a run of sides a road starts or ends. The written courses say which side or corner
+// that's on, wherever the compass rule has put it. Otherwise the road could go a little way around
+// a corner, and give frontage to a lot that only touches it there.
 fn on_the_ground(feet: Feet, written: [Course], run: [Segment]) -> F64 {
-  var traveled: Feet = 0
+  var traveled: Feet = 0, start = 0.0
   for index, each in written {
     traveled += each.distance
-    if traveled == feet { return run[..index + 1].sum(side => side.length()) }
+    end = start + run[index].length()
+    if feet == traveled { return end }
+    if feet < traveled { return F64(feet).clamp(start, end) }
+    start = end
   }
 
   F64(feet)
