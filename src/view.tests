@@ -202,6 +202,11 @@ test "a line can stop where a road ends" {
   expect desk.frontages() == [0, 73.45] and desk.areas()[1] == 37_035
 }
 
+test "a line can stop at the end of a road that has gone around a corner" {
+  desk = desk_after("{enter_rectangle}{features}rLane\r3\r4\r250\r550\r{lots}n++{left}")
+  expect desk.frontages() == [0, 300] and desk.areas() == [45_000, 75_000]
+}
+
 test "a corner lot counts its longer frontage, and not the two together" {
   desk = desk_after("{enter_rectangle}{features}{enter_south_road}rElm\r1\r\r\r\r{lots}n")
   expect desk.frontages() == [300, 200]
