@@ -4,7 +4,7 @@ import ./geometry { Point, Segment, slack }
 import ./outline { Outline }
 import ./refusal { Refusal, refusal }
 
-// One edge of a road. The land that fronts on it is to the left of each segment.
+// One edge of a road, from end to end. The land that fronts on it is to its left.
 pub type Edge = List<Segment>
 
 // A run of the parcel's courses, which may go on past the last to the first. `from` and `to` are
@@ -29,17 +29,16 @@ pub fn along(parcel: Outline, stretch: Stretch) -> Edge fails Refusal {
 
   if from >= min(to, length) - 0.005 { fail refusal("The road has to start before it ends.") }
 
-  is_clockwise = geometry.signed_area(corners) < 0
   var edge = Edge(), traveled = 0.0
   for side in run {
     (start, end) = (max(from - traveled, 0), min(to - traveled, side.length()))
     traveled += side.length()
     if end - start <= slack { continue }
-    part = Segment { start: side.at(start / side.length()), end: side.at(end / side.length()) }
-    edge.push(if is_clockwise { part.reversed() } else { part })
+    edge.push(Segment { start: side.at(start / side.length()), end: side.at(end / side.length()) })
   }
 
-  edge
+  is_clockwise = geometry.signed_area(corners) < 0
+  if is_clockwise { edge.reversed().map(part => part.reversed()) } else { edge }
 }
 
 // How far along a run of sides a road starts or ends. The written courses say which side or corner
