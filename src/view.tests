@@ -192,6 +192,11 @@ test "a new line is square to the road, and a lot behind it has no frontage" {
   expect desk.frontages() == [300, 0]
 }
 
+test "a large lot can be divided though its only frontage is at a sharp corner" {
+  desk = desk_after("aN 300; E 400; S 53 07 48 W 500\r{features}rLane\r2\r\r398\r\r{lots}n")
+  expect desk.areas().size == 2
+}
+
 test "a line that's pivoted to the road's corner leaves that lot no frontage" {
   var desk = desk_after("{enter_rectangle}{features}{enter_south_road}{lots}npp++{left}")
   expect desk.areas() == [30_000, 90_000] and desk.frontages() == [0, 400]
