@@ -1,6 +1,7 @@
 // A Session runs the view with no terminal.
 import ./estates { Estate, Sighting }
 import ./plan { Plan }
+import ./road
 import ./samples
 
 const up = "\x1b[A"
@@ -195,6 +196,26 @@ test "a new line is square to the road, and a lot behind it has no frontage" {
 test "a large lot can be divided though its only frontage is at a sharp corner" {
   desk = desk_after("aN 300; E 400; S 53 07 48 W 500\r{features}rLane\r2\r\r398\r\r{lots}n")
   expect desk.areas().size == 2
+}
+
+type RoadLength = Int where 1 <= it <= 300
+
+test "any sizable lot can be divided, however little road it has" (
+  estate: Estate,
+  sightings: List<Sighting>,
+  hundredths: RoadLength,
+) {
+  stub = road.Stretch { first: 0, last: 0, to: course.Feet.units(hundredths) }
+  lane = Feature { name: "Lane", shape: :boundary_road(stub) }
+  start = App.new(Plan { ..estate.plan(sightings), features: [lane] })
+  rows = start.plat.layout().schedule.rows
+  for lot, row in rows {
+    if row.area < 100 { continue }
+    var state = copy start
+    state.select_lot(lot)
+    state.add_line()
+    expect state.plat.layout().schedule.rows.size == rows.size + 1
+  }
 }
 
 test "a line that's pivoted to the road's corner leaves that lot no frontage" {
