@@ -6,7 +6,7 @@ import ./division { Division, Misfit, letter }
 import ./feature { Feature }
 import ./form { FeatureKind, Form }
 import ./frontage
-import ./geometry { Point }
+import ./geometry { Point, Segment }
 import ./motion { Motion }
 import ./plan { Plan }
 import ./plat { Plat }

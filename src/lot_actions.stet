@@ -31,22 +31,25 @@ pub fn App.select_line(edit self, line: Size) {
   @selected_lot = lots.find_where(lot => lot.is_beside(@selected_line)) else 0
 }
 
-// Divides the selected lot, square to the middle of its longest stretch of road, or else
-// of its longest side.
+// Divides the selected lot, square to the middle of its longest stretch of road, or else of its
+// longest side. If that would cut off only a sliver, it tries the next longest.
 pub fn App.add_line(edit self) {
   layout = @plat.layout()
   corners = layout.division.lots[@selected_lot].corners
   road = layout.features.flat_map(each => each.edges).flat_map(edge => edge)
   along_roads = frontage.stretches(corners, road, feature.rights_of_way(layout.features))
-  sides = if along_roads.is_empty() { geometry.sides(corners) } else { along_roads }
-  base = sides.max_by(side => side.length()) else panic("a lot has sides")
   var divided = copy layout.division
-  divided.cut(@selected_lot, division.square_to(base)) catch _ {
-    fail refusal("Lot {@selected_lot + 1} is too small to divide.")
+  for base in longest_first(along_roads) + longest_first(geometry.sides(corners)) {
+    divided.cut(@selected_lot, division.square_to(base)) catch _ { continue }
+    @selected_line = divided.cuts.size - 1
+    return @revise(draft => draft.lines = divided.lines())
   }
 
-  @selected_line = divided.cuts.size - 1
-  @revise(draft => draft.lines = divided.lines())
+  fail refusal("Lot {@selected_lot + 1} is too small to divide.")
+}
+
+fn longest_first(segments: [Segment]) -> List<Segment> {
+  segments.sorted_by(segment => -segment.length())
 }
 
 // Removes the selected line, or the one that no longer fits.
