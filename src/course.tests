@@ -35,6 +35,13 @@ test "a distance that's out of range or could be misread is refused" {
   }
 }
 
+test "the period after a compass point isn't taken for a decimal point" {
+  expect read_courses(each("N. 45 E.100", "N.50")) fails BadCourse {
+    number: 1,
+    mistake: :bad_distance,
+  }
+}
+
 test "a bearing starts from north or south" {
   expect read_courses(each("E 45 N 100", "N 45 S 100", "45 E 100", "NE 100")) fails BadCourse {
     mistake: :bad_bearing,
