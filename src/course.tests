@@ -57,6 +57,21 @@ test "a course reads back as it was written" (course: Course) {
   expect Bearing.nearest(course.bearing.radians()) == course.bearing
 }
 
+type WholeFeet = Int where 1 <= it <= 2000
+
+test "however a course is punctuated, it's read rightly or refused" (
+  bearing: Bearing,
+  feet: WholeFeet,
+) {
+  (period, gap) = (each("", "."), each("", " ", ",", ", "))
+  found = read_courses("{bearing}{period}{gap}{feet}{each("", ".", " ft.", "'")}") catch _ {
+    expect period == "."
+    return
+  }
+
+  expect found == [Course { bearing, distance: Feet(feet) }]
+}
+
 test "no text makes the reader panic" (text: Text, start: Compass) {
   _ = read_courses("{start.letter} {text}") catch _ { return }
 }
