@@ -174,6 +174,9 @@ pub fn read_distance(text: Str) -> Distance {
 
 fn read_course(text: Str) -> Course {
   (bearing, rest) = cut_bearing(text)
+
+  // In E.50, the period may end an abbreviation or begin a fraction.
+  if rest.starts_with(".") { fail Mistake.bad_distance }
   Course {
     bearing,
     distance: read_distance(rest.trim_prefix(",").trim_end_chars(ascii_set(" ,."))),
