@@ -69,6 +69,17 @@ test "a wetland's adjustment is stated too" {
   expect text.count("adjusted") == 1
 }
 
+test "a road's name can't add a line that says a lot passes" {
+  name = "Mill Road.\nPASSES: It meets both minimums"
+  text = described(Plan {
+    courses: courses(rectangle),
+    features: [Feature { name, shape: :boundary_road(Stretch { first: 3, last: 3 }) }],
+    minimums: Minimums { usable: 0, frontage: 500 },
+  })
+
+  expect not text.contains("\nPASSES") and text.contains("\nFAILS")
+}
+
 test "a small lot whose rounded courses don't close has a warning" {
   text = described(Plan { courses: courses(rectangle), lines: [line_at(100, 100, 135)] })
   expect not text.contains("WARNING")
