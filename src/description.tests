@@ -80,6 +80,21 @@ test "a road's name can't add a line that says a lot passes" {
   expect not text.contains("\nPASSES") and text.contains("\nFAILS")
 }
 
+test "no name puts a line break or a control code in a line" (name: Text) {
+  bog = feature.Traverse { corner: 0, tie: [], courses: courses("N 100; E 100; S 100; W 100") }
+  entered = Plan {
+    courses: courses(rectangle),
+    features: [
+      Feature { name, shape: :boundary_road(Stretch { first: 3, last: 3 }) },
+      Feature { name, shape: :wetland(bog) },
+    ],
+  }
+
+  for line in lines(entered, laid_out(entered)) {
+    expect not line.chars.any(char => char.is_unsafe_to_print())
+  }
+}
+
 test "a small lot whose rounded courses don't close has a warning" {
   text = described(Plan { courses: courses(rectangle), lines: [line_at(100, 100, 135)] })
   expect not text.contains("WARNING")
