@@ -1,4 +1,5 @@
 // Writes the new boundary descriptions.
+import printf { replace_control_chars }
 import ./area
 import ./course { Bearing, Course, Distance, Feet }
 import ./division { Lot, Source, letter }
@@ -36,7 +37,7 @@ fn parent_lines(entered: Plan, layout: Layout) -> List<Text> {
   text.append(closure_lines("The outline", layout.parcel.closure))
   for each in layout.features {
     if each.closure is some(closure) {
-      text.append(closure_lines("The outline of {each.name}", closure))
+      text.append(closure_lines("The outline of {replace_control_chars(each.name)}", closure))
     }
   }
 
@@ -115,7 +116,7 @@ fn figure_lines(row: Row, required: Minimums?) -> List<Text> {
     "Area: {area_text(row.area)}, of which {row.usable.with_commas()} are usable.",
   ]
   for each in row.frontages {
-    text.push("Frontage: {feet_text(each.feet)} on {each.road}.")
+    text.push("Frontage: {feet_text(each.feet)} on {replace_control_chars(each.road)}.")
   }
 
   if row.frontages.is_empty() { text.push("Frontage: none.") }
