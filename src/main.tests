@@ -126,3 +126,11 @@ test "the descriptions aren't written over the plan" {
   Stdin.after(3s, "q")
   expect main() == 0 and Stdout.out.contains("Not written") and saved_plan().courses.size == 4
 }
+
+test "the descriptions don't take the place of a plan that hasn't been saved yet" {
+  run_as_written()
+  Env.arguments = ["farm.json", "--out", each("farm.json", "./farm.json")]
+  Stdin.after(1s, "{enter_rectangle}4w")
+  Stdin.after(2s, "q")
+  expect main() == 0 and Stdout.out.contains("Not written") and saved_plan().courses.size == 4
+}
