@@ -48,11 +48,14 @@ fn descriptions_path(options: Options) -> Path {
 }
 
 fn write_descriptions(options: Options, text: Str) -> Text {
-  claim before io.save(_, _, _) { io.is_same_file returned false }
+  claim before io.save(written, _, _) {
+    io.is_same_file(written, _) returned false and io.is_within(written, _) returned false
+  }
 
   path = descriptions_path(options)
   {
-    if io.is_same_file(path, options.plan.path()) {
+    // Only the second of these works before the plan's file exists.
+    if io.is_same_file(path, options.plan.path()) or io.is_within(path, options.plan.path()) {
       fail refusal("Not written: that's the plan's own file.")
     }
 
