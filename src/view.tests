@@ -249,6 +249,18 @@ test "a road that's tied to a corner follows it when it's adjusted, and gives no
   expect desk.state.plan.features.size == 1 and desk.frontages() == [0]
 }
 
+test "a road that's written to just meet another corner gives no frontage there either" {
+  skew = "cSkew\r1\rN 300; E 400; N 89 E 25; N 1 W 100\rS 1 E 600\r50\r"
+  desk = desk_after("aN 300; E 400; S 300; W 400.1\r{features}{skew}")
+  expect desk.state.plan.features.size == 1 and desk.frontages() == [0]
+}
+
+test "a crossing road that's written along a course is still along it after the compass rule" {
+  side = "cSide\r1\rW 25; S 50\rN 400\r50\r"
+  desk = desk_after("aN 300; E 400; S 300; W {each("400.1", "399.9")}\r{features}{side}")
+  expect desk.frontages() == [300] and desk.usable() == desk.areas()
+}
+
 test "a road that's opened for editing and submitted is unchanged" {
   var desk =
     desk_after("{enter_rectangle}{features}{each("rA\r4\r1\r5\r450\r", "cB\r2\r\rS 45 E 99\r9\r")}")
