@@ -50,7 +50,7 @@ pub fn Feature.place(self, parcel: Outline) -> Placed fails Refusal {
     :boundary_road(stretch) => Placed { name: @name, edges: [road.along(parcel, stretch)] }
     :crossing_road(centerline, width) => {
       path = outline.follow(centerline.start(parcel), centerline.courses)
-      (ground, edges) = road.across(path, F64(width))
+      (ground, edges) = road.across(path, F64(width), parcel.adjustments(centerline.corner))
       Placed { name: @name, ground, edges }
     }
   }

@@ -1,7 +1,7 @@
 // Follows a description's courses, and measures how nearly they close. Only a description that
 // closes within tolerance becomes an Outline, and only an Outline is measured or divided.
 import ./course { Bearing, Course, Feet, max_feet }
-import ./geometry { Point, azimuth, heading, origin }
+import ./geometry { Point, Segment, azimuth, heading, origin }
 
 // The gap may be one part in this many of the perimeter.
 pub type Tolerance = Int where it >= 1
@@ -127,6 +127,26 @@ pub fn Outline.new(start: Point, courses: [Course], tolerance: Tolerance) -> Out
 }
 
 pub fn Outline.area(self) -> F64 { geometry.signed_area(@corners).abs() }
+
+// Where a course puts a side, and where the compass rule does.
+pub data Adjustment { written: Segment, adjusted: Segment }
+
+// The sides as they're reached from a corner, nearest first. The two ways around disagree by the
+// gap, so a side is listed for each, except where that would lead back to the corner itself.
+pub fn Outline.adjustments(self, corner: Size) -> List<Adjustment> {
+  count = @corners.size
+  var found = List<Adjustment>(), ahead = @corners[corner], behind = @corners[corner]
+  for passed in 0..count - 1 {
+    (next, last) = ((corner + passed) % count, (corner + count - 1 - passed) % count)
+    onward = Segment { start: ahead, end: ahead + step(@courses[next]) }
+    back = Segment { start: behind - step(@courses[last]), end: behind }
+    found.push(Adjustment { written: onward, adjusted: geometry.side(@corners, next) })
+    found.push(Adjustment { written: back, adjusted: geometry.side(@corners, last) })
+    (ahead, behind) = (onward.end, back.start)
+  }
+
+  found
+}
 
 fn is_too_large(places: [Point]) -> Bool {
   places.any(place => (place - places[0]).length() > F64(max_reach) + geometry.slack)

@@ -1,7 +1,8 @@
 // Lays a road on the ground, either along the parcel's boundary or across the parcel.
 import ./course { Course, Feet }
 import ./geometry { Point, Segment, slack }
-import ./outline { Outline }
+import ./outline { Adjustment, Outline }
+import ./pinning
 import ./refusal { Refusal, refusal }
 
 // One edge of a road, from end to end. The land that fronts on it is to its left.
@@ -58,20 +59,25 @@ fn on_the_ground(feet: Feet, written: [Course], run: [Segment]) -> F64 {
 }
 
 // The right-of-way around a centerline, with square ends, and its edges: two sides and two ends.
-pub fn across(centerline: [Point], width: F64) -> (List<Point>, List<Edge>) fails Refusal {
+pub fn across(
+  centerline: [Point],
+  width: F64,
+  parcel: [Adjustment] = [],
+) -> (List<Point>, List<Edge>) fails Refusal {
   left = offset_left(centerline, width / 2)
   right = offset_left(centerline.reversed(), width / 2)
-  ground = left + right
-  if geometry.self_crossing(ground) is not none { fail refusal("The road runs into itself.") }
 
   // This ring runs clockwise, so the land outside it is on its left.
-  sides = geometry.sides(ground)
+  sides = pinning.adjusted_sides(left + right, parcel)
+  ground = sides.flat_map(side => side.map(segment => segment.start))
+  if geometry.self_crossing(ground) is not none { fail refusal("The road runs into itself.") }
+
   count = centerline.size
   edges: List<Edge> = [
-    copy sides[..count - 1],
-    [sides[count - 1]],
-    copy sides[count..2 * count - 1],
-    [sides[2 * count - 1]],
+    sides[..count - 1].flat_map(side => side),
+    sides[count - 1],
+    sides[count..2 * count - 1].flat_map(side => side),
+    sides[2 * count - 1],
   ]
   (ground, edges)
 }
