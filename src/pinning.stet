@@ -1,6 +1,6 @@
 // Keeps a crossing road just touching the parcel wherever it does by the written courses. Otherwise
 // the compass rule could push a corner into the road, or pull a whole side off it.
-import ./geometry { Point, Segment, origin, slack }
+import ./geometry { Point, Segment, slack }
 import ./outline { Adjustment }
 
 // A place on the parcel's boundary that the road touches, before and after the compass rule.

@@ -261,6 +261,12 @@ test "a crossing road that's written along a course is still along it after the 
   expect desk.frontages() == [300] and desk.usable() == desk.areas()
 }
 
+test "a road that's tied just clear of a course isn't pulled onto it by a gap of that size" {
+  side = "cSide\r1\rW 25.1; S 50\rN 400\r50\r"
+  desk = desk_after("aN 300; E 400; S 300; W {each("400.1", "399.9")}\r{features}{side}")
+  expect desk.state.plan.features.size == 1 and desk.frontages() == [0]
+}
+
 test "a road that's opened for editing and submitted is unchanged" {
   var desk =
     desk_after("{enter_rectangle}{features}{each("rA\r4\r1\r5\r450\r", "cB\r2\r\rS 45 E 99\r9\r")}")
