@@ -4,7 +4,9 @@
 - **Does frontage on two roads add up?** The spec calls frontage a lot's "length along a road". The program takes that literally, and checks the longest frontage on any one road, so a corner lot can't pass on two short sides. The descriptions list the frontage on each road.
 - **What is the closure tolerance?** The spec gives none. It starts at 1 part in 10,000 of the perimeter, and the analyst can change it.
 - **Who owns a road that crosses the parcel?** Its right-of-way stays in the lots, so that they still add up to the parent, and it isn't usable area.
-- **Should a crossing road be adjusted with the parcel?** It moves with the corner that it's tied to, and keeps its own courses. So where it just meets some other corner on paper, the compass rule can leave it overlapping by a little, and that counts as frontage. Tying it to that corner avoids this.
+- **How near does a crossing road have to be?** It has to touch. One that's 0.01 ft clear of a course gives no frontage, and one that's 0.01 ft inside it gives all of it. So for a road that's nearer than the parcel's gap but isn't written to touch, the compass rule can decide, at a corner too. The alternative is a margin that the analyst sets. Entering it as a boundary road avoids this.
+- **Is a road's dead end frontage?** It is: a 50 ft road that stops at a lot's side gives it 50 ft. The alternative is to count only the road's two sides.
+- **May rounding make a lot pass?** The minimums go by the reported figures, so a lot that's less than a square foot short can pass. The alternative is to compare the measured area, and fail a lot that's shown at the minimum.
 - **Are curves needed?** The spec speaks only of bearings and distances, so every course is straight.
 
 ## Rules that must always hold
@@ -19,6 +21,7 @@
 ## Other rules
 **The outline**
 - Bearings are in whole seconds and distances in hundredths of a foot. Decimal degrees are refused, since 45.3015 can also mean 45°30'15".
+- A course's distance can't start with a period, since `E.50` could mean 50 feet or half a foot.
 - A course is at most 1,000,000 feet, and an outline stays within 500,000 feet of its first corner, so that areas can be measured to the square foot. It can't touch or cross itself.
 - A gap within tolerance is shared among the courses by the compass rule, so a lot's sides may differ a little from the courses as entered. Those are never changed.
 - For a larger gap the program shows the course that would close it, but has no command that does so.
@@ -29,11 +32,13 @@
 - Each road that's entered is a separate road, even if two have the same name. A lot's stretches along one road are added together.
 - A lot on both sides of a crossing road, or around its end, counts only the longest side. The mouth of a crossing road isn't frontage on the road that it meets. Wet land along a road is still frontage.
 - A lot touches a road where it's within a millionth of a foot of it. A straight contact of less than 0.005 ft counts as a corner.
-- A boundary road's start and end are measured along the adjusted courses. But a distance that leads exactly to a corner by the courses as entered means that corner.
+- A boundary road's start and end are measured along the adjusted courses. But each stays on the course, or at the corner, that it's on by the courses as entered.
+- A crossing road moves with the corner that it's tied to. But if its edge passes through a corner or ends on a course as they're entered, going either way around from that corner, it's shifted and bent to do so after the compass rule too. A wetland only moves with its corner.
 - Roads and wetlands stay tied to their courses when those are renumbered, and such a course can't be removed.
 
 **Lots**
 - A dividing line is straight, and cuts one lot into two of at least a square foot each. Lines that end on it follow it when it moves, and it can't be removed before them.
+- A move never makes a line jump over a notch to another arm of its lot. Where the lot forks, a sliding line goes on in the arm that's nearer its middle, and a target is looked for in only one arm.
 - Lots are numbered and lines are lettered in the order that they were made, so removing a line changes the later ones' names.
 - When the courses change, the lines stay where they were, measured from the first corner. If a line, road or wetland no longer fits, no lots are reported until it's mended or removed.
 - Areas are rounded by largest remainder, so a lot of whole square feet keeps its area. Frontage is rounded to the nearest hundredth of a foot. The minimums are compared with those reported figures.
@@ -41,6 +46,6 @@
 - A new description is rounded to seconds and hundredths, so an area that's worked out from it can differ a little from the reported one. Each states its own gap, with a warning if that's outside the tolerance.
 
 **Files**
-- If the plan can't be saved, or another program has changed its file, the screen says so. The plan is then printed at exit, with exit code 1.
-- The descriptions' file is replaced at each `w`, and isn't kept up to date in between.
+- If a change can't be saved, or another program has changed the file meanwhile, the screen says so. The plan is then printed at exit, with exit code 1. The file isn't watched between changes, so one that's replaced or deleted after the last change stays that way.
+- The descriptions' file is replaced at each `w`, and isn't kept up to date in between. A control character in a name is written there as �.
 - Undo goes back to the start of this run. A run of arrow steps with one line is undone as one change.

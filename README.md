@@ -36,7 +36,10 @@ The measuring is in floating point and is only tested, so each proof starts from
 
 **Only tested**
 - Gaps, the compass rule, cutting lots, laying out roads, areas and frontage. Each lot's figures are compared with a separate model, on generated parcels that the compass rule has adjusted, with a boundary road, a bent crossing road and a wetland. Lots that come to a point at a road's bend are tried on those parcels too.
-- That the search finds a target that can be reached, and that a valid form is accepted.
+- That the compass rule doesn't change where a road meets the parcel, if they're written to meet.
+- That a line doesn't jump as it's moved, and that a move can be taken back, on winding parcels.
+- That the search finds a target, for any area of a convex parcel and for the whole swing of a pivot. Where a lot forks, it can refuse one that the arrows could reach in the other arm.
+- That a valid form is accepted, and that `n` divides any sizable lot.
 - The rest of the descriptions. Each is followed around its lot's corners in order, and the area, usable area, frontage and verdict under it are read back and checked.
 - Reading what's typed, drawing the screen (including its notice of an adjustment), undo, and what's saved and when.
 

@@ -102,7 +102,8 @@ fn rounded(bearing: Bearing, length: F64) -> Course? {
 }
 
 fn figure_lines(row: Row, required: Minimums?) -> List<Text> {
-  // No line says that a lot passes unless it was checked and it does, whatever a road is called.
+  // No line says that a lot passes unless it was checked and it does. That a road's name can't
+  // break one line into two is only tested.
   claim every line in result {
     if line.starts_with("PASSES") { required is some(least) and least.are_met_by(row) }
   }
