@@ -1,13 +1,7 @@
 # Notes
 
 ## Open questions
-- **Does frontage on two roads add up?** The spec calls frontage a lot's "length along a road". The program takes that literally, and checks the longest frontage on any one road, so a corner lot can't pass on two short sides. The descriptions list the frontage on each road.
-- **What is the closure tolerance?** The spec gives none. It starts at 1 part in 10,000 of the perimeter, and the analyst can change it.
-- **Who owns a road that crosses the parcel?** Its right-of-way stays in the lots, so that they still add up to the parent, and it isn't usable area.
 - **How near does a crossing road have to be?** It has to touch. One that's 0.01 ft clear of a course gives no frontage, and one that's 0.01 ft inside it gives all of it. So for a road that's nearer than the parcel's gap but isn't written to touch, the compass rule can decide, at a corner too. The alternative is a margin that the analyst sets. Entering it as a boundary road avoids this.
-- **Is a road's dead end frontage?** It is: a 50 ft road that stops at a lot's side gives it 50 ft. The alternative is to count only the road's two sides.
-- **May rounding make a lot pass?** The minimums go by the reported figures, so a lot that's less than a square foot short can pass. The alternative is to compare the measured area, and fail a lot that's shown at the minimum.
-- **Are curves needed?** The spec speaks only of bearings and distances, so every course is straight.
 
 ## Rules that must always hold
 1. The lot areas that I report add up exactly to the parent's, in whole square feet, and none is a square foot or more away from its true area.
@@ -20,16 +14,20 @@
 
 ## Other rules
 **The outline**
-- Bearings are in whole seconds and distances in hundredths of a foot. Decimal degrees are refused, since 45.3015 can also mean 45°30'15".
+- Every course is straight, for now. Bearings are in whole seconds and distances in hundredths of a foot. Decimal degrees are refused, since 45.3015 can also mean 45°30'15".
 - A course's distance can't start with a period, since `E.50` could mean 50 feet or half a foot.
 - A course is at most 1,000,000 feet, and an outline stays within 500,000 feet of its first corner, so that areas can be measured to the square foot. It can't touch or cross itself.
+- The closure tolerance starts at 1 part in 10,000 of the perimeter, and the analyst can change it.
 - A gap within tolerance is shared among the courses by the compass rule, so a lot's sides may differ a little from the courses as entered. Those are never changed.
 - For a larger gap the program shows the course that would close it, but has no command that does so.
 
 **Roads and wetlands**
 - A wetland's outline has to close within the same tolerance as the parcel's.
+- A crossing road's right-of-way stays in the lots, so that they still add up to the parent, and it isn't usable area.
 - Roads and wetlands may overlap, and may reach outside the parcel. Land that's under several is taken out once.
 - Each road that's entered is a separate road, even if two have the same name. A lot's stretches along one road are added together.
+- The minimum applies to the longest frontage on one road, so a corner lot can't pass on two short sides. The descriptions list the frontage on each road.
+- A road's dead end is frontage: a 50 ft road that stops at a lot's side gives it 50 ft.
 - A lot on both sides of a crossing road, or around its end, counts only the longest side. The mouth of a crossing road isn't frontage on the road that it meets. Wet land along a road is still frontage.
 - A lot touches a road where it's within a millionth of a foot of it. A straight contact of less than 0.005 ft counts as a corner.
 - A boundary road's start and end are measured along the adjusted courses. But each stays on the course, or at the corner, that it's on by the courses as entered.
@@ -41,7 +39,8 @@
 - A move never makes a line jump over a notch to another arm of its lot. Where the lot forks, a sliding line goes on in the arm that's nearer its middle, and a target is looked for in only one arm.
 - Lots are numbered and lines are lettered in the order that they were made, so removing a line changes the later ones' names.
 - When the courses change, the lines stay where they were, measured from the first corner. If a line, road or wetland no longer fits, no lots are reported until it's mended or removed.
-- Areas are rounded by largest remainder, so a lot of whole square feet keeps its area. Frontage is rounded to the nearest hundredth of a foot. The minimums are compared with those reported figures.
+- Areas are rounded by largest remainder, so a lot of whole square feet keeps its area. Frontage is rounded to the nearest hundredth of a foot.
+- The minimums go by the reported figures, so rounding may make a lot pass.
 - Acres that are typed are rounded up to a square foot, and acres that are shown are rounded down.
 - A new description is rounded to seconds and hundredths, so an area that's worked out from it can differ a little from the reported one. Each states its own gap, with a warning if that's outside the tolerance.
 
