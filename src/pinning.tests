@@ -1,0 +1,58 @@
+import ./estates { laid_out }
+import ./feature { Feature, Traverse }
+import ./minimums { Minimums }
+import ./plan { Plan }
+import ./samples { courses }
+import ./schedule { Row }
+
+const leaning = "N 10 E 400; E 600; S 10 W 400; W 600"
+const oblong = "N 400; E 600; S 400; W 600"
+
+// The corner is numbered from 1, as it's typed.
+fn with_road(parcel: Str, corner: Int, tie: Str, centerline: Str) -> Plan {
+  path = Traverse { corner: corner - 1, tie: courses(tie), courses: courses(centerline) }
+  Plan {
+    courses: courses(parcel),
+    features: [Feature { name: "Mill Road", shape: :crossing_road(path, 50) }],
+  }
+}
+
+fn Plan.lot(self) -> Row { laid_out(self).schedule.rows[0] }
+
+test "a road along a course gives all of it, whichever way its tie is rounded" {
+  lot = with_road(leaning, 2, "N 10 E {each("25.39", "25.38")}; W 100", "E 800").lot()
+  expect lot.frontage() == 600 and lot.usable == 236_354
+}
+
+test "a road with a rounded tie gives all of a course that's then adjusted" {
+  adjusted = "N 10 E 400.1; E 600; S 10 W 400; W 600.1"
+  lot = with_road(adjusted, 2, "N 10 E 25.39; W 100", "E 800").lot()
+  expect lot.frontage() == 600.02 and lot.area == 236_403 and lot.usable == 236_403
+}
+
+test "a road just inside two courses leaves no strip of land to front on it" {
+  lot = with_road(leaning, 1, "E 25.39", "N 10 E 374.61; E 200").lot()
+  expect (lot.frontage() - 528.25).abs() <= 0.05
+  expect not Minimums { usable: 0, frontage: 550 }.are_met_by(lot)
+}
+
+test "a lane that passes a corner gives no frontage, whichever way its tie is rounded" {
+  tie = "N 1 E {each("24.99", "25", "25.01")}; N 89 W 200"
+  expect with_road(oblong, 3, tie, "S 89 E 400").lot().frontage() == 0
+}
+
+test "a dead end that stops just short of a course is frontage" {
+  lot = with_road(oblong, 2, "E 200; N 0.03", "N 300").lot()
+  expect lot.frontage() == 50 and lot.usable == 240_000
+}
+
+test "the margin is 0.05 ft, clear or overlapping" {
+  lot = with_road(oblong, 2, "N {each("25.05", "24.95", "25")}; W 100", "E 800").lot()
+  expect lot.frontage() == 600 and lot.usable == 240_000
+}
+
+test "a road beyond the margin is measured where it lies" {
+  expect with_road(oblong, 2, "N 25.06; W 100", "E 800").lot().frontage() == 0
+  lot = with_road(oblong, 2, "N 24.94; W 100", "E 800").lot()
+  expect lot.frontage() == 600 and lot.usable == 239_964
+}
