@@ -4,6 +4,7 @@ import ./minimums { Minimums }
 import ./plan { Plan }
 import ./samples { courses }
 import ./schedule { Row }
+import ./surveys { Survey }
 
 const leaning = "N 10 E 400; E 600; S 10 W 400; W 600"
 const oblong = "N 400; E 600; S 400; W 600"
@@ -55,4 +56,57 @@ test "a road beyond the margin is measured where it lies" {
   expect with_road(oblong, 2, "N 25.06; W 100", "E 800").lot().frontage() == 0
   lot = with_road(oblong, 2, "N 24.94; W 100", "E 800").lot()
   expect lot.frontage() == 600 and lot.usable == 239_964
+}
+
+// The place that's this many feet beyond a segment's end.
+fn Segment.beyond(self, feet: F64) -> Point { @at(1 + feet / @length()) }
+
+test "a road along any course gives all of it, and takes no land" (survey: Survey) {
+  (_, side) = survey.sides()
+  (before, after) = each((0.0, 0.0), (0.0, 100.0), (100.0, 0.0), (100.0, 100.0))
+  centerline = [side.reversed().beyond(before), side.beyond(after)].map(
+    point => point + survey.outward(side).scale(25)
+  )
+  layout = laid_out(survey.plan(centerline))
+  lot = layout.schedule.rows[0]
+  adjusted = geometry.side(layout.parcel.corners, survey.landmark())
+  expect F64(lot.frontage()).is_near(adjusted.length(), 0.0051) and lot.usable == lot.area
+}
+
+type Percent = Int where 5 <= it <= 95
+
+test "a road that only meets a corner gives no frontage" (survey: Survey, share: Percent) {
+  (before, after) = survey.sides()
+  blend = survey.outward(before).mix(survey.outward(after), F64(share) / 100)
+  outward = blend.scale(1 / blend.length())
+  onward = outward.perpendicular()
+
+  // It passes the corner, starts there, ends there, or has its dead end across it.
+  centerline = each(
+    [(-100.0, 25.0), (100.0, 25.0)],
+    [(0.0, 25.0), (100.0, 25.0)],
+    [(-100.0, 25.0), (0.0, 25.0)],
+    [(0.0, 0.0), (0.0, 100.0)],
+  ).map(((along, out)) => after.start + onward.scale(along) + outward.scale(out))
+  lot = survey.plan(centerline).lot()
+  expect lot.frontage() == 0 and lot.usable == lot.area
+}
+
+test "a road that stops at any course gives its width" (survey: Survey) {
+  (_, side) = survey.sides()
+  lot = survey.plan([side.at(0.5), side.at(0.5) + survey.outward(side).scale(100)]).lot()
+  expect (lot.frontage() - 50).abs() <= 0.01 and lot.usable == lot.area
+}
+
+test "a road inside any two courses gives frontage only on its inner side" (survey: Survey) {
+  (before, after) = survey.sides()
+  (first, second) = (survey.outward(before), survey.outward(after))
+  miter = (first + second).scale(1 / (1 + first.dot(second)))
+  inset = [(before.at(0.5), first), (after.start, miter), (after.at(0.5), second)]
+  centerline = inset.map(((point, outward)) => point - outward.scale(10))
+  inner = inset.map(((point, outward)) => point - outward.scale(20))
+  length = (inner[1] - inner[0]).length() + (inner[2] - inner[1]).length()
+
+  // The compass rule and the tie's error change that by less than 0.2 ft.
+  expect F64(survey.plan(centerline, 20).lot().frontage()).is_near(length, 0.2)
 }
