@@ -36,11 +36,16 @@ pub fn Segment.nearest_fraction(self, point: Point) -> F64 {
   ((point - @start).dot(@span()) / @span().length_squared()).clamp(0, 1)
 }
 
-pub fn Segment.is_touching(self, point: Point) -> Bool {
+pub fn Segment.is_touching(self, point: Point) -> Bool { @is_within(0, point) }
+
+// Whether a point is no more than this many feet from the segment.
+pub fn Segment.is_within(self, feet: F64, point: Point) -> Bool {
+  reach = feet + slack
+
   // Most segments are ruled out by this, which is much quicker.
-  if point.x + slack < @start.x and point.x + slack < @end.x { return false }
-  if point.x - slack > @start.x and point.x - slack > @end.x { return false }
-  (point - @at(@nearest_fraction(point))).length() <= slack
+  if point.x + reach < @start.x and point.x + reach < @end.x { return false }
+  if point.x - reach > @start.x and point.x - reach > @end.x { return false }
+  (point - @at(@nearest_fraction(point))).length() <= reach
 }
 
 // Whether the boxes around the two are apart.

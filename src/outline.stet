@@ -128,20 +128,21 @@ pub fn Outline.new(start: Point, courses: [Course], tolerance: Tolerance) -> Out
 
 pub fn Outline.area(self) -> F64 { geometry.signed_area(@corners).abs() }
 
-// Where a course puts a side, and where the compass rule does.
-pub data Adjustment { written: Segment, adjusted: Segment }
+// Where the written courses put a side, and where the compass rule does.
+pub data Adjustment { written: List<Segment>, adjusted: Segment }
 
-// The sides as they're reached from a corner, nearest first. The two ways around disagree by the
-// gap, so a side is listed for each, except where that would lead back to the corner itself.
+// The sides in order, as they're reached from a corner. The two ways around disagree by the gap, so
+// a side is written for each, nearer first, except where that would lead back to the corner itself.
 pub fn Outline.adjustments(self, corner: Size) -> List<Adjustment> {
   count = @corners.size
-  var found = List<Adjustment>(), ahead = @corners[corner], behind = @corners[corner]
+  var found = geometry.sides(@corners).map(side => Adjustment { written: [], adjusted: side })
+  var ahead = @corners[corner], behind = @corners[corner]
   for passed in 0..count - 1 {
     (next, last) = ((corner + passed) % count, (corner + count - 1 - passed) % count)
     onward = Segment { start: ahead, end: ahead + step(@courses[next]) }
     back = Segment { start: behind - step(@courses[last]), end: behind }
-    found.push(Adjustment { written: onward, adjusted: geometry.side(@corners, next) })
-    found.push(Adjustment { written: back, adjusted: geometry.side(@corners, last) })
+    found[next].written.push(onward)
+    found[last].written.push(back)
     (ahead, behind) = (onward.end, back.start)
   }
 

@@ -1,40 +1,132 @@
-// Keeps a crossing road just touching the parcel wherever it does by the written courses. Otherwise
-// the compass rule could push a corner into the road, or pull a whole side off it.
+// Lays a crossing road to meet the parcel exactly, wherever the written courses bring the two
+// within a margin. Otherwise the rounding of a tie, or the compass rule, could push a corner into
+// the road or pull a whole side off it.
 import ./geometry { Point, Segment, slack }
 import ./outline { Adjustment }
 
-// A place on the parcel's boundary that the road touches, before and after the compass rule.
-data Pin { written: Point, adjusted: Point }
+// In feet. A survey gives hundredths, so a road that's meant to meet the parcel seldom does
+// exactly.
+pub const margin = 0.05
+
+// A place on the road as it's written, and the place on the adjusted parcel that it's to meet. The
+// written courses leave `miss` between the two.
+data Pin { written: Point, adjusted: Point, miss: F64 }
+
+// A pin where a corner of the parcel or of the road meets a side of the other. A road's side is as
+// written, and a parcel's as adjusted.
+data Contact { pin: Pin, side: Segment }
 
 // What becomes of each side of a ring, as it bends to pass through the pins that are on it. With no
 // pins, the ring stays as it is.
 pub fn adjusted_sides(ring: [Point], parcel: [Adjustment]) -> List<List<Segment>> {
-  at_corners = corner_pins(ring, parcel)
-  pins = at_corners + ring.filter_map(point => side_pin(point, parcel))
-  stops = geometry.sides(ring)
-    .map(side => at_corners.filter(pin => side.is_touching(pin.written)).map(pin => pin.adjusted))
-
-  // Two sides that have to pass through the same corner of the parcel meet there.
-  corners = List.filled_by(ring.size, index => {
-    before = stops[(index + ring.size - 1) % ring.size]
-    stops[index].first_where(stop => before.has(stop)) else moved_with_nearest(ring[index], pins)
-  })
-
-  List.filled_by(ring.size, index => bent(geometry.side(corners, index), stops[index]))
-}
-
-// The parcel's corners that are on a side of the ring.
-fn corner_pins(ring: [Point], parcel: [Adjustment]) -> List<Pin> {
   sides = geometry.sides(ring)
-  starts = parcel.map(each => Pin { written: each.written.start, adjusted: each.adjusted.start })
-  ends = parcel.map(each => Pin { written: each.written.end, adjusted: each.adjusted.end })
-  (starts + ends).filter(pin => sides.any(side => side.is_touching(pin.written)))
+  by_corner = List.filled_by(parcel.size, corner => corner_contacts(corner, parcel, sides))
+  (contacts, stops) = (by_corner.flat_map(each => each), by_corner.flat_map(each => nearest(each)))
+  ends = List
+    .filled_by(ring.size, index => {
+      end_pin(sides[(index + ring.size - 1) % ring.size], sides[index], contacts, parcel)
+    })
+    .filter_map(pin => pin)
+  pins = ends
+    + stops.map(stop => stop.pin).filter(pin => not ends.any(end => end.adjusted == pin.adjusted))
+
+  corners = ring.map(point => moved_with_nearest(point, pins))
+  List.filled_by(ring.size, index => {
+    own = stops.filter(stop => stop.side == sides[index]).map(stop => stop.pin.adjusted)
+    bent(geometry.side(corners, index), own)
+  })
 }
 
-// It's none unless the point is on a side of the parcel.
-fn side_pin(point: Point, parcel: [Adjustment]) -> Pin? {
-  side = try parcel.first_where(each => each.written.is_touching(point))
-  Pin { written: point, adjusted: side.adjusted.at(side.written.nearest_fraction(point)) }
+// Where the ring's sides meet one corner of the parcel, by either way around.
+fn corner_contacts(corner: Size, parcel: [Adjustment], sides: [Segment]) -> List<Contact> {
+  (before, after) = (parcel[(corner + parcel.size - 1) % parcel.size], parcel[corner])
+  var found = List<Contact>()
+  for place in after.written.map(way => way.start) + before.written.map(way => way.end) {
+    for side in sides {
+      if not side.is_within(margin, place) { continue }
+      written = side.at(side.nearest_fraction(place))
+      pin = Pin { written, adjusted: after.adjusted.start, miss: (written - place).length() }
+      found.push(Contact { pin, side })
+    }
+  }
+
+  found
+}
+
+// Where a corner of the ring meets the parcel's courses, by either way around.
+fn course_contacts(point: Point, parcel: [Adjustment]) -> List<Contact> {
+  var found = List<Contact>()
+  for course in parcel {
+    for way in course.written {
+      if not way.is_within(margin, point) { continue }
+      fraction = way.nearest_fraction(point)
+      miss = (way.at(fraction) - point).length()
+      pin = Pin { written: point, adjusted: course.adjusted.at(fraction), miss }
+      found.push(Contact { pin, side: course.adjusted })
+    }
+  }
+
+  found
+}
+
+// Those that miss by the least.
+fn nearest(contacts: [Contact]) -> List<Contact> {
+  contacts.filter(each => contacts.all(other => each.pin.miss <= other.pin.miss + slack))
+}
+
+// The pin for the ring's corner between two sides, if it has one. It goes to a corner of the parcel
+// where it can't meet everything otherwise, and else to the nearest course.
+fn end_pin(before: Segment, after: Segment, at_corners: [Contact], parcel: [Adjustment]) -> Pin? {
+  point = after.start
+  ending = at_corners.filter(each => each.side == before).map(each => each.pin)
+  starting = at_corners.filter(each => each.side == after).map(each => each.pin)
+  landings = course_contacts(point, parcel)
+
+  // Both sides have to pass through one corner.
+  var joints = List<Pin>()
+  for first in ending {
+    for second in starting {
+      if first.adjusted != second.adjusted { continue }
+      joints.push(Pin {
+        written: point,
+        adjusted: first.adjusted,
+        miss: max(first.miss, second.miss),
+      })
+    }
+  }
+
+  // It has to be on both courses at one corner. But where those run close together, that corner may
+  // be farther off than a small shift of the two sides would take it. The sharper the road's bend,
+  // the farther that is.
+  reach = 4 * margin / (before.left() + after.left()).length()
+  for first in landings {
+    for second in landings {
+      corner = first.side.end
+      if corner != second.side.start or (corner - first.pin.adjusted).length() > reach { continue }
+      joints.push(Pin {
+        written: point,
+        adjusted: corner,
+        miss: max(first.pin.miss, second.pin.miss),
+      })
+    }
+  }
+
+  if joints.min_by(pin => pin.miss) is some(joint) { return joint }
+
+  // On its course, it would be at a corner that one side has to pass through, or short of it.
+  landing = (try nearest(landings).first()).pin
+  for (stops, side) in [(ending, before), (starting, after.reversed())] {
+    for stop in stops {
+      if (landing.adjusted - stop.adjusted).dot(side.span()) > margin * side.length() { continue }
+      joints.push(Pin {
+        written: point,
+        adjusted: stop.adjusted,
+        miss: max(landing.miss, stop.miss),
+      })
+    }
+  }
+
+  joints.min_by(pin => pin.miss) else landing
 }
 
 fn moved_with_nearest(point: Point, pins: [Pin]) -> Point {
@@ -44,10 +136,10 @@ fn moved_with_nearest(point: Point, pins: [Pin]) -> Point {
 
 // The way from one end of a segment to the other, by those of the stops that are between them.
 fn bent(whole: Segment, stops: [Point]) -> List<Segment> {
-  margin = slack * whole.length()
+  least = slack * whole.length()
   var path = List<Segment>(), here = whole.start
   for stop in stops.sorted_by(each => whole.nearest_fraction(each)) {
-    if min((stop - here).dot(whole.span()), (whole.end - stop).dot(whole.span())) <= margin {
+    if min((stop - here).dot(whole.span()), (whole.end - stop).dot(whole.span())) <= least {
       continue
     }
 

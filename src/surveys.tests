@@ -75,8 +75,11 @@ pub fn Survey.plan(self, centerline: [Point], width: Feet = 50) -> Plan {
   start = centerline[0] + heading(@miss_toward.radians()).scale(F64(@miss) / 1000)
   path = Traverse {
     corner: @tied_corner % @corner_count,
-    tie: [rounded(origin, start)],
-    courses: List.filled_by(centerline.size - 1, leg => rounded(centerline[leg], centerline[leg + 1])),
+    tie: if start.length() < 0.005 { [] } else { [rounded(origin, start)] },
+    courses: List.filled_by(
+      centerline.size - 1,
+      leg => rounded(centerline[leg], centerline[leg + 1]),
+    ),
   }
 
   Plan {
