@@ -37,7 +37,7 @@ fn Estate.course(self, degrees_from_inward: Int, feet: Int) -> Course {
   Course { bearing: Bearing { seconds }, distance: Feet(feet) }
 }
 
-fn Estate.courses(self) -> List<Course> {
+pub fn Estate.courses(self) -> List<Course> {
   turn = (if @is_clockwise { tau } else { -tau }) / F64(@corner_count)
   corners = List.filled_by(@corner_count, index => {
     heading(@inward.radians() + pi + turn * F64(index)).scale(F64(@reach(index)))

@@ -186,8 +186,15 @@ test "a lot that comes to a point at a crossing road's bend has no frontage, unt
   is_left: Bool,
 ) {
   entered = with_only("Camp Road", estate)
-  [before, after] = laid_out(entered).features[0].edges[if is_left { 0 } else { 2 }][..]
-    else panic("the road has two legs")
+  edge = copy laid_out(entered).features[0].edges[if is_left { 0 } else { 2 }]
+
+  // A leg is in two parts if it meets a corner of the parcel, and only the second leg can.
+  (before, after) = if is_left {
+    (edge[0], edge[1])
+  } else {
+    (edge[edge.size - 2], edge[edge.size - 1])
+  }
+
   from = azimuth(before.reversed().span())
   angle = (azimuth(after.span()) - from).floor_mod(tau)
   (middle, half) = (from + angle / 2, min(angle, pi) / 2)

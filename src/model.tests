@@ -14,23 +14,21 @@ pub data Figures { area: F64, usable: F64, on_mill_road: F64, on_camp_road: F64 
 const rounding = 0.0051
 
 pub fn expect_agreement(estate: Estate, lot: Lot, reported: Figures) {
-  [left, right] = [-1.0, 1.0].map(side => road_side(estate, side))[..] else panic("there are two")
-  legs: List<List<Point>> = [
-    [left[0], left[1], right[1], right[0]],
-    [left[1], left[2], right[2], right[1]],
-  ]
+  sides = camp_road(estate).sides
+  road = sides.flat_map(side => copy side[1..])
   wet = clipped(lot.corners, stakes_of(estate.bog())[..4])
-  dry_road = legs.sum(leg => area(clipped(lot.corners, leg)) - area(clipped(wet, leg)))
+  dry_road = within(road, convex => area(clipped(lot.corners, convex)) - area(clipped(wet, convex)))
 
   var on_mill_road = List<F64>()
   for index, (start, end) in pairs(lot.corners) {
     if lot.sides[index].source is :course(position) and estate.road_courses().has(position) {
-      mouth = legs.sum(leg => length_in_convex(start, end, leg))
+      inward = leftward(start, end, if estate.is_clockwise { -hair } else { hair })
+      mouth = within(road, convex => length_in_convex(start + inward, end + inward, convex))
       on_mill_road.push((end - start).length() - mouth)
     }
   }
 
-  edges: List<List<Point>> = [left, [left[2], right[2]], right.reversed(), [right[0], left[0]]]
+  edges = [sides[0] + sides[1][1..], copy sides[2], sides[3] + sides[4][1..], copy sides[5]]
   on_camp_road =
     edges.map(edge => length_beside(edge, lot.corners)).max() else panic("it has edges")
   doubt = edges.sum(edge => grazing_length(edge, lot.corners))
@@ -71,6 +69,84 @@ fn road_side(estate: Estate, side: F64) -> List<Point> {
     centerline[1] + toward(square + bend / 2, offset / (bend / 2).cos()),
     centerline[2] + toward(square + bend, offset),
   ]
+}
+
+// A place on the road as it's typed, where it's taken to be, and how near the two were written.
+data Meeting { typed: Point, laid: Point, miss: F64 }
+
+// How far along a segment the place nearest to a point is, from 0 to 1.
+fn share_along(from: Point, to: Point, point: Point) -> F64 {
+  ((point - from).dot(to - from) / (to - from).dot(to - from)).clamp(0, 1)
+}
+
+// Those within the margin that miss by the least. Both ways around do, if the gap is along a side.
+fn closest(meetings: [Meeting]) -> List<Meeting> {
+  near = meetings.filter(each => each.miss <= 0.05)
+  near.filter(each => not near.any(other => other.miss < each.miss - 1e-6))
+}
+
+// The parcel's corners with the first one repeated, after the compass rule.
+fn adjusted_stakes(written: [Course]) -> List<Point> {
+  onward = stakes(written)
+  traveled = List.filled_by(onward.size, index => F64(written[..index].sum(each => each.distance)))
+  List.filled_by(onward.size, index => {
+    onward[index] - onward[written.size].scale(traveled[index] / traveled[written.size])
+  })
+}
+
+// Where a ring is written within 0.05 ft of the parcel: for each of its sides the parcel's corners
+// along it, and then its own corners. Each way around stops one course short of the first corner.
+fn meetings(ring: [Point], written: [Course]) -> (List<List<Meeting>>, List<Meeting>) {
+  (onward, adjusted, count) = (stakes(written), adjusted_stakes(written), written.size)
+  back = onward.map(stake => stake - onward[count])
+  var stops = List<List<Meeting>>(), landings = List<Meeting>()
+  for (from, to) in pairs(ring) {
+    var along = List<Meeting>(), nearby = List<Meeting>()
+    for corner in 0..count {
+      places = [onward[corner], back[if corner == 0 { count } else { corner }]]
+      along.append(closest(places.map(place => {
+        typed = from.mix(to, share_along(from, to, place))
+        Meeting { typed, laid: adjusted[corner], miss: (typed - place).length() }
+      })))
+    }
+
+    for passed in 0..count - 1 {
+      for (way, start) in [(onward, passed), (back, count - 1 - passed)] {
+        share = share_along(way[start], way[start + 1], from)
+        laid = adjusted[start].mix(adjusted[start + 1], share)
+        miss = (way[start].mix(way[start + 1], share) - from).length()
+        nearby.push(Meeting { typed: from, laid, miss })
+      }
+    }
+
+    stops.push(along.sorted_by(each => share_along(from, to, each.typed)))
+    landings.append(closest(nearby).first_items(1))
+  }
+
+  (stops, landings)
+}
+
+// `sides` go clockwise, each from end to end. `is_near` says that it's within the margin somewhere.
+pub data Road { sides: List<List<Point>>, is_near: Bool }
+
+// Camp Road is put through each place where it meets the parcel, and its corners go with the
+// nearest of those.
+pub fn camp_road(estate: Estate) -> Road {
+  ring = road_side(estate, -1) + road_side(estate, 1).reversed()
+  (stops, landings) = meetings(ring, estate.courses())
+  places = landings + stops.flatten()
+  corners = ring.map(point => match places.min_by(each => (each.typed - point).length()) {
+    some(nearest) => point + nearest.laid - nearest.typed
+    none => point
+  })
+
+  sides = List.filled_by(6, side => {
+    var path = [corners[side]] + stops[side].map(each => each.laid) + [corners[(side + 1) % 6]]
+    path.dedup()
+    path
+  })
+
+  Road { sides, is_near: not places.is_empty() }
 }
 
 fn pairs(ring: [Point]) -> List<(Point, Point)> {
@@ -122,19 +198,24 @@ fn grazing_length(path: [Point], lot: [Point]) -> F64 {
   })
 }
 
-// How much of a path has the lot on its left. The lot is taken as a fan of triangles from an
-// arbitrary point, some of which are added and some taken away.
-fn length_beside(path: [Point], lot: [Point]) -> F64 {
+// How much of something is in any ring, given how much is in a convex one. The ring is taken as a
+// fan of triangles from an arbitrary point, some of which are added and some taken away.
+fn within(ring: [Point], in_convex: fn(List<Point>) -> F64) -> F64 {
   hub = Point { x: 314.159, y: -271.828 }
+  shares = pairs(ring).map(((start, end)) => if (start - hub).cross(end - hub) < 0 {
+    in_convex([hub, start, end])
+  } else {
+    -in_convex([hub, end, start])
+  })
+
+  shares.sum().abs()
+}
+
+// How much of a path has the lot on its left.
+fn length_beside(path: [Point], lot: [Point]) -> F64 {
   contacts = pairs(path)[..path.size - 1].map(((from, to)) => {
     shift = leftward(from, to, hair)
-    shares = pairs(lot).map(((start, end)) => if (start - hub).cross(end - hub) < 0 {
-      length_in_convex(from + shift, to + shift, [hub, start, end])
-    } else {
-      -length_in_convex(from + shift, to + shift, [hub, end, start])
-    })
-
-    shares.sum().abs()
+    within(lot, convex => length_in_convex(from + shift, to + shift, convex))
   })
 
   frontage_of(contacts)

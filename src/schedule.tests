@@ -36,10 +36,7 @@ fn Row.feet_on(self, road_name: Str) -> F64 {
   @frontages.filter(each => each.road == road_name).sum(each => F64(each.feet))
 }
 
-test "every figure in any parcel's schedule agrees with the model" (
-  estate: Estate,
-  sightings: List<Sighting>,
-) {
+fn expect_agreement(estate: Estate, sightings: [Sighting]) {
   layout = laid_out(estate.plan(sightings))
   rows = layout.schedule.rows
   expect F64(rows.sum(row => row.area)).is_near(model.area(layout.parcel.corners), 0.5001)
@@ -53,7 +50,25 @@ test "every figure in any parcel's schedule agrees with the model" (
   }
 }
 
-// Otherwise the test above could pass on parcels that had nothing to measure.
+test "every figure in any parcel's schedule agrees with the model" (
+  estate: Estate,
+  sightings: List<Sighting>,
+) {
+  expect_agreement(estate, sightings)
+}
+
+// Few roads are, so this tries every bend, and usually finds one.
+test "the model agrees where the crossing road is within the margin" (
+  estate: Estate,
+  sightings: List<Sighting>,
+) {
+  for bend in -100..=100 {
+    bent = Estate { ..estate, bend }
+    if model.camp_road(bent).is_near { expect_agreement(bent, sightings) }
+  }
+}
+
+// Otherwise the tests above could pass on parcels that had nothing to measure.
 test "a generated parcel is adjusted, and has lots on both roads and on neither" {
   estate = Estate {
     corner_count: 7,
