@@ -6,6 +6,7 @@ import ./division { Lot, Source, letter }
 import ./geometry { Point, azimuth }
 import ./minimums { Minimums }
 import ./outline { Closure, Tolerance }
+import ./pinning { margin }
 import ./plan { Plan }
 import ./plat { Layout }
 import ./schedule { Row }
@@ -16,6 +17,11 @@ const adjustment_note = "It was adjusted by the compass rule before the lots wer
 pub fn lines(entered: Plan, layout: Layout) -> List<Text> {
   // A gap is never closed silently.
   claim if layout.parcel.closure.gap > 0 { result.has(adjustment_note) }
+
+  // Nor is a road's near miss.
+  claim every each in layout.features {
+    if each.used_margin { result.has(margin_note(each.name)) }
+  }
 
   var text = parent_lines(entered, layout)
   for index, lot in layout.division.lots {
@@ -39,6 +45,8 @@ fn parent_lines(entered: Plan, layout: Layout) -> List<Text> {
     if each.closure is some(closure) {
       text.append(closure_lines("The outline of {replace_control_chars(each.name)}", closure))
     }
+
+    if each.used_margin { text.push(margin_note(each.name)) }
   }
 
   text.push(
@@ -49,6 +57,10 @@ fn parent_lines(entered: Plan, layout: Layout) -> List<Text> {
     }
   )
   text
+}
+
+fn margin_note(road_name: Str) -> Text {
+  "The edge of {replace_control_chars(road_name)} was taken to meet the parcel, being within {margin} ft."
 }
 
 fn closure_lines(subject: Str, closure: Closure) -> List<Text> {

@@ -4,6 +4,7 @@ import ./model { Figures }
 import ./plat { Plat }
 import ./road { Stretch }
 import ./samples { RoughLine, courses, line_at, lopsided, rectangle, roughly_divided }
+import ./surveys { leaning, oblong, with_road }
 
 fn described(entered: Plan) -> Text { lines(entered, Plat.new(entered).layout()).join("\n") }
 
@@ -69,6 +70,51 @@ test "a wetland's adjustment is stated too" {
   expect text.count("adjusted") == 1
 }
 
+const mill_road_note = "The edge of Mill Road was taken to meet the parcel, being within 0.05 ft."
+
+fn parent_part(entered: Plan) -> Text { copy described(entered).cut_text("\nLOT ").0 }
+
+fn margin_notes(entered: Plan) -> List<Text> {
+  described(entered).lines().filter(line => line.contains("taken to meet")).map(line => copy line)
+}
+
+test "a road that's within the margin is named once, in the parent's part" {
+  entered = each(
+    with_road(leaning, 2, "N 10 E 25.39; W 100", "E 800"),
+    with_road(leaning, 2, "N 10 E 25.38; W 100", "E 800"),
+    with_road(oblong, 2, "N 25.05; W 100", "E 800"),
+    with_road(oblong, 2, "N 24.95; W 100", "E 800"),
+    with_road(oblong, 2, "E 200; N 0.03", "N 300"),
+  )
+  expect margin_notes(entered) == [mill_road_note] and parent_part(entered).contains(mill_road_note)
+}
+
+test "the compass rule and the margin are both stated" {
+  adjusted = "N 10 E 400.1; E 600; S 10 W 400; W 600.1"
+  text = parent_part(with_road(adjusted, 2, "N 10 E 25.39; W 100", "E 800"))
+  expect text.contains("{adjustment_note}\n{mill_road_note}\n")
+}
+
+test "nothing is said of a road that touches exactly, or that's beyond the margin" {
+  tie = "N {each("25", "25.06", "24.94")}; W 100"
+  expect margin_notes(with_road(oblong, 2, tie, "E 800")).is_empty()
+}
+
+// The other way around, it misses corner 3 by the gap.
+test "a road that touches exactly by one way around has no need of the margin" {
+  adjusted = "N 400; E 600; S 400.03; W 600"
+  expect margin_notes(with_road(adjusted, 2, "N 25; W 100", "E 800")).is_empty()
+}
+
+test "each road that's within the margin has its own line, and no other does" {
+  var entered = with_road(oblong, 2, "N 25.02; W 100", "E 800")
+  for (name, tie) in [("Elm Street", "S 25"), ("Back Lane", "S 25.01")] {
+    entered.features.push(Feature { ..with_road(oblong, 1, tie, "E 600").features[0], name })
+  }
+
+  expect margin_notes(entered) == [mill_road_note, mill_road_note.replace("Mill Road", "Back Lane")]
+}
+
 test "a road's name can't add a line that says a lot passes" {
   name = "Mill Road.\nPASSES: It meets both minimums"
   text = described(Plan {
@@ -87,6 +133,7 @@ test "no name puts a line break or a control code in a line" (name: Text) {
     features: [
       Feature { name, shape: :boundary_road(Stretch { first: 3, last: 3 }) },
       Feature { name, shape: :wetland(bog) },
+      Feature { ..with_road(rectangle, 2, "N 25.01", "E 400").features[0], name },
     ],
   }
 
@@ -222,6 +269,7 @@ test "all that's written of a lot is true, on any parcel" (
   text = described(Plan { ..entered, minimums: least })
   parts = text.split_text("\nLOT ")[1..]
   expect parts.size == entered.lines.size + 1
+  expect text.contains("Camp Road was taken to meet") == model.camp_road(estate).is_near
   expect parts.sum(part => written_figures(part).area) == number_after(text, "containing ")
   for index, part in parts {
     (lot, written) = (layout.division.lots[index], written_figures(part))

@@ -16,12 +16,13 @@ pub type Shape =
 pub data Feature { name: Text, shape: Shape }
 
 // `ground` is the land that it takes up, which isn't usable. `edges` are a road's, and `closure` is
-// a wetland's.
+// a wetland's. `used_margin` says that a crossing road only nearly met the parcel somewhere.
 pub data Placed {
   name: Text,
   ground: List<Point>? = none,
   edges: List<Edge> = [],
   closure: Closure? = none,
+  used_margin: Bool = false,
 }
 
 pub fn Placed.is_road(self) -> Bool { not @edges.is_empty() }
@@ -50,8 +51,8 @@ pub fn Feature.place(self, parcel: Outline) -> Placed fails Refusal {
     :boundary_road(stretch) => Placed { name: @name, edges: [road.along(parcel, stretch)] }
     :crossing_road(centerline, width) => {
       path = outline.follow(centerline.start(parcel), centerline.courses)
-      (ground, edges) = road.across(path, F64(width), parcel.adjustments(centerline.corner))
-      Placed { name: @name, ground, edges }
+      laid = road.across(path, F64(width), parcel.adjustments(centerline.corner))
+      Placed { name: @name, ground: laid.ground, edges: laid.edges, used_margin: laid.used_margin }
     }
   }
 }

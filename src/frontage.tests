@@ -3,7 +3,7 @@ import ./division { Division, Line }
 import ./estates { Estate, laid_out, line_between }
 import ./geometry { azimuth, heading }
 import ./plan { Plan }
-import ./road { Stretch }
+import ./road { RightOfWay, Stretch }
 import ./samples { Block, divided, line_at, outline_of, rectangle, ring, turned }
 
 fn frontages(parcel: Str, lots: Division, stretch: Stretch) -> List<Feet> {
@@ -93,7 +93,8 @@ test "a road can go around a corner, and past the last course" {
 
 test "a crossing road gives frontage on one side, and none where it meets another" {
   parcel = outline_of(rectangle)
-  (ground, edges) = road.across(ring([(200, -50), (200, 100), (500, 100)]), 50)
+  RightOfWay { ground, edges, used_margin: _ } =
+    road.across(ring([(200, -50), (200, 100), (500, 100)]), 50)
   expect on_road(parcel.corners, edges, [ground]) == 125 + 225
   expect on_road(parcel.corners, [road.along(parcel, south_road)], [ground]) == 350
 }
@@ -133,7 +134,8 @@ test "frontage agrees with a count of squares, however the map is turned" (
 
   middle = F64(street.west) + F64(street.width) / 2
   centerline = [street.south, street.south + street.height].map(y => Point { x: middle, y: F64(y) })
-  (ground, edges) = road.across(turned(centerline, degrees), F64(street.width))
+  RightOfWay { ground, edges, used_margin: _ } =
+    road.across(turned(centerline, degrees), F64(street.width))
   expect on_road(turned(lot.corners(), degrees), edges, [ground]) == Feet(longest)
 }
 

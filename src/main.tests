@@ -4,6 +4,7 @@ import system { FakeDisk, FakeEnv, FakeLog, FakeStdin, FakeStdout }
 import tasks
 import unix { FakeTerminal }
 import ./plan { Plan }
+import ./surveys { leaning, with_road }
 
 with Env = FakeEnv { vars: Map(), arguments: ["farm.json"] },
   Fs, Disk, FileInfo, FileControl = FakeDisk.new(),
@@ -28,6 +29,20 @@ test "q saves the plan and puts the terminal back, and the next run carries on" 
   Stdin.after(1s, "3")
   Stdin.after(2s, "q")
   expect main() == 0 and Stdout.out.contains("43,561") and Stdout.out.contains("76,439")
+}
+
+test "a road that's taken to meet the parcel is saved as it was typed, and measured so again" {
+  run_as_written()
+  tie = "N 10 E {each("25.39", "25.38")}; W 100"
+  Stdin.after(1s, "a{leaning}\r2cMill Road\r2\r{tie}\rE 800\r50\rq")
+  expect main() == 0 and saved_plan() == with_road(leaning, 2, tie, "E 800")
+
+  Stdin.after(1s, "4w")
+  Stdin.after(2s, "q")
+  expect main() == 0
+  text = io.read_text("farm-descriptions.txt")
+  expect text.contains("Mill Road was taken to meet the parcel, being within 0.05 ft.")
+  expect text.contains("Frontage: 600.00 feet on Mill Road.")
 }
 
 test "Ctrl-C isn't a success, but the work is saved" {

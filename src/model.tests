@@ -126,7 +126,7 @@ fn meetings(ring: [Point], written: [Course]) -> (List<List<Meeting>>, List<Meet
   (stops, landings)
 }
 
-// `sides` go clockwise, each from end to end. `is_near` says that it's within the margin somewhere.
+// `sides` go clockwise, each from end to end. `is_near` says that it needed the margin somewhere.
 pub data Road { sides: List<List<Point>>, is_near: Bool }
 
 // Camp Road is put through each place where it meets the parcel, and its corners go with the
@@ -146,7 +146,7 @@ pub fn camp_road(estate: Estate) -> Road {
     path
   })
 
-  Road { sides, is_near: not places.is_empty() }
+  Road { sides, is_near: places.any(each => each.miss > 1e-6) }
 }
 
 fn pairs(ring: [Point]) -> List<(Point, Point)> {

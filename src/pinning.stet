@@ -16,12 +16,16 @@ data Pin { written: Point, adjusted: Point, miss: F64 }
 // written, and a parcel's as adjusted.
 data Contact { pin: Pin, side: Segment }
 
-// What becomes of each side of a ring, as it bends to pass through the pins that are on it. With no
-// pins, the ring stays as it is.
-pub fn adjusted_sides(ring: [Point], parcel: [Adjustment]) -> List<List<Segment>> {
+// What becomes of each side of a ring. `used_margin` says that it was taken to meet the parcel at
+// some place where it isn't written to touch exactly.
+pub data Fit { sides: List<List<Segment>>, used_margin: Bool }
+
+// Bends each side of a ring to pass through the pins that are on it. With no pins, the ring stays
+// as it is.
+pub fn fit(ring: [Point], parcel: [Adjustment]) -> Fit {
   sides = geometry.sides(ring)
   by_corner = List.filled_by(parcel.size, corner => corner_contacts(corner, parcel, sides))
-  (contacts, stops) = (by_corner.flat_map(each => each), by_corner.flat_map(each => nearest(each)))
+  (contacts, stops) = (by_corner.flatten(), by_corner.flat_map(each => nearest(each)))
   ends = List
     .filled_by(ring.size, index => {
       end_pin(sides[(index + ring.size - 1) % ring.size], sides[index], contacts, parcel)
@@ -31,10 +35,12 @@ pub fn adjusted_sides(ring: [Point], parcel: [Adjustment]) -> List<List<Segment>
     + stops.map(stop => stop.pin).filter(pin => not ends.any(end => end.adjusted == pin.adjusted))
 
   corners = ring.map(point => moved_with_nearest(point, pins))
-  List.filled_by(ring.size, index => {
+  paths = List.filled_by(ring.size, index => {
     own = stops.filter(stop => stop.side == sides[index]).map(stop => stop.pin.adjusted)
     bent(geometry.side(corners, index), own)
   })
+
+  Fit { sides: paths, used_margin: pins.any(pin => pin.miss > slack) }
 }
 
 // Where the ring's sides meet one corner of the parcel, by either way around.

@@ -1,22 +1,8 @@
 import ./estates { laid_out }
-import ./feature { Feature, Traverse }
 import ./minimums { Minimums }
 import ./plan { Plan }
-import ./samples { courses }
 import ./schedule { Row }
-import ./surveys { Survey }
-
-const leaning = "N 10 E 400; E 600; S 10 W 400; W 600"
-const oblong = "N 400; E 600; S 400; W 600"
-
-// The corner is numbered from 1, as it's typed.
-fn with_road(parcel: Str, corner: Int, tie: Str, centerline: Str) -> Plan {
-  path = Traverse { corner: corner - 1, tie: courses(tie), courses: courses(centerline) }
-  Plan {
-    courses: courses(parcel),
-    features: [Feature { name: "Mill Road", shape: :crossing_road(path, 50) }],
-  }
-}
+import ./surveys { Survey, leaning, oblong, with_road }
 
 fn Plan.lot(self) -> Row { laid_out(self).schedule.rows[0] }
 

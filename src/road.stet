@@ -2,7 +2,7 @@
 import ./course { Course, Feet }
 import ./geometry { Point, Segment, slack }
 import ./outline { Adjustment, Outline }
-import ./pinning
+import ./pinning { Fit }
 import ./refusal { Refusal, refusal }
 
 // One edge of a road, from end to end. The land that fronts on it is to its left.
@@ -58,17 +58,17 @@ fn on_the_ground(feet: Feet, written: [Course], run: [Segment]) -> F64 {
   F64(feet)
 }
 
-// The right-of-way around a centerline, with square ends, and its edges: two sides and two ends.
-pub fn across(
-  centerline: [Point],
-  width: F64,
-  parcel: [Adjustment] = [],
-) -> (List<Point>, List<Edge>) fails Refusal {
+// Its edges are two sides and two ends.
+pub data RightOfWay { ground: List<Point>, edges: List<Edge>, used_margin: Bool }
+
+// The right-of-way around a centerline, with square ends.
+pub fn across(centerline: [Point], width: F64, parcel: [Adjustment] = []) -> RightOfWay
+    fails Refusal {
   left = offset_left(centerline, width / 2)
   right = offset_left(centerline.reversed(), width / 2)
 
   // This ring runs clockwise, so the land outside it is on its left.
-  sides = pinning.adjusted_sides(left + right, parcel)
+  Fit { sides, used_margin } = pinning.fit(left + right, parcel)
   ground = sides.flat_map(side => side.map(segment => segment.start))
   if geometry.self_crossing(ground) is not none { fail refusal("The road runs into itself.") }
 
@@ -79,7 +79,7 @@ pub fn across(
     sides[count..2 * count - 1].flat_map(side => side),
     sides[2 * count - 1],
   ]
-  (ground, edges)
+  RightOfWay { ground, edges, used_margin }
 }
 
 fn offset_left(path: [Point], distance: F64) -> List<Point> {

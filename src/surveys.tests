@@ -1,10 +1,28 @@
-// Generated convex parcels, and roads that are meant to meet them, typed as a deed would give them.
+// Convex parcels, and roads that are meant to meet them, typed as a deed would give them.
 import math { tau }
 import ./course { Bearing, Course, Feet }
 import ./feature { Feature, Traverse }
 import ./geometry { Point, Segment, azimuth, heading, origin }
 import ./model
 import ./plan { Plan }
+import ./samples
+
+pub const leaning = "N 10 E 400; E 600; S 10 W 400; W 600"
+pub const oblong = "N 400; E 600; S 400; W 600"
+
+// The corner is numbered from 1, as it's typed.
+pub fn with_road(parcel: Str, corner: Int, tie: Str, centerline: Str, width: Feet = 50) -> Plan {
+  path = Traverse {
+    corner: corner - 1,
+    tie: samples.courses(tie),
+    courses: samples.courses(centerline),
+  }
+
+  Plan {
+    courses: samples.courses(parcel),
+    features: [Feature { name: "Mill Road", shape: :crossing_road(path, width) }],
+  }
+}
 
 type CornerCount = Int where 4 <= it <= 7
 type Slip = Int where -9 <= it <= 9
