@@ -35,12 +35,9 @@ pub fn fit(ring: [Point], parcel: [Adjustment]) -> Fit {
     + stops.map(stop => stop.pin).filter(pin => not ends.any(end => end.adjusted == pin.adjusted))
 
   corners = ring.map(point => moved_with_nearest(point, pins))
-  paths = List.filled_by(ring.size, index => {
-    own = stops.filter(stop => stop.side == sides[index]).map(stop => stop.pin.adjusted)
-    bent(geometry.side(corners, index), own)
-  })
-
-  Fit { sides: paths, used_margin: pins.any(pin => pin.miss > slack) }
+  by_side =
+    sides.map(side => stops.filter(stop => stop.side == side).map(stop => stop.pin.adjusted))
+  Fit { sides: bent(corners, by_side, parcel), used_margin: pins.any(pin => pin.miss > slack) }
 }
 
 // Where the ring's sides meet one corner of the parcel, by either way around.
@@ -137,21 +134,39 @@ fn end_pin(before: Segment, after: Segment, at_corners: [Contact], parcel: [Adju
 
 fn moved_with_nearest(point: Point, pins: [Pin]) -> Point {
   pin = pins.min_by(each => (each.written - point).length()) else return point
-  point + (pin.adjusted - pin.written)
+  pin.adjusted + (point - pin.written)
 }
 
-// The way from one end of a segment to the other, by those of the stops that are between them.
-fn bent(whole: Segment, stops: [Point]) -> List<Segment> {
-  least = slack * whole.length()
-  var path = List<Segment>(), here = whole.start
-  for stop in stops.sorted_by(each => whole.nearest_fraction(each)) {
-    if min((stop - here).dot(whole.span()), (whole.end - stop).dot(whole.span())) <= least {
-      continue
+// Each side of a ring, by way of its own stops.
+fn bent(ring: [Point], stops: [List<Point>], parcel: [Adjustment]) -> List<List<Segment>> {
+  var path = List<Point>(), starts = List<Size>()
+  for index, side in geometry.sides(ring) {
+    starts.push(path.size)
+    path.push(side.start)
+    for stop in stops[index].sorted_by(each => side.nearest_fraction(each)) {
+      if not (ring.has(stop) or path.has(stop)) { path.push(stop) }
     }
-
-    path.push(Segment { start: here, end: stop })
-    here = stop
   }
 
-  path + [Segment { start: here, end: whole.end }]
+  starts.push(path.size)
+  untangle(edit path, parcel.map(course => course.adjusted))
+  segments = geometry.sides(path)
+  List.filled_by(ring.size, index => copy segments[starts[index]..starts[index + 1]])
+}
+
+// A course that's as small as the margin may run across the road's edge, so that either end could
+// come first. This puts them in the order that keeps the road on the courses before and after it.
+fn untangle(edit path: List<Point>, courses: [Segment]) {
+  for index, course in courses {
+    if course.length() > 3 * margin { continue }
+    (start, end) = (path.find(course.start) else continue, path.find(course.end) else continue)
+    step = (end - start).floor_mod(path.size)
+    if step != 1 and step != path.size - 1 { continue }
+
+    // These are the places next to its start and its end on the path.
+    (first, last) = (path[(start - step).floor_mod(path.size)], path[(end + step) % path.size])
+    before = courses[(index - 1).floor_mod(courses.size)]
+    after = courses[(index + 1) % courses.size]
+    if after.is_touching(first) or before.is_touching(last) { path.swap(start, end) }
+  }
 }

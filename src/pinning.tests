@@ -96,3 +96,34 @@ test "a road inside any two courses gives frontage only on its inner side" (surv
   // The compass rule and the tie's error change that by less than 0.2 ft.
   expect F64(survey.plan(centerline, 20).lot().frontage()).is_near(length, 0.2)
 }
+
+// The last jog leans back, which adds a hundredth to the boundary.
+test "a road follows a jog in the boundary that's within its margin" {
+  parcel = each(
+    "N 400; E 300; N 0.03; E 300; S 400.03; W 600",
+    "N 400.03; E 300; S 0.03; E 300; S 400; W 600",
+    "N 400; E 300.01; N 18 26 06 W 0.03; E 300; S 400.03; W 600",
+  )
+  north = each("424.99", "425", "425.02", "425.04")
+
+  // It passes both corners, either way, or it stops 100 ft short of each.
+  (from, centerline, feet) =
+    each(("W 100", "E 800", 600.03), ("E 700", "W 800", 600.03), ("E 100", "E 400", 400.03))
+  lot = with_road(parcel, 1, "N {north}; {from}", centerline).lot()
+  expect F64(lot.frontage()).is_near(feet, 0.0101) and lot.usable == lot.area
+}
+
+const nicked = "N 399.97; N 45 E 0.04; E 599.97; S 400; W 600"
+
+test "a tiny course at a corner doesn't take a road off the next course" {
+  north = each("424.98", "424.99", "425", "425.01")
+  from = each("W 100", "W 0.02", "W 0.01", "E 0.01", "E 0.02", "E 0.03")
+  lot = with_road(nicked, 1, "N {north}; {from}", "E 800").lot()
+  expect lot.frontage() == 600.01 and lot.usable == lot.area
+}
+
+test "a road that bends inside a tiny course leaves no strip of land" {
+  (east, north) = (each("24.99", "25", "25.02"), each("374.98", "375", "375.01"))
+  lot = with_road(nicked, 1, "E {east}", "N {north}; E 200").lot()
+  expect (lot.frontage() - 525).abs() <= 0.1
+}
