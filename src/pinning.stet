@@ -20,15 +20,30 @@ data Contact { pin: Pin, side: Segment }
 // some place where it isn't written to touch exactly.
 pub data Fit { sides: List<List<Segment>>, used_margin: Bool }
 
+pub fn Fit.ring(self) -> List<Point> { @sides.flatten().map(segment => segment.start) }
+
+// It's none if the ring runs into itself.
+//
+// A road that's hardly wider than the margin would, if both its edges were put on one course. So
+// then the farthest places are left out, a hundredth of a foot at a time.
+pub fn fit(ring: [Point], parcel: [Adjustment]) -> Fit? {
+  for fifths in [5.0, 4.0, 3.0, 2.0, 1.0, 0.0] {
+    tried = fit_within(margin * fifths / 5, ring, parcel)
+    if geometry.self_crossing(tried.ring()) is none { return tried }
+  }
+
+  none
+}
+
 // Bends each side of a ring to pass through the pins that are on it. With no pins, the ring stays
 // as it is.
-pub fn fit(ring: [Point], parcel: [Adjustment]) -> Fit {
+fn fit_within(feet: F64, ring: [Point], parcel: [Adjustment]) -> Fit {
   sides = geometry.sides(ring)
-  by_corner = List.filled_by(parcel.size, corner => corner_contacts(corner, parcel, sides))
+  by_corner = List.filled_by(parcel.size, corner => corner_contacts(feet, corner, parcel, sides))
   (contacts, stops) = (by_corner.flatten(), by_corner.flat_map(each => nearest(each)))
   ends = List
     .filled_by(ring.size, index => {
-      end_pin(sides[(index + ring.size - 1) % ring.size], sides[index], contacts, parcel)
+      end_pin(feet, sides[(index + ring.size - 1) % ring.size], sides[index], contacts, parcel)
     })
     .filter_map(pin => pin)
   pins = ends
@@ -41,12 +56,17 @@ pub fn fit(ring: [Point], parcel: [Adjustment]) -> Fit {
 }
 
 // Where the ring's sides meet one corner of the parcel, by either way around.
-fn corner_contacts(corner: Size, parcel: [Adjustment], sides: [Segment]) -> List<Contact> {
+fn corner_contacts(
+  feet: F64,
+  corner: Size,
+  parcel: [Adjustment],
+  sides: [Segment],
+) -> List<Contact> {
   (before, after) = (parcel[(corner + parcel.size - 1) % parcel.size], parcel[corner])
   var found = List<Contact>()
   for place in after.written.map(way => way.start) + before.written.map(way => way.end) {
     for side in sides {
-      if not side.is_within(margin, place) { continue }
+      if not side.is_within(feet, place) { continue }
       written = side.at(side.nearest_fraction(place))
       pin = Pin { written, adjusted: after.adjusted.start, miss: (written - place).length() }
       found.push(Contact { pin, side })
@@ -57,11 +77,11 @@ fn corner_contacts(corner: Size, parcel: [Adjustment], sides: [Segment]) -> List
 }
 
 // Where a corner of the ring meets the parcel's courses, by either way around.
-fn course_contacts(point: Point, parcel: [Adjustment]) -> List<Contact> {
+fn course_contacts(feet: F64, point: Point, parcel: [Adjustment]) -> List<Contact> {
   var found = List<Contact>()
   for course in parcel {
     for way in course.written {
-      if not way.is_within(margin, point) { continue }
+      if not way.is_within(feet, point) { continue }
       fraction = way.nearest_fraction(point)
       miss = (way.at(fraction) - point).length()
       pin = Pin { written: point, adjusted: course.adjusted.at(fraction), miss }
@@ -79,11 +99,17 @@ fn nearest(contacts: [Contact]) -> List<Contact> {
 
 // The pin for the ring's corner between two sides, if it has one. It goes to a corner of the parcel
 // where it can't meet everything otherwise, and else to the nearest course.
-fn end_pin(before: Segment, after: Segment, at_corners: [Contact], parcel: [Adjustment]) -> Pin? {
+fn end_pin(
+  feet: F64,
+  before: Segment,
+  after: Segment,
+  at_corners: [Contact],
+  parcel: [Adjustment],
+) -> Pin? {
   point = after.start
   ending = at_corners.filter(each => each.side == before).map(each => each.pin)
   starting = at_corners.filter(each => each.side == after).map(each => each.pin)
-  landings = course_contacts(point, parcel)
+  landings = course_contacts(feet, point, parcel)
 
   // Both sides have to pass through one corner.
   var joints = List<Pin>()
@@ -101,7 +127,7 @@ fn end_pin(before: Segment, after: Segment, at_corners: [Contact], parcel: [Adju
   // It has to be on both courses at one corner. But where those run close together, that corner may
   // be farther off than a small shift of the two sides would take it. The sharper the road's bend,
   // the farther that is.
-  reach = 4 * margin / (before.left() + after.left()).length()
+  reach = 4 * (feet + slack) / (before.left() + after.left()).length()
   for first in landings {
     for second in landings {
       corner = first.side.end
@@ -120,7 +146,10 @@ fn end_pin(before: Segment, after: Segment, at_corners: [Contact], parcel: [Adju
   landing = (try nearest(landings).first()).pin
   for (stops, side) in [(ending, before), (starting, after.reversed())] {
     for stop in stops {
-      if (landing.adjusted - stop.adjusted).dot(side.span()) > margin * side.length() { continue }
+      if (landing.adjusted - stop.adjusted).dot(side.span()) > (feet + slack) * side.length() {
+        continue
+      }
+
       joints.push(Pin {
         written: point,
         adjusted: stop.adjusted,

@@ -1,6 +1,8 @@
+import ./course { Bearing, Feet }
 import ./estates { laid_out }
 import ./minimums { Minimums }
 import ./plan { Plan }
+import ./plat { Plat }
 import ./schedule { Row }
 import ./surveys { Survey, leaning, oblong, with_road }
 
@@ -126,4 +128,25 @@ test "a road that bends inside a tiny course leaves no strip of land" {
   (east, north) = (each("24.99", "25", "25.02"), each("374.98", "375", "375.01"))
   lot = with_road(nicked, 1, "E {east}", "N {north}; E 200").lot()
   expect (lot.frontage() - 525).abs() <= 0.1
+}
+
+test "a road that's too small to meet the parcel everywhere meets it where it's nearest" {
+  lot = with_road(oblong, 2, "N {each("0.01", "0.02", "0.03")}; W 100", "E 800", 0.02).lot()
+  expect lot.frontage() == 600 and lot.usable == lot.area
+  expect with_road(oblong, 2, "E 200; N 0.01", "N 0.02").lot().frontage() == 50
+}
+
+type Small = Int where 1 <= it <= 15
+type Nudge = Int where -9 <= it <= 9
+
+test "the margin never makes a straight road run into itself" (
+  corner: u8,
+  nudges: (Nudge, Nudge),
+  bearing: Bearing,
+  small: Small,
+) {
+  (width, length) = (each(Feet.units(small), Feet(50)), each(Feet.units(small), Feet(800)))
+  tie = "N 1; E 1; S {1 + Feet.units(nudges.0)}; W {1 + Feet.units(nudges.1)}"
+  centerline = "{each("N", "E", "S", "W", "{bearing}")} {length}"
+  expect Plat.new(with_road(nicked, corner % 5 + 1, tie, centerline, width)) is :laid_out(_)
 }

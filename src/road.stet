@@ -2,7 +2,7 @@
 import ./course { Course, Feet }
 import ./geometry { Point, Segment, slack }
 import ./outline { Adjustment, Outline }
-import ./pinning { Fit }
+import ./pinning
 import ./refusal { Refusal, refusal }
 
 // One edge of a road, from end to end. The land that fronts on it is to its left.
@@ -68,18 +68,15 @@ pub fn across(centerline: [Point], width: F64, parcel: [Adjustment] = []) -> Rig
   right = offset_left(centerline.reversed(), width / 2)
 
   // This ring runs clockwise, so the land outside it is on its left.
-  Fit { sides, used_margin } = pinning.fit(left + right, parcel)
-  ground = sides.flat_map(side => side.map(segment => segment.start))
-  if geometry.self_crossing(ground) is not none { fail refusal("The road runs into itself.") }
-
-  count = centerline.size
+  fit = pinning.fit(left + right, parcel) else fail refusal("The road runs into itself.")
+  (sides, count) = (fit.sides, centerline.size)
   edges: List<Edge> = [
     sides[..count - 1].flat_map(side => side),
     sides[count - 1],
     sides[count..2 * count - 1].flat_map(side => side),
     sides[2 * count - 1],
   ]
-  RightOfWay { ground, edges, used_margin }
+  RightOfWay { ground: fit.ring(), edges, used_margin: fit.used_margin }
 }
 
 fn offset_left(path: [Point], distance: F64) -> List<Point> {
