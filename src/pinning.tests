@@ -1,8 +1,11 @@
 import ./course { Bearing, Feet }
-import ./estates { laid_out }
+import ./estates { laid_out, line_between }
+import ./feature { Feature, Traverse }
 import ./minimums { Minimums }
 import ./plan { Plan }
 import ./plat { Plat }
+import ./road { Stretch }
+import ./samples { courses, line_at }
 import ./schedule { Row }
 import ./surveys { Survey, leaning, oblong, with_road }
 
@@ -149,4 +152,55 @@ test "the margin never makes a straight road run into itself" (
   tie = "N 1; E 1; S {1 + Feet.units(nudges.0)}; W {1 + Feet.units(nudges.1)}"
   centerline = "{each("N", "E", "S", "W", "{bearing}")} {length}"
   expect Plat.new(with_road(nicked, corner % 5 + 1, tie, centerline, width)) is :laid_out(_)
+}
+
+test "a road whose bend is within the margin of two courses meets both" {
+  (east, north) = (each("24.96", "25.04"), each("374.96", "375.04"))
+  lot = with_road(oblong, 1, "E {east}", "N {north}; E 200").lot()
+  expect (lot.frontage() - 525).abs() <= 0.05
+}
+
+test "a road whose corner is at the parcel's gives no frontage, however its tie is off" {
+  (east, north) = (each("24.97", "25", "25.03"), each("S 0.03", "N 0.03"))
+  plan = with_road(oblong, 3, "E {east}; {north}", "N 100")
+  expect plan.lot().frontage() == 0 and laid_out(plan).features[0].used_margin
+}
+
+// The two ways around put corner 3 at 600 and at 599.9 ft from corner 2.
+test "a road that reaches a corner by either way around gives the whole course" {
+  adjusted = "N 400; E 600; S 400; W 599.9"
+  lot = with_road(adjusted, 2, "N 25.02", "E {each("599.88", "599.9", "599.95", "600")}").lot()
+  expect lot.frontage() == 599.97 and lot.usable == lot.area
+}
+
+test "wetlands, boundary roads and dividing lines have no margin" {
+  bog = Traverse { corner: 1, tie: courses("S 0.03"), courses: courses("N 9; E 600; S 9; W 600") }
+  layout = laid_out(Plan {
+    courses: courses(oblong),
+    features: [
+      Feature { name: "Bog", shape: :wetland(bog) },
+      Feature { name: "Elm", shape: :boundary_road(Stretch { first: 3, last: 3, from: 0.01 }) },
+    ],
+    lines: [line_at(0.03, 200, 0)],
+  })
+
+  rows = layout.schedule.rows.sorted_by(row => row.area)
+  expect rows.map(row => row.area) == [12, 239_988] and rows[1].usable == 239_988 - 18
+  expect rows.map(row => row.frontage()) == [0.03, 599.96]
+}
+
+test "a road changes neither the outline nor any lot's area" (survey: Survey) {
+  (_, side) = survey.sides()
+  offset = survey.outward(side).scale(each(25.0, -25.0))
+  var entered = survey.plan([side.reversed().beyond(100) + offset, side.beyond(100) + offset])
+  corners = copy laid_out(entered).parcel.corners
+  entered.lines = [
+    line_between(
+      geometry.side(corners, survey.landmark()).at(0.3),
+      corners[(survey.landmark() + 2) % corners.size],
+    ),
+  ]
+  (with_it, without) = (laid_out(entered), laid_out(Plan { ..entered, features: [] }))
+  expect with_it.parcel.corners == without.parcel.corners
+  expect with_it.schedule.rows.map(row => row.area) == without.schedule.rows.map(row => row.area)
 }
