@@ -5,7 +5,7 @@ import ./geometry { origin }
 import ./outline { Flaw, Outline }
 import ./plan { Plan }
 import ./refusal { refusal }
-import ./schedule { Schedule, has_no_corner_frontage, parent_area }
+import ./schedule { Schedule, has_areas_of, has_no_corner_frontage, parent_area }
 
 pub type Layout {
   pub readonly parcel: Outline,
@@ -48,6 +48,15 @@ pub fn Plat.new(entered: Plan) -> Plat {
   // There are no lots while any wetland is open.
   claim if result is :laid_out(_) {
     every each in entered.features { each.closes(entered.tolerance) }
+  }
+
+  // The outlines and areas follow from the courses and the lines alone, so no road changes them.
+  claim if result is :laid_out(layout) {
+    Outline.new(origin, entered.courses, entered.tolerance) returns drawn
+      and identical(layout.parcel, drawn)
+      and Division.new(layout.parcel, entered.lines) returns divided
+      and identical(layout.division, divided)
+      and has_areas_of(layout.schedule.rows, layout.parcel, layout.division)
   }
 
   parcel = Outline.new(origin, entered.courses, entered.tolerance) catch flaw {

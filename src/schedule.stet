@@ -38,9 +38,19 @@ pub spec fn has_no_corner_frontage(listed: [Frontage], lot: Lot, features: [Plac
   }
 }
 
+// The areas follow from the outlines alone, so no road or wetland changes them.
+pub spec fn has_areas_of(rows: [Row], parcel: Outline, divided: Division) -> Bool {
+  are_shares(rows, parent_area(parcel), divided.lots.map(lot => to_parts(lot.area())))
+}
+
+spec fn are_shares(rows: [Row], total: Size, areas: [Parts]) -> Bool {
+  is_within_a_foot(total, areas.sum()) and rows.map(row => row.area) == apportion(total, areas)
+}
+
 pub fn Schedule.new(parcel: Outline, features: [Placed], divided: Division) -> Schedule {
   claim result.parent_area == parent_area(parcel)
   claim result.rows.size == divided.lots.size
+  claim has_areas_of(result.rows, parcel, divided)
   claim every index, lot in divided.lots {
     has_no_corner_frontage(result.rows[index].frontages, lot, features)
   }
@@ -65,6 +75,7 @@ spec fn is_faithful(row: Row, lot: Measured) -> Bool {
 
 fn from_measurements(total: Size, lots: [Measured]) -> Schedule {
   claim result.parent_area == total and result.rows.size == lots.size
+  claim are_shares(result.rows, total, lots.map(lot => lot.area))
   claim every index in 0..lots.size { is_faithful(result.rows[index], lots[index]) }
 
   areas = apportion(total, lots.map(lot => lot.area))
