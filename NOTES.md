@@ -1,16 +1,18 @@
 # Notes
 
 ## Open questions
-- **How near does a crossing road have to be?** It has to touch. One that's 0.01 ft clear of a course gives no frontage, and one that's 0.01 ft inside it gives all of it. So for a road that's nearer than the parcel's gap but isn't written to touch, the compass rule can decide, at a corner too. The alternative is a margin that the analyst sets. Entering it as a boundary road avoids this.
+None.
 
 ## Rules that must always hold
 1. The lot areas that I report add up exactly to the parent's, in whole square feet, and none is a square foot or more away from its true area.
-2. A lot that touches a road only at a corner has no frontage.
+2. A lot that touches a road only at a corner has no frontage, also when the road was tied within the margin of that corner.
 3. An outline that doesn't close within my tolerance is never corrected, measured or divided. When a smaller gap is adjusted away, I'm told.
 4. No lot passes unless it meets both of my minimums, and no wetland or road is counted as usable.
 5. A line that I send to a target area stops at exactly that area, or else stays where it was and tells me why.
 6. A new description, followed on the ground, gives the lot that I saw.
 7. My work isn't lost, and a file that can't be read isn't overwritten.
+8. A road that's within the margin at both ends of a course gives that whole course as frontage, if it lies outside the parcel, and takes nothing from the usable area.
+9. No road ever changes the parcel's outline or any lot's total area.
 
 ## Other rules
 **The outline**
@@ -29,9 +31,14 @@
 - The minimum applies to the longest frontage on one road, so a corner lot can't pass on two short sides. The descriptions list the frontage on each road.
 - A road's dead end is frontage: a 50 ft road that stops at a lot's side gives it 50 ft.
 - A lot on both sides of a crossing road, or around its end, counts only the longest side. The mouth of a crossing road isn't frontage on the road that it meets. Wet land along a road is still frontage.
-- A lot touches a road where it's within a millionth of a foot of it. A straight contact of less than 0.005 ft counts as a corner.
+- Once a road is laid, a lot touches it where it's within a millionth of a foot of it. A straight contact of less than 0.005 ft counts as a corner.
 - A boundary road's start and end are measured along the adjusted courses. But each stays on the course, or at the corner, that it's on by the courses as entered.
-- A crossing road moves with the corner that it's tied to. But if its edge passes through a corner or ends on a course as they're entered, going either way around from that corner, it's shifted and bent to do so after the compass rule too. A wetland only moves with its corner.
+- A crossing road moves with the corner that it's tied to. The margin of 0.05 ft goes by the courses as entered, either way around from that corner. Where both ways are within it, the nearer one counts, so a road that touches exactly by one way gets no line in the descriptions.
+- A crossing road is shifted with the nearest place where it meets the parcel, and bent to pass through the others, so its width can change a little. A corner of it that's within the margin of a parcel's corner, or of both courses there, goes to that corner.
+- The margin goes by corners. A road that passes a corner and ends within the margin of the next course fronts on that stretch. One that meets both ends of a course, but bends away by more than the margin in between, doesn't lie along it.
+- Beyond the margin, the compass rule can still decide whether a road touches the parcel, if the gap is larger than the road's distance.
+- A road that would run into itself if it met the parcel everywhere within the margin, as one of 0.1 ft in width can, meets it only at the nearer places.
+- Boundary roads, wetlands and dividing lines have no margin. A wetland only moves with its corner.
 - Roads and wetlands stay tied to their courses when those are renumbered, and such a course can't be removed.
 
 **Lots**

@@ -17,12 +17,19 @@ In a form, press Enter after each field.
 6. Press `t` and type `2 acres usable`. The line stops where the selected lot has 87,120 usable square feet.
 7. Press `4` to read the descriptions, and `w` to write them to farm-descriptions.txt in the working folder. `--out FILE` names another file.
 
+## A road that nearly meets the parcel
+A survey gives hundredths and seconds, so a crossing road (`c` on page 2) that's meant to meet the parcel seldom does so exactly. It's laid to meet the parcel wherever a corner of the parcel is **0.05 ft or less** from its edge, or a corner of its right-of-way is that near a course, whether clear or overlapping. Only the road moves, and the plan keeps its tie and centerline as you typed them. The descriptions name each road that needed this margin.
+
+A road that's farther off is measured where it lies. So beyond the margin, enter a road that's meant to follow the boundary as a boundary road (`r`).
+
 ## How sure it is
 The measuring is in floating point and is only tested, so each proof starts from what was measured. The proofs don't rule out a panic.
 
 **Proved**
 - **Areas.** The areas in the schedule of lots add up exactly to the parent's, in whole square feet. Rounding moves a lot's area and its usable area by less than a square foot, and the usable area is never the larger.
 - **Corners.** The schedule gives a lot frontage on a road only if the lot touches the road's edge at two places at least 0.005 ft apart, and halfway between them. So a corner gives none. Where the edge lies, whether a lot touches a given place, and that it gets all the frontage that it should, are only tested.
+- **Roads move no land.** The parcel's outline, the lots' outlines and their total areas follow from the courses and the dividing lines alone, so no road or wetland changes them.
+- **The margin.** The descriptions have a line for each road that was marked as needing the margin when it was laid. Which roads are marked, and that no other gets a line, are only tested.
 - **Closure.** There are lots only if the measured gaps of the parcel and of every wetland are within your tolerance. An outline is called open only if its gap is outside the tolerance. Then it always is, unless it was already refused for too few courses or for its size. The descriptions say so whenever the parcel had a gap to adjust.
 - **Minimums.** A lot passes exactly when its reported usable area meets the minimum, and so does its reported frontage on some one road. A minimum of zero is always met. The verdict names just the minimums that the lot misses, each with the exact shortfall. The table's ✓ or ✗ and the descriptions' PASSES or FAILS agree with it. That each is put beside the right lot is only tested.
 - **The plan and its lots.** The lots that the screen and the descriptions are drawn from are always those of the current plan, after any change, undo or redo.
@@ -36,7 +43,7 @@ The measuring is in floating point and is only tested, so each proof starts from
 
 **Only tested**
 - Gaps, the compass rule, cutting lots, laying out roads, areas and frontage. Each lot's figures are compared with a separate model, on generated parcels that the compass rule has adjusted, with a boundary road, a bent crossing road and a wetland. Lots that come to a point at a road's bend are tried on those parcels too.
-- That the compass rule doesn't change where a road meets the parcel, if they're written to meet.
+- That neither rounding nor the compass rule changes where a crossing road meets the parcel, if it's within the margin. Roads are tried along a course, past a corner, up to a course and inside two courses, on generated parcels that are typed as a deed would give them.
 - That a line doesn't jump as it's moved, and that a move can be taken back, on winding parcels.
 - That the search finds a target, for any area of a convex parcel and for the whole swing of a pivot. Where a lot forks, it can refuse one that the arrows could reach in the other arm.
 - That a valid form is accepted, and that `n` divides any sizable lot.
