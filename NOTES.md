@@ -1,7 +1,8 @@
 # Notes
 
 ## Open questions
-None.
+- A curve's wording is read "up to the chord's distance". I took that to allow the descriptions' own endings after a curve, `along the parent's course 2` and `(course 2)`, which are skipped. A straight call with such an ending is still refused. Should it be read too?
+- A curve of 120° or more keeps its central angle, so its radius follows its chord. Near a full circle that magnifies the 0.05 ft that a chord may be off: `radius 50 arc 313.16` has a chord of 1.00, and with `1.04` it's laid with a radius of about 52. The lots' descriptions show that radius. Should such a curve be refused, or get a warning?
 
 ## Rules that must always hold
 1. The lot areas that I report add up exactly to the parent's, in whole square feet, and none is a square foot or more away from its true area.
@@ -11,14 +12,19 @@ None.
 5. A line that I send to a target area stops at exactly that area, or else stays where it was and tells me why.
 6. A new description, followed on the ground, gives the lot that I saw.
 7. My work isn't lost, and a file that can't be read isn't overwritten.
-8. A road that's within the margin at both ends of a course gives that whole course as frontage, if it lies outside the parcel, and takes nothing from the usable area.
+8. A road that's within the margin at both ends of a straight course gives that whole course as frontage, if it lies outside the parcel, and takes nothing from the usable area.
 9. No road ever changes the parcel's outline or any lot's total area.
+10. A curve stays a curve: a lot's description gives each stretch as one curved call that, followed on the ground, lies on the parent's curve.
+11. A curve whose figures disagree is refused, and never silently corrected.
 
 ## Other rules
 **The outline**
-- Every course is straight, for now. Bearings are in whole seconds and distances in hundredths of a foot. Decimal degrees are refused, since 45.3015 can also mean 45°30'15".
+- Bearings are in whole seconds and distances in hundredths of a foot. Decimal degrees are refused, since 45.3015 can also mean 45°30'15".
 - A course's distance can't start with a period, since `E.50` could mean 50 feet or half a foot.
 - A course is at most 1,000,000 feet, and an outline stays within 500,000 feet of its first corner, so that areas can be measured to the square foot. It can't touch or cross itself.
+- A curve's chord is compared with the one that its radius and arc give before that's rounded. An arc or a chord that's worked out has the limits of one that's typed. A file with a curve that couldn't have been typed isn't opened.
+- A curve with no chord is tangent to the course before as that was entered. Course 1 has no course before, even in a closed outline.
+- A curve keeps its radius or its central angle by the same rule when there's no gap, so a lot's call can differ a little from the parent's even then.
 - The closure tolerance starts at 1 part in 10,000 of the perimeter, and the analyst can change it.
 - A gap within tolerance is shared among the courses by the compass rule, so a lot's sides may differ a little from the courses as entered. Those are never changed.
 - For a larger gap the program shows the course that would close it, but has no command that does so.
@@ -31,7 +37,7 @@ None.
 - The minimum applies to the longest frontage on one road, so a corner lot can't pass on two short sides. The descriptions list the frontage on each road.
 - A road's dead end is frontage: a 50 ft road that stops at a lot's side gives it 50 ft.
 - A lot on both sides of a crossing road, or around its end, counts only the longest side. The mouth of a crossing road isn't frontage on the road that it meets. Wet land along a road is still frontage.
-- Once a road is laid, a lot touches it where it's within a millionth of a foot of it. A straight contact of less than 0.005 ft counts as a corner.
+- Once a road is laid, a lot touches it where it's within a millionth of a foot of it. A contact of less than 0.005 ft counts as a corner. A crossing road that overlaps a curve by no more than that millionth only touches it.
 - A boundary road's start and end are measured along the adjusted courses. But each stays on the course, or at the corner, that it's on by the courses as entered.
 - A crossing road moves with the corner that it's tied to. The margin of 0.05 ft goes by the courses as entered, either way around from that corner. Where both ways are within it, the nearer one counts, so a road that touches exactly by one way gets no line in the descriptions.
 - A crossing road is shifted with the nearest place where it meets the parcel, and bent to pass through the others, so its width can change a little. A corner of it that's within the margin of a parcel's corner, or of both courses there, goes to that corner.
@@ -43,6 +49,7 @@ None.
 
 **Lots**
 - A dividing line is straight, and cuts one lot into two of at least a square foot each. Lines that end on it follow it when it moves, and it can't be removed before them.
+- A line that just touches an inward curve stops there, as it does at an inward corner.
 - A move never makes a line jump over a notch to another arm of its lot. Where the lot forks, a sliding line goes on in the arm that's nearer its middle, and a target is looked for in only one arm.
 - Lots are numbered and lines are lettered in the order that they were made, so removing a line changes the later ones' names.
 - When the courses change, the lines stay where they were, measured from the first corner. If a line, road or wetland no longer fits, no lots are reported until it's mended or removed.
