@@ -26,7 +26,7 @@ pub fn lines(entered: Plan, layout: Layout) -> List<Text> {
   var text = parent_lines(entered, layout)
   for index, lot in layout.division.lots {
     text.append(["", "LOT {index + 1}"])
-    text.append(boundary_lines(lot, layout.parcel.corners[0], entered.tolerance))
+    text.append(boundary_lines(lot, layout.parcel.ring.corners[0], entered.tolerance))
     text.append(figure_lines(layout.schedule.rows[index], entered.minimums))
   }
 
@@ -72,9 +72,9 @@ fn closure_lines(subject: Str, closure: Closure) -> List<Text> {
 
 // A lot is described from its corner that's nearest to the parent's first.
 fn boundary_lines(lot: Lot, parent_start: Point, tolerance: Tolerance) -> List<Text> {
-  first = lot.corners.find_min_by(corner => (corner - parent_start).length())
+  first = lot.ring.corners.find_min_by(corner => (corner - parent_start).length())
     else panic("a lot has corners")
-  tie = lot.corners[first] - parent_start
+  tie = lot.ring.corners[first] - parent_start
   var text: List<Text> = if rounded(Bearing.nearest(azimuth(tie)), tie.length()) is some(course) {
     [
       "Commencing at the first corner of the parent parcel;",
@@ -88,7 +88,7 @@ fn boundary_lines(lot: Lot, parent_start: Point, tolerance: Tolerance) -> List<T
   for step in 0..lot.sides.size {
     index = (first + step) % lot.sides.size
     side = lot.sides[index]
-    course = rounded(side.bearing, geometry.side(lot.corners, index).length()) else continue
+    course = rounded(side.bearing, geometry.side(lot.ring, index).length()) else continue
     text.push("{thence(course)} along {source_name(side.source)};")
     written.push(course)
   }

@@ -170,7 +170,7 @@ fn expect_to_go_around(part: Str, lot: Lot, layout: Layout) {
   stakes = model.stakes(courses(calls.map(line => line.cut_text(" feet").0).join(";")))[ties..]
 
   // A side that rounds to no length isn't written.
-  sides = geometry.sides(lot.corners).filter(side => side.length() >= 0.005)
+  sides = geometry.sides(lot.ring).filter(side => side.length() >= 0.005)
   expect stakes.size == sides.size + 1
   expect (stakes[0] - stakes[sides.size]).length() < 0.03
   rounds = List.filled_by(sides.size, first => (copy sides[first..]) + sides[..first])
@@ -192,7 +192,7 @@ fn followed_by(call: Str, layout: Layout) -> geometry.Segment {
 
   number = word_after(call, "along the parent's course ").trim_suffix(";").to_int()
     else panic("it has no number")
-  geometry.side(layout.parcel.corners, number - 1)
+  geometry.side(layout.parcel.ring, number - 1)
 }
 
 fn word_after(text: Str, label: Str) -> Text {

@@ -2,7 +2,7 @@
 // from one of its sides to another. So a lot is always one piece, and the lots cover the parcel.
 import math { pi, tau }
 import ./course { Bearing }
-import ./geometry { Point, Segment, azimuth, heading, slack }
+import ./geometry { Point, Ring, Segment, azimuth, heading, polygon, slack }
 import ./outline { Outline }
 
 // What a lot's side is a part of, by its position among the parcel's courses or the lines.
@@ -12,9 +12,9 @@ pub type Source = course(Size) | line(Size)
 pub data Side { bearing: Bearing, source: Source }
 
 // Side n starts at corner n, and they run the same way around as the parcel's.
-pub data Lot { corners: List<Point>, sides: List<Side> }
+pub data Lot { ring: Ring, sides: List<Side> }
 
-pub fn Lot.area(self) -> F64 { geometry.signed_area(@corners).abs() }
+pub fn Lot.area(self) -> F64 { geometry.signed_area(@ring).abs() }
 
 pub fn Lot.is_beside(self, line: Size) -> Bool { @sides.any(side => side.source == :line(line)) }
 
@@ -42,9 +42,9 @@ pub data Cut {
   // The lot that it divided: its position, and what it was before.
   lot: Size,
   whole: Lot,
-  // The corners of the two parts, before any later line divided those.
-  left_land: List<Point>,
-  right_land: List<Point>,
+  // The two parts, before any later line divided those.
+  left_land: Ring,
+  right_land: Ring,
 }
 
 pub fn Cut.left(self) -> Point { heading(@line.radians - pi / 2) }
@@ -85,12 +85,12 @@ pub data Misfit { line: Size }
 pub type Division { parcel: Lot, pub readonly lots: List<Lot>, pub readonly cuts: List<Cut> = [] }
 
 pub fn Division.new(parcel: Outline, lines: [Line]) -> Division fails Misfit {
-  sides = List.filled_by(parcel.corners.size, index => Side {
-    bearing: Bearing.nearest(azimuth(geometry.side(parcel.corners, index).span())),
+  sides = List.filled_by(parcel.ring.corners.size, index => Side {
+    bearing: Bearing.nearest(azimuth(geometry.side(parcel.ring, index).span())),
     source: :course(index),
   })
 
-  from_lines(Lot { corners: parcel.corners, sides }, lines)
+  from_lines(Lot { ring: parcel.ring, sides }, lines)
 }
 
 fn undivided(parcel: Lot) -> Division { Division { parcel, lots: [parcel] } }
@@ -98,7 +98,7 @@ fn undivided(parcel: Lot) -> Division { Division { parcel, lots: [parcel] } }
 fn from_lines(parcel: Lot, lines: [Line]) -> Division {
   var division = undivided(parcel)
   for index, line in lines {
-    lot = division.lots.find_where(each => geometry.contains(each.corners, line.through))
+    lot = division.lots.find_where(each => geometry.contains(each.ring, line.through))
     division.cut(lot else fail Misfit { line: index }, line)
   }
 
@@ -110,7 +110,7 @@ pub fn Division.lines(self) -> List<Line> { @cuts.map(cut => cut.line) }
 // Whether a lot that's beside a line is on its left.
 pub fn Division.is_left_of(self, lot: Size, line: Size) -> Bool {
   forward = Side { bearing: Bearing.nearest(@cuts[line].line.radians), source: :line(line) }
-  @lots[lot].sides.has(forward) == (geometry.signed_area(@parcel.corners) > 0)
+  @lots[lot].sides.has(forward) == (geometry.signed_area(@parcel.ring) > 0)
 }
 
 // The same division with one line changed. Each line still divides the lot that it did. The others
@@ -145,21 +145,21 @@ pub fn Division.cut(edit self, lot: Size, drawn: Line) fails Misfit {
 
   misfit = Misfit { line: @cuts.size }
   whole = @lots[lot]
-  (line, start, end) = settle(whole.corners, drawn) else fail misfit
+  (line, start, end) = settle(whole.ring, drawn) else fail misfit
   forward = Side { bearing: Bearing.nearest(line.radians), source: :line(@cuts.size) }
   first = piece(whole, start, end, Side { ..forward, bearing: forward.bearing.reversed() })
   second = piece(whole, end, start, forward)
 
-  turn = geometry.signed_area(whole.corners).sign()
-  if [first, second].any(part => geometry.signed_area(part.corners) * turn < 1) { fail misfit }
+  turn = geometry.signed_area(whole.ring).sign()
+  if [first, second].any(part => geometry.signed_area(part.ring) * turn < 1) { fail misfit }
   (left, right) = if turn < 0 { (first, second) } else { (second, first) }
   @cuts.push(Cut {
     line,
     chord: Segment { start: start.point, end: end.point },
     lot,
     whole,
-    left_land: left.corners,
-    right_land: right.corners,
+    left_land: left.ring,
+    right_land: right.ring,
   })
 
   @lots[lot] = left
@@ -170,7 +170,7 @@ pub fn Division.cut(edit self, lot: Size, drawn: Line) fails Misfit {
 //
 // The ends are found from the very line that's returned, and settling that again doesn't change it.
 // Where a line only just reaches a corner, the last digit of a float decides which lots it makes.
-fn settle(ring: [Point], drawn: Line) -> (Line, Meeting, Meeting)? {
+fn settle(ring: Ring, drawn: Line) -> (Line, Meeting, Meeting)? {
   var line = Line { ..drawn, radians: drawn.radians.floor_mod(tau) }
 
   // The first move may tip the line past a corner, and then it needs a second.
@@ -188,15 +188,20 @@ fn settle(ring: [Point], drawn: Line) -> (Line, Meeting, Meeting)? {
 // line's `through`.
 data Meeting { point: Point, side: Size, is_corner: Bool, along: F64 }
 
-fn meetings(ring: [Point], line: Line) -> List<Meeting> {
+fn meetings(ring: Ring, line: Line) -> List<Meeting> {
   direction = heading(line.radians)
-  offsets = ring.map(corner => direction.cross(corner - line.through))
+  offsets = ring.corners.map(corner => direction.cross(corner - line.through))
   var found = List<Meeting>()
-  for side in 0..ring.size {
-    (here, next) = (offsets[side], offsets[(side + 1) % ring.size])
+  for side in 0..ring.corners.size {
+    (here, next) = (offsets[side], offsets[(side + 1) % ring.corners.size])
     is_corner = here.abs() <= slack
     if not is_corner and (next.abs() <= slack or (here < 0) == (next < 0)) { continue }
-    point = if is_corner { ring[side] } else { geometry.side(ring, side).at(here / (here - next)) }
+    point = if is_corner {
+      ring.corners[side]
+    } else {
+      geometry.side(ring, side).at(here / (here - next))
+    }
+
     found.push(Meeting { point, side, is_corner, along: direction.dot(point - line.through) })
   }
 
@@ -204,7 +209,7 @@ fn meetings(ring: [Point], line: Line) -> List<Meeting> {
 }
 
 // A line may pass through a ring several times. This finds the stretch nearest to its `through`.
-fn chord_ends(ring: [Point], line: Line) -> (Meeting, Meeting)? {
+fn chord_ends(ring: Ring, line: Line) -> (Meeting, Meeting)? {
   found = meetings(ring, line)
   var stretches = List<(Meeting, Meeting)>()
   for index in 1..found.size { stretches.push((found[index - 1], found[index])) }
@@ -214,24 +219,24 @@ fn chord_ends(ring: [Point], line: Line) -> (Meeting, Meeting)? {
 }
 
 // Whether the stretch between two meetings is inside the ring, and not outside it or along a side.
-fn is_across(ring: [Point], start: Meeting, end: Meeting) -> Bool {
+fn is_across(ring: Ring, start: Meeting, end: Meeting) -> Bool {
   apart = (start.side - end.side).abs()
-  is_side = start.is_corner and end.is_corner and (apart == 1 or apart == ring.size - 1)
+  is_side = start.is_corner and end.is_corner and (apart == 1 or apart == ring.corners.size - 1)
   not is_side and geometry.contains(ring, Segment { start: start.point, end: end.point }.at(0.5))
 }
 
 // The part of a lot that's found by following its sides from `start` to `end`, and then `closing`.
 fn piece(whole: Lot, start: Meeting, end: Meeting, closing: Side) -> Lot {
-  count = whole.corners.size
-  var part = Lot { corners: [start.point], sides: [whole.sides[start.side]] }
+  count = whole.ring.corners.size
+  var part = Lot { ring: polygon([start.point]), sides: [whole.sides[start.side]] }
   passed = (end.side - start.side + count) % count - (if end.is_corner { 1 } else { 0 })
   for step in 1..=passed {
     index = (start.side + step) % count
-    part.corners.push(whole.corners[index])
+    part.ring.corners.push(whole.ring.corners[index])
     part.sides.push(whole.sides[index])
   }
 
-  part.corners.push(end.point)
+  part.ring.corners.push(end.point)
   part.sides.push(closing)
   part
 }

@@ -17,7 +17,7 @@ test "a later line stops at an earlier one" {
 
 test "a line from corner to corner makes two triangles" {
   division = divided("N 300; E 300; S 300; W 300", [line_at(150, 150, 45)])
-  expect division.lots.map(lot => lot.corners.size) == [3, 3]
+  expect division.lots.map(lot => lot.ring.corners.size) == [3, 3]
 }
 
 test "a line cuts off only the arm that it's in" {
@@ -27,7 +27,7 @@ test "a line cuts off only the arm that it's in" {
 
 test "a line that's level with a side stops at its corner" {
   division = divided(horseshoe, [line_at(50, 100, 90)])
-  expect areas(division) == ["20000.00", "50000.00"] and division.lots[0].corners.size == 4
+  expect areas(division) == ["20000.00", "50000.00"] and division.lots[0].ring.corners.size == 4
 }
 
 test "a line has to cross a lot, and leave a square foot on each side" {
@@ -39,12 +39,12 @@ test "every place in the parcel is in just one lot" (lines: List<samples.RoughLi
   division = samples.roughly_divided(horseshoe, lines)
   expect division.lots.size == division.cuts.size + 1
   expect division.lots.sum(lot => lot.area()).is_near(70_000, 0.001)
-  expect division.lots.all(lot => geometry.self_crossing(lot.corners) is none)
+  expect division.lots.all(lot => geometry.self_crossing(lot.ring) is none)
   for column in -1..16 {
     for row in -1..16 {
       (x, y) = (F64(column) * 20 + 3.14159, F64(row) * 20 + 7.71828)
       is_inside = 0 < x < 300 and 0 < y < 300 and not (100 < x < 200 and y > 100)
-      owners = division.lots.count(lot => geometry.contains(lot.corners, Point { x, y }))
+      owners = division.lots.count(lot => geometry.contains(lot.ring, Point { x, y }))
       expect owners == if is_inside { 1 } else { 0 }
     }
   }

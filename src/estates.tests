@@ -3,7 +3,7 @@ import math { pi, tau }
 import ./course { Bearing, Course, Feet }
 import ./division { Line }
 import ./feature { Feature, Traverse }
-import ./geometry { Point, azimuth, heading, origin }
+import ./geometry { Point, azimuth, heading, origin, polygon }
 import ./plan { Plan }
 import ./plat { Layout, Plat }
 import ./road { Stretch }
@@ -44,7 +44,7 @@ pub fn Estate.courses(self) -> List<Course> {
   })
 
   List.filled_by(@corner_count, index => {
-    side = geometry.side(corners, index)
+    side = geometry.side(polygon(corners), index)
     feet = Feet.from_float(side.length(), :half_up) else panic("a side is finite")
     Course {
       bearing: Bearing.nearest(azimuth(side.span())),
@@ -97,11 +97,10 @@ pub fn Estate.plan(self, sightings: [Sighting] = []) -> Plan {
   layout = laid_out(entered)
   var divided = copy layout.division
   for sighting in sightings.first_items(8) {
-    rings = divided.lots.map(lot => lot.corners) + feature.rights_of_way(layout.features)
-    marks = rings.flat_map(ring => ring + geometry.sides(ring).map(side => side.at(0.5)))
+    rings = divided.lots.map(lot => lot.ring) + feature.rights_of_way(layout.features)
+    marks = rings.flat_map(ring => ring.corners + geometry.sides(ring).map(side => side.at(0.5)))
     line = line_between(marks[sighting.from % marks.size], marks[sighting.to % marks.size])
-    lot = divided.lots.find_where(each => geometry.contains(each.corners, line.through))
-      else continue
+    lot = divided.lots.find_where(each => geometry.contains(each.ring, line.through)) else continue
     divided.cut(lot, line) catch _ {}
   }
 

@@ -1,6 +1,6 @@
 // Roads and wetlands, as the analyst describes them and as they lie on the ground.
 import ./course { Course, Distance }
-import ./geometry { Point }
+import ./geometry { Point, Ring }
 import ./outline { Closure, Outline }
 import ./refusal { Refusal, refusal }
 import ./road { Edge, Stretch }
@@ -19,7 +19,7 @@ pub data Feature { name: Text, shape: Shape }
 // a wetland's. `used_margin` says that a crossing road only nearly met the parcel somewhere.
 pub data Placed {
   name: Text,
-  ground: List<Point>? = none,
+  ground: Ring? = none,
   edges: List<Edge> = [],
   closure: Closure? = none,
   used_margin: Bool = false,
@@ -27,7 +27,7 @@ pub data Placed {
 
 pub fn Placed.is_road(self) -> Bool { not @edges.is_empty() }
 
-pub fn rights_of_way(features: [Placed]) -> List<List<Point>> {
+pub fn rights_of_way(features: [Placed]) -> List<Ring> {
   features.filter(each => each.is_road()).filter_map(each => each.ground)
 }
 
@@ -46,7 +46,7 @@ pub fn Feature.place(self, parcel: Outline) -> Placed fails Refusal {
         fail refusal("The outline {flaw}.")
       }
 
-      Placed { name: @name, ground: wetland.corners, closure: wetland.closure }
+      Placed { name: @name, ground: wetland.ring, closure: wetland.closure }
     }
     :boundary_road(stretch) => Placed { name: @name, edges: [road.along(parcel, stretch)] }
     :crossing_road(centerline, width) => {
@@ -58,7 +58,8 @@ pub fn Feature.place(self, parcel: Outline) -> Placed fails Refusal {
 }
 
 fn Traverse.start(self, parcel: Outline) -> Point {
-  corner = parcel.corners.get(@corner) else fail refusal("The parcel has no corner {@corner + 1}.")
+  corner =
+    parcel.ring.corners.get(@corner) else fail refusal("The parcel has no corner {@corner + 1}.")
   outline.follow(corner, @tie)[@tie.size]
 }
 

@@ -39,7 +39,7 @@ fn feature_summary(state: App, selected: Feature) {
   }
 
   if placed.ground is some(ground) {
-    area = overlap.covered_area(parcel.corners, [ground])
+    area = overlap.covered_area(parcel.ring, [ground])
     ui.text("It covers {area.to_fixed(0).with_commas()} sq ft of the parcel.")
   }
 }

@@ -1,6 +1,6 @@
 // Finds where a lot lies along a road.
 import ./course { Feet }
-import ./geometry { Point, Segment, reaches, slack }
+import ./geometry { Ring, Segment, reaches, slack }
 import ./road { Edge }
 
 // A contact that's shorter than this would be written as 0.00 feet, so it's only a corner.
@@ -13,14 +13,14 @@ spec fn is_part_of(piece: Segment, segment: Segment) -> Bool {
 
 // A piece of a road's edge whose ends and middle the lot reaches. One corner can't be at both ends,
 // and two separate corners aren't at the middle.
-spec fn is_contact(piece: Segment, lot: [Point], edge: [Segment]) -> Bool {
+spec fn is_contact(piece: Segment, lot: Ring, edge: [Segment]) -> Bool {
   (any segment in edge { is_part_of(piece, segment) })
     and reaches(lot, piece.start)
     and reaches(lot, piece.at(0.5))
     and reaches(lot, piece.end)
 }
 
-pub spec fn touches_more_than_a_corner(lot: [Point], edges: [Edge]) -> Bool {
+pub spec fn touches_more_than_a_corner(lot: Ring, edges: [Edge]) -> Bool {
   any edge in edges {
     any piece: Segment { is_contact(piece, lot, edge) and piece.length() >= 0.005 }
   }
@@ -31,7 +31,7 @@ pub spec fn touches_more_than_a_corner(lot: [Point], edges: [Edge]) -> Bool {
 //
 // The edge is cut wherever it meets a boundary. So a corner that touches the road is only ever the
 // end of a piece, and adds no length.
-pub fn stretches(lot: [Point], edge: Edge, rights_of_way: [List<Point>]) -> List<Segment> {
+pub fn stretches(lot: Ring, edge: Edge, rights_of_way: [Ring]) -> List<Segment> {
   claim every piece in result { is_contact(piece, lot, edge) }
 
   boundaries = geometry.sides(lot) + rights_of_way.flat_map(ground => geometry.sides(ground))
@@ -64,7 +64,7 @@ fn split(segment: Segment, boundaries: [Segment]) -> List<Segment> {
 //
 // Testing a point just to its left wouldn't do. A side that leaves the road at a slight angle stays
 // nearer than that point for some feet.
-fn is_beside(ring: [Point], piece: Segment) -> Bool {
+fn is_beside(ring: Ring, piece: Segment) -> Bool {
   if not (reaches(ring, piece.at(0.5))
       and reaches(ring, piece.start)
       and reaches(ring, piece.end)) {
@@ -78,7 +78,7 @@ fn is_beside(ring: [Point], piece: Segment) -> Bool {
 }
 
 // A lot's frontage on one road. A lot that lies on both sides of it counts only its longer side.
-pub fn on_road(lot: [Point], edges: [Edge], rights_of_way: [List<Point>]) -> Feet {
+pub fn on_road(lot: Ring, edges: [Edge], rights_of_way: [Ring]) -> Feet {
   claim result == 0 or touches_more_than_a_corner(lot, edges)
 
   var longest: Feet = 0

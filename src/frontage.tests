@@ -1,14 +1,14 @@
 import math { pi, tau }
 import ./division { Division, Line }
 import ./estates { Estate, laid_out, line_between }
-import ./geometry { azimuth, heading }
+import ./geometry { Point, azimuth, heading, polygon }
 import ./plan { Plan }
 import ./road { RightOfWay, Stretch }
 import ./samples { Block, divided, line_at, outline_of, rectangle, ring, turned }
 
 fn frontages(parcel: Str, lots: Division, stretch: Stretch) -> List<Feet> {
   edge = road.along(outline_of(parcel), stretch)
-  lots.lots.map(lot => on_road(lot.corners, [edge], []))
+  lots.lots.map(lot => on_road(lot.ring, [edge], []))
 }
 
 const south_road = Stretch { first: 3, last: 3 }
@@ -45,7 +45,7 @@ test "a side that leaves the road at a second of arc gives no frontage" {
 
 test "two corners on a road give no frontage between them" {
   arch = ring([(100, 0), (200, 200), (300, 0), (200, 100)])
-  expect on_road(arch, [road.along(outline_of(rectangle), south_road)], []) == 0
+  expect on_road(polygon(arch), [road.along(outline_of(rectangle), south_road)], []) == 0
 }
 
 test "contacts that are each too short to write down don't add up to frontage" {
@@ -57,7 +57,7 @@ test "contacts that are each too short to write down don't add up to frontage" {
     (200.0, 100.0),
     (100.004, 0.0),
   ].map(((x, y)) => Point { x, y })
-  expect on_road(arch, [road.along(outline_of(rectangle), south_road)], []) == 0
+  expect on_road(polygon(arch), [road.along(outline_of(rectangle), south_road)], []) == 0
 }
 
 test "a lot that begins where the road ends has no frontage" {
@@ -69,7 +69,7 @@ test "a lot that begins where the road ends has no frontage" {
 // Course 2 is shortened to 399.97 ft, and course 4 is lengthened to 399.93.
 test "a road that's written to end at a corner still does after the compass rule" {
   adjusted = "N 300; E 400; S 300; W 399.9"
-  far = outline_of(adjusted).corners[2]
+  far = outline_of(adjusted).ring.corners[2]
   lots = divided(adjusted, [Line { through: far.scale(0.5), radians: azimuth(far) }])
   expect frontages(adjusted, lots, Stretch { first: 1, last: each(1, 2), to: 400 }) == [399.97, 0]
   expect frontages(adjusted, lots, Stretch { first: 3, last: 0, from: 399.9 }) == [300, 0]
@@ -79,7 +79,7 @@ test "a road that's written to end at a corner still does after the compass rule
 
 test "a road that's written to stop short of a corner doesn't go around it" {
   adjusted = "N 300; E 400; S 300; W 399.9"
-  far = outline_of(adjusted).corners[2]
+  far = outline_of(adjusted).ring.corners[2]
   lots = divided(adjusted, [Line { through: far.scale(0.5), radians: azimuth(far) }])
   expect frontages(adjusted, lots, Stretch { first: 3, last: 0, from: 399.91 }) == [300, 0]
   expect frontages(adjusted, lots, Stretch { first: 1, last: each(2, 1), to: 399.99 })
@@ -95,8 +95,8 @@ test "a crossing road gives frontage on one side, and none where it meets anothe
   parcel = outline_of(rectangle)
   RightOfWay { ground, edges, used_margin: _ } =
     road.across(ring([(200, -50), (200, 100), (500, 100)]), 50)
-  expect on_road(parcel.corners, edges, [ground]) == 125 + 225
-  expect on_road(parcel.corners, [road.along(parcel, south_road)], [ground]) == 350
+  expect on_road(parcel.ring, edges, [ground]) == 125 + 225
+  expect on_road(parcel.ring, [road.along(parcel, south_road)], [ground]) == 350
 }
 
 test "a road that can't be laid out is refused" {
@@ -136,7 +136,7 @@ test "frontage agrees with a count of squares, however the map is turned" (
   centerline = [street.south, street.south + street.height].map(y => Point { x: middle, y: F64(y) })
   RightOfWay { ground, edges, used_margin: _ } =
     road.across(turned(centerline, degrees), F64(street.width))
-  expect on_road(turned(lot.corners(), degrees), edges, [ground]) == Feet(longest)
+  expect on_road(polygon(turned(lot.corners(), degrees)), edges, [ground]) == Feet(longest)
 }
 
 type Percent = Int where 1 <= it <= 49
@@ -155,7 +155,7 @@ fn Wedge.frontage(self, entered: Plan, tip: Point, from: F64, to: F64) -> Feet {
     [(0, 1), (0, 2), (1, 2)].map(((start, end)) => line_between(triangle[start], triangle[end]))
   layout = laid_out(Plan { ..entered, lines })
   inside = (triangle[0] + triangle[1] + triangle[2]).scale(1.0 / 3)
-  lot = layout.division.lots.find_where(each => geometry.contains(each.corners, inside))
+  lot = layout.division.lots.find_where(each => geometry.contains(each.ring, inside))
     else panic("the wedge isn't a lot")
   layout.schedule.rows[lot].frontage()
 }
@@ -170,7 +170,7 @@ test "a lot that comes to a point at a bend or an end of a boundary road has no 
   wedge: Wedge,
 ) {
   entered = with_only("Mill Road", estate)
-  sides = geometry.sides(laid_out(entered).parcel.corners)
+  sides = geometry.sides(laid_out(entered).parcel.ring)
   for index, before in sides {
     after = sides[(index + 1) % sides.size]
     (back, onward) = (azimuth(before.reversed().span()), azimuth(after.span()))

@@ -1,5 +1,4 @@
-// Points, segments and polygons on the plane. Lengths are in feet, x runs east and y runs north. A
-// ring is a polygon's corners in order, without the first one repeated.
+// Points, segments and rings on the plane. Lengths are in feet, x runs east and y runs north.
 import vectors { Vec2, vec2 }
 
 pub type Point = Vec2<F64>
@@ -82,17 +81,24 @@ pub fn Segment.meetings(self, other: Segment) -> List<F64> {
   fractions
 }
 
+// The boundary of some land. Its corners are in order, without the first one repeated.
+pub data Ring { corners: List<Point> }
+
+pub fn polygon(take corners: List<Point>) -> Ring { Ring { corners } }
+
 // The side of a ring that starts at this corner.
-pub fn side(ring: [Point], index: Size) -> Segment {
-  Segment { start: ring[index], end: ring[if index + 1 == ring.size { 0 } else { index + 1 }] }
+pub fn side(ring: Ring, index: Size) -> Segment {
+  next = if index + 1 == ring.corners.size { 0 } else { index + 1 }
+  Segment { start: ring.corners[index], end: ring.corners[next] }
 }
 
-pub fn sides(ring: [Point]) -> List<Segment> {
-  List.filled_by(ring.size, index => side(ring, index))
+pub fn sides(ring: Ring) -> List<Segment> {
+  List.filled_by(ring.corners.size, index => side(ring, index))
 }
 
-// The southwest and northeast corners of the box around some points.
-pub fn bounds(points: [Point]) -> (Point, Point) {
+// The southwest and northeast corners of the box around a ring.
+pub fn bounds(ring: Ring) -> (Point, Point) {
+  points = ring.corners
   var low = points[0], high = points[0]
   for point in points {
     low = vec2(min(low.x, point.x), min(low.y, point.y))
@@ -103,10 +109,11 @@ pub fn bounds(points: [Point]) -> (Point, Point) {
 }
 
 // The area inside a ring, which is negative if the ring runs clockwise.
-pub fn signed_area(ring: [Point]) -> F64 {
+pub fn signed_area(ring: Ring) -> F64 {
+  corners = ring.corners
   var doubled = 0.0
-  for index in 2..ring.size {
-    doubled += (ring[index - 1] - ring[0]).cross(ring[index] - ring[0])
+  for index in 2..corners.size {
+    doubled += (corners[index - 1] - corners[0]).cross(corners[index] - corners[0])
   }
 
   doubled / 2
@@ -114,9 +121,9 @@ pub fn signed_area(ring: [Point]) -> F64 {
 
 // Where the east-west line at `y` crosses a ring, from west to east. The line is inside the ring
 // between the first and the second, between the third and the fourth, and so on.
-pub fn crossings_at(ring: [Point], y: F64) -> List<F64> {
+pub fn crossings_at(ring: Ring, y: F64) -> List<F64> {
   var found = List<F64>()
-  for index in 0..ring.size {
+  for index in 0..ring.corners.size {
     Segment { start, end } = side(ring, index)
     if (start.y <= y) == (end.y <= y) { continue }
     found.push(start.x + (end.x - start.x) * ((y - start.y) / (end.y - start.y)))
@@ -125,13 +132,13 @@ pub fn crossings_at(ring: [Point], y: F64) -> List<F64> {
   found.sorted_by(x => x)
 }
 
-pub fn contains(ring: [Point], point: Point) -> Bool {
+pub fn contains(ring: Ring, point: Point) -> Bool {
   crossings_at(ring, point.y).count(x => x < point.x) % 2 == 1
 }
 
 // Whether a point is inside a ring or on one of its sides.
-pub fn reaches(ring: [Point], point: Point) -> Bool {
-  for index in 0..ring.size {
+pub fn reaches(ring: Ring, point: Point) -> Bool {
+  for index in 0..ring.corners.size {
     if side(ring, index).is_touching(point) { return true }
   }
 
@@ -139,9 +146,9 @@ pub fn reaches(ring: [Point], point: Point) -> Bool {
 }
 
 // A point that's well inside a ring, whatever its shape: the middle of a wide run across it.
-pub fn inner_point(ring: [Point]) -> Point {
+pub fn inner_point(ring: Ring) -> Point {
   (low, high) = bounds(ring)
-  var best = ring[0], best_score = 0.0
+  var best = ring.corners[0], best_score = 0.0
   for eighth in 1..8 {
     y = low.y + (high.y - low.y) * F64(eighth) / 8
     for run in crossings_at(ring, y).chunks(2) {
@@ -154,7 +161,7 @@ pub fn inner_point(ring: [Point]) -> Point {
 }
 
 // Finds two sides of a ring that meet although they aren't neighbors.
-pub fn self_crossing(ring: [Point]) -> (Size, Size)? {
+pub fn self_crossing(ring: Ring) -> (Size, Size)? {
   segments = sides(ring)
   for first in 0..segments.size {
     for second in first + 2..segments.size - (if first == 0 { 1 } else { 0 }) {

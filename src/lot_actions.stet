@@ -35,11 +35,11 @@ pub fn App.select_line(edit self, line: Size) {
 // longest side. If that would cut off only a sliver, it tries the next longest.
 pub fn App.add_line(edit self) {
   layout = @plat.layout()
-  corners = layout.division.lots[@selected_lot].corners
+  ring = layout.division.lots[@selected_lot].ring
   road = layout.features.flat_map(each => each.edges).flat_map(edge => edge)
-  along_roads = frontage.stretches(corners, road, feature.rights_of_way(layout.features))
+  along_roads = frontage.stretches(ring, road, feature.rights_of_way(layout.features))
   var divided = copy layout.division
-  for base in longest_first(along_roads) + longest_first(geometry.sides(corners)) {
+  for base in longest_first(along_roads) + longest_first(geometry.sides(ring)) {
     divided.cut(@selected_lot, division.square_to(base)) catch _ { continue }
     @selected_line = divided.cuts.size - 1
     return @revise(draft => draft.lines = divided.lines())
@@ -82,7 +82,7 @@ pub fn App.nudge_line(edit self, direction: Point) {
   }
 
   moved = if @step is :corner {
-    corners = divided.lots.flat_map(lot => lot.corners) + @road_ends()
+    corners = divided.lots.flat_map(lot => lot.ring.corners) + @road_ends()
     @motion.move_to_corner(divided, line, leftward > 0, corners)
       else fail refusal("Line {letter(line)} can't reach another corner that way.")
   } else {

@@ -2,7 +2,7 @@
 import extra/tui { Color, Frame, Style }
 import ./app { App }
 import ./division { letter }
-import ./geometry { Point, Segment, origin }
+import ./geometry { Point, Ring, Segment, origin, polygon }
 import ./minimums { Minimums }
 import ./outline
 import ./plat { Layout }
@@ -18,11 +18,11 @@ const gravel: Color = :numbered(137)
 const divider: Color = :numbered(117)
 
 pub fn draw(edit frame: Frame, state: App) {
-  places = (state.plat.parcel().corners + [origin]) catch _ {
+  places = (state.plat.parcel().ring.corners + [origin]) catch _ {
     outline.follow(origin, state.plan.courses)
   }
 
-  var sheet = Sketch.new(frame.columns, frame.rows, places)
+  var sheet = Sketch.new(frame.columns, frame.rows, polygon(places))
   draw_features(edit sheet, state)
   draw_courses(edit sheet, places, if state.page is :parcel { state.selected_course } else { none })
   if state.plat.value is :flawed(:open(_)) { draw_gap(edit sheet, places) }
@@ -35,7 +35,7 @@ pub fn draw(edit frame: Frame, state: App) {
     draw_lots(edit sheet, layout, state.selected_lot, state.plan.minimums)
     draw_lines(edit sheet, layout, state.selected_line)
   } else {
-    number_corners(edit sheet, places[..state.plan.courses.size])
+    number_corners(edit sheet, polygon(places[..state.plan.courses.size]))
   }
 
   sheet.paint(edit frame)
@@ -45,7 +45,7 @@ pub fn draw(edit frame: Frame, state: App) {
 }
 
 fn draw_courses(edit sheet: Sketch, places: [Point], selected: Size?) {
-  courses = geometry.sides(places)
+  courses = geometry.sides(polygon(places))
   for course in courses[..courses.size - 1] { sheet.line(course, boundary) }
   if selected is some(index) and index + 1 < courses.size { sheet.line(courses[index], selection) }
 }
@@ -82,10 +82,10 @@ fn draw_boundary_road(edit sheet: Sketch, edge: Segment, color: Color) {
 fn draw_lots(edit sheet: Sketch, layout: Layout, selected: Size, required: Minimums?) {
   for index, lot in layout.division.lots {
     is_met = required.map(least => least.are_met_by(layout.schedule.rows[index]))
-    sheet.fill(lot.corners, lot_color(is_met, index == selected))
+    sheet.fill(lot.ring, lot_color(is_met, index == selected))
     style = Style { color: boundary, bold: true, reverse: index == selected }
     sheet.label(
-      geometry.inner_point(lot.corners),
+      geometry.inner_point(lot.ring),
       "{index + 1}{if is_met == false { "✗" } else { "" }}",
       style,
     )
@@ -120,11 +120,11 @@ fn draw_gap(edit sheet: Sketch, places: [Point]) {
 }
 
 // Each number goes just outside its corner.
-fn number_corners(edit sheet: Sketch, corners: [Point]) {
-  turn = if geometry.signed_area(corners) > 0 { -1.0 } else { 1.0 }
-  for index, corner in corners {
-    before = geometry.side(corners, (index + corners.size - 1) % corners.size)
-    outward = (before.left() + geometry.side(corners, index).left()).scale(turn)
+fn number_corners(edit sheet: Sketch, ring: Ring) {
+  turn = if geometry.signed_area(ring) > 0 { -1.0 } else { 1.0 }
+  for index, corner in ring.corners {
+    before = geometry.side(ring, (index + ring.corners.size - 1) % ring.corners.size)
+    outward = (before.left() + geometry.side(ring, index).left()).scale(turn)
     sheet.label(corner + outward.scale(sheet.feet(3.5)), "{index + 1}", faint)
   }
 }

@@ -16,11 +16,12 @@ const rounding = 0.0051
 pub fn expect_agreement(estate: Estate, lot: Lot, reported: Figures) {
   sides = camp_road(estate).sides
   road = sides.flat_map(side => copy side[1..])
-  wet = clipped(lot.corners, stakes_of(estate.bog())[..4])
-  dry_road = within(road, convex => area(clipped(lot.corners, convex)) - area(clipped(wet, convex)))
+  wet = clipped(lot.ring.corners, stakes_of(estate.bog())[..4])
+  dry_road =
+    within(road, convex => area(clipped(lot.ring.corners, convex)) - area(clipped(wet, convex)))
 
   var on_mill_road = List<F64>()
-  for index, (start, end) in pairs(lot.corners) {
+  for index, (start, end) in pairs(lot.ring.corners) {
     if lot.sides[index].source is :course(position) and estate.road_courses().has(position) {
       inward = leftward(start, end, if estate.is_clockwise { -hair } else { hair })
       mouth = within(road, convex => length_in_convex(start + inward, end + inward, convex))
@@ -30,11 +31,11 @@ pub fn expect_agreement(estate: Estate, lot: Lot, reported: Figures) {
 
   edges = [sides[0] + sides[1][1..], copy sides[2], sides[3] + sides[4][1..], copy sides[5]]
   on_camp_road =
-    edges.map(edge => length_beside(edge, lot.corners)).max() else panic("it has edges")
-  doubt = edges.sum(edge => grazing_length(edge, lot.corners))
+    edges.map(edge => length_beside(edge, lot.ring.corners)).max() else panic("it has edges")
+  doubt = edges.sum(edge => grazing_length(edge, lot.ring.corners))
 
-  expect (reported.area - area(lot.corners)).abs() < 1
-  expect (reported.usable - (area(lot.corners) - area(wet) - dry_road)).abs() < 1
+  expect (reported.area - area(lot.ring.corners)).abs() < 1
+  expect (reported.usable - (area(lot.ring.corners) - area(wet) - dry_road)).abs() < 1
   expect reported.on_mill_road.is_near(frontage_of(on_mill_road), rounding)
   expect reported.on_camp_road.is_near(on_camp_road, rounding + doubt)
 }

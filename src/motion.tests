@@ -36,7 +36,7 @@ test "a pivot keeps one end where it is, and swings the other to the left" {
 }
 
 test "a pivot doesn't swing over a notch that's narrower than its step" {
-  tip = samples.outline_of(samples.cleft).corners[3]
+  tip = samples.outline_of(samples.cleft).ring.corners[3]
   start = divided(samples.cleft, [Line { through: tip + heading(0.1), radians: 0.1 }])
   expect Motion.pivot_on_start.move(start, 0, 0.2) fails Misfit { line: 0 }
 }
@@ -44,13 +44,13 @@ test "a pivot doesn't swing over a notch that's narrower than its step" {
 test "a line can be moved from one corner to the next" {
   start = divided(horseshoe, [line_at(50, 50, 0)])
   first =
-    Motion.slide.move_to_corner(start, 0, false, start.lots[1].corners) else panic("no corner")
+    Motion.slide.move_to_corner(start, 0, false, start.lots[1].ring.corners) else panic("no corner")
   expect areas(first) == ["30000", "40000"]
-  expect Motion.slide.move_to_corner(halves(), 0, true, halves().lots[0].corners) is none
+  expect Motion.slide.move_to_corner(halves(), 0, true, halves().lots[0].ring.corners) is none
 
-  swung = Motion.pivot_on_end.move_to_corner(halves(), 0, true, halves().lots[0].corners)
+  swung = Motion.pivot_on_end.move_to_corner(halves(), 0, true, halves().lots[0].ring.corners)
     else panic("no corner")
-  expect areas(swung) == ["30000", "90000"] and swung.lots[0].corners.size == 3
+  expect areas(swung) == ["30000", "90000"] and swung.lots[0].ring.corners.size == 3
 }
 
 test "a line turns to a bearing, whichever way along it that's given" {
@@ -99,8 +99,8 @@ test "a slide gives no land to the lot that the line moves toward" (line: RoughL
   for column in 0..15 {
     for row in 0..25 {
       place = Point { x: F64(column) * 20 + 3.14159, y: F64(row) * 20 + 7.71828 }
-      if geometry.contains(moved.lots[ahead].corners, place) {
-        expect geometry.contains(start.lots[ahead].corners, place)
+      if geometry.contains(moved.lots[ahead].ring, place) {
+        expect geometry.contains(start.lots[ahead].ring, place)
       }
     }
   }
@@ -112,7 +112,7 @@ test "a pivot on any corner gives no land to the lot that the line swings toward
   degrees: i8,
 ) {
   parcel = each(samples.cleft, samples.spiral)
-  corners = samples.outline_of(parcel).corners
+  corners = samples.outline_of(parcel).ring.corners
   through = corners[corner % corners.size] + heading(first.radians())
   start = divided(parcel, [Line { through, radians: first.radians() }]) catch _ { return }
   moved = Motion.pivot_on_start.move(start, 0, F64(degrees).to_radians()) catch _ { return }

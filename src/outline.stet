@@ -1,7 +1,7 @@
 // Follows a description's courses, and measures how nearly they close. Only a description that
 // closes within tolerance becomes an Outline, and only an Outline is measured or divided.
 import ./course { Bearing, Course, Feet, max_feet }
-import ./geometry { Point, Segment, azimuth, heading, origin }
+import ./geometry { Point, Ring, Segment, azimuth, heading, origin, polygon }
 
 // The gap may be one part in this many of the perimeter.
 pub type Tolerance = Int where it >= 1
@@ -89,7 +89,7 @@ pub Flaw is Shown {
 
 pub type Outline {
   // Course n starts at corner n.
-  pub readonly corners: List<Point>,
+  pub readonly ring: Ring,
   // As they were written, before the compass rule.
   pub readonly courses: List<Course>,
   // Of the courses as they were written.
@@ -119,14 +119,14 @@ pub fn Outline.new(start: Point, courses: [Course], tolerance: Tolerance) -> Out
   closure = measure_closure(courses)
   if not closure.is_within(tolerance) { fail Flaw.open(closure) }
 
-  corners = by_compass_rule(places, courses, closure.perimeter)
-  if is_too_large(corners) { fail Flaw.too_large }
-  if geometry.self_crossing(corners) is some((first, second)) { fail Flaw.crosses(first, second) }
-  if geometry.signed_area(corners).abs() < 1 { fail Flaw.no_area }
-  Outline { corners, courses, closure, tolerance }
+  ring = polygon(by_compass_rule(places, courses, closure.perimeter))
+  if is_too_large(ring.corners) { fail Flaw.too_large }
+  if geometry.self_crossing(ring) is some((first, second)) { fail Flaw.crosses(first, second) }
+  if geometry.signed_area(ring).abs() < 1 { fail Flaw.no_area }
+  Outline { ring, courses, closure, tolerance }
 }
 
-pub fn Outline.area(self) -> F64 { geometry.signed_area(@corners).abs() }
+pub fn Outline.area(self) -> F64 { geometry.signed_area(@ring).abs() }
 
 // Where the written courses put a side, and where the compass rule does.
 pub data Adjustment { written: List<Segment>, adjusted: Segment }
@@ -134,9 +134,9 @@ pub data Adjustment { written: List<Segment>, adjusted: Segment }
 // The sides in order, as they're reached from a corner. The two ways around disagree by the gap, so
 // a side is written for each, nearer first, except where that would lead back to the corner itself.
 pub fn Outline.adjustments(self, corner: Size) -> List<Adjustment> {
-  count = @corners.size
-  var found = geometry.sides(@corners).map(side => Adjustment { written: [], adjusted: side })
-  var ahead = @corners[corner], behind = @corners[corner]
+  count = @ring.corners.size
+  var found = geometry.sides(@ring).map(side => Adjustment { written: [], adjusted: side })
+  var ahead = @ring.corners[corner], behind = @ring.corners[corner]
   for passed in 0..count - 1 {
     (next, last) = ((corner + passed) % count, (corner + count - 1 - passed) % count)
     onward = Segment { start: ahead, end: ahead + step(@courses[next]) }

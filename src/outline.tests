@@ -19,7 +19,7 @@ test "a gap at the tolerance is accepted, and one just over it isn't" {
 }
 
 test "the compass rule moves each corner by its share of the gap" {
-  corners = outline_of("N 100.5; E 100; S 99.5; W 100", 100).corners
+  corners = outline_of("N 100.5; E 100; S 99.5; W 100", 100).ring.corners
   for index, y in [0.0, 100.24875, 99.99875, 0.25] { expect corners[index].y.is_near(y, 0.000_001) }
 }
 
@@ -64,5 +64,5 @@ test "an outline has to go once around some land" {
 
 test "any courses give an outline or a flaw" (typed: List<Course>, tolerance: Tolerance) {
   parcel = Outline.new(origin, typed, tolerance) catch _ { return }
-  expect parcel.corners.size == typed.size and parcel.area() >= 1
+  expect parcel.ring.corners.size == typed.size and parcel.area() >= 1
 }

@@ -1,11 +1,11 @@
 // Measures how much of a lot other shapes cover.
-import ./geometry { Point, crossings_at }
+import ./geometry { Ring, crossings_at }
 
 // The area of `lot` that's inside at least one of `covers`, which may overlap each other.
 //
 // The plane is sliced from east to west at every corner and crossing. Within a slice the covered
 // width changes evenly, so the width halfway up gives the slice's area.
-pub fn covered_area(lot: [Point], covers: [List<Point>]) -> F64 {
+pub fn covered_area(lot: Ring, covers: [Ring]) -> F64 {
   nearby = covers.filter(cover => may_overlap(lot, cover))
   if nearby.is_empty() { return 0 }
   levels = slice_levels(nearby + [copy lot])
@@ -18,7 +18,7 @@ pub fn covered_area(lot: [Point], covers: [List<Point>]) -> F64 {
   area
 }
 
-fn may_overlap(first: [Point], second: [Point]) -> Bool {
+fn may_overlap(first: Ring, second: Ring) -> Bool {
   (low, high) = geometry.bounds(first)
   (other_low, other_high) = geometry.bounds(second)
   low.x <= other_high.x
@@ -27,7 +27,7 @@ fn may_overlap(first: [Point], second: [Point]) -> Bool {
     and other_low.y <= high.y
 }
 
-fn slice_levels(rings: [List<Point>]) -> List<F64> {
+fn slice_levels(rings: [Ring]) -> List<F64> {
   var levels = List<F64>()
   for index, ring in rings {
     others = rings[..index]
@@ -44,7 +44,7 @@ fn slice_levels(rings: [List<Point>]) -> List<F64> {
   levels.sorted_by(y => y)
 }
 
-fn covered_width(lot: [Point], covers: [List<Point>], y: F64) -> F64 {
+fn covered_width(lot: Ring, covers: [Ring], y: F64) -> F64 {
   inside = crossings_at(lot, y)
   if inside.is_empty() { return 0 }
   var runs = List<(F64, F64)>()

@@ -1,11 +1,12 @@
+import ./geometry { polygon }
 import ./samples { Block, ring }
 
 test "sides that cross at a slant are measured exactly" {
-  square = ring([(0, 0), (10, 0), (10, 10), (0, 10)])
-  diamond = ring([(5, -2), (12, 5), (5, 12), (-2, 5)])
+  square = polygon(ring([(0, 0), (10, 0), (10, 10), (0, 10)]))
+  diamond = polygon(ring([(5, -2), (12, 5), (5, 12), (-2, 5)]))
   expect covered_area(square, [diamond]).is_near(82, 0.000_001)
   expect covered_area(square, [diamond, diamond, square]).is_near(100, 0.000_001)
-  expect covered_area(square, [ring([(10, 10), (20, 10), (20, 20)])]) == 0
+  expect covered_area(square, [polygon(ring([(10, 10), (20, 10), (20, 20)]))]) == 0
 }
 
 test "the area agrees with a count of squares, however the map is turned" (
@@ -21,6 +22,7 @@ test "the area agrees with a count of squares, however the map is turned" (
     }
   }
 
-  covers = few.map(block => samples.turned(block.corners(), degrees))
-  expect covered_area(samples.turned(horseshoe, degrees), covers).is_near(F64(squares), 0.000_001)
+  covers = few.map(block => polygon(samples.turned(block.corners(), degrees)))
+  expect covered_area(polygon(samples.turned(horseshoe, degrees)), covers)
+    .is_near(F64(squares), 0.000_001)
 }

@@ -1,7 +1,7 @@
 // Lays a crossing road to meet the parcel exactly, wherever the written courses bring the two
 // within a margin. Otherwise the rounding of a tie, or the compass rule, could push a corner into
 // the road or pull a whole side off it.
-import ./geometry { Point, Segment, slack }
+import ./geometry { Point, Ring, Segment, polygon, slack }
 import ./outline { Adjustment }
 
 // In feet. A survey gives hundredths, so a road that's meant to meet the parcel seldom does
@@ -20,7 +20,7 @@ data Contact { pin: Pin, side: Segment }
 // some place where it isn't written to touch exactly.
 pub data Fit { sides: List<List<Segment>>, used_margin: Bool }
 
-pub fn Fit.ring(self) -> List<Point> { @sides.flatten().map(segment => segment.start) }
+pub fn Fit.ring(self) -> Ring { polygon(@sides.flatten().map(segment => segment.start)) }
 
 // It's none if the ring runs into itself.
 //
@@ -38,7 +38,7 @@ pub fn fit(ring: [Point], parcel: [Adjustment]) -> Fit? {
 // Bends each side of a ring to pass through the pins that are on it. With no pins, the ring stays
 // as it is.
 fn fit_within(feet: F64, ring: [Point], parcel: [Adjustment]) -> Fit {
-  sides = geometry.sides(ring)
+  sides = geometry.sides(polygon(ring))
   by_corner = List.filled_by(parcel.size, corner => corner_contacts(feet, corner, parcel, sides))
   (contacts, stops) = (by_corner.flatten(), by_corner.flat_map(each => nearest(each)))
   ends = List
@@ -169,7 +169,7 @@ fn moved_with_nearest(point: Point, pins: [Pin]) -> Point {
 // Each side of a ring, by way of its own stops.
 fn bent(ring: [Point], stops: [List<Point>], parcel: [Adjustment]) -> List<List<Segment>> {
   var path = List<Point>(), starts = List<Size>()
-  for index, side in geometry.sides(ring) {
+  for index, side in geometry.sides(polygon(ring)) {
     starts.push(path.size)
     path.push(side.start)
     for stop in stops[index].sorted_by(each => side.nearest_fraction(each)) {
@@ -179,7 +179,7 @@ fn bent(ring: [Point], stops: [List<Point>], parcel: [Adjustment]) -> List<List<
 
   starts.push(path.size)
   untangle(edit path, parcel.map(course => course.adjusted))
-  segments = geometry.sides(path)
+  segments = geometry.sides(polygon(path))
   List.filled_by(ring.size, index => copy segments[starts[index]..starts[index + 1]])
 }
 

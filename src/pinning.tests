@@ -60,7 +60,7 @@ test "a road along any course gives all of it, and takes no land" (survey: Surve
   )
   layout = laid_out(survey.plan(centerline))
   lot = layout.schedule.rows[0]
-  adjusted = geometry.side(layout.parcel.corners, survey.landmark())
+  adjusted = geometry.side(layout.parcel.ring, survey.landmark())
   expect F64(lot.frontage()).is_near(adjusted.length(), 0.0051) and lot.usable == lot.area
 }
 
@@ -193,14 +193,14 @@ test "a road changes neither the outline nor any lot's area" (survey: Survey) {
   (_, side) = survey.sides()
   offset = survey.outward(side).scale(each(25.0, -25.0))
   var entered = survey.plan([side.reversed().beyond(100) + offset, side.beyond(100) + offset])
-  corners = copy laid_out(entered).parcel.corners
+  ring = copy laid_out(entered).parcel.ring
   entered.lines = [
     line_between(
-      geometry.side(corners, survey.landmark()).at(0.3),
-      corners[(survey.landmark() + 2) % corners.size],
+      geometry.side(ring, survey.landmark()).at(0.3),
+      ring.corners[(survey.landmark() + 2) % ring.corners.size],
     ),
   ]
   (with_it, without) = (laid_out(entered), laid_out(Plan { ..entered, features: [] }))
-  expect with_it.parcel.corners == without.parcel.corners
+  expect with_it.parcel.ring == without.parcel.ring
   expect with_it.schedule.rows.map(row => row.area) == without.schedule.rows.map(row => row.area)
 }

@@ -1,6 +1,6 @@
 // Lays a road on the ground, either along the parcel's boundary or across the parcel.
 import ./course { Course, Feet }
-import ./geometry { Point, Segment, slack }
+import ./geometry { Point, Ring, Segment, slack }
 import ./outline { Adjustment, Outline }
 import ./pinning
 import ./refusal { Refusal, refusal }
@@ -13,12 +13,12 @@ pub type Edge = List<Segment>
 pub data Stretch { first: Size, last: Size, from: Feet = 0, to: Feet? = none } where from >= 0
 
 pub fn along(parcel: Outline, stretch: Stretch) -> Edge fails Refusal {
-  corners = parcel.corners
+  corners = parcel.ring.corners
   highest = max(stretch.first, stretch.last)
   if highest >= corners.size { fail refusal("The parcel has no course {highest + 1}.") }
   count = (stretch.last - stretch.first + corners.size) % corners.size + 1
   positions = List.filled_by(count, step => (stretch.first + step) % corners.size)
-  run = positions.map(position => geometry.side(corners, position))
+  run = positions.map(position => geometry.side(parcel.ring, position))
   written = positions.map(position => parcel.courses[position])
 
   length = run.sum(side => side.length())
@@ -38,7 +38,7 @@ pub fn along(parcel: Outline, stretch: Stretch) -> Edge fails Refusal {
     edge.push(Segment { start: side.at(start / side.length()), end: side.at(end / side.length()) })
   }
 
-  is_clockwise = geometry.signed_area(corners) < 0
+  is_clockwise = geometry.signed_area(parcel.ring) < 0
   if is_clockwise { edge.reversed().map(part => part.reversed()) } else { edge }
 }
 
@@ -59,7 +59,7 @@ fn on_the_ground(feet: Feet, written: [Course], run: [Segment]) -> F64 {
 }
 
 // Its edges are two sides and two ends.
-pub data RightOfWay { ground: List<Point>, edges: List<Edge>, used_margin: Bool }
+pub data RightOfWay { ground: Ring, edges: List<Edge>, used_margin: Bool }
 
 // The right-of-way around a centerline, with square ends.
 pub fn across(centerline: [Point], width: F64, parcel: [Adjustment] = []) -> RightOfWay
@@ -81,7 +81,8 @@ pub fn across(centerline: [Point], width: F64, parcel: [Adjustment] = []) -> Rig
 
 fn offset_left(path: [Point], distance: F64) -> List<Point> {
   too_sharp = refusal("The road bends too sharply for its width.")
-  legs = List.filled_by(path.size - 1, index => geometry.side(path, index))
+  legs =
+    List.filled_by(path.size - 1, index => Segment { start: path[index], end: path[index + 1] })
   var offset = List<Point>()
   for index, point in path {
     (before, after) = (legs[max(index - 1, 0)].left(), legs[min(index, legs.size - 1)].left())

@@ -27,8 +27,8 @@ test "a boundary road is on no course that it isn't written to be on" (
   stretch = near_corners(parcel, first, start, end)
   for segment in along(parcel, stretch) {
     middle = segment.at(0.5)
-    expect start < 0 or not geometry.side(parcel.corners, stretch.first).is_touching(middle)
-    expect end > 0 or not geometry.side(parcel.corners, stretch.last).is_touching(middle)
+    expect start < 0 or not geometry.side(parcel.ring, stretch.first).is_touching(middle)
+    expect end > 0 or not geometry.side(parcel.ring, stretch.last).is_touching(middle)
   }
 }
 

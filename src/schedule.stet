@@ -33,7 +33,7 @@ pub fn parent_area(parcel: Outline) -> Size { nearest_foot(to_parts(parcel.area(
 pub spec fn has_no_corner_frontage(listed: [Frontage], lot: Lot, features: [Placed]) -> Bool {
   every reported in listed {
     any each in features {
-      each.name == reported.road and frontage.touches_more_than_a_corner(lot.corners, each.edges)
+      each.name == reported.road and frontage.touches_more_than_a_corner(lot.ring, each.edges)
     }
   }
 }
@@ -96,7 +96,7 @@ fn frontages(lot: Lot, features: [Placed]) -> List<Frontage> {
   rights_of_way = feature.rights_of_way(features)
   var found = List<Frontage>()
   for each in features {
-    feet = frontage.on_road(lot.corners, each.edges, rights_of_way)
+    feet = frontage.on_road(lot.ring, each.edges, rights_of_way)
     if feet > 0 { found.push(Frontage { road: each.name, feet }) }
   }
 
@@ -104,7 +104,7 @@ fn frontages(lot: Lot, features: [Placed]) -> List<Frontage> {
 }
 
 pub fn unusable_area(lot: Lot, features: [Placed]) -> F64 {
-  overlap.covered_area(lot.corners, features.filter_map(each => each.ground))
+  overlap.covered_area(lot.ring, features.filter_map(each => each.ground))
 }
 
 // The usable area to report for a lot whose own is reported as `area`.

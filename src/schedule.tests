@@ -39,7 +39,7 @@ fn Row.feet_on(self, road_name: Str) -> F64 {
 fn expect_agreement(estate: Estate, sightings: [Sighting]) {
   layout = laid_out(estate.plan(sightings))
   rows = layout.schedule.rows
-  expect F64(rows.sum(row => row.area)).is_near(model.area(layout.parcel.corners), 0.5001)
+  expect F64(rows.sum(row => row.area)).is_near(model.area(layout.parcel.ring.corners), 0.5001)
   for index, row in rows {
     model.expect_agreement(estate, layout.division.lots[index], Figures {
       area: F64(row.area),

@@ -2,7 +2,7 @@
 // down in a cell, which makes the dots about square.
 import vectors { vec2 }
 import extra/tui { Color, Frame, Style }
-import ./geometry { Point, Segment }
+import ./geometry { Point, Ring, Segment, polygon }
 
 pub const paper: Color = :numbered(233)
 const ink: Color = :numbered(252)
@@ -27,7 +27,7 @@ pub type Sketch {
 }
 
 // A blank sketch, at a scale that fits in all of `extent`.
-pub fn Sketch.new(columns: Size, rows: Size, extent: [Point]) -> Sketch {
+pub fn Sketch.new(columns: Size, rows: Size, extent: Ring) -> Sketch {
   (low, high) = geometry.bounds(extent)
   size = high - low
   room = vec2(max(F64(columns * 2) - margin, 1), max(F64(rows * 4) - margin, 1))
@@ -74,20 +74,20 @@ pub fn Sketch.line(edit self, segment: Segment, color: Color, is_dashed: Bool = 
 }
 
 // Colors the cells whose middles are inside a ring.
-pub fn Sketch.fill(edit self, ring: [Point], background: Color) {
+pub fn Sketch.fill(edit self, ring: Ring, background: Color) {
   for index in @cells_inside(ring) { @cells[index].background = background }
 }
 
 // Puts a pattern in the cells inside a ring. Lines are drawn over it.
-pub fn Sketch.hatch(edit self, ring: [Point], pattern: Char, color: Color) {
+pub fn Sketch.hatch(edit self, ring: Ring, pattern: Char, color: Color) {
   for index in @cells_inside(ring) {
     edit cell = @cells[index]
     if cell.dots == 0 { (cell.pattern, cell.color) = (pattern, color) }
   }
 }
 
-fn Sketch.cells_inside(self, ring: [Point]) -> List<Size> {
-  dots = ring.map(corner => @place(corner))
+fn Sketch.cells_inside(self, ring: Ring) -> List<Size> {
+  dots = polygon(ring.corners.map(corner => @place(corner)))
   var inside = List<Size>()
   for row in 0..@rows {
     for run in geometry.crossings_at(dots, F64(row * 4 + 2)).chunks(2) {

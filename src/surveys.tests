@@ -2,7 +2,7 @@
 import math { tau }
 import ./course { Bearing, Course, Feet }
 import ./feature { Feature, Traverse }
-import ./geometry { Point, Segment, azimuth, heading, origin }
+import ./geometry { Point, Segment, azimuth, heading, origin, polygon }
 import ./model
 import ./plan { Plan }
 import ./samples
@@ -58,7 +58,7 @@ fn Survey.courses(self) -> List<Course> {
     heading(radians).scale(300 + 2 * F64(@size))
   })
 
-  var found = geometry.sides(corners).map(side => rounded(side.start, side.end))
+  var found = geometry.sides(polygon(corners)).map(side => rounded(side.start, side.end))
   found[1].distance += Feet.units(@slip)
   found
 }

@@ -67,7 +67,7 @@ fn Search.is_over(self, divided: Division) -> Bool {
 // isn't always meeting it.
 fn Search.proposals(self) -> List<Division> {
   start = @layout.division
-  (low, high) = geometry.bounds(@layout.parcel.corners)
+  (low, high) = geometry.bounds(@layout.parcel.ring)
   stride = (if @motion is :slide { (high - low).length() } else { pi }) / strides
 
   // Moving the line toward the lot shrinks it, so the way that ought to work is tried first.

@@ -92,7 +92,7 @@ test "any area that the arrows can pivot to is reached, from any corner" (
 ) {
   set_time_limit(120s)
   parcel = each(samples.uneven_horseshoe, samples.spiral)
-  corners = samples.outline_of(parcel).corners
+  corners = samples.outline_of(parcel).ring.corners
   radians = F64(first).to_radians()
   line = Line { through: corners[corner % corners.size] + geometry.heading(radians), radians }
   var swung = samples.divided(parcel, [line]) catch _ { return }
