@@ -1,4 +1,7 @@
 // Points, segments and rings on the plane. Lengths are in feet, x runs east and y runs north.
+part arc
+
+import math { tau }
 import vectors { Vec2, vec2 }
 
 pub type Point = Vec2<F64>
@@ -14,48 +17,68 @@ pub fn heading(radians: F64) -> Point { vec2(radians.sin(), radians.cos()) }
 
 pub fn azimuth(direction: Point) -> F64 { direction.x.atan2(direction.y) }
 
-pub data Segment { start: Point, end: Point }
+// It's straight unless it has an arc.
+pub data Segment { start: Point, end: Point, arc: Arc? = none }
+
+pub fn Segment.is_curved(self) -> Bool { @arc is not none }
 
 pub fn Segment.span(self) -> Point { @end - @start }
 
-pub fn Segment.length(self) -> F64 { @span().length() }
+pub fn Segment.length(self) -> F64 {
+  if @arc is some(arc) { arc.radius * arc.sweep.abs() } else { @span().length() }
+}
 
-pub fn Segment.reversed(self) -> Segment { Segment { start: @end, end: @start } }
+pub fn Segment.reversed(self) -> Segment {
+  Segment { start: @end, end: @start, arc: @arc.map(arc => arc.scaled(-1)) }
+}
 
-pub fn Segment.at(self, fraction: F64) -> Point { @start + @span().scale(fraction) }
+pub fn Segment.at(self, fraction: F64) -> Point {
+  arc = @arc else return @start + @span().scale(fraction)
+  if fraction == 1 { @end } else { arc.carried(@start, arc.sweep * fraction) }
+}
 
-// The unit vector that points to the segment's left. It's zero if the segment has no length.
+// The stretch between two fractions.
+pub fn Segment.part(self, from: F64, to: F64) -> Segment {
+  Segment { start: @at(from), end: @at(to), arc: @arc.map(arc => arc.scaled(to - from)) }
+}
+
+// The unit vector that points to the left from the segment's middle. It's zero if the segment has
+// no length.
 pub fn Segment.left(self) -> Point {
-  if @start == @end { origin } else { vec2(-@span().y, @span().x).scale(1 / @length()) }
+  if @start == @end { origin } else { vec2(-@span().y, @span().x).scale(1 / @span().length()) }
 }
 
 // How far along the segment the place nearest to `point` is, from 0 to 1.
 pub fn Segment.nearest_fraction(self, point: Point) -> F64 {
   if @start == @end { return 0 }
-  ((point - @start).dot(@span()) / @span().length_squared()).clamp(0, 1)
+  arc = @arc else return ((point - @start).dot(@span()) / @span().length_squared()).clamp(0, 1)
+  fraction = arc.fraction_toward(@start, point - arc.center)
+  if fraction <= 1 { return fraction }
+  if (point - @start).length() <= (point - @end).length() { 0 } else { 1 }
 }
 
 pub fn Segment.is_touching(self, point: Point) -> Bool { @is_within(0, point) }
 
 // Whether a point is no more than this many feet from the segment.
 pub fn Segment.is_within(self, feet: F64, point: Point) -> Bool {
-  reach = feet + slack
+  reach = feet + slack + @max_bulge()
 
   // Most segments are ruled out by this, which is much quicker.
   if point.x + reach < @start.x and point.x + reach < @end.x { return false }
   if point.x - reach > @start.x and point.x - reach > @end.x { return false }
-  (point - @at(@nearest_fraction(point))).length() <= reach
+  (point - @at(@nearest_fraction(point))).length() <= feet + slack
 }
 
 // Whether the boxes around the two are apart.
 pub fn Segment.is_far_from(self, other: Segment) -> Bool {
-  min(@start.x, @end.x) > max(other.start.x, other.end.x) + slack
-    or min(other.start.x, other.end.x) > max(@start.x, @end.x) + slack
-    or min(@start.y, @end.y) > max(other.start.y, other.end.y) + slack
-    or min(other.start.y, other.end.y) > max(@start.y, @end.y) + slack
+  reach = slack + @max_bulge() + other.max_bulge()
+  min(@start.x, @end.x) > max(other.start.x, other.end.x) + reach
+    or min(other.start.x, other.end.x) > max(@start.x, @end.x) + reach
+    or min(@start.y, @end.y) > max(other.start.y, other.end.y) + reach
+    or min(other.start.y, other.end.y) > max(@start.y, @end.y) + reach
 }
 
-// How far `point` is to the left of the segment's line, times the segment's length.
+// How far `point` is to the left of the segment's chord, times the chord's length.
 fn Segment.side_of(self, point: Point) -> F64 { @span().cross(point - @start) }
 
 fn Segment.separates(self, other: Segment) -> Bool {
@@ -69,7 +92,10 @@ fn Segment.separates(self, other: Segment) -> Bool {
 pub fn Segment.meetings(self, other: Segment) -> List<F64> {
   var fractions = List<F64>()
   if @is_far_from(other) { return fractions }
-  if @separates(other) and other.separates(self) {
+  if @is_curved() or other.is_curved() {
+    places = if @is_curved() { @places_on(other) } else { other.places_on(self) }
+    fractions = places.map(point => @nearest_fraction(point))
+  } else if @separates(other) and other.separates(self) {
     (before, after) = (other.side_of(@start), other.side_of(@end))
     fractions.push(before / (before - after))
   }
@@ -124,7 +150,7 @@ pub fn signed_area(ring: Ring) -> F64 {
 pub fn crossings_at(ring: Ring, y: F64) -> List<F64> {
   var found = List<F64>()
   for index in 0..ring.corners.size {
-    Segment { start, end } = side(ring, index)
+    Segment { start, end, arc: _ } = side(ring, index)
     if (start.y <= y) == (end.y <= y) { continue }
     found.push(start.x + (end.x - start.x) * ((y - start.y) / (end.y - start.y)))
   }
