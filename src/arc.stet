@@ -7,6 +7,9 @@ pub data Arc { center: Point, radius: F64, sweep: F64 }
 // This share of the arc. A negative one runs the other way.
 pub fn Arc.scaled(self, share: F64) -> Arc { Arc { ..self, sweep: @sweep * share } }
 
+// The area between an arc and its chord. It has the sign of `sweep`.
+fn bulge_area(radius: F64, sweep: F64) -> F64 { radius * radius * (sweep - sweep.sin()) / 2 }
+
 // The curve that has these ends and turns through `sweep`. With no chord there's no curve.
 pub fn Segment.curved(self, sweep: F64) -> Segment {
   if @start == @end { return self }
@@ -43,15 +46,48 @@ fn Segment.extremes(self, direction: Point) -> List<F64> {
     .sorted_by(fraction => fraction)
 }
 
+// The places at those fractions.
+pub fn Segment.apexes(self, direction: Point) -> List<Point> {
+  @extremes(direction).map(fraction => @at(fraction))
+}
+
 // How far from a point the segment goes.
 pub fn Segment.reach_from(self, point: Point) -> F64 {
-  var feet = max((@start - point).length(), (@end - point).length())
+  feet = max((@start - point).length(), (@end - point).length())
   arc = @arc else return feet
-  for fraction in @extremes(arc.center - point) {
-    feet = max(feet, (@at(fraction) - point).length())
-  }
+  outward = arc.center - point
+  if arc.fraction_toward(@start, outward) <= 1 { outward.length() + arc.radius } else { feet }
+}
 
-  feet
+// Adds a curve's share of a ring's `mean_crossings`.
+fn Segment.add_crossings(self, south: F64, north: F64, edit found: List<F64>) {
+  arc = @arc else return
+  y = (south + north) / 2
+  if y < min(@start.y, @end.y) - @max_bulge() or y > max(@start.y, @end.y) + @max_bulge() { return }
+  var from = @start
+  for to in @apexes(due_north) + [@end] {
+    if (from.y <= y) != (to.y <= y) {
+      // A curve to the left runs north on the east of its center.
+      found.push(
+        arc.center.x + arc.mean_half_width(south, north).copysign((to.y - from.y) * arc.sweep)
+      )
+    }
+
+    from = to
+  }
+}
+
+// How far the circle is to either side of its center, on average between two levels.
+fn Arc.mean_half_width(self, south: F64, north: F64) -> F64 {
+  (low, high) = (@spoke_at(south), @spoke_at(north))
+  if south == north { return low.x }
+  (low.x + high.x) / 2 + bulge_area(@radius, azimuth(low) - azimuth(high)) / (north - south)
+}
+
+// From the center to the circle's east side, at a level. Its own top may be a last digit too high.
+fn Arc.spoke_at(self, y: F64) -> Point {
+  rise = y - @center.y
+  vec2(max((@radius - rise) * (@radius + rise), 0).sqrt(), rise)
 }
 
 // The fractions between a curve's ends at which it crosses or touches a line or a circle. `offset`

@@ -7,6 +7,8 @@ import vectors { Vec2, vec2 }
 pub type Point = Vec2<F64>
 
 pub const origin: Point = Vec2 { x: 0, y: 0 }
+pub const due_north: Point = Vec2 { x: 0, y: 1 }
+const due_east: Point = Vec2 { x: 1, y: 0 }
 
 // Things that are closer than this touch. It's far above the floats' error, and far below the
 // hundredth of a foot that surveys are written to.
@@ -107,13 +109,18 @@ pub fn Segment.meetings(self, other: Segment) -> List<F64> {
   fractions
 }
 
-// The boundary of some land. Its corners are in order, without the first one repeated.
-pub data Ring { corners: List<Point> }
+// The boundary of some land. Its corners are in order, without the first one repeated. `arcs` has
+// the sides that are curved, by their positions.
+pub data Ring { corners: List<Point>, arcs: Map<Size, Arc> = Map() }
 
 pub fn polygon(take corners: List<Point>) -> Ring { Ring { corners } }
 
 // The side of a ring that starts at this corner.
 pub fn side(ring: Ring, index: Size) -> Segment {
+  Segment { ..chord(ring, index), arc: ring.arcs.get(index) }
+}
+
+fn chord(ring: Ring, index: Size) -> Segment {
   next = if index + 1 == ring.corners.size { 0 } else { index + 1 }
   Segment { start: ring.corners[index], end: ring.corners[next] }
 }
@@ -122,9 +129,14 @@ pub fn sides(ring: Ring) -> List<Segment> {
   List.filled_by(ring.corners.size, index => side(ring, index))
 }
 
+fn curves(ring: Ring) -> List<Segment> {
+  ring.arcs.map((index, arc) => Segment { ..chord(ring, index), arc })
+}
+
 // The southwest and northeast corners of the box around a ring.
 pub fn bounds(ring: Ring) -> (Point, Point) {
-  points = ring.corners
+  points =
+    ring.corners + curves(ring).flat_map(curve => curve.apexes(due_east) + curve.apexes(due_north))
   var low = points[0], high = points[0]
   for point in points {
     low = vec2(min(low.x, point.x), min(low.y, point.y))
@@ -142,17 +154,26 @@ pub fn signed_area(ring: Ring) -> F64 {
     doubled += (corners[index - 1] - corners[0]).cross(corners[index] - corners[0])
   }
 
-  doubled / 2
+  doubled / 2 + ring.arcs.values().sum(arc => bulge_area(arc.radius, arc.sweep))
 }
 
 // Where the east-west line at `y` crosses a ring, from west to east. The line is inside the ring
 // between the first and the second, between the third and the fourth, and so on.
-pub fn crossings_at(ring: Ring, y: F64) -> List<F64> {
+pub fn crossings_at(ring: Ring, y: F64) -> List<F64> { mean_crossings(ring, y, y) }
+
+// The same, on average, for all the lines from `south` to `north`. No corner of the ring may be
+// between those, nor the top or bottom of a curve.
+pub fn mean_crossings(ring: Ring, south: F64, north: F64) -> List<F64> {
+  y = (south + north) / 2
   var found = List<F64>()
   for index in 0..ring.corners.size {
-    Segment { start, end, arc: _ } = side(ring, index)
-    if (start.y <= y) == (end.y <= y) { continue }
+    Segment { start, end, arc: _ } = chord(ring, index)
+    if (start.y <= y) == (end.y <= y) or ring.arcs.has(index) { continue }
     found.push(start.x + (end.x - start.x) * ((y - start.y) / (end.y - start.y)))
+  }
+
+  for index, arc in ring.arcs {
+    Segment { ..chord(ring, index), arc }.add_crossings(south, north, edit found)
   }
 
   found.sorted_by(x => x)
@@ -186,14 +207,29 @@ pub fn inner_point(ring: Ring) -> Point {
   best
 }
 
-// Finds two sides of a ring that meet although they aren't neighbors.
+// Finds two sides of a ring that meet, other than at a corner that joins them.
 pub fn self_crossing(ring: Ring) -> (Size, Size)? {
   segments = sides(ring)
-  for first in 0..segments.size {
-    for second in first + 2..segments.size - (if first == 0 { 1 } else { 0 }) {
-      if not segments[first].meetings(segments[second]).is_empty() { return (first, second) }
+  for first, one in segments {
+    for second in first + 1..segments.size {
+      other = segments[second]
+      is_crossing = if second == first + 1 {
+        meet_again(one, other)
+      } else if second - first == segments.size - 1 {
+        meet_again(other, one)
+      } else {
+        not one.meetings(other).is_empty()
+      }
+
+      if is_crossing { return (first, second) }
     }
   }
 
   none
+}
+
+// Whether two sides part from the corner between them, and meet elsewhere. That takes a curve.
+fn meet_again(before: Segment, after: Segment) -> Bool {
+  (before.is_curved() or after.is_curved())
+    and after.meetings(before).any(fraction => not before.is_touching(after.at(fraction / 2)))
 }

@@ -1,4 +1,5 @@
 import math { pi }
+import ./samples { curved_ring }
 
 fn straight(from: (F64, F64), to: (F64, F64)) -> Segment {
   Segment { start: vec2(from.0, from.1), end: vec2(to.0, to.1) }
@@ -61,4 +62,29 @@ test "each place on any curve is on it, and in the part that should have it" (
   point = curve.at(fraction)
   expect curve.is_touching(point) and curve.nearest_fraction(point).is_near(fraction, 1e-9)
   expect curve.part(0.25, 0.75).is_touching(point) == (0.25 <= fraction <= 0.75)
+}
+
+test "a ring may have just two sides" {
+  dome = curved_ring([(-10, 0), (10, 0)], [(0, -180)])
+  (low, high) = bounds(dome)
+  expect signed_area(dome).is_near(-50 * pi, slack) and is_at(low, -10, 0) and is_at(high, 10, 10)
+  expect contains(dome, each(vec2(7.0, 7.0), vec2(-7.0, 7.0), inner_point(dome)))
+  expect not reaches(dome, each(vec2(7.1, 7.1), vec2(0.0, -0.1), vec2(5.0, 10.0)))
+}
+
+test "a curve can run into the side before it or after it" {
+  triangle = [(0, 0), (0, 100), (100, 100)]
+  expect self_crossing(curved_ring(triangle, [(0, 100)])) == (0, 2)
+  expect self_crossing(curved_ring(triangle, [(1, 100)])) == (1, 2)
+  expect self_crossing(curved_ring(triangle, [(1, 50), (2, 50)])) == (1, 2)
+}
+
+test "a curve that leaves a corner along its neighbor doesn't run into it" {
+  turns: List<(Int, Int)> = each([(2, 90)], [(1, 45), (2, 45)], [(0, -90), (1, -90), (2, -180)])
+  expect self_crossing(curved_ring([(0, 0), (0, 100), (100, 100)], turns)) is none
+}
+
+test "three curves that go twice around a circle run into each other" {
+  twice = curved_ring([(0, 0), (0, 100), (100, 100)], [(0, 270), (1, 270), (2, 180)])
+  expect self_crossing(twice) is not none
 }

@@ -1,10 +1,10 @@
 // Measures how much of a lot other shapes cover.
-import ./geometry { Ring, crossings_at }
+import ./geometry { Ring, due_north, mean_crossings }
 
 // The area of `lot` that's inside at least one of `covers`, which may overlap each other.
 //
-// The plane is sliced from east to west at every corner and crossing. Within a slice the covered
-// width changes evenly, so the width halfway up gives the slice's area.
+// The plane is sliced from east to west at every corner and crossing, and at the top and bottom of
+// each curve. Within a slice the sides keep their order, so their mean positions give its area.
 pub fn covered_area(lot: Ring, covers: [Ring]) -> F64 {
   nearby = covers.filter(cover => may_overlap(lot, cover))
   if nearby.is_empty() { return 0 }
@@ -12,7 +12,7 @@ pub fn covered_area(lot: Ring, covers: [Ring]) -> F64 {
   var area = 0.0
   for index in 1..levels.size {
     (south, north) = (levels[index - 1], levels[index])
-    area += covered_width(lot, nearby, (south + north) / 2) * (north - south)
+    area += covered_width(lot, nearby, south, north) * (north - south)
   }
 
   area
@@ -35,6 +35,7 @@ fn slice_levels(rings: [Ring]) -> List<F64> {
       .flat_map(other => geometry.sides(other))
     for side in geometry.sides(ring) {
       levels.push(side.start.y)
+      for apex in side.apexes(due_north) { levels.push(apex.y) }
       for other in others {
         for fraction in side.meetings(other) { levels.push(side.at(fraction).y) }
       }
@@ -44,12 +45,12 @@ fn slice_levels(rings: [Ring]) -> List<F64> {
   levels.sorted_by(y => y)
 }
 
-fn covered_width(lot: Ring, covers: [Ring], y: F64) -> F64 {
-  inside = crossings_at(lot, y)
+fn covered_width(lot: Ring, covers: [Ring], south: F64, north: F64) -> F64 {
+  inside = mean_crossings(lot, south, north)
   if inside.is_empty() { return 0 }
   var runs = List<(F64, F64)>()
   for cover in covers {
-    for run in crossings_at(cover, y).chunks(2) { runs.push((run[0], run[1])) }
+    for run in mean_crossings(cover, south, north).chunks(2) { runs.push((run[0], run[1])) }
   }
 
   // Each run is counted only east of those before it.

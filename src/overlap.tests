@@ -1,3 +1,4 @@
+import math { pi }
 import ./geometry { polygon }
 import ./samples { Block, ring }
 
@@ -25,4 +26,16 @@ test "the area agrees with a count of squares, however the map is turned" (
   covers = few.map(block => polygon(samples.turned(block.corners(), degrees)))
   expect covered_area(polygon(samples.turned(horseshoe, degrees)), covers)
     .is_near(F64(squares), 0.000_001)
+}
+
+test "a curved lot is measured by its arc" {
+  // Three quarters of a circle around the origin, with its southeast quarter left out.
+  lot = samples.curved_ring([(0, 0), (10, 0), (0, -10)], [(1, 270)])
+  (cover, eighths) = each(
+    ([(-10, -10), (10, -10), (10, 10), (-10, 10)], 6.0),
+    ([(0, 0), (20, 20), (0, 40), (-20, 20)], 2.0),
+    ([(0, 0), (20, -20), (40, 0), (20, 20)], 1.0),
+    ([(-10, 10), (10, 10), (10, 20), (-10, 20)], 0.0),
+  )
+  expect covered_area(lot, [polygon(ring(cover))]).is_near(eighths * 12.5 * pi, 0.000_001)
 }

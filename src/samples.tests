@@ -1,7 +1,7 @@
 // What several files' tests start from.
 import ./course { Course }
 import ./division { Division, Line }
-import ./geometry { Point, origin }
+import ./geometry { Point, Ring, origin }
 import ./outline { Outline }
 
 pub const rectangle = "N 300; E 400; S 300; W 400"
@@ -53,6 +53,17 @@ pub fn roughly_divided(text: Str, lines: [RoughLine]) -> Division {
 
 pub fn ring(corners: [(Int, Int)]) -> List<Point> {
   corners.map(((x, y)) => Point { x: F64(x), y: F64(y) })
+}
+
+// A ring with some of its sides curved, each by this many degrees to the left.
+pub fn curved_ring(corners: [(Int, Int)], turns: [(Int, Int)]) -> Ring {
+  var found = geometry.polygon(ring(corners))
+  for (index, degrees) in turns {
+    curve = geometry.side(found, index).curved(F64(degrees).to_radians())
+    found.arcs[index] = curve.arc else panic("a sample's side has no length")
+  }
+
+  found
 }
 
 // Turns some points clockwise about the origin.
