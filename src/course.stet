@@ -1,5 +1,7 @@
 // The courses of a survey description, such as N 45°30'15" E 250.00, and how they're read and
 // written.
+part curve
+
 import json { Json }
 import math { tau }
 
@@ -18,13 +20,45 @@ pub type Distance = Feet where 0 < it <= max_feet
 pub type Azimuth = Int where 0 <= it < full_circle
 
 pub data Bearing { seconds: Azimuth }
-pub data Course { bearing: Bearing, distance: Distance }
 
-pub table Mistake | message: Str {
-  bad_bearing     | "Write a bearing such as N 45 30 15 E, or due north."
-  bad_angle       | "An angle is whole degrees, minutes and seconds, up to 90 00 00."
-  bad_distance    | "A distance is 0.01 to 1,000,000 feet, with two decimals at most."
-  no_course       | "Write a course such as N 45 30 15 E 250.00."
+// A curve's bearing and distance are those of its chord.
+pub data Course { bearing: Bearing, distance: Distance, curve: Curve? = none }
+  where if curve is some(figures) { figures.agrees_with(distance) } else { true },
+    "a curve's radius, arc and chord have to agree"
+
+pub type Mistake =
+  | bad_bearing
+  | bad_angle
+  | bad_distance
+  | no_course
+  | bad_curve
+  | full_circle
+  | wrong_chord(typed: Feet, expected: F64)
+  | chord_too_long
+  | no_course_before
+  | out_of_range(Feet)
+  | not_straight
+
+pub fn Mistake.message(self) -> Text {
+  match self {
+    :bad_bearing => "Write a bearing such as N 45 30 15 E, or due north."
+    :bad_angle => "An angle is whole degrees, minutes and seconds, up to 90 00 00."
+    :bad_distance => "A distance is 0.01 to 1,000,000 feet, with two decimals at most."
+    :no_course => "Write a course such as N 45 30 15 E 250.00."
+    :bad_curve => "Write a curve such as curve right radius 500 arc 643.50 chord N 90 E 600. You may leave out the arc or the chord."
+    :full_circle => "A curve's arc has to be less than a full circle."
+    :wrong_chord(typed, expected) => {
+      // Rounded to hundredths, the two could seem to be close enough.
+      places = if (expected - F64(typed)).abs() > 0.055 { 2 } else { 6 }
+      "That radius and arc give a chord of {expected.to_fixed(places)}, which is over 0.05 ft from your {typed}."
+    }
+    :chord_too_long => "A curve's chord can't be longer than its diameter."
+    :no_course_before =>
+      "Give this curve's chord, since there's no course before it to be tangent to."
+    :out_of_range(feet) =>
+      "The figure that's left out would be {feet}, and a distance is 0.01 to 1,000,000 feet."
+    :not_straight => "This has to be straight. Only the parcel's courses may be curves."
+  }
 }
 
 // A course that couldn't be read, and its position among those that were typed, counting from 1.
@@ -84,7 +118,11 @@ pub Bearing is Shown {
 }
 
 pub Course is Shown {
-  fn text(self) -> Text { "{@bearing} {@distance}" }
+  fn text(self) -> Text {
+    chord = "{@bearing} {@distance}"
+    curve = @curve else return chord
+    "curve {curve.turn.name} radius {curve.radius} arc {curve.arc} chord {chord}"
+  }
 }
 
 // A saved plan has its bearings as a surveyor would write them.
@@ -99,6 +137,7 @@ pub Course is Json
 
 const letters = ascii_set_where(c => c is 'a'..='z')
 const digits = ascii_set_where(c => c is '0'..='9')
+const punctuation = ascii_set(" ,.")
 
 // The marks that may follow degrees, minutes and seconds, including a word processor's.
 const angle_marks: List<List<Text>> = [
@@ -172,24 +211,37 @@ pub fn read_distance(text: Str) -> Distance {
   Distance.of(feet) else fail Mistake.bad_distance
 }
 
-fn read_course(text: Str) -> Course {
-  (bearing, rest) = cut_bearing(text)
-
+// A distance in a course, with any punctuation around it.
+fn read_course_distance(text: Str) -> Distance {
   // In E.50, the period may end an abbreviation or begin a fraction.
-  if rest.starts_with(".") { fail Mistake.bad_distance }
-  Course {
-    bearing,
-    distance: read_distance(rest.trim_prefix(",").trim_end_chars(ascii_set(" ,."))),
-  }
+  if text.trim_start().starts_with(".") { fail Mistake.bad_distance }
+  read_distance(text.trim_prefix(",").trim_end_chars(punctuation))
 }
 
-// Reads one or more courses, with a semicolon, a line break or "thence" between them.
-pub fn read_courses(text: Str) -> List<Course> {
+fn read_straight(text: Str) -> Course {
+  (bearing, rest) = cut_bearing(text)
+  Course { bearing, distance: read_course_distance(rest) }
+}
+
+// Reads some of the parcel's courses, which will follow `before`.
+pub fn read_courses(text: Str, before: Course? = none) -> List<Course> {
+  read_list(text, (call, previous) => read_figures(call).completed(previous else before))
+}
+
+pub fn read_straight_courses(text: Str) -> List<Course> {
+  read_list(text, (_, _) => fail Mistake.not_straight)
+}
+
+// Reads one or more courses, with a semicolon, a line break or "thence" between them. `read_curve`
+// is given a curve's text, and any course that was read just before it.
+fn read_list(text: Str, read_curve: fn(Str, Course?) -> Course fails Mistake) -> List<Course> {
   lower = text.lower_ascii().replace("thence", ";")
   var courses = List<Course>()
   for piece in lower.split_in(ascii_set(";\r\n")) {
     if piece.is_blank() { continue }
-    course = read_course(piece) catch mistake {
+    course = {
+      if piece.contains("curve") { read_curve(piece, courses.last()) } else { read_straight(piece) }
+    } catch mistake {
       fail BadCourse { number: courses.size + 1, mistake }
     }
 

@@ -6,7 +6,10 @@ import ./refusal { Refusal, refusal }
 import ./road { Edge, Stretch }
 
 // Courses that start where `tie` leads to from one of the parcel's corners.
-pub data Traverse { corner: Size, tie: List<Course>, courses: List<Course> } where courses.size > 0
+pub data Traverse { corner: Size, tie: List<Course>, courses: List<Course> }
+  where courses.size > 0,
+    tie.all(each => each.curve is none) and courses.all(each => each.curve is none),
+    "only the parcel's courses may be curves"
 
 pub type Shape =
   | wetland(Traverse)

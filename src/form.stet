@@ -105,7 +105,7 @@ pub fn Field.area(self) -> Size {
 }
 
 pub fn Field.distance(self) -> Distance {
-  course.read_distance(@value) catch mistake { fail refusal("{@label}: {mistake.message}") }
+  course.read_distance(@value) catch mistake { fail refusal("{@label}: {mistake.message()}") }
 }
 
 // A length that may be zero. It's none if the field is blank.
@@ -117,7 +117,7 @@ pub fn Field.feet(self) -> Feet? {
 }
 
 pub fn Field.bearing(self) -> Bearing {
-  course.read_bearing(@value) catch mistake { fail refusal("{@label}: {mistake.message}") }
+  course.read_bearing(@value) catch mistake { fail refusal("{@label}: {mistake.message()}") }
 }
 
 // A whole number that's at least 1.
@@ -132,8 +132,8 @@ pub fn Field.count(self) -> Tolerance {
 }
 
 pub fn Field.courses(self) -> List<Course> {
-  course.read_courses(@value) catch bad {
+  course.read_straight_courses(@value) catch bad {
     place = if bad.number > 1 { "{@label}, entry {bad.number}" } else { @label }
-    fail refusal("{place}: {bad.mistake.message}")
+    fail refusal("{place}: {bad.mistake.message()}")
   }
 }

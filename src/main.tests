@@ -84,6 +84,8 @@ test "a file that isn't a plan is left as it is" {
     `{"tolerance":0}`,
     `{"lines":[{"through":{"x":1,"y":1},"radians":"NaN"}]}`,
     `{"courses":[{"bearing":"due north","distance":-5}]}`,
+    `{"courses":[{"bearing":"E","distance":600,"curve":{"turn":"right","radius":500,"arc":650}}]}`,
+    `{"features":[{"name":"Bog","shape":{"wetland":{"corner":0,"tie":[],"courses":[{"bearing":"E","distance":600,"curve":{"turn":"right","radius":500,"arc":643.5}}]}}}]}`,
   )
   Fs.files["farm.json"] = copy contents.bytes
   expect main() == 1 and Log.lines.any(line => line.contains("isn't a plan"))
