@@ -1,6 +1,7 @@
 // Follows a description's courses, and measures how nearly they close. Only a description that
 // closes within tolerance becomes an Outline, and only an Outline is measured or divided.
-import ./course { Bearing, Course, Feet, max_feet }
+import math { tau }
+import ./course { Bearing, Course, Curve, Feet, max_feet }
 import ./geometry { Point, Ring, Segment, azimuth, heading, origin, polygon }
 
 // The gap may be one part in this many of the perimeter.
@@ -61,11 +62,36 @@ pub fn follow(start: Point, courses: [Course]) -> List<Point> {
   places
 }
 
+// The courses as they're written, and then a last side across the gap.
+pub fn as_written(start: Point, courses: [Course]) -> Ring {
+  with_curves(follow(start, courses), courses)
+}
+
+fn with_curves(take corners: List<Point>, courses: [Course]) -> Ring {
+  var ring = polygon(corners)
+  for index, course in courses {
+    chord = geometry.side(ring, index)
+    curve = chord.curved(sweep_over(course.curve else continue, chord.length()))
+    if curve.arc is some(arc) { ring.arcs[index] = arc }
+  }
+
+  ring
+}
+
+// How far a curve turns to the left, between ends that are `span` apart. It keeps its radius if its
+// central angle is under 120° and that radius can span them, and otherwise its central angle.
+fn sweep_over(curve: Curve, span: F64) -> F64 {
+  diameter = 2 * F64(curve.radius)
+  keeps_radius = curve.central_angle() < tau / 3 and span <= diameter
+  angle = if keeps_radius { 2 * (span / diameter).asin() } else { curve.central_angle() }
+  -curve.turn.clockwise * angle
+}
+
 pub fn measure_closure(courses: [Course]) -> Closure {
   end = follow(origin, courses)[courses.size]
   Closure {
     gap: FineFeet.from_float(end.length(), :half_up) else panic("the gap is too long to hold"),
-    perimeter: courses.sum(course => Feet(course.distance)),
+    perimeter: courses.sum(course => course.length()),
     bearing_home: Bearing.nearest(azimuth(origin - end)),
   }
 }
@@ -109,18 +135,18 @@ pub fn Outline.new(start: Point, courses: [Course], tolerance: Tolerance) -> Out
   }
 
   // Unless it has too few courses or goes too far, the gap alone decides.
-  claim if courses.size >= 3 and not is_too_large(follow(start, courses)) {
+  claim if courses.size >= 3 and not is_too_large(as_written(start, courses)) {
     (fails Flaw.open(_)) == not measure_closure(courses).closes(tolerance)
   }
 
   if courses.size < 3 { fail Flaw.too_few_courses }
-  places = follow(start, courses)
-  if is_too_large(places) { fail Flaw.too_large }
+  written = as_written(start, courses)
+  if is_too_large(written) { fail Flaw.too_large }
   closure = measure_closure(courses)
   if not closure.is_within(tolerance) { fail Flaw.open(closure) }
 
-  ring = polygon(by_compass_rule(places, courses, closure.perimeter))
-  if is_too_large(ring.corners) { fail Flaw.too_large }
+  ring = with_curves(by_compass_rule(written.corners, courses, closure.perimeter), courses)
+  if is_too_large(ring) { fail Flaw.too_large }
   if geometry.self_crossing(ring) is some((first, second)) { fail Flaw.crosses(first, second) }
   if geometry.signed_area(ring).abs() < 1 { fail Flaw.no_area }
   Outline { ring, courses, closure, tolerance }
@@ -128,7 +154,7 @@ pub fn Outline.new(start: Point, courses: [Course], tolerance: Tolerance) -> Out
 
 pub fn Outline.area(self) -> F64 { geometry.signed_area(@ring).abs() }
 
-// Where the written courses put a side, and where the compass rule does.
+// Where the written courses put a side's chord, and where the compass rule puts the side.
 pub data Adjustment { written: List<Segment>, adjusted: Segment }
 
 // The sides in order, as they're reached from a corner. The two ways around disagree by the gap, so
@@ -149,8 +175,9 @@ pub fn Outline.adjustments(self, corner: Size) -> List<Adjustment> {
   found
 }
 
-fn is_too_large(places: [Point]) -> Bool {
-  places.any(place => (place - places[0]).length() > F64(max_reach) + geometry.slack)
+fn is_too_large(ring: Ring) -> Bool {
+  geometry.sides(ring)
+    .any(side => side.reach_from(ring.corners[0]) > F64(max_reach) + geometry.slack)
 }
 
 // Shares the gap among the courses, in proportion to their lengths.
@@ -159,7 +186,7 @@ fn by_compass_rule(places: [Point], courses: [Course], perimeter: Feet) -> List<
   var corners = List<Point>(), traveled: Feet = 0
   for index, course in courses {
     corners.push(places[index] - gap.scale(F64(traveled) / F64(perimeter)))
-    traveled += course.distance
+    traveled += course.length()
   }
 
   corners

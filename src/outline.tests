@@ -1,4 +1,4 @@
-import ./samples { courses, outline_of }
+import ./samples { bow, courses, outline_of, saddle }
 
 test "a rectangle closes exactly, whichever way it's turned or followed" {
   parcel =
@@ -65,4 +65,61 @@ test "an outline has to go once around some land" {
 test "any courses give an outline or a flaw" (typed: List<Course>, tolerance: Tolerance) {
   parcel = Outline.new(origin, typed, tolerance) catch _ { return }
   expect parcel.ring.corners.size == typed.size and parcel.area() >= 1
+}
+
+test "a parcel with a curve has the area of the true arc" {
+  (text, area) = each(
+    (bow, 280_875.0),
+    (saddle, 199_125.0),
+    (samples.cul_de_sac, 232_555.0),
+    (samples.rounded_corner, 237_853.0),
+  )
+  expect outline_of(text).area().round() == area
+}
+
+test "the gap follows the chords, and the perimeter the arcs" {
+  expect "{outline_of(bow).closure}" == "closes exactly"
+  expect "{outline_of(samples.rounded_corner).closure}".starts_with("misses by 0.001 ft")
+  expect outline_of(bow.replace("N 400", "N 400.3")) fails Flaw.open(_)
+  expect measure_closure(courses(bow.replace("N 400", "N 400.3"))).precision() == 6812
+}
+
+test "a curve's share of the gap goes by its arc" {
+  parcel = outline_of("N 400.1; curve right radius 500 chord E 600; S 400; W 600.1")
+  expect "{parcel.closure}" == "misses by 0.141 ft, or 1 in 14,451"
+  expect parcel.area().round() == 280_933
+  expect geometry.side(parcel.ring, 1).span().x.is_near(600 + 0.1 * 643.5 / 2043.7, 0.000_001)
+}
+
+// The curve has a radius of 100, and the compass rule stretches its chord.
+fn stretched(chord: Feet, gap: Feet) -> geometry.Arc {
+  parcel = outline_of("N 400; curve right radius 100 chord E {chord}; S 400; W {chord + gap}", 1)
+  parcel.ring.arcs[1]
+}
+
+test "an adjusted curve keeps its radius under 120°, and otherwise its central angle" {
+  expect stretched(173.2, 1).radius.is_near(100, 1e-9)
+  expect stretched(173.21, 1).sweep.is_near(-2.0945, 1e-9)
+}
+
+test "a curve whose radius can't span its adjusted ends keeps its central angle" {
+  expect stretched(173.2, 200).sweep.is_near(-2.0943, 1e-9)
+}
+
+test "whether an outline runs into itself goes by its arcs" {
+  expect outline_of(saddle.replace("400", each("90", "100"))) fails Flaw.crosses(1, 3)
+
+  // The two straight courses in the south cross the curve's chord.
+  arch = "N 100; curve right radius 300 chord E 600; S 100; N 45 W 424.26; S 45 W 424.26"
+  expect outline_of(arch).area().is_near(111_372, 5)
+}
+
+test "whether an outline goes too far goes by its arcs" {
+  far = "N 490000; curve right radius 20000 chord E 40000; S 490000; W 40000"
+  expect outline_of(far) fails Flaw.too_large
+  expect outline_of(far.replace("right", "left")).closure.gap == 0
+}
+
+test "curves that the compass rule shrinks to nothing enclose nothing" {
+  expect outline_of("curve right radius 500 chord N 600;".repeat(3), 1) fails Flaw.no_area
 }

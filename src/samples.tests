@@ -23,6 +23,18 @@ pub const cleft = "N 300; E 150; S 150; N 2 E 150.09; E 144.76; S 300; W 300"
 pub const lopsided =
   "N 10 E 400; S 75 30 E 600; S 5 W 250; S 70 W 300; N 70 W 300; N 85 16 23 W 64.96"
 
+// Its north side is a curve around (300, 0), which rises 100 feet.
+pub const bow = "N 400; curve right radius 500 chord E 600; S 400; W 600"
+
+// Its north side is a curve around (300, 800), which dips 100 feet.
+pub const saddle = "N 400; curve left radius 500 chord E 600; S 400; W 600"
+
+// Most of a circle around (300, 360) is cut out of its north side.
+pub const cul_de_sac =
+  "N 400; E 270; curve left radius 50 arc 249.81 chord E 60; E 270; S 400; W 600"
+
+pub const rounded_corner = "N 300; curve right radius 100 arc 157.08; E 500; S 400; W 600"
+
 pub fn courses(text: Str) -> List<Course> {
   course.read_courses(text) catch _ { panic("a sample has a bad course") }
 }
