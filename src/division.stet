@@ -8,7 +8,8 @@ import ./outline { Outline }
 // What a lot's side is a part of, by its position among the parcel's courses or the lines.
 pub type Source = course(Size) | line(Size)
 
-// A side keeps its source's bearing, so that neighbors describe a shared line in the same way.
+// A side keeps its source's bearing, so that neighbors describe a shared line in the same way. For
+// a curve that's the bearing of the whole course's chord.
 pub data Side { bearing: Bearing, source: Source }
 
 // Side n starts at corner n, and they run the same way around as the parcel's.
@@ -184,9 +185,16 @@ fn settle(ring: Ring, drawn: Line) -> (Line, Meeting, Meeting)? {
   none
 }
 
-// A place where a line meets a ring. It's on the side with this position, `along` feet from the
-// line's `through`.
-data Meeting { point: Point, side: Size, is_corner: Bool, along: F64 }
+// A place where a line meets a ring. It's `fraction` of the way along the side with this position,
+// and `along` feet from the line's `through`.
+data Meeting { point: Point, side: Size, fraction: F64, along: F64 }
+
+fn Meeting.is_corner(self) -> Bool { @fraction == 0 }
+
+fn Meeting.new(ring: Ring, side: Size, fraction: F64, line: Line) -> Meeting {
+  point = geometry.side(ring, side).at(fraction)
+  Meeting { point, side, fraction, along: heading(line.radians).dot(point - line.through) }
+}
 
 fn meetings(ring: Ring, line: Line) -> List<Meeting> {
   direction = heading(line.radians)
@@ -194,15 +202,17 @@ fn meetings(ring: Ring, line: Line) -> List<Meeting> {
   var found = List<Meeting>()
   for side in 0..ring.corners.size {
     (here, next) = (offsets[side], offsets[(side + 1) % ring.corners.size])
-    is_corner = here.abs() <= slack
-    if not is_corner and (next.abs() <= slack or (here < 0) == (next < 0)) { continue }
-    point = if is_corner {
-      ring.corners[side]
-    } else {
-      geometry.side(ring, side).at(here / (here - next))
+    if here.abs() <= slack {
+      found.push(Meeting(ring, side, 0, line))
+    } else if next.abs() > slack and (here < 0) != (next < 0) and not ring.arcs.has(side) {
+      found.push(Meeting(ring, side, here / (here - next), line))
     }
+  }
 
-    found.push(Meeting { point, side, is_corner, along: direction.dot(point - line.through) })
+  for side, _ in ring.arcs {
+    fractions = geometry.side(ring, side)
+      .passes(direction.perpendicular(), point => direction.cross(point - line.through))
+    for fraction in fractions { found.push(Meeting(ring, side, fraction, line)) }
   }
 
   found.sorted_by(meeting => meeting.along)
@@ -220,20 +230,38 @@ fn chord_ends(ring: Ring, line: Line) -> (Meeting, Meeting)? {
 
 // Whether the stretch between two meetings is inside the ring, and not outside it or along a side.
 fn is_across(ring: Ring, start: Meeting, end: Meeting) -> Bool {
-  apart = (start.side - end.side).abs()
-  is_side = start.is_corner and end.is_corner and (apart == 1 or apart == ring.corners.size - 1)
-  not is_side and geometry.contains(ring, Segment { start: start.point, end: end.point }.at(0.5))
+  middle = Segment { start: start.point, end: end.point }.at(0.5)
+  is_side = [(start, end), (end, start)].any(((from, to)) => {
+    from.is_corner()
+      and to.is_corner()
+      and to.side == (from.side + 1) % ring.corners.size
+      and geometry.side(ring, from.side).is_touching(middle)
+  })
+
+  not is_side and geometry.contains(ring, middle)
 }
 
 // The part of a lot that's found by following its sides from `start` to `end`, and then `closing`.
 fn piece(whole: Lot, start: Meeting, end: Meeting, closing: Side) -> Lot {
   count = whole.ring.corners.size
+
+  // Both may be on one curve, and then one of the two parts goes all the way around.
+  is_around = end.side == start.side and end.fraction < start.fraction
+  reached = if is_around { count } else { (end.side - start.side + count) % count }
+  passed = reached - (if end.is_corner() { 1 } else { 0 })
   var part = Lot { ring: polygon([start.point]), sides: [whole.sides[start.side]] }
-  passed = (end.side - start.side + count) % count - (if end.is_corner { 1 } else { 0 })
   for step in 1..=passed {
     index = (start.side + step) % count
     part.ring.corners.push(whole.ring.corners[index])
     part.sides.push(whole.sides[index])
+  }
+
+  for index, arc in whole.ring.arcs {
+    for step in (index - start.side + count) % count..=passed by count {
+      from = if step == 0 { start.fraction } else { 0.0 }
+      to = if step == reached { end.fraction } else { 1.0 }
+      part.ring.arcs[step] = arc.scaled(to - from)
+    }
   }
 
   part.ring.corners.push(end.point)

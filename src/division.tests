@@ -1,4 +1,4 @@
-import ./samples { divided, horseshoe, line_at, rectangle }
+import ./samples { bow, divided, horseshoe, line_at, rectangle, saddle }
 
 fn areas(division: Division) -> List<Text> { division.lots.map(lot => lot.area().to_fixed(2)) }
 
@@ -56,3 +56,32 @@ test "a line depends on the one that it ends on, and no other" {
 }
 
 expect [0, 25, 26, 701, 702].map(line => letter(line)).join(" ") == "A Z AA ZZ AAA"
+
+fn side_counts(division: Division) -> List<Int> { division.lots.map(lot => Int(lot.sides.size)) }
+
+test "a line may end on a curve" {
+  expect areas(divided(bow, [line_at(300, 20, 0)])) == ["140437.64", "140437.64"]
+  expect areas(divided(saddle, [line_at(300, 20, 0)])) == ["99562.36", "99562.36"]
+}
+
+test "a line with both ends on a curve makes a lot of two sides" {
+  division = divided(bow, [line_at(300, 480, 90)])
+  expect areas(division) == ["3748.53", "277126.75"] and side_counts(division) == [2, 6]
+}
+
+test "a curve's chord is a dividing line, if it's inside the parcel" {
+  division = divided(bow, [line_at(300, 400, 90)])
+  expect areas(division) == ["40875.28", "240000.00"] and side_counts(division) == [2, 4]
+  expect divided(saddle, [line_at(300, 400, 90)]) fails Misfit { line: 0 }
+}
+
+test "a line may go from either end of a curve to its middle" {
+  degrees = 3.0.atan().to_degrees()
+  division = divided(bow, [each(line_at(150, 450, degrees), line_at(450, 450, 180 - degrees))])
+  expect areas(division) == ["5437.64", "275437.64"] and side_counts(division) == [2, 5]
+}
+
+test "a line that just touches an inward curve stops there" {
+  division = divided(saddle, [line_at(100, 300, 90)])
+  expect areas(division) == ["9562.36", "189562.36"] and side_counts(division) == [3, 5]
+}

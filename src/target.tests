@@ -139,3 +139,26 @@ test "the nearest area that a refusal names can be asked for, and is kept" {
 
   panic("a lot was given no area")
 }
+
+type BowShare = Int where 2 <= it <= 280_873
+
+test "any area of the bow is reached, from a line with one end or both on its curve" (
+  area: BowShare,
+  motion: Motion,
+) {
+  start = laid_out(samples.bow, [each(line_at(300, 100, 0), line_at(300, 480, 90))])
+  moved = stopped(start, 0, motion, total(0, area))
+  expect areas(laid_out(samples.bow, moved.division.lines())) == [area, 280_875 - area]
+}
+
+test "the largest curves are still divided to the square foot" {
+  curve = each("radius 1000000", "radius 160000 arc 920000")
+  start = laid_out("N 150000; curve right {curve} chord E 84302.73; S 150000; W 84302.73", [
+    line_at(40_000, 100_000, 7),
+  ])
+
+  // The long curve's ends are inward corners, where the area jumps, so this is between them.
+  area = start.schedule.parent_area / 2 + 1_234_567
+  moved = stopped(start, 0, each(Motion.all), total(0, area))
+  expect areas(moved) == [area, start.schedule.parent_area - area]
+}
