@@ -54,10 +54,7 @@ fn split(segment: Segment, boundaries: [Segment]) -> List<Segment> {
   meetings = boundaries.flat_map(side => segment.meetings(side)).filter(cut => 0 < cut < 1)
   cuts = (meetings + [0.0, 1.0]).sorted_by(cut => cut)
   prove every cut in cuts { 0 <= cut <= 1 }
-  List.filled_by(cuts.size - 1, index => Segment {
-    start: segment.at(cuts[index]),
-    end: segment.at(cuts[index + 1]),
-  })
+  List.filled_by(cuts.size - 1, index => segment.part(cuts[index], cuts[index + 1]))
 }
 
 // Whether the land on a piece's left is in a ring, which mustn't cross the piece.
@@ -71,10 +68,28 @@ fn is_beside(ring: Ring, piece: Segment) -> Bool {
     return false
   }
 
-  shared = geometry.sides(ring)
-    .filter(side => side.is_touching(piece.start) and side.is_touching(piece.end))
+  middle = piece.at(0.5)
+  shared = geometry.sides(ring).filter(side => {
+    side.is_touching(piece.start) and side.is_touching(piece.end) and side.is_touching(middle)
+  })
+
+  alike = shared.filter(side => side.is_curved() == piece.is_curved())
+  deciding = if alike.is_empty() { shared } else { alike }
   turn = geometry.signed_area(ring)
-  shared.is_empty() or shared.any(side => side.span().dot(piece.span()) * turn > 0)
+  deciding.is_empty() or deciding.any(side => leftward(side, piece) * turn > 0)
+}
+
+// For a piece that touches a side all along, this is positive if the land on the piece's left is on
+// the side's left too, and negative if it's on its right.
+//
+// A tangent stays that near a curve for some way, but it's still outside the circle.
+fn leftward(side: Segment, piece: Segment) -> F64 {
+  match (side.arc, piece.arc) {
+    (none, none) => side.span().dot(piece.span())
+    (some(own), some(other)) => own.sweep * other.sweep
+    (some(own), none) => -own.sweep
+    (none, some(other)) => side.left().dot(other.center - side.start)
+  }
 }
 
 // A lot's frontage on one road. A lot that lies on both sides of it counts only its longer side.

@@ -4,7 +4,8 @@ import ./estates { Estate, laid_out, line_between }
 import ./geometry { Point, azimuth, heading, polygon }
 import ./plan { Plan }
 import ./road { RightOfWay, Stretch }
-import ./samples { Block, divided, line_at, outline_of, rectangle, ring, turned }
+import ./samples { Block, bow, divided, line_at, outline_of, rectangle, ring, saddle, turned }
+import ./surveys { with_road }
 
 fn frontages(parcel: Str, lots: Division, stretch: Stretch) -> List<Feet> {
   edge = road.along(outline_of(parcel), stretch)
@@ -207,4 +208,41 @@ test "a lot that comes to a point at a crossing road's bend has no frontage, unt
     middle - half,
     middle + half,
   ) > 0
+}
+
+const along_curve = Stretch { first: 1, last: 1 }
+
+test "a boundary road is measured along a curve" {
+  parcel = each(bow, saddle, "N 400; curve left radius 500 chord W 600; S 400; E 600")
+  (from, to, feet): (Feet, Feet?, Feet) = each((0, none, 643.5), (0, 643.5, 643.5), (100, 300, 200))
+  expect frontages(parcel, divided(parcel, []), Stretch { ..along_curve, from, to }) == [feet]
+}
+
+test "a cul-de-sac gives its whole arc" {
+  parcel = samples.cul_de_sac
+  expect frontages(parcel, divided(parcel, []), Stretch { first: 2, last: 2 }) == [249.81]
+}
+
+test "a lot that has only a curve's two ends has no frontage on it" {
+  expect frontages(bow, divided(bow, [line_at(300, 400, 90)]), along_curve) == [643.5, 0]
+}
+
+test "a lot that's tangent to a curve has no frontage beyond the place where it touches" {
+  lots = divided(saddle, [line_at(100, 300, 90)])
+  expect frontages(saddle, lots, Stretch { ..along_curve, from: 321.73, to: 321.75 }) == [0.02, 0]
+}
+
+fn Plan.frontages(self) -> List<Feet> { laid_out(self).schedule.rows.map(row => row.frontage()) }
+
+test "a road that only touches a curve gives no frontage, wherever it or a lot ends" {
+  x = 300 + Feet.units(each(-4..=4))
+  entered = with_road(bow, 2, "N 125", "E {each(x, 800)}")
+  expect entered.frontages() == [0]
+  expect Plan { ..entered, lines: [line_at(F64(x), 100, 0)] }.frontages() == [0, 0]
+}
+
+test "a road that covers an inward curve, and touches it, is frontage all along" {
+  x = 300 + Feet.units(each(-4..=4))
+  entered = with_road(saddle, 2, "S 75; W 100", "E 800")
+  expect Plan { ..entered, lines: [line_at(F64(x), 100, 0)] }.frontages() == [x, 600 - x]
 }

@@ -76,10 +76,11 @@ fn corner_contacts(
   found
 }
 
-// Where a corner of the ring meets the parcel's courses, by either way around.
+// Where a corner of the ring meets the parcel's straight courses, by either way around.
 fn course_contacts(feet: F64, point: Point, parcel: [Adjustment]) -> List<Contact> {
   var found = List<Contact>()
   for course in parcel {
+    if course.adjusted.is_curved() { continue }
     for way in course.written {
       if not way.is_within(feet, point) { continue }
       fraction = way.nearest_fraction(point)

@@ -5,7 +5,7 @@ import ./minimums { Minimums }
 import ./plan { Plan }
 import ./plat { Plat }
 import ./road { Stretch }
-import ./samples { courses, line_at }
+import ./samples { bow, courses, line_at, saddle }
 import ./schedule { Row }
 import ./surveys { Survey, leaning, oblong, with_road }
 
@@ -203,4 +203,31 @@ test "a road changes neither the outline nor any lot's area" (survey: Survey) {
   (with_it, without) = (laid_out(entered), laid_out(Plan { ..entered, features: [] }))
   expect with_it.parcel.ring == without.parcel.ring
   expect with_it.schedule.rows.map(row => row.area) == without.schedule.rows.map(row => row.area)
+}
+
+test "there's no margin along a curve" {
+  (tie, centerline, feet): (Str, Str, Feet) = each(
+    ("N 125.03; W 100", "E 800", 0),
+    ("N 124.97; W 100", "E 800", 10.95),
+    // A dead end, with one corner 0.03 ft clear of the curve.
+    ("N 80.03; E 465", "N 100", 0),
+  )
+  entered = with_road(bow, 2, tie, centerline)
+  expect entered.lot().frontage() == feet and not laid_out(entered).features[0].used_margin
+}
+
+test "nor is there one along its chord" {
+  expect not laid_out(with_road(bow, 2, "N 0.03; E 300", "N 200")).features[0].used_margin
+}
+
+test "the margin applies at a curve's ends, and meeting both doesn't give the curve" {
+  entered = with_road(saddle, 2, "N {each("24.96", "25.04")}; W 100", "E 800")
+  expect entered.lot().frontage() == 0 and entered.lot().usable == 199_125
+  expect laid_out(entered).features[0].used_margin
+}
+
+test "a road along a straight course gives just that, where a curve goes on from it" {
+  lot = with_road(samples.rounded_corner, 1, "W {each("24.97", "25", "25.03")}; S 50", "N 600")
+    .lot()
+  expect lot.frontage() == 300 and lot.usable == lot.area
 }

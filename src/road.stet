@@ -35,7 +35,7 @@ pub fn along(parcel: Outline, stretch: Stretch) -> Edge fails Refusal {
     (start, end) = (max(from - traveled, 0), min(to - traveled, side.length()))
     traveled += side.length()
     if end - start <= slack { continue }
-    edge.push(Segment { start: side.at(start / side.length()), end: side.at(end / side.length()) })
+    edge.push(side.part(start / side.length(), end / side.length()))
   }
 
   is_clockwise = geometry.signed_area(parcel.ring) < 0
@@ -48,7 +48,7 @@ pub fn along(parcel: Outline, stretch: Stretch) -> Edge fails Refusal {
 fn on_the_ground(feet: Feet, written: [Course], run: [Segment]) -> F64 {
   var traveled: Feet = 0, start = 0.0
   for index, each in written {
-    traveled += each.distance
+    traveled += each.length()
     end = start + run[index].length()
     if feet == traveled { return end }
     if feet < traveled { return F64(feet).clamp(start, end) }
