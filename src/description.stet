@@ -1,9 +1,9 @@
 // Writes the new boundary descriptions.
 import printf { replace_control_chars }
 import ./area
-import ./course { Bearing, Course, Distance, Feet }
+import ./course { Bearing, Course, Curve, Distance, Feet }
 import ./division { Lot, Source, letter }
-import ./geometry { Point, azimuth }
+import ./geometry { Point, Segment, azimuth }
 import ./minimums { Minimums }
 import ./outline { Closure, Tolerance }
 import ./pinning { margin }
@@ -35,7 +35,10 @@ pub fn lines(entered: Plan, layout: Layout) -> List<Text> {
 
 fn parent_lines(entered: Plan, layout: Layout) -> List<Text> {
   var text: List<Text> = ["PARENT PARCEL", "Beginning at its first corner;"]
-  for index, each in entered.courses { text.push("{thence(each)} (course {index + 1});") }
+  for index, each in entered.courses {
+    text.push("{thence(each.bearing, each.distance, each.curve)} (course {index + 1});")
+  }
+
   text.push(
     "containing {area_text(layout.schedule.parent_area)}, which is the sum of the lots below."
   )
@@ -78,23 +81,27 @@ fn boundary_lines(lot: Lot, parent_start: Point, tolerance: Tolerance) -> List<T
   var text: List<Text> = if rounded(Bearing.nearest(azimuth(tie)), tie.length()) is some(course) {
     [
       "Commencing at the first corner of the parent parcel;",
-      "{thence(course)} to the point of beginning;",
+      "{thence(course.bearing, course.distance)} to the point of beginning;",
     ]
   } else {
     ["Beginning at the first corner of the parent parcel;"]
   }
 
-  var written = List<Course>()
+  var chords = List<Course>(), perimeter: Feet = 0
   for step in 0..lot.sides.size {
     index = (first + step) % lot.sides.size
-    side = lot.sides[index]
-    course = rounded(side.bearing, geometry.side(lot.ring, index).length()) else continue
-    text.push("{thence(course)} along {source_name(side.source)};")
-    written.push(course)
+    (side, ground) = (lot.sides[index], geometry.side(lot.ring, index))
+    (length, span) = (hundredths(ground.length()), ground.span())
+    if length == 0 { continue }
+    bearing = if ground.is_curved() { Bearing.nearest(azimuth(span)) } else { side.bearing }
+    call = thence(bearing, hundredths(span.length()), curve_of(ground))
+    text.push("{call} along {source_name(side.source)};")
+    if rounded(bearing, span.length()) is some(chord) { chords.push(chord) }
+    perimeter += length
   }
 
   // Rounding leaves a gap of its own, which can be too much for a small lot.
-  closure = outline.measure_closure(written)
+  closure = Closure { ..outline.measure_closure(chords), perimeter }
   text.push("to the point of beginning. As written, this {closure}.")
   if not closure.is_within(tolerance) {
     text.push("WARNING: That gap comes from rounding, and is outside the tolerance.")
@@ -103,9 +110,22 @@ fn boundary_lines(lot: Lot, parent_start: Point, tolerance: Tolerance) -> List<T
   text
 }
 
+fn hundredths(length: F64) -> Feet {
+  Feet.from_float(length, :half_up) else panic("a length is finite")
+}
+
+fn curve_of(side: Segment) -> Curve? {
+  arc = try side.arc
+  Curve {
+    turn: if arc.sweep > 0 { :left } else { :right },
+    radius: hundredths(arc.radius),
+    arc: hundredths(side.length()),
+  }
+}
+
 // It's none for a length that rounds to nothing.
 fn rounded(bearing: Bearing, length: F64) -> Course? {
-  feet = Feet.from_float(length, :half_up) else panic("a length is finite")
+  feet = hundredths(length)
   if feet == 0 { return none }
   Course {
     bearing,
@@ -147,7 +167,11 @@ fn source_name(source: Source) -> Text {
   }
 }
 
-fn thence(course: Course) -> Text { "  thence {course.bearing} {feet_text(course.distance)}" }
+fn thence(bearing: Bearing, distance: Feet, curve: Curve? = none) -> Text {
+  chord = "{bearing} {feet_text(distance)}"
+  Curve { turn, radius, arc } = curve else return "  thence {chord}"
+  "  thence along a curve to the {turn.name} having a radius of {feet_text(radius)}, an arc length of {feet_text(arc)}, and a chord of {chord}"
+}
 
 fn feet_text(feet: Feet) -> Text { "{feet.text().with_commas()} feet" }
 

@@ -281,3 +281,37 @@ test "all that's written of a lot is true, on any parcel" (
     expect part.lines().last() == verdict_on(written, least)
   }
 }
+
+fn right_curve(arc: Str, chord: Str) -> Text {
+  "  thence along a curve to the right having a radius of 500.00 feet, an arc length of {arc} feet, and a chord of {chord} feet"
+}
+
+test "the parent's curve is given as it was entered, and the lot's as it was adjusted" {
+  text = described(Plan {
+    courses: courses("N 400.1; curve right radius 500 chord E 600; S 400; W 600.1"),
+  })
+
+  expect text.contains(right_curve("643.50", `N 90°00'00" E 600.00`) + " (course 2);\n")
+  expect text.contains(
+    right_curve("643.54", `S 89°59'49" E 600.03`) + " along the parent's course 2;\n"
+  )
+}
+
+test "a lot's own closure is what its calls give when they're entered as a parcel" {
+  line = each(line_at(123, 100, 7), line_at(300, 470, 85))
+  text = described(Plan { courses: courses(samples.bow), lines: [line] })
+  for part in text.split_text("\nLOT ")[1..] {
+    calls = part.lines()
+      .filter(call => call.contains(" feet along "))
+      .map(call => call.cut_text(" feet along ").0)
+    expect part.contains("As written, this {outline.measure_closure(courses(calls.join(";")))}.")
+  }
+}
+
+test "a curve that's adjusted to more than can be typed is still described" {
+  text = described(Plan {
+    courses: courses("N 9; curve right radius 200000 arc 1000000 chord E 239388.86; S 9; W 239400"),
+  })
+
+  expect text.contains("an arc length of 1,000,037.")
+}
