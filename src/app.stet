@@ -126,12 +126,13 @@ pub fn App.submit(edit self) {
 fn App.carry_out(edit self, filled: Form) {
   match filled.purpose {
     :insert_courses(position) => {
-      added = filled.fields[0].courses()
+      added = filled.fields[0].courses(@plan.courses[..position])
       @revise(draft => draft.replace_courses(position, position, added))
       @selected_course = position + added.size - 1
     }
     :change_course(position) => {
-      @revise(draft => draft.replace_courses(position, position + 1, filled.fields[0].courses()))
+      added = filled.fields[0].courses(@plan.courses[..position])
+      @revise(draft => draft.replace_courses(position, position + 1, added))
     }
     :bearing => @turn_line(filled.fields[0].bearing())
     :feature(kind, position) => @put_feature(position, filled.feature(kind))

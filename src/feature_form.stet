@@ -86,8 +86,8 @@ fn Field.name(self) -> Text {
 fn read_traverse(fields: [Field]) -> Traverse {
   Traverse {
     corner: fields[0].position(),
-    tie: if fields[1].value.is_blank() { [] } else { fields[1].courses() },
-    courses: fields[2].courses(),
+    tie: if fields[1].value.is_blank() { [] } else { fields[1].straight_courses() },
+    courses: fields[2].straight_courses(),
   }
 }
 

@@ -2,11 +2,11 @@
 part feature_form
 
 import ./area
-import ./course { Bearing, Course, Distance, Feet }
+import ./course { BadCourse, Bearing, Course, Distance, Feet }
 import ./feature { Feature, Traverse }
 import ./minimums { Minimums }
 import ./outline { Tolerance }
-import ./refusal { refusal }
+import ./refusal { Refusal, refusal }
 import ./road { Stretch }
 import ./target { Target }
 
@@ -22,7 +22,7 @@ pub type Purpose =
 pub data Field { label: Text, example: Text, value: Text = "" }
 pub data Form { purpose: Purpose, title: Text, fields: List<Field>, hint: Text, error: Text = "" }
 
-const courses_hint = "Put a semicolon between courses, or paste them one to a line."
+const courses_hint = "Put a semicolon between courses, or paste them one to a line. A curve is curve right radius 500 arc 643.50 chord N 90 E 600. You may leave out its arc, or its chord if it's tangent."
 
 pub fn insert_courses(position: Size) -> Form {
   Form {
@@ -131,9 +131,16 @@ pub fn Field.count(self) -> Tolerance {
   fail refusal("{@label}: Write a whole number, 1 or more.")
 }
 
-pub fn Field.courses(self) -> List<Course> {
-  course.read_straight_courses(@value) catch bad {
-    place = if bad.number > 1 { "{@label}, entry {bad.number}" } else { @label }
-    fail refusal("{place}: {bad.mistake.message()}")
-  }
+// Some of the parcel's courses, which will come after those in `earlier`.
+pub fn Field.courses(self, earlier: [Course]) -> List<Course> {
+  course.read_courses(@value, earlier.last()) catch bad { fail @refusal_of(bad) }
+}
+
+fn Field.straight_courses(self) -> List<Course> {
+  course.read_straight_courses(@value) catch bad { fail @refusal_of(bad) }
+}
+
+fn Field.refusal_of(self, bad: BadCourse) -> Refusal {
+  place = if bad.number > 1 { "{@label}, entry {bad.number}" } else { @label }
+  refusal("{place}: {bad.mistake.message()}")
 }

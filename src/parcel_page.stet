@@ -5,6 +5,7 @@ const course_columns = [
   ui.TableColumn { title: "No.", width: :fixed(4), align: :right },
   ui.TableColumn { title: "Bearing", width: :fixed(14) },
   ui.TableColumn { title: "Feet", width: :fixed(12), align: :right },
+  ui.TableColumn { title: "", width: :fixed(6) },
 ]
 
 fn parcel_page(edit state: App) {
@@ -45,10 +46,20 @@ fn course_table(edit state: App) {
     course_columns,
     courses.size,
     state.selected_course,
-    (row, column) => match column {
-      0 => ui.label("{row + 1}", align: :right)
-      1 => ui.label("{courses[row].bearing}")
-      else => ui.label(courses[row].distance.text().with_commas(), align: :right)
+    (row, column) => for cells in listing(row, courses[row]) {
+      ui.label(cells[column], align: course_columns[column].align)
     },
   )
+}
+
+// A course's lines in the table.
+fn listing(position: Size, course: Course) -> List<[Text; 4]> {
+  (number, bearing) = ("{position + 1}", "{course.bearing}")
+  feet = course.distance.text().with_commas()
+  curve = course.curve else return [[number, bearing, feet, ""]]
+  [
+    [number, "curve {curve.turn.name}", curve.radius.text().with_commas(), "radius"],
+    ["", "", curve.arc.text().with_commas(), "arc"],
+    ["", bearing, feet, "chord"],
+  ]
 }

@@ -6,7 +6,7 @@ import extra/term_ui as ui
 import extra/tui { Run, Style }
 import ./app { App, Page }
 import ./area
-import ./course { Bearing }
+import ./course { Bearing, Course }
 import ./description
 import ./division { Cut, letter }
 import ./feature { Feature, Shape }

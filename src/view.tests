@@ -427,3 +427,71 @@ test "a warning with a very long name in it leaves room for the page" {
     and screen.contains("120,000 sq ft")
     and screen.contains("quit")
 }
+
+const enter_bow = "a{samples.bow}\r"
+
+fn one_line(screen: Str) -> Text { screen.replace("│", " ").words().list().join(" ") }
+
+test "a curve is listed with its radius, arc and chord" {
+  var desk = desk_after(enter_bow)
+  screen = one_line(desk.press(""))
+  expect screen.contains(
+    each(
+      "2 curve right 500.00 radius",
+      "643.50 arc",
+      `N 90°00'00" E 600.00 chord`,
+      "closes exactly",
+      "280,875 sq ft",
+    )
+  )
+}
+
+test "a curve is edited and undone like any course" {
+  var desk = desk_after("{enter_bow}{up}{up}")
+  before = copy desk.state.plan.value
+  _ = desk.press("e\r")
+  expect desk.state.form is none and desk.state.plan.value == before
+  expect desk.press("e{clear_field}curve left radius 500 chord E 600\r").contains("199,125 sq ft")
+  _ = desk.press("u")
+  expect desk.state.plan.value == before
+}
+
+test "a tangent curve follows the course before it, and keeps its chord when that's changed" {
+  curve = "curve right radius 100 arc 157.08"
+  var desk = desk_after(
+    each(
+      "aN 300; {curve}; E 500\r{up}",
+      "aN 300; E 500\r{up}a{curve}\r",
+      "aN 300; E 500\ri{curve}\r",
+      "aN 300; W 7; E 500\r{up}e{clear_field}{curve}\r",
+    )
+  )
+  _ = desk.press("{up}e{clear_field}N 10 E 200\r")
+  expect desk.distances() == ["200.00", "141.42", "500.00"]
+  expect "{desk.state.plan.courses[1].bearing}" == `N 45°00'00" E`
+}
+
+test "a curve that's refused says why, and changes nothing" {
+  (keys, reason) = each(
+    ("acurve right radius 299 chord E 600", "longer than its diameter"),
+    ("acurve right radius 500 arc 650 chord E 600", "give a chord of 605.19"),
+    ("acurve right radius 50 arc 314.16", "less than a full circle"),
+    ("{up}{up}{up}icurve right radius 100 arc 157.08", "no course before"),
+    ("{up}{up}{up}e{clear_field}curve right radius 100 arc 157.08", "no course before"),
+  )
+  var desk = desk_after(enter_bow)
+  before = copy desk.state.plan.value
+  expect desk.press("{keys}\r").contains(reason) and desk.state.plan.value == before
+}
+
+test "ties, centerlines and wetlands refuse a curve" {
+  curve = "curve right radius 500 {each("chord E 600", "arc 100")}"
+  var desk = desk_after("{enter_bow}{features}")
+  keys = each(
+    "wBog\r1\r\rN 400; {curve}; S 400; W 600\r",
+    "wBog\r1\r{curve}\r{samples.rectangle}\r",
+    "cLane\r1\r{curve}\rE 800\r50\r",
+    "cLane\r1\r\r{curve}\r50\r",
+  )
+  expect desk.press(keys).contains("has to be straight") and desk.state.plan.features.is_empty()
+}
