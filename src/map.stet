@@ -2,7 +2,7 @@
 import extra/tui { Color, Frame, Style }
 import ./app { App }
 import ./division { letter }
-import ./geometry { Point, Ring, Segment, origin, polygon }
+import ./geometry { Point, Ring, Segment, origin }
 import ./minimums { Minimums }
 import ./outline
 import ./plat { Layout }
@@ -18,13 +18,11 @@ const gravel: Color = :numbered(137)
 const divider: Color = :numbered(117)
 
 pub fn draw(edit frame: Frame, state: App) {
-  places = (state.plat.parcel().ring.corners + [origin]) catch _ {
-    outline.follow(origin, state.plan.courses)
-  }
-
-  var sheet = Sketch.new(frame.columns, frame.rows, polygon(places))
+  path = course_path(state)
+  places = path.corners
+  var sheet = Sketch.new(frame.columns, frame.rows, path)
   draw_features(edit sheet, state)
-  draw_courses(edit sheet, places, if state.page is :parcel { state.selected_course } else { none })
+  draw_courses(edit sheet, path, if state.page is :parcel { state.selected_course } else { none })
   if state.plat.value is :flawed(:open(_)) { draw_gap(edit sheet, places) }
   if state.page is :lots and state.plat.value is :laid_out(layout) {
     if layout.division.cuts.get(state.selected_line) is some(cut)
@@ -35,7 +33,7 @@ pub fn draw(edit frame: Frame, state: App) {
     draw_lots(edit sheet, layout, state.selected_lot, state.plan.minimums)
     draw_lines(edit sheet, layout, state.selected_line)
   } else {
-    number_corners(edit sheet, polygon(places[..state.plan.courses.size]))
+    number_corners(edit sheet, Ring { ..path, corners: places[..state.plan.courses.size] })
   }
 
   sheet.paint(edit frame)
@@ -44,8 +42,14 @@ pub fn draw(edit frame: Frame, state: App) {
   }
 }
 
-fn draw_courses(edit sheet: Sketch, places: [Point], selected: Size?) {
-  courses = geometry.sides(polygon(places))
+// A side for each course, and then one across the gap, which has no length if the outline closes.
+fn course_path(state: App) -> Ring {
+  parcel = state.plat.parcel() catch _ { return outline.as_written(origin, state.plan.courses) }
+  Ring { ..parcel.ring, corners: parcel.ring.corners + [origin] }
+}
+
+fn draw_courses(edit sheet: Sketch, path: Ring, selected: Size?) {
+  courses = geometry.sides(path)
   for course in courses[..courses.size - 1] { sheet.line(course, boundary) }
   if selected is some(index) and index + 1 < courses.size { sheet.line(courses[index], selection) }
 }
@@ -66,7 +70,8 @@ fn draw_features(edit sheet: Sketch, state: App) {
       sheet.hatch(ground, pattern, own_color)
       for side in geometry.sides(ground) { sheet.line(side, color) }
     } else {
-      for segment in placed.edges[0] { draw_boundary_road(edit sheet, segment, color) }
+      strokes = placed.edges[0].flat_map(segment => sheet.strokes(segment))
+      for stroke in strokes { draw_boundary_road(edit sheet, stroke, color) }
     }
   }
 }
@@ -124,7 +129,8 @@ fn number_corners(edit sheet: Sketch, ring: Ring) {
   turn = if geometry.signed_area(ring) > 0 { -1.0 } else { 1.0 }
   for index, corner in ring.corners {
     before = geometry.side(ring, (index + ring.corners.size - 1) % ring.corners.size)
-    outward = (before.left() + geometry.side(ring, index).left()).scale(turn)
+    outward =
+      (before.part(0.99, 1).left() + geometry.side(ring, index).part(0, 0.01).left()).scale(turn)
     sheet.label(corner + outward.scale(sheet.feet(3.5)), "{index + 1}", faint)
   }
 }

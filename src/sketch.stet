@@ -53,7 +53,21 @@ fn Sketch.place(self, point: Point) -> Point {
 // that's off the sketch becomes -1 or `limit`.
 fn whole(position: F64, limit: Size) -> Int { (position + 0.001).floor().to_int_clamped(-1, limit) }
 
+// Straight lines that look like a segment at this scale.
+pub fn Sketch.strokes(self, segment: Segment) -> List<Segment> {
+  if not segment.is_curved() { return [segment] }
+  count = (segment.length() / @feet(2)).ceil().to_int() else panic("a curve's length is finite")
+  List.filled_by(count, index => Segment {
+    start: segment.at(F64(index) / F64(count)),
+    end: segment.at(F64(index + 1) / F64(count)),
+  })
+}
+
 pub fn Sketch.line(edit self, segment: Segment, color: Color, is_dashed: Bool = false) {
+  for stroke in @strokes(segment) { @straight_line(stroke, color, is_dashed) }
+}
+
+fn Sketch.straight_line(edit self, segment: Segment, color: Color, is_dashed: Bool) {
   dots = Segment { start: @place(segment.start), end: @place(segment.end) }
 
   // Only the stretch that's near the middle can show, however long the line is.
@@ -87,7 +101,8 @@ pub fn Sketch.hatch(edit self, ring: Ring, pattern: Char, color: Color) {
 }
 
 fn Sketch.cells_inside(self, ring: Ring) -> List<Size> {
-  dots = polygon(ring.corners.map(corner => @place(corner)))
+  strokes = geometry.sides(ring).flat_map(side => @strokes(side))
+  dots = polygon(strokes.map(stroke => @place(stroke.start)))
   var inside = List<Size>()
   for row in 0..@rows {
     for run in geometry.crossings_at(dots, F64(row * 4 + 2)).chunks(2) {

@@ -495,3 +495,19 @@ test "ties, centerlines and wetlands refuse a curve" {
   )
   expect desk.press(keys).contains("has to be straight") and desk.state.plan.features.is_empty()
 }
+
+// How many cells each row of the map's drawing spans, from north to south.
+fn drawn_widths(screen: Str) -> List<Int> {
+  screen.lines().filter_map(line => {
+    is_drawn = line.char_list().map(char => char is '\u{2801}'..='\u{28ff}')
+    (try is_drawn.find_last_where(each => each)) - (try is_drawn.find(true)) + 1
+  })
+}
+
+test "the map draws a curve curved and whole, even if the outline is open" {
+  var desk = desk_after(
+    "a{each("curve right radius 300 chord E 600", "N 10; curve right radius 300 chord E 600; S 10; W 600")}\r"
+  )
+  widths = drawn_widths(desk.press(""))
+  expect widths.size >= 8 and widths.is_sorted() and widths[0] < 18 and widths.last() == 33
+}
