@@ -1,6 +1,6 @@
 // Finds where a lot lies along a road.
 import ./course { Feet }
-import ./geometry { Ring, Segment, reaches, slack }
+import ./geometry { Arc, Point, Ring, Segment, reaches, slack }
 import ./road { Edge }
 
 // A contact that's shorter than this would be written as 0.00 feet, so it's only a corner.
@@ -47,6 +47,27 @@ pub fn stretches(lot: Ring, edge: Edge, rights_of_way: [Ring]) -> List<Segment> 
 
   found
 }
+
+// Some `stretches` of an edge, with any curve made whole again where it was only touched.
+pub fn rejoined(pieces: [Segment], edge: Edge) -> List<Segment> {
+  var found = List<Segment>()
+  for piece in pieces {
+    if piece.arc is some(arc)
+        and found.last() is some(last)
+        and last.arc is some(earlier)
+        and is_same_place(last.end, piece.start)
+        and not edge.any(segment => is_same_place(segment.start, piece.start)) {
+      whole = Arc { ..arc, sweep: earlier.sweep + arc.sweep }
+      found[found.size - 1] = Segment { start: last.start, end: piece.end, arc: whole }
+    } else {
+      found.push(piece)
+    }
+  }
+
+  found
+}
+
+fn is_same_place(first: Point, second: Point) -> Bool { (first - second).length() <= slack }
 
 fn split(segment: Segment, boundaries: [Segment]) -> List<Segment> {
   claim every piece in result { is_part_of(piece, segment) }

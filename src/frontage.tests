@@ -1,7 +1,7 @@
 import math { pi, tau }
 import ./division { Division, Line }
 import ./estates { Estate, laid_out, line_between }
-import ./geometry { Point, azimuth, heading, polygon }
+import ./geometry { azimuth, heading, polygon }
 import ./plan { Plan }
 import ./road { RightOfWay, Stretch }
 import ./samples { Block, bow, divided, line_at, outline_of, rectangle, ring, saddle, turned }

@@ -32,12 +32,14 @@ pub fn App.select_line(edit self, line: Size) {
 }
 
 // Divides the selected lot, square to the middle of its longest stretch of road, or else of its
-// longest side. If that would cut off only a sliver, it tries the next longest.
+// longest side. On a curve that's along the radius. If it would cut off only a sliver, it tries the
+// next longest.
 pub fn App.add_line(edit self) {
   layout = @plat.layout()
   ring = layout.division.lots[@selected_lot].ring
   road = layout.features.flat_map(each => each.edges).flat_map(edge => edge)
-  along_roads = frontage.stretches(ring, road, feature.rights_of_way(layout.features))
+  pieces = frontage.stretches(ring, road, feature.rights_of_way(layout.features))
+  along_roads = frontage.rejoined(pieces, road)
   var divided = copy layout.division
   for base in longest_first(along_roads) + longest_first(geometry.sides(ring)) {
     divided.cut(@selected_lot, division.square_to(base)) catch _ { continue }

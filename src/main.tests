@@ -4,6 +4,7 @@ import system { FakeDisk, FakeEnv, FakeLog, FakeStdin, FakeStdout }
 import tasks
 import unix { FakeTerminal }
 import ./plan { Plan }
+import ./samples
 import ./surveys { leaning, with_road }
 
 with Env = FakeEnv { vars: Map(), arguments: ["farm.json"] },
@@ -43,6 +44,26 @@ test "a road that's taken to meet the parcel is saved as it was typed, and measu
   text = io.read_text("farm-descriptions.txt")
   expect text.contains("Mill Road was taken to meet the parcel, being within 0.05 ft.")
   expect text.contains("Frontage: 600.00 feet on Mill Road.")
+}
+
+test "a plan with a curve gives the same descriptions when it's opened again" {
+  run_as_written()
+  Stdin.after(1s, "a{samples.bow}\r2rMill Road\r2\r\r\r\r3nt100,000\r4w")
+  Stdin.after(2s, "q")
+  expect main() == 0 and saved_plan().courses == samples.courses(samples.bow)
+  first = io.read_text("farm-descriptions.txt")
+  io.remove("farm-descriptions.txt")
+
+  Stdin.after(1s, "4w")
+  Stdin.after(2s, "q")
+  expect main() == 0 and io.read_text("farm-descriptions.txt") == first
+  expect first.contains("an arc length of 240.15 feet")
+}
+
+test "a plan that was saved before there were curves opens, and is saved in the same way" {
+  contents = `{"courses":[{"bearing":"N 10°00'00\" E","distance":400.00}],"tolerance":10000,"features":[],"lines":[]}`
+  Fs.files["farm.json"] = copy contents.bytes
+  expect json.encode(saved_plan()) == contents
 }
 
 test "Ctrl-C isn't a success, but the work is saved" {

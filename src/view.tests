@@ -511,3 +511,75 @@ test "the map draws a curve curved and whole, even if the outline is open" {
   widths = drawn_widths(desk.press(""))
   expect widths.size >= 8 and widths.is_sorted() and widths[0] < 18 and widths.last() == 33
 }
+
+const enter_mill_road = "rMill Road\r2\r\r\r\r"
+
+// The curved calls in a lot's description, each from its arc on.
+fn Desk.curved_calls(self, lot: Size) -> List<Text> {
+  text = description.lines(@state.plan.value, @state.plat.layout()).join("\n")
+  text.split_text("\nLOT ")[lot + 1].lines().filter_map(line => {
+    rest = try line.cut_text("to the right having a radius of 500.00 feet, an arc length of ").1
+    copy rest.trim_suffix(" feet along the parent's course 2;")
+  })
+}
+
+test "n halves the bow, and its line slides along the curve to a target" {
+  var desk = desk_after("{enter_bow}{features}{enter_mill_road}")
+  expect desk.press("").contains("643.50 ft")
+  expect desk.press("{lots}n").contains(`N 00°00'00" E  500.00 ft`)
+  expect desk.areas().sorted() == [140_437, 140_438] and desk.frontages() == [321.75, 321.75]
+  expect desk.curved_calls(0) == [`321.75 feet, and a chord of N 71°33'54" E 316.23`]
+
+  _ = desk.press("t100,000\r")
+  expect desk.areas() == [100_000, 180_875] and desk.frontages() == [240.15, 403.35]
+  expect desk.curved_calls(0) == [`240.15 feet, and a chord of N 66°53'24" E 237.85`]
+  expect desk.curved_calls(1) == [`403.35 feet, and a chord of S 76°14'25" E 392.50`]
+}
+
+test "a line that's sent past a curve's ends leaves a lot with two sides" {
+  var desk = desk_after("{enter_bow}{features}{enter_mill_road}{lots}nbE\r")
+  north = if desk.state.plat.layout().division.cuts[0].left().y > 0 { 0 } else { 1 }
+  expect desk.press("\t".repeat(north) + "t10,000\r").contains("385.36 ft")
+  expect desk.state.plat.layout().division.lots[north].sides.size == 2
+  expect desk.areas()[north] == 10_000 and desk.frontages()[north] == 395.60
+  expect desk.areas()[1 - north] == 270_875 and desk.frontages()[1 - north] == 247.91
+  expect desk.curved_calls(north).map(call => copy call.cut(' ').0) == ["395.60"]
+  expect desk.curved_calls(1 - north).map(call => copy call.cut(' ').0) == ["123.95", "123.95"]
+  _ = desk.press("n")
+  expect desk.areas().sorted() == [5000, 5000, 270_875]
+}
+
+test "a wetland or a road takes only the land that's under the curve" {
+  (keys, usable, frontage): (Str, Int, course.Feet) = each(
+    ("wBog\r2\rN 50\rN 100; E 600; S 100; W 600\r", 266_194, 0),
+    ("cLane\r2\rN 75; W 100\rE 800\r50\r", 266_194, 435.89),
+    ("cLane\r2\rN 125; W 100\rE 800\r50\r", 280_875, 0),
+  )
+  desk = desk_after("{enter_bow}{features}{keys}")
+  expect desk.state.plan.features.size == 1
+  expect desk.usable() == [usable] and desk.frontages() == [frontage]
+}
+
+test "n counts a curve by its arc" {
+  var desk = desk_after("aN 620; curve right radius 500 chord E 600; S 620; W 600\r{lots}n")
+  expect desk.press("").contains("720.00 ft")
+}
+
+test "n counts a curve as one stretch though another road touches it" {
+  desk =
+    desk_after("{enter_bow}{features}{enter_mill_road}cLane\r2\rN 125; W 100\rE 800\r50\r{lots}n")
+  expect desk.frontages() == [321.75, 321.75]
+}
+
+test "n cuts along the radius at the middle of a road that's on part of a curve" {
+  desk = desk_after("{enter_bow}{features}rLane\r2\r\r100\r300\r{lots}n")
+  expect desk.frontages() == [100, 100]
+  expect desk.state.plat.layout().division.cuts[0].chord.is_touching(vec2(300.0, 0.0))
+}
+
+test "the largest step stops at a curve's end, and nowhere along it" {
+  var desk = desk_after("{enter_bow}{lots}n++")
+  expect desk.press(left).contains("can't reach another corner")
+  _ = desk.press("p{left}")
+  expect desk.areas() == [60_000, 220_875]
+}
