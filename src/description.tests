@@ -1,4 +1,4 @@
-import ./estates { Estate, Sighting, laid_out }
+import ./estates { Bulge, Estate, Sighting, laid_out }
 import ./feature { Feature }
 import ./model { Figures }
 import ./plat { Plat }
@@ -167,7 +167,7 @@ test "the longest line in the largest parcel can be described" {
 fn expect_to_go_around(part: Str, lot: Lot, layout: Layout) {
   calls = part.lines().filter(line => line.starts_with("  thence"))
   ties = if part.contains("Commencing") { 1 } else { 0 }
-  stakes = model.stakes(courses(calls.map(line => line.cut_text(" feet").0).join(";")))[ties..]
+  stakes = model.stakes(courses_in(part))[ties..]
 
   // A side that rounds to no length isn't written.
   sides = geometry.sides(lot.ring).filter(side => side.length() >= 0.005)
@@ -183,6 +183,12 @@ fn expect_to_go_around(part: Str, lot: Lot, layout: Layout) {
     named = followed_by(calls[ties + index], layout)
     expect named.is_touching(side.at(0.5))
   }
+}
+
+// A lot's calls, after its tie if it has one.
+fn courses_in(part: Str) -> List<Course> {
+  calls = part.lines().filter(line => line.starts_with("  thence"))
+  courses(calls.map(call => call.cut_text(" feet along ").0.cut_text(" feet to ").0).join(";"))
 }
 
 fn followed_by(call: Str, layout: Layout) -> geometry.Segment {
@@ -314,4 +320,42 @@ test "a curve that's adjusted to more than can be typed is still described" {
   })
 
   expect text.contains("an arc length of 1,000,037.")
+}
+
+// Each curved call is staked out by its own figures, and has to stay on the course that it names.
+fn expect_to_follow_curves(part: Str, parent: [Course]) {
+  (written, curves) = (courses_in(part), model.circles(parent))
+  stakes = model.stakes(written)
+  sources = part.lines()
+    .filter(line => line.starts_with("  thence"))
+    .map(call => call.cut_text("parent's course ").1?.trim_suffix(";").to_int())
+  for index, call in written {
+    circle = if sources[index] is some(number) { curves[number - 1] } else { none }
+    expect (call.curve is none) == (circle is none)
+    (some(curve), some(followed)) = (call.curve, circle) else continue
+    expect index == 0 or sources[index] != sources[index - 1]
+    (start, end) = (stakes[index], stakes[index + 1])
+    for place in model.circle_of(curve, start, end).path(start, end) {
+      expect (place - followed.center).length().is_near(followed.radius, 0.05)
+    }
+  }
+}
+
+test "all that's written of a lot is true, on any parcel with curves" (
+  estate: Estate,
+  sightings: List<Sighting>,
+  tried: [Bulge; 5],
+) {
+  set_time_limit(120s)
+  bulges = estate.fitting(tried)
+  entered = estate.plan(sightings, bulges)
+  (layout, text) = (laid_out(entered), described(entered))
+  parts = text.split_text("\nLOT ")[1..]
+  expect text.contains("Camp Road was taken to meet") == model.camp_road(estate, bulges).is_near
+  expect parts.sum(part => written_figures(part).area) == number_after(text, "containing ")
+  for index, part in parts {
+    expect_to_go_around(part, layout.division.lots[index], layout)
+    expect_to_follow_curves(part, entered.courses)
+    model.expect_agreement(estate, layout.division.lots[index], written_figures(part), bulges)
+  }
 }

@@ -85,3 +85,22 @@ test "a line that just touches an inward curve stops there" {
   division = divided(saddle, [line_at(100, 300, 90)])
   expect areas(division) == ["9562.36", "189562.36"] and side_counts(division) == [3, 5]
 }
+
+// Rough lines often pass through the ends of these curves, or just touch them.
+test "every place in a curved parcel is in just one lot" (lines: List<samples.RoughLine>) {
+  wave =
+    "N 200; curve right radius 125 chord E 150; curve left radius 125 chord E 150; S 200; W 300"
+  division = samples.roughly_divided(wave, lines)
+  expect division.lots.sum(lot => lot.area()).is_near(60_000, 0.001)
+  expect division.lots.all(lot => lot.sides.size == 2 or geometry.self_crossing(lot.ring) is none)
+  for column in -1..16 {
+    for row in -1..25 {
+      place = Point { x: F64(column) * 20 + 3.14159, y: F64(row) * 10 + 2.71828 }
+      is_on_crest = place.y > 200 and (place - Point { x: 75, y: 100 }).length() < 125
+      is_in_trough = (place - Point { x: 225, y: 300 }).length() < 125
+      is_inside = is_on_crest or (0 < place.x < 300 and 0 < place.y < 200 and not is_in_trough)
+      owners = division.lots.count(lot => geometry.contains(lot.ring, place))
+      expect owners == if is_inside { 1 } else { 0 }
+    }
+  }
+}

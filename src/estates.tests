@@ -7,6 +7,7 @@ import ./geometry { Point, azimuth, heading, origin, polygon }
 import ./plan { Plan }
 import ./plat { Layout, Plat }
 import ./road { Stretch }
+import ./samples
 
 type CornerCount = Int where 4 <= it <= 8
 type Slip = Int where -9 <= it <= 9
@@ -37,7 +38,37 @@ fn Estate.course(self, degrees_from_inward: Int, feet: Int) -> Course {
   Course { bearing: Bearing { seconds }, distance: Feet(feet) }
 }
 
-pub fn Estate.courses(self) -> List<Course> {
+// How many degrees a course turns through, bulging outward. It's straight for 0.
+pub type Bulge = Int where -90 <= it <= 270
+
+// The first courses are curves, one for each of `bulges`.
+pub fn Estate.courses(self, bulges: [Bulge] = []) -> List<Course> {
+  var found = @chords()
+  for index, degrees in bulges.first_items(found.size) {
+    if degrees == 0 { continue }
+    (chord, angle) = (copy found[index], F64(degrees.abs()).to_radians())
+    radius = F64(chord.distance) / (2 * (angle / 2).sin())
+    turn = if (degrees > 0) == @is_clockwise { "right" } else { "left" }
+    typed =
+      "curve {turn} radius {radius.to_fixed(2)} arc {(radius * angle).to_fixed(2)} chord {chord}"
+    found[index] = samples.courses(typed)[0]
+  }
+
+  found
+}
+
+// The same, but straight where a curve would run into another course.
+pub fn Estate.fitting(self, bulges: [Bulge]) -> List<Bulge> {
+  var kept = List<Bulge>()
+  for index, degrees in bulges {
+    kept.push(degrees)
+    if Plat.new(Plan { courses: @courses(kept) }) is :flawed(:crosses(_, _)) { kept[index] = 0 }
+  }
+
+  kept
+}
+
+fn Estate.chords(self) -> List<Course> {
   turn = (if @is_clockwise { tau } else { -tau }) / F64(@corner_count)
   corners = List.filled_by(@corner_count, index => {
     heading(@inward.radians() + pi + turn * F64(index)).scale(F64(@reach(index)))
@@ -80,10 +111,10 @@ pub fn Estate.bog(self) -> Traverse {
 pub data Sighting { from: u8, to: u8 }
 
 // Draws the first eight of the lines, apart from any that cross no lot.
-pub fn Estate.plan(self, sightings: [Sighting] = []) -> Plan {
+pub fn Estate.plan(self, sightings: [Sighting] = [], bulges: [Bulge] = []) -> Plan {
   along = @road_courses()
   var entered = Plan {
-    courses: @courses(),
+    courses: @courses(bulges),
     features: [
       Feature {
         name: "Mill Road",

@@ -1,10 +1,10 @@
 // Measures an Estate's lots in another way than the program does, by clipping them to convex
-// shapes. It lays out the crossing road and the wetland for itself, and calls none of the program's
-// geometry.
-import math { pi }
+// shapes. It lays out the curves, the crossing road and the wetland for itself, and calls none of
+// the program's geometry. A curve is taken as a great many short sides.
+import math { pi, tau }
 import ./course { Course }
 import ./division { Lot }
-import ./estates { Estate }
+import ./estates { Bulge, Estate }
 import ./feature { Traverse }
 import ./geometry { Point }
 
@@ -13,31 +13,103 @@ pub data Figures { area: F64, usable: F64, on_mill_road: F64, on_camp_road: F64 
 // Frontage is reported to the nearest hundredth of a foot.
 const rounding = 0.0051
 
-pub fn expect_agreement(estate: Estate, lot: Lot, reported: Figures) {
-  sides = camp_road(estate).sides
+pub fn expect_agreement(estate: Estate, lot: Lot, reported: Figures, bulges: [Bulge] = []) {
+  sides = camp_road(estate, bulges).sides
   road = sides.flat_map(side => copy side[1..])
-  wet = clipped(lot.ring.corners, stakes_of(estate.bog())[..4])
-  dry_road =
-    within(road, convex => area(clipped(lot.ring.corners, convex)) - area(clipped(wet, convex)))
+  curves = circles(estate.courses(bulges))
+  paths = side_paths(lot, curves)
+  land = paths.flat_map(path => copy path[..path.size - 1])
+  wet = clipped(land, stakes_of(estate.bog())[..4])
+  dry_road = within(road, convex => area(clipped(land, convex)) - area(clipped(wet, convex)))
 
   var on_mill_road = List<F64>()
-  for index, (start, end) in pairs(lot.ring.corners) {
+  for index, path in paths {
     if lot.sides[index].source is :course(position) and estate.road_courses().has(position) {
-      inward = leftward(start, end, if estate.is_clockwise { -hair } else { hair })
-      mouth = within(road, convex => length_in_convex(start + inward, end + inward, convex))
-      on_mill_road.push((end - start).length() - mouth)
+      on_mill_road.push(pairs(path)[..path.size - 1].sum(((start, end)) => {
+        inward = leftward(start, end, if estate.is_clockwise { -hair } else { hair })
+        mouth = within(road, convex => length_in_convex(start + inward, end + inward, convex))
+        (end - start).length() - mouth
+      }))
     }
   }
 
   edges = [sides[0] + sides[1][1..], copy sides[2], sides[3] + sides[4][1..], copy sides[5]]
-  on_camp_road =
-    edges.map(edge => length_beside(edge, lot.ring.corners)).max() else panic("it has edges")
-  doubt = edges.sum(edge => grazing_length(edge, lot.ring.corners))
+  on_camp_road = edges.map(edge => length_beside(edge, land)).max() else panic("it has edges")
+  doubt = edges.sum(edge => grazing_length(edge, land))
+  blur = curves.filter_map(curve => curve).sum(circle => circle.blur(road))
 
-  expect (reported.area - area(lot.ring.corners)).abs() < 1
-  expect (reported.usable - (area(lot.ring.corners) - area(wet) - dry_road)).abs() < 1
-  expect reported.on_mill_road.is_near(frontage_of(on_mill_road), rounding)
-  expect reported.on_camp_road.is_near(on_camp_road, rounding + doubt)
+  expect (reported.area - area(land)).abs() < 1
+  expect (reported.usable - (area(land) - area(wet) - dry_road)).abs() < 1
+  expect reported.on_mill_road.is_near(frontage_of(on_mill_road), rounding + blur)
+  expect reported.on_camp_road.is_near(on_camp_road, rounding + doubt + blur)
+}
+
+// `clockwise` is 1 for a curve to the right, and -1 for one to the left.
+pub data Circle { center: Point, radius: F64, clockwise: F64 }
+
+// The circle that each course follows between its adjusted ends, if it's a curve.
+pub fn circles(written: [Course]) -> List<Circle?> {
+  ends = adjusted_stakes(written)
+  List.filled_by(
+    written.size,
+    index => written[index].curve.map(curve => circle_of(curve, ends[index], ends[index + 1])),
+  )
+}
+
+pub fn circle_of(curve: course.Curve, start: Point, end: Point) -> Circle {
+  (half, angle) = ((end - start).length() / 2, F64(curve.arc) / F64(curve.radius))
+  keeps_radius = angle.to_degrees() < 120 and half <= F64(curve.radius)
+  radius = if keeps_radius { F64(curve.radius) } else { half / (angle / 2).sin() }
+  depth = if keeps_radius {
+    (radius * radius - half * half).sqrt()
+  } else {
+    half / (angle / 2).tan()
+  }
+
+  clockwise = if curve.turn is :right { 1.0 } else { -1.0 }
+  Circle {
+    center: start.mix(end, 0.5) - leftward(start, end, depth * clockwise),
+    radius,
+    clockwise,
+  }
+}
+
+// How far a short side may be from the curve that it stands for.
+const sag = 0.000_02
+
+// The corners of the short sides from one place on the circle to another, with both of those.
+pub fn Circle.path(self, start: Point, end: Point) -> List<Point> {
+  (from, to) = (start - @center, end - @center)
+  first = from.x.atan2(from.y)
+  angle = ((to.x.atan2(to.y) - first) * @clockwise).floor_mod(tau)
+  count = (angle / (8 * sag / @radius).sqrt()).ceil().to_int() else panic("an angle is finite")
+  step = @clockwise * angle / F64(count)
+  [start]
+    + List.filled_by(count - 1, at => @center + toward(first + step * F64(at + 1), @radius))
+    + [end]
+}
+
+// How much of a ring could be between the circle and its short sides. It's seldom 0.001 ft.
+fn Circle.blur(self, ring: [Point]) -> F64 {
+  pairs(ring).sum(((from, to)) => {
+    apart = leftward(from, to, 1).dot(@center - from)
+    halves = [@radius, @radius - sag].map(radius => max(radius * radius - apart * apart, 0).sqrt())
+    2 * (halves[0] - halves[1])
+  })
+}
+
+// Each of a lot's sides, from end to end.
+fn side_paths(lot: Lot, curves: [Circle?]) -> List<List<Point>> {
+  var paths = List<List<Point>>()
+  for index, (start, end) in pairs(lot.ring.corners) {
+    if lot.sides[index].source is :course(position) and curves[position] is some(circle) {
+      paths.push(circle.path(start, end))
+    } else {
+      paths.push([start, end])
+    }
+  }
+
+  paths
 }
 
 fn toward(radians: F64, feet: F64) -> Point {
@@ -89,14 +161,18 @@ fn closest(meetings: [Meeting]) -> List<Meeting> {
 // The parcel's corners with the first one repeated, after the compass rule.
 fn adjusted_stakes(written: [Course]) -> List<Point> {
   onward = stakes(written)
-  traveled = List.filled_by(onward.size, index => F64(written[..index].sum(each => each.distance)))
+  traveled = List.filled_by(
+    onward.size,
+    index => F64(written[..index].sum(each => each.curve?.arc else each.distance)),
+  )
   List.filled_by(onward.size, index => {
     onward[index] - onward[written.size].scale(traveled[index] / traveled[written.size])
   })
 }
 
 // Where a ring is written within 0.05 ft of the parcel: for each of its sides the parcel's corners
-// along it, and then its own corners. Each way around stops one course short of the first corner.
+// along it, and then its own corners on straight courses. Each way around stops one course short of
+// the first corner.
 fn meetings(ring: [Point], written: [Course]) -> (List<List<Meeting>>, List<Meeting>) {
   (onward, adjusted, count) = (stakes(written), adjusted_stakes(written), written.size)
   back = onward.map(stake => stake - onward[count])
@@ -113,6 +189,7 @@ fn meetings(ring: [Point], written: [Course]) -> (List<List<Meeting>>, List<Meet
 
     for passed in 0..count - 1 {
       for (way, start) in [(onward, passed), (back, count - 1 - passed)] {
+        if written[start].curve is not none { continue }
         share = share_along(way[start], way[start + 1], from)
         laid = adjusted[start].mix(adjusted[start + 1], share)
         miss = (way[start].mix(way[start + 1], share) - from).length()
@@ -132,9 +209,9 @@ pub data Road { sides: List<List<Point>>, is_near: Bool }
 
 // Camp Road is put through each place where it meets the parcel, and its corners go with the
 // nearest of those.
-pub fn camp_road(estate: Estate) -> Road {
+pub fn camp_road(estate: Estate, bulges: [Bulge] = []) -> Road {
   ring = road_side(estate, -1) + road_side(estate, 1).reversed()
-  (stops, landings) = meetings(ring, estate.courses())
+  (stops, landings) = meetings(ring, estate.courses(bulges))
   places = landings + stops.flatten()
   corners = ring.map(point => match places.min_by(each => (each.typed - point).length()) {
     some(nearest) => point + nearest.laid - nearest.typed

@@ -119,3 +119,22 @@ test "a pivot on any corner gives no land to the lot that the line swings toward
   ahead = if degrees > 0 { 0 } else { 1 }
   expect moved.lots[ahead].area() < start.lots[ahead].area() + 0.001
 }
+
+test "a move along a curve gives land only to the lot behind it, and can be taken back" (
+  line: RoughLine,
+  motion: Motion,
+  amounts: List<i8>,
+) {
+  parcel = each(samples.clover, samples.keyhole)
+  var here = roughly_divided(parcel, [line])
+  if here.cuts.is_empty() { return }
+  for amount in amounts.first_items(10) {
+    distance = if motion is :slide { F64(amount) * 2.5 } else { F64(amount).to_radians() }
+    moved = motion.move(here, 0, distance) catch _ { continue }
+    ahead = if amount > 0 { 0 } else { 1 }
+    expect moved.lots[ahead].area() < here.lots[ahead].area() + 0.001
+    expect moved.with_line(0, here.cuts[0].line).lots[0].area().is_near(here.lots[0].area(), 0.001)
+    expect divided(parcel, moved.lines()) == moved
+    here = moved
+  }
+}

@@ -35,6 +35,12 @@ pub const cul_de_sac =
 
 pub const rounded_corner = "N 300; curve right radius 100 arc 157.08; E 500; S 400; W 600"
 
+// Half circles on the sides of a square that goes from (0, 0) to (200, 200).
+pub const clover = "curve right radius 100 chord N 200; curve right radius 100 chord E 200; curve right radius 100 chord S 200; curve right radius 100 chord W 200"
+
+// A 300-foot square that's followed to the left, less most of a circle around (150, 200).
+pub const keyhole = "E 300; N 300; W 75; curve right radius 125 arc 624.52 chord W 150; W 75; S 300"
+
 pub fn courses(text: Str) -> List<Course> {
   course.read_courses(text) catch _ { panic("a sample has a bad course") }
 }
