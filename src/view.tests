@@ -1,5 +1,6 @@
 // A Session runs the view with no terminal.
 import ./estates { Estate, Sighting }
+import ./geometry
 import ./plan { Plan }
 import ./road
 import ./samples
@@ -582,4 +583,32 @@ test "the largest step stops at a curve's end, and nowhere along it" {
   expect desk.press(left).contains("can't reach another corner")
   _ = desk.press("p{left}")
   expect desk.areas() == [60_000, 220_875]
+}
+
+// A tangent curve, whose arc is this many 65,536ths of its circle.
+data Bend { turn: course.Turn, radius: course.Distance, share: u16 }
+
+test "curves of any size, however far they're adjusted, can be divided, drawn and described" (
+  bends: [Bend; 3],
+  choices: [u8; 6],
+) {
+  set_time_limit(120s)
+  var desk = desk_after("t{clear_field}1\raN 10 E 100\r")
+  for bend in bends {
+    arc = F64(bend.radius) * (F64(bend.share) * 360 / 65_536).to_radians()
+    _ = desk.press(
+      "a\x1b[200~curve {bend.turn.name} radius {bend.radius} arc {arc.to_fixed(2)}\x1b[201~\r"
+    )
+    if desk.state.form is not none { _ = desk.press(escape) }
+  }
+
+  if desk.state.plat.value is :flawed(_) { return }
+  _ = desk.press("{features}rRing Road\r1\r{desk.state.plan.courses.size}\r\r\r{lots}n")
+  for choice in choices {
+    _ = desk.press(["n", "\tn", "p", left, right, up, down][choice % 7])
+  }
+
+  perimeter = geometry.sides(desk.state.plat.parcel().ring).sum(side => side.length())
+  expect F64(desk.frontages().sum()).is_near(perimeter, 0.0051 * F64(desk.areas().size))
+  expect desk.press("4").contains("PARENT PARCEL")
 }
