@@ -59,16 +59,24 @@ pub fn Segment.nearest_fraction(self, point: Point) -> F64 {
   if (point - @start).length() <= (point - @end).length() { 0 } else { 1 }
 }
 
-pub fn Segment.is_touching(self, point: Point) -> Bool { @is_within(0, point) }
+pub inline fn Segment.is_touching(self, point: Point) -> Bool {
+  not @is_east_or_west_of(point, slack + @max_bulge()) and @distance_to(point) <= slack
+}
 
-// Whether a point is no more than this many feet from the segment.
-pub fn Segment.is_within(self, feet: F64, point: Point) -> Bool {
-  reach = feet + slack + @max_bulge()
+// Whether a point is no more than this many feet from a straight segment.
+pub inline fn Segment.is_within(self, feet: F64, point: Point) -> Bool {
+  not @is_east_or_west_of(point, feet + slack) and @distance_to(point) <= feet + slack
+}
 
-  // Most segments are ruled out by this, which is much quicker.
-  if point.x + reach < @start.x and point.x + reach < @end.x { return false }
-  if point.x - reach > @start.x and point.x - reach > @end.x { return false }
-  (point - @at(@nearest_fraction(point))).length() <= feet + slack
+// Whether both ends are, by over this many feet. That rules out most segments, and is much quicker
+// than measuring.
+inline fn Segment.is_east_or_west_of(self, point: Point, feet: F64) -> Bool {
+  (point.x + feet < @start.x and point.x + feet < @end.x)
+    or (point.x - feet > @start.x and point.x - feet > @end.x)
+}
+
+fn Segment.distance_to(self, point: Point) -> F64 {
+  (point - @at(@nearest_fraction(point))).length()
 }
 
 // Whether the boxes around the two are apart.
@@ -91,9 +99,12 @@ fn Segment.separates(self, other: Segment) -> Bool {
 
 // The fractions along this segment at which `other` crosses or touches it. Where the two run
 // together, those are the ends of the stretch that they share.
-pub fn Segment.meetings(self, other: Segment) -> List<F64> {
+pub inline fn Segment.meetings(self, other: Segment) -> List<F64> {
+  if @is_far_from(other) { [] } else { @near_meetings(other) }
+}
+
+fn Segment.near_meetings(self, other: Segment) -> List<F64> {
   var fractions = List<F64>()
-  if @is_far_from(other) { return fractions }
   if @is_curved() or other.is_curved() {
     places = if @is_curved() { @places_on(other) } else { other.places_on(self) }
     fractions = places.map(point => @nearest_fraction(point))
@@ -126,7 +137,9 @@ fn chord(ring: Ring, index: Size) -> Segment {
 }
 
 pub fn sides(ring: Ring) -> List<Segment> {
-  List.filled_by(ring.corners.size, index => side(ring, index))
+  var found = List.filled_by(ring.corners.size, index => chord(ring, index))
+  for index, arc in ring.arcs { found[index].arc = arc }
+  found
 }
 
 fn curves(ring: Ring) -> List<Segment> {
@@ -186,10 +199,10 @@ pub fn contains(ring: Ring, point: Point) -> Bool {
 // Whether a point is inside a ring or on one of its sides.
 pub fn reaches(ring: Ring, point: Point) -> Bool {
   for index in 0..ring.corners.size {
-    if side(ring, index).is_touching(point) { return true }
+    if chord(ring, index).is_touching(point) and not ring.arcs.has(index) { return true }
   }
 
-  contains(ring, point)
+  curves(ring).any(curve => curve.is_touching(point)) or contains(ring, point)
 }
 
 // A point that's well inside a ring, whatever its shape: the middle of a wide run across it.
