@@ -1,6 +1,7 @@
 #!/usr/bin/env python3
 """Types a parcel of 2,000 courses into the built program, divides it into 64 lots, and checks the
-descriptions that come out with arithmetic of its own."""
+descriptions that come out with arithmetic of its own. It does so once with straight courses, and
+once with curves."""
 import fcntl
 import math
 import os
@@ -13,7 +14,7 @@ import termios
 import time
 
 
-def star(corners, radius):
+def star(corners, radius, is_curved=False):
     """The courses around a ragged circle, in hundredths of a foot and seconds of arc."""
     points = []
     for index in range(corners + 1):
@@ -25,13 +26,15 @@ def star(corners, radius):
         east, north = next_x - x, next_y - y
         seconds = round(math.degrees(math.atan2(abs(east), abs(north))) * 3600)
         angle = f"{seconds // 3600} {seconds // 60 % 60} {seconds % 60}"
-        courses.append(f"{'NS'[north < 0]} {angle} {'EW'[east < 0]} {math.hypot(east, north):.2f}")
+        chord = f"{'NS'[north < 0]} {angle} {'EW'[east < 0]} {math.hypot(east, north):.2f}"
+        curve = f"curve {'right' if index % 4 else 'left'} radius 150 chord "
+        courses.append(curve + chord if is_curved else chord)
     return "\x1b[200~" + "\r".join(courses) + "\x1b[201~"
 
 
 def enclosed_area(description):
     x = y = doubled = 0
-    pattern = r"thence (N|S) (\d+)°(\d+)'(\d+)\" (E|W) ([\d,.]+) feet along"
+    pattern = r" (N|S) (\d+)°(\d+)'(\d+)\" (E|W) ([\d,.]+) feet along"
     for meridian, degrees, minutes, seconds, side, feet in re.findall(pattern, description):
         angle = math.radians(int(degrees) + int(minutes) / 60 + int(seconds) / 3600)
         length = float(feet.replace(",", ""))
@@ -39,6 +42,10 @@ def enclosed_area(description):
         north = length * math.cos(angle) * (1 if meridian == "N" else -1)
         doubled += x * north - y * east
         x, y = x + east, y + north
+    pattern = r"(left|right) having a radius of ([\d.]+) feet, an arc length of ([\d.]+)"
+    for turn, radius, arc in re.findall(pattern, description):
+        angle = float(arc) / float(radius)
+        doubled += float(radius) ** 2 * (angle - math.sin(angle)) * (1 if turn == "left" else -1)
     return abs(doubled) / 2
 
 
@@ -46,16 +53,7 @@ def number_after(words, text):
     return int(re.search(words + r" ([\d,]+)", text)[1].replace(",", ""))
 
 
-terminal, child_side = pty.openpty()
-fcntl.ioctl(child_side, termios.TIOCSWINSZ, struct.pack("HHHH", 50, 160, 0, 0))
-program = subprocess.Popen(
-    [os.environ["PROGRAM"], "large.json"], stdin=child_side, stdout=child_side, start_new_session=True
-)
-os.close(child_side)
-os.set_blocking(terminal, False)
-
-
-def type_until(keys, expected):
+def type_until(terminal, keys, expected):
     """Output is read while the keys are written, so that neither side waits for the other."""
     pending, output, started = keys.encode(), b"", time.monotonic()
     while pending or expected.encode() not in output:
@@ -68,22 +66,34 @@ def type_until(keys, expected):
     print(f"{time.monotonic() - started:.2f} s until {expected}")
 
 
-try:
-    type_until("", "Courses")
-    type_until(f"a{star(2000, 20_000)}\r", "compass rule")
-    type_until("2rRing Road\r1\r2000\r\r\r", "of the boundary")
-    type_until(f"wGreat Bog\r1\rS 5000\r{star(500, 12_000)}\r", "of the parcel")
-    type_until("3nt500,000,000 usable\r", "500,000,000")
-    type_until("\t" + "n\t" * 62 + "m1 acre\r150\r", "Needs")
-    type_until("4w", "The descriptions are in")
-    type_until("q", "\x1b[?1049l")
-    assert program.wait(60) == 0
-finally:
-    program.kill()
+def descriptions(name, is_curved):
+    terminal, child_side = pty.openpty()
+    fcntl.ioctl(child_side, termios.TIOCSWINSZ, struct.pack("HHHH", 50, 160, 0, 0))
+    command = [os.environ["PROGRAM"], f"{name}.json"]
+    program = subprocess.Popen(command, stdin=child_side, stdout=child_side, start_new_session=True)
+    os.close(child_side)
+    os.set_blocking(terminal, False)
 
-parent, *lots = open("large-descriptions.txt", encoding="utf-8").read().split("\nLOT ")
-assert len(lots) == 64, len(lots)
-assert sum(number_after("Area:", lot) for lot in lots) == number_after("containing", parent)
-for lot in lots:
-    # Rounding a course to a second moves a far corner, but by less than this.
-    assert math.isclose(enclosed_area(lot), number_after("Area:", lot), rel_tol=1e-4), lot
+    try:
+        type_until(terminal, "", "Courses")
+        type_until(terminal, f"a{star(2000, 20_000, is_curved)}\r", "compass rule")
+        type_until(terminal, "2rRing Road\r1\r2000\r\r\r", "of the boundary")
+        type_until(terminal, f"wGreat Bog\r1\rS 5000\r{star(500, 12_000)}\r", "of the parcel")
+        type_until(terminal, "3nt500,000,000 usable\r", "500,000,000")
+        type_until(terminal, "\t" + "n\t" * 62 + "m1 acre\r150\r", "Needs")
+        type_until(terminal, "4w", "The descriptions are in")
+        type_until(terminal, "q", "\x1b[?1049l")
+        assert program.wait(60) == 0
+    finally:
+        program.kill()
+
+    return open(f"{name}-descriptions.txt", encoding="utf-8").read()
+
+
+for name, is_curved in [("straight", False), ("curved", True)]:
+    parent, *lots = descriptions(name, is_curved).split("\nLOT ")
+    assert len(lots) == 64, len(lots)
+    assert sum(number_after("Area:", lot) for lot in lots) == number_after("containing", parent)
+    for lot in lots:
+        # Rounding a course to a second moves a far corner, but by less than this.
+        assert math.isclose(enclosed_area(lot), number_after("Area:", lot), rel_tol=1e-4), lot
