@@ -63,7 +63,8 @@ test "an outline has to go once around some land" {
 }
 
 test "any courses give an outline or a flaw" (typed: List<Course>, tolerance: Tolerance) {
-  parcel = Outline.new(origin, typed, tolerance) catch _ { return }
+  // Few courses close by chance, except at the loosest tolerance.
+  parcel = Outline.new(origin, typed, each(tolerance, 1)) catch _ { return }
   expect parcel.ring.corners.size == typed.size and parcel.area() >= 1
 }
 
