@@ -43,8 +43,34 @@ fn Course.final_radians(self) -> F64 {
 // A curve as it's typed, perhaps without its arc or its chord.
 data Figures { turn: Turn, radius: Distance, arc: Distance?, chord: Course? }
 
+spec fn could_be_one_curve(radius: Feet, arc: Feet, chord: Feet) -> Bool {
+  angle = F64(arc) / F64(radius)
+  not (angle >= tau) and (2 * F64(radius) * (angle / 2).sin() - F64(chord)).abs() <= 0.050_001
+}
+
 // Works out the figure that was left out.
 fn Figures.completed(self, before: Course?) -> Course fails Mistake {
+  // Nothing that she typed is corrected.
+  claim if succeeds {
+    result.curve is some(kept)
+      and kept.turn == @turn
+      and kept.radius == @radius
+      and (if @arc is some(typed) { kept.arc == typed })
+      and (if @chord is some(typed) {
+        result.bearing == typed.bearing and result.distance == typed.distance
+      })
+      and could_be_one_curve(kept.radius, kept.arc, result.distance)
+  }
+
+  claim if @arc is some(arc) and @chord is some(typed) {
+    succeeds == could_be_one_curve(@radius, arc, typed.distance)
+  }
+
+  claim if @chord is none and before is none { fails }
+  claim if @arc is none and @chord is some(typed) and typed.distance.units > 2 * @radius.units {
+    fails
+  }
+
   curve = Curve { turn: @turn, radius: @radius, arc: @arc else @shorter_arc() }
   if curve.is_full_circle() { fail Mistake.full_circle }
   chord = @chord else curve.tangent_chord(before else fail Mistake.no_course_before)
