@@ -7,8 +7,18 @@ import ./road { Edge }
 const shortest_contact = 0.005
 
 spec fn is_part_of(piece: Segment, segment: Segment) -> Bool {
-  (any from: F64 { 0 <= from <= 1 and identical(piece.start, segment.at(from)) })
-    and (any to: F64 { 0 <= to <= 1 and identical(piece.end, segment.at(to)) })
+  any from: F64 {
+    any to: F64 {
+      0 <= from <= 1 and 0 <= to <= 1 and runs_between(piece, segment, from, to)
+    }
+  }
+}
+
+// A piece of a curve is on the same circle, and a piece of a straight segment is straight.
+spec fn runs_between(piece: Segment, segment: Segment, from: F64, to: F64) -> Bool {
+  identical(piece.start, segment.at(from))
+    and identical(piece.end, segment.at(to))
+    and identical(piece.arc, segment.arc.map(arc => Arc { ..arc, sweep: arc.sweep * (to - from) }))
 }
 
 // A piece of a road's edge whose ends and middle the lot reaches. One corner can't be at both ends,
