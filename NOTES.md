@@ -25,6 +25,7 @@
 - A curve's chord is compared with the one that its radius and arc give before that's rounded. An arc or a chord that's worked out has the limits of one that's typed. A file with a curve that couldn't have been typed isn't opened.
 - A curve with no chord is tangent to the course before as that was entered. Course 1 has no course before, even in a closed outline.
 - A curve keeps its radius or its central angle by the same rule when there's no gap, so a lot's call can differ a little from the parent's even then.
+- A curve that doubles back along its neighbor runs into it only if they overlap by more than a millionth of a foot. The compass rule can cause that.
 - The closure tolerance starts at 1 part in 10,000 of the perimeter, and the analyst can change it.
 - A gap within tolerance is shared among the courses by the compass rule, so a lot's sides may differ a little from the courses as entered. Those are never changed.
 - For a larger gap the program shows the course that would close it, but has no command that does so.
@@ -40,8 +41,9 @@
 - Once a road is laid, a lot touches it where it's within a millionth of a foot of it. A contact of less than 0.005 ft counts as a corner. A crossing road that overlaps a curve by no more than that millionth only touches it.
 - A boundary road's start and end are measured along the adjusted courses. But each stays on the course, or at the corner, that it's on by the courses as entered.
 - A crossing road moves with the corner that it's tied to. The margin of 0.05 ft goes by the courses as entered, either way around from that corner. Where both ways are within it, the nearer one counts, so a road that touches exactly by one way gets no line in the descriptions.
-- A crossing road is shifted with the nearest place where it meets the parcel, and bent to pass through the others, so its width can change a little. A corner of it that's within the margin of a parcel's corner, or of both courses there, goes to that corner.
+- A crossing road is shifted with the nearest place where it meets the parcel, and bent to pass through the others, so its width can change a little. A corner of it that's within the margin of a parcel's corner, or of two straight courses there, goes to that corner.
 - The margin goes by corners. A road that passes a corner and ends within the margin of the next course fronts on that stretch. One that meets both ends of a course, but bends away by more than the margin in between, doesn't lie along it.
+- Along a curve, a crossing road is measured where it lies after the margin has shifted it elsewhere.
 - Beyond the margin, the compass rule can still decide whether a road touches the parcel, if the gap is larger than the road's distance.
 - A road that would run into itself if it met the parcel everywhere within the margin, as one of 0.1 ft in width can, meets it only at the nearer places.
 - Boundary roads, wetlands and dividing lines have no margin. A wetland only moves with its corner.

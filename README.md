@@ -17,19 +17,31 @@ In a form, press Enter after each field.
 6. Press `t` and type `2 acres usable`. The line stops where the selected lot has 87,120 usable square feet.
 7. Press `4` to read the descriptions, and `w` to write them to farm-descriptions.txt in the working folder. `--out FILE` names another file.
 
+## Curves
+Any of the parcel's courses may be a circular curve, which turns right or left as you follow it:
+
+    N 400; curve right radius 500 arc 643.50 chord N 90 E 600; S 400; W 600
+
+Leave out the arc for the shorter one, or the chord for a curve that starts tangent to the course before. What's missing is worked out at once, and kept as though you'd typed it. You can also paste a curve as the descriptions word it. A curve is refused if it's a full circle or more, or if its chord is over 0.05 ft from the one that its radius and arc give. Ties, centerlines and wetlands are straight.
+
+The gap follows the chords, and all else goes by the arcs. Between its adjusted ends a curve keeps its radius, if its central angle is under 120° and that radius can span them, and otherwise it keeps its central angle. A dividing line may have one end on a curve or both, and `n` cuts a curve along its radius.
+
 ## A road that nearly meets the parcel
-A survey gives hundredths and seconds, so a crossing road (`c` on page 2) that's meant to meet the parcel seldom does so exactly. It's laid to meet the parcel wherever a corner of the parcel is **0.05 ft or less** from its edge, or a corner of its right-of-way is that near a course, whether clear or overlapping. Only the road moves, and the plan keeps its tie and centerline as you typed them. The descriptions name each road that needed this margin.
+A survey gives hundredths and seconds, so a crossing road (`c` on page 2) that's meant to meet the parcel seldom does so exactly. It's laid to meet the parcel wherever a corner of the parcel is **0.05 ft or less** from its edge, or a corner of its right-of-way is that near a straight course, whether clear or overlapping. Only the road moves, and the plan keeps its tie and centerline as you typed them. The descriptions name each road that needed this margin.
 
 A road that's farther off is measured where it lies. So beyond the margin, enter a road that's meant to follow the boundary as a boundary road (`r`).
+
+The margin applies at a curve's ends, as at any corner, but **not along a curve**. There the road is measured where it lies, and one that only touches the curve gives no frontage. Meeting both ends gives a whole course as frontage only if that course is straight. So enter a road that follows a curve as a boundary road too.
 
 ## How sure it is
 The measuring is in floating point and is only tested, so each proof starts from what was measured. The proofs don't rule out a panic.
 
 **Proved**
 - **Areas.** The areas in the schedule of lots add up exactly to the parent's, in whole square feet. Rounding moves a lot's area and its usable area by less than a square foot, and the usable area is never the larger.
-- **Corners.** The schedule gives a lot frontage on a road only if the lot touches the road's edge at two places at least 0.005 ft apart, and halfway between them. So a corner gives none. Where the edge lies, whether a lot touches a given place, and that it gets all the frontage that it should, are only tested.
+- **Corners.** The schedule gives a lot frontage on a road only if the lot touches the road's edge at two places at least 0.005 ft apart along it, and halfway between them. So a corner gives none. Where the edge lies, whether a lot touches a given place, and that it gets all the frontage that it should, are only tested.
 - **Roads move no land.** The parcel's outline, the lots' outlines and their total areas follow from the courses and the dividing lines alone, so no road or wetland changes them.
 - **The margin.** The descriptions have a line for each road that was marked as needing the margin when it was laid. Which roads are marked, and that no other gets a line, are only tested.
+- **Curves.** Once a curve's figures have been read, none of them is changed. It's accepted only if it's less than a full circle, and its chord is within 0.05 ft (and a millionth) of the one that its radius and arc give. With all three figures, it then always is. Working out a missing figure is only tested.
 - **Closure.** There are lots only if the measured gaps of the parcel and of every wetland are within your tolerance. An outline is called open only if its gap is outside the tolerance. Then it always is, unless it was already refused for too few courses or for its size. The descriptions say so whenever the parcel had a gap to adjust.
 - **Minimums.** A lot passes exactly when its reported usable area meets the minimum, and so does its reported frontage on some one road. A minimum of zero is always met. The verdict names just the minimums that the lot misses, each with the exact shortfall. The table's ✓ or ✗ and the descriptions' PASSES or FAILS agree with it. That each is put beside the right lot is only tested.
 - **The plan and its lots.** The lots that the screen and the descriptions are drawn from are always those of the current plan, after any change, undo or redo.
@@ -39,10 +51,12 @@ The measuring is in floating point and is only tested, so each proof starts from
 **Checked each time the program runs**
 - The lots' measured areas come to within a square foot of the parent's before they're rounded, so rounding can't hide missing land.
 - A position for a target area is accepted only if the lots that are made from its lines have exactly that area. It's proved that the form closes only after that check, and that the plan's lots then have that area too.
+- A plan's file is opened only if each curve's figures agree, and no road or wetland has a curve.
 - Saving is refused if another program has changed the plan's file, and the descriptions aren't written over that file.
 
 **Only tested**
 - Gaps, the compass rule, cutting lots, laying out roads, areas and frontage. Each lot's figures are compared with a separate model, on generated parcels that the compass rule has adjusted, with a boundary road, a bent crossing road and a wetland. Lots that come to a point at a road's bend are tried on those parcels too.
+- All measuring along curves. The model also checks generated parcels with curves of up to 270°, by taking each as a great many short sides. Each curved call is staked out there, and has to stay within 0.05 ft of the parent's curve. Roads and lines that just touch a curve, and the margin at its ends, are tried on examples.
 - That neither rounding nor the compass rule changes where a crossing road meets the parcel, if it's within the margin. Roads are tried along a course, past a corner, up to a course and inside two courses, on generated parcels that are typed as a deed would give them.
 - That a line doesn't jump as it's moved, and that a move can be taken back, on winding parcels.
 - That the search finds a target, for any area of a convex parcel and for the whole swing of a pivot. Where a lot forks, it can refuse one that the arrows could reach in the other arm.
