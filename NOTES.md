@@ -1,8 +1,8 @@
 # Notes
 
 ## Open questions
-- A curve's wording is read "up to the chord's distance". I took that to allow the descriptions' own endings after a curve, `along the parent's course 2` and `(course 2)`, which are skipped. A straight call with such an ending is still refused. Should it be read too?
-- A curve of 120° or more keeps its central angle, so its radius follows its chord. Near a full circle that magnifies the 0.05 ft that a chord may be off: `radius 50 arc 313.16` has a chord of 1.00, and with `1.04` it's laid with a radius of about 52. The lots' descriptions show that radius. Should such a curve be refused, or get a warning?
+- A remark "comes after the last distance". Some deeds give one of a curve's figures later, as in `radius 500 chord E 600 to a pin, an arc length of 2,498.09 feet`. Passing over that would silently lay another curve, so I refuse it, by the rule under "The outline". Should such a figure be read instead?
+- Any other figures in a remark are passed over, since `to a pin N 45 E 10 feet from an oak` is ordinary wording. So `N 100 to a stake, E 200`, with no separator, is one course, and only the gap shows it. Should a bearing and distance in a remark get a warning?
 
 ## Rules that must always hold
 1. The lot areas that I report add up exactly to the parent's, in whole square feet, and none is a square foot or more away from its true area.
@@ -16,11 +16,14 @@
 9. No road ever changes the parcel's outline or any lot's total area.
 10. A curve stays a curve: a lot's description gives each stretch as one curved call that, followed on the ground, lies on the parent's curve.
 11. A curve whose figures disagree is refused, and never silently corrected.
+12. A deed's wording gives the same plan as the same figures typed in the short form.
+13. Whatever was accepted before a deed's wording could be read is still read the same way.
 
 ## Other rules
 **The outline**
 - Bearings are in whole seconds and distances in hundredths of a foot. Decimal degrees are refused, since 45.3015 can also mean 45°30'15".
 - A course's distance can't start with a period, since `E.50` could mean 50 feet or half a foot.
+- A course is refused if its remark gives the arc or the chord that its curve left out, or if it's typed as straight and its remark says that it runs along a curve, and gives a radius. A remark may describe a curve that the course only runs `to`.
 - A course is at most 1,000,000 feet, and an outline stays within 500,000 feet of its first corner, so that areas can be measured to the square foot. It can't touch or cross itself.
 - A curve's chord is compared with the one that its radius and arc give before that's rounded. An arc or a chord that's worked out has the limits of one that's typed. A file with a curve that couldn't have been typed isn't opened.
 - A curve with no chord is tangent to the course before as that was entered. Course 1 has no course before, even in a closed outline.
