@@ -128,7 +128,7 @@ pub Course is Shown {
 // A saved plan has its bearings as a surveyor would write them.
 pub Bearing is FromText {
   fn read(text: Str) -> Bearing? {
-    bearing = read_bearing(text) catch _ { return none }
+    bearing = read_marked_bearing(text) catch _ { return none }
     bearing
   }
 }
@@ -185,11 +185,28 @@ fn cut_bearing(text: Str) -> (Bearing, Str) {
   (Quadrant { is_south: from is :south, angle, is_west: toward is :west }.bearing(), after)
 }
 
-pub fn read_bearing(text: Str) -> Bearing {
+fn read_marked_bearing(text: Str) -> Bearing {
   lower = text.lower_ascii()
   (bearing, rest) = cut_bearing(lower)
   if not rest.is_empty() { fail Mistake.bad_bearing }
   bearing
+}
+
+// Minutes become a prime, since an apostrophe could also be read as feet.
+const angle_words: List<(Text, Text)> = [("degree", "°"), ("minute", "′"), ("second", "\u{2033}")]
+
+// Puts marks in place of an angle's words, in some lower-case text.
+fn with_angle_marks(text: Str) -> Text {
+  var marked = copy text
+  for (word, mark) in angle_words {
+    for ending in ["s,", "s", ",", ""] { marked = marked.replace(word + ending, mark) }
+  }
+
+  marked
+}
+
+pub fn read_bearing(text: Str) -> Bearing {
+  read_marked_bearing(with_angle_marks(text.lower_ascii()))
 }
 
 // Removes the commas between a number's thousands. It's none if they're anywhere else, as in
@@ -219,7 +236,8 @@ fn read_course_distance(text: Str) -> Distance {
 }
 
 fn read_straight(text: Str) -> Course {
-  (bearing, rest) = cut_bearing(text)
+  marked = with_angle_marks(text)
+  (bearing, rest) = cut_bearing(marked)
   Course { bearing, distance: read_course_distance(rest) }
 }
 

@@ -159,3 +159,33 @@ test "no text in a curve makes the reader panic" (text: Text, at: u8) {
   split = at % (words.size + 1)
   _ = mistake_in("{words[..split].join(" ")} {text} {words[split..].join(" ")}")
 }
+
+test "words may stand for an angle's marks" {
+  typed = each(
+    "North 45 degrees 1 minute 15 seconds East",
+    "NORTH 45 DEGREES, 01 MINUTES, 15 SECONDS, EAST",
+    "N 45 degree,1' 15 second E",
+    "N 45° 1 minute, 15 E",
+    "n45degrees1minute15secondse",
+  )
+  expect "{read_bearing(typed)}" == `N 45°01'15" E`
+  expect tidied("{typed} 250") == `N 45°01'15" E 250.00`
+}
+
+test "an angle in words is refused as it is with marks" {
+  angle = each(
+    "45 degrees 60 minutes",
+    "45.5 degrees",
+    "45 degrees 30 seconds",
+    "90 degrees 0 minutes 1 second",
+    "30 minutes",
+    "45 30 15 minutes minutes",
+    "45° degrees",
+    "degrees",
+  )
+  expect mistake_in("N {angle} E 250") == :bad_angle
+}
+
+test "minutes aren't feet, though they share a mark" {
+  expect mistake_in(each("N 45 minutes", "N 45 E 30 minutes", "N 45 degrees 250")) == :bad_distance
+}

@@ -612,3 +612,9 @@ test "curves of any size, however far they're adjusted, can be divided, drawn an
   expect F64(desk.frontages().sum()).is_near(perimeter, 0.0051 * F64(desk.areas().size))
   expect desk.press("4").contains("PARENT PARCEL")
 }
+
+test "a line's bearing can be typed in words" {
+  var desk = desk_after("{enter_bow}{lots}n")
+  expect desk.press("bNorth 1 degree 1 minute 1 second East\r").contains(`N 01°01'01" E`)
+  expect desk.state.plan.value == desk_after("{enter_bow}{lots}nbN 1 1 1 E\r").state.plan.value
+}
