@@ -235,10 +235,15 @@ fn read_course_distance(text: Str) -> Distance {
   read_distance(text.trim_prefix(",").trim_end_chars(punctuation))
 }
 
+// A deed may have "a distance of" or "for a distance of" after a bearing.
+fn without_lead_in(text: Str) -> Str {
+  text.trim_start_chars(punctuation).trim_prefix("for ").strip_prefix("a distance of") else text
+}
+
 fn read_straight(text: Str) -> Course {
   marked = with_angle_marks(text)
   (bearing, rest) = cut_bearing(marked)
-  Course { bearing, distance: read_course_distance(rest) }
+  Course { bearing, distance: read_course_distance(without_lead_in(rest)) }
 }
 
 // Reads some of the parcel's courses, which will follow `before`.
@@ -257,8 +262,9 @@ fn read_list(text: Str, read_curve: fn(Str, Course?) -> Course fails Mistake) ->
   var courses = List<Course>()
   for piece in lower.split_in(ascii_set(";\r\n")) {
     if piece.is_blank() { continue }
+    call = piece.words().list().join(" ")
     course = {
-      if piece.contains("curve") { read_curve(piece, courses.last()) } else { read_straight(piece) }
+      if call.contains("curve") { read_curve(call, courses.last()) } else { read_straight(call) }
     } catch mistake {
       fail BadCourse { number: courses.size + 1, mistake }
     }

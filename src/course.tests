@@ -189,3 +189,23 @@ test "an angle in words is refused as it is with marks" {
 test "minutes aren't feet, though they share a mark" {
   expect mistake_in(each("N 45 minutes", "N 45 E 30 minutes", "N 45 degrees 250")) == :bad_distance
 }
+
+test "a distance may be introduced as a deed does it" {
+  bearing = each("N 90 E", "N. 90° E.", "North 90 degrees East", "due east")
+  typed = "{bearing}{each(" ", ", ")}{each("a distance of", "FOR  A\tDISTANCE OF")} 600 feet"
+  expect tidied(typed) == `N 90°00'00" E 600.00`
+  expect tidied("curve right radius 500 chord {typed}") == bow_curve
+}
+
+test "those words come once, and only between a bearing and its distance" {
+  typed = each(
+    "N 45 a distance of 250",
+    "N 45 E 2 a distance of 50",
+    "N 45 E for 250",
+    "N 45 E a distance of",
+    "N 45 E a distance of .50",
+    "N 45 E a distance of a distance of 250",
+    "curve right radius a distance of 500 chord E 600",
+  )
+  expect mistake_in(typed) == :bad_distance
+}

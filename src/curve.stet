@@ -110,7 +110,7 @@ const short_forms: List<(Text, Text)> = [
 ]
 
 fn read_figures(text: Str) -> Figures {
-  var short = copy without_source(text.words().list().join(" "))
+  var short = copy without_source(text)
   for (long_form, short_form) in short_forms { short = short.replace(long_form, short_form) }
   (before_chord, chord) = short.cut_text("chord")
   (before_arc, arc) = before_chord.cut_text("arc")
