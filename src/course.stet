@@ -1,6 +1,6 @@
 // The courses of a survey description, such as N 45°30'15" E 250.00, and how they're read and
 // written.
-part curve
+part curve, remark
 
 import json { Json }
 import math { tau }
@@ -262,8 +262,9 @@ fn read_list(text: Str, read_curve: fn(Str, Course?) -> Course fails Mistake) ->
   var courses = List<Course>()
   for piece in lower.split_in(ascii_set(";\r\n")) {
     if piece.is_blank() { continue }
-    call = piece.words().list().join(" ")
+    spaced = piece.words().list().join(" ")
     course = {
+      call = without_remark(spaced)
       if call.contains("curve") { read_curve(call, courses.last()) } else { read_straight(call) }
     } catch mistake {
       fail BadCourse { number: courses.size + 1, mistake }

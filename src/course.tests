@@ -209,3 +209,107 @@ test "those words come once, and only between a bearing and its distance" {
   )
   expect mistake_in(typed) == :bad_distance
 }
+
+const endings: List<Text> = [
+  "to an iron pin",
+  "along Route 9 to a 5/8 inch rod",
+  "to the point of beginning.",
+  "to a blazed larch",
+  "along the north line of the second lot",
+  "to a pin N 45 degrees E, a distance of 10 feet from an oak",
+  "along the curve of the creek to the radius point",
+  "along the arc of Route 9 to the end of the chord",
+  "along Mill Road to a curve to the left having a radius of 50 feet",
+  "along Peña’s wall",
+  "along dividing line A",
+  "(course 2)",
+  "to a stake (course 2).",
+  "(course 2), to a stake",
+]
+
+test "a remark or a course's number is passed over, whatever its words" {
+  call = each(
+    "N 45 30 E 250",
+    "due east 500",
+    "curve right radius 100 arc 157.08",
+    "curve right radius 500 chord North 90 degrees East, a distance of 600",
+    bow_call.trim_suffix(" feet"),
+  )
+  for unit in ["", ",", "'", " ft.", " feet", " feet,"] {
+    for ending in endings {
+      expect tidied("N 300; {call}{unit} {ending}; S 1") == tidied("N 300; {call}; S 1")
+    }
+  }
+}
+
+test "a remark doesn't excuse a distance that's missing or isn't in feet" {
+  rest = each(
+    "12 rods to a stake",
+    "250 feet 6 inches to a stake",
+    "250 feet, more or less, to a stake",
+    "along Mill Road 250 feet",
+    "to 250",
+    "(course 2)",
+    "250 (course 2) E 100",
+    "250 toward a stake",
+    "250 onto a ledge",
+    "250 alongside a wall",
+  )
+  expect mistake_in("{each("N 45 E", "due east")} {rest}") == :bad_distance
+}
+
+test "a remark before the bearing is refused" {
+  typed = each(
+    "thence along Mill Road N 45 E 250 feet",
+    "along Route 9 N 45 E 250 feet to a stake",
+    "(course 2) N 45 E 250",
+    "N 45 E 250;\nto the point of beginning.",
+  )
+  expect mistake_in(typed) == :bad_bearing
+}
+
+// The choices that a deed's writer has.
+data Wording { marks: [u8; 3], lead_in: u8, unit: u8, ending: u8?, is_in_capitals: Bool }
+
+fn chosen(choice: u8, options: [Text]) -> Text { options[choice % options.size] }
+
+fn Wording.call(self, bearing: Bearing, distance: Distance) -> Text {
+  var text = "{bearing}".replace("N", "North").replace("W", "West")
+  for place, (mark, word) in [("°", "degree"), ("'", "minute"), ("\"", "second")] {
+    options: List<Text> = [mark, " {word} ", " {word}s ", " {word}, ", " {word}s, "]
+    text = text.replace(mark, chosen(@marks[place], options))
+  }
+
+  text.add(chosen(@lead_in, ["", ",", ", a distance of", " for a distance of"]))
+  text.add(" {distance.text().with_commas()}{chosen(@unit, ["", "'", " ft", " feet", " feet,"])}")
+  if @ending is some(choice) { text.add(" {chosen(choice, endings)}") }
+  if @is_in_capitals { text.upper_ascii() } else { text }
+}
+
+test "any courses are read from a deed's wording as from the short form" (
+  calls: List<(Bearing, Distance, Wording)>,
+) {
+  var deed = "N 1", short = "N 1"
+  for (bearing, distance, wording) in calls {
+    deed.add(" thence {wording.call(bearing, distance)}")
+    short.add("; {bearing} {distance}")
+  }
+
+  expect read_courses(deed) == read_courses(short)
+  expect read_straight_courses(deed) == read_courses(short)
+}
+
+test "so is any chord" (bearing: Bearing, feet: WholeFeet, wording: Wording) {
+  opening = "along a curve to the left having a radius of 1,000 feet, and a chord of"
+  expect read_courses("{opening} {wording.call(bearing, Feet(feet))}")
+    == read_courses("curve left radius 1000 chord {bearing} {feet}")
+}
+
+test "no text after \"to\" changes a course" (course: Course, text: Text) {
+  remark = text.lower_ascii().split_in(ascii_set(";\r\n")).join(" ").replace("thence", " ")
+  expect read_courses("{course} to {remark}") == [course]
+}
+
+test "a curve's number may still be cut short" {
+  expect tidied("{bow_call} {each("(course 2", "(course )", "(course \t 2)\t")}") == bow_curve
+}

@@ -110,7 +110,7 @@ const short_forms: List<(Text, Text)> = [
 ]
 
 fn read_figures(text: Str) -> Figures {
-  var short = copy without_source(text)
+  var short = copy text
   for (long_form, short_form) in short_forms { short = short.replace(long_form, short_form) }
   (before_chord, chord) = short.cut_text("chord")
   (before_arc, arc) = before_chord.cut_text("arc")
@@ -122,12 +122,4 @@ fn read_figures(text: Str) -> Figures {
     arc: arc.map(typed => read_course_distance(typed)),
     chord: chord.map(typed => read_straight(typed)),
   }
-}
-
-// A call in the descriptions ends by naming the parent's course.
-fn without_source(call: Str) -> Str {
-  unnumbered = call.trim_suffix(")").trim_end_chars(digits)
-  unnumbered.strip_suffix(" along the parent's course ")
-    else unnumbered.strip_suffix(" (course ")
-    else call
 }

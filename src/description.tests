@@ -188,7 +188,7 @@ fn expect_to_go_around(part: Str, lot: Lot, layout: Layout) {
 // A lot's calls, after its tie if it has one.
 fn courses_in(part: Str) -> List<Course> {
   calls = part.lines().filter(line => line.starts_with("  thence"))
-  courses(calls.map(call => call.cut_text(" feet along ").0.cut_text(" feet to ").0).join(";"))
+  courses(calls.join("\n"))
 }
 
 fn followed_by(call: Str, layout: Layout) -> geometry.Segment {
@@ -307,9 +307,7 @@ test "a lot's own closure is what its calls give when they're entered as a parce
   line = each(line_at(123, 100, 7), line_at(300, 470, 85))
   text = described(Plan { courses: courses(samples.bow), lines: [line] })
   for part in text.split_text("\nLOT ")[1..] {
-    calls = part.lines()
-      .filter(call => call.contains(" feet along "))
-      .map(call => call.cut_text(" feet along ").0)
+    calls = part.lines().filter(call => call.contains(" feet along "))
     expect part.contains("As written, this {outline.measure_closure(courses(calls.join(";")))}.")
   }
 }
