@@ -618,3 +618,71 @@ test "a line's bearing can be typed in words" {
   expect desk.press("bNorth 1 degree 1 minute 1 second East\r").contains(`N 01°01'01" E`)
   expect desk.state.plan.value == desk_after("{enter_bow}{lots}nbN 1 1 1 E\r").state.plan.value
 }
+
+test "a deed's wording gives the same plan as the short form" {
+  deed = [
+    "thence North 10 degrees East, a distance of 400.00 feet to an iron pin;",
+    "thence South 75 degrees 30 minutes East 600.00 feet along Mill Road to a 5/8 inch rod;",
+    "thence South 5 degrees West for a distance of 250.00 feet, to a stone;",
+    "thence S 70 W 300 along Route 9;",
+    "THENCE N 70 W 300 FT TO A STAKE;",
+    "thence North 85 degrees, 16 minutes, 23 seconds West 64.96 feet to the point of beginning.",
+  ]
+  var desk = desk_after("a{deed.join(" ")}\r")
+  expect desk.state.plan.value == desk_after("a{samples.lopsided}\r").state.plan.value
+  expect desk.press("").contains("0.004 ft") and desk.press("").contains("228,393 sq ft")
+}
+
+// A new plan, with the calls from one part of the descriptions pasted in.
+fn desk_with_calls(part: Str) -> Desk {
+  calls = part.lines().filter(line => line.starts_with("  thence"))
+  desk_after("a\x1b[200~{calls.join("\r")}\x1b[201~\r")
+}
+
+test "the descriptions' calls can be pasted back with their endings" {
+  divided = desk_after("{enter_bow}{lots}n").state
+  text = description.lines(divided.plan.value, divided.plat.layout()).join("\n")
+  parts = text.split_text("\nLOT ")
+  expect parts[0].contains("(course 1);") and parts[1].contains("along dividing line A;")
+
+  var parent = desk_with_calls(parts[0]), west = desk_with_calls(parts[1])
+  expect parent.state.plan.courses == samples.courses(samples.bow)
+  expect parent.press("").contains("280,875 sq ft")
+  expect west.state.plan.courses.size == 4
+  expect west.press("").contains("0.002 ft") and west.press("").contains("140,438 sq ft")
+}
+
+test "a tangent curve may have a remark, as may its neighbors" {
+  desk = desk_after(
+    "aN 300 to a stake; curve right radius 100 arc 157.08 feet to a blazed larch; due east 500 feet along the north line of the town lot; S 400; W 600\r"
+  )
+  expect "{desk.state.plan.courses[1]}".ends_with(`chord N 45°00'00" E 141.42`)
+  expect desk.areas() == [237_853]
+}
+
+test "ties, centerlines and wetlands take a deed's wording" {
+  tie = "N 75 feet to a nail; W 100 feet to the point of beginning"
+  centerline = "due east, a distance of 800 feet along the old wall"
+  var desk = desk_after("{enter_bow}{features}cLane\r2\r{tie}\r{centerline}\r50\r")
+  expect desk.usable() == [266_194] and desk.frontages() == [435.89]
+
+  bog = "North 0 degrees East 90 along a curved bank; {centerline}; S 90; W 800 (course 4)"
+  _ = desk.press("wBog\r1\r{tie}\r{bog}\r")
+  short = "cLane\r2\rN 75; W 100\rE 800\r50\rwBog\r1\rN 75; W 100\rN 90; E 800; S 90; W 800\r"
+  expect desk.state.plan.features.size == 2
+  expect desk.state.plan.value == desk_after("{enter_bow}{features}{short}").state.plan.value
+}
+
+test "wording that's refused says which part is wrong, and changes nothing" {
+  (call, reason) = each(
+    ("N 45 degrees 60 minutes E 250", "An angle is"),
+    ("N 45.5 degrees E 250", "An angle is"),
+    ("N 45 degrees 30 seconds E 250", "An angle is"),
+    ("N 45 E 12 rods to a stake", "A distance is"),
+    ("N 45 E 250 feet 6 inches to a stake", "A distance is"),
+    ("thence along Mill Road N 45 E 250 feet", "Write a bearing"),
+  )
+  var desk = desk_after(enter_bow)
+  before = copy desk.state.plan.value
+  expect desk.press("a{call}\r").contains(reason) and desk.state.plan.value == before
+}
