@@ -38,6 +38,7 @@ pub type Mistake =
   | no_course_before
   | out_of_range(Feet)
   | not_straight
+  | figure_in_remark
 
 pub fn Mistake.message(self) -> Text {
   match self {
@@ -58,6 +59,8 @@ pub fn Mistake.message(self) -> Text {
     :out_of_range(feet) =>
       "The figure that's left out would be {feet}, and a distance is 0.01 to 1,000,000 feet."
     :not_straight => "This has to be straight. Only the parcel's courses may be curves."
+    :figure_in_remark =>
+      "A curve's figures go before any remark, as in curve right radius 500 chord E 600 to a pin."
   }
 }
 

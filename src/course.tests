@@ -313,3 +313,16 @@ test "no text after \"to\" changes a course" (course: Course, text: Text) {
 test "a curve's number may still be cut short" {
   expect tidied("{bow_call} {each("(course 2", "(course )", "(course \t 2)\t")}") == bow_curve
 }
+
+test "a remark can't hide one of its own curve's figures" {
+  typed = each(
+    "curve right radius 500 chord E 600 to a pin, an arc length of 2,498.09 feet",
+    "curve right radius 500 chord E 600 along an arc of 650 feet",
+    "curve right radius 500 arc 643.50 to a pin, chord due east 600",
+    "curve right radius 500 arc 643.50 to a pin (chord: N90°E, 600)",
+    "curve right radius 500 arc 643.50 along Mill Road, the chord of which bears North 9 East 600",
+    "E 600 along a curve to the right having a radius of 500 feet",
+    "E 600 along the arc of said curve, radius 500, to a pin",
+  )
+  expect mistake_in("N 400; {typed}") == :figure_in_remark
+}
