@@ -202,6 +202,7 @@ const angle_words: List<(Text, Text)> = [("degree", "°"), ("minute", "′"), ("
 fn with_angle_marks(text: Str) -> Text {
   var marked = copy text
   for (word, mark) in angle_words {
+    if not marked.contains(word) { continue }
     for ending in ["s,", "s", ",", ""] { marked = marked.replace(word + ending, mark) }
   }
 

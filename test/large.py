@@ -1,8 +1,9 @@
 #!/usr/bin/env python3
 """Types a parcel of 2,000 courses into the built program, divides it into 64 lots, and checks the
 descriptions that come out with arithmetic of its own. It does so once with straight courses, and
-once with curves."""
+once with curves. Then it pastes each parent's calls back, worded as a deed."""
 import fcntl
+import json
 import math
 import os
 import pty
@@ -66,7 +67,8 @@ def type_until(terminal, keys, expected):
     print(f"{time.monotonic() - started:.2f} s until {expected}")
 
 
-def descriptions(name, is_curved):
+def run(name, steps):
+    """Each step is some keys and what they should show."""
     terminal, child_side = pty.openpty()
     fcntl.ioctl(child_side, termios.TIOCSWINSZ, struct.pack("HHHH", 50, 160, 0, 0))
     command = [os.environ["PROGRAM"], f"{name}.json"]
@@ -76,18 +78,37 @@ def descriptions(name, is_curved):
 
     try:
         type_until(terminal, "", "Courses")
-        type_until(terminal, f"a{star(2000, 20_000, is_curved)}\r", "compass rule")
-        type_until(terminal, "2rRing Road\r1\r2000\r\r\r", "of the boundary")
-        type_until(terminal, f"wGreat Bog\r1\rS 5000\r{star(500, 12_000)}\r", "of the parcel")
-        type_until(terminal, "3nt500,000,000 usable\r", "500,000,000")
-        type_until(terminal, "\t" + "n\t" * 62 + "m1 acre\r150\r", "Needs")
-        type_until(terminal, "4w", "The descriptions are in")
+        for keys, expected in steps:
+            type_until(terminal, keys, expected)
         type_until(terminal, "q", "\x1b[?1049l")
         assert program.wait(60) == 0
     finally:
         program.kill()
 
+
+def saved_courses(name):
+    return json.load(open(f"{name}.json", encoding="utf-8"))["courses"]
+
+
+def descriptions(name, is_curved):
+    steps = [
+        (f"a{star(2000, 20_000, is_curved)}\r", "compass rule"),
+        ("2rRing Road\r1\r2000\r\r\r", "of the boundary"),
+        (f"wGreat Bog\r1\rS 5000\r{star(500, 12_000)}\r", "of the parcel"),
+        ("3nt500,000,000 usable\r", "500,000,000"),
+        ("\t" + "n\t" * 62 + "m1 acre\r150\r", "Needs"),
+        ("4w", "The descriptions are in"),
+    ]
+    run(name, steps)
     return open(f"{name}-descriptions.txt", encoding="utf-8").read()
+
+
+def as_deed(description):
+    deed = "\r".join(re.findall(r"thence .*", description))
+    for mark, word in [("°", "degrees,"), ("'", "minutes,"), ('"', "seconds")]:
+        deed = deed.replace(mark, f" {word} ")
+    deed = re.sub(r" ([EW]) (\S+ feet)", r" \1, a distance of \2 along Route 9 to a larch", deed)
+    return f"\x1b[200~{deed}\x1b[201~"
 
 
 for name, is_curved in [("straight", False), ("curved", True)]:
@@ -97,3 +118,6 @@ for name, is_curved in [("straight", False), ("curved", True)]:
     for lot in lots:
         # Rounding a course to a second moves a far corner, but by less than this.
         assert math.isclose(enclosed_area(lot), number_after("Area:", lot), rel_tol=1e-4), lot
+
+    run(f"{name}-deed", [(f"a{as_deed(parent)}\r", "compass rule")])
+    assert saved_courses(f"{name}-deed") == saved_courses(name)
