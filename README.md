@@ -17,6 +17,21 @@ In a form, press Enter after each field.
 6. Press `t` and type `2 acres usable`. The line stops where the selected lot has 87,120 usable square feet.
 7. Press `4` to read the descriptions, and `w` to write them to farm-descriptions.txt in the working folder. `--out FILE` names another file.
 
+## A deed's wording
+Wherever you enter courses, you can word them as a deed does, in capitals or not. The plan is the same as for the short form.
+
+    thence North 45 degrees 30 minutes East, a distance of 250.00 feet to an iron pin
+
+- `degrees`, `minutes` and `seconds`, or their singulars, may stand for their marks, each with or without a comma after it. That goes for a dividing line's bearing too.
+- `a distance of` or `for a distance of` may come between a bearing and its distance.
+- After its last distance, and any unit or comma, a course may have a remark that begins with the word `to` or `along`, such as `along Route 9 to a stone`. It's passed over, and isn't kept. So is `(course 2)`, so you can paste the descriptions' calls back.
+
+The limits:
+- A semicolon, a line break or `thence` always starts another course, even in a remark. So join a call that runs over two lines, and paste only the calls, without lines such as `Beginning at a stone`.
+- Distances are in feet alone, and numbers are in figures. Rods, inches, decimal degrees, `deg.`, and `more or less` before the remark are refused. So is a remark that comes before the bearing, or between it and the distance.
+- **A remark runs to the end of its course.** `N 100 to a stake, E 200` is one course, since nothing separates the two.
+- A curve's figures go before the remark. A course is refused if its remark gives the arc or chord that it left out, as in `to a pin, an arc length of 643.50`. So is a straight one that goes `along a curve having a radius of 500`. That check knows only the usual phrases, so look over each curve in the list.
+
 ## Curves
 Any of the parcel's courses may be a circular curve, which turns right or left as you follow it:
 
@@ -24,7 +39,7 @@ Any of the parcel's courses may be a circular curve, which turns right or left a
 
 Leave out the arc for the shorter one, or the chord for a curve that starts tangent to the course before. What's missing is worked out at once, and kept as though you'd typed it. You can also paste a curve as the descriptions word it. A curve is refused if it's a full circle or more, or if its chord is over 0.05 ft from the one that its radius and arc give. Ties, centerlines and wetlands are straight.
 
-The gap follows the chords, and all else goes by the arcs. Between its adjusted ends a curve keeps its radius, if its central angle is under 120° and that radius can span them, and otherwise it keeps its central angle. A dividing line may have one end on a curve or both, and `n` cuts a curve along its radius.
+The gap follows the chords, and all else goes by the arcs. Between its adjusted ends a curve keeps its radius, if its central angle is under 120° and that radius can span them, and otherwise it keeps its central angle. Then **its radius follows its chord**, which matters near a full circle: `radius 50 arc 313.16` has a chord of 1.00, and with a chord of 1.04 it's laid with a radius of about 52. The lots' descriptions show that radius. A dividing line may have one end on a curve or both, and `n` cuts a curve along its radius.
 
 ## A road that nearly meets the parcel
 A survey gives hundredths and seconds, so a crossing road (`c` on page 2) that's meant to meet the parcel seldom does so exactly. It's laid to meet the parcel wherever a corner of the parcel is **0.05 ft or less** from its edge, or a corner of its right-of-way is that near a straight course, whether clear or overlapping. Only the road moves, and the plan keeps its tie and centerline as you typed them. The descriptions name each road that needed this margin.
@@ -62,6 +77,7 @@ The measuring is in floating point and is only tested, so each proof starts from
 - That the search finds a target, for any area of a convex parcel and for the whole swing of a pivot. Where a lot forks, it can refuse one that the arrows could reach in the other arm.
 - That a valid form is accepted, and that `n` divides any sizable lot.
 - The rest of the descriptions. Each is followed around its lot's corners in order, and the area, usable area, frontage and verdict under it are read back and checked.
+- That a deed's wording gives the same courses as the short form, on generated calls, and that the descriptions' calls can be pasted back.
 - Reading what's typed, drawing the screen (including its notice of an adjustment), undo, and what's saved and when.
 
 NOTES.md has the open questions, and the choices that were made where the spec is silent.
