@@ -49,19 +49,19 @@ A road that's farther off is measured where it lies. So beyond the margin, enter
 The margin applies at a curve's ends, as at any corner, but **not along a curve**. There the road is measured where it lies, and one that only touches the curve gives no frontage. Meeting both ends gives a whole course as frontage only if that course is straight. So enter a road that follows a curve as a boundary road too.
 
 ## How sure it is
-The measuring is in floating point and is only tested, so each proof starts from what was measured. The proofs don't rule out a panic.
+Each proof starts from the figures that were read from your typing, the outlines that were drawn from them, and what was measured on those. The reading, drawing and measuring are only tested, so a proved rule can still be applied to a wrong outline. REVIEWS.md has cases where it is. The proofs don't rule out a crash.
 
 **Proved**
-- **Areas.** The areas in the schedule of lots add up exactly to the parent's, in whole square feet. Rounding moves a lot's area and its usable area by less than a square foot, and the usable area is never the larger.
-- **Corners.** The schedule gives a lot frontage on a road only if the lot touches the road's edge at two places at least 0.005 ft apart along it, and halfway between them. So a corner gives none. Where the edge lies, whether a lot touches a given place, and that it gets all the frontage that it should, are only tested.
+- **Areas.** The lots' areas add up exactly to the parent's, in whole square feet. Rounding moves a lot's area and its usable area by less than a square foot, and the usable area is never the larger.
+- **Corners.** A corner gives no frontage: a lot has some only if its outline touches the road's edge at two places at least 0.005 ft apart, and halfway between them. This doesn't prove that there's land behind that stretch, since a strip of no width counts too. Finding where they touch, and the length of the frontage, are only tested.
 - **Roads move no land.** The parcel's outline, the lots' outlines and their total areas follow from the courses and the dividing lines alone, so no road or wetland changes them.
 - **The margin.** The descriptions have a line for each road that was marked as needing the margin when it was laid. Which roads are marked, and that no other gets a line, are only tested.
-- **Curves.** Once a curve's figures have been read, none of them is changed. It's accepted only if it's less than a full circle, and its chord is within 0.05 ft (and a millionth) of the one that its radius and arc give. With all three figures, it then always is. Working out a missing figure is only tested.
-- **Closure.** There are lots only if the measured gaps of the parcel and of every wetland are within your tolerance. An outline is called open only if its gap is outside the tolerance. Then it always is, unless it was already refused for too few courses or for its size. The descriptions say so whenever the parcel had a gap to adjust.
-- **Minimums.** A lot passes exactly when its reported usable area meets the minimum, and so does its reported frontage on some one road. A minimum of zero is always met. The verdict names just the minimums that the lot misses, each with the exact shortfall. The table's ✓ or ✗ and the descriptions' PASSES or FAILS agree with it. That each is put beside the right lot is only tested.
-- **The plan and its lots.** The lots that the screen and the descriptions are drawn from are always those of the current plan, after any change, undo or redo.
+- **Curves.** A curve is accepted only if it's less than a full circle, and its chord is within 0.05 ft of the one that its radius and arc give. If all three figures have been read and they pass that check, it's always accepted. Accepting it changes none of your figures, though it may be laid with another radius, as "Curves" explains above. Working out a missing figure is only tested.
+- **Closure.** There are lots only if the measured gaps of the parcel and of every wetland are within your tolerance. An outline with enough courses, and within the size limit, is refused for its gap if that's outside the tolerance, and never otherwise. Whenever the parcel had a gap, the descriptions say that it was adjusted.
+- **Minimums.** A lot passes if both its reported usable area and its longest reported frontage on one road meet your minimums, and otherwise it fails. A minimum of zero is always met. The verdict names just the minimums that the lot misses, each with the exact shortfall. The table's ✓ or ✗ and the descriptions' PASSES or FAILS agree with it. That each is put beside the right lot is only tested.
+- **The plan and its lots.** The lots that the screen and the descriptions are drawn from are always those of the current plan, after any change, undo or redo. That doesn't cover the descriptions' file, which is as of your last `w`.
 - **Refusals.** A refused target, like any refused form, leaves the plan, the lots and the undo history as they were. A target that's accepted changes nothing in the plan but its lines.
-- **Files.** A plan counts as saved only after its write has succeeded. If reading the plan's file fails, it's taken for a new plan only when the file is missing.
+- **Files.** A plan counts as saved only after its write has succeeded. If the plan's file can't be read, a new plan is started only when the file is missing. That a damaged file is refused and left alone is only tested.
 
 **Checked each time the program runs**
 - The lots' measured areas come to within a square foot of the parent's before they're rounded, so rounding can't hide missing land.
@@ -80,4 +80,4 @@ The measuring is in floating point and is only tested, so each proof starts from
 - That a deed's wording gives the same courses as the short form, on generated calls, and that the descriptions' calls can be pasted back.
 - Reading what's typed, drawing the screen (including its notice of an adjustment), undo, and what's saved and when.
 
-NOTES.md has the open questions, and the choices that were made where the spec is silent.
+NOTES.md has the open questions, and the choices that were made where the spec is silent. REVIEWS.md has the known bugs.
