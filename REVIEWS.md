@@ -41,3 +41,28 @@ These are stated gaps, or could be meant. I tried each, and each could hurt a us
 5. **Should quitting check the files?** Delete the plan's file after the last change, and press `q`. The exit code is 0, and the work is gone. And if a line is moved after `w`, the descriptions' file keeps the old lots, with no reminder. `--out` also replaces another plan's file without asking.
 6. **Should two courses be enough when one is a curve?** The half circle `curve right radius 100 chord E 200; W 200` "needs at least three courses". The program itself describes such a lot, when a line has both ends on one curve.
 7. **Should a changed radius get a warning?** It's settled that near a full circle the radius follows the chord, but the compass rule changes the chord too. `N 400.2; E 600; S 200; curve left radius 50 arc 313.16 chord S 1; S 199; W 600` closes within tolerance, and is laid with a radius of 51.39. It has 364 sq ft less than with `N 400`.
+
+## 2027-01-08, at b64249e
+I drove the built program through a terminal, looking where the review above didn't. The code hasn't changed since, so its bugs are still open. There was no panic, hang or lost work.
+- 50,000 right-angled parcels with roads, turned to any bearing, against a model that counts cells. Two in three had a gap or a tie that was off by a few hundredths. All agreed that had one crossing road, or exact figures. Of the other 8,200, with two crossing roads, 277 differed. The few that I read had roads whose edges meet or coincide, and bug 1 is a plain case of that.
+- 4,000 sessions that change courses and roads under existing lines, with mouse clicks. Reopening, and undoing and redoing everything, gave the same plan and descriptions. For about 1,000 of them I pasted each lot's calls back, and all were read.
+- 5,000 targets that the arrows had reached, among up to five lines. Two were refused, both a square foot short at the very end of a swing.
+- 1,000 plans saved by the versions before curves and before a deed's wording. All kept their descriptions.
+- Odd file names and `--out`, pasted tabs and unusual line breaks, full forms, and screens from 1 by 1 up. With 2,000 courses and a 1,000-course road, a key took up to 0.25 s.
+
+### Bugs
+**1. A small gap in the parcel pulls a junction apart, so that a street's mouth counts as frontage and a lot passes.**
+
+Enter `N 400; E 600; S 400.01; W 600`, which closes to 1 in 200,001. Add two 50 ft crossing roads, both from corner 1: Main, with the tie `W 50` and the centerline `E 700`, and Side, with the tie `N 25; E 300` and the centerline `N 375`. Give the minimums `0` and `575`.
+
+- Right: 550 ft on Main, and the lot fails. As typed, Side starts exactly on Main's north edge, and NOTES.md says "The mouth of a crossing road isn't frontage on the road that it meets." The program says just that with `S 400` for `S 400.01`.
+- Seen: `Frontage: 600.00 feet on Main` and `PASSES` (rule 4). The descriptions tell of the compass rule, but name neither road as moved.
+
+The same happens with Side from corner 2, the tie `E 300; N 50` and the centerline `S 425`. It also happens to roads side by side. In place of Side, lay a 30 ft road from corner 2, with the tie `S 360; W 50` and the centerline `E 700`. That covers all of Main's north edge, yet the lot has 600 ft on Main. With `S 400` it has none.
+
+### For the owner to decide
+1. **Should two roads have the margin with each other?** In bug 1, with `S 400` and Side's centerline `N 374.99`, Side is laid to meet course 2. That takes it off Main, which it met exactly, and the lot again passes with 600 ft.
+2. **Should a sharp bend come to a point?** On `N 400; E 600; S 400; W 600`, lay a 50 ft road from corner 2, with the tie `E 300; N 800` and the centerline `S 700; N 10 E 700`. The centerline stays 100 ft clear of the parcel, but the outside of its bend reaches in. It gives 374.37 ft of frontage and takes 3,042 usable sq ft. Neither README.md nor NOTES.md gives a bend's shape.
+3. **Should a road spread over the courses that replace its own?** On that rectangle, with a boundary road on course 2, press `e` on that course and cut out a house lot: `E 200; S 100; E 200; N 100; E 200`. With no warning the road runs around the notch, and gives 800 ft where 400 are left. Entering the two real stretches takes two roads, which aren't added together, so the lot then fails a minimum of 300.
+4. **Should a pasted no-break space count as a space?** `N 45 E 250 feet` is refused with one after `N` or `250`, and nothing on the screen shows why. `250′` and `250’` are refused too, though those marks are read as minutes.
+5. **Should a reopened plan select a lot that's beside its line?** On the rectangle, press `n`, `n`, then `b` with `N`, and quit. On reopening, `t` offers to slide line A for lot 1, which it doesn't touch, and refuses `100000` without saying so.
