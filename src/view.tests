@@ -4,6 +4,7 @@ import ./geometry
 import ./plan { Plan }
 import ./road
 import ./samples
+import ./surveys
 
 const up = "\x1b[A"
 const down = "\x1b[B"
@@ -686,4 +687,19 @@ test "wording that's refused says which part is wrong, and changes nothing" {
   var desk = desk_after(enter_bow)
   before = copy desk.state.plan.value
   expect desk.press("a{call}\r").contains(reason) and desk.state.plan.value == before
+}
+
+const enter_oblong = "a{surveys.oblong}\r"
+
+test "a road on one course is still on one when its first course is corrected" {
+  desk = desk_after("{enter_oblong}{features}{enter_mill_road}e\r{clear_field}3\r\r\r\r")
+  expect desk.frontages() == [400]
+}
+
+test "a road on several courses opens with its last one" {
+  (first, last, feet): (Int, Int, course.Feet) = each((2, 3, 1000), (3, 2, 2000))
+  var desk = desk_after("{enter_oblong}{features}rMill Road\r{first}\r{last}\r\r\r")
+  expect one_line(desk.press("e")).contains("Last course {last} ")
+  _ = desk.press("\r\r\r\r\r")
+  expect desk.state.form is none and desk.frontages() == [feet]
 }
