@@ -703,3 +703,22 @@ test "a road on several courses opens with its last one" {
   _ = desk.press("\r\r\r\r\r")
   expect desk.state.form is none and desk.frontages() == [feet]
 }
+
+test "correcting any field of a road or a wetland is the same as typing it that way at first" {
+  (key, typed, corrections): (Str, List<Text>, List<Text>) = each(
+    ("r", ["Elm", "2", "", "", ""], ["Oak", "1", "4", "10", "300"]),
+    ("r", ["Elm", "2", "3", "5", "350"], ["Oak", "3", "", "", ""]),
+    ("c", ["Elm", "1", "", "E 700", "50"], ["Oak", "2", "N 9", "N 45 E 99", "30"]),
+    ("w", ["Bog", "1", "N 9", samples.rectangle], ["Fen", "2", "", samples.horseshoe]),
+  )
+  opening = "{enter_oblong}{features}{key}"
+  for field, correction in corrections {
+    var values = copy typed
+    values[field] = correction
+    keys = "{"\r".repeat(field)}{clear_field}{correction}{"\r".repeat(typed.size - field)}"
+    corrected = desk_after("{opening}{typed.join("\r")}\re{keys}").state
+    expect corrected.form is none and corrected.plan.features.size == 1
+    expect corrected.plan.features
+      == desk_after("{opening}{values.join("\r")}\r").state.plan.features
+  }
+}
