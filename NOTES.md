@@ -43,6 +43,7 @@
 - A lot on both sides of a crossing road, or around its end, counts only the longest side. The mouth of a crossing road isn't frontage on the road that it meets. Wet land along a road is still frontage.
 - Once a road is laid, a lot touches it where it's within a millionth of a foot of it. A contact of less than 0.005 ft counts as a corner. A crossing road that overlaps a curve by no more than that millionth only touches it.
 - A boundary road's start and end are measured along the adjusted courses. But each stays on the course, or at the corner, that it's on by the courses as entered.
+- A boundary road on one course opens for editing with its last course blank, so changing its first course moves it.
 - A crossing road moves with the corner that it's tied to. The margin of 0.05 ft goes by the courses as entered, either way around from that corner. Where both ways are within it, the nearer one counts, so a road that touches exactly by one way gets no line in the descriptions.
 - A crossing road is shifted with the nearest place where it meets the parcel, and bent to pass through the others, so its width can change a little. A corner of it that's within the margin of a parcel's corner, or of two straight courses there, goes to that corner.
 - The margin goes by corners. A road that passes a corner and ends within the margin of the next course fronts on that stretch. One that meets both ends of a course, but bends away by more than the margin in between, doesn't lie along it.

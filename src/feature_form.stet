@@ -61,8 +61,10 @@ fn traverse_values(traverse: Traverse) -> List<Text> {
 }
 
 fn stretch_values(stretch: Stretch) -> List<Text> {
+  // A blank follows the first course, if she changes that.
+  last = if stretch.last == stretch.first { "" } else { "{stretch.last + 1}" }
   to = if stretch.to is some(feet) { "{feet}" } else { "" }
-  ["{stretch.first + 1}", "{stretch.last + 1}", "{stretch.from}", to]
+  ["{stretch.first + 1}", last, "{stretch.from}", to]
 }
 
 fn courses_text(courses: [Course]) -> Text { courses.map(each => "{each}").join("; ") }
