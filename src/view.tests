@@ -722,3 +722,46 @@ test "correcting any field of a road or a wetland is the same as typing it that 
       == desk_after("{opening}{values.join("\r")}\r").state.plan.features
   }
 }
+
+// The screen after a call is refused as the oblong's course 2.
+fn refusal_as_course_2(call: Str) -> Text {
+  var desk = desk_after(enter_oblong)
+  screen = one_line(desk.press("{up}{up}e{clear_field}\x1b[200~{call}\x1b[201~\r"))
+  expect desk.state.plan.value == Plan { courses: samples.courses(surveys.oblong) }
+  screen
+}
+
+test "a remark that speaks of the course's own curve is refused" {
+  call = each(
+    "E 600 feet to an iron pin along a curve to the right having a radius of 500 feet",
+    "E 600 feet along the road to Salem on a curve having a radius of 500 feet",
+    "E 600 feet along a 500 foot radius curve to the right",
+    "E 600 feet along the arc of a circle having a radius of 500 feet",
+    "E 600 feet along a curve to the right",
+    "curve right radius 500 chord E 600 along the arc for a distance of 2,498.09 feet",
+    "curve right radius 500 chord E 600 to a pin, an arc length of 2,498.09 feet",
+    "curve right radius 500 chord E 600 to a pin, a central angle of 286 degrees",
+    "curve right radius 500 arc 643.50 feet to a pin, the long chord of said curve bears N 90 E 600 feet",
+    "curve right radius 500 arc 643.50 chord E 600 to a pin, an arc length of 700 feet",
+  )
+  screen = refusal_as_course_2(each(call, call.upper_ascii()))
+  expect screen.contains("Put the curve's figures first") and screen.contains("delete the remark")
+}
+
+test "a remark may name the curve that comes next, or a landmark" {
+  (call, area) = each(
+    (
+      "curve right radius 500 chord E 600 to the beginning of a curve having an arc length of 100 feet",
+      280_875,
+    ),
+    ("E 600 feet to a point on a curve", 240_000),
+    ("E 600 feet to the beginning of a curve having a radius of 500 feet", 240_000),
+    ("E 600 feet to a point of curvature", 240_000),
+    ("E 600 feet to a blazed larch", 240_000),
+    ("E 600 feet to a pin N 45 E 10 feet from an oak", 240_000),
+    ("E 600 feet to the N 1/4 corner of Section 12", 240_000),
+    ("E 600 feet along East 5th Street", 240_000),
+  )
+  desk = desk_after("aN 400; {call}; S 400; W 600\r")
+  expect desk.state.form is none and desk.areas() == [area]
+}
