@@ -326,3 +326,51 @@ test "a remark can't hide one of its own curve's figures" {
   )
   expect mistake_in("N 400; {typed}") == :figure_in_remark
 }
+
+// What a remark is made of, and what each part means to a surveyor.
+type Meaning = landmark | route | next_curve | curve
+
+const openings: List<(Text, Meaning)> = [
+  ("to an iron pin", :landmark),
+  ("to a point on a curved wall", :landmark),
+  ("along the road to Salem", :route),
+  ("to the beginning of a curve", :next_curve),
+  ("to a point on a curve", :next_curve),
+  ("to the end of a curve", :curve),
+  ("along a curve", :curve),
+]
+
+const phrases: List<(Text, Meaning)> = [
+  ("by a larch", :landmark),
+  ("at a point of curvature", :landmark),
+  ("near San Miguel Arcángel", :landmark),
+  ("at an angle in the central wall", :landmark),
+  ("along Route 9", :route),
+  ("to a point on a curve", :curve),
+  ("on a “curve”", :curve),
+  ("having a radius of 500 feet", :curve),
+  ("(radius500)", :curve),
+  ("an arc-length of 100", :curve),
+  ("the long chord being 600 feet", :curve),
+  ("through a central \t angle of 20 degrees", :curve),
+]
+
+test "any remark is refused if it may hide a figure, and otherwise changes nothing" (
+  course: Course,
+  choices: [u8?; 3],
+  separator: u8,
+  is_in_capitals: Bool,
+) {
+  later = choices.filter_map(choice => copy phrases[(try choice) % phrases.size])
+  for opening in openings {
+    parts = [copy opening] + later
+    remark = parts.map(part => part.0).join(chosen(separator, [" ", ", ", ",", " and "]))
+    typed = "{course} {if is_in_capitals { remark.upper_ascii() } else { remark }}"
+    meanings = parts.map(part => part.1)
+    if meanings.has(if meanings[0] is :next_curve { :route } else { :curve }) {
+      expect mistake_in(typed) == :figure_in_remark
+    } else {
+      expect read_courses(typed) == [course]
+    }
+  }
+}
