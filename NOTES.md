@@ -1,7 +1,6 @@
 # Notes
 
 ## Open questions
-- A remark "comes after the last distance". Some deeds give one of a curve's figures later, as in `radius 500 chord E 600 to a pin, an arc length of 2,498.09 feet`. Passing over that would silently lay another curve, so I refuse it, by the rule under "The outline". Should such a figure be read instead?
 - Any other figures in a remark are passed over, since `to a pin N 45 E 10 feet from an oak` is ordinary wording. So `N 100 to a stake, E 200`, with no separator, is one course, and only the gap shows it. Should a bearing and distance in a remark get a warning?
 
 ## Rules that must always hold
@@ -18,12 +17,12 @@
 11. A curve whose figures disagree is refused, and never silently corrected.
 12. A deed's wording gives the same plan as the same figures typed in the short form.
 13. Whatever was accepted before a deed's wording could be read is still read the same way.
+14. A remark that's accepted never changes the plan. Figures in a remark are never read.
 
 ## Other rules
 **The outline**
 - Bearings are in whole seconds and distances in hundredths of a foot. Decimal degrees are refused, since 45.3015 can also mean 45°30'15".
 - A course's distance can't start with a period, since `E.50` could mean 50 feet or half a foot.
-- A course is refused if its remark gives the arc or the chord that its curve left out, or if it's typed as straight and its remark says that it runs along a curve, and gives a radius. A remark may describe a curve that the course only runs `to`.
 - A course is at most 1,000,000 feet, and an outline stays within 500,000 feet of its first corner, so that areas can be measured to the square foot. It can't touch or cross itself.
 - A curve's chord is compared with the one that its radius and arc give before that's rounded. An arc or a chord that's worked out has the limits of one that's typed. A file with a curve that couldn't have been typed isn't opened.
 - A curve with no chord is tangent to the course before as that was entered. Course 1 has no course before, even in a closed outline.

@@ -30,7 +30,7 @@ The limits:
 - A semicolon, a line break or `thence` always starts another course, even in a remark. So join a call that runs over two lines, and paste only the calls, without lines such as `Beginning at a stone`.
 - Distances are in feet alone, and numbers are in figures. Rods, inches, decimal degrees, `deg.`, and `more or less` before the remark are refused. So is a remark that comes before the bearing, or between it and the distance.
 - **A remark runs to the end of its course.** `N 100 to a stake, E 200` is one course, since nothing separates the two.
-- A curve's figures go before the remark. A course is refused if its remark gives the arc or chord that it left out, as in `to a pin, an arc length of 643.50`. So is a straight one that goes `along a curve having a radius of 500`. That check knows only the usual phrases, so look over each curve in the list.
+- **A remark can't describe a curve.** On any course, one with the whole words `curve`, `arc`, `radius`, `chord` or `central angle` is refused, unless it begins `to the beginning of a curve` or `to a point on a curve`, and has no `along`. Put the curve's figures first, or delete the remark. This goes by those words alone, so `along the curve of the creek` is refused, while `along a line curving to the right` and `to a pin, R=500` are passed over.
 
 ## Curves
 Any of the parcel's courses may be a circular curve, which turns right or left as you follow it:

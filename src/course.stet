@@ -4,6 +4,7 @@ part curve, remark
 
 import json { Json }
 import math { tau }
+import unicode
 
 const right_angle = 90 * 3600
 const full_circle = 4 * right_angle
@@ -60,7 +61,7 @@ pub fn Mistake.message(self) -> Text {
       "The figure that's left out would be {feet}, and a distance is 0.01 to 1,000,000 feet."
     :not_straight => "This has to be straight. Only the parcel's courses may be curves."
     :figure_in_remark =>
-      "A curve's figures go before any remark, as in curve right radius 500 chord E 600 to a pin."
+      "Put the curve's figures first, or delete the remark. A curve in a remark is never read."
   }
 }
 

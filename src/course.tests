@@ -217,9 +217,7 @@ const endings: List<Text> = [
   "to a blazed larch",
   "along the north line of the second lot",
   "to a pin N 45 degrees E, a distance of 10 feet from an oak",
-  "along the curve of the creek to the radius point",
-  "along the arc of Route 9 to the end of the chord",
-  "along Mill Road to a curve to the left having a radius of 50 feet",
+  "to the beginning of a curve to the left having a radius of 50 feet",
   "along Peña’s wall",
   "along dividing line A",
   "(course 2)",
@@ -307,7 +305,13 @@ test "so is any chord" (bearing: Bearing, feet: WholeFeet, wording: Wording) {
 
 test "no text after \"to\" changes a course" (course: Course, text: Text) {
   remark = text.lower_ascii().split_in(ascii_set(";\r\n")).join(" ").replace("thence", " ")
-  expect read_courses("{course} to {remark}") == [course]
+  found = read_courses("{course} to {remark}") catch bad {
+    expect bad.mistake == :figure_in_remark
+    expect ["curve", "arc", "radius", "chord", "central"].any(word => remark.contains(word))
+    return
+  }
+
+  expect found == [course]
 }
 
 test "a curve's number may still be cut short" {
@@ -323,6 +327,9 @@ test "a remark can't hide one of its own curve's figures" {
     "curve right radius 500 arc 643.50 along Mill Road, the chord of which bears North 9 East 600",
     "E 600 along a curve to the right having a radius of 500 feet",
     "E 600 along the arc of said curve, radius 500, to a pin",
+    "E 600 along the curve of the creek to the radius point",
+    "E 600 along the arc of Route 9 to the end of the chord",
+    "E 600 along Mill Road to a curve to the left having a radius of 50 feet",
   )
   expect mistake_in("N 400; {typed}") == :figure_in_remark
 }

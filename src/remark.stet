@@ -21,39 +21,35 @@ fn without_course_number(call: Str) -> Str {
   unnumbered.strip_suffix("(course ") else call
 }
 
+// Figures in a remark are never read, so one that may hold any is refused.
 fn without_remark(call: Str) -> Str {
   (figures, remark) = cut_remark(call)
-  if hides_a_figure(figures, remark) { fail Mistake.figure_in_remark }
+  if may_hide_a_curve(remark) { fail Mistake.figure_in_remark }
   without_course_number(figures)
 }
 
-// Whether a remark has a figure that its own course lacks. Without that figure the course would be
-// read as some other curve, or as its chord, and the outline might still close.
-fn hides_a_figure(figures: Str, remark: Str) -> Bool {
-  if figures.contains("curve") {
-    return ["arc", "chord"].any(name => not figures.contains(name) and gives_figure(remark, name))
+// The words alone, each with a space on both sides, so that " arc " isn't found in "larch".
+fn spaced_words(text: Str) -> Text {
+  var spaced = " "
+  for char in "{text} ".chars {
+    if unicode.is_letter(char) {
+      spaced.push_char(char)
+    } else if not spaced.ends_with(" ") {
+      spaced.push(' ')
+    }
   }
 
-  // A curve that the course only runs to belongs to the next one.
-  remark.starts_with("along")
-    and remark.cut_text(" to ").0.contains("curve")
-    and gives_figure(remark, "radius")
+  spaced
 }
 
-// What a deed puts between a figure's name and its value.
-const linking_words: List<Text> = [
-  "", "and", "bearing", "bears", "being", "distance", "due", "is", "length", "of", "that", "which",
-]
+const curve_words: List<Text> = [" curve ", " arc ", " radius ", " chord ", " central angle "]
 
-// "an arc length of 643.50" gives an arc, and "the arc of route 9" doesn't.
-fn gives_figure(remark: Str, name: Str) -> Bool {
-  var is_after_name = false
-  for word in remark.split_in(ascii_set(" ,:=(")) {
-    if linking_words.any(each => each == word) { continue }
-    is_value = word[0].is_digit() or (name == "chord" and cut_compass(word) is not none)
-    if is_after_name and is_value { return true }
-    is_after_name = word == name
-  }
+// A curve that the course only runs to belongs to the next course.
+const next_curve_openings: List<Text> = [" to the beginning of a curve ", " to a point on a curve "]
 
-  false
+fn may_hide_a_curve(remark: Str) -> Bool {
+  words = spaced_words(remark)
+  only_runs_to_it =
+    next_curve_openings.any(opening => words.starts_with(opening)) and not words.contains(" along ")
+  curve_words.any(word => words.contains(word)) and not only_runs_to_it
 }

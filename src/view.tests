@@ -682,7 +682,7 @@ test "wording that's refused says which part is wrong, and changes nothing" {
     ("N 45 E 12 rods to a stake", "A distance is"),
     ("N 45 E 250 feet 6 inches to a stake", "A distance is"),
     ("thence along Mill Road N 45 E 250 feet", "Write a bearing"),
-    ("curve right radius 500 arc 650 to a pin, chord E 600", "go before any remark"),
+    ("curve right radius 500 arc 650 to a pin, chord E 600", "Put the curve's figures first"),
   )
   var desk = desk_after(enter_bow)
   before = copy desk.state.plan.value
