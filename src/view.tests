@@ -765,3 +765,39 @@ test "a remark may name the curve that comes next, or a landmark" {
   desk = desk_after("aN 400; {call}; S 400; W 600\r")
   expect desk.state.form is none and desk.areas() == [area]
 }
+
+const use_a_semicolon = "Put a semicolon between courses, or delete the remark."
+
+test "a centerline whose remark holds another course is refused" {
+  remark = each(
+    "to a pin, then N 45 E 400 feet",
+    "to a pin and E 600 feet",
+    "to a pin, and continuing 200 feet",
+  )
+  var desk = desk_after("{enter_oblong}{features}")
+  screen = desk.press("cLane\r1\rN 100\rdue east 400 feet {remark}\r50\r")
+  expect desk.state.plan.features.is_empty() and screen.contains(use_a_semicolon)
+}
+
+test "with a semicolon, both courses of that centerline are laid" {
+  centerline = "due east 400 feet to a pin; N 45 E 400 feet"
+  desk = desk_after("{enter_oblong}{features}cLane\r1\rN 100\r{centerline}\r50\r")
+  expect desk.usable() == [205_858] and desk.frontages() == [687.13]
+}
+
+test "every field that takes courses refuses one in a remark" {
+  call = "N 100 to a stake, E 200"
+  keys = each(
+    "a{call}\r",
+    "i{call}\r",
+    "e{clear_field}{call}\r",
+    "{features}wBog\r1\r{call}\r{samples.rectangle}\r",
+    "{features}wBog\r1\r\r{call}; E 50; S 100; W 50\r",
+    "{features}cLane\r1\r{call}\rE 800\r50\r",
+    "{features}cLane\r1\r\r{call}\r50\r",
+  )
+  var desk = desk_after(enter_oblong)
+  before = copy desk.state.plan.value
+  screen = desk.press(keys)
+  expect desk.state.plan.value == before and screen.contains(use_a_semicolon)
+}
