@@ -381,3 +381,25 @@ test "any remark is refused if it may hide a figure, and otherwise changes nothi
     }
   }
 }
+
+test "any course in a remark is refused, unless it only says how far from a landmark" (
+  course: Course,
+  bearing: Bearing,
+  point: Compass,
+  distance: Distance,
+  wording: Wording,
+  choices: [u8; 3],
+) {
+  opening = chosen(choices[0], ["to a pin", "along the north line", "to a point on a curve"])
+  joint =
+    chosen(choices[1], [" ", ",", ". ", ", then ", " and due ", " (", "—", " N 9 from a wall, "])
+  sequel = chosen(choices[2], ["", ".", " to a pin 5 feet from an oak", ", S 9 W 5 from an oak"])
+  for call in [
+    Wording { ..wording, ending: none }.call(bearing, distance),
+    "{point.name} {distance}",
+  ] {
+    typed = "{course} {opening}{joint}{call}"
+    expect mistake_in(typed + sequel) is some(mistake) and mistake.message().contains("semicolon")
+    expect read_courses("{typed} from an oak{sequel}") == [course]
+  }
+}
