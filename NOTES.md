@@ -1,7 +1,7 @@
 # Notes
 
 ## Open questions
-- Any other figures in a remark are passed over, since `to a pin N 45 E 10 feet from an oak` is ordinary wording. So `N 100 to a stake, E 200`, with no separator, is one course, and only the gap shows it. Should a bearing and distance in a remark get a warning?
+None.
 
 ## Rules that must always hold
 1. The lot areas that I report add up exactly to the parent's, in whole square feet, and none is a square foot or more away from its true area.

@@ -29,7 +29,7 @@ Wherever you enter courses, you can word them as a deed does, in capitals or not
 The limits:
 - A semicolon, a line break or `thence` always starts another course, even in a remark. So join a call that runs over two lines, and paste only the calls, without lines such as `Beginning at a stone`.
 - Distances are in feet alone, and numbers are in figures. Rods, inches, decimal degrees, `deg.`, and `more or less` before the remark are refused. So is a remark that comes before the bearing, or between it and the distance.
-- **A remark runs to the end of its course.** `N 100 to a stake, E 200` is one course, since nothing separates the two.
+- **A remark can't hold another course.** It runs to the end of its own, so `N 100 to a stake, E 200` is refused. So is any remark with the word `continuing`, or with a bearing and distance that would make a course, unless the next word after the distance and any unit is `from`, as in `to a pin N 45 E 10 feet from an oak`. Put a semicolon between courses, or delete the remark. This too goes by the words alone, so `along the north 40 acres` is refused, while `to a pin, then northerly 200 feet` and `to a pin, then E 200 feet from there` are passed over.
 - **A remark can't describe a curve.** On any course, one with the whole words `curve`, `arc`, `radius`, `chord` or `central angle` is refused, unless it begins `to the beginning of a curve` or `to a point on a curve`, and has no `along`. Put the curve's figures first, or delete the remark. This goes by those words alone, so `along the curve of the creek` is refused, while `along a line curving to the right` and `to a pin, R=500` are passed over.
 
 ## Curves

@@ -40,6 +40,7 @@ pub type Mistake =
   | out_of_range(Feet)
   | not_straight
   | figure_in_remark
+  | course_in_remark
 
 pub fn Mistake.message(self) -> Text {
   match self {
@@ -62,6 +63,8 @@ pub fn Mistake.message(self) -> Text {
     :not_straight => "This has to be straight. Only the parcel's courses may be curves."
     :figure_in_remark =>
       "Put the curve's figures first, or delete the remark. A curve in a remark is never read."
+    :course_in_remark =>
+      "Put a semicolon between courses, or delete the remark. A course in a remark is never read."
   }
 }
 

@@ -306,8 +306,13 @@ test "so is any chord" (bearing: Bearing, feet: WholeFeet, wording: Wording) {
 test "no text after \"to\" changes a course" (course: Course, text: Text) {
   remark = text.lower_ascii().split_in(ascii_set(";\r\n")).join(" ").replace("thence", " ")
   found = read_courses("{course} to {remark}") catch bad {
-    expect bad.mistake == :figure_in_remark
-    expect ["curve", "arc", "radius", "chord", "central"].any(word => remark.contains(word))
+    expect match bad.mistake {
+      :figure_in_remark =>
+        ["curve", "arc", "radius", "chord", "central"].any(word => remark.contains(word))
+      :course_in_remark => remark.contains("continuing") or remark.find_in(digits) is not none
+      else => false
+    }
+
     return
   }
 
@@ -402,4 +407,18 @@ test "any course in a remark is refused, unless it only says how far from a land
     expect mistake_in(typed + sequel) is some(mistake) and mistake.message().contains("semicolon")
     expect read_courses("{typed} from an oak{sequel}") == [course]
   }
+}
+
+test "a remark's other numbers and compass points aren't courses" {
+  remark = each(
+    "along Smith's 40 acre lot",
+    "along Andrés 2 lots and Peña’s 3",
+    "along U.S. 1",
+    "along the east 50-foot way",
+    "along a wall that runs N 45 E to a pin",
+    "to a pin in Township 2 North, Range 3 West",
+    "to a pin N 45 E 10{each("’", " ft.,", " links")} from an oak",
+    "along a discontinuing lane",
+  )
+  expect tidied("E 600 {remark}") == tidied("E 600")
 }

@@ -25,6 +25,7 @@ fn without_course_number(call: Str) -> Str {
 fn without_remark(call: Str) -> Str {
   (figures, remark) = cut_remark(call)
   if may_hide_a_curve(remark) { fail Mistake.figure_in_remark }
+  if may_hide_a_course(remark) { fail Mistake.course_in_remark }
   without_course_number(figures)
 }
 
@@ -52,4 +53,51 @@ fn may_hide_a_curve(remark: Str) -> Bool {
   only_runs_to_it =
     next_curve_openings.any(opening => words.starts_with(opening)) and not words.contains(" along ")
   curve_words.any(word => words.contains(word)) and not only_runs_to_it
+}
+
+fn may_hide_a_course(remark: Str) -> Bool {
+  if spaced_words(remark).contains(" continuing ") { return true }
+  marked = with_angle_marks(remark)
+  var earlier: Char = ' ', previous: Char = ' '
+  for (at, char) in unicode.char_indices(marked) {
+    // The s in "smith's 40 acres" or "u.s. 1" isn't south.
+    is_in_a_word = unicode.is_letter(previous)
+      or (previous is '\'' | '’' and unicode.is_letter(earlier))
+      or marked[..at].ends_with(" u.")
+    if char is 'a'..='z' and not is_in_a_word and starts_with_a_course(marked[at..]) { return true }
+    (earlier, previous) = (previous, char)
+  }
+
+  false
+}
+
+const numerals = ascii_set("0123456789,.")
+
+// These make a number into a fraction, an angle or a name, as in "n 1/4" or "east 5th".
+const number_endings: List<Text> = ["/", "-", "°", "º", "st", "nd", "rd", "th"]
+
+// A deed may place a landmark in other units than it gives its courses in.
+const units: List<Text> = ["feet", "foot", "ft", "′", "’", "inches", "links", "rods", "chains"]
+
+// A bearing and distance "from" a landmark only say where the corner is.
+fn starts_with_a_course(text: Str) -> Bool {
+  (_, after_point) = cut_compass(text) else return false
+
+  // In "e 200, north of the barn", the second compass point is no part of the bearing.
+  after_bearing = (cut_bearing(text).1) catch _ { after_point }
+  rest = without_lead_in(after_bearing).trim_start_chars(punctuation)
+  number = rest[..rest.skip(0, numerals)].trim_end_chars(punctuation)
+  _ = read_distance(number) catch _ { return false }
+  after = rest[number.size..]
+  not number_endings.any(ending => after.starts_with(ending)) and word_after_unit(after) != "from"
+}
+
+const between_words = ascii_set_where(c => not (c.is_letter() or c.is_digit()))
+
+fn word_after_unit(text: Str) -> Text {
+  for word in text.split_in(between_words) {
+    if not word.is_empty() and not units.any(unit => unit == word) { return word }
+  }
+
+  ""
 }
