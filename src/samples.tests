@@ -12,6 +12,9 @@ pub const horseshoe = "N 300; E 100; S 200; E 100; N 200; E 100; S 300; W 300"
 // Its west arm is 300 feet long, and its east arm 500.
 pub const uneven_horseshoe = "N 300; E 100; S 200; E 100; N 400; E 100; S 500; W 300"
 
+// Three 660-foot squares in a row, and a fourth on the north side of the middle one.
+pub const tee = "N 660; E 660; N 660; E 660; S 660; E 660; S 660; W 1980"
+
 // A strip 50 feet wide that winds inward, so that a line may pass through it three times.
 pub const spiral =
   "N 300; E 300; S 300; W 225; N 200; E 50; S 150; E 125; N 200; W 200; S 250; W 50"

@@ -801,3 +801,25 @@ test "every field that takes courses refuses one in a remark" {
   screen = desk.press(keys)
   expect desk.state.plan.value == before and screen.contains(use_a_semicolon)
 }
+
+fn Desk.descriptions(self) -> Text {
+  description.lines(@state.plan.value, @state.plat.layout()).join("\n")
+}
+
+test "a target that brings a line level with a road leaves the frontage with the lot that's on it" {
+  var desk = desk_after("a{samples.tee}\r{features}{enter_mill_road}{lots}m1 acre\r150\rnbE\r")
+  expect desk.press(each("\tt10 acres\r", "t30 acres\r")).contains(`N 90°00'00" W  660.00 ft`)
+  expect desk.areas() == [1_306_800, 435_600] and desk.frontages() == [660, 0]
+  text = desk.descriptions()
+  parts = text.split_text("\nLOT ")
+  expect parts[1].contains("PASSES") and parts[2].contains("FAILS")
+  var pasted = desk_with_calls(parts[2].split_text("beginning;")[1])
+  expect pasted.state.plan.courses.size == 4 and pasted.press("").contains("closes exactly")
+}
+
+test "so does one that brings it from a notch to the corner opposite" {
+  ell = "N 400; E 200; E 200; S 200; W 200; S 200; W 200"
+  var desk = desk_after("a{ell}\r{features}rElm\r6\r\r\r\r{lots}nbN\r\t")
+  expect desk.press("t40000\r").contains(`N 00°00'00" E  200.00 ft`)
+  expect desk.areas() == [80_000, 40_000] and desk.frontages() == [200, 0]
+}
