@@ -1,7 +1,7 @@
 # Notes
 
 ## Open questions
-None.
+- Should a lot have a least width? I take "no lot's outline runs back over itself" to rule out land of 0.005 ft or less in width, which a description gives as none, and so also two pieces that join at a point. A strip of 0.01 ft is land, and has frontage. So a target that's ten square feet over a notch's level can still give a lot a long thin strip along a road, and let it pass.
 
 ## Rules that must always hold
 1. The lot areas that I report add up exactly to the parent's, in whole square feet, and none is a square foot or more away from its true area.
@@ -18,6 +18,7 @@ None.
 12. A deed's wording gives the same plan as the same figures typed in the short form.
 13. Whatever was accepted before a deed's wording could be read is still read the same way.
 14. A remark that's accepted never changes the plan. Figures in a remark are never read.
+15. However a line got where it is, no lot's outline runs back over itself, and a lot has frontage only where it has land.
 
 ## Other rules
 **The outline**
@@ -55,6 +56,7 @@ None.
 **Lots**
 - A dividing line is straight, and cuts one lot into two of at least a square foot each. Lines that end on it follow it when it moves, and it can't be removed before them.
 - A line that just touches an inward curve stops there, as it does at an inward corner.
+- A line leaves no land that's too narrow to describe: a strip or a neck of 0.005 ft or less, or a wedge whose two sides would be given one bearing. It stops at the corner or curve where that would begin, also in a plan that's reopened. A move or a target that needs such land, even as a whole lot, is refused.
 - A move never makes a line jump over a notch to another arm of its lot. Where the lot forks, a sliding line goes on in the arm that's nearer its middle, and a target is looked for in only one arm.
 - Lots are numbered and lines are lettered in the order that they were made, so removing a line changes the later ones' names.
 - When the courses change, the lines stay where they were, measured from the first corner. If a line, road or wetland no longer fits, no lots are reported until it's mended or removed.

@@ -4,6 +4,7 @@ import math { pi, tau }
 import ./course { Bearing }
 import ./geometry { Point, Ring, Segment, azimuth, heading, polygon, slack }
 import ./outline { Outline }
+import ./sliver
 
 // What a lot's side is a part of, by its position among the parcel's courses or the lines.
 pub type Source = course(Size) | line(Size)
@@ -36,7 +37,8 @@ pub fn letter(line: Size) -> Text {
   if line < 26 { last } else { letter(line / 26 - 1) + last }
 }
 
-// A line as it fell. `line.through` is the middle of `chord`.
+// A line as it fell. `line.through` is the middle of `chord`, or just beside it if the line was
+// stopped short of a sliver.
 pub data Cut {
   line: Line,
   chord: Segment,
@@ -177,7 +179,7 @@ fn settle(ring: Ring, drawn: Line) -> (Line, Meeting, Meeting)? {
   // The first move may tip the line past a corner, and then it needs a second.
   for _ in 0..3 {
     (start, end) = try chord_ends(ring, line)
-    off_center = (start.along + end.along) / 2
+    off_center = heading(line.radians).dot(start.point.mix(end.point, 0.5) - line.through)
     if off_center.abs() <= slack { return (line, start, end) }
     line = Line { ..line, through: line.through + heading(line.radians).scale(off_center) }
   }
@@ -218,18 +220,35 @@ fn meetings(ring: Ring, line: Line) -> List<Meeting> {
   found.sorted_by(meeting => meeting.along)
 }
 
-// A line may pass through a ring several times. This finds the stretch nearest to its `through`.
+// Where a line would leave a sliver, it stops at the corner where that begins. It's then aimed at
+// that corner and tried again, since it may meet something else on the way.
 fn chord_ends(ring: Ring, line: Line) -> (Meeting, Meeting)? {
+  var aimed = line
+  for _ in 0..ring.corners.size {
+    (start, end) = try nearest_stretch(ring, aimed)
+    chord = Segment { start: start.point, end: end.point }
+    parts = sliver.clear_parts(ring, chord, Bearing.nearest(line.radians))
+    clear = try parts.min_by(part => part.distance_to(line.through))
+    if clear == chord { return (start, end) }
+    aimed = Line { through: clear.at(0.5), radians: azimuth(clear.span()) }
+    if not geometry.contains(ring, aimed.through) { return none }
+  }
+
+  none
+}
+
+// A line may pass through a ring several times. This finds the stretch nearest to its `through`.
+fn nearest_stretch(ring: Ring, line: Line) -> (Meeting, Meeting)? {
   found = meetings(ring, line)
   var stretches = List<(Meeting, Meeting)>()
   for index in 1..found.size { stretches.push((found[index - 1], found[index])) }
   stretches.sort_by(((start, end)) => max(start.along, -end.along))
-  (start, end) = try stretches.first_where(((from, to)) => is_across(ring, from, to))
+  (start, end) = try stretches.first_where(((from, to)) => is_across(ring, line, from, to))
   (start, end)
 }
 
 // Whether the stretch between two meetings is inside the ring, and not outside it or along a side.
-fn is_across(ring: Ring, start: Meeting, end: Meeting) -> Bool {
+fn is_across(ring: Ring, line: Line, start: Meeting, end: Meeting) -> Bool {
   middle = Segment { start: start.point, end: end.point }.at(0.5)
   is_side = [(start, end), (end, start)].any(((from, to)) => {
     from.is_corner()
@@ -238,7 +257,9 @@ fn is_across(ring: Ring, start: Meeting, end: Meeting) -> Bool {
       and geometry.side(ring, from.side).is_touching(middle)
   })
 
-  not is_side and geometry.contains(ring, middle)
+  // Corners may be a hair off the line, and halfway between them may be one that the line misses.
+  on_line = line.through + heading(line.radians).scale((start.along + end.along) / 2)
+  not is_side and geometry.contains(ring, on_line)
 }
 
 // The part of a lot that's found by following its sides from `start` to `end`, and then `closing`.

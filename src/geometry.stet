@@ -63,9 +63,10 @@ pub inline fn Segment.is_touching(self, point: Point) -> Bool {
   not @is_east_or_west_of(point, slack + @max_bulge()) and @distance_to(point) <= slack
 }
 
-// Whether a point is no more than this many feet from a straight segment.
+// Whether a point is no more than this many feet from the segment.
 pub inline fn Segment.is_within(self, feet: F64, point: Point) -> Bool {
-  not @is_east_or_west_of(point, feet + slack) and @distance_to(point) <= feet + slack
+  not @is_east_or_west_of(point, feet + slack + @max_bulge())
+    and @distance_to(point) <= feet + slack
 }
 
 // Whether both ends are, by over this many feet. That rules out most segments, and is much quicker
@@ -75,7 +76,7 @@ inline fn Segment.is_east_or_west_of(self, point: Point, feet: F64) -> Bool {
     or (point.x - feet > @start.x and point.x - feet > @end.x)
 }
 
-fn Segment.distance_to(self, point: Point) -> F64 {
+pub fn Segment.distance_to(self, point: Point) -> F64 {
   (point - @at(@nearest_fraction(point))).length()
 }
 
@@ -86,6 +87,11 @@ pub fn Segment.is_far_from(self, other: Segment) -> Bool {
     or min(other.start.x, other.end.x) > max(@start.x, @end.x) + reach
     or min(@start.y, @end.y) > max(other.start.y, other.end.y) + reach
     or min(other.start.y, other.end.y) > max(@start.y, @end.y) + reach
+}
+
+// Whether their chords part by less than a foot in 200, which is about 17 minutes of arc.
+pub fn Segment.is_parallel_to(self, other: Segment) -> Bool {
+  @left().cross(other.left()).abs() < 1.0 / 200
 }
 
 // How far `point` is to the left of the segment's chord, times the chord's length.

@@ -55,12 +55,14 @@ fn reported(layout: Layout, target: Target) -> Size {
 
 data Search { layout: read Layout, line: Size, motion: Motion, target: Target }
 
-// Whether the lot has more than the target.
-fn Search.is_over(self, divided: Division) -> Bool {
+// How much more the lot has than the target.
+fn Search.excess(self, divided: Division) -> F64 {
   lot = divided.lots[@target.lot]
   unusable = if @target.is_usable { schedule.unusable_area(lot, @layout.features) } else { 0.0 }
-  lot.area() - unusable > F64(@target.area)
+  lot.area() - unusable - F64(@target.area)
 }
+
+fn Search.is_over(self, divided: Division) -> Bool { @excess(divided) > 0 }
 
 // Positions on each side of every place where the lot's area passes the target or the line has to
 // stop. An area can jump, where the line's end comes to an inward corner, so passing the target
@@ -110,5 +112,18 @@ fn Search.narrow(self, from: Division, stride: F64) -> List<Division> {
     if @is_over(next) == was_over { before = next } else { after = next }
   }
 
-  if after is some(past) { [before, past] } else { [before] }
+  found: List<Division> = if after is some(past) { [before, past] } else { [before] }
+
+  // Both may round to the target, though one has a long thin strip of land besides.
+  found.sorted_by(each => @excess(each).abs()).flat_map(each => @onto_corner(each) + [each])
+}
+
+// If a line was stopped at a corner that it all but touches, this puts it right through that
+// corner.
+fn Search.onto_corner(self, divided: Division) -> List<Division> {
+  chord = divided.cuts[@line].chord
+  [true, false].filter_map(is_leftward => @motion.move_to_corner(divided, @line, is_leftward, [
+    chord.start,
+    chord.end,
+  ]))
 }
