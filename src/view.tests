@@ -823,3 +823,40 @@ test "so does one that brings it from a notch to the corner opposite" {
   expect desk.press("t40000\r").contains(`N 00°00'00" E  200.00 ft`)
   expect desk.areas() == [80_000, 40_000] and desk.frontages() == [200, 0]
 }
+
+// The descriptions of a parcel that has Main along its south side, and this road too.
+fn described_with_side(
+  course_3: Str,
+  corner: Int,
+  tie: Str,
+  centerline: Str,
+  width: Int = 50,
+) -> Text {
+  roads = "cMain\r1\rW 50\rE 700\r50\rcSide\r{corner}\r{tie}\r{centerline}\r{width}\r"
+  desk_after("aN 400; E 600; {course_3}; W 600\r{features}{roads}{lots}m0\r575\r").descriptions()
+}
+
+test "a street's mouth isn't frontage, whatever the parcel's gap" {
+  (corner, tie, centerline) = each((1, "N 25; E 300", "N 375"), (2, "E 300; N 50", "S 425"))
+  text = described_with_side(each("S 400.01", "S 399.99", "S 400.15"), corner, tie, centerline)
+  expect text.contains("550.00 feet on Main") and text.contains("FAILS: It lacks 25.00 ft")
+  expect not text.contains("Side and Main")
+}
+
+test "nor is a side that another road lies along" {
+  text = described_with_side("S 400.01", 2, "S 360; W 50", "E 700", 30)
+  expect text.contains("600.00 feet on Side") and not text.contains("on Main")
+}
+
+test "two roads meet if they're within 0.05 ft at more than a corner, and a near miss is stated" {
+  (tie, centerline, feet, notes) = each(
+    ("N 25; E 300", "N 374.99", "550.00", 0),
+    ("N 25.05; E 300", "N 400", "550.00", 1),
+    ("N 25.06; E 300", "N 400", "600.00", 0),
+    ("S 100; E 100", "N 45 E 800", "529.29", 0),
+    ("N 42.70; E 100", "N 45 E 600", "600.00", 0),
+  )
+  text = described_with_side("S 400", 1, tie, centerline)
+  expect text.contains("Frontage: {feet} feet on Main")
+  expect text.count("Side and Main were taken to meet") == notes
+}
