@@ -96,3 +96,80 @@ test "the compass rule doesn't change how a crossing road meets the parcel" (
     expect (square.frontage(corner, detour, 0, length) - min(length - 50, 400)).abs() < 0.2
   }
 }
+
+// In hundredths of a foot. Two roads overlap if it's negative.
+type Clearance = Int where -20 <= it <= 5
+
+// A straight road, 50 ft wide. Its tie retraces the courses from a corner to the first one, and
+// then goes `up` the first course and `over` to its right.
+fn Square.road(
+  self,
+  corner: Quarter,
+  is_onward: Bool,
+  up: Feet,
+  over: Feet,
+  centerline: Course,
+) -> Feature {
+  retraced = if is_onward {
+    List.filled_by((4 - corner) % 4, step => @side(corner + step))
+  } else {
+    List.filled_by(corner, step => Course {
+      ..@side(step),
+      bearing: @side(step).bearing.reversed(),
+    })
+  }
+
+  tie = retraced + [@course(0, up), @course(90, over)]
+  Feature {
+    name: "Lane",
+    shape: :crossing_road(Traverse { corner, tie, courses: [centerline] }, 50),
+  }
+}
+
+fn Square.frontage_on(self, road_name: Str, features: [Feature]) -> Feet {
+  courses = List.filled_by(4, position => @side(position))
+  layout = laid_out(Plan { courses, tolerance: 1000, features })
+  layout.schedule.rows[0].frontages.filter(each => each.road == road_name).sum(each => each.feet)
+}
+
+// Main covers the last course. Each road ends near a course, so it may be laid to meet that.
+test "crossing roads that meet as they're entered still meet, however each is tied and laid" (
+  square: Square,
+  corners: (Quarter, Quarter),
+  is_onward: Bool,
+  clearance: Clearance,
+  nudges: [Hundredths; 2],
+) {
+  (start, nudge, back) =
+    (400 + Feet.units(nudges[0]), Feet.units(nudges[1]), square.course(270, 450))
+  main = Feature { ..square.road(corners.0, is_onward, 20, start, back), name: "Main" }
+  edge = 45 + Feet.units(clearance)
+
+  // It stops at Main, or runs along part of it.
+  for (side, feet) in [
+    (square.road(corners.1, is_onward, edge, 200, square.course(0, 400 - edge + nudge)), Feet(350)),
+    (square.road(corners.1, is_onward, edge + 25, 100, square.course(90, 300 + nudge)), Feet(100)),
+  ] {
+    for features in [[main, side], [side, main]] {
+      expect (square.frontage_on("Main", features) - feet).abs() < 0.3
+    }
+  }
+}
+
+test "a road that's entered to reach a boundary road still does" (
+  square: Square,
+  clearance: Clearance,
+  nudge: Hundredths,
+) {
+  mill = Feature { name: "Mill Road", shape: :boundary_road(Stretch { first: 1, last: 1 }) }
+  up = 0.1 + Feet.units(nudge)
+  side = square.road(
+    0,
+    true,
+    up,
+    300,
+    square.course(0, 400 + Feet.units(square.slips[0] - clearance) - up),
+  )
+  mouth = square.frontage_on("Mill Road", [mill]) - square.frontage_on("Mill Road", [mill, side])
+  expect (mouth - 50).abs() <= 0.01
+}
