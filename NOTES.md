@@ -2,6 +2,7 @@
 
 ## Open questions
 - Should a lot have a least width? I take "no lot's outline runs back over itself" to rule out land of 0.005 ft or less in width, which a description gives as none, and so also two pieces that join at a point. A strip of 0.01 ft is land, and has frontage. So a target that's ten square feet over a notch's level can still give a lot a long thin strip along a road, and let it pass.
+- Is a road's end or side "along another's edge" if it comes to that edge from inside, as when a street runs right across Main and stops flush with its far side? I take it that it isn't, since there's land beyond, so that stretch is still frontage. Such an end is measured where it's laid, so if a gap pushes it out, it takes its width from Main.
 
 ## Rules that must always hold
 1. The lot areas that I report add up exactly to the parent's, in whole square feet, and none is a square foot or more away from its true area.
@@ -19,6 +20,7 @@
 13. Whatever was accepted before a deed's wording could be read is still read the same way.
 14. A remark that's accepted never changes the plan. Figures in a remark are never read.
 15. However a line got where it is, no lot's outline runs back over itself, and a lot has frontage only where it has land.
+16. Roads that meet as I entered them still meet when frontage is measured.
 
 ## Other rules
 **The outline**
@@ -48,7 +50,9 @@
 - A crossing road is shifted with the nearest place where it meets the parcel, and bent to pass through the others, so its width can change a little. A corner of it that's within the margin of a parcel's corner, or of two straight courses there, goes to that corner.
 - The margin goes by corners. A road that passes a corner and ends within the margin of the next course fronts on that stretch. One that meets both ends of a course, but bends away by more than the margin in between, doesn't lie along it.
 - Along a curve, a crossing road is measured where it lies after the margin has shifted it elsewhere.
-- Beyond the margin, the compass rule can still decide whether a road touches the parcel, if the gap is larger than the road's distance.
+- Beyond the margin, the compass rule can still decide whether a road touches the parcel, if the gap is larger than the road's distance. But a road that's entered to go past a straight course always takes its mouth from a boundary road there.
+- Between two crossing roads, the margin goes by either way around from one's corner to the other's. The nearer way decides whether the descriptions name them, and roads that touch or overlap aren't named. Neither road is moved to meet the other, so any land between them is still usable.
+- One road lies along another if both corners of an end or a side come within the margin or overlap. So it does if the two part by less than a foot in 200, for as far as they're within the margin. A stretch of 0.05 ft or less is only a corner. Roads that cross at a slant, or are beyond the margin, are measured where they're laid.
 - A road that would run into itself if it met the parcel everywhere within the margin, as one of 0.1 ft in width can, meets it only at the nearer places.
 - Boundary roads, wetlands and dividing lines have no margin. A wetland only moves with its corner.
 - Roads and wetlands stay tied to their courses when those are renumbered, and such a course can't be removed.

@@ -48,6 +48,9 @@ A road that's farther off is measured where it lies. So beyond the margin, enter
 
 The margin applies at a curve's ends, as at any corner, but **not along a curve**. There the road is measured where it lies, and one that only touches the curve gives no frontage. Meeting both ends gives a whole course as frontage only if that course is straight. So enter a road that follows a curve as a boundary road too.
 
+## Roads that meet
+Where one crossing road's end or side lies along another's edge, **within 0.05 ft by your figures**, that stretch isn't frontage. Neither the parcel's gap nor laying a road to meet the parcel changes that. If they didn't quite meet as you entered them, the descriptions say so, and name both. A road that comes that near only at a corner takes no frontage away.
+
 ## How sure it is
 Each proof starts from the figures that were read from your typing, the outlines that were drawn from them, and what was measured on those. The reading, drawing and measuring are only tested, so a proved rule can still be applied to a wrong outline. REVIEWS.md has cases where it is. The proofs don't rule out a crash.
 
@@ -55,7 +58,7 @@ Each proof starts from the figures that were read from your typing, the outlines
 - **Areas.** The lots' areas add up exactly to the parent's, in whole square feet. Rounding moves a lot's area and its usable area by less than a square foot, and the usable area is never the larger.
 - **Corners.** A corner gives no frontage: a lot has some only if its outline touches the road's edge at two places at least 0.005 ft apart, and halfway between them. This doesn't prove that there's land behind that stretch, since a strip of no width counts too. Finding where they touch, and the length of the frontage, are only tested.
 - **Roads move no land.** The parcel's outline, the lots' outlines and their total areas follow from the courses and the dividing lines alone, so no road or wetland changes them.
-- **The margin.** The descriptions have a line for each road that was marked as needing the margin when it was laid. Which roads are marked, and that no other gets a line, are only tested.
+- **The margin.** The descriptions have a line for each road that was marked as needing the margin when it was laid, and for each pair of roads that was marked as nearly meeting. Which roads are marked, and that no other gets a line, are only tested.
 - **Curves.** A curve is accepted only if it's less than a full circle, and its chord is within 0.05 ft of the one that its radius and arc give. If all three figures have been read and they pass that check, it's always accepted. Accepting it changes none of your figures, though it may be laid with another radius, as "Curves" explains above. Working out a missing figure is only tested.
 - **Closure.** There are lots only if the measured gaps of the parcel and of every wetland are within your tolerance. An outline with enough courses, and within the size limit, is refused for its gap if that's outside the tolerance, and never otherwise. Whenever the parcel had a gap, the descriptions say that it was adjusted.
 - **Minimums.** A lot passes if both its reported usable area and its longest reported frontage on one road meet your minimums, and otherwise it fails. A minimum of zero is always met. The verdict names just the minimums that the lot misses, each with the exact shortfall. The table's ✓ or ✗ and the descriptions' PASSES or FAILS agree with it. That each is put beside the right lot is only tested.
@@ -73,6 +76,7 @@ Each proof starts from the figures that were read from your typing, the outlines
 - Gaps, the compass rule, cutting lots, laying out roads, areas and frontage. Each lot's figures are compared with a separate model, on generated parcels that the compass rule has adjusted, with a boundary road, a bent crossing road and a wetland. Lots that come to a point at a road's bend are tried on those parcels too.
 - All measuring along curves. The model also checks generated parcels with curves of up to 270°, by taking each as a great many short sides. Each curved call is staked out there, and has to stay within 0.05 ft of the parent's curve. Roads and lines that just touch a curve, and the margin at its ends, are tried on examples.
 - That neither rounding nor the compass rule changes where a crossing road meets the parcel, if it's within the margin. Roads are tried along a course, past a corner, up to a course and inside two courses, on generated parcels that are typed as a deed would give them.
+- That roads which meet as you entered them still meet, on generated parcels with a gap, from any corners. Slants, corners and the line in the descriptions are tried on examples.
 - That a line doesn't jump as it's moved, and that a move can be taken back, on winding parcels.
 - That the search finds a target, for any area of a convex parcel and for the whole swing of a pivot. Where a lot forks, it can refuse one that the arrows could reach in the other arm.
 - That a valid form is accepted, and that `n` divides any sizable lot.

@@ -23,6 +23,12 @@ pub fn lines(entered: Plan, layout: Layout) -> List<Text> {
     if each.used_margin { result.has(margin_note(each.name)) }
   }
 
+  claim every each in layout.features {
+    every other in each.nearly_met {
+      result.has(junction_note(each.name, layout.features[other].name))
+    }
+  }
+
   var text = parent_lines(entered, layout)
   for index, lot in layout.division.lots {
     text.append(["", "LOT {index + 1}"])
@@ -50,6 +56,9 @@ fn parent_lines(entered: Plan, layout: Layout) -> List<Text> {
     }
 
     if each.used_margin { text.push(margin_note(each.name)) }
+    for other in each.nearly_met {
+      text.push(junction_note(each.name, layout.features[other].name))
+    }
   }
 
   text.push(
@@ -64,6 +73,10 @@ fn parent_lines(entered: Plan, layout: Layout) -> List<Text> {
 
 fn margin_note(road_name: Str) -> Text {
   "The edge of {replace_control_chars(road_name)} was taken to meet the parcel, being within {margin} ft."
+}
+
+fn junction_note(first: Str, second: Str) -> Text {
+  "{replace_control_chars(first)} and {replace_control_chars(second)} were taken to meet, being within {margin} ft."
 }
 
 fn closure_lines(subject: Str, closure: Closure) -> List<Text> {

@@ -134,6 +134,7 @@ test "no name puts a line break or a control code in a line" (name: Text) {
       Feature { name, shape: :boundary_road(Stretch { first: 3, last: 3 }) },
       Feature { name, shape: :wetland(bog) },
       Feature { ..with_road(rectangle, 2, "N 25.01", "E 400").features[0], name },
+      Feature { ..with_road(rectangle, 2, "N 75.02", "E 400").features[0], name },
     ],
   }
 

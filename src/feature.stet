@@ -1,9 +1,9 @@
 // Roads and wetlands, as the analyst describes them and as they lie on the ground.
 import ./course { Course, Distance }
-import ./geometry { Point, Ring }
+import ./geometry { Point, Ring, Segment }
 import ./outline { Closure, Outline }
 import ./refusal { Refusal, refusal }
-import ./road { Edge, Stretch }
+import ./road { Edge, Footprint, Stretch }
 
 // Courses that start where `tie` leads to from one of the parcel's corners.
 pub data Traverse { corner: Size, tie: List<Course>, courses: List<Course> }
@@ -26,6 +26,12 @@ pub data Placed {
   edges: List<Edge> = [],
   closure: Closure? = none,
   used_margin: Bool = false,
+  // Only a crossing road has one.
+  footprint: Footprint? = none,
+  // Where a crossing road was entered to cover its edges.
+  junctions: List<Segment> = [],
+  // The positions of the earlier roads that it was taken to meet, though it doesn't quite.
+  nearly_met: List<Size> = [],
 }
 
 pub fn Placed.is_road(self) -> Bool { not @edges.is_empty() }
@@ -55,7 +61,13 @@ pub fn Feature.place(self, parcel: Outline) -> Placed fails Refusal {
     :crossing_road(centerline, width) => {
       path = outline.follow(centerline.start(parcel), centerline.courses)
       laid = road.across(path, F64(width), parcel.adjustments(centerline.corner))
-      Placed { name: @name, ground: laid.ground, edges: laid.edges, used_margin: laid.used_margin }
+      Placed {
+        name: @name,
+        ground: laid.ground,
+        edges: laid.edges,
+        used_margin: laid.used_margin,
+        footprint: Footprint(centerline.corner, laid.borders),
+      }
     }
   }
 }

@@ -94,8 +94,7 @@ test "a road can go around a corner, and past the last course" {
 
 test "a crossing road gives frontage on one side, and none where it meets another" {
   parcel = outline_of(rectangle)
-  RightOfWay { ground, edges, used_margin: _ } =
-    road.across(ring([(200, -50), (200, 100), (500, 100)]), 50)
+  RightOfWay { ground, edges, .. } = road.across(ring([(200, -50), (200, 100), (500, 100)]), 50)
   expect on_road(parcel.ring, edges, [ground]) == 125 + 225
   expect on_road(parcel.ring, [road.along(parcel, south_road)], [ground]) == 350
 }
@@ -135,8 +134,7 @@ test "frontage agrees with a count of squares, however the map is turned" (
 
   middle = F64(street.west) + F64(street.width) / 2
   centerline = [street.south, street.south + street.height].map(y => Point { x: middle, y: F64(y) })
-  RightOfWay { ground, edges, used_margin: _ } =
-    road.across(turned(centerline, degrees), F64(street.width))
+  RightOfWay { ground, edges, .. } = road.across(turned(centerline, degrees), F64(street.width))
   expect on_road(polygon(turned(lot.corners(), degrees)), edges, [ground]) == Feet(longest)
 }
 

@@ -50,6 +50,22 @@ pub fn Segment.left(self) -> Point {
   if @start == @end { origin } else { vec2(-@span().y, @span().x).scale(1 / @span().length()) }
 }
 
+// How far a point is to the left of the segment's chord, and how far along that from its start.
+pub fn Segment.feet_left(self, point: Point) -> F64 { @left().dot(point - @start) }
+pub fn Segment.feet_along(self, point: Point) -> F64 { (point - @start).cross(@left()) }
+
+// The part of a straight segment where a measure, which changes evenly along it, is from `low` to
+// `high`.
+pub fn Segment.clipped(self, low: F64, high: F64, measure: fn(Point) -> F64) -> Segment? {
+  (first, last) = (measure(@start), measure(@end))
+  if low > high or max(first, last) < low or min(first, last) > high { return none }
+  if first == last { return self }
+  @part(
+    (first.clamp(low, high) - first) / (last - first),
+    (last.clamp(low, high) - first) / (last - first),
+  )
+}
+
 // How far along the segment the place nearest to `point` is, from 0 to 1.
 pub fn Segment.nearest_fraction(self, point: Point) -> F64 {
   if @start == @end { return 0 }
@@ -80,9 +96,9 @@ pub fn Segment.distance_to(self, point: Point) -> F64 {
   (point - @at(@nearest_fraction(point))).length()
 }
 
-// Whether the boxes around the two are apart.
-pub fn Segment.is_far_from(self, other: Segment) -> Bool {
-  reach = slack + @max_bulge() + other.max_bulge()
+// Whether the boxes around the two are over this many feet apart.
+pub fn Segment.is_far_from(self, other: Segment, feet: F64 = 0) -> Bool {
+  reach = feet + slack + @max_bulge() + other.max_bulge()
   min(@start.x, @end.x) > max(other.start.x, other.end.x) + reach
     or min(other.start.x, other.end.x) > max(@start.x, @end.x) + reach
     or min(@start.y, @end.y) > max(other.start.y, other.end.y) + reach

@@ -38,7 +38,10 @@ pub fn App.add_line(edit self) {
   layout = @plat.layout()
   ring = layout.division.lots[@selected_lot].ring
   road = layout.features.flat_map(each => each.edges).flat_map(edge => edge)
-  pieces = frontage.stretches(ring, road, feature.rights_of_way(layout.features))
+  rights_of_way = feature.rights_of_way(layout.features)
+  pieces = layout.features.flat_map(
+    each => frontage.stretches(ring, each.edges.flatten(), rights_of_way, each.junctions)
+  )
   along_roads = frontage.rejoined(pieces, road)
   var divided = copy layout.division
   for base in longest_first(along_roads) + longest_first(geometry.sides(ring)) {

@@ -175,6 +175,16 @@ pub fn Outline.adjustments(self, corner: Size) -> List<Adjustment> {
   found
 }
 
+// Where the written courses put a corner, by each way around that's among some `adjustments`.
+pub fn written_places(parcel: [Adjustment], corner: Size) -> List<Point> {
+  var places = parcel[corner].written.map(way => way.start)
+  for way in parcel[(corner + parcel.size - 1) % parcel.size].written {
+    places.push_unique(way.end)
+  }
+
+  places
+}
+
 fn is_too_large(ring: Ring) -> Bool {
   geometry.sides(ring)
     .any(side => side.reach_from(ring.corners[0]) > F64(max_reach) + geometry.slack)

@@ -62,13 +62,17 @@ fn corner_contacts(
   parcel: [Adjustment],
   sides: [Segment],
 ) -> List<Contact> {
-  (before, after) = (parcel[(corner + parcel.size - 1) % parcel.size], parcel[corner])
   var found = List<Contact>()
-  for place in after.written.map(way => way.start) + before.written.map(way => way.end) {
+  for place in outline.written_places(parcel, corner) {
     for side in sides {
       if not side.is_within(feet, place) { continue }
       written = side.at(side.nearest_fraction(place))
-      pin = Pin { written, adjusted: after.adjusted.start, miss: (written - place).length() }
+      pin = Pin {
+        written,
+        adjusted: parcel[corner].adjusted.start,
+        miss: (written - place).length(),
+      }
+
       found.push(Contact { pin, side })
     }
   }

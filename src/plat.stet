@@ -2,6 +2,7 @@
 import ./division { Division, Line, Misfit, letter }
 import ./feature { Feature, Placed }
 import ./geometry { origin }
+import ./junction
 import ./outline { Flaw, Outline }
 import ./plan { Plan }
 import ./refusal { refusal }
@@ -90,7 +91,7 @@ fn place_all(features: [Feature], parcel: Outline) -> List<Placed> fails Snag {
     placed.push(each.place(parcel) catch refused { fail Snag.feature(each.name, refused.message) })
   }
 
-  placed
+  junction.joined(placed, parcel)
 }
 
 // The parcel, or else a refusal that says why there's none.

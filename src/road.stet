@@ -58,8 +58,40 @@ fn on_the_ground(feet: Feet, written: [Course], run: [Segment]) -> F64 {
   F64(feet)
 }
 
+// One straight side or end of a right-of-way, where her figures put it and as it was laid.
+pub data Border { written: Segment, laid: Edge }
+
+pub fn Border.chord(self) -> Segment {
+  Segment { start: @laid[0].start, end: @laid[@laid.size - 1].end }
+}
+
+// How far it was laid from where it's written.
+pub fn Border.drift(self) -> F64 {
+  var feet = @written.distance_to(@laid[0].start)
+  for piece in @laid { feet = max(feet, @written.distance_to(piece.end)) }
+  feet
+}
+
+// A crossing road's borders, which are written from this corner of the parcel. `drift` is the
+// greatest of theirs.
+pub type Footprint {
+  pub readonly corner: Size,
+  pub readonly borders: List<Border>,
+  pub readonly drift: F64,
+}
+
+pub fn Footprint.new(corner: Size, take borders: List<Border>) -> Footprint {
+  var drift = 0.0
+  for border in borders { drift = max(drift, border.drift()) }
+  Footprint { corner, borders, drift }
+}
+
+pub fn Footprint.written(self) -> Ring {
+  geometry.polygon(@borders.map(each => each.written.start))
+}
+
 // Its edges are two sides and two ends.
-pub data RightOfWay { ground: Ring, edges: List<Edge>, used_margin: Bool }
+pub data RightOfWay { ground: Ring, edges: List<Edge>, borders: List<Border>, used_margin: Bool }
 
 // The right-of-way around a centerline, with square ends.
 pub fn across(centerline: [Point], width: F64, parcel: [Adjustment] = []) -> RightOfWay
@@ -76,7 +108,10 @@ pub fn across(centerline: [Point], width: F64, parcel: [Adjustment] = []) -> Rig
     sides[count..2 * count - 1].flat_map(side => side),
     sides[2 * count - 1],
   ]
-  RightOfWay { ground: fit.ring(), edges, used_margin: fit.used_margin }
+  written = geometry.sides(geometry.polygon(left + right))
+  borders =
+    List.filled_by(sides.size, index => Border { written: written[index], laid: sides[index] })
+  RightOfWay { ground: fit.ring(), edges, borders, used_margin: fit.used_margin }
 }
 
 fn offset_left(path: [Point], distance: F64) -> List<Point> {

@@ -96,7 +96,7 @@ fn frontages(lot: Lot, features: [Placed]) -> List<Frontage> {
   rights_of_way = feature.rights_of_way(features)
   var found = List<Frontage>()
   for each in features {
-    feet = frontage.on_road(lot.ring, each.edges, rights_of_way)
+    feet = frontage.on_road(lot.ring, each.edges, rights_of_way, each.junctions)
     if feet > 0 { found.push(Frontage { road: each.name, feet }) }
   }
 
