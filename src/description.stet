@@ -24,9 +24,7 @@ pub fn lines(entered: Plan, layout: Layout) -> List<Text> {
   }
 
   claim every each in layout.features {
-    every other in each.nearly_met {
-      result.has(junction_note(each.name, layout.features[other].name))
-    }
+    every other in each.nearly_met { result.has(junction_note(each.name, other)) }
   }
 
   var text = parent_lines(entered, layout)
@@ -40,6 +38,10 @@ pub fn lines(entered: Plan, layout: Layout) -> List<Text> {
 }
 
 fn parent_lines(entered: Plan, layout: Layout) -> List<Text> {
+  claim every each in layout.features {
+    every other in each.nearly_met { result.has(junction_note(each.name, other)) }
+  }
+
   var text: List<Text> = ["PARENT PARCEL", "Beginning at its first corner;"]
   for index, each in entered.courses {
     text.push("{thence(each.bearing, each.distance, each.curve)} (course {index + 1});")
@@ -50,15 +52,17 @@ fn parent_lines(entered: Plan, layout: Layout) -> List<Text> {
   )
   text.push("The closure tolerance is 1 in {entered.tolerance.with_commas()}.")
   text.append(closure_lines("The outline", layout.parcel.closure))
-  for each in layout.features {
+  for done, each in layout.features {
+    invariant every earlier in layout.features[..done] {
+      every other in earlier.nearly_met { text.has(junction_note(earlier.name, other)) }
+    }
+
     if each.closure is some(closure) {
       text.append(closure_lines("The outline of {replace_control_chars(each.name)}", closure))
     }
 
     if each.used_margin { text.push(margin_note(each.name)) }
-    for other in each.nearly_met {
-      text.push(junction_note(each.name, layout.features[other].name))
-    }
+    for other in each.nearly_met { text.push(junction_note(each.name, other)) }
   }
 
   text.push(

@@ -30,8 +30,8 @@ pub data Placed {
   footprint: Footprint? = none,
   // Where a crossing road was entered to cover its edges.
   junctions: List<Segment> = [],
-  // The positions of the earlier roads that it was taken to meet, though it doesn't quite.
-  nearly_met: List<Size> = [],
+  // The names of the earlier roads that it was taken to meet, though it doesn't quite.
+  nearly_met: List<Text> = [],
 }
 
 pub fn Placed.is_road(self) -> Bool { not @edges.is_empty() }

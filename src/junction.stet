@@ -24,7 +24,7 @@ pub fn joined(features: [Placed], parcel: Outline) -> List<Placed> {
       junction = between(footprint, cover, courses)
       found[other].junctions.extend(junction.covered)
       if junction.used_margin {
-        found[max(index, other)].nearly_met.push_unique(min(index, other))
+        found[max(index, other)].nearly_met.push_unique(features[min(index, other)].name)
       }
     }
   }
