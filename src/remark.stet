@@ -77,7 +77,7 @@ const numerals = ascii_set("0123456789,.")
 const number_endings: List<Text> = ["/", "-", "°", "º", "st", "nd", "rd", "th"]
 
 // A deed may place a landmark in other units than it gives its courses in.
-const units: List<Text> = ["feet", "foot", "ft", "′", "’", "inches", "links", "rods", "chains"]
+const units: List<Text> = ["feet", "foot", "ft", "inches", "links", "rods", "chains"]
 
 // A bearing and distance "from" a landmark only say where the corner is.
 fn starts_with_a_course(text: Str) -> Bool {
@@ -92,12 +92,15 @@ fn starts_with_a_course(text: Str) -> Bool {
   not number_endings.any(ending => after.starts_with(ending)) and word_after_unit(after) != "from"
 }
 
-const between_words = ascii_set_where(c => not (c.is_letter() or c.is_digit()))
+const word_bytes = ascii_set_where(c => c is 'a'..='z' | '0'..='9')
 
-fn word_after_unit(text: Str) -> Text {
-  for word in text.split_in(between_words) {
-    if not word.is_empty() and not units.any(unit => unit == word) { return word }
-  }
+fn cut_word(text: Str) -> (Str, Str) {
+  start = text.find_in(word_bytes) else text.size
+  end = text.skip(start, word_bytes)
+  (text[start..end], text[end..])
+}
 
-  ""
+fn word_after_unit(text: Str) -> Str {
+  (word, rest) = cut_word(text)
+  if units.any(unit => unit == word) { cut_word(rest).0 } else { word }
 }
