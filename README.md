@@ -51,12 +51,17 @@ The margin applies at a curve's ends, as at any corner, but **not along a curve*
 ## Roads that meet
 Where one crossing road's end or side lies along another's edge, **within 0.05 ft by your figures**, that stretch isn't frontage. Neither the parcel's gap nor laying a road to meet the parcel changes that. If they didn't quite meet as you entered them, the descriptions say so, and name both. A road that comes that near only at a corner takes no frontage away.
 
+## What to watch for
+- **A dividing line has no margin.** One that stops 0.01 ft clear of a road leaves a strip of land between them, and the lot with that strip gets the frontage. The line only stops short where it would leave a strip or a neck too narrow to describe, of 0.005 ft or less. A target that needs one is refused.
+- **A road's bend comes to a point.** On the outside of a sharp bend, the right-of-way can reach far past the centerline. It gives frontage and takes usable land there.
+- **A boundary road covers all the courses that replace its own.** If you change its course into several, as to cut out a house lot, it runs along every one of them.
+
 ## How sure it is
-Each proof starts from the figures that were read from your typing, the outlines that were drawn from them, and what was measured on those. The reading, drawing and measuring are only tested, so a proved rule can still be applied to a wrong outline. REVIEWS.md has cases where it is. The proofs don't rule out a crash.
+Each proof starts from the figures that were read from your typing, the outlines that were drawn from them, and what was measured on those. The reading, drawing and measuring are only tested, so a proved rule can still be applied to a wrong outline. The proofs don't rule out a crash.
 
 **Proved**
 - **Areas.** The lots' areas add up exactly to the parent's, in whole square feet. Rounding moves a lot's area and its usable area by less than a square foot, and the usable area is never the larger.
-- **Corners.** A corner gives no frontage: a lot has some only if its outline touches the road's edge at two places at least 0.005 ft apart, and halfway between them. This doesn't prove that there's land behind that stretch, since a strip of no width counts too. Finding where they touch, and the length of the frontage, are only tested.
+- **Corners.** A corner gives no frontage: a lot has some only if its outline touches the road's edge at two places at least 0.005 ft apart, and halfway between them. Finding where they touch, the length of the frontage, and that there's land behind it, are only tested.
 - **Roads move no land.** The parcel's outline, the lots' outlines and their total areas follow from the courses and the dividing lines alone, so no road or wetland changes them.
 - **The margin.** The descriptions have a line for each road that was marked as needing the margin when it was laid, and for each pair of roads that was marked as nearly meeting. Which roads are marked, and that no other gets a line, are only tested.
 - **Curves.** A curve is accepted only if it's less than a full circle, and its chord is within 0.05 ft of the one that its radius and arc give. If all three figures have been read and they pass that check, it's always accepted. Accepting it changes none of your figures, though it may be laid with another radius, as "Curves" explains above. Working out a missing figure is only tested.
@@ -78,10 +83,12 @@ Each proof starts from the figures that were read from your typing, the outlines
 - That neither rounding nor the compass rule changes where a crossing road meets the parcel, if it's within the margin. Roads are tried along a course, past a corner, up to a course and inside two courses, on generated parcels that are typed as a deed would give them.
 - That roads which meet as you entered them still meet, on generated parcels with a gap, from any corners. Slants, corners and the line in the descriptions are tried on examples.
 - That a line doesn't jump as it's moved, and that a move can be taken back, on winding parcels.
+- That no lot's outline runs back over itself, on generated stepped parcels, with a line put a hair from their corners or sent there by a target.
 - That the search finds a target, for any area of a convex parcel and for the whole swing of a pivot. Where a lot forks, it can refuse one that the arrows could reach in the other arm.
 - That a valid form is accepted, and that `n` divides any sizable lot.
 - The rest of the descriptions. Each is followed around its lot's corners in order, and the area, usable area, frontage and verdict under it are read back and checked.
 - That a deed's wording gives the same courses as the short form, on generated calls, and that the descriptions' calls can be pasted back.
+- Which remarks are refused, and that one that's accepted changes nothing, on generated remarks.
 - Reading what's typed, drawing the screen (including its notice of an adjustment), undo, and what's saved and when.
 
-NOTES.md has the open questions, and the choices that were made where the spec is silent. REVIEWS.md has the known bugs.
+NOTES.md has the open questions, and the choices that were made where the spec is silent. REVIEWS.md has what the reviews found, and their questions for the owner.

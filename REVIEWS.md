@@ -1,4 +1,5 @@
 # Reviews
+The four bugs below have since been fixed. That also settled the first review's questions 2 and 3, and the second's question 1.
 
 ## 2027-01-08, at ebdde13
 I drove the built program through a terminal.
