@@ -29,6 +29,7 @@ Wherever you enter courses, you can word them as a deed does, in capitals or not
 The limits:
 - A semicolon, a line break or `thence` always starts another course, even in a remark. So join a call that runs over two lines, and paste only the calls, without lines such as `Beginning at a stone`.
 - Distances are in feet alone, and numbers are in figures. Rods, inches, decimal degrees, `deg.`, and `more or less` before the remark are refused. So is a remark that comes before the bearing, or between it and the distance.
+- A no-break space in a course's figures is refused, though it looks like any other space. So are `′` and `’` for feet. Both can come with text that's pasted from a word processor.
 - **A remark can't hold another course.** It runs to the end of its own, so `N 100 to a stake, E 200` is refused. So is any remark with the word `continuing`, or with a bearing and distance that would make a course, unless the next word after the distance and any unit is `from`, as in `to a pin N 45 E 10 feet from an oak`. Put a semicolon between courses, or delete the remark. This too goes by the words alone, so `along the north 40 acres` is refused, while `to a pin, then northerly 200 feet` and `to a pin, then E 200 feet from there` are passed over.
 - **A remark can't describe a curve.** On any course, one with the whole words `curve`, `arc`, `radius`, `chord` or `central angle` is refused, unless it begins `to the beginning of a curve` or `to a point on a curve`, and has no `along`. Put the curve's figures first, or delete the remark. This goes by those words alone, so `along the curve of the creek` is refused, while `along a line curving to the right` and `to a pin, R=500` are passed over.
 
@@ -52,9 +53,13 @@ The margin applies at a curve's ends, as at any corner, but **not along a curve*
 Where one crossing road's end or side lies along another's edge, **within 0.05 ft by your figures**, that stretch isn't frontage. Neither the parcel's gap nor laying a road to meet the parcel changes that. If they didn't quite meet as you entered them, the descriptions say so, and name both. A road that comes that near only at a corner takes no frontage away.
 
 ## What to watch for
-- **A dividing line has no margin.** One that stops 0.01 ft clear of a road leaves a strip of land between them, and the lot with that strip gets the frontage. The line only stops short where it would leave a strip or a neck too narrow to describe, of 0.005 ft or less. A target that needs one is refused.
+- **A lot has no least width,** so a target can give it frontage by a very thin strip. Nor has a dividing line any margin. One that stops 0.01 ft clear of a road leaves a strip of land between them, and the lot with that strip gets the frontage. The line only stops short where it would leave a strip or a neck too narrow to describe, of 0.005 ft or less, or two pieces that join at a point. A target that needs one is refused.
+- **A street that crosses a road and stops flush with its far edge takes no frontage there,** unless the parcel's gap pushes it out. End it at the road's centerline to avoid that.
 - **A road's bend comes to a point.** On the outside of a sharp bend, the right-of-way can reach far past the centerline. It gives frontage and takes usable land there.
 - **A boundary road covers all the courses that replace its own.** If you change its course into several, as to cut out a house lot, it runs along every one of them.
+- **An outline needs three courses,** even if one is a curve. To enter a half circle, split its straight side in two.
+- **When the parcel shrinks past a line's middle,** the line is said to cross no lot, even if part of it still does. Remove it with `x`, and add another.
+- **A reopened plan can select a lot that isn't beside the selected line,** and `t` then refuses. Press Tab or `l` first.
 
 ## How sure it is
 Each proof starts from the figures that were read from your typing, the outlines that were drawn from them, and what was measured on those. The reading, drawing and measuring are only tested, so a proved rule can still be applied to a wrong outline. The proofs don't rule out a crash.
@@ -91,4 +96,4 @@ Each proof starts from the figures that were read from your typing, the outlines
 - Which remarks are refused, and that one that's accepted changes nothing, on generated remarks.
 - Reading what's typed, drawing the screen (including its notice of an adjustment), undo, and what's saved and when.
 
-NOTES.md has the open questions, and the choices that were made where the spec is silent. REVIEWS.md has what the reviews found, and their questions for the owner.
+NOTES.md has the rules that must always hold, and the finer ones that aren't given here.
