@@ -3,14 +3,16 @@ import ./feature { Feature }
 import ./model { Figures }
 import ./plat { Plat }
 import ./road { Stretch }
-import ./samples { RoughLine, courses, line_at, lopsided, rectangle, roughly_divided }
-import ./surveys { leaning, oblong, with_road }
+import ./samples {
+  RoughLine, box_300_by_400, box_400_by_600, courses, leaning, line_at, lopsided, roughly_divided,
+}
+import ./surveys { with_road }
 
 fn described(entered: Plan) -> Text { lines(entered, Plat.new(entered).layout()).join("\n") }
 
 test "the parent and each lot are described" {
   entered = Plan {
-    courses: courses(rectangle),
+    courses: courses(box_300_by_400),
     features: [Feature { name: "Mill Road", shape: :boundary_road(Stretch { first: 3, last: 3 }) }],
     lines: [samples.line_at(200, 150, (4.0 / 3).atan().to_degrees())],
     minimums: Minimums { usable: 40_000, frontage: 150 },
@@ -60,7 +62,7 @@ test "an adjustment is stated, and the parent's courses are given as they were e
 test "a wetland's adjustment is stated too" {
   bog = feature.Traverse { corner: 0, tie: [], courses: courses("N 100; E 100; S 100; W 99.99") }
   text = described(Plan {
-    courses: courses(rectangle),
+    courses: courses(box_300_by_400),
     features: [Feature { name: "Bog", shape: :wetland(bog) }],
   })
 
@@ -82,9 +84,9 @@ test "a road that's within the margin is named once, in the parent's part" {
   entered = each(
     with_road(leaning, 2, "N 10 E 25.39; W 100", "E 800"),
     with_road(leaning, 2, "N 10 E 25.38; W 100", "E 800"),
-    with_road(oblong, 2, "N 25.05; W 100", "E 800"),
-    with_road(oblong, 2, "N 24.95; W 100", "E 800"),
-    with_road(oblong, 2, "E 200; N 0.03", "N 300"),
+    with_road(box_400_by_600, 2, "N 25.05; W 100", "E 800"),
+    with_road(box_400_by_600, 2, "N 24.95; W 100", "E 800"),
+    with_road(box_400_by_600, 2, "E 200; N 0.03", "N 300"),
   )
   expect margin_notes(entered) == [mill_road_note] and parent_part(entered).contains(mill_road_note)
 }
@@ -97,7 +99,7 @@ test "the compass rule and the margin are both stated" {
 
 test "nothing is said of a road that touches exactly, or that's beyond the margin" {
   tie = "N {each("25", "25.06", "24.94")}; W 100"
-  expect margin_notes(with_road(oblong, 2, tie, "E 800")).is_empty()
+  expect margin_notes(with_road(box_400_by_600, 2, tie, "E 800")).is_empty()
 }
 
 // The other way around, it misses corner 3 by the gap.
@@ -107,9 +109,12 @@ test "a road that touches exactly by one way around has no need of the margin" {
 }
 
 test "each road that's within the margin has its own line, and no other does" {
-  var entered = with_road(oblong, 2, "N 25.02; W 100", "E 800")
+  var entered = with_road(box_400_by_600, 2, "N 25.02; W 100", "E 800")
   for (name, tie) in [("Elm Street", "S 25"), ("Back Lane", "S 25.01")] {
-    entered.features.push(Feature { ..with_road(oblong, 1, tie, "E 600").features[0], name })
+    entered.features.push(Feature {
+      ..with_road(box_400_by_600, 1, tie, "E 600").features[0],
+      name,
+    })
   }
 
   expect margin_notes(entered) == [mill_road_note, mill_road_note.replace("Mill Road", "Back Lane")]
@@ -118,7 +123,7 @@ test "each road that's within the margin has its own line, and no other does" {
 test "a road's name can't add a line that says a lot passes" {
   name = "Mill Road.\nPASSES: It meets both minimums"
   text = described(Plan {
-    courses: courses(rectangle),
+    courses: courses(box_300_by_400),
     features: [Feature { name, shape: :boundary_road(Stretch { first: 3, last: 3 }) }],
     minimums: Minimums { usable: 0, frontage: 500 },
   })
@@ -129,12 +134,12 @@ test "a road's name can't add a line that says a lot passes" {
 test "no name puts a line break or a control code in a line" (name: Text) {
   bog = feature.Traverse { corner: 0, tie: [], courses: courses("N 100; E 100; S 100; W 100") }
   entered = Plan {
-    courses: courses(rectangle),
+    courses: courses(box_300_by_400),
     features: [
       Feature { name, shape: :boundary_road(Stretch { first: 3, last: 3 }) },
       Feature { name, shape: :wetland(bog) },
-      Feature { ..with_road(rectangle, 2, "N 25.01", "E 400").features[0], name },
-      Feature { ..with_road(rectangle, 2, "N 75.02", "E 400").features[0], name },
+      Feature { ..with_road(box_300_by_400, 2, "N 25.01", "E 400").features[0], name },
+      Feature { ..with_road(box_300_by_400, 2, "N 75.02", "E 400").features[0], name },
     ],
   }
 
@@ -144,15 +149,15 @@ test "no name puts a line break or a control code in a line" (name: Text) {
 }
 
 test "a small lot whose rounded courses don't close has a warning" {
-  text = described(Plan { courses: courses(rectangle), lines: [line_at(100, 100, 135)] })
+  text = described(Plan { courses: courses(box_300_by_400), lines: [line_at(100, 100, 135)] })
   expect not text.contains("WARNING")
-  expect described(Plan { courses: courses(rectangle), lines: [line_at(1, 1, 135)] })
+  expect described(Plan { courses: courses(box_300_by_400), lines: [line_at(1, 1, 135)] })
       .count("WARNING")
     == 1
 }
 
 test "that warning goes by her own tolerance" {
-  loose = Plan { courses: courses(rectangle), tolerance: 1000, lines: [line_at(1, 1, 135)] }
+  loose = Plan { courses: courses(box_300_by_400), tolerance: 1000, lines: [line_at(1, 1, 135)] }
   expect not described(loose).contains("WARNING")
 }
 

@@ -1,15 +1,15 @@
-import ./samples { bow, divided, horseshoe, line_at, rectangle, saddle }
+import ./samples { bow, box_300_by_400, divided, horseshoe, line_at, saddle }
 
 fn areas(division: Division) -> List<Text> { division.lots.map(lot => lot.area().to_fixed(2)) }
 
 test "the land on a line's left keeps its lot, whichever way the parcel is described" {
-  parcel = each(rectangle, "E 400; N 300; W 400; S 300")
+  parcel = each(box_300_by_400, "E 400; N 300; W 400; S 300")
   expect areas(divided(parcel, [line_at(100, 20, 0)])) == ["30000.00", "90000.00"]
   expect areas(divided(parcel, [line_at(100, 20, 180)])) == ["90000.00", "30000.00"]
 }
 
 test "a later line stops at an earlier one" {
-  division = divided(rectangle, [line_at(100, 20, 0), line_at(200, 200, 90)])
+  division = divided(box_300_by_400, [line_at(100, 20, 0), line_at(200, 200, 90)])
   expect areas(division) == ["30000.00", "30000.00", "60000.00"]
   expect division.cuts[1].chord.length().is_near(300, slack)
   expect division.lots.map(lot => lot.is_beside(1)) == [false, true, true]
@@ -32,7 +32,7 @@ test "a line that's level with a side stops at its corner" {
 
 test "a line has to cross a lot, and leave a square foot on each side" {
   stray = each(line_at(500, 20, 0), line_at(0, 20, 0), line_at(100, 20, 0), line_at(0.5, 0.5, 135))
-  expect divided(rectangle, [line_at(100, 20, 0), stray]) fails Misfit { line: 1 }
+  expect divided(box_300_by_400, [line_at(100, 20, 0), stray]) fails Misfit { line: 1 }
 }
 
 test "every place in the parcel is in just one lot" (lines: List<samples.RoughLine>) {
@@ -51,7 +51,8 @@ test "every place in the parcel is in just one lot" (lines: List<samples.RoughLi
 }
 
 test "a line depends on the one that it ends on, and no other" {
-  division = divided(rectangle, [line_at(100, 20, 0), line_at(300, 20, 0), line_at(350, 200, 90)])
+  division =
+    divided(box_300_by_400, [line_at(100, 20, 0), line_at(300, 20, 0), line_at(350, 200, 90)])
   expect [0, 1, 2].map(line => division.dependent_on(line))[..] == [none, 2, none]
 }
 

@@ -7,10 +7,9 @@ import ./geometry { Point, azimuth, heading, origin, polygon }
 import ./plan { Plan }
 import ./plat { Layout, Plat }
 import ./road { Stretch }
-import ./samples
+import ./samples { Slip }
 
 type CornerCount = Int where 4 <= it <= 8
-type Slip = Int where -9 <= it <= 9
 type Bend = Int where -100 <= it <= 100
 type Width = Int where 10 <= it <= 80
 
@@ -21,7 +20,7 @@ pub data Estate {
   // From the first corner to the center.
   inward: Bearing,
   is_clockwise: Bool,
-  // An error in the second course, in hundredths of a foot, for the compass rule to share out.
+  // An error in the second course, for the compass rule to share out.
   slip: Slip,
   first_road_course: u8,
   road_course_count: u8,

@@ -4,7 +4,7 @@ import ./estates { Estate, laid_out, line_between }
 import ./geometry { azimuth, heading, polygon }
 import ./plan { Plan }
 import ./road { RightOfWay, Stretch }
-import ./samples { Block, bow, divided, line_at, outline_of, rectangle, ring, saddle, turned }
+import ./samples { Block, bow, box_300_by_400, divided, line_at, outline_of, ring, saddle, turned }
 import ./surveys { with_road }
 
 fn frontages(parcel: Str, lots: Division, stretch: Stretch) -> List<Feet> {
@@ -15,7 +15,7 @@ fn frontages(parcel: Str, lots: Division, stretch: Stretch) -> List<Feet> {
 const south_road = Stretch { first: 3, last: 3 }
 
 test "lots share a boundary road, whichever way the parcel is described" {
-  (parcel, course) = each((rectangle, 3), ("E 400; N 300; W 400; S 300", 0))
+  (parcel, course) = each((box_300_by_400, 3), ("E 400; N 300; W 400; S 300", 0))
   lots = divided(parcel, [line_at(150, 20, 0), line_at(200, 200, 90)])
   expect frontages(parcel, lots, Stretch { first: course, last: course }) == [150, 0, 250]
 }
@@ -34,7 +34,7 @@ test "a lot that comes to a point on the road has no frontage, however wide or n
       degrees,
     )
   )
-  expect frontages(rectangle, divided(rectangle, lines), south_road) == [200, 0, 200]
+  expect frontages(box_300_by_400, divided(box_300_by_400, lines), south_road) == [200, 0, 200]
 }
 
 test "a side that leaves the road at a second of arc gives no frontage" {
@@ -46,7 +46,7 @@ test "a side that leaves the road at a second of arc gives no frontage" {
 
 test "two corners on a road give no frontage between them" {
   arch = ring([(100, 0), (200, 200), (300, 0), (200, 100)])
-  expect on_road(polygon(arch), [road.along(outline_of(rectangle), south_road)], []) == 0
+  expect on_road(polygon(arch), [road.along(outline_of(box_300_by_400), south_road)], []) == 0
 }
 
 test "contacts that are each too short to write down don't add up to frontage" {
@@ -58,13 +58,14 @@ test "contacts that are each too short to write down don't add up to frontage" {
     (200.0, 100.0),
     (100.004, 0.0),
   ].map(((x, y)) => Point { x, y })
-  expect on_road(polygon(arch), [road.along(outline_of(rectangle), south_road)], []) == 0
+  expect on_road(polygon(arch), [road.along(outline_of(box_300_by_400), south_road)], []) == 0
 }
 
 test "a lot that begins where the road ends has no frontage" {
-  lots = divided(rectangle, [line_at(150, 20, 0)])
-  expect frontages(rectangle, lots, Stretch { ..south_road, from: 100, to: 250 }) == [0, 150]
-  expect frontages(rectangle, lots, Stretch { ..south_road, from: 100, to: 250.01 }) == [0.01, 150]
+  lots = divided(box_300_by_400, [line_at(150, 20, 0)])
+  expect frontages(box_300_by_400, lots, Stretch { ..south_road, from: 100, to: 250 }) == [0, 150]
+  expect frontages(box_300_by_400, lots, Stretch { ..south_road, from: 100, to: 250.01 })
+    == [0.01, 150]
 }
 
 // Course 2 is shortened to 399.97 ft, and course 4 is lengthened to 399.93.
@@ -88,19 +89,19 @@ test "a road that's written to stop short of a corner doesn't go around it" {
 }
 
 test "a road can go around a corner, and past the last course" {
-  lots = divided(rectangle, [line_at(150, 20, 0)])
-  expect frontages(rectangle, lots, Stretch { first: 3, last: 0, to: 500 }) == [250, 250]
+  lots = divided(box_300_by_400, [line_at(150, 20, 0)])
+  expect frontages(box_300_by_400, lots, Stretch { first: 3, last: 0, to: 500 }) == [250, 250]
 }
 
 test "a crossing road gives frontage on one side, and none where it meets another" {
-  parcel = outline_of(rectangle)
+  parcel = outline_of(box_300_by_400)
   RightOfWay { ground, edges, .. } = road.across(ring([(200, -50), (200, 100), (500, 100)]), 50)
   expect on_road(parcel.ring, edges, [ground]) == 125 + 225
   expect on_road(parcel.ring, [road.along(parcel, south_road)], [ground]) == 350
 }
 
 test "a road that can't be laid out is refused" {
-  parcel = outline_of(rectangle)
+  parcel = outline_of(box_300_by_400)
   stretch = each(
     Stretch { first: 0, last: 4 },
     Stretch { ..south_road, to: 400.01 },

@@ -4,8 +4,8 @@ import system { FakeDisk, FakeEnv, FakeLog, FakeStdin, FakeStdout }
 import tasks
 import unix { FakeTerminal }
 import ./plan { Plan }
-import ./samples
-import ./surveys { leaning, with_road }
+import ./samples { leaning }
+import ./surveys { with_road }
 
 with Env = FakeEnv { vars: Map(), arguments: ["farm.json"] },
   Fs, Disk, FileInfo, FileControl = FakeDisk.new(),
@@ -15,14 +15,14 @@ with Env = FakeEnv { vars: Map(), arguments: ["farm.json"] },
   Stdout, Console = FakeStdout.new(),
   Terminal = FakeTerminal.new()
 
-const enter_rectangle = "aN 300; E 400; S 300; W 400\r"
+const enter_300_by_400 = "aN 300; E 400; S 300; W 400\r"
 
 fn saved_plan() -> Plan { PlanFile.open("farm.json").saved.value }
 
 test "q saves the plan and puts the terminal back, and the next run carries on" {
   // If the q were lost, the program would rightly keep running.
   run_as_written()
-  Stdin.after(1s, "{enter_rectangle}3npt43,561\rq")
+  Stdin.after(1s, "{enter_300_by_400}3npt43,561\rq")
   expect main() == 0 and Terminal.mode is :normal
   expect saved_plan().courses.size == 4
 
@@ -68,13 +68,13 @@ test "a plan that was saved before there were curves opens, and is saved in the 
 
 test "Ctrl-C isn't a success, but the work is saved" {
   run_as_written()
-  Stdin.after(1s, "{enter_rectangle}\x03")
+  Stdin.after(1s, "{enter_300_by_400}\x03")
   expect main() == 130 and saved_plan().courses.size == 4
 }
 
 test "after SIGTERM the terminal is put back and the work is saved" {
   run_as_written()  // If the signal were lost, the program would rightly keep running.
-  Stdin.after(1s, enter_rectangle)
+  Stdin.after(1s, enter_300_by_400)
   Signals.after(1100ms, :term)
   _ = main()
   expect Terminal.mode is :normal and Signals.exit_signal == :term
@@ -83,7 +83,7 @@ test "after SIGTERM the terminal is put back and the work is saved" {
 
 test "the work is saved as she goes, and not just when she quits" {
   run_as_written()
-  Stdin.after(1s, enter_rectangle)
+  Stdin.after(1s, enter_300_by_400)
   Stdin.after(5s, "q")
   _ = tasks.map([true, false], 2, is_program => if is_program {
     expect main() == 0
@@ -116,7 +116,7 @@ test "a file that isn't a plan is left as it is" {
 test "a plan that can't be saved says so on the screen, and is printed at the end" {
   run_as_written()
   Fs.free_bytes = 0
-  Stdin.after(1s, enter_rectangle)
+  Stdin.after(1s, enter_300_by_400)
   Stdin.after(2s, "q")
   expect main() == 1
   expect Stdout.out.contains("Not saved") and Stdout.out.contains(`"distance":400.00`)
@@ -144,7 +144,7 @@ test "any plan that a file can hold reads back, and can be shown" (entered: Plan
 
 test "w writes the descriptions, to a file that's named after the plan" {
   run_as_written()
-  Stdin.after(1s, "{enter_rectangle}3n4w")
+  Stdin.after(1s, "{enter_300_by_400}3n4w")
   Stdin.after(2s, "q")
   expect main() == 0 and Stdout.out.contains("farm-descriptions.txt")
   expect io.read_text("farm-descriptions.txt").count("Area: 60,000 square feet") == 2
@@ -159,7 +159,7 @@ test "nothing is written for an outline that doesn't close" {
 test "the descriptions aren't written over the plan" {
   run_as_written()
   Env.arguments = ["farm.json", "--out", "./farm.json"]
-  Stdin.after(1s, "{enter_rectangle}4")
+  Stdin.after(1s, "{enter_300_by_400}4")
   Stdin.after(2s, "w")
   Stdin.after(3s, "q")
   expect main() == 0 and Stdout.out.contains("Not written") and saved_plan().courses.size == 4
@@ -168,7 +168,7 @@ test "the descriptions aren't written over the plan" {
 test "the descriptions don't take the place of a plan that hasn't been saved yet" {
   run_as_written()
   Env.arguments = ["farm.json", "--out", each("farm.json", "./farm.json")]
-  Stdin.after(1s, "{enter_rectangle}4w")
+  Stdin.after(1s, "{enter_300_by_400}4w")
   Stdin.after(2s, "q")
   expect main() == 0 and Stdout.out.contains("Not written") and saved_plan().courses.size == 4
 }

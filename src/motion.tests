@@ -1,18 +1,18 @@
 import ./samples {
-  RoughLine, divided, horseshoe, line_at, rectangle, roughly_divided, uneven_horseshoe,
+  RoughLine, box_300_by_400, divided, horseshoe, line_at, roughly_divided, uneven_horseshoe,
 }
 
 fn areas(result: Division) -> List<Text> { result.lots.map(lot => lot.area().to_fixed(0)) }
 
-fn halves() -> Division { divided(rectangle, [line_at(200, 150, 0)]) }
+fn halves() -> Division { divided(box_300_by_400, [line_at(200, 150, 0)]) }
 
 test "a line that ends on a sliding line follows it, even past its own middle" {
-  start = divided(rectangle, [line_at(100, 150, 0), line_at(250, 200, 90)])
+  start = divided(box_300_by_400, [line_at(100, 150, 0), line_at(250, 200, 90)])
   expect areas(Motion.slide.move(start, 0, -250)) == ["105000", "5000", "10000"]
 }
 
 test "a line can't slide out of its lot, or past another line" {
-  start = divided(rectangle, [line_at(100, 150, 0), line_at(200, 150, 0)])
+  start = divided(box_300_by_400, [line_at(100, 150, 0), line_at(200, 150, 0)])
   expect Motion.slide.move(start, 0, 100) fails Misfit { line: 0 }
   expect Motion.slide.move(start, 0, -150) fails Misfit { line: 1 }
   expect Motion.slide.move(start, 1, 150) fails Misfit { line: 1 }

@@ -31,24 +31,24 @@ test "a course that's too long is never adjusted away" (extra: u8, at: u8) {
 }
 
 type SideLength = Int where 10_000 <= it <= 500_000
-type Slip = Int where 0 <= it <= 40
+type GapScale = Int where 0 <= it <= 40
 
 // The gap is the long side of a 3-4-5 triangle, so whole hundredths of a foot give it exactly.
 test "a box is open just when arithmetic says so, however it's turned" (
   depth: SideLength,
   width: SideLength,
-  slip: Slip,
+  scale: GapScale,
   turn: Bearing,
 ) {
-  lengths = [depth + 3 * slip, width + 4 * slip, depth, width]
+  lengths = [depth + 3 * scale, width + 4 * scale, depth, width]
   typed = List.filled_by(4, side => Course {
     bearing: Bearing { seconds: (turn.seconds + side * 90 * 3600) % (360 * 3600) },
     distance: Feet.units(lengths[side]),
   })
 
-  strictest = if slip == 0 { Int.max_value() } else { lengths.sum() / (5 * slip) }
-  expect Outline.new(origin, typed, strictest).closure.gap.units == 5 * slip * 10_000
-  if slip > 0 {
+  strictest = if scale == 0 { Int.max_value() } else { lengths.sum() / (5 * scale) }
+  expect Outline.new(origin, typed, strictest).closure.gap.units == 5 * scale * 10_000
+  if scale > 0 {
     expect Outline.new(origin, typed, strictest + 1) fails Flaw.open(_)
   }
 }

@@ -5,9 +5,9 @@ import ./minimums { Minimums }
 import ./plan { Plan }
 import ./plat { Plat }
 import ./road { Stretch }
-import ./samples { bow, courses, line_at, saddle }
+import ./samples { Slip, bow, box_400_by_600, courses, leaning, line_at, saddle }
 import ./schedule { Row }
-import ./surveys { Survey, leaning, oblong, with_road }
+import ./surveys { Survey, with_road }
 
 fn Plan.lot(self) -> Row { laid_out(self).schedule.rows[0] }
 
@@ -30,22 +30,22 @@ test "a road just inside two courses leaves no strip of land to front on it" {
 
 test "a lane that passes a corner gives no frontage, whichever way its tie is rounded" {
   tie = "N 1 E {each("24.99", "25", "25.01")}; N 89 W 200"
-  expect with_road(oblong, 3, tie, "S 89 E 400").lot().frontage() == 0
+  expect with_road(box_400_by_600, 3, tie, "S 89 E 400").lot().frontage() == 0
 }
 
 test "a dead end that stops just short of a course is frontage" {
-  lot = with_road(oblong, 2, "E 200; N 0.03", "N 300").lot()
+  lot = with_road(box_400_by_600, 2, "E 200; N 0.03", "N 300").lot()
   expect lot.frontage() == 50 and lot.usable == 240_000
 }
 
 test "the margin is 0.05 ft, clear or overlapping" {
-  lot = with_road(oblong, 2, "N {each("25.05", "24.95", "25")}; W 100", "E 800").lot()
+  lot = with_road(box_400_by_600, 2, "N {each("25.05", "24.95", "25")}; W 100", "E 800").lot()
   expect lot.frontage() == 600 and lot.usable == 240_000
 }
 
 test "a road beyond the margin is measured where it lies" {
-  expect with_road(oblong, 2, "N 25.06; W 100", "E 800").lot().frontage() == 0
-  lot = with_road(oblong, 2, "N 24.94; W 100", "E 800").lot()
+  expect with_road(box_400_by_600, 2, "N 25.06; W 100", "E 800").lot().frontage() == 0
+  lot = with_road(box_400_by_600, 2, "N 24.94; W 100", "E 800").lot()
   expect lot.frontage() == 600 and lot.usable == 239_964
 }
 
@@ -134,17 +134,16 @@ test "a road that bends inside a tiny course leaves no strip of land" {
 }
 
 test "a road that's too small to meet the parcel everywhere meets it where it's nearest" {
-  lot = with_road(oblong, 2, "N {each("0.01", "0.02", "0.03")}; W 100", "E 800", 0.02).lot()
+  lot = with_road(box_400_by_600, 2, "N {each("0.01", "0.02", "0.03")}; W 100", "E 800", 0.02).lot()
   expect lot.frontage() == 600 and lot.usable == lot.area
-  expect with_road(oblong, 2, "E 200; N 0.01", "N 0.02").lot().frontage() == 50
+  expect with_road(box_400_by_600, 2, "E 200; N 0.01", "N 0.02").lot().frontage() == 50
 }
 
 type Small = Int where 1 <= it <= 15
-type Nudge = Int where -9 <= it <= 9
 
 test "the margin never makes a straight road run into itself" (
   corner: u8,
-  nudges: (Nudge, Nudge),
+  nudges: (Slip, Slip),
   bearing: Bearing,
   small: Small,
 ) {
@@ -156,13 +155,13 @@ test "the margin never makes a straight road run into itself" (
 
 test "a road whose bend is within the margin of two courses meets both" {
   (east, north) = (each("24.96", "25.04"), each("374.96", "375.04"))
-  lot = with_road(oblong, 1, "E {east}", "N {north}; E 200").lot()
+  lot = with_road(box_400_by_600, 1, "E {east}", "N {north}; E 200").lot()
   expect (lot.frontage() - 525).abs() <= 0.05
 }
 
 test "a road whose corner is at the parcel's gives no frontage, however its tie is off" {
   (east, north) = (each("24.97", "25", "25.03"), each("S 0.03", "N 0.03"))
-  plan = with_road(oblong, 3, "E {east}; {north}", "N 100")
+  plan = with_road(box_400_by_600, 3, "E {east}; {north}", "N 100")
   expect plan.lot().frontage() == 0 and laid_out(plan).features[0].used_margin
 }
 
@@ -176,7 +175,7 @@ test "a road that reaches a corner by either way around gives the whole course" 
 test "wetlands, boundary roads and dividing lines have no margin" {
   bog = Traverse { corner: 1, tie: courses("S 0.03"), courses: courses("N 9; E 600; S 9; W 600") }
   layout = laid_out(Plan {
-    courses: courses(oblong),
+    courses: courses(box_400_by_600),
     features: [
       Feature { name: "Bog", shape: :wetland(bog) },
       Feature { name: "Elm", shape: :boundary_road(Stretch { first: 3, last: 3, from: 0.01 }) },

@@ -2,11 +2,10 @@ import ./course { Bearing }
 import ./estates { Estate, laid_out }
 import ./feature { Feature, Traverse }
 import ./plan { Plan }
-
-type Hundredths = Int where -9 <= it <= 9
+import ./samples { Slip }
 
 // Its run is three courses, and it starts and ends near the two corners of the middle one.
-fn near_corners(parcel: Outline, first: Size, start: Hundredths, end: Hundredths) -> Stretch {
+fn near_corners(parcel: Outline, first: Size, start: Slip, end: Slip) -> Stretch {
   count = parcel.courses.size
   (before, middle) = (parcel.courses[first % count], parcel.courses[(first + 1) % count])
   Stretch {
@@ -20,8 +19,8 @@ fn near_corners(parcel: Outline, first: Size, start: Hundredths, end: Hundredths
 test "a boundary road is on no course that it isn't written to be on" (
   estate: Estate,
   first: u8,
-  start: Hundredths,
-  end: Hundredths,
+  start: Slip,
+  end: Slip,
 ) {
   parcel = laid_out(estate.plan()).parcel
   stretch = near_corners(parcel, first, start, end)
@@ -45,7 +44,7 @@ type Skew = Int where 1 <= it <= 89
 type Detour = Int where -2 <= it <= 2
 
 // A 400-foot square, with an error in each of its courses.
-data Square { turn: Bearing, slips: [Hundredths; 4] }
+data Square { turn: Bearing, slips: [Slip; 4] }
 
 fn Square.course(self, degrees: Int, feet: Feet) -> Course {
   seconds = (@turn.seconds + degrees * 3600).floor_mod(360 * 3600)
@@ -138,7 +137,7 @@ test "crossing roads that meet as they're entered still meet, however each is ti
   corners: (Quarter, Quarter),
   is_onward: Bool,
   clearance: Clearance,
-  nudges: [Hundredths; 2],
+  nudges: [Slip; 2],
 ) {
   (start, nudge, back) =
     (400 + Feet.units(nudges[0]), Feet.units(nudges[1]), square.course(270, 450))
@@ -159,7 +158,7 @@ test "crossing roads that meet as they're entered still meet, however each is ti
 test "a road that's entered to reach a boundary road still does" (
   square: Square,
   clearance: Clearance,
-  nudge: Hundredths,
+  nudge: Slip,
 ) {
   mill = Feature { name: "Mill Road", shape: :boundary_road(Stretch { first: 1, last: 1 }) }
   up = 0.1 + Feet.units(nudge)

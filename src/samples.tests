@@ -4,7 +4,12 @@ import ./division { Division, Line }
 import ./geometry { Point, Ring, origin }
 import ./outline { Outline }
 
-pub const rectangle = "N 300; E 400; S 300; W 400"
+// Each of these rectangles is named for its first two courses.
+pub const box_300_by_400 = "N 300; E 400; S 300; W 400"
+pub const box_400_by_600 = "N 400; E 600; S 400; W 600"
+
+// The larger one, with its sides leaning ten degrees to the east.
+pub const leaning = "N 10 E 400; E 600; S 10 W 400; W 600"
 
 // A 300-foot square, with a notch 100 feet wide and 200 deep in its north side.
 pub const horseshoe = "N 300; E 100; S 200; E 100; N 200; E 100; S 300; W 300"
@@ -43,6 +48,9 @@ pub const clover = "curve right radius 100 chord N 200; curve right radius 100 c
 
 // A 300-foot square that's followed to the left, less most of a circle around (150, 200).
 pub const keyhole = "E 300; N 300; W 75; curve right radius 125 arc 624.52 chord W 150; W 75; S 300"
+
+// An error in a length, in hundredths of a foot.
+pub type Slip = Int where -9 <= it <= 9
 
 pub fn courses(text: Str) -> List<Course> {
   course.read_courses(text) catch _ { panic("a sample has a bad course") }

@@ -6,9 +6,9 @@ import ./feature { Feature }
 import ./geometry { heading }
 import ./plan { Plan }
 import ./road { Stretch }
+import ./samples { Slip }
 
 pub type Height = Int where 2 <= it <= 5
-pub type Slip = Int where -9 <= it <= 9
 
 pub data Skyline {
   heights: [Height; 4],
@@ -44,7 +44,7 @@ pub fn Skyline.line(self, raised: F64 = 0, seconds: F64 = 0) -> Line {
   }
 }
 
-// A road goes all around it. `slip` is an error in the first course, in hundredths of a foot.
+// A road goes all around it. `slip` is an error in the first course.
 pub fn Skyline.plan(self, line: Line, slip: Slip = 0) -> Plan {
   var courses = List<Course>(), reached = 0
   for height in @heights {

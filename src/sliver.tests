@@ -1,5 +1,5 @@
 import ./division { Division, Misfit }
-import ./samples { divided, horseshoe, line_at, rectangle, saddle, tee }
+import ./samples { box_300_by_400, divided, horseshoe, line_at, saddle, tee }
 
 fn length(result: Division) -> Text { result.cuts[0].chord.length().to_fixed(1) }
 
@@ -23,8 +23,8 @@ test "a line may end just beyond an inward corner, at a slant" {
 }
 
 test "a whole lot can't be a sliver, though it has a square foot" {
-  expect divided(rectangle, [line_at(200, 0.004, 90)]) fails Misfit { line: 0 }
-  expect length(divided(rectangle, [line_at(200, 0.006, 90)])) == "400.0"
+  expect divided(box_300_by_400, [line_at(200, 0.004, 90)]) fails Misfit { line: 0 }
+  expect length(divided(box_300_by_400, [line_at(200, 0.006, 90)])) == "400.0"
 }
 
 test "a long wedge is a sliver if both its sides would be given one bearing" {

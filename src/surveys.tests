@@ -5,10 +5,7 @@ import ./feature { Feature, Traverse }
 import ./geometry { Point, Segment, azimuth, heading, origin, polygon }
 import ./model
 import ./plan { Plan }
-import ./samples
-
-pub const leaning = "N 10 E 400; E 600; S 10 W 400; W 600"
-pub const oblong = "N 400; E 600; S 400; W 600"
+import ./samples { Slip }
 
 // The corner is numbered from 1, as it's typed.
 pub fn with_road(parcel: Str, corner: Int, tie: Str, centerline: Str, width: Feet = 50) -> Plan {
@@ -25,7 +22,6 @@ pub fn with_road(parcel: Str, corner: Int, tie: Str, centerline: Str, width: Fee
 }
 
 type CornerCount = Int where 4 <= it <= 7
-type Slip = Int where -9 <= it <= 9
 type Detour = Int where -2 <= it <= 2
 type Miss = Int where 0 <= it <= 30
 
@@ -36,7 +32,7 @@ pub data Survey {
   size: u8,
   turn: Bearing,
   is_clockwise: Bool,
-  // An error in the second course, in hundredths of a foot, for the compass rule to share out.
+  // An error in the second course, for the compass rule to share out.
   slip: Slip,
   tied_corner: u8,
   // How many corners the landmark is after the one that the road is tied to.

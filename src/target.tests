@@ -3,8 +3,8 @@ import ./division { Line }
 import ./feature { Feature, Traverse }
 import ./plan { Plan }
 import ./plat { Plat }
-import ./samples { courses, horseshoe, line_at, lopsided, rectangle }
-import ./skylines { Skyline, Slip }
+import ./samples { Slip, box_300_by_400, courses, horseshoe, line_at, lopsided }
+import ./skylines { Skyline }
 
 const convex = "N 10 E 400; S 75 30 E 600; S 5 W 250; S 70 W 300; N 72 42 05 W 363.07"
 
@@ -21,7 +21,7 @@ fn total(lot: Size, area: Size) -> Target { Target { lot, area, is_usable: false
 fn areas(layout: Layout) -> List<Size> { layout.schedule.rows.map(row => row.area) }
 
 test "a line slides to where arithmetic puts it" {
-  moved = stopped(laid_out(rectangle, [line_at(200, 150, 0)]), 0, :slide, total(0, 43_560))
+  moved = stopped(laid_out(box_300_by_400, [line_at(200, 150, 0)]), 0, :slide, total(0, 43_560))
   expect areas(moved) == [43_560, 76_440]
     and moved.division.cuts[0].chord.start.x.is_near(145.2, 0.000_01)
 }
@@ -51,14 +51,17 @@ test "a usable area is reached across a wetland that has none" {
     courses: courses("N 300; E 200; S 300; W 200"),
   }
 
-  start =
-    laid_out(rectangle, [line_at(50, 150, 0)], [Feature { name: "Marsh", shape: :wetland(marsh) }])
+  start = laid_out(
+    box_300_by_400,
+    [line_at(50, 150, 0)],
+    [Feature { name: "Marsh", shape: :wetland(marsh) }],
+  )
   moved = stopped(start, 0, :slide, Target { lot: 0, area: 45_000, is_usable: true })
   expect areas(moved)[0] == 105_000
 }
 
 test "a target that's too large is refused, with the most that there is" {
-  start = laid_out(rectangle, [line_at(100, 150, 0), line_at(300, 150, 0)])
+  start = laid_out(box_300_by_400, [line_at(100, 150, 0), line_at(300, 150, 0)])
   expect stop_at(start, 0, :slide, total(0, 95_000)) fails OutOfReach { nearest: 89_998 }
 }
 
@@ -126,7 +129,7 @@ test "a target at the brink of a jump is still met when the lots are made again 
 
 // That's at the very end of the line's travel, where one more digit would leave it no lot to cross.
 test "the nearest area that a refusal names can be asked for, and is kept" {
-  parcel = each(rectangle, horseshoe, lopsided)
+  parcel = each(box_300_by_400, horseshoe, lopsided)
   (motion, lot) = (each(Motion.all), each(0, 1))
   start = laid_out(parcel, [line_at(60, 200, each(0.0, 20.0, 90.0, 110.0))])
   _ = stop_at(start, 0, motion, total(lot, 0)) catch missed {

@@ -4,7 +4,6 @@ import ./geometry
 import ./plan { Plan }
 import ./road
 import ./samples
-import ./surveys
 
 const up = "\x1b[A"
 const down = "\x1b[B"
@@ -12,7 +11,7 @@ const left = "\x1b[D"
 const right = "\x1b[C"
 const escape = "\x1b"
 const clear_field = "\x15"
-const enter_rectangle = "aN 300; E 400; S 300; W 400\r"
+const enter_300_by_400 = "aN 300; E 400; S 300; W 400\r"
 const features = "2"
 const lots = "3"
 const enter_south_road = "rMill Road\r4\r\r\r\r"
@@ -117,14 +116,14 @@ test "any size of screen can be drawn" (columns: u8, rows: u8) {
 }
 
 test "n divides the selected lot, and Tab and l choose a lot and a line that are side by side" {
-  var desk = desk_after("{enter_rectangle}{lots}n\tn")
+  var desk = desk_after("{enter_300_by_400}{lots}n\tn")
   expect desk.areas() == [60_000, 30_000, 30_000] and desk.press("").contains("Line B")
   expect desk.press("\t\t").contains("Line A") and desk.state.selected_lot == 0
   expect desk.press("l").contains("Line B") and desk.state.selected_lot == 1
 }
 
 test "a line can't be removed while another ends on it" {
-  var desk = desk_after("{enter_rectangle}{lots}nnl")
+  var desk = desk_after("{enter_300_by_400}{lots}nnl")
   expect desk.press("x").contains("Line B ends on line A")
   expect not desk.press("l").contains("Line B ends on line A")
   expect desk.press("xxx").contains("no dividing line yet") and desk.areas() == [120_000]
@@ -136,14 +135,14 @@ test "an outline that doesn't close can't be divided" {
 }
 
 test "a line that a changed parcel leaves outside is named, and can be removed" {
-  var desk = desk_after("{enter_rectangle}{lots}n1xxxxaN 300; W 400; S 300; E 400\r{lots}")
+  var desk = desk_after("{enter_300_by_400}{lots}n1xxxxaN 300; W 400; S 300; E 400\r{lots}")
   expect desk.press("").contains("Line A no longer crosses a lot")
   _ = desk.press("x")
   expect desk.areas() == [120_000]
 }
 
 test "the arrows slide the line across the map, by the step that's chosen" {
-  var desk = desk_after("{enter_rectangle}{lots}n{right}")
+  var desk = desk_after("{enter_300_by_400}{lots}n{right}")
   expect desk.areas() == [63_000, 57_000]
   expect desk.press("----{left}").contains("slide it 0.01 ft") and desk.areas() == [62_997, 57_003]
   expect desk.press(up).contains("Use the other two arrows")
@@ -152,7 +151,7 @@ test "the arrows slide the line across the map, by the step that's chosen" {
 }
 
 test "p makes the arrows pivot the line, and b turns it to a bearing" {
-  var desk = desk_after("{enter_rectangle}{lots}np")
+  var desk = desk_after("{enter_300_by_400}{lots}np")
   expect desk.press(right).contains(`N 01°00'00" E`) and desk.areas() == [60_785, 59_215]
   expect desk.press("bN 45 W\r").contains(`N 45°00'00" W`) and desk.areas() == [20_000, 100_000]
   _ = desk.press("++{right}")
@@ -160,7 +159,7 @@ test "p makes the arrows pivot the line, and b turns it to a bearing" {
 }
 
 test "a wetland is drawn, and isn't usable" {
-  var desk = desk_after("{enter_rectangle}{features}{enter_bog}")
+  var desk = desk_after("{enter_300_by_400}{features}{enter_bog}")
   expect desk.press("").contains("covers 20,000 sq ft") and desk.press("").contains("~~~")
   expect desk.press("{lots}n").contains("55,000") and desk.usable() == [55_000, 45_000]
   _ = desk.press("{features}e\r\r{clear_field}N 100; E 300\r\r")
@@ -170,26 +169,27 @@ test "a wetland is drawn, and isn't usable" {
 }
 
 test "a wetland that doesn't close is refused" {
-  var desk = desk_after("{enter_rectangle}{features}")
+  var desk = desk_after("{enter_300_by_400}{features}")
   expect desk.press("wBog\r1\r\rN 100; E 100; S 100; W 99\r").contains("doesn't close")
   expect desk.state.plan.features.is_empty()
 }
 
 test "a wetland that a stricter tolerance leaves open stops the lots from being reported" {
-  var desk = desk_after("{enter_rectangle}{features}")
+  var desk = desk_after("{enter_300_by_400}{features}")
   expect desk.press("wBog\r1\r\rN 100; E 100; S 100; W 99.99\r").contains("compass rule")
   expect desk.press("1t{clear_field}50000\r{lots}").contains("Bog has to be mended first")
 }
 
 test "a wetland stays tied to its corner when the courses are renumbered" {
-  var desk = desk_after("{enter_rectangle}{features}wBog\r3\r\rS 100; W 100; N 100; E 100\r{lots}n")
+  var desk =
+    desk_after("{enter_300_by_400}{features}wBog\r3\r\rS 100; W 100; N 100; E 100\r{lots}n")
   expect desk.press("1{up}x").contains("Bog is tied to course 3")
   _ = desk.press("{up}e{clear_field}E 150; E 250\r")
   expect desk.usable() == [60_000, 50_000]
 }
 
 test "a new line is square to the road, and a lot behind it has no frontage" {
-  var desk = desk_after("{enter_rectangle}{features}rElm Street\r1\r\r\r\r{lots}n")
+  var desk = desk_after("{enter_300_by_400}{features}rElm Street\r1\r\r\r\r{lots}n")
   expect desk.frontages() == [150, 150] and desk.press("").contains("150.00")
   _ = desk.press("bN 0 E\r")
   expect desk.frontages() == [300, 0]
@@ -221,27 +221,27 @@ test "any sizable lot can be divided, however little road it has" (
 }
 
 test "a line that's pivoted to the road's corner leaves that lot no frontage" {
-  var desk = desk_after("{enter_rectangle}{features}{enter_south_road}{lots}npp++{left}")
+  var desk = desk_after("{enter_300_by_400}{features}{enter_south_road}{lots}npp++{left}")
   expect desk.areas() == [30_000, 90_000] and desk.frontages() == [0, 400]
 }
 
 test "a line can stop where a road ends" {
-  desk = desk_after("{enter_rectangle}{features}rLane\r4\r\r50\r123.45\r{lots}n++{left}")
+  desk = desk_after("{enter_300_by_400}{features}rLane\r4\r\r50\r123.45\r{lots}n++{left}")
   expect desk.frontages() == [0, 73.45] and desk.areas()[1] == 37_035
 }
 
 test "a line can stop at the end of a road that has gone around a corner" {
-  desk = desk_after("{enter_rectangle}{features}rLane\r3\r4\r250\r550\r{lots}n++{left}")
+  desk = desk_after("{enter_300_by_400}{features}rLane\r3\r4\r250\r550\r{lots}n++{left}")
   expect desk.frontages() == [0, 300] and desk.areas() == [45_000, 75_000]
 }
 
 test "a corner lot counts its longer frontage, and not the two together" {
-  desk = desk_after("{enter_rectangle}{features}{enter_south_road}rElm\r1\r\r\r\r{lots}n")
+  desk = desk_after("{enter_300_by_400}{features}{enter_south_road}rElm\r1\r\r\r\r{lots}n")
   expect desk.frontages() == [300, 200]
 }
 
 test "a crossing road isn't usable, and its wet part is taken out only once" {
-  var desk = desk_after("{enter_rectangle}{features}{enter_bog}cCamp Road\r1\rE 200\rN 300\r50\r")
+  var desk = desk_after("{enter_300_by_400}{features}{enter_bog}cCamp Road\r1\rE 200\rN 300\r50\r")
   expect desk.press("").contains("covers 15,000 sq ft")
   expect desk.usable() == [120_000 - 20_000 - 10_000] and desk.frontages() == [300]
 }
@@ -270,8 +270,9 @@ test "a road that's tied just clear of a course isn't pulled onto it by a gap of
 }
 
 test "a road that's opened for editing and submitted is unchanged" {
-  var desk =
-    desk_after("{enter_rectangle}{features}{each("rA\r4\r1\r5\r450\r", "cB\r2\r\rS 45 E 99\r9\r")}")
+  var desk = desk_after(
+    "{enter_300_by_400}{features}{each("rA\r4\r1\r5\r450\r", "cB\r2\r\rS 45 E 99\r9\r")}"
+  )
   before = copy desk.state.plan.value
   _ = desk.press("e\r\r\r\r\r")
   expect before.features.size == 1 and desk.state.plan.value == before and desk.state.form is none
@@ -279,13 +280,13 @@ test "a road that's opened for editing and submitted is unchanged" {
 
 test "a road stays on its course when courses are inserted or split" {
   var desk =
-    desk_after("{enter_rectangle}{features}{enter_south_road}1e{clear_field}W 100; W 300\r")
+    desk_after("{enter_300_by_400}{features}{enter_south_road}1e{clear_field}W 100; W 300\r")
   _ = desk.press("{up}e{clear_field}S 100; S 200\r{lots}")
   expect desk.frontages() == [400]
 }
 
 test "each lot is checked against the minimums, once they're supplied" {
-  var desk = desk_after("{enter_rectangle}{features}{enter_south_road}{enter_bog}{lots}n")
+  var desk = desk_after("{enter_300_by_400}{features}{enter_south_road}{enter_bog}{lots}n")
   expect desk.press("").contains("Press m") and not desk.press("").contains("✓")
 
   wet = desk.press("m48,000\r150\r\t")
@@ -322,7 +323,7 @@ test "the Lots page shows each lot's own figures and mark, on any parcel" (
 }
 
 test "t stops the line at an area for the selected lot, or leaves it where it was" {
-  var desk = desk_after("{enter_rectangle}{features}{enter_bog}{lots}nt1 acre\r")
+  var desk = desk_after("{enter_300_by_400}{features}{enter_bog}{lots}nt1 acre\r")
   expect desk.areas() == [43_560, 76_440]
   _ = desk.press("\tpt40,000 usable\r")
   expect desk.usable() == [60_000, 40_000]
@@ -330,7 +331,7 @@ test "t stops the line at an area for the selected lot, or leaves it where it wa
 }
 
 test "a refused target says why, and leaves the plan and what can be redone" {
-  var desk = desk_after("{enter_rectangle}{lots}n{right}u")
+  var desk = desk_after("{enter_300_by_400}{lots}n{right}u")
   before = copy desk.state.plan.value
   expect desk.press("t120,000\r").contains("can't stop at that area, and hasn't moved")
   expect desk.state.plan.value == before
@@ -340,18 +341,18 @@ test "a refused target says why, and leaves the plan and what can be redone" {
 }
 
 test "a target at the end of the line's travel is shown, and stays as another line is added" {
-  var desk = desk_after("{enter_rectangle}{lots}nbN 20 E\r{each("", "p", "pp")}t1\r")
+  var desk = desk_after("{enter_300_by_400}{lots}nbN 20 E\r{each("", "p", "pp")}t1\r")
   expect desk.state.form is none and desk.press("").contains("119,999")
   _ = desk.press("\tn")
   expect desk.areas().size == 3 and desk.areas()[0] == 1
 }
 
 test "a form that changes nothing leaves nothing to undo" {
-  expect desk_after("{enter_rectangle}t\ru").distances().is_empty()
+  expect desk_after("{enter_300_by_400}t\ru").distances().is_empty()
 }
 
 test "the descriptions can be read to their end, but only for an outline that closes" {
-  var desk = desk_after("{enter_rectangle}{lots}n4")
+  var desk = desk_after("{enter_300_by_400}{lots}n4")
   expect desk.press("").contains("LOT 1")
   expect desk.press("\x1b[F").contains("200.00 feet to the point of beginning")
   open = desk.press("1e{clear_field}W 399\r4")
@@ -359,7 +360,7 @@ test "the descriptions can be read to their end, but only for an outline that cl
 }
 
 test "u undoes a change or a run of steps, and U redoes it until there's a new change" {
-  var desk = desk_after("{enter_rectangle}{lots}n{right}{right}xu")
+  var desk = desk_after("{enter_300_by_400}{lots}n{right}{right}xu")
   expect desk.areas() == [66_000, 54_000]
   _ = desk.press("u")
   expect desk.areas() == [60_000, 60_000]
@@ -423,7 +424,7 @@ test "any roads, wetlands and lines can be shown on a parcel" (extras: Plan, pag
 
 test "a warning with a very long name in it leaves room for the page" {
   var desk =
-    desk_after("{enter_rectangle}{features}r\x1b[200~{"Long ".repeat(500)}\x1b[201~\r4\r\r\r\r")
+    desk_after("{enter_300_by_400}{features}r\x1b[200~{"Long ".repeat(500)}\x1b[201~\r4\r\r\r\r")
   screen = desk.press("1x")
   expect screen.contains("Long Long")
     and screen.contains("120,000 sq ft")
@@ -491,7 +492,7 @@ test "ties, centerlines and wetlands refuse a curve" {
   var desk = desk_after("{enter_bow}{features}")
   keys = each(
     "wBog\r1\r\rN 400; {curve}; S 400; W 600\r",
-    "wBog\r1\r{curve}\r{samples.rectangle}\r",
+    "wBog\r1\r{curve}\r{samples.box_300_by_400}\r",
     "cLane\r1\r{curve}\rE 800\r50\r",
     "cLane\r1\r\r{curve}\r50\r",
   )
@@ -689,16 +690,16 @@ test "wording that's refused says which part is wrong, and changes nothing" {
   expect desk.press("a{call}\r").contains(reason) and desk.state.plan.value == before
 }
 
-const enter_oblong = "a{surveys.oblong}\r"
+const enter_400_by_600 = "a{samples.box_400_by_600}\r"
 
 test "a road on one course is still on one when its first course is corrected" {
-  desk = desk_after("{enter_oblong}{features}{enter_mill_road}e\r{clear_field}3\r\r\r\r")
+  desk = desk_after("{enter_400_by_600}{features}{enter_mill_road}e\r{clear_field}3\r\r\r\r")
   expect desk.frontages() == [400]
 }
 
 test "a road on several courses opens with its last one" {
   (first, last, feet): (Int, Int, course.Feet) = each((2, 3, 1000), (3, 2, 2000))
-  var desk = desk_after("{enter_oblong}{features}rMill Road\r{first}\r{last}\r\r\r")
+  var desk = desk_after("{enter_400_by_600}{features}rMill Road\r{first}\r{last}\r\r\r")
   expect one_line(desk.press("e")).contains("Last course {last} ")
   _ = desk.press("\r\r\r\r\r")
   expect desk.state.form is none and desk.frontages() == [feet]
@@ -709,9 +710,9 @@ test "correcting any field of a road or a wetland is the same as typing it that 
     ("r", ["Elm", "2", "", "", ""], ["Oak", "1", "4", "10", "300"]),
     ("r", ["Elm", "2", "3", "5", "350"], ["Oak", "3", "", "", ""]),
     ("c", ["Elm", "1", "", "E 700", "50"], ["Oak", "2", "N 9", "N 45 E 99", "30"]),
-    ("w", ["Bog", "1", "N 9", samples.rectangle], ["Fen", "2", "", samples.horseshoe]),
+    ("w", ["Bog", "1", "N 9", samples.box_300_by_400], ["Fen", "2", "", samples.horseshoe]),
   )
-  opening = "{enter_oblong}{features}{key}"
+  opening = "{enter_400_by_600}{features}{key}"
   for field, correction in corrections {
     var values = copy typed
     values[field] = correction
@@ -723,11 +724,11 @@ test "correcting any field of a road or a wetland is the same as typing it that 
   }
 }
 
-// The screen after a call is refused as the oblong's course 2.
+// The screen after a call is refused as a rectangle's course 2.
 fn refusal_as_course_2(call: Str) -> Text {
-  var desk = desk_after(enter_oblong)
+  var desk = desk_after(enter_400_by_600)
   screen = one_line(desk.press("{up}{up}e{clear_field}\x1b[200~{call}\x1b[201~\r"))
-  expect desk.state.plan.value == Plan { courses: samples.courses(surveys.oblong) }
+  expect desk.state.plan.value == Plan { courses: samples.courses(samples.box_400_by_600) }
   screen
 }
 
@@ -774,14 +775,14 @@ test "a centerline whose remark holds another course is refused" {
     "to a pin and E 600 feet",
     "to a pin, and continuing 200 feet",
   )
-  var desk = desk_after("{enter_oblong}{features}")
+  var desk = desk_after("{enter_400_by_600}{features}")
   screen = desk.press("cLane\r1\rN 100\rdue east 400 feet {remark}\r50\r")
   expect desk.state.plan.features.is_empty() and screen.contains(use_a_semicolon)
 }
 
 test "with a semicolon, both courses of that centerline are laid" {
   centerline = "due east 400 feet to a pin; N 45 E 400 feet"
-  desk = desk_after("{enter_oblong}{features}cLane\r1\rN 100\r{centerline}\r50\r")
+  desk = desk_after("{enter_400_by_600}{features}cLane\r1\rN 100\r{centerline}\r50\r")
   expect desk.usable() == [205_858] and desk.frontages() == [687.13]
 }
 
@@ -791,12 +792,12 @@ test "every field that takes courses refuses one in a remark" {
     "a{call}\r",
     "i{call}\r",
     "e{clear_field}{call}\r",
-    "{features}wBog\r1\r{call}\r{samples.rectangle}\r",
+    "{features}wBog\r1\r{call}\r{samples.box_300_by_400}\r",
     "{features}wBog\r1\r\r{call}; E 50; S 100; W 50\r",
     "{features}cLane\r1\r{call}\rE 800\r50\r",
     "{features}cLane\r1\r\r{call}\r50\r",
   )
-  var desk = desk_after(enter_oblong)
+  var desk = desk_after(enter_400_by_600)
   before = copy desk.state.plan.value
   screen = desk.press(keys)
   expect desk.state.plan.value == before and screen.contains(use_a_semicolon)
