@@ -1,19 +1,15 @@
-import ./estates { Bulge, Estate, Sighting, laid_out }
+import ./estates { Bulge, Estate, Sighting }
 import ./feature { Feature }
 import ./model { Figures }
-import ./plat { Plat }
-import ./road { Stretch }
+import ./plans { boundary_road, calls_in, crossing_road, described, laid_out, with_road }
 import ./samples {
   RoughLine, box_300_by_400, box_400_by_600, courses, leaning, line_at, lopsided, roughly_divided,
 }
-import ./surveys { with_road }
-
-fn described(entered: Plan) -> Text { lines(entered, Plat.new(entered).layout()).join("\n") }
 
 test "the parent and each lot are described" {
   entered = Plan {
     courses: courses(box_300_by_400),
-    features: [Feature { name: "Mill Road", shape: :boundary_road(Stretch { first: 3, last: 3 }) }],
+    features: [boundary_road("Mill Road", 4)],
     lines: [samples.line_at(200, 150, (4.0 / 3).atan().to_degrees())],
     minimums: Minimums { usable: 40_000, frontage: 150 },
   }
@@ -111,10 +107,7 @@ test "a road that touches exactly by one way around has no need of the margin" {
 test "each road that's within the margin has its own line, and no other does" {
   var entered = with_road(box_400_by_600, 2, "N 25.02; W 100", "E 800")
   for (name, tie) in [("Elm Street", "S 25"), ("Back Lane", "S 25.01")] {
-    entered.features.push(Feature {
-      ..with_road(box_400_by_600, 1, tie, "E 600").features[0],
-      name,
-    })
+    entered.features.push(crossing_road(name, 1, tie, "E 600"))
   }
 
   expect margin_notes(entered) == [mill_road_note, mill_road_note.replace("Mill Road", "Back Lane")]
@@ -124,7 +117,7 @@ test "a road's name can't add a line that says a lot passes" {
   name = "Mill Road.\nPASSES: It meets both minimums"
   text = described(Plan {
     courses: courses(box_300_by_400),
-    features: [Feature { name, shape: :boundary_road(Stretch { first: 3, last: 3 }) }],
+    features: [boundary_road(name, 4)],
     minimums: Minimums { usable: 0, frontage: 500 },
   })
 
@@ -136,10 +129,10 @@ test "no name puts a line break or a control code in a line" (name: Text) {
   entered = Plan {
     courses: courses(box_300_by_400),
     features: [
-      Feature { name, shape: :boundary_road(Stretch { first: 3, last: 3 }) },
+      boundary_road(name, 4),
       Feature { name, shape: :wetland(bog) },
-      Feature { ..with_road(box_300_by_400, 2, "N 25.01", "E 400").features[0], name },
-      Feature { ..with_road(box_300_by_400, 2, "N 75.02", "E 400").features[0], name },
+      crossing_road(name, 2, "N 25.01", "E 400"),
+      crossing_road(name, 2, "N 75.02", "E 400"),
     ],
   }
 
@@ -171,7 +164,7 @@ test "the longest line in the largest parcel can be described" {
 // The stakes have to be at the lot's corners, in order, and each course has to name what it's
 // along.
 fn expect_to_go_around(part: Str, lot: Lot, layout: Layout) {
-  calls = part.lines().filter(line => line.starts_with("  thence"))
+  calls = calls_in(part)
   ties = if part.contains("Commencing") { 1 } else { 0 }
   stakes = model.stakes(courses_in(part))[ties..]
 
@@ -192,10 +185,7 @@ fn expect_to_go_around(part: Str, lot: Lot, layout: Layout) {
 }
 
 // A lot's calls, after its tie if it has one.
-fn courses_in(part: Str) -> List<Course> {
-  calls = part.lines().filter(line => line.starts_with("  thence"))
-  courses(calls.join("\n"))
-}
+fn courses_in(part: Str) -> List<Course> { courses(calls_in(part).join("\n")) }
 
 fn followed_by(call: Str, layout: Layout) -> geometry.Segment {
   if call.cut_text("along dividing line ").1 is some(name) {
@@ -330,9 +320,8 @@ test "a curve that's adjusted to more than can be typed is still described" {
 fn expect_to_follow_curves(part: Str, parent: [Course]) {
   (written, curves) = (courses_in(part), model.circles(parent))
   stakes = model.stakes(written)
-  sources = part.lines()
-    .filter(line => line.starts_with("  thence"))
-    .map(call => call.cut_text("parent's course ").1?.trim_suffix(";").to_int())
+  sources =
+    calls_in(part).map(call => call.cut_text("parent's course ").1?.trim_suffix(";").to_int())
   for index, call in written {
     circle = if sources[index] is some(number) { curves[number - 1] } else { none }
     expect (call.curve is none) == (circle is none)

@@ -5,7 +5,8 @@ import ./division { Line }
 import ./feature { Feature, Traverse }
 import ./geometry { Point, azimuth, heading, origin, polygon }
 import ./plan { Plan }
-import ./plat { Layout, Plat }
+import ./plans { laid_out }
+import ./plat { Plat }
 import ./road { Stretch }
 import ./samples { Slip }
 
@@ -141,5 +142,3 @@ pub fn Estate.plan(self, sightings: [Sighting] = [], bulges: [Bulge] = []) -> Pl
 pub fn line_between(from: Point, to: Point) -> Line {
   Line { through: (from + to).scale(0.5), radians: azimuth(to - from) }
 }
-
-pub fn laid_out(entered: Plan) -> Layout { Plat.new(entered).layout() }

@@ -1,11 +1,11 @@
 import math { pi, tau }
 import ./division { Division, Line }
-import ./estates { Estate, laid_out, line_between }
+import ./estates { Estate, line_between }
 import ./geometry { azimuth, heading, polygon }
 import ./plan { Plan }
+import ./plans { laid_out, with_road }
 import ./road { RightOfWay, Stretch }
 import ./samples { Block, bow, box_300_by_400, divided, line_at, outline_of, ring, saddle, turned }
-import ./surveys { with_road }
 
 fn frontages(parcel: Str, lots: Division, stretch: Stretch) -> List<Feet> {
   edge = road.along(outline_of(parcel), stretch)

@@ -4,8 +4,8 @@ import system { FakeDisk, FakeEnv, FakeLog, FakeStdin, FakeStdout }
 import tasks
 import unix { FakeTerminal }
 import ./plan { Plan }
+import ./plans { with_road }
 import ./samples { leaning }
-import ./surveys { with_road }
 
 with Env = FakeEnv { vars: Map(), arguments: ["farm.json"] },
   Fs, Disk, FileInfo, FileControl = FakeDisk.new(),

@@ -1,13 +1,14 @@
 import ./course { Bearing, Feet }
-import ./estates { laid_out, line_between }
+import ./estates { line_between }
 import ./feature { Feature, Traverse }
 import ./minimums { Minimums }
 import ./plan { Plan }
+import ./plans { laid_out, with_road }
 import ./plat { Plat }
 import ./road { Stretch }
 import ./samples { Slip, bow, box_400_by_600, courses, leaning, line_at, saddle }
 import ./schedule { Row }
-import ./surveys { Survey, with_road }
+import ./surveys { Survey }
 
 fn Plan.lot(self) -> Row { laid_out(self).schedule.rows[0] }
 

@@ -1,8 +1,10 @@
 import ./course { Bearing }
-import ./estates { Estate, laid_out }
+import ./estates { Estate }
 import ./feature { Feature, Traverse }
 import ./plan { Plan }
+import ./plans { boundary_road, frontage_on, laid_out }
 import ./samples { Slip }
+import ./schedule { Row }
 
 // Its run is three courses, and it starts and ends near the two corners of the middle one.
 fn near_corners(parcel: Outline, first: Size, start: Slip, end: Slip) -> Stretch {
@@ -55,6 +57,12 @@ fn Square.side(self, position: Int) -> Course {
   @course(90 * position, 400 + Feet.units(@slips[position.floor_mod(4)]))
 }
 
+// Its figures as one lot, with these roads.
+fn Square.lot(self, features: [Feature]) -> Row {
+  courses = List.filled_by(4, position => @side(position))
+  laid_out(Plan { courses, tolerance: 1000, features }).schedule.rows[0]
+}
+
 // Its frontage on a straight road, whose near edge passes through a corner. That starts 50 ft
 // before the corner, and heads `skew` degrees outside the next course. The road's tie retraces the
 // courses from a corner that's `detour` earlier.
@@ -73,13 +81,7 @@ fn Square.frontage(self, corner: Quarter, detour: Detour, skew: Int, length: Fee
     courses: [@course(degrees, length)],
   }
 
-  layout = laid_out(Plan {
-    courses: List.filled_by(4, position => @side(position)),
-    tolerance: 1000,
-    features: [Feature { name: "Lane", shape: :crossing_road(centerline, 50) }],
-  })
-
-  layout.schedule.rows[0].frontage()
+  @lot([Feature { name: "Lane", shape: :crossing_road(centerline, 50) }]).frontage()
 }
 
 test "the compass rule doesn't change how a crossing road meets the parcel" (
@@ -125,12 +127,6 @@ fn Square.road(
   }
 }
 
-fn Square.frontage_on(self, road_name: Str, features: [Feature]) -> Feet {
-  courses = List.filled_by(4, position => @side(position))
-  layout = laid_out(Plan { courses, tolerance: 1000, features })
-  layout.schedule.rows[0].frontages.filter(each => each.road == road_name).sum(each => each.feet)
-}
-
 // Main covers the last course. Each road ends near a course, so it may be laid to meet that.
 test "crossing roads that meet as they're entered still meet, however each is tied and laid" (
   square: Square,
@@ -150,7 +146,7 @@ test "crossing roads that meet as they're entered still meet, however each is ti
     (square.road(corners.1, is_onward, edge + 25, 100, square.course(90, 300 + nudge)), Feet(100)),
   ] {
     for features in [[main, side], [side, main]] {
-      expect (square.frontage_on("Main", features) - feet).abs() < 0.3
+      expect (frontage_on("Main", square.lot(features)) - feet).abs() < 0.3
     }
   }
 }
@@ -160,7 +156,7 @@ test "a road that's entered to reach a boundary road still does" (
   clearance: Clearance,
   nudge: Slip,
 ) {
-  mill = Feature { name: "Mill Road", shape: :boundary_road(Stretch { first: 1, last: 1 }) }
+  mill = boundary_road("Mill Road", 2)
   up = 0.1 + Feet.units(nudge)
   side = square.road(
     0,
@@ -169,6 +165,7 @@ test "a road that's entered to reach a boundary road still does" (
     300,
     square.course(0, 400 + Feet.units(square.slips[0] - clearance) - up),
   )
-  mouth = square.frontage_on("Mill Road", [mill]) - square.frontage_on("Mill Road", [mill, side])
+  mouth = frontage_on("Mill Road", square.lot([mill]))
+    - frontage_on("Mill Road", square.lot([mill, side]))
   expect (mouth - 50).abs() <= 0.01
 }

@@ -1,6 +1,7 @@
-import ./estates { Estate, Sighting, laid_out }
+import ./estates { Estate, Sighting }
 import ./feature { Feature, Traverse }
 import ./model { Figures }
+import ./plans { frontage_on, laid_out }
 import ./road { Stretch }
 import ./samples { RoughLine, courses, lopsided, outline_of, roughly_divided }
 
@@ -32,10 +33,6 @@ test "dividing a parcel neither makes nor loses frontage or usable land" (lines:
   expect (rows.sum(row => row.frontage()) - 1064.96).abs().units * 2 <= rows.size + 1
 }
 
-fn Row.feet_on(self, road_name: Str) -> F64 {
-  @frontages.filter(each => each.road == road_name).sum(each => F64(each.feet))
-}
-
 fn expect_agreement(estate: Estate, sightings: [Sighting]) {
   layout = laid_out(estate.plan(sightings))
   rows = layout.schedule.rows
@@ -44,8 +41,8 @@ fn expect_agreement(estate: Estate, sightings: [Sighting]) {
     model.expect_agreement(estate, layout.division.lots[index], Figures {
       area: F64(row.area),
       usable: F64(row.usable),
-      on_mill_road: row.feet_on("Mill Road"),
-      on_camp_road: row.feet_on("Camp Road"),
+      on_mill_road: F64(frontage_on("Mill Road", row)),
+      on_camp_road: F64(frontage_on("Camp Road", row)),
     })
   }
 }

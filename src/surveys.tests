@@ -7,20 +7,6 @@ import ./model
 import ./plan { Plan }
 import ./samples { Slip }
 
-// The corner is numbered from 1, as it's typed.
-pub fn with_road(parcel: Str, corner: Int, tie: Str, centerline: Str, width: Feet = 50) -> Plan {
-  path = Traverse {
-    corner: corner - 1,
-    tie: samples.courses(tie),
-    courses: samples.courses(centerline),
-  }
-
-  Plan {
-    courses: samples.courses(parcel),
-    features: [Feature { name: "Mill Road", shape: :crossing_road(path, width) }],
-  }
-}
-
 type CornerCount = Int where 4 <= it <= 7
 type Detour = Int where -2 <= it <= 2
 type Miss = Int where 0 <= it <= 30

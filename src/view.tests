@@ -2,6 +2,7 @@
 import ./estates { Estate, Sighting }
 import ./geometry
 import ./plan { Plan }
+import ./plans { calls_in }
 import ./road
 import ./samples
 
@@ -519,8 +520,7 @@ const enter_mill_road = "rMill Road\r2\r\r\r\r"
 
 // The curved calls in a lot's description, each from its arc on.
 fn Desk.curved_calls(self, lot: Size) -> List<Text> {
-  text = description.lines(@state.plan.value, @state.plat.layout()).join("\n")
-  text.split_text("\nLOT ")[lot + 1].lines().filter_map(line => {
+  @descriptions().split_text("\nLOT ")[lot + 1].lines().filter_map(line => {
     rest = try line.cut_text("to the right having a radius of 500.00 feet, an arc length of ").1
     copy rest.trim_suffix(" feet along the parent's course 2;")
   })
@@ -637,14 +637,11 @@ test "a deed's wording gives the same plan as the short form" {
 
 // A new plan, with the calls from one part of the descriptions pasted in.
 fn desk_with_calls(part: Str) -> Desk {
-  calls = part.lines().filter(line => line.starts_with("  thence"))
-  desk_after("a\x1b[200~{calls.join("\r")}\x1b[201~\r")
+  desk_after("a\x1b[200~{calls_in(part).join("\r")}\x1b[201~\r")
 }
 
 test "the descriptions' calls can be pasted back with their endings" {
-  divided = desk_after("{enter_bow}{lots}n").state
-  text = description.lines(divided.plan.value, divided.plat.layout()).join("\n")
-  parts = text.split_text("\nLOT ")
+  parts = desk_after("{enter_bow}{lots}n").descriptions().split_text("\nLOT ")
   expect parts[0].contains("(course 1);") and parts[1].contains("along dividing line A;")
 
   var parent = desk_with_calls(parts[0]), west = desk_with_calls(parts[1])
