@@ -3,6 +3,7 @@ import sockets { FakeSignals }
 import system { FakeDisk, FakeEnv, FakeLog, FakeStdin, FakeStdout }
 import tasks
 import unix { FakeTerminal }
+import ./desks { enter_300_by_400 }
 import ./plan { Plan }
 import ./plans { with_road }
 import ./samples { leaning }
@@ -14,8 +15,6 @@ with Env = FakeEnv { vars: Map(), arguments: ["farm.json"] },
   Stdin = FakeStdin { input: [], stays_open: true },
   Stdout, Console = FakeStdout.new(),
   Terminal = FakeTerminal.new()
-
-const enter_300_by_400 = "aN 300; E 400; S 300; W 400\r"
 
 fn saved_plan() -> Plan { PlanFile.open("farm.json").saved.value }
 

@@ -1,53 +1,13 @@
-// A Session runs the view with no terminal.
+import ./desks {
+  Desk, clear_field, desk_after, desk_with_calls, down, enter_300_by_400, enter_400_by_600,
+  enter_bog, enter_bow, enter_north_road, enter_south_road, escape, features, left, lots, one_line,
+  right, up,
+}
 import ./estates { Estate, Sighting }
 import ./geometry
 import ./plan { Plan }
-import ./plans { calls_in }
 import ./road
 import ./samples
-
-const up = "\x1b[A"
-const down = "\x1b[B"
-const left = "\x1b[D"
-const right = "\x1b[C"
-const escape = "\x1b"
-const clear_field = "\x15"
-const enter_300_by_400 = "aN 300; E 400; S 300; W 400\r"
-const features = "2"
-const lots = "3"
-const enter_south_road = "rMill Road\r4\r\r\r\r"
-const enter_bog = "wBog\r1\rN 100; E 150\rN 100; E 200; S 100; W 200\r"
-
-type Desk { state: App = App.new(Plan {}), session: ui.Session }
-
-// Starts the program on an 80 by 24 screen, and types these keys.
-fn desk_after(keys: Str) -> Desk {
-  var desk = Desk { session: ui.Session.new((80, 24)) }
-  _ = desk.press(keys)
-  desk
-}
-
-// Types the keys, and returns the text on the screen.
-fn Desk.press(edit self, keys: Str) -> Text {
-  @session.send_keys(keys)
-  frame = @session.render((edit provider) => with ui.View = edit provider {
-    show(edit @state, _ => "nowhere")
-  })
-
-  frame.text()
-}
-
-fn Desk.areas(self) -> List<Int> { @state.plat.layout().schedule.rows.map(row => Int(row.area)) }
-
-fn Desk.usable(self) -> List<Int> {
-  @state.plat.layout().schedule.rows.map(row => Int(row.usable))
-}
-
-fn Desk.frontages(self) -> List<course.Feet> {
-  @state.plat.layout().schedule.rows.map(row => row.frontage())
-}
-
-fn Desk.distances(self) -> List<Text> { @state.plan.courses.map(course => "{course.distance}") }
 
 test "a course that's typed is listed" {
   var desk = desk_after("")
@@ -304,7 +264,7 @@ test "the Lots page shows each lot's own figures and mark, on any parcel" (
 ) {
   set_time_limit(120s)
   entered = Plan { ..estate.plan(sightings), minimums: Minimums { usable: 20_000, frontage: 150 } }
-  var desk = Desk { state: App.new(entered), session: ui.Session.new((80, 32)) }
+  var desk = Desk.new(entered, rows: 32)
   rows = desk.state.plat.layout().schedule.rows
   selected = tabs % rows.size
   screen = desk.press(lots + "\t".repeat(selected)).words().list().join(" ")
@@ -418,7 +378,7 @@ test "whatever keys are pressed, the lots add up and undo leads back" (choices: 
 
 test "any roads, wetlands and lines can be shown on a parcel" (extras: Plan, page: Page) {
   entered = Plan { ..extras, courses: samples.courses(samples.horseshoe) }
-  var desk = Desk { state: App.new(entered), session: ui.Session.new((80, 24)) }
+  var desk = Desk.new(entered)
   desk.state.page = page
   expect desk.press("n").contains("quit")
 }
@@ -431,10 +391,6 @@ test "a warning with a very long name in it leaves room for the page" {
     and screen.contains("120,000 sq ft")
     and screen.contains("quit")
 }
-
-const enter_bow = "a{samples.bow}\r"
-
-fn one_line(screen: Str) -> Text { screen.replace("│", " ").words().list().join(" ") }
 
 test "a curve is listed with its radius, arc and chord" {
   var desk = desk_after(enter_bow)
@@ -516,8 +472,6 @@ test "the map draws a curve curved and whole, even if the outline is open" {
   expect widths.size >= 8 and widths.is_sorted() and widths[0] < 18 and widths.last() == 33
 }
 
-const enter_mill_road = "rMill Road\r2\r\r\r\r"
-
 // The curved calls in a lot's description, each from its arc on.
 fn Desk.curved_calls(self, lot: Size) -> List<Text> {
   @descriptions().split_text("\nLOT ")[lot + 1].lines().filter_map(line => {
@@ -527,7 +481,7 @@ fn Desk.curved_calls(self, lot: Size) -> List<Text> {
 }
 
 test "n halves the bow, and its line slides along the curve to a target" {
-  var desk = desk_after("{enter_bow}{features}{enter_mill_road}")
+  var desk = desk_after("{enter_bow}{features}{enter_north_road}")
   expect desk.press("").contains("643.50 ft")
   expect desk.press("{lots}n").contains(`N 00°00'00" E  500.00 ft`)
   expect desk.areas().sorted() == [140_437, 140_438] and desk.frontages() == [321.75, 321.75]
@@ -540,7 +494,7 @@ test "n halves the bow, and its line slides along the curve to a target" {
 }
 
 test "a line that's sent past a curve's ends leaves a lot with two sides" {
-  var desk = desk_after("{enter_bow}{features}{enter_mill_road}{lots}nbE\r")
+  var desk = desk_after("{enter_bow}{features}{enter_north_road}{lots}nbE\r")
   north = if desk.state.plat.layout().division.cuts[0].left().y > 0 { 0 } else { 1 }
   expect desk.press("\t".repeat(north) + "t10,000\r").contains("385.36 ft")
   expect desk.state.plat.layout().division.lots[north].sides.size == 2
@@ -570,7 +524,7 @@ test "n counts a curve by its arc" {
 
 test "n counts a curve as one stretch though another road touches it" {
   desk =
-    desk_after("{enter_bow}{features}{enter_mill_road}cLane\r2\rN 125; W 100\rE 800\r50\r{lots}n")
+    desk_after("{enter_bow}{features}{enter_north_road}cLane\r2\rN 125; W 100\rE 800\r50\r{lots}n")
   expect desk.frontages() == [321.75, 321.75]
 }
 
@@ -635,11 +589,6 @@ test "a deed's wording gives the same plan as the short form" {
   expect desk.press("").contains("0.004 ft") and desk.press("").contains("228,393 sq ft")
 }
 
-// A new plan, with the calls from one part of the descriptions pasted in.
-fn desk_with_calls(part: Str) -> Desk {
-  desk_after("a\x1b[200~{calls_in(part).join("\r")}\x1b[201~\r")
-}
-
 test "the descriptions' calls can be pasted back with their endings" {
   parts = desk_after("{enter_bow}{lots}n").descriptions().split_text("\nLOT ")
   expect parts[0].contains("(course 1);") and parts[1].contains("along dividing line A;")
@@ -687,10 +636,8 @@ test "wording that's refused says which part is wrong, and changes nothing" {
   expect desk.press("a{call}\r").contains(reason) and desk.state.plan.value == before
 }
 
-const enter_400_by_600 = "a{samples.box_400_by_600}\r"
-
 test "a road on one course is still on one when its first course is corrected" {
-  desk = desk_after("{enter_400_by_600}{features}{enter_mill_road}e\r{clear_field}3\r\r\r\r")
+  desk = desk_after("{enter_400_by_600}{features}{enter_north_road}e\r{clear_field}3\r\r\r\r")
   expect desk.frontages() == [400]
 }
 
@@ -800,12 +747,8 @@ test "every field that takes courses refuses one in a remark" {
   expect desk.state.plan.value == before and screen.contains(use_a_semicolon)
 }
 
-fn Desk.descriptions(self) -> Text {
-  description.lines(@state.plan.value, @state.plat.layout()).join("\n")
-}
-
 test "a target that brings a line level with a road leaves the frontage with the lot that's on it" {
-  var desk = desk_after("a{samples.tee}\r{features}{enter_mill_road}{lots}m1 acre\r150\rnbE\r")
+  var desk = desk_after("a{samples.tee}\r{features}{enter_north_road}{lots}m1 acre\r150\rnbE\r")
   expect desk.press(each("\tt10 acres\r", "t30 acres\r")).contains(`N 90°00'00" W  660.00 ft`)
   expect desk.areas() == [1_306_800, 435_600] and desk.frontages() == [660, 0]
   text = desk.descriptions()
