@@ -1,4 +1,4 @@
-import ./course { Bearing, Feet }
+import ./course { Bearing, Course, Feet }
 import ./estates { line_between }
 import ./feature { Feature, Traverse }
 import ./minimums { Minimums }
@@ -8,6 +8,7 @@ import ./plat { Plat }
 import ./road { Stretch }
 import ./samples { Slip, bow, box_400_by_600, courses, leaning, line_at, saddle }
 import ./schedule { Row }
+import ./squares { Quarter, Square }
 import ./surveys { Survey }
 
 fn Plan.lot(self) -> Row { laid_out(self).schedule.rows[0] }
@@ -101,6 +102,44 @@ test "a road inside any two courses gives frontage only on its inner side" (surv
 
   // The compass rule and the tie's error change that by less than 0.2 ft.
   expect F64(survey.plan(centerline, 20).lot().frontage()).is_near(length, 0.2)
+}
+
+type Skew = Int where 1 <= it <= 89
+type Detour = Int where -2 <= it <= 2
+
+// Its frontage on a straight road, whose near edge passes through a corner. That starts 50 ft
+// before the corner, and heads `skew` degrees outside the next course. The road's tie retraces the
+// courses from a corner that's `detour` earlier.
+fn Square.frontage(self, corner: Quarter, detour: Detour, skew: Int, length: Feet) -> Feet {
+  retraced = List.filled_by(detour.abs(), step => if detour > 0 {
+    @side(corner - detour + step)
+  } else {
+    back = @side(corner - detour - 1 - step)
+    Course { ..back, bearing: back.bearing.reversed() }
+  })
+
+  degrees = 90 * corner - skew
+  centerline = Traverse {
+    corner: (corner - detour).floor_mod(4),
+    tie: retraced + [@course(degrees - 90, 25), @course(degrees + 180, 50)],
+    courses: [@course(degrees, length)],
+  }
+
+  @lot([Feature { name: "Lane", shape: :crossing_road(centerline, 50) }]).frontage()
+}
+
+test "the compass rule doesn't change how a crossing road meets the parcel" (
+  square: Square,
+  corner: Quarter,
+  detour: Detour,
+  skew: Skew,
+) {
+  for length in [Feet(50), 250, 450, 600] {
+    expect square.frontage(corner, detour, skew, length) == 0
+
+    // No course is adjusted to as much as 0.2 ft from its true length.
+    expect (square.frontage(corner, detour, 0, length) - min(length - 50, 400)).abs() < 0.2
+  }
 }
 
 // The last jog leans back, which adds a hundredth to the boundary.
@@ -216,7 +255,7 @@ test "there's no margin along a curve" {
   expect entered.lot().frontage() == feet and not laid_out(entered).features[0].used_margin
 }
 
-test "nor is there one along its chord" {
+test "there's no margin along a curve's chord" {
   expect not laid_out(with_road(bow, 2, "N 0.03; E 300", "N 200")).features[0].used_margin
 }
 

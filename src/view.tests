@@ -1,3 +1,4 @@
+// The Descriptions page, and what spans the pages. Each of the others has its own file of tests.
 import ./desks {
   Desk, clear_field, desk_after, down, enter_300_by_400, enter_bog, enter_south_road, escape,
   features, left, lots, right, up,
@@ -5,17 +6,6 @@ import ./desks {
 import ./geometry
 import ./plan { Plan }
 import ./samples
-
-test "any size of screen can be drawn" (columns: u8, rows: u8) {
-  set_time_limit(120s)
-  var desk = desk_after("aN 300; E 600; S 300; W 600\r")
-  desk.session.resize((columns, rows))
-  _ = desk.press("")
-}
-
-test "a form that changes nothing leaves nothing to undo" {
-  expect desk_after("{enter_300_by_400}t\ru").distances().is_empty()
-}
 
 test "the descriptions can be read to their end, but only for an outline that closes" {
   var desk = desk_after("{enter_300_by_400}{lots}n4")
@@ -34,6 +24,33 @@ test "u undoes a change or a run of steps, and U redoes it until there's a new c
   expect desk.areas() == [66_000, 54_000]
   expect desk.press("xU").contains("nothing to redo")
   expect desk.press("uuuuu").contains("nothing to undo") and desk.distances().is_empty()
+}
+
+test "a form that changes nothing leaves nothing to undo" {
+  expect desk_after("{enter_300_by_400}t\ru").distances().is_empty()
+}
+
+test "any size of screen can be drawn" (columns: u8, rows: u8) {
+  set_time_limit(120s)
+  var desk = desk_after("aN 300; E 600; S 300; W 600\r")
+  desk.session.resize((columns, rows))
+  _ = desk.press("")
+}
+
+test "a warning with a very long name in it leaves room for the page" {
+  var desk =
+    desk_after("{enter_300_by_400}{features}r\x1b[200~{"Long ".repeat(500)}\x1b[201~\r4\r\r\r\r")
+  screen = desk.press("1x")
+  expect screen.contains("Long Long")
+    and screen.contains("120,000 sq ft")
+    and screen.contains("quit")
+}
+
+test "any roads, wetlands and lines can be shown on a parcel" (extras: Plan, page: Page) {
+  entered = Plan { ..extras, courses: samples.courses(samples.horseshoe) }
+  var desk = Desk.new(entered)
+  desk.state.page = page
+  expect desk.press("n").contains("quit")
 }
 
 const wandering_keys: List<Text> = [
@@ -81,22 +98,6 @@ test "whatever keys are pressed, the lots add up and undo leads back" (choices: 
   expect desk.state.plan.value == Plan {}
 }
 
-test "any roads, wetlands and lines can be shown on a parcel" (extras: Plan, page: Page) {
-  entered = Plan { ..extras, courses: samples.courses(samples.horseshoe) }
-  var desk = Desk.new(entered)
-  desk.state.page = page
-  expect desk.press("n").contains("quit")
-}
-
-test "a warning with a very long name in it leaves room for the page" {
-  var desk =
-    desk_after("{enter_300_by_400}{features}r\x1b[200~{"Long ".repeat(500)}\x1b[201~\r4\r\r\r\r")
-  screen = desk.press("1x")
-  expect screen.contains("Long Long")
-    and screen.contains("120,000 sq ft")
-    and screen.contains("quit")
-}
-
 // A tangent curve, whose arc is this many 65,536ths of its circle.
 data Bend { turn: course.Turn, radius: course.Distance, share: u16 }
 
@@ -123,41 +124,4 @@ test "curves of any size, however far they're adjusted, can be divided, drawn an
   perimeter = geometry.sides(desk.state.plat.parcel().ring).sum(side => side.length())
   expect F64(desk.frontages().sum()).is_near(perimeter, 0.0051 * F64(desk.areas().size))
   expect desk.press("4").contains("PARENT PARCEL")
-}
-
-// The descriptions of a parcel that has Main along its south side, and this road too.
-fn described_with_side(
-  course_3: Str,
-  corner: Int,
-  tie: Str,
-  centerline: Str,
-  width: Int = 50,
-) -> Text {
-  roads = "cMain\r1\rW 50\rE 700\r50\rcSide\r{corner}\r{tie}\r{centerline}\r{width}\r"
-  desk_after("aN 400; E 600; {course_3}; W 600\r{features}{roads}{lots}m0\r575\r").descriptions()
-}
-
-test "a street's mouth isn't frontage, whatever the parcel's gap" {
-  (corner, tie, centerline) = each((1, "N 25; E 300", "N 375"), (2, "E 300; N 50", "S 425"))
-  text = described_with_side(each("S 400.01", "S 399.99", "S 400.15"), corner, tie, centerline)
-  expect text.contains("550.00 feet on Main") and text.contains("FAILS: It lacks 25.00 ft")
-  expect not text.contains("Side and Main")
-}
-
-test "nor is a side that another road lies along" {
-  text = described_with_side("S 400.01", 2, "S 360; W 50", "E 700", 30)
-  expect text.contains("600.00 feet on Side") and not text.contains("on Main")
-}
-
-test "two roads meet if they're within 0.05 ft at more than a corner, and a near miss is stated" {
-  (tie, centerline, feet, notes) = each(
-    ("N 25; E 300", "N 374.99", "550.00", 0),
-    ("N 25.05; E 300", "N 400", "550.00", 1),
-    ("N 25.06; E 300", "N 400", "600.00", 0),
-    ("S 100; E 100", "N 45 E 800", "529.29", 0),
-    ("N 42.70; E 100", "N 45 E 600", "600.00", 0),
-  )
-  text = described_with_side("S 400", 1, tie, centerline)
-  expect text.contains("Frontage: {feet} feet on Main")
-  expect text.count("Side and Main were taken to meet") == notes
 }
