@@ -55,7 +55,7 @@ test "an adjustment is stated, and the parent's courses are given as they were e
   expect text.contains("haven't been checked") and not text.contains("PASSES")
 }
 
-test "a wetland's adjustment is stated too" {
+test "a wetland's adjustment is stated" {
   bog = feature.Traverse { corner: 0, tie: [], courses: courses("N 100; E 100; S 100; W 99.99") }
   text = described(Plan {
     courses: courses(box_300_by_400),
@@ -149,7 +149,7 @@ test "a small lot whose rounded courses don't close has a warning" {
     == 1
 }
 
-test "that warning goes by her own tolerance" {
+test "the warning of a lot's own gap goes by her tolerance" {
   loose = Plan { courses: courses(box_300_by_400), tolerance: 1000, lines: [line_at(1, 1, 135)] }
   expect not described(loose).contains("WARNING")
 }
