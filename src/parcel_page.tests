@@ -1,5 +1,5 @@
 // Entering courses and curves, their closure, and the map of them.
-import ./desks { clear_field, desk_after, enter_bow, escape, one_line, right, up }
+import ./desks { clear_field, desk_after, enter_bow, escape, one_line, up }
 
 test "a course that's typed is listed" {
   var desk = desk_after("")
