@@ -12,6 +12,7 @@ pub const up = "\x1b[A"
 pub const down = "\x1b[B"
 pub const left = "\x1b[D"
 pub const right = "\x1b[C"
+pub const shift_tab = "\x1b[Z"
 pub const escape = "\x1b"
 pub const clear_field = "\x15"
 

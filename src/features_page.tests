@@ -33,6 +33,11 @@ test "a crossing road isn't usable, and its wet part is taken out only once" {
   expect desk.usable() == [120_000 - 20_000 - 10_000] and desk.frontages() == [300]
 }
 
+test "the point of a sharp bend takes land and gives frontage, though the centerline is clear" {
+  desk = desk_after("{enter_400_by_600}{features}cLane\r2\rE 300; N 800\rS 700; N 10 E 700\r50\r")
+  expect desk.usable() == [236_958] and desk.frontages() == [374.37]
+}
+
 test "a wetland or a road takes only the land that's under the curve" {
   (keys, usable, frontage): (Str, Int, course.Feet) = each(
     ("wBog\r2\rN 50\rN 100; E 600; S 100; W 600\r", 266_194, 0),
@@ -110,6 +115,14 @@ test "a road stays on its course when courses are inserted or split" {
     desk_after("{enter_300_by_400}{features}{enter_south_road}1e{clear_field}W 100; W 300\r")
   _ = desk.press("{up}e{clear_field}S 100; S 200\r{lots}")
   expect desk.frontages() == [400]
+}
+
+test "a boundary road covers all the courses that replace its own, until that's undone" {
+  var desk = desk_after("{enter_400_by_600}{features}{enter_north_road}1{up}{up}")
+  _ = desk.press("e{clear_field}E 200; S 100; E 200; N 100; E 200\r")
+  expect desk.areas() == [220_000] and desk.frontages() == [800]
+  _ = desk.press("u")
+  expect desk.areas() == [240_000] and desk.frontages() == [600]
 }
 
 test "a road that's tied to a corner follows it when it's adjusted, and gives no frontage there" {

@@ -55,6 +55,21 @@ test "a road's end isn't frontage where another goes on from it" {
   expect frontage_on("Mill Road", laid_out(entered).lot()) == 10
 }
 
+test "a street that crosses a road takes frontage from its far edge only by going past it" {
+  (centerline, usable, on_main, on_side): (Str, Int, Feet, Feet) = each(
+    ("N 250", 201_250, 600, 175),
+    ("N 275", 201_250, 600, 175),
+    ("N 275.10", 201_245, 550, 175.10),
+  )
+  roads = [
+    crossing_road("Main", 1, "N 200; W 50", "E 700"),
+    crossing_road("Side", 1, "S 50; E 300", centerline),
+  ]
+  lot = laid_out(plan_of(box_400_by_600, features: roads)).lot()
+  expect lot.usable == usable
+  expect frontage_on("Main", lot) == on_main and frontage_on("Side", lot) == on_side
+}
+
 test "a narrow road that's just outside a boundary road takes none of it" {
   roads = [crossing_road("Side", 2, "N 0.08; E 100", "E 100", 0.02), boundary_road("Mill Road", 2)]
   entered = plan_of("N 400; E 600; S 400.19; W 600", features: roads)

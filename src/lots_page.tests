@@ -1,7 +1,7 @@
 // Adding, removing and moving lines, then targets, and then the minimums.
 import ./desks {
-  Desk, desk_after, desk_with_calls, enter_300_by_400, enter_bog, enter_bow, enter_north_road,
-  enter_south_road, escape, features, left, lots, right, up,
+  Desk, clear_field, desk_after, desk_with_calls, enter_300_by_400, enter_400_by_600, enter_bog,
+  enter_bow, enter_north_road, enter_south_road, escape, features, left, lots, right, shift_tab, up,
 }
 import ./estates { Estate, Sighting }
 import ./plan { Plan }
@@ -13,6 +13,14 @@ test "n divides the selected lot, and Tab and l choose a lot and a line that are
   expect desk.areas() == [60_000, 30_000, 30_000] and desk.press("").contains("Line B")
   expect desk.press("\t\t").contains("Line A") and desk.state.selected_lot == 0
   expect desk.press("l").contains("Line B") and desk.state.selected_lot == 1
+}
+
+test "= makes the step larger, and Shift-Tab goes back through the lots" {
+  var desk = desk_after("{enter_400_by_600}{lots}n={right}\tn")
+  expect desk.press("").contains("slide it 100 ft")
+  expect desk.areas() == [160_000, 40_000, 40_000] and desk.press("").contains("Lot 2:")
+  expect desk.press(shift_tab).contains("Lot 1:")
+  expect desk.press(shift_tab).contains("Lot 3:")
 }
 
 test "an outline that doesn't close can't be divided" {
@@ -205,6 +213,15 @@ test "a target that brings a line from a notch to the corner opposite takes no n
   expect desk.areas() == [80_000, 40_000] and desk.frontages() == [200, 0]
 }
 
+test "a target may give a lot frontage by a thin strip, but not by one too thin to describe" {
+  var desk = desk_after("a{samples.tee}\r{features}{enter_north_road}{lots}nbE\r\t")
+  _ = desk.press("t435601\r")
+  expect desk.state.form is some(refused)
+    and refused.error.contains("nearest found is 435,600 sq ft")
+  _ = desk.press("{clear_field}435620\r")
+  expect desk.areas() == [1_306_780, 435_620] and desk.frontages() == [0, 660]
+}
+
 test "each lot is checked against the minimums, once they're supplied" {
   var desk = desk_after("{enter_300_by_400}{features}{enter_south_road}{enter_bog}{lots}n")
   expect desk.press("").contains("Press m") and not desk.press("").contains("✓")
@@ -219,6 +236,13 @@ test "each lot is checked against the minimums, once they're supplied" {
 test "a corner lot counts its longer frontage, and not the two together" {
   desk = desk_after("{enter_300_by_400}{features}{enter_south_road}rElm\r1\r\r\r\r{lots}n")
   expect desk.frontages() == [300, 200]
+}
+
+test "two roads with one name are listed apart, and aren't added together" {
+  roads = "rMill\r1\r\r\r\rrMill\r2\r\r\r\r"
+  text = desk_after("{enter_400_by_600}{features}{roads}{lots}m0\r700\r").descriptions()
+  expect text.contains("\nFrontage: 400.00 feet on Mill.\nFrontage: 600.00 feet on Mill.\n")
+  expect text.ends_with("FAILS: It lacks 100.00 ft of frontage.")
 }
 
 test "the Lots page shows each lot's own figures and mark, on any parcel" (

@@ -3,7 +3,7 @@ import sockets { FakeSignals }
 import system { FakeDisk, FakeEnv, FakeLog, FakeStdin, FakeStdout }
 import tasks
 import unix { FakeTerminal }
-import ./desks { enter_300_by_400 }
+import ./desks { enter_300_by_400, enter_400_by_600, right }
 import ./plan { Plan }
 import ./plans { with_road }
 import ./samples { leaning }
@@ -147,6 +147,23 @@ test "w writes the descriptions, to a file that's named after the plan" {
   Stdin.after(2s, "q")
   expect main() == 0 and Stdout.out.contains("farm-descriptions.txt")
   expect io.read_text("farm-descriptions.txt").count("Area: 60,000 square feet") == 2
+}
+
+test "--out names the descriptions' file, which changes only at w" {
+  run_as_written()
+  Env.arguments = ["farm.json", "--out", "lots.txt"]
+  Stdin.after(1s, "{enter_400_by_600}3n4wq")
+  expect main() == 0 and not io.exists("farm-descriptions.txt")
+  first = io.read_text("lots.txt")
+  expect first.count("Area: 120,000 square feet") == 2
+
+  Stdin.after(1s, "3{right}q")
+  expect main() == 0 and io.read_text("lots.txt") == first
+
+  Stdin.after(1s, "4wq")
+  expect main() == 0
+  second = io.read_text("lots.txt")
+  expect second.contains("Area: 124,000 square") and second.contains("Area: 116,000 square")
 }
 
 test "nothing is written for an outline that doesn't close" {

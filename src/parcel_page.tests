@@ -79,6 +79,12 @@ test "a curve that's refused says why, and changes nothing" {
   expect desk.press("{keys}\r").contains(reason) and desk.state.plan.value == before
 }
 
+test "an outline needs three courses, even if one is a curve" {
+  var desk = desk_after("acurve right radius 100 chord E 200; W 200\r")
+  expect desk.press("").contains("needs at least three")
+  expect desk.press("e{clear_field}W 100; W 100\r").contains("15,708 sq ft")
+}
+
 test "an outline that doesn't close has no area until she mends it or loosens the tolerance" {
   var desk = desk_after("aN 300; E 400; S 300; W 399\r")
   open = desk.press("")
