@@ -11,6 +11,14 @@ const full_circle = 4 * right_angle
 
 pub type Feet = Decimal(2)
 
+// Rounds a length that was measured to one that can be written.
+pub fn hundredths(length: F64) -> Feet {
+  Feet.from_float(length, :half_up) else panic("a length is finite")
+}
+
+// In feet. Anything shorter would be written as 0.00.
+pub const shortest_written = 0.005
+
 // Geometry is done in floats. At this size they still measure an area to far less than a square
 // foot.
 pub const max_feet = 1_000_000

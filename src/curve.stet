@@ -95,7 +95,7 @@ fn Curve.tangent_chord(self, before: Course) -> Course {
 }
 
 fn worked_out(length: F64) -> Distance {
-  feet = Feet.from_float(length, :half_up) else panic("a curve's length is finite")
+  feet = hundredths(length)
   Distance.of(feet) else fail Mistake.out_of_range(feet)
 }
 

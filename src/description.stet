@@ -1,7 +1,7 @@
 // Writes the new boundary descriptions.
 import printf { replace_control_chars }
 import ./area
-import ./course { Bearing, Course, Curve, Distance, Feet }
+import ./course { Bearing, Course, Curve, Distance, Feet, hundredths }
 import ./division { Lot, Source, letter }
 import ./geometry { Point, Segment, azimuth }
 import ./minimums { Minimums }
@@ -125,10 +125,6 @@ fn boundary_lines(lot: Lot, parent_start: Point, tolerance: Tolerance) -> List<T
   }
 
   text
-}
-
-fn hundredths(length: F64) -> Feet {
-  Feet.from_float(length, :half_up) else panic("a length is finite")
 }
 
 fn curve_of(side: Segment) -> Curve? {

@@ -1,10 +1,7 @@
 // Finds where a lot lies along a road.
-import ./course { Feet }
+import ./course { Feet, hundredths, shortest_written }
 import ./geometry { Arc, Point, Ring, Segment, reaches, slack }
 import ./road { Edge }
-
-// A contact that's shorter than this would be written as 0.00 feet, so it's only a corner.
-const shortest_contact = 0.005
 
 spec fn is_part_of(piece: Segment, segment: Segment) -> Bool {
   any from: F64 {
@@ -138,10 +135,10 @@ pub fn on_road(lot: Ring, edges: [Edge], rights_of_way: [Ring], junctions: [Segm
   var longest: Feet = 0
   for edge in edges {
     pieces = stretches(lot, edge, rights_of_way, junctions)
-    if not pieces.any(piece => piece.length() >= shortest_contact) { continue }
-    feet = Feet.from_float(pieces.sum(piece => piece.length()), :half_up)
-      else panic("a frontage is too long to hold")
-    longest = max(longest, feet)
+
+    // A contact that's too short to write is only a corner.
+    if not pieces.any(piece => piece.length() >= shortest_written) { continue }
+    longest = max(longest, hundredths(pieces.sum(piece => piece.length())))
   }
 
   longest

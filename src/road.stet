@@ -1,5 +1,5 @@
 // Lays a road on the ground, either along the parcel's boundary or across the parcel.
-import ./course { Course, Feet }
+import ./course { Course, Feet, shortest_written }
 import ./geometry { Point, Ring, Segment, slack }
 import ./outline { Adjustment, Outline }
 import ./pinning
@@ -24,11 +24,13 @@ pub fn along(parcel: Outline, stretch: Stretch) -> Edge fails Refusal {
   length = run.sum(side => side.length())
   from = on_the_ground(stretch.from, written, run)
   to = if stretch.to is some(feet) { on_the_ground(feet, written, run) } else { length }
-  if to > length + 0.005 {
+  if to > length + shortest_written {
     fail refusal("Those courses are only {length.to_fixed(2)} ft long.")
   }
 
-  if from >= min(to, length) - 0.005 { fail refusal("The road has to start before it ends.") }
+  if from >= min(to, length) - shortest_written {
+    fail refusal("The road has to start before it ends.")
+  }
 
   var edge = Edge(), traveled = 0.0
   for side in run {

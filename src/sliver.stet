@@ -1,16 +1,13 @@
 // Keeps a dividing line from leaving land that's too narrow to describe. A lot's description would
 // run out along such a sliver, and back over itself.
-import ./course { Bearing }
+import ./course { Bearing, shortest_written }
 import ./geometry { Point, Ring, Segment, azimuth, slack }
-
-// In feet. Anything less would be written as 0.00.
-const narrowest = 0.005
 
 // The parts of a chord across a ring that have room on both sides. `bearing` is the one that the
 // chord will be described with.
 pub fn clear_parts(ring: Ring, chord: Segment, bearing: Bearing) -> List<Segment> {
-  nearby =
-    geometry.sides(ring).filter(side => chord.is_within(narrowest + side.length(), side.start))
+  nearby = geometry.sides(ring)
+    .filter(side => chord.is_within(shortest_written + side.length(), side.start))
   stops = [chord.start] + grazed_places(chord, bearing, nearby) + [chord.end]
   List
     .filled_by(stops.size - 1, index => Segment { start: stops[index], end: stops[index + 1] })
@@ -23,7 +20,7 @@ fn grazed_places(chord: Segment, bearing: Bearing, sides: [Segment]) -> List<Poi
   for side in sides {
     shares_bearing = is_in_line(chord, bearing, side)
     for place in side.apexes(chord.left()) + [side.start, side.end] {
-      if (shares_bearing or chord.is_within(narrowest, place))
+      if (shares_bearing or chord.is_within(shortest_written, place))
           and is_alongside(place, chord)
           and not is_behind_a_tip(place, chord, sides) {
         places.push_unique(place)
@@ -47,16 +44,18 @@ fn ends_on(chord: Segment, side: Segment) -> Bool {
 
 // Whether a point is between a segment's ends, and not at either.
 fn is_alongside(point: Point, segment: Segment) -> Bool {
-  narrowest < segment.nearest_fraction(point) * segment.length() < segment.length() - narrowest
+  shortest_written
+    < segment.nearest_fraction(point) * segment.length()
+    < segment.length() - shortest_written
 }
 
 fn runs_along(chord: Segment, bearing: Bearing, side: Segment) -> Bool {
-  [0.0, 0.5, 1.0].all(fraction => side.is_within(narrowest, chord.at(fraction)))
+  [0.0, 0.5, 1.0].all(fraction => side.is_within(shortest_written, chord.at(fraction)))
     or (is_in_line(chord, bearing, side) and is_alongside(chord.at(0.5), side))
 }
 
 // Whether the two meet, and are described as one straight line. Bearings are in whole seconds, so a
-// long wedge between them can be wider than `narrowest`.
+// long wedge between them can be wider than `shortest_written`.
 fn is_in_line(chord: Segment, bearing: Bearing, side: Segment) -> Bool {
   if side.is_curved() or not ends_on(chord, side) { return false }
   other = Bearing.nearest(azimuth(side.span()))
