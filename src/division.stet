@@ -113,7 +113,7 @@ pub fn Division.lines(self) -> List<Line> { @cuts.map(cut => cut.line) }
 // Whether a lot that's beside a line is on its left.
 pub fn Division.is_left_of(self, lot: Size, line: Size) -> Bool {
   forward = Side { bearing: Bearing.nearest(@cuts[line].line.radians), source: :line(line) }
-  @lots[lot].sides.has(forward) == (geometry.signed_area(@parcel.ring) > 0)
+  @lots[lot].sides.has(forward) == (geometry.winding(@parcel.ring) is :counterclockwise)
 }
 
 // The same division with one line changed. Each line still divides the lot that it did. The others
@@ -153,9 +153,9 @@ pub fn Division.cut(edit self, lot: Size, drawn: Line) fails Misfit {
   first = piece(whole, start, end, Side { ..forward, bearing: forward.bearing.reversed() })
   second = piece(whole, end, start, forward)
 
-  turn = geometry.signed_area(whole.ring).sign()
-  if [first, second].any(part => geometry.signed_area(part.ring) * turn < 1) { fail misfit }
-  (left, right) = if turn < 0 { (first, second) } else { (second, first) }
+  winding = geometry.winding(whole.ring)
+  if [first, second].any(part => geometry.signed_area(part.ring) * winding.sign < 1) { fail misfit }
+  (left, right) = if winding is :clockwise { (first, second) } else { (second, first) }
   @cuts.push(Cut {
     line,
     chord: Segment { start: start.point, end: end.point },

@@ -111,8 +111,8 @@ fn is_beside(ring: Ring, piece: Segment) -> Bool {
 
   alike = shared.filter(side => side.is_curved() == piece.is_curved())
   deciding = if alike.is_empty() { shared } else { alike }
-  turn = geometry.signed_area(ring)
-  deciding.is_empty() or deciding.any(side => leftward(side, piece) * turn > 0)
+  winding = geometry.winding(ring)
+  deciding.is_empty() or deciding.any(side => leftward(side, piece) * winding.sign > 0)
 }
 
 // For a piece that touches a side all along, this is positive if the land on the piece's left is on

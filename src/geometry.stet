@@ -192,6 +192,18 @@ pub fn signed_area(ring: Ring) -> F64 {
   doubled / 2 + ring.arcs.values().sum(arc => bulge_area(arc.radius, arc.sweep))
 }
 
+// Which way a ring runs. `sign` is that of its signed area, so it's positive if the land is on the
+// left of each side.
+pub table Winding  | sign: F64 {
+  clockwise        | -1
+  counterclockwise | 1
+}
+
+// A ring with no area counts as clockwise.
+pub fn winding(ring: Ring) -> Winding {
+  if signed_area(ring) > 0 { :counterclockwise } else { :clockwise }
+}
+
 // Where the east-west line at `y` crosses a ring, from west to east. The line is inside the ring
 // between the first and the second, between the third and the fourth, and so on.
 pub fn crossings_at(ring: Ring, y: F64) -> List<F64> { mean_crossings(ring, y, y) }

@@ -2,7 +2,7 @@
 // road is laid to meet the parcel by itself, so two that were entered to meet may be laid a little
 // apart. The land that's left between them mustn't count as fronting on either.
 import ./feature { Placed }
-import ./geometry { Point, Segment, slack }
+import ./geometry { Point, Segment, Winding, slack }
 import ./outline { Adjustment, Outline }
 import ./pinning { margin }
 import ./road { Border, Footprint }
@@ -13,7 +13,7 @@ pub fn joined(features: [Placed], parcel: Outline) -> List<Placed> {
   for index, covering in features {
     cover = covering.footprint else continue
     courses = parcel.adjustments(cover.corner)
-    on_boundary = boundary_covered(cover, courses, geometry.signed_area(parcel.ring) < 0)
+    on_boundary = boundary_covered(cover, courses, geometry.winding(parcel.ring))
     for other, covered in features {
       if other == index or not covered.is_road() { continue }
       footprint = covered.footprint else {
@@ -61,11 +61,11 @@ fn between(footprint: Footprint, cover: Footprint, courses: [Adjustment]) -> Jun
 
 // A road that's within the margin of a course has been laid on it. One that was entered to go just
 // beyond that may have been drawn back inside.
-fn boundary_covered(cover: Footprint, courses: [Adjustment], is_clockwise: Bool) -> List<Segment> {
+fn boundary_covered(cover: Footprint, courses: [Adjustment], winding: Winding) -> List<Segment> {
   var found = List<Segment>()
   for course in courses {
     if course.adjusted.is_curved() { continue }
-    ways = course.written.map(way => if is_clockwise {
+    ways = course.written.map(way => if winding is :clockwise {
       Border { written: way.reversed(), laid: [course.adjusted.reversed()] }
     } else {
       Border { written: way, laid: [course.adjusted] }

@@ -126,11 +126,11 @@ fn draw_gap(edit sheet: Sketch, places: [Point]) {
 
 // Each number goes just outside its corner.
 fn number_corners(edit sheet: Sketch, ring: Ring) {
-  turn = if geometry.signed_area(ring) > 0 { -1.0 } else { 1.0 }
+  winding = geometry.winding(ring)
   for index, corner in ring.corners {
     before = geometry.side(ring, (index + ring.corners.size - 1) % ring.corners.size)
-    outward =
-      (before.part(0.99, 1).left() + geometry.side(ring, index).part(0, 0.01).left()).scale(turn)
+    leftward = before.part(0.99, 1).left() + geometry.side(ring, index).part(0, 0.01).left()
+    outward = leftward.scale(-winding.sign)
     sheet.label(corner + outward.scale(sheet.feet(3.5)), "{index + 1}", faint)
   }
 }

@@ -40,8 +40,8 @@ pub fn along(parcel: Outline, stretch: Stretch) -> Edge fails Refusal {
     edge.push(side.part(start / side.length(), end / side.length()))
   }
 
-  is_clockwise = geometry.signed_area(parcel.ring) < 0
-  if is_clockwise { edge.reversed().map(part => part.reversed()) } else { edge }
+  winding = geometry.winding(parcel.ring)
+  if winding is :clockwise { edge.reversed().map(part => part.reversed()) } else { edge }
 }
 
 // How far along a run of sides a road starts or ends. The written courses say which side or corner
