@@ -12,8 +12,8 @@ pub fn joined(features: [Placed], parcel: Outline) -> List<Placed> {
   var found = copy features
   for index, covering in features {
     cover = covering.footprint else continue
-    courses = parcel.adjustments(cover.corner)
-    on_boundary = boundary_covered(cover, courses, geometry.winding(parcel.ring))
+    adjustments = parcel.adjustments(cover.corner)
+    on_boundary = boundary_covered(cover, adjustments, geometry.winding(parcel.ring))
     for other, covered in features {
       if other == index or not covered.is_road() { continue }
       footprint = covered.footprint else {
@@ -21,7 +21,7 @@ pub fn joined(features: [Placed], parcel: Outline) -> List<Placed> {
         continue
       }
 
-      junction = between(footprint, cover, courses)
+      junction = between(footprint, cover, adjustments)
       found[other].junctions.extend(junction.covered)
       if junction.used_margin {
         found[max(index, other)].nearly_met.push_unique(features[min(index, other)].name)
@@ -34,11 +34,11 @@ pub fn joined(features: [Placed], parcel: Outline) -> List<Placed> {
 
 data Junction { covered: List<Segment> = [], used_margin: Bool = false }
 
-// What one crossing road covers of another. `courses` are the parcel's, from the corner that
+// What one crossing road covers of another. `adjustments` are the parcel's, from the corner that
 // `cover` is tied to, and they may lead to the other's corner either way around.
-fn between(footprint: Footprint, cover: Footprint, courses: [Adjustment]) -> Junction {
-  corner = courses[footprint.corner].adjusted.start
-  shifts = outline.written_places(courses, footprint.corner).map(place => place - corner)
+fn between(footprint: Footprint, cover: Footprint, adjustments: [Adjustment]) -> Junction {
+  corner = adjustments[footprint.corner].adjusted.start
+  shifts = outline.written_places(adjustments, footprint.corner).map(place => place - corner)
   var junction = Junction {}
   for border in footprint.borders {
     Segment { start, end, arc: _ } = border.written
@@ -61,9 +61,13 @@ fn between(footprint: Footprint, cover: Footprint, courses: [Adjustment]) -> Jun
 
 // A road that's within the margin of a course has been laid on it. One that was entered to go just
 // beyond that may have been drawn back inside.
-fn boundary_covered(cover: Footprint, courses: [Adjustment], winding: Winding) -> List<Segment> {
+fn boundary_covered(
+  cover: Footprint,
+  adjustments: [Adjustment],
+  winding: Winding,
+) -> List<Segment> {
   var found = List<Segment>()
-  for course in courses {
+  for course in adjustments {
     if course.adjusted.is_curved() { continue }
     ways = course.written.map(way => if winding is :clockwise {
       Border { written: way.reversed(), laid: [course.adjusted.reversed()] }

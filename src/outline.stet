@@ -175,10 +175,10 @@ pub fn Outline.adjustments(self, corner: Size) -> List<Adjustment> {
   found
 }
 
-// Where the written courses put a corner, by each way around that's among some `adjustments`.
-pub fn written_places(parcel: [Adjustment], corner: Size) -> List<Point> {
-  var places = parcel[corner].written.map(way => way.start)
-  for way in parcel[(corner + parcel.size - 1) % parcel.size].written {
+// Where the written courses put a corner, by each way around.
+pub fn written_places(adjustments: [Adjustment], corner: Size) -> List<Point> {
+  var places = adjustments[corner].written.map(way => way.start)
+  for way in adjustments[(corner + adjustments.size - 1) % adjustments.size].written {
     places.push_unique(way.end)
   }
 

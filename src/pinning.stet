@@ -26,9 +26,9 @@ pub fn Fit.ring(self) -> Ring { polygon(@sides.flatten().map(segment => segment.
 //
 // A road that's hardly wider than the margin would, if both its edges were put on one course. So
 // then the farthest places are left out, a hundredth of a foot at a time.
-pub fn fit(ring: [Point], parcel: [Adjustment]) -> Fit? {
+pub fn fit(ring: [Point], adjustments: [Adjustment]) -> Fit? {
   for fifths in [5.0, 4.0, 3.0, 2.0, 1.0, 0.0] {
-    tried = fit_within(margin * fifths / 5, ring, parcel)
+    tried = fit_within(margin * fifths / 5, ring, adjustments)
     if geometry.self_crossing(tried.ring()) is none { return tried }
   }
 
@@ -37,39 +37,39 @@ pub fn fit(ring: [Point], parcel: [Adjustment]) -> Fit? {
 
 // Bends each side of a ring to pass through the pins that are on it. With no pins, the ring stays
 // as it is.
-fn fit_within(feet: F64, ring: [Point], parcel: [Adjustment]) -> Fit {
+fn fit_within(feet: F64, ring: [Point], adjustments: [Adjustment]) -> Fit {
   sides = geometry.sides(polygon(ring))
-  by_corner = List.filled_by(parcel.size, corner => corner_contacts(feet, corner, parcel, sides))
+  by_corner =
+    List.filled_by(adjustments.size, corner => corner_contacts(feet, corner, adjustments, sides))
   (contacts, stops) = (by_corner.flatten(), by_corner.flat_map(each => nearest(each)))
   ends = List
     .filled_by(ring.size, index => {
-      end_pin(feet, sides[(index + ring.size - 1) % ring.size], sides[index], contacts, parcel)
+      end_pin(feet, sides[(index + ring.size - 1) % ring.size], sides[index], contacts, adjustments)
     })
     .filter_map(pin => pin)
   pins = ends
     + stops.map(stop => stop.pin).filter(pin => not ends.any(end => end.adjusted == pin.adjusted))
 
   corners = ring.map(point => moved_with_nearest(point, pins))
-  by_side =
-    sides.map(side => stops.filter(stop => stop.side == side).map(stop => stop.pin.adjusted))
-  Fit { sides: bent(corners, by_side, parcel), used_margin: pins.any(pin => pin.miss > slack) }
+  by_side = sides.map(side => pins_on(side, stops).map(pin => pin.adjusted))
+  Fit { sides: bent(corners, by_side, adjustments), used_margin: pins.any(pin => pin.miss > slack) }
 }
 
 // Where the ring's sides meet one corner of the parcel, by either way around.
 fn corner_contacts(
   feet: F64,
   corner: Size,
-  parcel: [Adjustment],
+  adjustments: [Adjustment],
   sides: [Segment],
 ) -> List<Contact> {
   var found = List<Contact>()
-  for place in outline.written_places(parcel, corner) {
+  for place in outline.written_places(adjustments, corner) {
     for side in sides {
       if not side.is_within(feet, place) { continue }
       written = side.at(side.nearest_fraction(place))
       pin = Pin {
         written,
-        adjusted: parcel[corner].adjusted.start,
+        adjusted: adjustments[corner].adjusted.start,
         miss: (written - place).length(),
       }
 
@@ -81,9 +81,9 @@ fn corner_contacts(
 }
 
 // Where a corner of the ring meets the parcel's straight courses, by either way around.
-fn course_contacts(feet: F64, point: Point, parcel: [Adjustment]) -> List<Contact> {
+fn course_contacts(feet: F64, point: Point, adjustments: [Adjustment]) -> List<Contact> {
   var found = List<Contact>()
-  for course in parcel {
+  for course in adjustments {
     if course.adjusted.is_curved() { continue }
     for way in course.written {
       if not way.is_within(feet, point) { continue }
@@ -109,61 +109,71 @@ fn end_pin(
   before: Segment,
   after: Segment,
   at_corners: [Contact],
-  parcel: [Adjustment],
+  adjustments: [Adjustment],
 ) -> Pin? {
   point = after.start
-  ending = at_corners.filter(each => each.side == before).map(each => each.pin)
-  starting = at_corners.filter(each => each.side == after).map(each => each.pin)
-  landings = course_contacts(feet, point, parcel)
+  (ending, starting) = (pins_on(before, at_corners), pins_on(after, at_corners))
+  landings = course_contacts(feet, point, adjustments)
+  joints = on_both_sides(ending, starting) + on_both_courses(feet, before, after, landings)
+  if pin_to_nearest(joints, point) is some(pin) { return pin }
 
-  // Both sides have to pass through one corner.
-  var joints = List<Pin>()
+  landing = (try nearest(landings).first()).pin
+  unpassed = not_passed(feet, before, ending, landing)
+    + not_passed(feet, after.reversed(), starting, landing)
+  pin_to_nearest(unpassed, point) else landing
+}
+
+fn pins_on(side: Segment, contacts: [Contact]) -> List<Pin> {
+  contacts.filter(each => each.side == side).map(each => each.pin)
+}
+
+// A corner of the parcel, where a corner of the ring would satisfy two pins at once.
+data Joint { corner: Point, miss: F64 }
+
+fn Joint.new(corner: Point, first: Pin, second: Pin) -> Joint {
+  Joint { corner, miss: max(first.miss, second.miss) }
+}
+
+fn pin_to_nearest(joints: [Joint], written: Point) -> Pin? {
+  joint = try joints.min_by(each => each.miss)
+  Pin { written, adjusted: joint.corner, miss: joint.miss }
+}
+
+// The corners that two sides of the ring both have to pass through.
+fn on_both_sides(ending: [Pin], starting: [Pin]) -> List<Joint> {
+  var joints = List<Joint>()
   for first in ending {
     for second in starting {
-      if first.adjusted != second.adjusted { continue }
-      joints.push(Pin {
-        written: point,
-        adjusted: first.adjusted,
-        miss: max(first.miss, second.miss),
-      })
+      if first.adjusted == second.adjusted { joints.push(Joint(first.adjusted, first, second)) }
     }
   }
 
-  // It has to be on both courses at one corner. But where those run close together, that corner may
-  // be farther off than a small shift of the two sides would take it. The sharper the road's bend,
-  // the farther that is.
+  joints
+}
+
+// The corners between two courses that the ring's corner has to be on at once.
+fn on_both_courses(feet: F64, before: Segment, after: Segment, landings: [Contact]) -> List<Joint> {
+  // Where two courses run close together, their corner may be farther off than a small shift of the
+  // ring's two sides would take it. The sharper the road's bend, the farther that is.
   reach = 4 * (feet + slack) / (before.left() + after.left()).length()
+  var joints = List<Joint>()
   for first in landings {
     for second in landings {
       corner = first.side.end
       if corner != second.side.start or (corner - first.pin.adjusted).length() > reach { continue }
-      joints.push(Pin {
-        written: point,
-        adjusted: corner,
-        miss: max(first.pin.miss, second.pin.miss),
-      })
+      joints.push(Joint(corner, first.pin, second.pin))
     }
   }
 
-  if joints.min_by(pin => pin.miss) is some(joint) { return joint }
+  joints
+}
 
-  // On its course, it would be at a corner that one side has to pass through, or short of it.
-  landing = (try nearest(landings).first()).pin
-  for (stops, side) in [(ending, before), (starting, after.reversed())] {
-    for stop in stops {
-      if (landing.adjusted - stop.adjusted).dot(side.span()) > (feet + slack) * side.length() {
-        continue
-      }
-
-      joints.push(Pin {
-        written: point,
-        adjusted: stop.adjusted,
-        miss: max(landing.miss, stop.miss),
-      })
-    }
-  }
-
-  joints.min_by(pin => pin.miss) else landing
+// The corners that a side has to pass through, but wouldn't get beyond if it ended at `landing`.
+fn not_passed(feet: F64, side: Segment, stops: [Pin], landing: Pin) -> List<Joint> {
+  reach = (feet + slack) * side.length()
+  stops
+    .filter(stop => (landing.adjusted - stop.adjusted).dot(side.span()) <= reach)
+    .map(stop => Joint(stop.adjusted, landing, stop))
 }
 
 fn moved_with_nearest(point: Point, pins: [Pin]) -> Point {
@@ -172,7 +182,7 @@ fn moved_with_nearest(point: Point, pins: [Pin]) -> Point {
 }
 
 // Each side of a ring, by way of its own stops.
-fn bent(ring: [Point], stops: [List<Point>], parcel: [Adjustment]) -> List<List<Segment>> {
+fn bent(ring: [Point], stops: [List<Point>], adjustments: [Adjustment]) -> List<List<Segment>> {
   var path = List<Point>(), starts = List<Size>()
   for index, side in geometry.sides(polygon(ring)) {
     starts.push(path.size)
@@ -183,7 +193,7 @@ fn bent(ring: [Point], stops: [List<Point>], parcel: [Adjustment]) -> List<List<
   }
 
   starts.push(path.size)
-  untangle(edit path, parcel.map(course => course.adjusted))
+  untangle(edit path, adjustments.map(course => course.adjusted))
   segments = geometry.sides(polygon(path))
   List.filled_by(ring.size, index => copy segments[starts[index]..starts[index + 1]])
 }
