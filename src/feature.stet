@@ -1,9 +1,11 @@
 // Roads and wetlands, as the analyst describes them and as they lie on the ground.
 import ./course { Course, Distance }
+import ./frontage { Edge }
 import ./geometry { Point, Ring, Segment }
 import ./outline { Closure, Outline }
 import ./refusal { Refusal, refusal }
-import ./road { Edge, Footprint, Stretch }
+import ./right_of_way { RightOfWay }
+import ./road { Stretch }
 
 // Courses that start where `tie` leads to from one of the parcel's corners.
 pub data Traverse { corner: Size, tie: List<Course>, courses: List<Course> }
@@ -27,7 +29,7 @@ pub data Placed {
   closure: Closure? = none,
   used_margin: Bool = false,
   // Only a crossing road has one.
-  footprint: Footprint? = none,
+  footprint: RightOfWay? = none,
   // Where a crossing road was entered to cover its edges.
   junctions: List<Segment> = [],
   // The names of the earlier roads that it was taken to meet, though it doesn't quite.
@@ -60,13 +62,13 @@ pub fn Feature.place(self, parcel: Outline) -> Placed fails Refusal {
     :boundary_road(stretch) => Placed { name: @name, edges: [road.along(parcel, stretch)] }
     :crossing_road(centerline, width) => {
       path = outline.follow(centerline.start(parcel), centerline.courses)
-      laid = road.across(path, F64(width), parcel.adjustments(centerline.corner))
+      laid = road.across(parcel, centerline.corner, path, F64(width))
       Placed {
         name: @name,
-        ground: laid.ground,
-        edges: laid.edges,
-        used_margin: laid.used_margin,
-        footprint: Footprint(centerline.corner, laid.borders),
+        ground: laid.ground(),
+        edges: laid.edges(),
+        used_margin: laid.nearly_meets_parcel,
+        footprint: laid,
       }
     }
   }

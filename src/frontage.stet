@@ -1,7 +1,9 @@
 // Finds where a lot lies along a road.
 import ./course { Feet, hundredths, shortest_written }
 import ./geometry { Arc, Point, Ring, Segment, reaches, slack }
-import ./road { Edge }
+
+// One edge of a road, from end to end. The land that fronts on it is to its left.
+pub type Edge = List<Segment>
 
 spec fn is_part_of(piece: Segment, segment: Segment) -> Bool {
   any from: F64 {
@@ -129,7 +131,7 @@ fn leftward(side: Segment, piece: Segment) -> F64 {
 }
 
 // A lot's frontage on one road. A lot that lies on both sides of it counts only its longer side.
-pub fn on_road(lot: Ring, edges: [Edge], rights_of_way: [Ring], junctions: [Segment] = []) -> Feet {
+pub fn on_road(lot: Ring, edges: [Edge], rights_of_way: [Ring], junctions: [Segment]) -> Feet {
   claim result == 0 or touches_more_than_a_corner(lot, edges)
 
   var longest: Feet = 0

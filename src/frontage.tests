@@ -2,14 +2,15 @@ import math { pi, tau }
 import ./division { Division, Line }
 import ./estates { Estate, line_between }
 import ./geometry { azimuth, heading, polygon }
+import ./outline { Outline }
 import ./plan { Plan }
 import ./plans { laid_out, with_road }
-import ./road { RightOfWay, Stretch }
+import ./road { Stretch }
 import ./samples { Block, bow, box_300_by_400, divided, line_at, outline_of, ring, saddle, turned }
 
 fn frontages(parcel: Str, lots: Division, stretch: Stretch) -> List<Feet> {
   edge = road.along(outline_of(parcel), stretch)
-  lots.lots.map(lot => on_road(lot.ring, [edge], []))
+  lots.lots.map(lot => on_road(lot.ring, [edge], [], []))
 }
 
 const south_road = Stretch { first: 3, last: 3 }
@@ -46,7 +47,7 @@ test "a side that leaves the road at a second of arc gives no frontage" {
 
 test "two corners on a road give no frontage between them" {
   arch = ring([(100, 0), (200, 200), (300, 0), (200, 100)])
-  expect on_road(polygon(arch), [road.along(outline_of(box_300_by_400), south_road)], []) == 0
+  expect on_road(polygon(arch), [road.along(outline_of(box_300_by_400), south_road)], [], []) == 0
 }
 
 test "contacts that are each too short to write down don't add up to frontage" {
@@ -58,7 +59,7 @@ test "contacts that are each too short to write down don't add up to frontage" {
     (200.0, 100.0),
     (100.004, 0.0),
   ].map(((x, y)) => Point { x, y })
-  expect on_road(polygon(arch), [road.along(outline_of(box_300_by_400), south_road)], []) == 0
+  expect on_road(polygon(arch), [road.along(outline_of(box_300_by_400), south_road)], [], []) == 0
 }
 
 test "a lot that begins where the road ends has no frontage" {
@@ -95,9 +96,9 @@ test "a road can go around a corner, and past the last course" {
 
 test "a crossing road gives frontage on one side, and none where it meets another" {
   parcel = outline_of(box_300_by_400)
-  RightOfWay { ground, edges, .. } = road.across(ring([(200, -50), (200, 100), (500, 100)]), 50)
-  expect on_road(parcel.ring, edges, [ground]) == 125 + 225
-  expect on_road(parcel.ring, [road.along(parcel, south_road)], [ground]) == 350
+  lane = road.across(parcel, 0, ring([(200, -50), (200, 100), (500, 100)]), 50)
+  expect on_road(parcel.ring, lane.edges(), [lane.ground()], []) == 125 + 225
+  expect on_road(parcel.ring, [road.along(parcel, south_road)], [lane.ground()], []) == 350
 }
 
 test "a road that can't be laid out is refused" {
@@ -108,9 +109,14 @@ test "a road that can't be laid out is refused" {
     Stretch { ..south_road, from: 400 },
   )
   expect road.along(parcel, stretch) fails _
-  expect road.across(ring([(0, 0), (0, 100), (0, 50)]), 50) fails _
-  expect road.across(ring([(0, 0), (0, 100), (10, 100), (10, 0)]), 50) fails _
-  expect road.across(ring([(0, 0), (0, 200), (100, 200), (100, 100), (-100, 100)]), 20) fails _
+  expect road.across(parcel, 0, ring([(0, 0), (0, 100), (0, 50)]), 50) fails _
+  expect road.across(parcel, 0, ring([(0, 0), (0, 100), (10, 100), (10, 0)]), 50) fails _
+  expect road.across(
+    parcel,
+    0,
+    ring([(0, 0), (0, 200), (100, 200), (100, 100), (-100, 100)]),
+    20,
+  ) fails _
 }
 
 // The model counts the lot's squares that share a side with one of the road's.
@@ -135,8 +141,12 @@ test "frontage agrees with a count of squares, however the map is turned" (
 
   middle = F64(street.west) + F64(street.width) / 2
   centerline = [street.south, street.south + street.height].map(y => Point { x: middle, y: F64(y) })
-  RightOfWay { ground, edges, .. } = road.across(turned(centerline, degrees), F64(street.width))
-  expect on_road(polygon(turned(lot.corners(), degrees)), edges, [ground]) == Feet(longest)
+
+  // This parcel is too far off for the margin to move the road.
+  parcel = Outline.new(Point { x: 1000, y: 1000 }, samples.courses(box_300_by_400), 10_000)
+  lane = road.across(parcel, 0, turned(centerline, degrees), F64(street.width))
+  expect on_road(polygon(turned(lot.corners(), degrees)), lane.edges(), [lane.ground()], [])
+    == Feet(longest)
 }
 
 type Percent = Int where 1 <= it <= 49

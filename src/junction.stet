@@ -5,7 +5,7 @@ import ./feature { Placed }
 import ./geometry { Point, Segment, Winding, slack }
 import ./outline { Adjustment, Outline }
 import ./pinning { margin }
-import ./road { Border, Footprint }
+import ./right_of_way { Border, RightOfWay }
 
 // Fills in each road's `junctions` and `nearly_met`.
 pub fn joined(features: [Placed], parcel: Outline) -> List<Placed> {
@@ -36,7 +36,7 @@ data Junction { covered: List<Segment> = [], used_margin: Bool = false }
 
 // What one crossing road covers of another. `adjustments` are the parcel's, from the corner that
 // `cover` is tied to, and they may lead to the other's corner either way around.
-fn between(footprint: Footprint, cover: Footprint, adjustments: [Adjustment]) -> Junction {
+fn between(footprint: RightOfWay, cover: RightOfWay, adjustments: [Adjustment]) -> Junction {
   corner = adjustments[footprint.corner].adjusted.start
   shifts = outline.written_places(adjustments, footprint.corner).map(place => place - corner)
   var junction = Junction {}
@@ -62,7 +62,7 @@ fn between(footprint: Footprint, cover: Footprint, adjustments: [Adjustment]) ->
 // A road that's within the margin of a course has been laid on it. One that was entered to go just
 // beyond that may have been drawn back inside.
 fn boundary_covered(
-  cover: Footprint,
+  cover: RightOfWay,
   adjustments: [Adjustment],
   winding: Winding,
 ) -> List<Segment> {
@@ -86,7 +86,7 @@ fn boundary_covered(
 data Contact { covered: List<Segment>, clearance: F64 }
 
 // For each border of `cover` that lies along this one, its contact by each way that it does.
-fn contacts(ways: [Border], cover: Footprint, max_clearance: F64) -> List<List<Contact>> {
+fn contacts(ways: [Border], cover: RightOfWay, max_clearance: F64) -> List<List<Contact>> {
   var found = Map<Size, List<Contact>>()
   for way in ways {
     // An overlap that's deeper than this is still there when the roads are laid.

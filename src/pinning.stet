@@ -2,7 +2,8 @@
 // within a margin. Otherwise the rounding of a tie, or the compass rule, could push a corner into
 // the road or pull a whole side off it.
 import ./geometry { Point, Ring, Segment, polygon, slack }
-import ./outline { Adjustment }
+import ./outline { Adjustment, Outline }
+import ./right_of_way { Border, RightOfWay }
 
 // In feet. A survey gives hundredths, so a road that's meant to meet the parcel seldom does
 // exactly.
@@ -16,20 +17,16 @@ data Pin { written: Point, adjusted: Point, miss: F64 }
 // written, and a parcel's as adjusted.
 data Contact { pin: Pin, side: Segment }
 
-// What becomes of each side of a ring. `used_margin` says that it was taken to meet the parcel at
-// some place where it isn't written to touch exactly.
-pub data Fit { sides: List<List<Segment>>, used_margin: Bool }
-
-pub fn Fit.ring(self) -> Ring { polygon(@sides.flatten().map(segment => segment.start)) }
-
-// It's none if the ring runs into itself.
+// Lays the ring around a road, which is written from the parcel's `tied_corner`. It's none if the
+// ring runs into itself.
 //
 // A road that's hardly wider than the margin would, if both its edges were put on one course. So
 // then the farthest places are left out, a hundredth of a foot at a time.
-pub fn fit(ring: [Point], adjustments: [Adjustment]) -> Fit? {
+pub fn fit(ring: [Point], parcel: Outline, tied_corner: Size) -> RightOfWay? {
+  adjustments = parcel.adjustments(tied_corner)
   for fifths in [5.0, 4.0, 3.0, 2.0, 1.0, 0.0] {
-    tried = fit_within(margin * fifths / 5, ring, adjustments)
-    if geometry.self_crossing(tried.ring()) is none { return tried }
+    tried = fit_within(margin * fifths / 5, ring, tied_corner, adjustments)
+    if geometry.self_crossing(tried.ground()) is none { return tried }
   }
 
   none
@@ -37,7 +34,12 @@ pub fn fit(ring: [Point], adjustments: [Adjustment]) -> Fit? {
 
 // Bends each side of a ring to pass through the pins that are on it. With no pins, the ring stays
 // as it is.
-fn fit_within(feet: F64, ring: [Point], adjustments: [Adjustment]) -> Fit {
+fn fit_within(
+  feet: F64,
+  ring: [Point],
+  tied_corner: Size,
+  adjustments: [Adjustment],
+) -> RightOfWay {
   sides = geometry.sides(polygon(ring))
   by_corner =
     List.filled_by(adjustments.size, corner => corner_contacts(feet, corner, adjustments, sides))
@@ -52,7 +54,8 @@ fn fit_within(feet: F64, ring: [Point], adjustments: [Adjustment]) -> Fit {
 
   corners = ring.map(point => moved_with_nearest(point, pins))
   by_side = sides.map(side => pins_on(side, stops).map(pin => pin.adjusted))
-  Fit { sides: bent(corners, by_side, adjustments), used_margin: pins.any(pin => pin.miss > slack) }
+  nearly_meets_parcel = pins.any(pin => pin.miss > slack)
+  RightOfWay(tied_corner, bent(sides, corners, by_side, adjustments), nearly_meets_parcel)
 }
 
 // Where the ring's sides meet one corner of the parcel, by either way around.
@@ -181,21 +184,29 @@ fn moved_with_nearest(point: Point, pins: [Pin]) -> Point {
   pin.adjusted + (point - pin.written)
 }
 
-// Each side of a ring, by way of its own stops.
-fn bent(ring: [Point], stops: [List<Point>], adjustments: [Adjustment]) -> List<List<Segment>> {
+// Lays each written side of a ring between its new corners, by way of its own stops.
+fn bent(
+  written: [Segment],
+  corners: [Point],
+  stops: [List<Point>],
+  adjustments: [Adjustment],
+) -> List<Border> {
   var path = List<Point>(), starts = List<Size>()
-  for index, side in geometry.sides(polygon(ring)) {
+  for index, side in geometry.sides(polygon(corners)) {
     starts.push(path.size)
     path.push(side.start)
     for stop in stops[index].sorted_by(each => side.nearest_fraction(each)) {
-      if not (ring.has(stop) or path.has(stop)) { path.push(stop) }
+      if not (corners.has(stop) or path.has(stop)) { path.push(stop) }
     }
   }
 
   starts.push(path.size)
   untangle(edit path, adjustments.map(course => course.adjusted))
   segments = geometry.sides(polygon(path))
-  List.filled_by(ring.size, index => copy segments[starts[index]..starts[index + 1]])
+  List.filled_by(written.size, index => Border {
+    written: written[index],
+    laid: segments[starts[index]..starts[index + 1]],
+  })
 }
 
 // A course that's as small as the margin may run across the road's edge, so that either end could

@@ -1,12 +1,11 @@
 // Lays a road on the ground, either along the parcel's boundary or across the parcel.
 import ./course { Course, Feet, shortest_written }
-import ./geometry { Point, Ring, Segment, slack }
-import ./outline { Adjustment, Outline }
+import ./frontage { Edge }
+import ./geometry { Point, Segment, slack }
+import ./outline { Outline }
 import ./pinning
 import ./refusal { Refusal, refusal }
-
-// One edge of a road, from end to end. The land that fronts on it is to its left.
-pub type Edge = List<Segment>
+import ./right_of_way { RightOfWay }
 
 // A run of the parcel's courses, which may go on past the last to the first. `from` and `to` are
 // measured along the run, and with no `to` the road goes to its end.
@@ -60,60 +59,12 @@ fn on_the_ground(feet: Feet, written: [Course], run: [Segment]) -> F64 {
   F64(feet)
 }
 
-// One straight side or end of a right-of-way, where her figures put it and as it was laid.
-pub data Border { written: Segment, laid: Edge }
-
-pub fn Border.chord(self) -> Segment {
-  Segment { start: @laid[0].start, end: @laid[@laid.size - 1].end }
-}
-
-// How far it was laid from where it's written.
-pub fn Border.drift(self) -> F64 {
-  var feet = @written.distance_to(@laid[0].start)
-  for piece in @laid { feet = max(feet, @written.distance_to(piece.end)) }
-  feet
-}
-
-// A crossing road's borders, which are written from this corner of the parcel. `drift` is the
-// greatest of theirs.
-pub type Footprint {
-  pub readonly corner: Size,
-  pub readonly borders: List<Border>,
-  pub readonly drift: F64,
-}
-
-pub fn Footprint.new(corner: Size, take borders: List<Border>) -> Footprint {
-  var drift = 0.0
-  for border in borders { drift = max(drift, border.drift()) }
-  Footprint { corner, borders, drift }
-}
-
-pub fn Footprint.written(self) -> Ring {
-  geometry.polygon(@borders.map(each => each.written.start))
-}
-
-// Its edges are two sides and two ends.
-pub data RightOfWay { ground: Ring, edges: List<Edge>, borders: List<Border>, used_margin: Bool }
-
-// The right-of-way around a centerline, with square ends.
-pub fn across(centerline: [Point], width: F64, parcel: [Adjustment] = []) -> RightOfWay
+// The right-of-way around a centerline, with square ends. The centerline is tied to `corner`.
+pub fn across(parcel: Outline, corner: Size, centerline: [Point], width: F64) -> RightOfWay
     fails Refusal {
   left = offset_left(centerline, width / 2)
   right = offset_left(centerline.reversed(), width / 2)
-
-  // This ring runs clockwise, so the land outside it is on its left.
-  fit = pinning.fit(left + right, parcel) else fail refusal("The road runs into itself.")
-  (sides, count) = (fit.sides, centerline.size)
-  edges: List<Edge> = [
-    sides[..count - 1].flat_map(side => side),
-    sides[count - 1],
-    sides[count..2 * count - 1].flat_map(side => side),
-    sides[2 * count - 1],
-  ]
-  written = geometry.sides(geometry.polygon(left + right))
-  borders =
-    List.filled_by(sides.size, index => Border { written: written[index], laid: sides[index] })
-  RightOfWay { ground: fit.ring(), edges, borders, used_margin: fit.used_margin }
+  pinning.fit(left + right, parcel, corner) else fail refusal("The road runs into itself.")
 }
 
 fn offset_left(path: [Point], distance: F64) -> List<Point> {
