@@ -7,6 +7,7 @@ import ./feature { Feature }
 import ./form { FeatureKind, Form }
 import ./frontage
 import ./geometry { Point, Segment }
+import ./junction
 import ./motion { Motion }
 import ./plan { Plan }
 import ./plat { Plat }

@@ -23,8 +23,8 @@ pub fn lines(entered: Plan, layout: Layout) -> List<Text> {
     if each.used_margin { result.has(margin_note(each.name)) }
   }
 
-  claim every each in layout.features {
-    every other in each.nearly_met { result.has(junction_note(each.name, other)) }
+  claim every position, each in layout.features {
+    every other in layout.nearly_met(position) { result.has(junction_note(each.name, other)) }
   }
 
   var text = parent_lines(entered, layout)
@@ -38,8 +38,8 @@ pub fn lines(entered: Plan, layout: Layout) -> List<Text> {
 }
 
 fn parent_lines(entered: Plan, layout: Layout) -> List<Text> {
-  claim every each in layout.features {
-    every other in each.nearly_met { result.has(junction_note(each.name, other)) }
+  claim every position, each in layout.features {
+    every other in layout.nearly_met(position) { result.has(junction_note(each.name, other)) }
   }
 
   var text: List<Text> = ["PARENT PARCEL", "Beginning at its first corner;"]
@@ -53,8 +53,8 @@ fn parent_lines(entered: Plan, layout: Layout) -> List<Text> {
   text.push("The closure tolerance is 1 in {entered.tolerance.with_commas()}.")
   text.append(closure_lines("The outline", layout.parcel.closure))
   for done, each in layout.features {
-    invariant every earlier in layout.features[..done] {
-      every other in earlier.nearly_met { text.has(junction_note(earlier.name, other)) }
+    invariant every position, earlier in layout.features[..done] {
+      every other in layout.nearly_met(position) { text.has(junction_note(earlier.name, other)) }
     }
 
     if each.closure is some(closure) {
@@ -62,7 +62,7 @@ fn parent_lines(entered: Plan, layout: Layout) -> List<Text> {
     }
 
     if each.used_margin { text.push(margin_note(each.name)) }
-    for other in each.nearly_met { text.push(junction_note(each.name, other)) }
+    for other in layout.nearly_met(done) { text.push(junction_note(each.name, other)) }
   }
 
   text.push(

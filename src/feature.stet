@@ -30,10 +30,6 @@ pub data Placed {
   used_margin: Bool = false,
   // Only a crossing road has one.
   footprint: RightOfWay? = none,
-  // Where a crossing road was entered to cover its edges.
-  junctions: List<Segment> = [],
-  // The names of the earlier roads that it was taken to meet, though it doesn't quite.
-  nearly_met: List<Text> = [],
 }
 
 pub fn Placed.is_road(self) -> Bool { not @edges.is_empty() }

@@ -36,8 +36,8 @@ pub spec fn touches_more_than_a_corner(lot: Ring, edges: [Edge]) -> Bool {
 }
 
 // The parts of a road's edge that have the lot's land beside them. Land that's in one of
-// `rights_of_way` is road and not lot, as at a junction. Nor is there land beside any of
-// `junctions`.
+// `rights_of_way` is road and not lot, as at a junction. Nor is there land beside the stretches
+// that another road was entered to cover, which are `covered`.
 //
 // The edge is cut wherever it meets a boundary. So a corner that touches the road is only ever the
 // end of a piece, and adds no length.
@@ -45,19 +45,19 @@ pub fn stretches(
   lot: Ring,
   edge: Edge,
   rights_of_way: [Ring],
-  junctions: [Segment],
+  covered: [Segment],
 ) -> List<Segment> {
   claim every piece in result { is_contact(piece, lot, edge) }
 
   boundaries =
-    geometry.sides(lot) + rights_of_way.flat_map(ground => geometry.sides(ground)) + junctions
+    geometry.sides(lot) + rights_of_way.flat_map(ground => geometry.sides(ground)) + covered
   (low, high) = geometry.bounds(lot)
   var found = List<Segment>()
   for segment in edge {
     if segment.is_far_from(Segment { start: low, end: high }) { continue }
     for piece in split(segment, boundaries) {
       if piece.length() <= slack or not is_beside(lot, piece) { continue }
-      if junctions.any(junction => junction.is_touching(piece.at(0.5))) { continue }
+      if covered.any(stretch => stretch.is_touching(piece.at(0.5))) { continue }
       if not rights_of_way.any(ground => is_beside(ground, piece)) { found.push(piece) }
     }
   }
@@ -131,12 +131,12 @@ fn leftward(side: Segment, piece: Segment) -> F64 {
 }
 
 // A lot's frontage on one road. A lot that lies on both sides of it counts only its longer side.
-pub fn on_road(lot: Ring, edges: [Edge], rights_of_way: [Ring], junctions: [Segment]) -> Feet {
+pub fn on_road(lot: Ring, edges: [Edge], rights_of_way: [Ring], covered: [Segment]) -> Feet {
   claim result == 0 or touches_more_than_a_corner(lot, edges)
 
   var longest: Feet = 0
   for edge in edges {
-    pieces = stretches(lot, edge, rights_of_way, junctions)
+    pieces = stretches(lot, edge, rights_of_way, covered)
 
     // A contact that's too short to write is only a corner.
     if not pieces.any(piece => piece.length() >= shortest_written) { continue }

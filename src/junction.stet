@@ -7,66 +7,89 @@ import ./outline { Adjustment, Outline }
 import ./pinning { margin }
 import ./right_of_way { Border, RightOfWay }
 
-// Fills in each road's `junctions` and `nearly_met`.
-pub fn joined(features: [Placed], parcel: Outline) -> List<Placed> {
-  var found = copy features
-  for index, covering in features {
+// Where the crossing road `cover` lies along the edges of `road`. Each is a position among the
+// features.
+pub data Junction {
+  road: Size,
+  cover: Size,
+  // These stretches of `road` are no lot's frontage.
+  covered: List<Segment>,
+  // The two were taken to meet at some place where they don't quite.
+  is_near_miss: Bool,
+}
+
+pub fn find_all(features: [Placed], parcel: Outline) -> List<Junction> {
+  var found = List<Junction>()
+  for position, covering in features {
     cover = covering.footprint else continue
     adjustments = parcel.adjustments(cover.corner)
-    on_boundary = boundary_covered(cover, adjustments, geometry.winding(parcel.ring))
-    for other, covered in features {
-      if other == index or not covered.is_road() { continue }
-      footprint = covered.footprint else {
-        found[other].junctions.extend(on_boundary)
-        continue
+    on_boundary = along_boundary(cover, adjustments, geometry.winding(parcel.ring))
+    for road, each in features {
+      if road == position or not each.is_road() { continue }
+      abutments = if each.footprint is some(other) {
+        along_road(other, cover, adjustments)
+      } else {
+        copy on_boundary
       }
 
-      junction = between(footprint, cover, adjustments)
-      found[other].junctions.extend(junction.covered)
-      if junction.used_margin {
-        found[max(index, other)].nearly_met.push_unique(features[min(index, other)].name)
-      }
+      if abutments.is_empty() { continue }
+      found.push(Junction {
+        road,
+        cover: position,
+        covered: abutments.flat_map(abutment => abutment.covered),
+        is_near_miss: abutments.any(abutment => abutment.clearance > slack),
+      })
     }
   }
 
   found
 }
 
-data Junction { covered: List<Segment> = [], used_margin: Bool = false }
+// All that other roads cover of the one with this position.
+pub fn covered(road: Size, junctions: [Junction]) -> List<Segment> {
+  junctions.filter(each => each.road == road).flat_map(each => each.covered)
+}
 
-// What one crossing road covers of another. `adjustments` are the parcel's, from the corner that
-// `cover` is tied to, and they may lead to the other's corner either way around.
-fn between(footprint: RightOfWay, cover: RightOfWay, adjustments: [Adjustment]) -> Junction {
-  corner = adjustments[footprint.corner].adjusted.start
-  shifts = outline.written_places(adjustments, footprint.corner).map(place => place - corner)
-  var junction = Junction {}
-  for border in footprint.borders {
+// The names of the earlier roads that this one was taken to meet, though it doesn't quite.
+pub fn nearly_met(road: Size, junctions: [Junction], features: [Placed]) -> List<Text> {
+  var names = List<Text>()
+  for each in junctions {
+    if each.is_near_miss and max(each.road, each.cover) == road {
+      names.push_unique(features[min(each.road, each.cover)].name)
+    }
+  }
+
+  names
+}
+
+// Where one border lies along another. `covered` is on that other as it was laid. `clearance` is
+// the widest gap there as it was written, which is negative if they overlap.
+data Abutment { covered: List<Segment>, clearance: F64 }
+
+// `adjustments` are from the corner that `cover` is tied to, and they may lead to the other road's
+// corner either way around.
+fn along_road(road: RightOfWay, cover: RightOfWay, adjustments: [Adjustment]) -> List<Abutment> {
+  corner = adjustments[road.corner].adjusted.start
+  shifts = outline.written_places(adjustments, road.corner).map(place => place - corner)
+  road.borders.flat_map(border => {
     Segment { start, end, arc: _ } = border.written
     ways = shifts.map(shift => Border {
       ..border,
       written: Segment { start: start + shift, end: end + shift },
     })
 
-    for by_way in contacts(ways, cover, margin) {
-      junction.covered.append(by_way.flat_map(each => each.covered))
-      if by_way.min_by(each => each.clearance.abs()) is some(nearest)
-          and nearest.clearance > slack {
-        junction.used_margin = true
-      }
-    }
-  }
-
-  junction
+    along_border(ways, cover, margin)
+  })
 }
 
 // A road that's within the margin of a course has been laid on it. One that was entered to go just
 // beyond that may have been drawn back inside.
-fn boundary_covered(
+fn along_boundary(
   cover: RightOfWay,
   adjustments: [Adjustment],
   winding: Winding,
-) -> List<Segment> {
-  var found = List<Segment>()
+) -> List<Abutment> {
+  var found = List<Abutment>()
   for course in adjustments {
     if course.adjusted.is_curved() { continue }
     ways = course.written.map(way => if winding is :clockwise {
@@ -75,19 +98,16 @@ fn boundary_covered(
       Border { written: way, laid: [course.adjusted] }
     })
 
-    found.append(contacts(ways, cover, -margin).flatten().flat_map(each => each.covered))
+    found.append(along_border(ways, cover, -margin))
   }
 
   found
 }
 
-// `covered` is on a border as it was laid. `clearance` is the widest gap there as it was written,
-// which is negative if the roads overlap.
-data Contact { covered: List<Segment>, clearance: F64 }
-
-// For each border of `cover` that lies along this one, its contact by each way that it does.
-fn contacts(ways: [Border], cover: RightOfWay, max_clearance: F64) -> List<List<Contact>> {
-  var found = Map<Size, List<Contact>>()
+// One abutment for each border of `cover` that lies along this one. It covers what it does by
+// either way around, and has the clearance of the nearer.
+fn along_border(ways: [Border], cover: RightOfWay, max_clearance: F64) -> List<Abutment> {
+  var found = Map<Size, Abutment>()
   for way in ways {
     // An overlap that's deeper than this is still there when the roads are laid.
     depth = margin + way.drift() + cover.drift
@@ -99,8 +119,9 @@ fn contacts(ways: [Border], cover: RightOfWay, max_clearance: F64) -> List<List<
       // A narrow road may be wholly behind the border.
       middle = way.written.at(way.written.nearest_fraction(near.at(0.5)))
       if clearance < -slack and not geometry.reaches(cover.written(), middle) { continue }
-      found.get_or_insert(index, [])
-        .push(Contact { covered: laid_beside(way, facing, near), clearance })
+      edit abutment = found.get_or_insert(index, Abutment { covered: [], clearance })
+      abutment.covered.append(laid_beside(way, facing, near))
+      if clearance.abs() < abutment.clearance.abs() { abutment.clearance = clearance }
     }
   }
 

@@ -16,7 +16,9 @@ fn with_side(parcel: Str, corner: Int, tie: Str, centerline: Str) -> Layout {
 
 fn Layout.lot(self) -> Row { @schedule.rows[0] }
 
-fn Layout.near_misses(self) -> Int { @features.sum(each => each.nearly_met.size) }
+fn Layout.near_misses(self) -> Int {
+  List.filled_by(@features.size, road => @nearly_met(road).size).sum()
+}
 
 test "a corner that touches a road takes no frontage, even at a slight angle" {
   (aside, onward) = each(("0 30", "89 30"), ("10", "80"), ("45", "45"), ("89 30", "0 30"))

@@ -39,9 +39,12 @@ pub fn App.add_line(edit self) {
   ring = layout.division.lots[@selected_lot].ring
   road = layout.features.flat_map(each => each.edges).flat_map(edge => edge)
   rights_of_way = feature.rights_of_way(layout.features)
-  pieces = layout.features.flat_map(
-    each => frontage.stretches(ring, each.edges.flatten(), rights_of_way, each.junctions)
-  )
+  var pieces = List<Segment>()
+  for position, each in layout.features {
+    covered = junction.covered(position, layout.junctions)
+    pieces.append(frontage.stretches(ring, each.edges.flatten(), rights_of_way, covered))
+  }
+
   along_roads = frontage.rejoined(pieces, road)
   var divided = copy layout.division
   for base in longest_first(along_roads) + longest_first(geometry.sides(ring)) {

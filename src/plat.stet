@@ -2,7 +2,7 @@
 import ./division { Division, Line, Misfit, letter }
 import ./feature { Feature, Placed }
 import ./geometry { origin }
-import ./junction
+import ./junction { Junction }
 import ./outline { Flaw, Outline }
 import ./plan { Plan }
 import ./refusal { refusal }
@@ -11,6 +11,7 @@ import ./schedule { Schedule, has_areas_of, has_no_corner_frontage, parent_area 
 pub type Layout {
   pub readonly parcel: Outline,
   pub readonly features: List<Placed>,
+  pub readonly junctions: List<Junction>,
   pub readonly division: Division,
   pub readonly schedule: Schedule,
 }
@@ -21,15 +22,29 @@ pub type Layout {
     has_no_corner_frontage(@schedule.rows[index].frontages, lot, @features)
   }
 
-fn Layout.new(take parcel: Outline, take features: List<Placed>, lines: [Line]) -> Layout
-    fails Misfit {
+fn Layout.new(
+  take parcel: Outline,
+  take features: List<Placed>,
+  take junctions: List<Junction>,
+  lines: [Line],
+) -> Layout fails Misfit {
   divided = Division.new(parcel, lines)
-  Layout { schedule: Schedule.new(parcel, features, divided), parcel, features, division: divided }
+  Layout {
+    schedule: Schedule.new(parcel, features, junctions, divided),
+    parcel,
+    features,
+    junctions,
+    division: divided,
+  }
 }
 
 // The same land, divided in another way.
 pub fn Layout.redivided(self, lines: [Line]) -> Layout fails Misfit {
-  Layout.new(@parcel, @features, lines)
+  Layout.new(@parcel, @features, @junctions, lines)
+}
+
+pub fn Layout.nearly_met(self, road: Size) -> List<Text> {
+  junction.nearly_met(road, @junctions, @features)
 }
 
 // Something that was entered earlier, and no longer suits the parcel.
@@ -65,7 +80,8 @@ pub fn Plat.new(entered: Plan) -> Plat {
   }
 
   features = place_all(entered.features, parcel) catch snag { return :snagged(parcel, snag) }
-  layout = Layout.new(parcel, features, entered.lines) catch misfit {
+  junctions = junction.find_all(features, parcel)
+  layout = Layout.new(parcel, features, junctions, entered.lines) catch misfit {
     return :snagged(parcel, :line(misfit.line))
   }
 
@@ -91,7 +107,7 @@ fn place_all(features: [Feature], parcel: Outline) -> List<Placed> fails Snag {
     placed.push(each.place(parcel) catch refused { fail Snag.feature(each.name, refused.message) })
   }
 
-  junction.joined(placed, parcel)
+  placed
 }
 
 // The parcel, or else a refusal that says why there's none.

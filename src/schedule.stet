@@ -3,6 +3,7 @@ import ./course { Feet }
 import ./division { Division, Lot }
 import ./feature { Placed }
 import ./frontage
+import ./junction { Junction }
 import ./outline { Outline }
 import ./overlap
 import ./rounding { Parts, apportion, is_within_a_foot, nearest_foot, to_parts }
@@ -47,7 +48,12 @@ spec fn are_shares(rows: [Row], total: Size, areas: [Parts]) -> Bool {
   is_within_a_foot(total, areas.sum()) and rows.map(row => row.area) == apportion(total, areas)
 }
 
-pub fn Schedule.new(parcel: Outline, features: [Placed], divided: Division) -> Schedule {
+pub fn Schedule.new(
+  parcel: Outline,
+  features: [Placed],
+  junctions: [Junction],
+  divided: Division,
+) -> Schedule {
   claim result.parent_area == parent_area(parcel)
   claim result.rows.size == divided.lots.size
   claim has_areas_of(result.rows, parcel, divided)
@@ -58,7 +64,7 @@ pub fn Schedule.new(parcel: Outline, features: [Placed], divided: Division) -> S
   measured = divided.lots.map(lot => Measured {
     area: to_parts(lot.area()),
     unusable: to_parts(unusable_area(lot, features)),
-    frontages: frontages(lot, features),
+    frontages: frontages(lot, features, junctions),
   })
 
   from_measurements(parent_area(parcel), measured)
@@ -90,13 +96,14 @@ fn from_measurements(total: Size, lots: [Measured]) -> Schedule {
   Schedule { parent_area: total, rows }
 }
 
-fn frontages(lot: Lot, features: [Placed]) -> List<Frontage> {
+fn frontages(lot: Lot, features: [Placed], junctions: [Junction]) -> List<Frontage> {
   claim has_no_corner_frontage(result, lot, features)
 
   rights_of_way = feature.rights_of_way(features)
   var found = List<Frontage>()
-  for each in features {
-    feet = frontage.on_road(lot.ring, each.edges, rights_of_way, each.junctions)
+  for position, each in features {
+    covered = junction.covered(position, junctions)
+    feet = frontage.on_road(lot.ring, each.edges, rights_of_way, covered)
     if feet > 0 { found.push(Frontage { road: each.name, feet }) }
   }
 

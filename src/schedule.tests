@@ -7,7 +7,7 @@ import ./samples { RoughLine, courses, lopsided, outline_of, roughly_divided }
 
 test "the lots of a parcel with odd corners add up to it" (lines: List<RoughLine>) {
   division = roughly_divided(lopsided, lines)
-  schedule = Schedule.new(outline_of(lopsided), [], division)
+  schedule = Schedule.new(outline_of(lopsided), [], [], division)
   expect schedule.rows.sum(row => row.area) == 228_393
   for index, lot in division.lots { expect F64(schedule.rows[index].area).is_near(lot.area(), 1) }
 }
@@ -26,7 +26,7 @@ test "dividing a parcel neither makes nor loses frontage or usable land" (lines:
     ),
     Feature { name: "Bog", shape: :wetland(bog) }.place(parcel),
   ]
-  rows = Schedule.new(parcel, features, roughly_divided(lopsided, lines)).rows
+  rows = Schedule.new(parcel, features, [], roughly_divided(lopsided, lines)).rows
 
   // Each lot's figures are rounded, to a square foot and to the nearest hundredth of a foot.
   expect (rows.sum(row => row.usable) - (228_393 - 18_000)).abs() <= rows.size
