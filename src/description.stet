@@ -20,7 +20,7 @@ pub fn lines(entered: Plan, layout: Layout) -> List<Text> {
 
   // Nor is a road's near miss.
   claim every each in layout.features {
-    if each.used_margin { result.has(margin_note(each.name)) }
+    if each.nearly_meets_parcel() { result.has(margin_note(each.name)) }
   }
 
   claim every position, each in layout.features {
@@ -57,11 +57,13 @@ fn parent_lines(entered: Plan, layout: Layout) -> List<Text> {
       every other in layout.nearly_met(position) { text.has(junction_note(earlier.name, other)) }
     }
 
-    if each.closure is some(closure) {
-      text.append(closure_lines("The outline of {replace_control_chars(each.name)}", closure))
+    if each.site is :wetland(wetland) {
+      text.append(
+        closure_lines("The outline of {replace_control_chars(each.name)}", wetland.closure)
+      )
     }
 
-    if each.used_margin { text.push(margin_note(each.name)) }
+    if each.nearly_meets_parcel() { text.push(margin_note(each.name)) }
     for other in layout.nearly_met(done) { text.push(junction_note(each.name, other)) }
   }
 

@@ -1,8 +1,8 @@
 // Roads and wetlands, as the analyst describes them and as they lie on the ground.
 import ./course { Course, Distance }
 import ./frontage { Edge }
-import ./geometry { Point, Ring, Segment }
-import ./outline { Closure, Outline }
+import ./geometry { Point, Ring }
+import ./outline { Outline }
 import ./refusal { Refusal, refusal }
 import ./right_of_way { RightOfWay }
 import ./road { Stretch }
@@ -20,22 +20,35 @@ pub type Shape =
 
 pub data Feature { name: Text, shape: Shape }
 
-// `ground` is the land that it takes up, which isn't usable. `edges` are a road's, and `closure` is
-// a wetland's. `used_margin` says that a crossing road only nearly met the parcel somewhere.
-pub data Placed {
-  name: Text,
-  ground: Ring? = none,
-  edges: List<Edge> = [],
-  closure: Closure? = none,
-  used_margin: Bool = false,
-  // Only a crossing road has one.
-  footprint: RightOfWay? = none,
+// Where a Shape lies on the ground.
+pub type Site = wetland(Outline) | boundary_road(Edge) | crossing_road(RightOfWay)
+
+pub data Placed { name: Text, site: Site }
+
+// The land that it takes up, which isn't usable.
+pub fn Placed.ground(self) -> Ring? {
+  match @site {
+    :wetland(wetland) => wetland.ring
+    :boundary_road(_) => none
+    :crossing_road(laid) => laid.ground()
+  }
 }
 
-pub fn Placed.is_road(self) -> Bool { not @edges.is_empty() }
+// What a lot can front on.
+pub fn Placed.edges(self) -> List<Edge> {
+  match @site {
+    :wetland(_) => []
+    :boundary_road(edge) => [edge]
+    :crossing_road(laid) => laid.edges()
+  }
+}
+
+pub fn Placed.nearly_meets_parcel(self) -> Bool {
+  @site is :crossing_road(laid) and laid.nearly_meets_parcel
+}
 
 pub fn rights_of_way(features: [Placed]) -> List<Ring> {
-  features.filter(each => each.is_road()).filter_map(each => each.ground)
+  features.filter_map(each => if each.site is :crossing_road(_) { each.ground() } else { none })
 }
 
 // Only a wetland has an outline to close.
@@ -46,28 +59,23 @@ pub spec fn Feature.closes(self, tolerance: Int) -> Bool {
 pub fn Feature.place(self, parcel: Outline) -> Placed fails Refusal {
   claim if succeeds { @closes(parcel.tolerance) }
 
-  match @shape {
+  site: Site = match @shape {
     :wetland(boundary) => {
       start = boundary.start(parcel)
       wetland = Outline.new(start, boundary.courses, parcel.tolerance) catch flaw {
         fail refusal("The outline {flaw}.")
       }
 
-      Placed { name: @name, ground: wetland.ring, closure: wetland.closure }
+      :wetland(wetland)
     }
-    :boundary_road(stretch) => Placed { name: @name, edges: [road.along(parcel, stretch)] }
+    :boundary_road(stretch) => :boundary_road(road.along(parcel, stretch))
     :crossing_road(centerline, width) => {
       path = outline.follow(centerline.start(parcel), centerline.courses)
-      laid = road.across(parcel, centerline.corner, path, F64(width))
-      Placed {
-        name: @name,
-        ground: laid.ground(),
-        edges: laid.edges(),
-        used_margin: laid.nearly_meets_parcel,
-        footprint: laid,
-      }
+      :crossing_road(road.across(parcel, centerline.corner, path, F64(width)))
     }
   }
+
+  Placed { name: @name, site }
 }
 
 fn Traverse.start(self, parcel: Outline) -> Point {

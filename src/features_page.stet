@@ -32,13 +32,13 @@ fn features_page(edit state: App) {
 fn feature_summary(state: App, selected: Feature) {
   parcel = state.plat.parcel()
   placed = selected.place(parcel)
-  if placed.closure is some(closure) { closure_note(closure) }
-  if selected.shape is :boundary_road(_) {
-    length = placed.edges[0].sum(segment => segment.length())
+  if placed.site is :wetland(wetland) { closure_note(wetland.closure) }
+  if placed.site is :boundary_road(edge) {
+    length = edge.sum(segment => segment.length())
     ui.text("It runs along {length.to_fixed(2).with_commas()} ft of the boundary.")
   }
 
-  if placed.ground is some(ground) {
+  if placed.ground() is some(ground) {
     area = overlap.covered_area(parcel.ring, [ground])
     ui.text("It covers {area.to_fixed(0).with_commas()} sq ft of the parcel.")
   }

@@ -198,7 +198,7 @@ test "a lot that comes to a point at a crossing road's bend has no frontage, unt
   is_left: Bool,
 ) {
   entered = with_only("Camp Road", estate)
-  edge = copy laid_out(entered).features[0].edges[if is_left { 0 } else { 2 }]
+  edge = copy laid_out(entered).features[0].edges()[if is_left { 0 } else { 2 }]
 
   // A leg is in two parts if it meets a corner of the parcel, and only the second leg can.
   (before, after) = if is_left {

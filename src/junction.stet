@@ -21,15 +21,15 @@ pub data Junction {
 pub fn find_all(features: [Placed], parcel: Outline) -> List<Junction> {
   var found = List<Junction>()
   for position, covering in features {
-    cover = covering.footprint else continue
+    :crossing_road(cover) = covering.site else continue
     adjustments = parcel.adjustments(cover.corner)
     on_boundary = along_boundary(cover, adjustments, geometry.winding(parcel.ring))
     for road, each in features {
-      if road == position or not each.is_road() { continue }
-      abutments = if each.footprint is some(other) {
-        along_road(other, cover, adjustments)
-      } else {
-        copy on_boundary
+      if road == position { continue }
+      abutments = match each.site {
+        :wetland(_) => continue
+        :boundary_road(_) => copy on_boundary
+        :crossing_road(other) => along_road(other, cover, adjustments)
       }
 
       if abutments.is_empty() { continue }

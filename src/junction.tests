@@ -35,7 +35,7 @@ test "roads that slowly part are taken to meet as far as they're within the marg
 // Its far end is laid on course 2, which draws it 0.04 ft north.
 test "an end that's askew, and just inside a road, isn't drawn out of it" {
   layout = with_side(box_400_by_600, 1, "N 25; E 100; S 89 E 25", "N 1 E 100; N 275.41")
-  expect layout.features[1].used_margin
+  expect layout.features[1].nearly_meets_parcel()
   expect frontage_on("Mill Road", layout.lot()) == 549.99 and layout.near_misses() == 0
 }
 

@@ -37,15 +37,15 @@ pub fn App.select_line(edit self, line: Size) {
 pub fn App.add_line(edit self) {
   layout = @plat.layout()
   ring = layout.division.lots[@selected_lot].ring
-  road = layout.features.flat_map(each => each.edges).flat_map(edge => edge)
   rights_of_way = feature.rights_of_way(layout.features)
+  roads = layout.features.map(each => each.edges().flatten())
   var pieces = List<Segment>()
-  for position, each in layout.features {
+  for position, road in roads {
     covered = junction.covered(position, layout.junctions)
-    pieces.append(frontage.stretches(ring, each.edges.flatten(), rights_of_way, covered))
+    pieces.append(frontage.stretches(ring, road, rights_of_way, covered))
   }
 
-  along_roads = frontage.rejoined(pieces, road)
+  along_roads = frontage.rejoined(pieces, roads.flatten())
   var divided = copy layout.division
   for base in longest_first(along_roads) + longest_first(geometry.sides(ring)) {
     divided.cut(@selected_lot, division.square_to(base)) catch _ { continue }
@@ -109,7 +109,7 @@ pub fn App.nudge_line(edit self, direction: Point) {
 
 fn App.road_ends(self) -> List<Point> {
   var ends = List<Point>()
-  for edge in @plat.layout().features.flat_map(each => each.edges) {
+  for edge in @plat.layout().features.flat_map(each => each.edges()) {
     ends.extend([edge[0].start, edge[edge.size - 1].end])
   }
 

@@ -59,20 +59,21 @@ fn draw_features(edit sheet: Sketch, state: App) {
   parcel = state.plat.parcel() catch _ { return }
   for index, entered in state.plan.features {
     placed = entered.place(parcel) catch _ { continue }
-    (pattern, own_color) = if placed.is_road() { ('░', gravel) } else { ('~', water) }
-    color = if state.page is :features and index == state.selected_feature {
-      selection
-    } else {
-      own_color
+    is_selected = state.page is :features and index == state.selected_feature
+    match placed.site {
+      :wetland(wetland) => draw_ground(edit sheet, wetland.ring, '~', water, is_selected)
+      :crossing_road(laid) => draw_ground(edit sheet, laid.ground(), '░', gravel, is_selected)
+      :boundary_road(edge) => for stroke in edge.flat_map(segment => sheet.strokes(segment)) {
+        draw_boundary_road(edit sheet, stroke, if is_selected { selection } else { gravel })
+      }
     }
+  }
+}
 
-    if placed.ground is some(ground) {
-      sheet.hatch(ground, pattern, own_color)
-      for side in geometry.sides(ground) { sheet.line(side, color) }
-    } else {
-      strokes = placed.edges[0].flat_map(segment => sheet.strokes(segment))
-      for stroke in strokes { draw_boundary_road(edit sheet, stroke, color) }
-    }
+fn draw_ground(edit sheet: Sketch, ground: Ring, pattern: Char, color: Color, is_selected: Bool) {
+  sheet.hatch(ground, pattern, color)
+  for side in geometry.sides(ground) {
+    sheet.line(side, if is_selected { selection } else { color })
   }
 }
 

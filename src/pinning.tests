@@ -202,7 +202,7 @@ test "a road whose bend is within the margin of two courses meets both" {
 test "a road whose corner is at the parcel's gives no frontage, however its tie is off" {
   (east, north) = (each("24.97", "25", "25.03"), each("S 0.03", "N 0.03"))
   plan = with_road(box_400_by_600, 3, "E {east}; {north}", "N 100")
-  expect plan.lot().frontage() == 0 and laid_out(plan).features[0].used_margin
+  expect plan.lot().frontage() == 0 and laid_out(plan).features[0].nearly_meets_parcel()
 }
 
 // The two ways around put corner 3 at 600 and at 599.9 ft from corner 2.
@@ -252,17 +252,18 @@ test "there's no margin along a curve" {
     ("N 80.03; E 465", "N 100", 0),
   )
   entered = with_road(bow, 2, tie, centerline)
-  expect entered.lot().frontage() == feet and not laid_out(entered).features[0].used_margin
+  expect entered.lot().frontage() == feet
+    and not laid_out(entered).features[0].nearly_meets_parcel()
 }
 
 test "there's no margin along a curve's chord" {
-  expect not laid_out(with_road(bow, 2, "N 0.03; E 300", "N 200")).features[0].used_margin
+  expect not laid_out(with_road(bow, 2, "N 0.03; E 300", "N 200")).features[0].nearly_meets_parcel()
 }
 
 test "the margin applies at a curve's ends, and meeting both doesn't give the curve" {
   entered = with_road(saddle, 2, "N {each("24.96", "25.04")}; W 100", "E 800")
   expect entered.lot().frontage() == 0 and entered.lot().usable == 199_125
-  expect laid_out(entered).features[0].used_margin
+  expect laid_out(entered).features[0].nearly_meets_parcel()
 }
 
 test "a road along a straight course gives just that, where a curve goes on from it" {

@@ -30,7 +30,7 @@ test "a boundary road is on no course that it isn't written to be on" (
 }
 
 test "each edge of any road runs unbroken from its start to its end" (estate: Estate) {
-  for edge in laid_out(estate.plan()).features.flat_map(each => each.edges) {
+  for edge in laid_out(estate.plan()).features.flat_map(each => each.edges()) {
     for index in 1..edge.size {
       expect (edge[index].start - edge[index - 1].end).length() <= slack
     }

@@ -34,7 +34,7 @@ pub fn parent_area(parcel: Outline) -> Size { nearest_foot(to_parts(parcel.area(
 pub spec fn has_no_corner_frontage(listed: [Frontage], lot: Lot, features: [Placed]) -> Bool {
   every reported in listed {
     any each in features {
-      each.name == reported.road and frontage.touches_more_than_a_corner(lot.ring, each.edges)
+      each.name == reported.road and frontage.touches_more_than_a_corner(lot.ring, each.edges())
     }
   }
 }
@@ -103,7 +103,7 @@ fn frontages(lot: Lot, features: [Placed], junctions: [Junction]) -> List<Fronta
   var found = List<Frontage>()
   for position, each in features {
     covered = junction.covered(position, junctions)
-    feet = frontage.on_road(lot.ring, each.edges, rights_of_way, covered)
+    feet = frontage.on_road(lot.ring, each.edges(), rights_of_way, covered)
     if feet > 0 { found.push(Frontage { road: each.name, feet }) }
   }
 
@@ -111,7 +111,7 @@ fn frontages(lot: Lot, features: [Placed], junctions: [Junction]) -> List<Fronta
 }
 
 pub fn unusable_area(lot: Lot, features: [Placed]) -> F64 {
-  overlap.covered_area(lot.ring, features.filter_map(each => each.ground))
+  overlap.covered_area(lot.ring, features.filter_map(each => each.ground()))
 }
 
 // The usable area to report for a lot whose own is reported as `area`.
