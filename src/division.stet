@@ -1,10 +1,11 @@
 // Divides a parcel into lots. The lines are drawn in order, and each one cuts a single lot in two,
 // from one of its sides to another. So a lot is always one piece, and the lots cover the parcel.
-import math { pi, tau }
+import math { pi }
+import ./chord { Chord }
 import ./course { Bearing }
 import ./geometry { Point, Ring, Segment, azimuth, heading, polygon, slack }
+import ./line { Line, Meeting }
 import ./outline { Outline }
-import ./sliver
 
 // What a lot's side is a part of, by its position among the parcel's courses or the lines.
 pub type Source = course(Size) | line(Size)
@@ -19,11 +20,6 @@ pub data Lot { ring: Ring, sides: List<Side> }
 pub fn Lot.area(self) -> F64 { geometry.signed_area(@ring).abs() }
 
 pub fn Lot.is_beside(self, line: Size) -> Bool { @sides.any(side => side.source == :line(line)) }
-
-// A dividing line runs both ways from `through` until it meets the sides of the lot that's there.
-pub data Line { through: Point, radians: F64 }
-  where through.x.is_finite() and through.y.is_finite() and radians.is_finite(),
-    "a line's numbers have to be finite"
 
 // The line that's square to the middle of a segment. Its left is its west or north side.
 pub fn square_to(base: Segment) -> Line {
@@ -148,7 +144,7 @@ pub fn Division.cut(edit self, lot: Size, drawn: Line) fails Misfit {
 
   misfit = Misfit { line: @cuts.size }
   whole = @lots[lot]
-  (line, start, end) = settle(whole.ring, drawn) else fail misfit
+  Chord { line, start, end } = chord.settle(whole.ring, drawn) else fail misfit
   forward = Side { bearing: Bearing.nearest(line.radians), source: :line(@cuts.size) }
   first = piece(whole, start, end, Side { ..forward, bearing: forward.bearing.reversed() })
   second = piece(whole, end, start, forward)
@@ -167,99 +163,6 @@ pub fn Division.cut(edit self, lot: Size, drawn: Line) fails Misfit {
 
   @lots[lot] = left
   @lots.push(right)
-}
-
-// Moves a line's `through` to the middle of its chord, and returns it with the chord's ends.
-//
-// The ends are found from the very line that's returned, and settling that again doesn't change it.
-// Where a line only just reaches a corner, the last digit of a float decides which lots it makes.
-fn settle(ring: Ring, drawn: Line) -> (Line, Meeting, Meeting)? {
-  var line = Line { ..drawn, radians: drawn.radians.floor_mod(tau) }
-
-  // The first move may tip the line past a corner, and then it needs a second.
-  for _ in 0..3 {
-    (start, end) = try chord_ends(ring, line)
-    off_center = heading(line.radians).dot(start.point.mix(end.point, 0.5) - line.through)
-    if off_center.abs() <= slack { return (line, start, end) }
-    line = Line { ..line, through: line.through + heading(line.radians).scale(off_center) }
-  }
-
-  none
-}
-
-// A place where a line meets a ring. It's `fraction` of the way along the side with this position,
-// and `along` feet from the line's `through`.
-data Meeting { point: Point, side: Size, fraction: F64, along: F64 }
-
-fn Meeting.is_corner(self) -> Bool { @fraction == 0 }
-
-fn Meeting.new(ring: Ring, side: Size, fraction: F64, line: Line) -> Meeting {
-  point = geometry.side(ring, side).at(fraction)
-  Meeting { point, side, fraction, along: heading(line.radians).dot(point - line.through) }
-}
-
-fn meetings(ring: Ring, line: Line) -> List<Meeting> {
-  direction = heading(line.radians)
-  offsets = ring.corners.map(corner => direction.cross(corner - line.through))
-  var found = List<Meeting>()
-  for side in 0..ring.corners.size {
-    (here, next) = (offsets[side], offsets[(side + 1) % ring.corners.size])
-    if here.abs() <= slack {
-      found.push(Meeting(ring, side, 0, line))
-    } else if next.abs() > slack and (here < 0) != (next < 0) and not ring.arcs.has(side) {
-      found.push(Meeting(ring, side, here / (here - next), line))
-    }
-  }
-
-  for side, _ in ring.arcs {
-    fractions = geometry.side(ring, side)
-      .passes(direction.perpendicular(), point => direction.cross(point - line.through))
-    for fraction in fractions { found.push(Meeting(ring, side, fraction, line)) }
-  }
-
-  found.sorted_by(meeting => meeting.along)
-}
-
-// Where a line would leave a sliver, it stops at the corner where that begins. It's then aimed at
-// that corner and tried again, since it may meet something else on the way.
-fn chord_ends(ring: Ring, line: Line) -> (Meeting, Meeting)? {
-  var aimed = line
-  for _ in 0..ring.corners.size {
-    (start, end) = try nearest_stretch(ring, aimed)
-    chord = Segment { start: start.point, end: end.point }
-    parts = sliver.clear_parts(ring, chord, Bearing.nearest(line.radians))
-    clear = try parts.min_by(part => part.distance_to(line.through))
-    if clear == chord { return (start, end) }
-    aimed = Line { through: clear.at(0.5), radians: azimuth(clear.span()) }
-    if not geometry.contains(ring, aimed.through) { return none }
-  }
-
-  none
-}
-
-// A line may pass through a ring several times. This finds the stretch nearest to its `through`.
-fn nearest_stretch(ring: Ring, line: Line) -> (Meeting, Meeting)? {
-  found = meetings(ring, line)
-  var stretches = List<(Meeting, Meeting)>()
-  for index in 1..found.size { stretches.push((found[index - 1], found[index])) }
-  stretches.sort_by(((start, end)) => max(start.along, -end.along))
-  (start, end) = try stretches.first_where(((from, to)) => is_across(ring, line, from, to))
-  (start, end)
-}
-
-// Whether the stretch between two meetings is inside the ring, and not outside it or along a side.
-fn is_across(ring: Ring, line: Line, start: Meeting, end: Meeting) -> Bool {
-  middle = Segment { start: start.point, end: end.point }.at(0.5)
-  is_side = [(start, end), (end, start)].any(((from, to)) => {
-    from.is_corner()
-      and to.is_corner()
-      and to.side == (from.side + 1) % ring.corners.size
-      and geometry.side(ring, from.side).is_touching(middle)
-  })
-
-  // Corners may be a hair off the line, and halfway between them may be one that the line misses.
-  on_line = line.through + heading(line.radians).scale((start.along + end.along) / 2)
-  not is_side and geometry.contains(ring, on_line)
 }
 
 // The part of a lot that's found by following its sides from `start` to `end`, and then `closing`.

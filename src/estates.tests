@@ -1,9 +1,9 @@
 // Generated parcels, each with a road along its boundary, a bent road across it and a wetland.
 import math { pi, tau }
 import ./course { Bearing, Course, Feet }
-import ./division { Line }
 import ./feature { Feature, Traverse }
 import ./geometry { Point, azimuth, heading, origin, polygon }
+import ./line { Line }
 import ./plan { Plan }
 import ./plans { laid_out }
 import ./plat { Plat }

@@ -1,7 +1,8 @@
 import math { pi, tau }
-import ./division { Division, Line }
+import ./division { Division }
 import ./estates { Estate, line_between }
 import ./geometry { azimuth, heading, polygon }
+import ./line { Line }
 import ./outline { Outline }
 import ./plan { Plan }
 import ./plans { laid_out, with_road }

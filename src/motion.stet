@@ -2,8 +2,9 @@
 // and a positive one moves the line to its left.
 import math { pi }
 import ./course { Bearing }
-import ./division { Cut, Division, Line, Misfit }
+import ./division { Cut, Division, Misfit }
 import ./geometry { Point, heading, slack }
+import ./line { Line }
 
 pub type Motion = slide | pivot_on_start | pivot_on_end
 
@@ -75,6 +76,14 @@ pub fn Motion.move_to_corner(
   }
 
   none
+}
+
+// A line that was stopped short of a sliver ends at a place that's a hair to one side of it. For
+// each such end, this gives the division with the line moved right through that place.
+pub fn Motion.onto_own_ends(self, divided: Division, line: Size) -> List<Division> {
+  chord = divided.cuts[line].chord
+  ends = [chord.start, chord.end]
+  [true, false].filter_map(is_leftward => @move_to_corner(divided, line, is_leftward, ends))
 }
 
 // Turns a line to a bearing or to its reverse, about its pivot or else its middle.

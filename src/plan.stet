@@ -1,8 +1,8 @@
 // All that the analyst has entered. Everything else is worked out from this.
 import json { Json }
 import ./course { Course }
-import ./division { Line }
 import ./feature { Feature }
+import ./line { Line }
 import ./minimums { Minimums }
 import ./outline { Tolerance }
 

@@ -1,8 +1,8 @@
 // Builds plans for the tests, and reads back what follows from them.
 import ./course { Feet }
 import ./description
-import ./division { Line }
 import ./feature { Feature, Traverse }
+import ./line { Line }
 import ./plan { Plan }
 import ./plat { Layout, Plat }
 import ./road { Stretch }

@@ -1,8 +1,9 @@
 // What follows from a plan: the lots on the ground, or the reason that there aren't any yet.
-import ./division { Division, Line, Misfit, letter }
+import ./division { Division, Misfit, letter }
 import ./feature { Feature, Placed }
 import ./geometry { origin }
 import ./junction { Junction }
+import ./line { Line }
 import ./outline { Flaw, Outline }
 import ./plan { Plan }
 import ./refusal { refusal }

@@ -1,7 +1,8 @@
 // What several files' tests start from.
 import ./course { Course }
-import ./division { Division, Line }
+import ./division { Division }
 import ./geometry { Point, Ring, origin }
+import ./line { Line }
 import ./outline { Outline }
 
 // Each of these rectangles is named for its first two courses.

@@ -1,9 +1,9 @@
 // Generated parcels that are columns of squares on one base. Each side of a square is a course, so
 // a line that's level with one corner is level with others too.
 import ./course { Bearing, Course, Feet }
-import ./division { Line }
 import ./feature { Feature }
 import ./geometry { heading }
+import ./line { Line }
 import ./plan { Plan }
 import ./road { Stretch }
 import ./samples { Slip }

@@ -1,11 +1,34 @@
 // Keeps a dividing line from leaving land that's too narrow to describe. A lot's description would
 // run out along such a sliver, and back over itself.
 import ./course { Bearing, shortest_written }
-import ./geometry { Point, Ring, Segment, azimuth, slack }
+import ./geometry { Point, Ring, Segment, azimuth }
+import ./line { Line, Meeting, nearest_stretch }
+
+// The ends of a line's stretch across a ring, which stops at the corner or curve where a sliver
+// would begin. The stretch is then aimed at that place and found again, since it may meet something
+// else on the way. So such an end is a hair off `line`, which `Motion.onto_own_ends` can mend.
+pub fn clear_stretch(ring: Ring, line: Line) -> (Meeting, Meeting)? {
+  var aimed = line
+
+  // A try that fails ends the stretch on a side that it grazed, and the next is aimed to meet that
+  // side. So it takes another side to make that one fail, and a try for each side is enough. That
+  // isn't proved, but if the tries ran out, the line would be refused and leave no sliver.
+  for _ in 0..ring.corners.size {
+    (start, end) = try nearest_stretch(ring, aimed)
+    chord = Segment { start: start.point, end: end.point }
+    parts = clear_parts(ring, chord, Bearing.nearest(line.radians))
+    clear = try parts.min_by(part => part.distance_to(line.through))
+    if clear == chord { return (start, end) }
+    aimed = Line { through: clear.at(0.5), radians: azimuth(clear.span()) }
+    if not geometry.contains(ring, aimed.through) { return none }
+  }
+
+  none
+}
 
 // The parts of a chord across a ring that have room on both sides. `bearing` is the one that the
 // chord will be described with.
-pub fn clear_parts(ring: Ring, chord: Segment, bearing: Bearing) -> List<Segment> {
+fn clear_parts(ring: Ring, chord: Segment, bearing: Bearing) -> List<Segment> {
   nearby = geometry.sides(ring)
     .filter(side => chord.is_within(shortest_written + side.length(), side.start))
   stops = [chord.start] + grazed_places(chord, bearing, nearby) + [chord.end]

@@ -1,4 +1,5 @@
 import ./division { Division, Misfit }
+import ./geometry { slack }
 import ./motion { Motion }
 import ./plans { laid_out }
 import ./plat { Layout }

@@ -1,10 +1,11 @@
 // Moves a dividing line until a lot beside it has a given area.
 import math { pi }
-import ./division { Division, Line }
+import ./division { Division }
+import ./geometry
+import ./line { Line }
 import ./motion { Motion }
 import ./plat { Layout }
 import ./schedule { Schedule }
-import ./geometry
 
 pub data Target { lot: Size, area: Size, is_usable: Bool }
 
@@ -115,15 +116,10 @@ fn Search.narrow(self, from: Division, stride: F64) -> List<Division> {
   found: List<Division> = if after is some(past) { [before, past] } else { [before] }
 
   // Both may round to the target, though one has a long thin strip of land besides.
-  found.sorted_by(each => @excess(each).abs()).flat_map(each => @onto_corner(each) + [each])
-}
+  nearest_first = found.sorted_by(each => @excess(each).abs())
 
-// If a line was stopped at a corner that it all but touches, this puts it right through that
-// corner.
-fn Search.onto_corner(self, divided: Division) -> List<Division> {
-  chord = divided.cuts[@line].chord
-  [true, false].filter_map(is_leftward => @motion.move_to_corner(divided, @line, is_leftward, [
-    chord.start,
-    chord.end,
-  ]))
+  // Near a corner, halving may end on a line that misses it by a hair, and only stops there to
+  // leave no sliver. Its area may round to the target, though its bearing and its far end are
+  // a little off. So the line that's exactly through the corner is proposed first.
+  nearest_first.flat_map(each => @motion.onto_own_ends(each, @line) + [each])
 }

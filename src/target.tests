@@ -1,5 +1,5 @@
-import ./division { Line }
 import ./feature { Feature, Traverse }
+import ./line { Line }
 import ./plans { laid_out, plan_of }
 import ./samples { box_300_by_400, courses, horseshoe, line_at, lopsided }
 import ./skylines { Skyline }
