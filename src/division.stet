@@ -124,13 +124,17 @@ pub fn Division.with_line(self, changed: Size, line: Line) -> Division fails Mis
   redrawn
 }
 
+// A line that's drawn again may shift by `slack` at each end, and by more where it meets a side at
+// a slant. Ten is a round figure that allows for that, and is still far too little to write.
+const same_length = 10 * slack
+
 // A later line that ends on this one, and so would change if this one were removed.
 pub fn Division.dependent_on(self, line: Size) -> Size? {
   var others = @lines()
   _ = others.remove(line)
   rest = from_lines(@parcel, others) catch misfit { return misfit.line + 1 }
   for later in line + 1..@cuts.size {
-    if not rest.cuts[later - 1].chord.length().is_near(@cuts[later].chord.length(), slack * 10) {
+    if not rest.cuts[later - 1].chord.length().is_near(@cuts[later].chord.length(), same_length) {
       return later
     }
   }

@@ -56,6 +56,10 @@ fn Motion.amount_to(self, cut: Cut, point: Point) -> F64 {
   cut.left().dot(point - pivot).atan2(outward)
 }
 
+// A line ends at any corner that's within `slack` of it. This is twice that, so that a float's last
+// digit can't make such a corner count as the next one.
+const already_reached = 2 * slack
+
 // Moves a line to its left or right until it ends at the next of these corners.
 pub fn Motion.move_to_corner(
   self,
@@ -67,7 +71,7 @@ pub fn Motion.move_to_corner(
   cut = divided.cuts[line]
   ahead = corners.filter(corner => {
     offset = cut.left().dot(corner - cut.line.through)
-    offset.abs() > slack * 2 and (offset > 0) == is_leftward
+    offset.abs() > already_reached and (offset > 0) == is_leftward
   })
 
   for corner in ahead.sorted_by(each => @amount_to(cut, each).abs()) {

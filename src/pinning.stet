@@ -209,11 +209,15 @@ fn bent(
   })
 }
 
+// A course that runs square across the road's edge, with both ends pinned to it, is at most two
+// margins long. The third allows for a slant, and for the compass rule.
+const longest_tangled = 3 * margin
+
 // A course that's as small as the margin may run across the road's edge, so that either end could
 // come first. This puts them in the order that keeps the road on the courses before and after it.
 fn untangle(edit path: List<Point>, courses: [Segment]) {
   for index, course in courses {
-    if course.length() > 3 * margin { continue }
+    if course.length() > longest_tangled { continue }
     (start, end) = (path.find(course.start) else continue, path.find(course.end) else continue)
     step = (end - start).floor_mod(path.size)
     if step != 1 and step != path.size - 1 { continue }
