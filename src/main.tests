@@ -103,6 +103,7 @@ test "a file that isn't a plan is left as it is" {
     `{"name":"some other program's file"}`,
     `{"tolerance":0}`,
     `{"lines":[{"through":{"x":1,"y":1},"radians":"NaN"}]}`,
+    `{"courses":[{"bearing":"N 45 degrees E","distance":5}]}`,
     `{"courses":[{"bearing":"due north","distance":-5}]}`,
     `{"courses":[{"bearing":"E","distance":600,"curve":{"turn":"right","radius":500,"arc":650}}]}`,
     `{"features":[{"name":"Bog","shape":{"wetland":{"corner":0,"tie":[],"courses":[{"bearing":"E","distance":600,"curve":{"turn":"right","radius":500,"arc":643.5}}]}}}]}`,

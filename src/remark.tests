@@ -33,6 +33,11 @@ test "no text after \"to\" changes a course" (course: Course, text: Text) {
   expect found == [course]
 }
 
+test "the word that starts a remark ends at anything but a to z" {
+  expect tidied(each("E 600to a pin", "E 600 along9th Street", "E 600 toÉtienne’s pin"))
+    == tidied("E 600")
+}
+
 test "a remark doesn't excuse a distance that's missing or isn't in feet" {
   rest = each(
     "12 rods to a stake",
@@ -157,4 +162,10 @@ test "a remark's other numbers and compass points aren't courses" {
     "along a discontinuing lane",
   )
   expect tidied("E 600 {remark}") == tidied("E 600")
+}
+
+test "a number between a distance and \"from\" is a word, and a mark isn't" {
+  expect mistake_in("E 600 to a pin N 45 E 10 feet 6 from an oak") == :course_in_remark
+  expect tidied("E 600 to a pin N 45 E 10 feet {each("—", "(", "º")} from an oak")
+    == tidied("E 600")
 }
