@@ -4,7 +4,7 @@ part curve, remark
 
 import json { Json }
 import math { tau }
-import unicode
+import ./words { words_in }
 
 const right_angle = 90 * 3600
 const full_circle = 4 * right_angle
@@ -47,7 +47,7 @@ pub type Mistake =
   | no_course_before
   | out_of_range(Feet)
   | not_straight
-  | figure_in_remark
+  | curve_in_remark
   | course_in_remark
 
 pub fn Mistake.message(self) -> Text {
@@ -69,7 +69,7 @@ pub fn Mistake.message(self) -> Text {
     :out_of_range(feet) =>
       "The figure that's left out would be {feet}, and a distance is 0.01 to 1,000,000 feet."
     :not_straight => "This has to be straight. Only the parcel's courses may be curves."
-    :figure_in_remark =>
+    :curve_in_remark =>
       "Put the curve's figures first, or delete the remark. A curve in a remark is never read."
     :course_in_remark =>
       "Put a semicolon between courses, or delete the remark. A course in a remark is never read."
@@ -200,13 +200,6 @@ fn cut_bearing(text: Str) -> (Bearing, Str) {
   (Quadrant { is_south: from is :south, angle, is_west: toward is :west }.bearing(), after)
 }
 
-fn read_marked_bearing(text: Str) -> Bearing {
-  lower = text.lower_ascii()
-  (bearing, rest) = cut_bearing(lower)
-  if not rest.is_empty() { fail Mistake.bad_bearing }
-  bearing
-}
-
 // Minutes become a prime, since an apostrophe could also be read as feet.
 const angle_words: List<(Text, Text)> = [("degree", "°"), ("minute", "′"), ("second", "\u{2033}")]
 
@@ -221,6 +214,16 @@ fn with_angle_marks(text: Str) -> Text {
   marked
 }
 
+// This takes no words for an angle's marks. A plan's file is read with it, since the program never
+// saves those words, and refuses a file that has them.
+fn read_marked_bearing(text: Str) -> Bearing {
+  lower = text.lower_ascii()
+  (bearing, rest) = cut_bearing(lower)
+  if not rest.is_empty() { fail Mistake.bad_bearing }
+  bearing
+}
+
+// Reads a bearing that she types, which may also have words for its marks.
 pub fn read_bearing(text: Str) -> Bearing {
   read_marked_bearing(with_angle_marks(text.lower_ascii()))
 }

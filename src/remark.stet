@@ -5,14 +5,10 @@ part of course
 // Splits a call into its figures and any remark, such as "along route 9 to a stone". A remark can't
 // come before the first number, so "along a curve to the right" doesn't start one there.
 fn cut_remark(call: Str) -> (Str, Str) {
-  var at = call.find_in(digits) else call.size
-  while call[at..].find_in(letters) is some(offset) {
-    start = at + offset
-    at = call.skip(start, letters)
-    if call[start..at] is "to" | "along" { return (call[..start], call[start..]) }
-  }
-
-  (call, "")
+  number = call.find_in(digits) else return (call, "")
+  opening = words_in(call[number..], :a_to_z).first_where(word => word.text is "to" | "along")
+    else return (call, "")
+  (call[..number + opening.start], call[number + opening.start..])
 }
 
 // The descriptions end each of the parent's calls with its number, as in "(course 2)".
@@ -24,23 +20,15 @@ fn without_course_number(call: Str) -> Str {
 // Figures in a remark are never read, so one that may hold any is refused.
 fn without_remark(call: Str) -> Str {
   (figures, remark) = cut_remark(call)
-  if may_hide_a_curve(remark) { fail Mistake.figure_in_remark }
-  if may_hide_a_course(remark) { fail Mistake.course_in_remark }
+  words = spaced_words(remark)
+  if may_hide_a_curve(words) { fail Mistake.curve_in_remark }
+  if words.contains(" continuing ") or holds_a_course(remark) { fail Mistake.course_in_remark }
   without_course_number(figures)
 }
 
 // The words alone, each with a space on both sides, so that " arc " isn't found in "larch".
 fn spaced_words(text: Str) -> Text {
-  var spaced = " "
-  for char in "{text} ".chars {
-    if unicode.is_letter(char) {
-      spaced.push_char(char)
-    } else if not spaced.ends_with(" ") {
-      spaced.push(' ')
-    }
-  }
-
-  spaced
+  " {words_in(text, :all_letters).map(word => word.text).join(" ")} "
 }
 
 const curve_words: List<Text> = [" curve ", " arc ", " radius ", " chord ", " central angle "]
@@ -48,27 +36,19 @@ const curve_words: List<Text> = [" curve ", " arc ", " radius ", " chord ", " ce
 // A curve that the course only runs to belongs to the next course.
 const next_curve_openings: List<Text> = [" to the beginning of a curve ", " to a point on a curve "]
 
-fn may_hide_a_curve(remark: Str) -> Bool {
-  words = spaced_words(remark)
+fn may_hide_a_curve(words: Str) -> Bool {
   only_runs_to_it =
     next_curve_openings.any(opening => words.starts_with(opening)) and not words.contains(" along ")
   curve_words.any(word => words.contains(word)) and not only_runs_to_it
 }
 
-fn may_hide_a_course(remark: Str) -> Bool {
-  if spaced_words(remark).contains(" continuing ") { return true }
+fn holds_a_course(remark: Str) -> Bool {
   marked = with_angle_marks(remark)
-  var earlier: Char = ' ', previous: Char = ' '
-  for (at, char) in unicode.char_indices(marked) {
+  words_in(marked, :all_letters).any(word => {
     // The s in "smith's 40 acres" or "u.s. 1" isn't south.
-    is_in_a_word = unicode.is_letter(previous)
-      or (previous is '\'' | '’' and unicode.is_letter(earlier))
-      or marked[..at].ends_with(" u.")
-    if char is 'a'..='z' and not is_in_a_word and starts_with_a_course(marked[at..]) { return true }
-    (earlier, previous) = (previous, char)
-  }
-
-  false
+    ends_a_name = word.gap is "'" | "’" or marked[..word.start].ends_with(" u.")
+    not ends_a_name and starts_with_a_course(marked[word.start..])
+  })
 }
 
 const numerals = ascii_set("0123456789,.")
@@ -89,18 +69,13 @@ fn starts_with_a_course(text: Str) -> Bool {
   number = rest[..rest.skip(0, numerals)].trim_end_chars(punctuation)
   _ = read_distance(number) catch _ { return false }
   after = rest[number.size..]
-  not number_endings.any(ending => after.starts_with(ending)) and word_after_unit(after) != "from"
+  not number_endings.any(ending => after.starts_with(ending)) and not is_from_a_landmark(after)
 }
 
-const word_bytes = ascii_set_where(c => c is 'a'..='z' | '0'..='9')
-
-fn cut_word(text: Str) -> (Str, Str) {
-  start = text.find_in(word_bytes) else text.size
-  end = text.skip(start, word_bytes)
-  (text[start..end], text[end..])
-}
-
-fn word_after_unit(text: Str) -> Str {
-  (word, rest) = cut_word(text)
-  if units.any(unit => unit == word) { cut_word(rest).0 } else { word }
+// Whether the next word, after any unit, is "from".
+fn is_from_a_landmark(after_distance: Str) -> Bool {
+  var words = words_in(after_distance, :a_to_z_and_digits)
+  first = words.next() else return false
+  next = if units.any(unit => unit == first.text) { words.next() else return false } else { first }
+  next.text == "from"
 }

@@ -21,7 +21,7 @@ test "no text after \"to\" changes a course" (course: Course, text: Text) {
   remark = text.lower_ascii().split_in(ascii_set(";\r\n")).join(" ").replace("thence", " ")
   found = read_courses("{course} to {remark}") catch bad {
     expect match bad.mistake {
-      :figure_in_remark =>
+      :curve_in_remark =>
         ["curve", "arc", "radius", "chord", "central"].any(word => remark.contains(word))
       :course_in_remark => remark.contains("continuing") or remark.find_in(digits) is not none
       else => false
@@ -77,7 +77,7 @@ test "a remark can't hide one of its own curve's figures" {
     "E 600 along the arc of Route 9 to the end of the chord",
     "E 600 along Mill Road to a curve to the left having a radius of 50 feet",
   )
-  expect mistake_in("N 400; {typed}") == :figure_in_remark
+  expect mistake_in("N 400; {typed}") == :curve_in_remark
 }
 
 // What a remark is made of, and what each part means to a surveyor.
@@ -121,7 +121,7 @@ test "any remark is refused if it may hide a curve, and otherwise changes nothin
     typed = "{course} {if is_in_capitals { remark.upper_ascii() } else { remark }}"
     meanings = parts.map(part => part.1)
     if meanings.has(if meanings[0] is :next_curve { :route } else { :curve }) {
-      expect mistake_in(typed) == :figure_in_remark
+      expect mistake_in(typed) == :curve_in_remark
     } else {
       expect read_courses(typed) == [course]
     }

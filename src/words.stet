@@ -1,0 +1,46 @@
+// Splits lower-case text into words. A word is a run of an alphabet's characters.
+import unicode
+
+pub type Alphabet =
+  // For a course's figures, which may run into its words, as in "600ft" or "45ºe". Unicode calls
+  // that º a letter.
+  | a_to_z
+  // For prose, where a name may have accents, so that "arc" isn't found in "arcángel".
+  | all_letters
+  // For telling which word comes next, where a number mustn't be skipped.
+  | a_to_z_and_digits
+
+fn Alphabet.has(self, char: Char) -> Bool {
+  match self {
+    :a_to_z => char is 'a'..='z'
+    :all_letters => unicode.is_letter(char)
+    :a_to_z_and_digits => char is 'a'..='z' | '0'..='9'
+  }
+}
+
+// `start` is its offset in the whole text, and `gap` is what lies between it and the word before.
+pub data Word { text: Str, start: Size, gap: Str }
+
+pub type Words { text: Str, alphabet: Alphabet, at: Size = 0 }
+
+// They're found one at a time, so taking the first few of a long text is quick.
+pub fn words_in(text: Str, alphabet: Alphabet) -> Words { Words { text, alphabet } }
+
+pub Words is Iterator {
+  fn next(edit self) -> Word? {
+    gap_start = @at
+    @skip(is_word: false)
+    start = @at
+    @skip(is_word: true)
+    if start == @at { return none }
+    Word { text: @text[start..@at], start, gap: @text[gap_start..start] }
+  }
+}
+
+// Moves past a word, or past a gap.
+fn Words.skip(edit self, is_word: Bool) {
+  for char in @text[@at..].chars {
+    if @alphabet.has(char) != is_word { return }
+    @at += char.utf8_size()
+  }
+}
