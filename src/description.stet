@@ -38,6 +38,11 @@ pub fn lines(entered: Plan, layout: Layout) -> List<Text> {
 }
 
 fn parent_lines(entered: Plan, layout: Layout) -> List<Text> {
+  claim if layout.parcel.closure.gap > 0 { result.has(adjustment_note) }
+  claim every each in layout.features {
+    if each.nearly_meets_parcel() { result.has(margin_note(each.name)) }
+  }
+
   claim every position, each in layout.features {
     every other in layout.nearly_met(position) { result.has(junction_note(each.name, other)) }
   }
@@ -53,6 +58,10 @@ fn parent_lines(entered: Plan, layout: Layout) -> List<Text> {
   text.push("The closure tolerance is 1 in {entered.tolerance.with_commas()}.")
   text.append(closure_lines("The outline", layout.parcel.closure))
   for done, each in layout.features {
+    invariant every earlier in layout.features[..done] {
+      if earlier.nearly_meets_parcel() { text.has(margin_note(earlier.name)) }
+    }
+
     invariant every position, earlier in layout.features[..done] {
       every other in layout.nearly_met(position) { text.has(junction_note(earlier.name, other)) }
     }
