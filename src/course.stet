@@ -166,7 +166,7 @@ fn cut_compass(text: Str) -> (Compass, Str)? {
   end = text.skip(0, letters)
   word = text[..end]
   point =
-    try Compass.all.first_where(each => word == each.name or word == each.letter.lower_ascii())
+    try Compass.all.first_where(each => word == each.name or word.equals_no_case_ascii(each.letter))
   rest = text[end..]
   (point, (rest.strip_prefix(". ") else rest).trim_start())
 }

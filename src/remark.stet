@@ -28,7 +28,9 @@ fn without_remark(call: Str) -> Str {
 
 // The words alone, each with a space on both sides, so that " arc " isn't found in "larch".
 fn spaced_words(text: Str) -> Text {
-  " {words_in(text, :all_letters).map(word => word.text).join(" ")} "
+  var spaced = " "
+  for word in words_in(text, :all_letters) { spaced.add("{word.text} ") }
+  spaced
 }
 
 const curve_words: List<Text> = [" curve ", " arc ", " radius ", " chord ", " central angle "]

@@ -29,18 +29,19 @@ pub fn words_in(text: Str, alphabet: Alphabet) -> Words { Words { text, alphabet
 pub Words is Iterator {
   fn next(edit self) -> Word? {
     gap_start = @at
-    @skip(is_word: false)
-    start = @at
-    @skip(is_word: true)
+    start = @end_of_run(gap_start, is_word: false)
+    @at = @end_of_run(start, is_word: true)
     if start == @at { return none }
     Word { text: @text[start..@at], start, gap: @text[gap_start..start] }
   }
 }
 
-// Moves past a word, or past a gap.
-fn Words.skip(edit self, is_word: Bool) {
-  for char in @text[@at..].chars {
-    if @alphabet.has(char) != is_word { return }
-    @at += char.utf8_size()
+// Where a word ends, or a gap.
+inline fn Words.end_of_run(self, start: Size, is_word: Bool) -> Size {
+  var end = start
+  while @text.bytes.decode_char(end) is some((char, size)) and @alphabet.has(char) == is_word {
+    end += size
   }
+
+  end
 }
