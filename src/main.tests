@@ -18,6 +18,21 @@ with Env = FakeEnv { vars: Map(), arguments: ["farm.json"] },
 
 fn saved_plan() -> Plan { PlanFile.open("farm.json").saved.value }
 
+test "the README's example runs as it's shown" {
+  run_as_written()
+  bog = "wCedar Bog\r1\rN 70 E 150\rN 20 E 120; S 70 E 150; S 20 W 120; N 70 W 150\r"
+  Stdin.after(1s, "a{samples.lopsided}\r2rMill Road\r2\r\r\r\r{bog}")
+  Stdin.after(2s, "3m1 acre\r150\rnt2 acres usable\r4wq")
+  expect main() == 0
+  text = io.read_text("farm-descriptions.txt")
+  for figures in [
+    "100,159 square feet (2.299 acres), of which 87,120 are usable.\nFrontage: 268.91",
+    "128,234 square feet (2.943 acres), of which 123,273 are usable.\nFrontage: 331.09",
+  ] {
+    expect text.contains("Area: {figures} feet on Mill Road.\nPASSES")
+  }
+}
+
 test "q saves the plan and puts the terminal back, and the next run carries on" {
   // If the q were lost, the program would rightly keep running.
   run_as_written()
